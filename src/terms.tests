@@ -1,0 +1,14 @@
+import ./words
+
+fn readings(transcript: Str) -> List<List<Text>> {
+  read(words.split(transcript)).map(term => term.readings)
+}
+
+test readings {
+  "Bravo baker bee B"              => [["b"], ["b"], ["b"], ["b"]]
+  "seven 7 niner"                  => [["7"], ["7"], ["9"]]
+  "oh o zero oscar"                => [["o", "0"], ["o", "0"], ["0"], ["o"]]
+  "x-ray x ray xray x"             => [["x"], ["x"], ["x"], ["x"]]
+  "at at sign open square bracket" => [["@"], ["@"], ["["]]
+  "banana open"                    => [[], []]
+}

@@ -1,0 +1,142 @@
+// The words that the package knows. In these tables, commas separate names for the same thing.
+
+pub data Entry {
+  // The characters that the words may stand for, with letters in lower case.
+  readings: List<Text> = [],
+}
+
+// Each letter's word in the NATO alphabet comes first. The rest are other spellings of it, and the
+// words of the police, wartime and telegraph alphabets.
+const alphabet_words: List<Text> = [
+  "alpha, alfa, adam, able, adams",
+  "bravo, boy, baker, boston",
+  "charlie, charley, charles, chicago",
+  "delta, david, dog, denver",
+  "echo, edward, easy",
+  "foxtrot, fox trot, fox, frank",
+  "golf, george",
+  "hotel, henry, how",
+  "india, ida, item",
+  "juliet, juliett, juliette, john, jig",
+  "kilo, king",
+  "lima, lincoln, love",
+  "mike, mary",
+  "november, nora, nancy, nan, new york",
+  "oscar, ocean, oboe",
+  "papa, paul, peter",
+  "quebec, queen",
+  "romeo, robert, roger",
+  "sierra, sam, sugar",
+  "tango, tom, tare, thomas",
+  "uniform, union, uncle",
+  "victor",
+  "whiskey, whisky, william",
+  "x ray, xray",
+  "yankee, young, yoke",
+  "zulu, zebra",
+]
+
+// What a transcriber may write for the name of a letter, besides the letter itself.
+const letter_names: List<(Text, Text)> = [
+  ("a", "ay"),
+  ("b", "be, bee"),
+  ("c", "see, sea, cee"),
+  ("d", "dee"),
+  ("e", "ee"),
+  ("f", "ef, eff"),
+  ("g", "gee"),
+  ("h", "aitch, haitch"),
+  ("i", "eye, aye"),
+  ("j", "jay"),
+  ("k", "kay"),
+  ("l", "el, ell"),
+  ("m", "em"),
+  ("n", "en"),
+  ("o", "oh, owe"),
+  ("p", "pee, pea"),
+  ("q", "cue, queue"),
+  ("r", "are, ar"),
+  ("s", "es, ess"),
+  ("t", "tea, tee"),
+  ("u", "you"),
+  ("v", "vee"),
+  ("x", "ex"),
+  ("y", "why"),
+  ("z", "zed, zee"),
+]
+
+// The usual name of each digit comes first.
+const digit_names: List<Text> = [
+  "zero, nought, naught, oh, o, owe",
+  "one, won",
+  "two, to, too",
+  "three, tree",
+  "four, for, fore, fower",
+  "five, fife",
+  "six",
+  "seven",
+  "eight, ate",
+  "nine, niner",
+]
+
+// The usual name of each mark comes first.
+const mark_names: List<(Text, Text)> = [
+  (" ", "space"),
+  ("!", "exclamation mark, exclamation point, exclamation, bang"),
+  ("\"", "quotation mark, quote, double quote"),
+  ("#", "hash, hash sign, hashtag, number sign, pound, pound sign"),
+  ("$", "dollar sign, dollar"),
+  ("%", "percent sign, percent, per cent"),
+  ("&", "ampersand, and sign"),
+  ("'", "apostrophe, single quote"),
+  ("(", "open parenthesis, open paren, left parenthesis, left paren, open bracket"),
+  (")", "close parenthesis, close paren, right parenthesis, right paren, close bracket"),
+  ("*", "asterisk, star"),
+  ("+", "plus, plus sign"),
+  (",", "comma"),
+  ("-", "dash, hyphen, minus, minus sign"),
+  (".", "dot, period, point, full stop, decimal, decimal point"),
+  ("/", "slash, forward slash, stroke"),
+  (":", "colon"),
+  (";", "semicolon, semi colon"),
+  ("<", "less than sign, less than"),
+  ("=", "equals sign, equal sign, equals"),
+  (">", "greater than sign, greater than"),
+  ("?", "question mark"),
+  ("@", "at sign, at, at symbol"),
+  ("[", "open square bracket, left square bracket, open bracket, left bracket"),
+  ("\\", "backslash, back slash"),
+  ("]", "close square bracket, right square bracket, close bracket, right bracket"),
+  ("^", "caret"),
+  ("_", "underscore, under score"),
+  ("`", "backtick, back tick"),
+  ("\{", "open brace, left brace, open curly brace, open curly bracket"),
+  ("|", "vertical bar, pipe"),
+  ("}", "close brace, right brace, close curly brace, close curly bracket"),
+  ("~", "tilde"),
+]
+
+const entries: Map<Text, Entry> = all_entries()
+
+// The most words that any entry has.
+pub const longest_entry: Int = entries.keys().map(key => key.words().count()).max() else 0
+
+// Looks up lower-case words, with one space or hyphen between them.
+pub fn find(key: Str) -> read Entry? { entries.get(key) else entries.get(key.replace("-", " ")) }
+
+fn all_entries() -> Map<Text, Entry> {
+  var all = Map<Text, Entry>()
+  for index, names in alphabet_words {
+    letter = "{Char(u8(Int('a') + index))}"
+    add_reading(edit all, "{letter}, {names}", letter)
+  }
+
+  for (letter, names) in letter_names { add_reading(edit all, names, letter) }
+  for digit, names in digit_names { add_reading(edit all, "{digit}, {names}", "{digit}") }
+  for (mark, names) in mark_names { add_reading(edit all, names, mark) }
+  all
+}
+
+fn add_reading(edit all: Map<Text, Entry>, names: Str, reading: Str) {
+  for name in names.split_text(", ") { all.get_or_insert(name, Entry {}).readings.push(reading) }
+}

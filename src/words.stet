@@ -1,0 +1,41 @@
+// Splits a transcript into words, leaving out the punctuation that a transcriber adds.
+
+// `start` counts bytes from the start of the transcript.
+pub data Word { text: Text, start: Size }
+
+const opening_marks = ascii_set("\"'(")
+const closing_marks = ascii_set("\"').?!:")
+
+pub fn split(transcript: Str) -> List<Word> {
+  var words = List<Word>(), start: Size = 0, at: Size = 0
+  for c in transcript.chars {
+    if is_separator(c) {
+      add_word(edit words, transcript[start..at], start)
+      start = at + c.utf8_size()
+    }
+
+    at += c.utf8_size()
+  }
+
+  add_word(edit words, transcript[start..], start)
+  words
+}
+
+fn is_separator(c: Char) -> Bool { c.is_space() or c is ',' | ';' | '—' | '…' | '“' | '”' }
+
+fn add_word(edit words: List<Word>, token: Str, start: Size) {
+  // A mark that stands alone isn't a sentence's punctuation, so the speaker must have named it.
+  if token.size == 1 {
+    words.push(Word { text: token, start })
+    return
+  }
+
+  opened = token.trim_start_chars(opening_marks)
+  text = opened.trim_end_chars(closing_marks)
+  if not text.is_empty() {
+    words.push(Word { text, start: start + token.size - opened.size })
+  }
+}
+
+// The spelling by which a word is looked up.
+pub fn Word.key(self) -> Text { @text.lower_ascii().replace("’", "'") }
