@@ -3,9 +3,51 @@
 
 pub module
 
+import ./src/candidates
+import ./src/graph
 import ./src/pattern
+import ./src/phrases
+import ./src/search
 import ./src/shape
+import ./src/terms
+import ./src/words
 
 pub type Shape = shape.Shape
 pub type PatternError = pattern.PatternError
 pub type PatternMistake = pattern.Mistake
+pub type Candidate = candidates.Candidate
+pub type Character = candidates.Character
+pub type Word = words.Word
+
+// Why nothing fits. A word that's named is the first that no reading gets past.
+pub type NoFit = not_understood(Word) | does_not_fit(Word) | too_short
+
+// This leaves the word out, since it may be part of a private code and messages get logged.
+NoFit is Shown {
+  fn text(self) -> Text {
+    match self {
+      :not_understood(word) => "the word at byte {word.start} wasn't understood"
+      :does_not_fit(word) => "the word at byte {word.start} doesn't fit the expected shape"
+      :too_short => "the words ended before the code did"
+    }
+  }
+}
+
+// Returns every code of the expected shape that the transcript could mean, in ASCII order.
+pub fn parse(transcript: Str, expected: Shape) -> List<Candidate> fails NoFit {
+  said = words.split(transcript)
+  all_terms = terms.read(said)
+  all_phrases = phrases.read(all_terms)
+  readings = graph.build(all_phrases, all_terms.size, expected)
+  if not readings.has_path() {
+    stuck_at = readings.terms_reached
+    term = all_terms.get(stuck_at) else fail NoFit.too_short
+    word = said[term.words[0]]
+    if all_phrases.any(phrase => phrase.from == stuck_at) { fail NoFit.does_not_fit(word) }
+    fail NoFit.not_understood(word)
+  }
+
+  search.codes(readings).map(code => {
+    candidates.from_path(search.path(readings, code), all_phrases, all_terms, said)
+  })
+}

@@ -40,3 +40,38 @@ fn ends_of(run: Run, code: [u8], starts: [Bool]) -> List<Bool> {
 fn Run.has_room_for(self, count: Int) -> Bool {
   @most is none or (@most is some(most) and count <= most)
 }
+
+// How far a code has got through a shape: `count` characters into one run of one form.
+internal data Place { form: Size, run: Size, count: Size }
+
+// One way to carry on from a place, with any one of the allowed characters.
+internal data Step { allowed: AsciiSet, to: Place }
+
+internal fn Shape.starts(self) -> List<Place> {
+  List.filled_by(@forms.size, form => Place { form, run: 0, count: 0 })
+}
+
+internal fn Shape.steps(self, from: Place) -> List<Step> {
+  runs = @forms[from.form]
+  var steps = List<Step>(), count = from.count
+  for index in from.run..runs.size {
+    run = runs[index]
+    if run.has_room_for(count + 1) {
+      // With no upper limit, all counts from the least upward are the same place.
+      next = if run.most is none { min(count + 1, run.least) } else { count + 1 }
+      steps.push(Step { allowed: run.allowed, to: Place { ..from, run: index, count: next } })
+    }
+
+    if count < run.least { break }
+    count = 0
+  }
+
+  steps
+}
+
+internal fn Shape.can_end_at(self, place: Place) -> Bool {
+  runs = @forms[place.form]
+  every index in place.run..runs.size {
+    runs[index].least <= if index == place.run { place.count } else { 0 }
+  }
+}

@@ -1,0 +1,21 @@
+import spelled { Shape }
+
+// The codes that a transcript may mean, with spaces between them, or else why there are none.
+pub fn codes(transcript: Str, pattern: Str) -> Text {
+  shape = Shape.new(pattern) catch e { panic("{e}") }
+  found = spelled.parse(transcript, shape) catch e {
+    return match e {
+      :not_understood(word) => "(not understood: {word.text})"
+      :does_not_fit(word) => "(doesn't fit: {word.text})"
+      :too_short => "(too short)"
+    }
+  }
+
+  found.map(candidate => candidate.text).join(" ")
+}
+
+// The words behind each character of the only candidate.
+pub fn sources(transcript: Str, pattern: Str) -> List<Text> {
+  [only] = spelled.parse(transcript, Shape.new(pattern)) else panic("several candidates")
+  List.filled_by(only.text.size, position => only.words_behind(position))
+}
