@@ -4,6 +4,7 @@
 pub module
 
 import ./src/candidates
+import ./src/differences
 import ./src/graph
 import ./src/pattern
 import ./src/phrases
@@ -18,6 +19,22 @@ pub type PatternMistake = pattern.Mistake
 pub type Candidate = candidates.Candidate
 pub type Character = candidates.Character
 pub type Word = words.Word
+pub type Difference = differences.Difference
+
+pub type CandidateLimit = Int where it >= 1
+
+pub data Options {
+  // Each ambiguous word can double the candidates, so only this many are listed.
+  max_candidates: CandidateLimit = 1000,
+}
+
+// What a transcript may mean. Several candidates are in ASCII order, which says nothing about how
+// likely they are. If more fit than `max_candidates`, none is listed, and the differences are still
+// those of them all.
+pub type Parsed =
+  | one(Candidate)
+  | several(List<Candidate>, List<Difference>)
+  | too_many(List<Difference>)
 
 // Why nothing fits. A word that's named is the first that no reading gets past.
 pub type NoFit = not_understood(Word) | does_not_fit(Word) | too_short
@@ -33,8 +50,9 @@ NoFit is Shown {
   }
 }
 
-// Returns every code of the expected shape that the transcript could mean, in ASCII order.
-pub fn parse(transcript: Str, expected: Shape) -> List<Candidate> fails NoFit {
+// Returns every code of the expected shape that the transcript could mean.
+pub fn parse(transcript: Str, expected: Shape, options: Options = Options {}) -> Parsed
+    fails NoFit {
   said = words.split(transcript)
   all_terms = terms.read(said)
   all_phrases = phrases.read(all_terms)
@@ -47,7 +65,12 @@ pub fn parse(transcript: Str, expected: Shape) -> List<Candidate> fails NoFit {
     fail NoFit.not_understood(word)
   }
 
-  search.codes(readings).map(code => {
+  codes = search.codes(readings, options.max_candidates)
+    else return :too_many(search.differences(readings))
+
+  found = codes.map(code => {
     candidates.from_path(search.path(readings, code), all_phrases, all_terms, said)
   })
+
+  if found.size == 1 { :one(found[0]) } else { :several(found, differences.between(codes)) }
 }

@@ -1,5 +1,6 @@
 // Finds the codes that a graph spells, and how it spells each.
 
+import ./differences { Difference }
 import ./graph { Edge, Graph, root }
 
 // What may come next at some nodes: the end of the code, or a character that leads to more nodes.
@@ -25,9 +26,10 @@ fn onward(graph: Graph, from: [Size]) -> Onward {
 // The start of a code, given as its size and last character, and the nodes that it leads to.
 data Prefix { size: Size, last: u8?, nodes: List<Size> }
 
-// Returns each code once, in ASCII order. All the paths that spell a prefix are followed together,
-// and the graph has no dead ends, so every prefix that's tried leads to a new code.
-pub fn codes(graph: Graph) -> List<Text> {
+// Returns each code once, in ASCII order, or none if there are more than `limit`. All the paths
+// that spell a prefix are followed together, and the graph has no dead ends, so every prefix that's
+// tried leads to a new code.
+pub fn codes(graph: Graph, limit: Int) -> List<Text>? {
   var found = List<Text>()
   var code = ""
   var waiting: List<Prefix> = [Prefix { size: 0, last: none, nodes: [root] }]
@@ -39,12 +41,32 @@ pub fn codes(graph: Graph) -> List<Text> {
 
     next = onward(graph, prefix.nodes)
     if next.can_end { found.push(code) }
+    if found.size > limit { return none }
     for character, nodes in next.targets {
       waiting.push(Prefix { size: prefix.size + 1, last: character, nodes })
     }
   }
 
   found.sorted()
+}
+
+// Returns the positions at which the graph's codes differ, without listing the codes.
+pub fn differences(graph: Graph) -> List<Difference> {
+  var found = List<Difference>()
+  var nodes: List<Size> = [root]
+  var position: Size = 0
+  var can_be_absent = false
+  while not nodes.is_empty() {
+    next = onward(graph, nodes)
+    can_be_absent = can_be_absent or next.can_end
+    choices = next.targets.keys().sorted().map(character => Char(character))
+    column = Difference { position, choices, can_be_absent }
+    if column.has_choice() { found.push(column) }
+    nodes = next.targets.values().flat_map(targets => targets)
+    position += 1
+  }
+
+  found
 }
 
 // A node on the path so far, the characters spelled on the way to it, and its edges that were

@@ -11,11 +11,15 @@ pub fn codes(transcript: Str, pattern: Str) -> Text {
     }
   }
 
-  found.map(candidate => candidate.text).join(" ")
+  match found {
+    :one(only) => only.text
+    :several(candidates, _) => candidates.map(candidate => candidate.text).join(" ")
+    :too_many(_) => "(too many)"
+  }
 }
 
 // The words behind each character of the only candidate.
 pub fn sources(transcript: Str, pattern: Str) -> List<Text> {
-  [only] = spelled.parse(transcript, Shape.new(pattern)) else panic("several candidates")
+  :one(only) = spelled.parse(transcript, Shape.new(pattern)) else panic("several candidates")
   List.filled_by(only.text.size, position => only.words_behind(position))
 }
