@@ -1,6 +1,7 @@
 // A phrase is one way to read some neighboring terms, whatever the shape. A way to read the whole
 // transcript is a chain of phrases, each starting where the one before it ends.
 
+import ./numbers
 import ./terms { Term, indexes }
 
 // A character as it was said. A letter is kept in lower case.
@@ -24,6 +25,9 @@ pub fn read(terms: [Term]) -> List<Phrase> {
   var phrases = List<Phrase>()
   for at, term in terms {
     for reading in term.readings { phrases.push(spelling(reading, at, at + 1)) }
+    for number in numbers.starting_at(terms, at) {
+      if number.end > at + 1 { phrases.push(spelling("{number.value}", at, number.end)) }
+    }
   }
 
   phrases

@@ -1,13 +1,14 @@
 // Groups a transcript's words into terms, such as "seven" or "question mark". There's only one way
 // to do that, but a term may have several readings.
 
-import ./vocabulary
+import ./vocabulary { Sense }
 import ./words { Word }
 
 pub data Term {
   // Indexes into the transcript's words, in order.
   words: List<Size>,
   readings: List<Text> = [],
+  sense: Sense = :plain,
 }
 
 pub fn read(words: [Word]) -> List<Term> {
@@ -26,7 +27,7 @@ pub fn read(words: [Word]) -> List<Term> {
 fn longest_term(keys: [Text], at: Size) -> Term {
   for size in reverse 1..min(vocabulary.longest_entry, keys.size - at) + 1 {
     if vocabulary.find(keys[at..at + size].join(" ")) is some(entry) {
-      return Term { words: indexes(at, at + size), readings: entry.readings }
+      return Term { words: indexes(at, at + size), readings: entry.readings, sense: entry.sense }
     }
   }
 

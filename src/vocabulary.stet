@@ -1,8 +1,17 @@
 // The words that the package knows. In these tables, commas separate names for the same thing.
 
+// What words do to the words around them.
+pub type Sense =
+  | plain
+  | number(Int)  // From 1 to 19, or a multiple of ten up to 90.
+  | scale(Int)
+  | article  // The "a" of "a hundred".
+  | joiner   // The "and" of "a hundred and five".
+
 pub data Entry {
   // The characters that the words may stand for, with letters in lower case.
   readings: List<Text> = [],
+  sense: Sense = :plain,
 }
 
 // Each letter's word in the NATO alphabet comes first. The rest are other spellings of it, and the
@@ -79,6 +88,30 @@ const digit_names: List<Text> = [
   "nine, niner",
 ]
 
+const number_names: List<(Int, Text)> = [
+  (10, "ten"),
+  (11, "eleven"),
+  (12, "twelve"),
+  (13, "thirteen"),
+  (14, "fourteen"),
+  (15, "fifteen"),
+  (16, "sixteen"),
+  (17, "seventeen"),
+  (18, "eighteen"),
+  (19, "nineteen"),
+  (20, "twenty"),
+  (30, "thirty"),
+  (40, "forty, fourty"),
+  (50, "fifty"),
+  (60, "sixty"),
+  (70, "seventy"),
+  (80, "eighty"),
+  (90, "ninety"),
+]
+
+// From the smallest up.
+pub const scales: List<(Text, Int)> = [("hundred", 100), ("thousand", 1000), ("million", 1_000_000)]
+
 // The usual name of each mark comes first.
 const mark_names: List<(Text, Text)> = [
   (" ", "space"),
@@ -124,6 +157,12 @@ pub const longest_entry: Int = entries.keys().map(key => key.words().count()).ma
 // Looks up lower-case words, with one space or hyphen between them.
 pub fn find(key: Str) -> read Entry? { entries.get(key) else entries.get(key.replace("-", " ")) }
 
+// Whether a word belongs in a run of numbers, such as "nineteen-oh-five".
+pub fn is_number_word(key: Str) -> Bool {
+  entry = entries.get(key) else return false
+  key.size > 1 and (entry.readings.has("0") or entry.sense is :number(_) | :scale(_) | :joiner)
+}
+
 fn all_entries() -> Map<Text, Entry> {
   var all = Map<Text, Entry>()
   for index, names in alphabet_words {
@@ -132,11 +171,26 @@ fn all_entries() -> Map<Text, Entry> {
   }
 
   for (letter, names) in letter_names { add_reading(edit all, names, letter) }
-  for digit, names in digit_names { add_reading(edit all, "{digit}, {names}", "{digit}") }
   for (mark, names) in mark_names { add_reading(edit all, names, mark) }
+  for digit, names in digit_names { add_number(edit all, "{digit}, {names}", digit) }
+  for (number, names) in number_names { add_number(edit all, names, number) }
+  for (name, scale) in scales { set_sense(edit all, name, :scale(scale)) }
+  set_sense(edit all, "a", :article)
+  set_sense(edit all, "and", :joiner)
   all
 }
 
 fn add_reading(edit all: Map<Text, Entry>, names: Str, reading: Str) {
   for name in names.split_text(", ") { all.get_or_insert(name, Entry {}).readings.push(reading) }
+}
+
+fn add_number(edit all: Map<Text, Entry>, names: Str, number: Int) {
+  add_reading(edit all, names, "{number}")
+
+  // Zero is never part of a larger number: "twenty zero" is 200.
+  if number > 0 { set_sense(edit all, names, :number(number)) }
+}
+
+fn set_sense(edit all: Map<Text, Entry>, names: Str, sense: Sense) {
+  for name in names.split_text(", ") { all.get_or_insert(name, Entry {}).sense = sense }
 }

@@ -1,5 +1,7 @@
 // Splits a transcript into words, leaving out the punctuation that a transcriber adds.
 
+import ./vocabulary
+
 // `start` counts bytes from the start of the transcript.
 pub data Word { text: Text, start: Size }
 
@@ -32,9 +34,17 @@ fn add_word(edit words: List<Word>, token: Str, start: Size) {
 
   opened = token.trim_start_chars(opening_marks)
   text = opened.trim_end_chars(closing_marks)
-  if not text.is_empty() {
-    words.push(Word { text, start: start + token.size - opened.size })
+  var at = start + token.size - opened.size
+  for part in parts_of(text) {
+    if not part.is_empty() { words.push(Word { text: part, start: at }) }
+    at += part.size + 1
   }
+}
+
+// The hyphen in "twenty-three" is the transcriber's guess, so the numbers are separate words.
+fn parts_of(text: Str) -> List<Str> {
+  parts = text.split('-').list()
+  if parts.all(part => vocabulary.is_number_word(part.lower_ascii())) { parts } else { [text] }
 }
 
 // The spelling by which a word is looked up.

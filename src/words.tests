@@ -1,6 +1,7 @@
 fn texts(transcript: Str) -> List<Text> { split(transcript).map(word => word.text) }
 
 test texts {
+  "Twenty-three x-ray 2-3"             => ["Twenty", "three", "x-ray", "2-3"]
   ""                                   => []
   " ,, ... "                           => []
   "B as in boy, seven."                => ["B", "as", "in", "boy", "seven"]

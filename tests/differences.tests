@@ -15,6 +15,18 @@ test "the positions where candidates differ are reported" {
   ]
 }
 
+test "candidates of different sizes differ where only some have a character" {
+  shape = Shape.new(`\d+`)
+  expected: List<Difference> = [
+    Difference { position: 2, choices: ['0', '3'], can_be_absent: false },
+    Difference { position: 3, choices: ['3'], can_be_absent: true },
+  ]
+
+  expect spelled.parse("one twenty three", shape) is :several(_, found) and found == expected
+  limited = spelled.parse("one twenty three", shape, Options { max_candidates: 1 })
+  expect limited is :too_many(unlisted) and unlisted == expected
+}
+
 test "candidates are listed up to the limit" {
   shape = Shape.new(`[A-Z0-9]+`)
   expect spelled.parse("oh oh", shape, Options { max_candidates: 4 }) is :several(_, _)
