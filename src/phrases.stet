@@ -1,11 +1,13 @@
 // A phrase is one way to read some neighboring terms, whatever the shape. A way to read the whole
 // transcript is a chain of phrases, each starting where the one before it ends.
 
+import ./modifiers
 import ./numbers
 import ./terms { Term, indexes }
+import ./vocabulary { Case }
 
-// A character as it was said. A letter is kept in lower case.
-pub data Glyph { character: u8 }
+// A character as it was said. A letter is kept in lower case, and `case` is what was said of it.
+pub data Glyph { character: u8, case: Case? = none }
 
 pub data Phrase {
   // It covers the terms in from..to, and there's at least one.
@@ -16,18 +18,32 @@ pub data Phrase {
   sources: List<Size>,
 }
 
-// Returns the character that the glyph is when it has to be one of a set.
+// Returns the character that the glyph is when it has to be one of a set. A letter whose case
+// wasn't said is in lower case if the set allows that.
 pub fn Glyph.within(self, allowed: AsciiSet) -> u8? {
-  [@character, @character.upper_ascii()].first_where(c => allowed.has(c))
+  capital = @character.upper_ascii()
+  if @case != :upper and allowed.has(@character) { return @character }
+  if @case != :lower and allowed.has(capital) { capital } else { none }
 }
 
 pub fn read(terms: [Term]) -> List<Phrase> {
-  var phrases = List<Phrase>()
-  for at, term in terms {
-    for reading in term.readings { phrases.push(spelling(reading, at, at + 1)) }
-    for number in numbers.starting_at(terms, at) {
-      if number.end > at + 1 { phrases.push(spelling("{number.value}", at, number.end)) }
-    }
+  plain = List.filled_by(terms.size, at => plain_phrases(terms, at))
+  indexes(0, terms.size).flat_map(at => plain[at] + modifiers.starting_at(terms, at, plain))
+}
+
+// The phrases that start at a term, apart from those that start with a modifier.
+fn plain_phrases(terms: [Term], at: Size) -> List<Phrase> {
+  var phrases = terms[at].readings.map(reading => spelling(reading, at, at + 1))
+  for number in numbers.starting_at(terms, at) {
+    if number.end > at + 1 { phrases.push(spelling("{number.value}", at, number.end)) }
+  }
+
+  // As in "three sevens".
+  if terms[at].sense is :number(count)
+      and count > 1
+      and terms.get(at + 1)?.sense is some(:plural(singular)) {
+    entry = vocabulary.find(singular) else panic("each plural's singular is in the vocabulary")
+    for reading in entry.readings { phrases.push(spelling(reading.repeat(count), at, at + 2)) }
   }
 
   phrases

@@ -1,5 +1,8 @@
 // The words that the package knows. In these tables, commas separate names for the same thing.
 
+pub type Case = lower | upper
+pub type Kind = letter | digit
+
 // What words do to the words around them.
 pub type Sense =
   | plain
@@ -7,6 +10,10 @@ pub type Sense =
   | scale(Int)
   | article  // The "a" of "a hundred".
   | joiner   // The "and" of "a hundred and five".
+  | repeat(Size)
+  | plural(Text)  // It holds the singular, such as "seven" for "sevens".
+  | case(Case)
+  | kind(Kind)
 
 pub data Entry {
   // The characters that the words may stand for, with letters in lower case.
@@ -149,6 +156,32 @@ const mark_names: List<(Text, Text)> = [
   ("~", "tilde"),
 ]
 
+const senses: List<(Sense, Text)> = [
+  (:article, "a"),
+  (:joiner, "and"),
+  (:repeat(2), "double"),
+  (:repeat(3), "triple, treble"),
+  (:repeat(4), "quadruple, quad"),
+  (:case(:upper), "capital, capitol, cap, uppercase, upper case, upper, big"),
+  (:case(:lower), "lowercase, lower case, lower, small, little"),
+  (:kind(:letter), "letter, the letter"),
+  (:kind(:digit), "number, the number, digit, the digit, numeral"),
+]
+
+const digit_plurals: List<(Text, Text)> = [
+  ("zero", "zeros, zeroes"),
+  ("oh", "ohs"),
+  ("one", "ones"),
+  ("two", "twos"),
+  ("three", "threes"),
+  ("four", "fours"),
+  ("five", "fives"),
+  ("six", "sixes"),
+  ("seven", "sevens"),
+  ("eight", "eights"),
+  ("nine", "nines"),
+]
+
 const entries: Map<Text, Entry> = all_entries()
 
 // The most words that any entry has.
@@ -160,7 +193,8 @@ pub fn find(key: Str) -> read Entry? { entries.get(key) else entries.get(key.rep
 // Whether a word belongs in a run of numbers, such as "nineteen-oh-five".
 pub fn is_number_word(key: Str) -> Bool {
   entry = entries.get(key) else return false
-  key.size > 1 and (entry.readings.has("0") or entry.sense is :number(_) | :scale(_) | :joiner)
+  is_numeric = entry.sense is :number(_) | :scale(_) | :joiner | :repeat(_)
+  key.size > 1 and (is_numeric or entry.readings.has("0"))
 }
 
 fn all_entries() -> Map<Text, Entry> {
@@ -168,6 +202,7 @@ fn all_entries() -> Map<Text, Entry> {
   for index, names in alphabet_words {
     letter = "{Char(u8(Int('a') + index))}"
     add_reading(edit all, "{letter}, {names}", letter)
+    set_sense(edit all, "{letter}'s", :plural(letter))
   }
 
   for (letter, names) in letter_names { add_reading(edit all, names, letter) }
@@ -175,8 +210,9 @@ fn all_entries() -> Map<Text, Entry> {
   for digit, names in digit_names { add_number(edit all, "{digit}, {names}", digit) }
   for (number, names) in number_names { add_number(edit all, names, number) }
   for (name, scale) in scales { set_sense(edit all, name, :scale(scale)) }
-  set_sense(edit all, "a", :article)
-  set_sense(edit all, "and", :joiner)
+  for (singular, names) in digit_plurals { set_sense(edit all, names, :plural(singular)) }
+  for (sense, names) in senses { set_sense(edit all, names, sense) }
+  for reading in ["w", "uu"] { add_reading(edit all, "double u, double you", reading) }
   all
 }
 
