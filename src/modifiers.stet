@@ -14,9 +14,10 @@ pub fn starting_at(terms: [Term], from: Size, plain: [List<Phrase>]) -> List<Phr
   for next in from + 1..terms.size {
     if not modifiers.add(terms[next - 1].sense) { break }
     for operand in plain[next] {
-      glyphs = modifiers.apply(operand.glyphs) else continue
       sources = indexes(from, next) + operand.sources
-      found.push(Phrase { from, to: operand.to, glyphs, sources })
+      for glyphs in modifiers.apply(operand) {
+        found.push(Phrase { ..operand, from, glyphs, sources })
+      }
     }
   }
 
@@ -35,14 +36,25 @@ fn Modifiers.add(edit self, sense: Sense) -> Bool {
   true
 }
 
-// Returns none if they make no sense for these glyphs, as in "capital seven".
-fn Modifiers.apply(self, operand: [Glyph]) -> List<Glyph>? {
-  first = operand[0].character
-  if @kind == :digit and not first.is_digit() { return none }
-  if (@kind == :letter or @case is not none) and not first.is_letter() { return none }
+// Returns what the modifiers may make of a phrase. That's nothing for the likes of "capital seven".
+fn Modifiers.apply(self, operand: Phrase) -> List<List<Glyph>> {
+  first = operand.glyphs[0].character
+  if @kind == :digit and not first.is_digit() { return [] }
+  if (@kind == :letter or @case is not none) and not first.is_letter() { return [] }
 
-  once = operand.map(glyph => Glyph { ..glyph, case: @case })
-  var glyphs = List<Glyph>()
-  for _ in 0..(@times else 1) { glyphs.extend(once) }
-  glyphs
+  times = @times else 1
+  if operand.manner == :named {
+    return [repeated(operand.glyphs.map(glyph => Glyph { ..glyph, case: @case }), times)]
+  }
+
+  // A transcriber writes both "double seven three" and "double seventy three" as "double 73".
+  var glyphs = copy operand.glyphs
+  glyphs[0].case = @case
+  var found: List<List<Glyph>> = [repeated(glyphs[..1], times) + glyphs[1..]]
+  found.push_unique(repeated(glyphs, times))
+  found
+}
+
+fn repeated(glyphs: [Glyph], times: Size) -> List<Glyph> {
+  List.filled(times, glyphs).flat_map(each => copy each)
 }

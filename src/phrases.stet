@@ -3,7 +3,7 @@
 
 import ./modifiers
 import ./numbers
-import ./terms { Term, indexes }
+import ./terms { Manner, Term, indexes }
 import ./vocabulary { Case }
 
 // A character as it was said. A letter is kept in lower case, and `case` is what was said of it.
@@ -16,6 +16,7 @@ pub data Phrase {
   glyphs: List<Glyph>,
   // The terms that spell the glyphs.
   sources: List<Size>,
+  manner: Manner = :named,
 }
 
 // Returns the character that the glyph is when it has to be one of a set. A letter whose case
@@ -33,7 +34,8 @@ pub fn read(terms: [Term]) -> List<Phrase> {
 
 // The phrases that start at a term, apart from those that start with a modifier.
 fn plain_phrases(terms: [Term], at: Size) -> List<Phrase> {
-  var phrases = terms[at].readings.map(reading => spelling(reading, at, at + 1))
+  var phrases =
+    terms[at].readings.map(reading => spelling(reading.text, at, at + 1, reading.manner))
   for number in numbers.starting_at(terms, at) {
     if number.end > at + 1 { phrases.push(spelling("{number.value}", at, number.end)) }
   }
@@ -50,7 +52,7 @@ fn plain_phrases(terms: [Term], at: Size) -> List<Phrase> {
 }
 
 // The phrase in which all the terms in from..to spell a text.
-fn spelling(text: Str, from: Size, to: Size) -> Phrase {
+fn spelling(text: Str, from: Size, to: Size, manner: Manner = :named) -> Phrase {
   glyphs = text.bytes.map(character => Glyph { character })
-  Phrase { from, to, glyphs, sources: indexes(from, to) }
+  Phrase { from, to, glyphs, sources: indexes(from, to), manner }
 }

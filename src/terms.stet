@@ -1,13 +1,20 @@
 // Groups a transcript's words into terms, such as "seven" or "question mark". There's only one way
 // to do that, but a term may have several readings.
 
+import ./literals
 import ./vocabulary { Sense }
 import ./words { Word }
+
+// Whether the words are a name for the characters, or are the characters themselves.
+pub type Manner = named | written
+
+// Letters are in lower case, since a transcriber can't hear capitals.
+pub data Reading { text: Text, manner: Manner }
 
 pub data Term {
   // Indexes into the transcript's words, in order.
   words: List<Size>,
-  readings: List<Text> = [],
+  readings: List<Reading> = [],
   sense: Sense = :plain,
 }
 
@@ -15,7 +22,7 @@ pub fn read(words: [Word]) -> List<Term> {
   keys = words.map(word => word.key())
   var terms = List<Term>(), at: Size = 0
   while at < keys.size {
-    term = longest_term(keys, at)
+    term = term_at(words, keys, at)
     at += term.words.size
     terms.push(term)
   }
@@ -23,15 +30,27 @@ pub fn read(words: [Word]) -> List<Term> {
   terms
 }
 
-// A word that isn't known makes a term with no readings.
-fn longest_term(keys: [Text], at: Size) -> Term {
-  for size in reverse 1..min(vocabulary.longest_entry, keys.size - at) + 1 {
-    if vocabulary.find(keys[at..at + size].join(" ")) is some(entry) {
-      return Term { words: indexes(at, at + size), readings: entry.readings, sense: entry.sense }
-    }
+fn term_at(words: [Word], keys: [Text], at: Size) -> Term {
+  word = words[at]
+  var term = known_term(keys, at) else return Term { words: [at], readings: literals.written(word) }
+
+  // A known word in capitals, such as "AT", may also be letters that were run together.
+  if term.words.size == 1 and word.text.size > 1 and word.is_in_capitals() {
+    term.readings.extend(literals.written(word))
   }
 
-  Term { words: [at] }
+  term
+}
+
+// Returns the longest entry of the vocabulary that starts at a word.
+fn known_term(keys: [Text], at: Size) -> Term? {
+  for size in reverse 1..min(vocabulary.longest_entry, keys.size - at) + 1 {
+    entry = vocabulary.find(keys[at..at + size].join(" ")) else continue
+    readings = entry.readings.map(text => Reading { text, manner: :named })
+    return Term { words: indexes(at, at + size), readings, sense: entry.sense }
+  }
+
+  none
 }
 
 pub fn indexes(from: Size, to: Size) -> List<Size> { List.filled_by(to - from, i => from + i) }

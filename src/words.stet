@@ -48,4 +48,6 @@ fn parts_of(text: Str) -> List<Str> {
 }
 
 // The spelling by which a word is looked up.
-pub fn Word.key(self) -> Text { @text.lower_ascii().replace("’", "'") }
+internal fn Word.key(self) -> Text { @text.lower_ascii().replace("’", "'") }
+
+internal fn Word.is_in_capitals(self) -> Bool { @text == @text.upper_ascii() }

@@ -1,0 +1,26 @@
+// Words that stand for their own characters.
+
+import ./terms { Reading }
+import ./words { Word }
+
+// A transcriber often runs characters together, as in "AB123" or "jo@example.com". Returns the
+// readings of such a word, and none for an ordinary one.
+pub fn written(word: Word) -> List<Reading> {
+  key = word.key()
+  if not key.bytes.all(c => c is '!'..='~') { return [] }
+  if is_ordinary(key) and not (key.size > 1 and word.is_in_capitals()) { return [] }
+
+  // The marks in "A-B-C", "12:30" and "B.A." may be the speaker's, or only the transcriber's style.
+  var bare = key.replace("-", "").replace(":", "")
+  if key.split('.').all(part => part.size == 1 and part[0].is_letter()) {
+    bare = key.replace(".", "")
+  }
+
+  var texts: List<Text> = [key]
+  if not bare.is_empty() { texts.push_unique(bare) }
+  texts.map(text => Reading { text, manner: :written })
+}
+
+fn is_ordinary(key: Str) -> Bool {
+  key.bytes.any(c => c.is_letter()) and key.bytes.all(c => c.is_letter() or c == '\'')
+}

@@ -1,0 +1,39 @@
+import ./helpers { codes, sources }
+
+test "characters that a transcriber ran together are read as written" {
+  expect codes("AB 12345.", `[A-Z]{2}\d{5}`) == "AB12345"
+  expect codes("ab12 thirty four 5", `[A-Z]{2}\d{5}`) == "AB12345"
+  expect codes("1,234", `\d+`) == "1234"
+  expect codes("23", `\d+`) == "23"
+  expect codes("Jo.Ann@example.com", `.+`) == "jo.ann@example.com"
+  expect codes("a @ b . c - d '", `.+`) == "a@b.c-d'"
+}
+
+test "the shape decides whether a transcriber's marks were spoken" {
+  expect codes("AB-123", `[A-Z]{2}\d{3}`) == "AB123"
+  expect codes("AB-123", `[A-Z]{2}-?\d{3}`) == "AB-123 AB123"
+  expect codes("J-O-H-N", `[a-z]+`) == "john"
+  expect codes("B.A. 12:30", `[A-Z]{2}\d{4}`) == "BA1230"
+  expect codes("1.5", `\d+`) == "(doesn't fit: 1.5)"
+}
+
+test "a known word in capitals may be letters" {
+  expect codes("AT 123", `[A-Z]{2}\d{3}`) == "AT123"
+  expect codes("OH", `[A-Z0-9]+`) == "0 O OH"
+  expect codes("BRAVO DOUBLE SEVEN", `[A-Z]\d\d`) == "B77"
+  expect codes("at 123", `[A-Z]{2}\d{3}`) == "(doesn't fit: at)"
+}
+
+test "other words aren't taken for characters" {
+  expect codes("it 123", `.+`) == "(not understood: it)"
+  expect codes("É1", `.+`) == "(not understood: É1)"
+}
+
+test "a modifier applies to the first character of a run" {
+  expect codes("double 73", `\d+`) == "7373 773"
+  expect codes("capital AB1", `\w+`) == "Ab1"
+}
+
+test "a run is the word behind each of its characters" {
+  expect sources("A1 two", `.+`) == ["A1", "A1", "two"]
+}
