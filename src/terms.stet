@@ -1,6 +1,7 @@
 // Groups a transcript's words into terms, such as "seven" or "question mark". There's only one way
 // to do that, but a term may have several readings.
 
+import ./clues
 import ./literals
 import ./vocabulary { Sense }
 import ./words { Word }
@@ -27,7 +28,7 @@ pub fn read(words: [Word]) -> List<Term> {
     terms.push(term)
   }
 
-  terms
+  clues.join(terms, keys)
 }
 
 fn term_at(words: [Word], keys: [Text], at: Size) -> Term {

@@ -6,6 +6,8 @@ pub type Kind = letter | digit
 // What words do to the words around them.
 pub type Sense =
   | plain
+  | alphabet_word
+  | as_in
   | number(Int)  // From 1 to 19, or a multiple of ten up to 90.
   | scale(Int)
   | article  // The "a" of "a hundred".
@@ -157,6 +159,7 @@ const mark_names: List<(Text, Text)> = [
 ]
 
 const senses: List<(Sense, Text)> = [
+  (:as_in, "as in, as an, is in, as for, like in"),
   (:article, "a"),
   (:joiner, "and"),
   (:repeat(2), "double"),
@@ -202,6 +205,7 @@ fn all_entries() -> Map<Text, Entry> {
   for index, names in alphabet_words {
     letter = "{Char(u8(Int('a') + index))}"
     add_reading(edit all, "{letter}, {names}", letter)
+    set_sense(edit all, names, :alphabet_word)
     set_sense(edit all, "{letter}'s", :plural(letter))
   }
 

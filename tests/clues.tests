@@ -1,0 +1,38 @@
+import ./helpers { codes, sources }
+
+test "the example in the spec" {
+  said = "B as in boy, double seven, oh, dash, twenty three"
+  expect codes(said, `[A-Z]\d{3}-\d{2}`) == "B770-23"
+  expect codes(said, `[A-Z]\d{2}[A-Z]-\d{3}`) == "B77O-203"
+  expect sources(said, `[A-Z]\d{3}-\d{2}`)
+    == ["B as in boy", "double seven", "double seven", "oh", "dash", "twenty three", "twenty three"]
+}
+
+test codes {
+  "see as in cat, Z as in zucchini, N as in New York", `\w+` => "czn"
+  "oh as in orange, oh as in zero", `\w+`                  => "o0"
+  "S as in seven, D as in dash, X as in x-ray", `.+`       => "sdx"
+  "capital B as in boy, double T as in Tom", `\w+`         => "Btt"
+  "double u as in whiskey, double u as in umbrella", `\w+` => "wuu"
+  "12AB as in boy", `\w+`                                  => "12ab"
+  "E as in école", `\w+`                                   => "e"
+  "B as in", `\w+`                                         => "(not understood: as)"
+  "as in boy", `\w+`                                       => "(not understood: as)"
+  "hello as in boy", `\w+`                                 => "(not understood: hello)"
+}
+
+test "when a letter and its clue disagree, both are offered" {
+  expect codes("B as in Paul", `[A-Z]`) == "B P"
+  expect codes("K as in cat", `[A-Z]`) == "C K"
+  expect codes("eight as in apple", `[A-Z]`) == "A"
+  expect codes("1B as in dog", `\w+`) == "1b 1d"
+}
+
+test "for and like bring in a clue only if it agrees" {
+  expect codes("B for bravo, F for Freddie, D like dog", `[A-Z0-9]+`) == "BFD"
+  expect codes("B for papa", `[A-Z0-9]+`) == "B4P"
+  expect codes("F for five", `[A-Z0-9]+`) == "F45"
+  expect codes("B for B", `[A-Z0-9]+`) == "B4B"
+  expect codes("bravo for bravo", `[A-Z0-9]+`) == "B4B"
+  expect codes("B like dog", `[A-Z0-9]+`) == "(not understood: like)"
+}
