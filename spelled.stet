@@ -54,7 +54,7 @@ NoFit is Shown {
 pub fn parse(transcript: Str, expected: Shape, options: Options = Options {}) -> Parsed
     fails NoFit {
   said = words.split(transcript)
-  all_terms = terms.read(said)
+  all_terms = terms.read(said, expected.takes_whole_words)
   all_phrases = phrases.read(all_terms)
   readings = graph.build(all_phrases, all_terms.size, expected)
   if not readings.has_path() {

@@ -21,6 +21,7 @@ pub fn written(word: Word) -> List<Reading> {
   texts.map(text => Reading { text, manner: :written })
 }
 
-fn is_ordinary(key: Str) -> Bool {
+// Whether it's made of letters, like "smith" or "o'brien".
+pub fn is_ordinary(key: Str) -> Bool {
   key.bytes.any(c => c.is_letter()) and key.bytes.all(c => c.is_letter() or c == '\'')
 }

@@ -43,6 +43,7 @@ fn Modifiers.apply(self, operand: Phrase) -> List<List<Glyph>> {
   if (@kind == :letter or @case is not none) and not first.is_letter() { return [] }
 
   times = @times else 1
+  if operand.manner == :whole_word and (times > 1 or @kind is not none) { return [] }
   if operand.manner == :named {
     return [repeated(operand.glyphs.map(glyph => Glyph { ..glyph, case: @case }), times)]
   }

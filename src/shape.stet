@@ -7,11 +7,19 @@ import ./pattern
 pub data Run { allowed: AsciiSet, least: Size, most: Size? }
 
 // A code fits a shape if it can be cut into the runs of any one of its forms.
-pub type Shape { internal forms: List<List<Run>> }
+pub type Shape { internal forms: List<List<Run>>, pub readonly takes_whole_words: Bool }
 
-// Makes a shape from a pattern such as `[A-Z]{2}\d{5}`, which has to match the whole code.
-pub fn Shape.new(text: Str) -> Shape fails pattern.PatternError {
-  Shape { forms: pattern.read(text) }
+// Makes a shape from a pattern such as `[A-Z]{2}\d{5}`, which has to match the whole code. With
+// `whole_words`, the speaker may say a word such as "smith" and not spell it.
+pub fn Shape.new(text: Str, whole_words: Bool = false) -> Shape fails pattern.PatternError {
+  Shape { forms: pattern.read(text), takes_whole_words: whole_words }
+}
+
+// The shape of an ordinary email address, in which whole words may be said.
+pub fn Shape.email() -> Shape {
+  Shape.new(`[\w.%+'-]+@[A-Za-z0-9][A-Za-z0-9.-]*\.[A-Za-z]{2,}`, whole_words: true) catch e {
+    panic("the pattern is valid: {e}")
+  }
 }
 
 pub fn Shape.fits(self, code: Str) -> Bool { @forms.any(runs => fills(runs, code.bytes)) }

@@ -4,10 +4,11 @@
 import ./clues
 import ./literals
 import ./vocabulary { Sense }
+import ./whole_words
 import ./words { Word }
 
-// Whether the words are a name for the characters, or are the characters themselves.
-pub type Manner = named | written
+// How words give characters: as "seven" does, as "AB123" does, or as "smith" does.
+pub type Manner = named | written | whole_word
 
 // Letters are in lower case, since a transcriber can't hear capitals.
 pub data Reading { text: Text, manner: Manner }
@@ -17,9 +18,10 @@ pub data Term {
   words: List<Size>,
   readings: List<Reading> = [],
   sense: Sense = :plain,
+  is_everyday: Bool = false,
 }
 
-pub fn read(words: [Word]) -> List<Term> {
+pub fn read(words: [Word], takes_whole_words: Bool) -> List<Term> {
   keys = words.map(word => word.key())
   var terms = List<Term>(), at: Size = 0
   while at < keys.size {
@@ -28,12 +30,15 @@ pub fn read(words: [Word]) -> List<Term> {
     terms.push(term)
   }
 
-  clues.join(terms, keys)
+  terms = clues.join(terms, keys)
+  if takes_whole_words { whole_words.allow(edit terms, keys) }
+  terms
 }
 
 fn term_at(words: [Word], keys: [Text], at: Size) -> Term {
   word = words[at]
-  var term = known_term(keys, at) else return Term { words: [at], readings: literals.written(word) }
+  var term = known_term(keys, at)
+    else return Term { words: [at], readings: literals.written(word), is_everyday: true }
 
   // A known word in capitals, such as "AT", may also be letters that were run together.
   if term.words.size == 1 and word.text.size > 1 and word.is_in_capitals() {
@@ -48,7 +53,12 @@ fn known_term(keys: [Text], at: Size) -> Term? {
   for size in reverse 1..min(vocabulary.longest_entry, keys.size - at) + 1 {
     entry = vocabulary.find(keys[at..at + size].join(" ")) else continue
     readings = entry.readings.map(text => Reading { text, manner: :named })
-    return Term { words: indexes(at, at + size), readings, sense: entry.sense }
+    return Term {
+      words: indexes(at, at + size),
+      readings,
+      sense: entry.sense,
+      is_everyday: entry.is_everyday,
+    }
   }
 
   none

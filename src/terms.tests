@@ -1,7 +1,7 @@
 import ./words
 
 fn readings(transcript: Str) -> List<List<Text>> {
-  read(words.split(transcript)).map(term => term.readings.map(reading => reading.text))
+  read(words.split(transcript), false).map(term => term.readings.map(reading => reading.text))
 }
 
 test readings {

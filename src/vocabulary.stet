@@ -21,6 +21,8 @@ pub data Entry {
   // The characters that the words may stand for, with letters in lower case.
   readings: List<Text> = [],
   sense: Sense = :plain,
+  // Whether a name or an address may well have this as a whole word.
+  is_everyday: Bool = false,
 }
 
 // Each letter's word in the NATO alphabet comes first. The rest are other spellings of it, and the
@@ -49,7 +51,7 @@ const alphabet_words: List<Text> = [
   "uniform, union, uncle",
   "victor",
   "whiskey, whisky, william",
-  "x ray, xray",
+  "xray, x ray",
   "yankee, young, yoke",
   "zulu, zebra",
 ]
@@ -185,6 +187,11 @@ const digit_plurals: List<(Text, Text)> = [
   ("nine", "nines"),
 ]
 
+// These are everyday words, as are the alphabets and the names of letters. The package's own spoken
+// form depends on the usual names of digits, marks and cases not being among them.
+const everyday_words = "and, ate, bang, big, cap, dollar, fife, for, fore, letter, little, lower, "
+  + "pipe, point, pound, quad, quote, small, star, stroke, to, too, tree, upper, won"
+
 const entries: Map<Text, Entry> = all_entries()
 
 // The most words that any entry has.
@@ -200,16 +207,25 @@ pub fn is_number_word(key: Str) -> Bool {
   key.size > 1 and (is_numeric or entry.readings.has("0"))
 }
 
+pub fn is_nato_word(key: Str) -> Bool { alphabet_words.any(names => usual(names) == key) }
+
+fn usual(names: Str) -> Str { names.cut(',').0 }
+
 fn all_entries() -> Map<Text, Entry> {
   var all = Map<Text, Entry>()
   for index, names in alphabet_words {
     letter = "{Char(u8(Int('a') + index))}"
     add_reading(edit all, "{letter}, {names}", letter)
     set_sense(edit all, names, :alphabet_word)
+    set_everyday(edit all, names)
     set_sense(edit all, "{letter}'s", :plural(letter))
   }
 
-  for (letter, names) in letter_names { add_reading(edit all, names, letter) }
+  for (letter, names) in letter_names {
+    add_reading(edit all, names, letter)
+    set_everyday(edit all, names)
+  }
+
   for (mark, names) in mark_names { add_reading(edit all, names, mark) }
   for digit, names in digit_names { add_number(edit all, "{digit}, {names}", digit) }
   for (number, names) in number_names { add_number(edit all, names, number) }
@@ -217,6 +233,7 @@ fn all_entries() -> Map<Text, Entry> {
   for (singular, names) in digit_plurals { set_sense(edit all, names, :plural(singular)) }
   for (sense, names) in senses { set_sense(edit all, names, sense) }
   for reading in ["w", "uu"] { add_reading(edit all, "double u, double you", reading) }
+  set_everyday(edit all, everyday_words)
   all
 }
 
@@ -233,4 +250,8 @@ fn add_number(edit all: Map<Text, Entry>, names: Str, number: Int) {
 
 fn set_sense(edit all: Map<Text, Entry>, names: Str, sense: Sense) {
   for name in names.split_text(", ") { all.get_or_insert(name, Entry {}).sense = sense }
+}
+
+fn set_everyday(edit all: Map<Text, Entry>, names: Str) {
+  for name in names.split_text(", ") { all.get_or_insert(name, Entry {}).is_everyday = true }
 }

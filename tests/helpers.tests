@@ -2,7 +2,12 @@ import spelled { Shape }
 
 // The codes that a transcript may mean, with spaces between them, or else why there are none.
 pub fn codes(transcript: Str, pattern: Str) -> Text {
-  shape = Shape.new(pattern) catch e { panic("{e}") }
+  outcome(transcript, Shape.new(pattern) catch e { panic("{e}") })
+}
+
+pub fn addresses(transcript: Str) -> Text { outcome(transcript, Shape.email()) }
+
+pub fn outcome(transcript: Str, shape: Shape) -> Text {
   found = spelled.parse(transcript, shape) catch e {
     return match e {
       :not_understood(word) => "(not understood: {word.text})"

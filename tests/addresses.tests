@@ -1,0 +1,35 @@
+import spelled { Shape }
+import ./helpers { addresses, outcome }
+
+test addresses {
+  "John dot Smith at Gmail dot com."            => "john.smith@gmail.com"
+  "j underscore o'brien ninety nine at x.co.uk" => "j_o'brien909@x.co.uk j_o'brien99@x.co.uk"
+  "ann plus shop at B as in boy T dot com"      => "ann+shop@bt.com"
+  "capital anna at my hyphen host dot org"      => "Anna@my-host.org"
+  "anna@example.com"                            => "anna@example.com"
+  "star at new york dot gov"                    => "star@newyork.gov"
+  "anna at example"                             => "(too short)"
+  "anna at at example dot com"                  => "(doesn't fit: at)"
+  "zoë at example dot com"                      => "(not understood: zoë)"
+  "double anna at example dot com"              => "(not understood: double)"
+}
+
+test "a word that's also a letter may be either" {
+  expect addresses("mike smith at x dot com") == "mikesmith@x.com msmith@x.com"
+  expect addresses("jay at x dot com") == "j@x.com jay@x.com"
+  expect addresses("j king at x dot com") == "jk@x.com jking@x.com"
+}
+
+test "three letters in a row are a spelling" {
+  expect addresses("juliet oscar hotel november at x dot com") == "john@x.com"
+}
+
+test "a name may be a letter once the speaker spells with an alphabet" {
+  expect addresses("john dot king at x dot com") == "john.king@x.com"
+  expect addresses("john dot lincoln edward edward at x dot com") == "j.lee@x.com john.lee@x.com"
+}
+
+test "any shape can take whole words" {
+  expect outcome("summer twenty seven", Shape.new(`[A-Z]+\d\d`, whole_words: true)) == "SUMMER27"
+  expect outcome("summer twenty seven", Shape.new(`[A-Z]+\d\d`)) == "(not understood: summer)"
+}
