@@ -10,6 +10,7 @@ import ./src/pattern
 import ./src/phrases
 import ./src/search
 import ./src/shape
+import ./src/speech
 import ./src/terms
 import ./src/words
 
@@ -73,4 +74,17 @@ pub fn parse(transcript: Str, expected: Shape, options: Options = Options {}) ->
   })
 
   if found.size == 1 { :one(found[0]) } else { :several(found, differences.between(codes)) }
+}
+
+pub data WrongShape {}
+
+WrongShape is Shown {
+  fn text(self) -> Text { "the code doesn't fit the expected shape" }
+}
+
+// Returns words for reading a code aloud, such as "B as in bravo, seven, dash". With the same
+// shape, `parse` reads them as this code and no other.
+pub fn speak(code: Str, expected: Shape) -> Text fails WrongShape {
+  if not expected.fits(code) { fail WrongShape {} }
+  speech.say(code, expected)
 }

@@ -51,7 +51,7 @@ const alphabet_words: List<Text> = [
   "uniform, union, uncle",
   "victor",
   "whiskey, whisky, william",
-  "xray, x ray",
+  "x-ray, x ray, xray",
   "yankee, young, yoke",
   "zulu, zebra",
 ]
@@ -207,7 +207,18 @@ pub fn is_number_word(key: Str) -> Bool {
   key.size > 1 and (is_numeric or entry.readings.has("0"))
 }
 
-pub fn is_nato_word(key: Str) -> Bool { alphabet_words.any(names => usual(names) == key) }
+pub fn is_nato_word(key: Str) -> Bool {
+  alphabet_words.any(names => usual(names).replace("-", "") == key)
+}
+
+// The name of a printable character, which has no other reading.
+pub fn usual_name(character: u8) -> Text {
+  if character.is_letter() { return usual(alphabet_words[character.lower_ascii() - 'a']) }
+  if character.is_digit() { return usual(digit_names[character - '0']) }
+  (_, names) = mark_names.first_where(((mark, _)) => mark[0] == character)
+    else panic("every printable character has a name")
+  usual(names)
+}
 
 fn usual(names: Str) -> Str { names.cut(',').0 }
 
