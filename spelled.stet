@@ -5,6 +5,7 @@ pub module
 
 import ./src/candidates
 import ./src/differences
+import ./src/fillers
 import ./src/graph
 import ./src/pattern
 import ./src/phrases
@@ -19,12 +20,19 @@ pub type PatternError = pattern.PatternError
 pub type PatternMistake = pattern.Mistake
 pub type Candidate = candidates.Candidate
 pub type Character = candidates.Character
+pub type Role = candidates.Role
 pub type Word = words.Word
 pub type Difference = differences.Difference
+pub type Fillers = fillers.Fillers
+pub type BadFiller = fillers.BadFiller
+
+// Fillers that most callers will want to declare.
+pub const hesitations: List<Text> = ["ah", "er", "erm", "hm", "hmm", "mm", "uh", "uhm", "um", "umm"]
 
 pub type CandidateLimit = Int where it >= 1
 
 pub data Options {
+  fillers: Fillers = Fillers.empty(),
   // Each ambiguous word can double the candidates, so only this many are listed.
   max_candidates: CandidateLimit = 1000,
 }
@@ -55,8 +63,9 @@ NoFit is Shown {
 pub fn parse(transcript: Str, expected: Shape, options: Options = Options {}) -> Parsed
     fails NoFit {
   said = words.split(transcript)
-  all_terms = terms.read(said, expected.takes_whole_words)
-  all_phrases = phrases.read(all_terms)
+  keys = words.keys(said)
+  all_terms = terms.read(said, keys, options.fillers, expected.takes_whole_words)
+  all_phrases = phrases.read(all_terms) + phrases.skipping_fillers(all_terms, keys, options.fillers)
   readings = graph.build(all_phrases, all_terms.size, expected)
   if not readings.has_path() {
     stuck_at = readings.terms_reached

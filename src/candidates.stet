@@ -9,12 +9,19 @@ import ./words { Word }
 // as those of "double seven" do.
 pub data Character { value: Char, words: List<Size> }
 
+// What a word does in a candidate.
+pub type Role =
+  | spelling  // It's behind at least one character.
+  | filler
+
 pub data Candidate {
   text: Text,
   // One for each character of the text.
   characters: List<Character>,
   // Every word of the transcript.
   words: List<Word>,
+  // One for each word.
+  roles: List<Role>,
 }
 
 // The words behind the character at a position, with spaces between them.
@@ -25,11 +32,13 @@ pub fn Candidate.words_behind(self, position: Size) -> Text {
 }
 
 pub fn from_path(path: [Edge], phrases: [Phrase], terms: [Term], words: [Word]) -> Candidate {
-  var candidate = Candidate { text: "", characters: [], words: copy words }
+  roles = List.filled(words.size, Role.filler)
+  var candidate = Candidate { text: "", characters: [], words: copy words, roles }
   for edge in path {
     phrase = phrases[edge.phrase else continue]
     if edge.character is some(character) {
       behind = phrase.sources.flat_map(term => terms[term].words)
+      for word in behind { candidate.roles[word] = :spelling }
       candidate.text.push(character)
       candidate.characters.push(Character { value: Char(character), words: behind })
     }

@@ -2,26 +2,32 @@
 
 import ./terms { Reading, Term }
 
-// `keys` has the key of each of the transcript's words.
+// Noise may come between the three parts, or may turn out to be one of them, as in "B like boy" or
+// "O as in okay". `keys` has the key of each of the transcript's words.
 pub fn join(terms: [Term], keys: [Text]) -> List<Term> {
-  var joined = List<Term>(), at: Size = 0
-  while at < terms.size {
-    if terms[at..] is [head, link, clue, ..]
-        and readings_of(head, link, clue, keys) is some(readings) {
-      joined.push(Term { words: head.words + link.words + clue.words, readings })
-      at += 3
-    } else {
-      joined.push(terms[at])
-      at += 1
+  var joined = List<Term>()
+  for term in terms {
+    if joined.last_items(2) is [head, link]
+        and readings_of(head, link, term, keys) is some(readings) {
+      whole = Term { words: head.words + link.words + term.words, readings, sense: :with_clue }
+      joined.truncate(joined.size - 2)
+      joined.push(whole)
+    } else if not term.is_noise or is_link(term, keys) {
+      if joined.last() is some(unused) and unused.is_noise { _ = joined.pop() }
+      joined.push(term)
     }
   }
 
   joined
 }
 
+fn is_link(term: Term, keys: [Text]) -> Bool {
+  term.sense == :as_in or keys[term.words[0]] == "for" or keys[term.words[0]] == "like"
+}
+
 // Returns none if the three terms aren't a letter and its clue.
 fn readings_of(head: Term, link: Term, clue: Term, keys: [Text]) -> List<Reading>? {
-  if head.readings.is_empty() { return none }
+  if head.readings.is_empty() or head.is_noise or not is_link(link, keys) { return none }
   initial = keys[clue.words[0]][0]
   agreed = head.readings.filter(reading => {
     // The second case is for "oh as in zero".
@@ -29,17 +35,14 @@ fn readings_of(head: Term, link: Term, clue: Term, keys: [Text]) -> List<Reading
   })
 
   if link.sense == :as_in {
-    return if agreed.is_empty() { either(head.readings, initial) } else { agreed }
+    if not agreed.is_empty() { return agreed }
+    return if clue.is_noise { none } else { either(head.readings, initial) }
   }
 
-  // These two links have other meanings, as in "F for five" or "B for papa", so they need a clue
+  // The other links have other meanings, as in "F for five" or "B for papa", so they need a clue
   // that agrees and can't be anything else.
-  is_link = keys[link.words[0]] == "for" or keys[link.words[0]] == "like"
-  if is_link and head.sense != :alphabet_word and is_plain_word(clue) and not agreed.is_empty() {
-    return agreed
-  }
-
-  none
+  is_bare = head.sense is not :alphabet_word | :with_clue
+  if is_bare and is_plain_word(clue) and not agreed.is_empty() { agreed } else { none }
 }
 
 // If a letter and its clue disagree, either may be the one that's right. In "B as in Paul" the

@@ -60,6 +60,11 @@ fn Builder.follow(
   shape: Shape,
   place: Place,
 ) {
+  if phrase.glyphs.is_empty() {
+    @link(from, State { spot: :before_term(phrase.to), place }, index, none)
+    return
+  }
+
   is_last = done + 1 == phrase.glyphs.size
   spot: Spot = if is_last { :before_term(phrase.to) } else { :in_phrase(index, done + 1) }
   for step in shape.steps(place) {

@@ -1,9 +1,10 @@
 // A phrase is one way to read some neighboring terms, whatever the shape. A way to read the whole
 // transcript is a chain of phrases, each starting where the one before it ends.
 
+import ./fillers { Fillers }
 import ./modifiers
 import ./numbers
-import ./terms { Manner, Term, indexes }
+import ./terms { Manner, Term, filler_ends, indexes }
 import ./vocabulary { Case }
 
 // A character as it was said. A letter is kept in lower case, and `case` is what was said of it.
@@ -13,6 +14,7 @@ pub data Phrase {
   // It covers the terms in from..to, and there's at least one.
   from: Size,
   to: Size,
+  // There are none if the terms are skipped.
   glyphs: List<Glyph>,
   // The terms that spell the glyphs.
   sources: List<Size>,
@@ -30,6 +32,13 @@ pub fn Glyph.within(self, allowed: AsciiSet) -> u8? {
 pub fn read(terms: [Term]) -> List<Phrase> {
   plain = List.filled_by(terms.size, at => plain_phrases(terms, at))
   indexes(0, terms.size).flat_map(at => plain[at] + modifiers.starting_at(terms, at, plain))
+}
+
+// The phrases that skip a filler which also has a meaning.
+pub fn skipping_fillers(terms: [Term], keys: [Text], fillers: Fillers) -> List<Phrase> {
+  indexes(0, terms.size).flat_map(from => {
+    filler_ends(terms, from, keys, fillers).map(to => Phrase { from, to, glyphs: [], sources: [] })
+  })
 }
 
 // The phrases that start at a term, apart from those that start with a modifier.

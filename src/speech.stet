@@ -19,6 +19,23 @@ fn say_character(character: u8, shape: Shape) -> Text {
   if character is 'A'..='Z' { "capital {letter}" } else { "lowercase {letter}" }
 }
 
+const spoken_words: Set<Text> = all_spoken_words()
+
+// Whether a word, given by its key, can be part of a code's spoken form.
+pub fn uses_word(key: Str) -> Bool { spoken_words.has(key) }
+
+fn all_spoken_words() -> Set<Text> {
+  var all = Set<Text>()
+  all.extend(["as", "in", "capital", "lowercase"])
+  for code in 32..127 {
+    character = u8(code)
+    if character.is_letter() { all.add("{Char(character.lower_ascii())}") }
+    for word in vocabulary.usual_name(character).words() { all.add(word) }
+  }
+
+  all
+}
+
 // Whether some part of the shape would hear the bare letter in the other case.
 fn needs_case(letter: u8, shape: Shape) -> Bool {
   bare = Glyph { character: letter.lower_ascii() }

@@ -2,6 +2,7 @@
 // to do that, but a term may have several readings.
 
 import ./clues
+import ./fillers { Fillers }
 import ./literals
 import ./vocabulary { Sense }
 import ./whole_words
@@ -19,10 +20,16 @@ pub data Term {
   readings: List<Reading> = [],
   sense: Sense = :plain,
   is_everyday: Bool = false,
+  // It's part of a filler that has no other meaning.
+  is_noise: Bool = false,
 }
 
-pub fn read(words: [Word], takes_whole_words: Bool) -> List<Term> {
-  keys = words.map(word => word.key())
+// The index of the word after the term.
+pub fn Term.end(self) -> Size { @words[@words.size - 1] + 1 }
+
+// Noise is left out, so that it can come anywhere, as in "double, um, seven". `keys` has the key of
+// each word.
+pub fn read(words: [Word], keys: [Text], fillers: Fillers, takes_whole_words: Bool) -> List<Term> {
   var terms = List<Term>(), at: Size = 0
   while at < keys.size {
     term = term_at(words, keys, at)
@@ -30,7 +37,9 @@ pub fn read(words: [Word], takes_whole_words: Bool) -> List<Term> {
     terms.push(term)
   }
 
+  mark_noise(edit terms, words, keys, fillers)
   terms = clues.join(terms, keys)
+  terms.retain(term => not term.is_noise)
   if takes_whole_words { whole_words.allow(edit terms, keys) }
   terms
 }
@@ -62,6 +71,34 @@ fn known_term(keys: [Text], at: Size) -> Term? {
   }
 
   none
+}
+
+// For each filler that's made of whole terms and starts at a term, returns the term after it.
+pub fn filler_ends(terms: [Term], from: Size, keys: [Text], fillers: Fillers) -> List<Size> {
+  fillers.ends_from(keys, terms[from].words[0]).filter_map(end => {
+    last = try terms[from..].find_where(term => term.end() >= end)
+    if terms[from + last].end() == end { Size(from + last + 1) } else { none }
+  })
+}
+
+// A filler whose terms could all be part of the code, such as "oh" or "I see", isn't noise. The
+// shape decides whether to skip it.
+fn mark_noise(edit terms: List<Term>, words: [Word], keys: [Text], fillers: Fillers) {
+  var from: Size = 0
+  while from < terms.size {
+    if filler_ends(terms, from, keys, fillers).max() is some(to)
+        and not terms[from..to].all(term => has_meaning(term, words)) {
+      for edit term in terms[from..to] { term.is_noise = true }
+      from = to
+    } else {
+      from += 1
+    }
+  }
+}
+
+// "AH" may be two letters, but "uh-huh" isn't five or six.
+fn has_meaning(term: Term, words: [Word]) -> Bool {
+  term.readings.any(reading => reading.manner == :named or words[term.words[0]].is_in_capitals())
 }
 
 pub fn indexes(from: Size, to: Size) -> List<Size> { List.filled_by(to - from, i => from + i) }

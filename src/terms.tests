@@ -1,7 +1,10 @@
+import ./fillers { Fillers }
 import ./words
 
 fn readings(transcript: Str) -> List<List<Text>> {
-  read(words.split(transcript), false).map(term => term.readings.map(reading => reading.text))
+  said = words.split(transcript)
+  terms = read(said, words.keys(said), Fillers.empty(), false)
+  terms.map(term => term.readings.map(reading => reading.text))
 }
 
 test readings {

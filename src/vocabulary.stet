@@ -8,6 +8,7 @@ pub type Sense =
   | plain
   | alphabet_word
   | as_in
+  | with_clue    // A letter that has been joined to its clue.
   | number(Int)  // From 1 to 19, or a multiple of ten up to 90.
   | scale(Int)
   | article  // The "a" of "a hundred".

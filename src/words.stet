@@ -51,3 +51,5 @@ fn parts_of(text: Str) -> List<Str> {
 internal fn Word.key(self) -> Text { @text.lower_ascii().replace("’", "'") }
 
 internal fn Word.is_in_capitals(self) -> Bool { @text == @text.upper_ascii() }
+
+pub fn keys(words: [Word]) -> List<Text> { words.map(word => word.key()) }

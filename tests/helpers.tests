@@ -1,4 +1,4 @@
-import spelled { Shape }
+import spelled { Options, Shape }
 
 // The codes that a transcript may mean, with spaces between them, or else why there are none.
 pub fn codes(transcript: Str, pattern: Str) -> Text {
@@ -7,8 +7,8 @@ pub fn codes(transcript: Str, pattern: Str) -> Text {
 
 pub fn addresses(transcript: Str) -> Text { outcome(transcript, Shape.email()) }
 
-pub fn outcome(transcript: Str, shape: Shape) -> Text {
-  found = spelled.parse(transcript, shape) catch e {
+pub fn outcome(transcript: Str, shape: Shape, options: Options = Options {}) -> Text {
+  found = spelled.parse(transcript, shape, options) catch e {
     return match e {
       :not_understood(word) => "(not understood: {word.text})"
       :does_not_fit(word) => "(doesn't fit: {word.text})"

@@ -1,4 +1,4 @@
-import spelled { Shape, WrongShape }
+import spelled { Fillers, Options, Shape, WrongShape }
 
 fn spoken(code: Str, pattern: Str) -> Text { spelled.speak(code, Shape.new(pattern)) }
 
@@ -36,6 +36,17 @@ const patterns: List<Text> = [`.*`, `[^a-z]*[^A-Z]*.*`, `[A-Z]*.*|[a-z]*.*`, `.{
 test "any code reads back alone" (characters: List<Printable>, whole_words: Bool) {
   code = characters.map(c => "{Char(c)}").join("")
   for pattern in patterns { expect reads_back(code, Shape.new(pattern, whole_words)) }
+}
+
+// Single letters, and phrases that overlap the spoken form, are the fillers that come closest to
+// it.
+test "no filler that can be declared changes how a code reads back" (characters: List<Printable>) {
+  code = "AaI1" + characters.map(c => "{Char(c)}").join("")
+  fillers =
+    Fillers.new(["a", "i", "1", "-", "oh", "like", "as if", "a bit", "well one", "one moment"])
+  shape = Shape.new(`.*`, whole_words: true)
+  parsed = spelled.parse(spelled.speak(code, shape), shape, Options { fillers })
+  expect parsed is :one(only) and only.text == code
 }
 
 test "an email address reads back alone" {

@@ -1,0 +1,52 @@
+import spelled { BadFiller, Fillers, Options, Shape }
+import ./helpers { codes, outcome }
+
+fn chatty() -> Options {
+  more: List<Text> = ["okay", "like", "oh", "you know", "I see", "uh-huh", "it's", "-"]
+  Options { fillers: Fillers.new(spelled.hesitations + more) }
+}
+
+fn heard(transcript: Str, pattern: Str) -> Text {
+  outcome(transcript, Shape.new(pattern), chatty())
+}
+
+test "only declared fillers are skipped" {
+  expect codes("um one", `\d`) == "(not understood: um)"
+  expect heard("Um, it’s one, you know, two, uh-huh", `.+`) == "12"
+  expect heard("one please", `\d`) == "(not understood: please)"
+  expect heard("one know", `\d`) == "(not understood: know)"
+  expect heard("um", `\d`) == "(too short)"
+}
+
+test "a filler can come in the middle of a phrase" {
+  expect heard("double, um, seven, twenty, er, like, three", `\d{4}`) == "7723"
+  expect heard("B, like, uh, as in, um, boy", `.+`) == "b"
+  expect heard("B like, um, boy, like, dog", `.+`) == "bd"
+}
+
+test "a filler can be a clue" { expect heard("O as in okay, seven", `.+`) == "o7" }
+
+test "the shape decides about a filler that could be part of the code" {
+  expect heard("oh one two", `\d{2}`) == "12"
+  expect heard("oh one two", `\d+`) == "012 12"
+  expect heard("I see one", `\w+`) == "1 ic1"
+  expect heard("AH 1", `[A-Z]*\d`) == "1 AH1"
+  expect heard("A - 1", `.+`) == "a-1 a1"
+}
+
+test "a filler isn't a whole word" {
+  expect outcome("um anna at, er, x dot com", Shape.email(), chatty()) == "anna@x.com"
+}
+
+test "each word has a role" {
+  :one(only) =
+    spelled.parse("oh, double um seven", Shape.new(`\d\d`), chatty()) else panic("one fits")
+  expect only.roles == [:filler, :spelling, :filler, :spelling]
+  expect only.words_behind(0) == "double seven"
+}
+
+test "words that the spoken form needs can't be fillers" {
+  filler: Text = each("Seven", "as in", "dash one", "capital", "alpha", "a as in alpha", "", ",")
+  expect Fillers.new(["um", filler]) fails BadFiller { .. }
+  expect "{BadFiller { filler }}".starts_with("\"{filler}\" can't be a filler")
+}
