@@ -4,6 +4,7 @@
 pub module
 
 import ./src/candidates
+import ./src/corrections
 import ./src/differences
 import ./src/fillers
 import ./src/graph
@@ -65,13 +66,21 @@ pub fn parse(transcript: Str, expected: Shape, options: Options = Options {}) ->
   said = words.split(transcript)
   keys = words.keys(said)
   all_terms = terms.read(said, keys, options.fillers, expected.takes_whole_words)
-  all_phrases = phrases.read(all_terms) + phrases.skipping_fillers(all_terms, keys, options.fillers)
-  readings = graph.build(all_phrases, all_terms.size, expected)
+  spellings = phrases.read(all_terms)
+  take_backs = corrections.read(all_terms, spellings, keys)
+  var all_phrases =
+    spellings + phrases.skipping_fillers(all_terms, keys, options.fillers) + take_backs.likely
+  var readings = graph.build(all_phrases, all_terms.size, expected)
+  if not readings.has_path() and not take_backs.unlikely.is_empty() {
+    all_phrases.extend(take_backs.unlikely)
+    readings = graph.build(all_phrases, all_terms.size, expected)
+  }
+
   if not readings.has_path() {
     stuck_at = readings.terms_reached
     term = all_terms.get(stuck_at) else fail NoFit.too_short
     word = said[term.words[0]]
-    if all_phrases.any(phrase => phrase.from == stuck_at) { fail NoFit.does_not_fit(word) }
+    if spellings.any(phrase => phrase.from == stuck_at) { fail NoFit.does_not_fit(word) }
     fail NoFit.not_understood(word)
   }
 

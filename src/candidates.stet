@@ -13,6 +13,8 @@ pub data Character { value: Char, words: List<Size> }
 pub type Role =
   | spelling  // It's behind at least one character.
   | filler
+  | correction  // Such as "sorry".
+  | taken_back  // By the next correction.
 
 pub data Candidate {
   text: Text,
@@ -32,13 +34,20 @@ pub fn Candidate.words_behind(self, position: Size) -> Text {
 }
 
 pub fn from_path(path: [Edge], phrases: [Phrase], terms: [Term], words: [Word]) -> Candidate {
+  // The words that are in no term are noise.
   roles = List.filled(words.size, Role.filler)
   var candidate = Candidate { text: "", characters: [], words: copy words, roles }
-  for edge in path {
-    phrase = phrases[edge.phrase else continue]
-    if edge.character is some(character) {
-      behind = phrase.sources.flat_map(term => terms[term].words)
-      for word in behind { candidate.roles[word] = :spelling }
+  for edges in path.chunks_by(edge => edge.phrase) {
+    phrase = phrases[edges[0].phrase else continue]
+    if phrase.is_filler { continue }
+    for term in terms[phrase.from..phrase.to] {
+      role: Role = if term.is_correction() { :correction } else { :taken_back }
+      for word in term.words { candidate.roles[word] = role }
+    }
+
+    behind = phrase.sources.flat_map(term => terms[term].words)
+    for word in behind { candidate.roles[word] = :spelling }
+    for character in edges.filter_map(edge => edge.character) {
       candidate.text.push(character)
       candidate.characters.push(Character { value: Char(character), words: behind })
     }

@@ -36,7 +36,7 @@ fn readings_of(head: Term, link: Term, clue: Term, keys: [Text]) -> List<Reading
 
   if link.sense == :as_in {
     if not agreed.is_empty() { return agreed }
-    return if clue.is_noise { none } else { either(head.readings, initial) }
+    return if clue.is_noise or clue.is_correction() { none } else { either(head.readings, initial) }
   }
 
   // The other links have other meanings, as in "F for five" or "B for papa", so they need a clue

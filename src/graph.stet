@@ -65,11 +65,15 @@ fn Builder.follow(
     return
   }
 
-  is_last = done + 1 == phrase.glyphs.size
-  spot: Spot = if is_last { :before_term(phrase.to) } else { :in_phrase(index, done + 1) }
+  left = phrase.glyphs.size - done - 1
   for step in shape.steps(place) {
-    if phrase.glyphs[done].within(step.allowed) is some(character) {
-      @link(from, State { spot, place: step.to }, index, character)
+    character = phrase.glyphs[done].within(step.allowed) else continue
+    if left > 0 {
+      @link(from, State { spot: :in_phrase(index, done + 1), place: step.to }, index, character)
+    }
+
+    if left <= phrase.spare {
+      @link(from, State { spot: :before_term(phrase.to), place: step.to }, index, character)
     }
   }
 }

@@ -13,7 +13,7 @@ pub fn starting_at(terms: [Term], from: Size, plain: [List<Phrase>]) -> List<Phr
   var found = List<Phrase>(), modifiers = Modifiers {}
   for next in from + 1..terms.size {
     if not modifiers.add(terms[next - 1].sense) { break }
-    for operand in plain[next] {
+    for operand in operand_starts(terms, next).flat_map(start => plain[start]) {
       sources = indexes(from, next) + operand.sources
       for glyphs in modifiers.apply(operand) {
         found.push(Phrase { ..operand, from, glyphs, sources })
@@ -22,6 +22,17 @@ pub fn starting_at(terms: [Term], from: Size, plain: [List<Phrase>]) -> List<Phr
   }
 
   found
+}
+
+// A modifier can outlast a correction, so "double seven, sorry, eight" may be 88.
+fn operand_starts(terms: [Term], first: Size) -> List<Size> {
+  var starts: List<Size> = [first]
+  for start in first + 2..terms.size by 2 {
+    if terms[start - 1].sense != :correction { break }
+    starts.push(start)
+  }
+
+  starts
 }
 
 // Returns false if the sense isn't that of a modifier which can be added.

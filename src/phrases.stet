@@ -16,8 +16,12 @@ pub data Phrase {
   to: Size,
   // There are none if the terms are skipped.
   glyphs: List<Glyph>,
-  // The terms that spell the glyphs.
+  // How many of the last glyphs may be left out.
+  spare: Size = 0,
+  // The terms that spell the glyphs. Any others are a filler, or else a correction and what it
+  // takes back.
   sources: List<Size>,
+  is_filler: Bool = false,
   manner: Manner = :named,
 }
 
@@ -37,7 +41,8 @@ pub fn read(terms: [Term]) -> List<Phrase> {
 // The phrases that skip a filler which also has a meaning.
 pub fn skipping_fillers(terms: [Term], keys: [Text], fillers: Fillers) -> List<Phrase> {
   indexes(0, terms.size).flat_map(from => {
-    filler_ends(terms, from, keys, fillers).map(to => Phrase { from, to, glyphs: [], sources: [] })
+    filler_ends(terms, from, keys, fillers)
+      .map(to => Phrase { from, to, glyphs: [], sources: [], is_filler: true })
   })
 }
 

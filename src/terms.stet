@@ -2,6 +2,7 @@
 // to do that, but a term may have several readings.
 
 import ./clues
+import ./corrections
 import ./fillers { Fillers }
 import ./literals
 import ./vocabulary { Sense }
@@ -27,6 +28,8 @@ pub data Term {
 // The index of the word after the term.
 pub fn Term.end(self) -> Size { @words[@words.size - 1] + 1 }
 
+pub fn Term.is_correction(self) -> Bool { @sense is :correction | :restart }
+
 // Noise is left out, so that it can come anywhere, as in "double, um, seven". `keys` has the key of
 // each word.
 pub fn read(words: [Word], keys: [Text], fillers: Fillers, takes_whole_words: Bool) -> List<Term> {
@@ -40,6 +43,7 @@ pub fn read(words: [Word], keys: [Text], fillers: Fillers, takes_whole_words: Bo
   mark_noise(edit terms, words, keys, fillers)
   terms = clues.join(terms, keys)
   terms.retain(term => not term.is_noise)
+  terms = corrections.join(terms)
   if takes_whole_words { whole_words.allow(edit terms, keys) }
   terms
 }
@@ -98,7 +102,10 @@ fn mark_noise(edit terms: List<Term>, words: [Word], keys: [Text], fillers: Fill
 
 // "AH" may be two letters, but "uh-huh" isn't five or six.
 fn has_meaning(term: Term, words: [Word]) -> Bool {
-  term.readings.any(reading => reading.manner == :named or words[term.words[0]].is_in_capitals())
+  term.is_correction()
+    or term.readings.any(
+      reading => reading.manner == :named or words[term.words[0]].is_in_capitals()
+    )
 }
 
 pub fn indexes(from: Size, to: Size) -> List<Size> { List.filled_by(to - from, i => from + i) }

@@ -17,6 +17,8 @@ pub type Sense =
   | plural(Text)  // It holds the singular, such as "seven" for "sevens".
   | case(Case)
   | kind(Kind)
+  | correction
+  | restart  // A correction that takes back everything.
 
 pub data Entry {
   // The characters that the words may stand for, with letters in lower case.
@@ -163,6 +165,15 @@ const mark_names: List<(Text, Text)> = [
 
 const senses: List<(Sense, Text)> = [
   (:as_in, "as in, as an, is in, as for, like in"),
+  (
+    :correction,
+    "sorry, i'm sorry, no, wait, oops, whoops, actually, rather, or rather, correction",
+  ),
+  (
+    :correction,
+    "i mean, i meant, make that, that should be, scratch that, strike that, my mistake",
+  ),
+  (:restart, "start again, start over, let me start again, let me start over"),
   (:article, "a"),
   (:joiner, "and"),
   (:repeat(2), "double"),
@@ -191,7 +202,7 @@ const digit_plurals: List<(Text, Text)> = [
 // These are everyday words, as are the alphabets and the names of letters. The package's own spoken
 // form depends on the usual names of digits, marks and cases not being among them.
 const everyday_words = "and, ate, bang, big, cap, dollar, fife, for, fore, letter, little, lower, "
-  + "pipe, point, pound, quad, quote, small, star, stroke, to, too, tree, upper, won"
+  + "no, pipe, point, pound, quad, quote, small, star, stroke, to, too, tree, upper, wait, won"
 
 const entries: Map<Text, Entry> = all_entries()
 

@@ -1,0 +1,158 @@
+// A correction, such as "sorry", doesn't say how much it takes back. Each amount that it may take
+// back becomes a phrase that skips those terms and the correction.
+
+import ./phrases { Phrase }
+import ./terms { Term }
+import ./vocabulary { Sense }
+
+// The unlikely phrases are for when nothing fits without them. Otherwise "s m i t g, sorry, h at…"
+// would offer "smih", "smh", "sh" and "h" beside "smith".
+pub data TakeBacks { likely: List<Phrase> = [], unlikely: List<Phrase> = [] }
+
+// What's taken back lies within floor..stop, and what replaces it starts at `resume`.
+data Correction { floor: Size, stop: Size, resume: Size }
+
+// The transcript, indexed for the questions that are asked about each correction.
+type Context {
+  terms: [Term],
+  starting_at: List<List<Phrase>>,
+  ending_at: List<List<Phrase>>,
+  // A generous count of the characters that are spelled from each term on.
+  characters_from: List<Int>,
+}
+
+// Joins a run such as "no, sorry, I mean" into one term.
+pub fn join(terms: [Term]) -> List<Term> {
+  var joined = List<Term>()
+  for run in terms.chunks_by(term => term.is_correction()) {
+    if run.size > 1 and run[0].is_correction() {
+      sense = if run.any(term => term.sense == :restart) { Sense.restart } else { :correction }
+      joined.push(Term { words: run.flat_map(term => term.words), sense })
+    } else {
+      joined.extend(run)
+    }
+  }
+
+  joined
+}
+
+// `spellings` has the phrases that spell something, and `keys` the key of each word. A correction
+// with nothing before it or nothing after it gets no phrase.
+pub fn read(terms: [Term], spellings: [Phrase], keys: [Text]) -> TakeBacks {
+  var found = TakeBacks {}
+  if not terms.any(term => term.is_correction()) { return found }
+
+  // A correction reaches back past one earlier correction at most, which keeps the work linear.
+  context = Context.new(terms, spellings)
+  var floor: Size = 0, last_resume: Size = 0
+  for at in 1..terms.size - 1 {
+    if not terms[at].is_correction() { continue }
+    resume = at + 1
+    if terms[at].sense == :restart {
+      found.likely.push(skipping(0, resume))
+      floor = resume
+    } else {
+      found.add(context, Correction { floor, stop: at, resume })
+
+      // The "oh" of "oh, sorry" may be no part of the code.
+      if at - 1 > last_resume and terms[at - 1].words is [word] and keys[word] == "oh" {
+        found.add(context, Correction { floor, stop: at - 1, resume })
+      }
+
+      floor = last_resume
+    }
+
+    last_resume = resume
+  }
+
+  found
+}
+
+fn Context.new(terms: [Term], spellings: [Phrase]) -> Context {
+  var starting_at = List.filled(terms.size + 1, List<Phrase>()), ending_at = copy starting_at
+  for phrase in spellings {
+    starting_at[phrase.from].push(phrase)
+    ending_at[phrase.to].push(phrase)
+  }
+
+  var characters_from = List.filled(terms.size + 1, 0)
+  for at in reverse 0..terms.size {
+    characters_from[at] = characters_from[at + 1] + longest(starting_at[at])
+  }
+
+  Context { terms, starting_at, ending_at, characters_from }
+}
+
+fn longest(phrases: [Phrase]) -> Int { phrases.map(phrase => phrase.glyphs.size).max() else 0 }
+
+fn TakeBacks.add(edit self, context: Context, correction: Correction) {
+  @add_whole_terms(context, correction)
+  @add_last_characters(context, correction)
+}
+
+// Beyond the last thing said, a correction takes back no more than follows it. Otherwise any code
+// that was too long could be cut down to fit.
+fn TakeBacks.add_whole_terms(edit self, context: Context, correction: Correction) {
+  var taken = 0
+  for from in reverse correction.floor..correction.stop {
+    term = context.terms[from]
+    if term.is_correction() {
+      taken -= 1
+      continue
+    }
+
+    if not term.readings.is_empty() { taken += 1 }
+    is_replaced = taken <= context.characters_from[correction.resume]
+    phrase = skipping(from, correction.resume)
+    if context.is_last_thing(from, correction)
+        or (is_replaced and context.is_said_again(from, correction)) {
+      @likely.push(phrase)
+    } else if is_replaced {
+      @unlikely.push(phrase)
+    }
+  }
+}
+
+// As in "AB123, sorry, four". It's likely when the next phrase is shorter than the one before.
+fn TakeBacks.add_last_characters(edit self, context: Context, correction: Correction) {
+  next_size = longest(context.starting_at[correction.resume])
+  for phrase in context.ending_at[correction.stop] {
+    size = phrase.glyphs.size
+    if size == 1 or next_size == 0 { continue }
+    if next_size < size and phrase.manner != :whole_word {
+      @likely.push(shortened(phrase, next_size, correction.resume))
+    }
+
+    most = min(size - 1, context.characters_from[correction.resume])
+    @unlikely.push(shortened(phrase, most, correction.resume))
+  }
+}
+
+// Whether the terms from here to the correction are one term, one phrase or an unfinished clue.
+fn Context.is_last_thing(self, from: Size, correction: Correction) -> Bool {
+  last = correction.stop - 1
+  from == last
+    or @ending_at[correction.stop].any(phrase => phrase.from == from)
+    or (from == last - 1 and @terms[last].sense == :as_in)
+}
+
+// Whether the replacement starts with the same character as these terms, or ends with the same
+// term.
+fn Context.is_said_again(self, from: Size, correction: Correction) -> Bool {
+  starts_alike = @starting_at[from].any(before => {
+    @starting_at[correction.resume].any(
+      after => after.glyphs[0].character == before.glyphs[0].character
+    )
+  })
+
+  last = correction.stop - 1
+  counterpart = @terms.get(correction.resume + last - from) else return starts_alike
+  starts_alike or @terms[last].readings.any(reading => counterpart.readings.has(reading))
+}
+
+fn skipping(from: Size, to: Size) -> Phrase { Phrase { from, to, glyphs: [], sources: [] } }
+
+// The phrase without its last glyph, or without as many as `most` of them.
+fn shortened(phrase: Phrase, most: Int, to: Size) -> Phrase {
+  Phrase { ..phrase, to, glyphs: phrase.glyphs[..phrase.glyphs.size - 1], spare: most - 1 }
+}

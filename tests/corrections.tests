@@ -1,0 +1,71 @@
+import spelled { Fillers, Options, Shape }
+import ./helpers { addresses, codes, outcome }
+
+test "a correction takes back the last thing said" {
+  expect codes("one two three, sorry, seven", `\d+`) == "127"
+  expect codes("A, B as in boy, no wait, I mean D", `[A-Z]+`) == "AD"
+  expect codes("one two sorry three sorry four", `\d+`) == "14"
+  expect codes("one double seven, make that double eight", `\d+`) == "188"
+  expect codes("double, sorry, triple two", `\d+`) == "222"
+  expect codes("one flurb sorry two", `\d+`) == "12"
+  expect codes("one, B as in, sorry, D as in dog", `\d[A-Z]`) == "1D"
+  expect addresses("s m i t g, sorry, h at gmail dot com") == "smith@gmail.com"
+  expect addresses("smyth, sorry, smith at gmail dot com") == "smith@gmail.com"
+}
+
+test "the shape decides how much of a phrase is taken back" {
+  expect codes("twenty three sorry four", `\d+`) == "204 24 4"
+  expect codes("twenty three sorry twenty four", `\d\d`) == "24"
+  expect codes("double seven sorry eight", `\d+`) == "78 8 88"
+  expect codes("capital B sorry C sorry D", `\w`) == "D d"
+  expect codes("AB123, sorry, four", `[A-Z]{2}\d+`) == "AB124"
+  expect codes("AB123, sorry, four five", `[A-Z]{2}\d{3}`) == "AB145"
+}
+
+test "it may take back more if that's said again" {
+  expect codes("one two three sorry one two four", `\d+`) == "12124 124"
+  expect codes("one two three sorry 124", `\d{3}`) == "124"
+  expect addresses("b e n, sorry, k e n at x dot com") == "beken@x.com ken@x.com"
+  expect codes("one two three sorry four sorry two five", `\d{3}`) == "125"
+}
+
+test "it takes back some other amount only if nothing else fits" {
+  expect codes("one two three sorry four five", `\d+`) == "1245"
+  expect codes("one two three sorry four five", `\d{3}`) == "145"
+}
+
+test "it doesn't cut a long code down to fit" {
+  expect codes("one two three four five sorry six", `\d{3}`) == "(doesn't fit: four)"
+  expect codes("12345 sorry six", `\d{3}`) == "(too short)"
+}
+
+test "the oh of oh sorry may be an exclamation" {
+  expect codes("one two oh sorry three", `\d+`) == "123 13"
+  expect codes("one two zero sorry three", `\d+`) == "123"
+}
+
+test "starting again takes back everything" {
+  expect codes("one two sorry three four, no, let me start again, five", `\d+`) == "5"
+  expect codes("one start over two three sorry four", `\d+`) == "24"
+}
+
+test "a correction needs something before it and after it" {
+  expect codes("sorry, seven", `\d`) == "(not understood: sorry)"
+  expect codes("seven, sorry", `\d*`) == "(not understood: sorry)"
+  expect codes("sorry", `\d*`) == "(not understood: sorry)"
+}
+
+test "some corrections are also words, or fillers" {
+  expect addresses("no reply at x dot no") == "noreply@x.no"
+  expect codes("S as in sorry, NO 1", `[A-Z]+\d`) == "SNO1"
+  options = Options { fillers: Fillers.new(["sorry"]) }
+  expect outcome("sorry, one two sorry three", Shape.new(`\d+`), options) == "123 13"
+}
+
+test "what was taken back is accounted for" {
+  options = Options { fillers: Fillers.new(["um"]) }
+  :one(only) =
+    spelled.parse("double six, um, I mean seven", Shape.new(`77`), options) else panic("one fits")
+  expect only.roles == [:spelling, :taken_back, :filler, :correction, :correction, :spelling]
+  expect only.words_behind(1) == "double seven"
+}
