@@ -4,16 +4,14 @@
 pub module
 
 import ./src/candidates
-import ./src/corrections
+import ./src/dictation
 import ./src/differences
 import ./src/fillers
 import ./src/graph
 import ./src/pattern
-import ./src/phrases
 import ./src/search
 import ./src/shape
 import ./src/speech
-import ./src/terms
 import ./src/words
 
 pub type Shape = shape.Shape
@@ -63,35 +61,27 @@ NoFit is Shown {
 // Returns every code of the expected shape that the transcript could mean.
 pub fn parse(transcript: Str, expected: Shape, options: Options = Options {}) -> Parsed
     fails NoFit {
-  said = words.split(transcript)
-  keys = words.keys(said)
-  all_terms = terms.read(said, keys, options.fillers, expected.takes_whole_words)
-  spellings = phrases.read(all_terms)
-  take_backs = corrections.read(all_terms, spellings, keys)
-  var all_phrases =
-    spellings + phrases.skipping_fillers(all_terms, keys, options.fillers) + take_backs.likely
-  var readings = graph.build(all_phrases, all_terms.size, expected)
-  if not readings.has_path() and not take_backs.unlikely.is_empty() {
-    all_phrases.extend(take_backs.unlikely)
-    readings = graph.build(all_phrases, all_terms.size, expected)
+  var said = dictation.read(transcript, options.fillers, expected.takes_whole_words)
+  var readings = graph.build(said.phrases, said.terms.size, expected)
+  if not readings.has_path() and not said.unlikely.is_empty() {
+    said.phrases.extend(said.unlikely)
+    readings = graph.build(said.phrases, said.terms.size, expected)
   }
 
-  if not readings.has_path() {
-    stuck_at = readings.terms_reached
-    term = all_terms.get(stuck_at) else fail NoFit.too_short
-    word = said[term.words[0]]
-    if spellings.any(phrase => phrase.from == stuck_at) { fail NoFit.does_not_fit(word) }
-    fail NoFit.not_understood(word)
-  }
-
+  if not readings.has_path() { fail why_stuck(said, readings.terms_reached) }
   codes = search.codes(readings, options.max_candidates)
     else return :too_many(search.differences(readings))
 
-  found = codes.map(code => {
-    candidates.from_path(search.path(readings, code), all_phrases, all_terms, said)
-  })
-
+  found = codes.map(code => candidates.from_path(search.path(readings, code), said))
   if found.size == 1 { :one(found[0]) } else { :several(found, differences.between(codes)) }
+}
+
+fn why_stuck(said: dictation.Dictation, terms_reached: Size) -> NoFit {
+  term = said.terms.get(terms_reached) else return :too_short
+  word = said.words[term.words[0]]
+  has_reading =
+    said.phrases.any(phrase => phrase.from == terms_reached and not phrase.glyphs.is_empty())
+  if has_reading { :does_not_fit(word) } else { :not_understood(word) }
 }
 
 pub data WrongShape {}

@@ -1,8 +1,7 @@
 // A code that fits the shape, along with the words that it came from.
 
+import ./dictation { Dictation }
 import ./graph { Edge }
-import ./phrases { Phrase }
-import ./terms { Term }
 import ./words { Word }
 
 // `words` has indexes into the candidate's words, in order. Neighboring characters can share words,
@@ -13,8 +12,9 @@ pub data Character { value: Char, words: List<Size> }
 pub type Role =
   | spelling  // It's behind at least one character.
   | filler
-  | correction  // Such as "sorry".
-  | taken_back  // By the next correction.
+  | letter_case  // Such as "all caps", which is about the whole code.
+  | correction   // Such as "sorry".
+  | taken_back   // By the next correction.
 
 pub data Candidate {
   text: Text,
@@ -33,19 +33,21 @@ pub fn Candidate.words_behind(self, position: Size) -> Text {
   @characters[position].words.map(index => @words[index].text).join(" ")
 }
 
-pub fn from_path(path: [Edge], phrases: [Phrase], terms: [Term], words: [Word]) -> Candidate {
-  // The words that are in no term are noise.
-  roles = List.filled(words.size, Role.filler)
-  var candidate = Candidate { text: "", characters: [], words: copy words, roles }
+pub fn from_path(path: [Edge], said: Dictation) -> Candidate {
+  // Apart from these, the words that are in no term are noise.
+  var roles = List.filled(said.words.size, Role.filler)
+  for word in said.case_words { roles[word] = :letter_case }
+
+  var candidate = Candidate { text: "", characters: [], words: said.words, roles }
   for edges in path.chunks_by(edge => edge.phrase) {
-    phrase = phrases[edges[0].phrase else continue]
+    phrase = said.phrases[edges[0].phrase else continue]
     if phrase.is_filler { continue }
-    for term in terms[phrase.from..phrase.to] {
+    for term in said.terms[phrase.from..phrase.to] {
       role: Role = if term.is_correction() { :correction } else { :taken_back }
       for word in term.words { candidate.roles[word] = role }
     }
 
-    behind = phrase.sources.flat_map(term => terms[term].words)
+    behind = phrase.sources.flat_map(term => said.terms[term].words)
     for word in behind { candidate.roles[word] = :spelling }
     for character in edges.filter_map(edge => edge.character) {
       candidate.text.push(character)

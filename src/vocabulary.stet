@@ -16,6 +16,7 @@ pub type Sense =
   | repeat(Size)
   | plural(Text)  // It holds the singular, such as "seven" for "sevens".
   | case(Case)
+  | whole_case(Case)
   | kind(Kind)
   | correction
   | restart  // A correction that takes back everything.
@@ -181,6 +182,8 @@ const senses: List<(Sense, Text)> = [
   (:repeat(4), "quadruple, quad"),
   (:case(:upper), "capital, capitol, cap, uppercase, upper case, upper, big"),
   (:case(:lower), "lowercase, lower case, lower, small, little"),
+  (:whole_case(:upper), "all caps, all capitals, all uppercase, all upper case, all in capitals"),
+  (:whole_case(:lower), "all lowercase, all lower case, all small, all in lowercase"),
   (:kind(:letter), "letter, the letter"),
   (:kind(:digit), "number, the number, digit, the digit, numeral"),
 ]

@@ -1,3 +1,4 @@
+import spelled { Shape }
 import ./helpers { codes, sources }
 
 test "characters can be repeated" {
@@ -32,6 +33,17 @@ test "a case that was said is never overruled" {
   expect codes("capital b", `[a-z]`) == "(doesn't fit: capital)"
   expect codes("lowercase b", `[A-Z]`) == "(doesn't fit: lowercase)"
   expect codes("capital seven", `.`) == "(not understood: capital)"
+}
+
+test "a case can be given for the whole code, first or last" {
+  expect codes("all caps, a one lowercase b c", `\w+`) == "A1bC"
+  expect codes("a b, all upper case", `\w+`) == "AB"
+  expect codes("a b, all lowercase", `[A-Z]+`) == "(doesn't fit: a)"
+  expect codes("a all caps b", `\w+`) == "(not understood: all)"
+  expect codes("all caps a all lowercase", `\w+`) == "(not understood: all)"
+
+  :one(only) = spelled.parse("a all caps", Shape.new(`\w`)) else panic("one fits")
+  expect only.roles == [:spelling, :letter_case, :letter_case]
 }
 
 test "the speaker can say whether oh is a letter" {

@@ -1,0 +1,55 @@
+// Everything that can be said about a transcript before it's fitted to a shape.
+
+import ./corrections
+import ./fillers { Fillers }
+import ./phrases { Phrase }
+import ./terms { Term }
+import ./vocabulary { Case }
+import ./words { Word }
+
+pub data Dictation {
+  words: List<Word>,
+  terms: List<Term>,
+  phrases: List<Phrase>,
+  // Phrases to add if nothing fits without them.
+  unlikely: List<Phrase>,
+  // The words that give the case of the whole code. They're in no term.
+  case_words: List<Size>,
+}
+
+// A remark such as "all caps".
+data WholeCase { case: Case, words: List<Size> }
+
+pub fn read(transcript: Str, fillers: Fillers, takes_whole_words: Bool) -> Dictation {
+  said = words.split(transcript)
+  keys = words.keys(said)
+  var all_terms = terms.read(said, keys, fillers, takes_whole_words)
+  whole_case = remove_whole_case(edit all_terms)
+
+  var spellings = phrases.read(all_terms)
+  for edit phrase in spellings {
+    for edit glyph in phrase.glyphs { glyph.case = glyph.case else whole_case?.case }
+  }
+
+  take_backs = corrections.read(all_terms, spellings, keys)
+  skips = phrases.skipping_fillers(all_terms, keys, fillers)
+  Dictation {
+    words: said,
+    terms: all_terms,
+    phrases: spellings + skips + take_backs.likely,
+    unlikely: take_backs.unlikely,
+    case_words: whole_case?.words else [],
+  }
+}
+
+// The remark has to come first or last. Elsewhere it's unclear which letters it's about.
+fn remove_whole_case(edit all_terms: List<Term>) -> WholeCase? {
+  if all_terms.is_empty() { return none }
+  for at in [0, all_terms.size - 1] {
+    if all_terms[at].sense is :whole_case(case) {
+      return WholeCase { case, words: all_terms.remove(at).words }
+    }
+  }
+
+  none
+}
