@@ -3,6 +3,7 @@
 
 pub module
 
+import ./src/accounts
 import ./src/candidates
 import ./src/dictation
 import ./src/differences
@@ -73,6 +74,13 @@ pub fn parse(transcript: Str, expected: Shape, options: Options = Options {}) ->
     else return :too_many(search.differences(readings))
 
   found = codes.map(code => candidates.from_path(search.path(readings, code), said))
+  for candidate in found {
+    if not expected.fits(candidate.text) { panic("the search only spells codes that fit") }
+    if not accounts.accounts_for(candidate, said.words, options.fillers) {
+      panic("a path through the graph covers every word")
+    }
+  }
+
   if found.size == 1 { :one(found[0]) } else { :several(found, differences.between(codes)) }
 }
 

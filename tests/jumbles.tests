@@ -1,0 +1,50 @@
+// Feeds `parse` words of every kind in any order. It checks each candidate itself, and panics if
+// one doesn't fit or leaves a word out.
+
+import spelled { Candidate, Fillers, Options, Shape }
+
+const pool: List<Text> = """
+  a B oh O you see bravo mike john x-ray 7 three for twenty twenty-three twelve hundred thousand and
+  double triple u sevens capital lowercase letter number the all caps all-caps as in like dash at dot
+  sign - @ AB-1 AT NO B.A. 123 smith zoë um UM know I mean sorry no wait start again scratch-that
+  """.words()
+  .map(word => copy word)
+
+type Pick = Int where 0 <= it < 1000
+type Picks = List<Pick> where it.size <= 10
+
+fn candidates_of(transcript: Str, shape: Shape) -> List<Candidate> {
+  fillers = Fillers.new(["um", "like", "oh", "you know", "I see", "no", "and", "the", "-"])
+  parsed = spelled.parse(transcript, shape, Options { fillers }) catch _ { return [] }
+  match parsed {
+    :one(only) => [only]
+    :several(candidates, _) => candidates
+    :too_many(_) => []
+  }
+}
+
+test "any jumble of words gives sound candidates, each once" (picks: Picks, whole_words: Bool) {
+  transcript = picks.map(pick => pool[pick % pool.size]).join(" ")
+  for pattern in [`.*`, `.{2}`, `.{4}`, `[A-Z]*\d*`] {
+    found = candidates_of(transcript, Shape.new(pattern, whole_words))
+    expect every i in 1..found.size { found[i - 1].text < found[i].text }
+    for candidate in found {
+      behind =
+        candidate.characters.flat_map(character => character.words.first_items(1).map(word => word))
+      expect behind.is_sorted()
+    }
+  }
+}
+
+test "any text can be given as a transcript or a pattern" (transcript: Text, pattern: Text) {
+  shape = Shape.new(pattern) catch _ { Shape.email() }
+  expect candidates_of(transcript, shape).all(candidate => shape.fits(candidate.text))
+}
+
+test "a sample with every kind of phrase" {
+  said =
+    "Um, capital B as in boy, double-oh, AB-1, a hundred and two, no, three, dot, all lowercase."
+  expect spelled.parse(said, Shape.new(`B\d\d[a-z]+\d{4}\.`), Options {
+    fillers: Fillers.new(["um"]),
+  }) is :one(only) and only.text == "B00ab1103."
+}
