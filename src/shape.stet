@@ -22,27 +22,80 @@ pub fn Shape.email() -> Shape {
   }
 }
 
-pub fn Shape.fits(self, code: Str) -> Bool { @forms.any(runs => fills(runs, code.bytes)) }
+pub fn Shape.fits(self, code: Str) -> Bool {
+  claim result == @describes(code.bytes)
+
+  @forms.any(runs => fills(runs, code.bytes))
+}
+
+// What it means for a code to have this shape.
+pub spec fn Shape.describes(self, code: [u8]) -> Bool {
+  any runs in @forms { can_cut(runs, runs.size, code, code.size) }
+}
+
+// Whether code[..end] can be cut into the first `count` runs.
+spec fn can_cut(runs: [Run], count: Int, code: [u8], end: Int) -> Bool {
+  if count <= 0 or count > runs.size { return end == 0 }
+  any start in 0..end + 1 {
+    is_run(runs[count - 1], code, start, end) and can_cut(runs, count - 1, code, start)
+  }
+}
+
+spec fn is_run(run: Run, code: [u8], start: Int, end: Int) -> Bool {
+  0 <= start
+    and start + run.least <= end <= code.size
+    and (if run.most is some(most) { end - start <= most })
+    and every at in start..end { run.allowed.has(code[at]) }
+}
 
 fn fills(runs: [Run], code: [u8]) -> Bool {
+  claim result == can_cut(runs, runs.size, code, code.size)
+
   var ends = List.filled(code.size + 1, false)
   ends[0] = true
-  for run in runs { ends = ends_of(run, code, ends) }
+  for count, run in runs {
+    invariant ends.size == code.size + 1
+    invariant every end in 0..code.size + 1 { ends[end] == can_cut(runs, count, code, end) }
+
+    ends = ends_of(run, code, ends)
+  }
+
   ends[code.size]
 }
 
 // Given the positions at which a run may start, returns those at which it may end.
 fn ends_of(run: Run, code: [u8], starts: [Bool]) -> List<Bool> {
+  require starts.size == code.size + 1
+  claim result.size == starts.size
+  claim every end in 0..result.size { result[end] == can_end(run, code, starts, end) }
+
   // Of the starts that leave enough characters, only the latest matters, since an earlier one makes
   // a longer run that includes it.
   var ends = List<Bool>(), latest_start = -1, allowed_from = 0
   for end in 0..code.size + 1 {
+    invariant ends.size == end
+    invariant every done in 0..end { ends[done] == can_end(run, code, starts, done) }
+    invariant latest_start == -1 or (0 <= latest_start < end - run.least and starts[latest_start])
+    invariant every start in latest_start + 1..end - run.least { not starts[start] }
+    invariant allowed_from == 0
+      or (0 < allowed_from < end and not run.allowed.has(code[allowed_from - 1]))
+    invariant every at in allowed_from..end - 1 { run.allowed.has(code[at]) }
+
     if end > 0 and not run.allowed.has(code[end - 1]) { allowed_from = end }
     if end >= run.least and starts[end - run.least] { latest_start = end - run.least }
-    ends.push(latest_start >= allowed_from and run.has_room_for(end - latest_start))
+    is_end = latest_start >= allowed_from and run.has_room_for(end - latest_start)
+    prove if is_end { is_run(run, code, latest_start, end) }
+    prove is_end == can_end(run, code, starts, end)
+    ends.push(is_end)
   }
 
   ends
+}
+
+spec fn can_end(run: Run, code: [u8], starts: [Bool], end: Int) -> Bool {
+  any start in 0..end + 1 {
+    is_run(run, code, start, end) and start < starts.size and starts[start]
+  }
 }
 
 fn Run.has_room_for(self, count: Int) -> Bool {
