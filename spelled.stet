@@ -62,6 +62,17 @@ NoFit is Shown {
 // Returns every code of the expected shape that the transcript could mean.
 pub fn parse(transcript: Str, expected: Shape, options: Options = Options {}) -> Parsed
     fails NoFit {
+  claim if succeeds {
+    every candidate in listed(result) {
+      expected.describes(candidate.text.bytes)
+        and accounts.accounts_for(candidate, words.split(transcript), options.fillers)
+    }
+  }
+
+  claim if succeeds and result is :several(all, reported) {
+    differences.are_exact(reported, all.map(candidate => candidate.text))
+  }
+
   var said = dictation.read(transcript, options.fillers, expected.takes_whole_words)
   var readings = graph.build(said.phrases, said.terms.size, expected)
   if not readings.has_path() and not said.unlikely.is_empty() {
@@ -81,7 +92,17 @@ pub fn parse(transcript: Str, expected: Shape, options: Options = Options {}) ->
     }
   }
 
-  if found.size == 1 { :one(found[0]) } else { :several(found, differences.between(codes)) }
+  if found.size == 1 { return :one(found[0]) }
+  reported = differences.between(found.map(candidate => candidate.text))
+  :several(found, reported)
+}
+
+spec fn listed(parsed: Parsed) -> [Candidate] {
+  match parsed {
+    :one(only) => [only]
+    :several(all, _) => all
+    :too_many(_) => []
+  }
 }
 
 fn why_stuck(said: dictation.Dictation, terms_reached: Size) -> NoFit {
@@ -101,6 +122,8 @@ WrongShape is Shown {
 // Returns words for reading a code aloud, such as "B as in bravo, seven, dash". With the same
 // shape, `parse` reads them as this code and no other.
 pub fn speak(code: Str, expected: Shape) -> Text fails WrongShape {
+  claim succeeds == expected.describes(code.bytes)
+
   if not expected.fits(code) { fail WrongShape {} }
   speech.say(code, expected)
 }

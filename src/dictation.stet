@@ -21,6 +21,8 @@ pub data Dictation {
 data WholeCase { case: Case, words: List<Size> }
 
 pub fn read(transcript: Str, fillers: Fillers, takes_whole_words: Bool) -> Dictation {
+  claim result.words == words.split(transcript)
+
   said = words.split(transcript)
   keys = words.keys(said)
   var all_terms = terms.read(said, keys, fillers, takes_whole_words)

@@ -4,10 +4,53 @@
 // there, each once and in ASCII order. `can_be_absent` says that some code ends before it.
 pub data Difference { position: Size, choices: List<Char>, can_be_absent: Bool }
 
+// Every position at which two of the codes differ is reported, once and in order, and no other is.
+pub spec fn are_exact(found: [Difference], codes: [Text]) -> Bool {
+  (every difference in found {
+    differ_at(codes, difference.position) and is_column(difference, codes)
+  })
+    and (every position: Size {
+      if differ_at(codes, position) { found.any(each => each.position == position) }
+    })
+    and every i in 1..found.size { found[i - 1].position < found[i].position }
+}
+
+spec fn differ_at(codes: [Text], position: Int) -> Bool {
+  any a in codes {
+    any b in codes { a.get(position) != b.get(position) }
+  }
+}
+
+// Whether it says just what the codes have at its position.
+spec fn is_column(column: Difference, codes: [Text]) -> Bool {
+  at = column.position
+  (every code in codes {
+    if at < code.size { column.choices.has(Char(code[at])) }
+  })
+    and (every choice in column.choices {
+      any code in codes { at < code.size and Char(code[at]) == choice }
+    })
+    and column.can_be_absent == any code in codes { at >= code.size }
+}
+
 pub fn between(codes: [Text]) -> List<Difference> {
+  claim are_exact(result, codes)
+
   var found = List<Difference>()
   longest = codes.map(code => code.size).max() else 0
   for position in 0..longest {
+    invariant every difference in found {
+      difference.position < position
+        and differ_at(codes, difference.position)
+        and is_column(difference, codes)
+    }
+
+    invariant every done in 0..position {
+      if differ_at(codes, done) { found.any(each => each.position == done) }
+    }
+
+    invariant every i in 1..found.size { found[i - 1].position < found[i].position }
+
     column = column_at(codes, position)
     if column.has_choice() { found.push(column) }
   }
@@ -20,6 +63,9 @@ internal fn Difference.has_choice(self) -> Bool {
 }
 
 fn column_at(codes: [Text], position: Size) -> Difference {
+  claim result.position == position and is_column(result, codes)
+  claim result.has_choice() == differ_at(codes, position)
+
   var choices = List<Char>(), can_be_absent = false
   for code in codes {
     if position < code.size {
