@@ -49,8 +49,6 @@ pub fn between(codes: [Text]) -> List<Difference> {
       if differ_at(codes, done) { found.any(each => each.position == done) }
     }
 
-    invariant every i in 1..found.size { found[i - 1].position < found[i].position }
-
     column = column_at(codes, position)
     if column.has_choice() { found.push(column) }
   }

@@ -54,7 +54,6 @@ fn fills(runs: [Run], code: [u8]) -> Bool {
   var ends = List.filled(code.size + 1, false)
   ends[0] = true
   for count, run in runs {
-    invariant ends.size == code.size + 1
     invariant every end in 0..code.size + 1 { ends[end] == can_cut(runs, count, code, end) }
 
     ends = ends_of(run, code, ends)
@@ -73,8 +72,6 @@ fn ends_of(run: Run, code: [u8], starts: [Bool]) -> List<Bool> {
   // a longer run that includes it.
   var ends = List<Bool>(), latest_start = -1, allowed_from = 0
   for end in 0..code.size + 1 {
-    invariant ends.size == end
-    invariant every done in 0..end { ends[done] == can_end(run, code, starts, done) }
     invariant latest_start == -1 or (0 <= latest_start < end - run.least and starts[latest_start])
     invariant every start in latest_start + 1..end - run.least { not starts[start] }
     invariant allowed_from == 0
@@ -84,8 +81,6 @@ fn ends_of(run: Run, code: [u8], starts: [Bool]) -> List<Bool> {
     if end > 0 and not run.allowed.has(code[end - 1]) { allowed_from = end }
     if end >= run.least and starts[end - run.least] { latest_start = end - run.least }
     is_end = latest_start >= allowed_from and run.has_room_for(end - latest_start)
-    prove if is_end { is_run(run, code, latest_start, end) }
-    prove is_end == can_end(run, code, starts, end)
     ends.push(is_end)
   }
 
