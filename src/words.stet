@@ -23,7 +23,7 @@ pub fn split(transcript: Str) -> List<Word> {
   words
 }
 
-fn is_separator(c: Char) -> Bool { c.is_space() or c is ',' | ';' | '—' | '…' | '“' | '”' }
+fn is_separator(c: Char) -> Bool { c.is_space() or c is ',' | ';' | '—' | '…' | '“' | '”' | '‘' }
 
 fn add_word(edit words: List<Word>, token: Str, start: Size) {
   // A mark that stands alone isn't a sentence's punctuation, so the speaker must have named it.
@@ -33,7 +33,7 @@ fn add_word(edit words: List<Word>, token: Str, start: Size) {
   }
 
   opened = token.trim_start_chars(opening_marks)
-  text = opened.trim_end_chars(closing_marks)
+  text = opened.trim_end_chars(closing_marks).trim_suffix("’").trim_end_chars(closing_marks)
   var at = start + token.size - opened.size
   for part in parts_of(text) {
     if not part.is_empty() { words.push(Word { text: part, start: at }) }
@@ -48,7 +48,7 @@ fn parts_of(text: Str) -> List<Str> {
 }
 
 // The spelling by which a word is looked up.
-internal fn Word.key(self) -> Text { @text.lower_ascii().replace("’", "'") }
+internal fn Word.key(self) -> Text { @text.lower_ascii().replace("’", "'").replace("–", "-") }
 
 internal fn Word.is_in_capitals(self) -> Bool { @text == @text.upper_ascii() }
 

@@ -12,6 +12,7 @@ test "characters that a transcriber ran together are read as written" {
 test "the shape decides whether a transcriber's marks were spoken" {
   expect codes("AB-123", `[A-Z]{2}\d{3}`) == "AB123"
   expect codes("AB-123", `[A-Z]{2}-?\d{3}`) == "AB-123 AB123"
+  expect codes("‘AB12–345’.", `[A-Z]{2}\d{5}`) == "AB12345"
   expect codes("J-O-H-N", `[a-z]+`) == "john"
   expect codes("B.A. 12:30", `[A-Z]{2}\d{4}`) == "BA1230"
   expect codes("1.5", `\d+`) == "(doesn't fit: 1.5)"
