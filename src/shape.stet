@@ -7,7 +7,13 @@ import ./pattern
 pub data Run { allowed: AsciiSet, least: Size, most: Size? }
 
 // A code fits a shape if it can be cut into the runs of any one of its forms.
-pub type Shape { internal forms: List<List<Run>>, pub readonly takes_whole_words: Bool }
+pub type Shape {
+  internal forms: List<List<Run>>,
+  pub readonly takes_whole_words: Bool,
+  // No two dots may be in a row, which a pattern can't say. Otherwise "dot com, sorry, dot org"
+  // could end an address with "..org".
+  has_single_dots: Bool = false,
+}
 
 // Makes a shape from a pattern such as `[A-Z]{2}\d{5}`, which has to match the whole code. With
 // `whole_words`, the speaker may say a word such as "smith" and not spell it.
@@ -17,20 +23,28 @@ pub fn Shape.new(text: Str, whole_words: Bool = false) -> Shape fails pattern.Pa
 
 // The shape of an ordinary email address, in which whole words may be said.
 pub fn Shape.email() -> Shape {
-  Shape.new(`[\w.%+'-]+@[A-Za-z0-9][A-Za-z0-9.-]*\.[A-Za-z]{2,}`, whole_words: true) catch e {
+  edge = `[\w%+'-]`
+  domain = `[A-Za-z0-9][A-Za-z0-9.-]*\.[A-Za-z]{2,}`
+  forms = pattern.read("{edge}@{domain}|{edge}[\\w.%+'-]*{edge}@{domain}") catch e {
     panic("the pattern is valid: {e}")
   }
+
+  Shape { forms, takes_whole_words: true, has_single_dots: true }
 }
 
 pub fn Shape.fits(self, code: Str) -> Bool {
   claim result == @describes(code.bytes)
 
+  if @has_single_dots and has_double_dot(code.bytes) { return false }
   @forms.any(runs => fills(runs, code.bytes))
 }
 
 // What it means for a code to have this shape.
 pub spec fn Shape.describes(self, code: [u8]) -> Bool {
-  any runs in @forms { can_cut(runs, runs.size, code, code.size) }
+  (any runs in @forms { can_cut(runs, runs.size, code, code.size) })
+    and if @has_single_dots {
+      every at in 1..code.size { code[at - 1] != '.' or code[at] != '.' }
+    }
 }
 
 // Whether code[..end] can be cut into the first `count` runs.
@@ -46,6 +60,10 @@ spec fn is_run(run: Run, code: [u8], start: Int, end: Int) -> Bool {
     and start + run.least <= end <= code.size
     and (if run.most is some(most) { end - start <= most })
     and every at in start..end { run.allowed.has(code[at]) }
+}
+
+fn has_double_dot(code: [u8]) -> Bool {
+  any at in 1..code.size { code[at - 1] == '.' and code[at] == '.' }
 }
 
 fn fills(runs: [Run], code: [u8]) -> Bool {
@@ -98,7 +116,8 @@ fn Run.has_room_for(self, count: Int) -> Bool {
 }
 
 // How far a code has got through a shape: `count` characters into one run of one form.
-internal data Place { form: Size, run: Size, count: Size }
+// `follows_dot` is only ever set in a shape that has single dots.
+internal data Place { form: Size, run: Size, count: Size, follows_dot: Bool = false }
 
 // One way to carry on from a place, with any one of the allowed characters.
 internal data Step { allowed: AsciiSet, to: Place }
@@ -115,7 +134,15 @@ internal fn Shape.steps(self, from: Place) -> List<Step> {
     if run.has_room_for(count + 1) {
       // With no upper limit, all counts from the least upward are the same place.
       next = if run.most is none { min(count + 1, run.least) } else { count + 1 }
-      steps.push(Step { allowed: run.allowed, to: Place { ..from, run: index, count: next } })
+      to = Place { form: from.form, run: index, count: next }
+      if @has_single_dots and run.allowed.has('.') {
+        steps.push(Step { allowed: run.allowed.without("."), to })
+        if not from.follows_dot {
+          steps.push(Step { allowed: ".", to: Place { ..to, follows_dot: true } })
+        }
+      } else {
+        steps.push(Step { allowed: run.allowed, to })
+      }
     }
 
     if count < run.least { break }

@@ -14,6 +14,15 @@ test addresses {
   "double anna at example dot com"              => "(not understood: double)"
 }
 
+test "an address has no dot at an edge or beside another" {
+  expect addresses("anna at gmail dot com, sorry, dot org") == "anna@gmail.org"
+  expect addresses("anna dot smyth, sorry, dot smith at x dot com") == "anna.smith@x.com"
+  expect addresses("anna dot dot lee at x dot com") == "(doesn't fit: dot)"
+  expect Shape.email().fits(each("a@b.co", "a.b.c@d.e.fg"))
+  expect not Shape.email()
+    .fits(each(".a@b.co", "a.@b.co", "a..b@c.co", "a@.b.co", "a@b..co", "a@b.co."))
+}
+
 test "a word that's also a letter may be either" {
   expect addresses("mike smith at x dot com") == "mikesmith@x.com msmith@x.com"
   expect addresses("jay at x dot com") == "j@x.com jay@x.com"

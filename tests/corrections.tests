@@ -29,6 +29,11 @@ test "it may take back more if that's said again" {
   expect codes("one two three sorry four sorry two five", `\d{3}`) == "125"
 }
 
+test "a mark that's said again may be doubled" {
+  expect codes("A dash five sorry dash six", `.+`) == "a--6 a-6"
+  expect codes("oh, oh no, at, x-ray, oh no, at, seven", `.{3}`).words().has("@@7")
+}
+
 test "it takes back some other amount only if nothing else fits" {
   expect codes("one two three sorry four five", `\d+`) == "1245"
   expect codes("one two three sorry four five", `\d{3}`) == "145"

@@ -36,6 +36,13 @@ test "any jumble of words gives sound candidates, each once" (picks: Picks, whol
   }
 }
 
+test "any jumble of words gives sound addresses" (picks: Picks) {
+  transcript =
+    picks.map(pick => if pick % 3 == 0 { "dot" } else { pool[pick % pool.size] }).join(" ")
+  found = candidates_of("a {transcript} at x dot com", Shape.email())
+  expect found.all(candidate => not candidate.text.contains(".."))
+}
+
 test "any text can be given as a transcript or a pattern" (transcript: Text, pattern: Text) {
   shape = Shape.new(pattern) catch _ { Shape.email() }
   expect candidates_of(transcript, shape).all(candidate => shape.fits(candidate.text))
