@@ -52,3 +52,7 @@ test "no filler that can be declared changes how a code reads back" (characters:
 test "an email address reads back alone" {
   expect reads_back(each("mike.o'hara+20@x-ray.co.uk", "Jo_0@A.NO"), Shape.email())
 }
+
+test "a very long code reads back alone" {
+  expect reads_back("aB0-O".repeat(2000), Shape.new(`.*`, whole_words: true))
+}
