@@ -3,16 +3,47 @@
 ## Open questions
 SPEC.md leaves these open. Each has the answer that the package gives today.
 
-- **How much does "sorry" take back?** The last thing said, or more if the speaker seems to say it
-  again. Other amounts are tried only when none of those fits the shape.
+- **How much does "sorry" take back?** The last word or phrase, or the last characters of one, or a
+  longer stretch if what follows starts or ends the same way. Other amounts are tried only when none
+  of those fits. So under `\d+`, "one two three, sorry, four five" is just 1245, and under `\d{3}`
+  it's 145. Always offering every amount would make each corrected email address ambiguous.
 - **What case is a letter if nobody says?** Lower case where the shape allows it, and otherwise a
-  capital. Offering both would give a code of ten letters 1,024 candidates.
+  capital, however the transcriber wrote it. Offering both would give a code of ten letters 1,024
+  candidates.
 - **Who declares the fillers?** The caller. There are none by default.
+- **What if very many codes fit?** Above `max_candidates`, none is listed, but the positions where
+  they differ are still reported.
 
 ## Rules that must always hold
 1. I'm never offered a code that doesn't have the shape that I asked for.
-2. No word is quietly dropped. Each is behind a character, or is a filler that I declared, or is
-   part of a correction, or gives the case of the whole code.
-3. If the words could mean several codes of that shape, I get them all, each once, and never a guess.
+2. No word is quietly dropped. Each is behind a character, or is a filler that I declared, or is a
+   correction or what it took back, or gives the case of the whole code.
+3. If the words could mean several codes of that shape, by the rules here and in README.md, I get
+   them all, each once, or am told that there are too many. None is picked for me.
 4. I'm told exactly the positions at which those codes differ.
-5. What the package says for a code always reads back as that code and no other.
+5. What the package says for a code always reads back, with the same shape, as that code and no other.
+
+## Other rules
+- Commas, semicolons, quotes and parentheses around a word, and `.?!:` after one, are the
+  transcriber's. A mark that stands alone, apart from a comma or a semicolon, is that character.
+- The shape's own marks are never filled in. If a dash may go unsaid, write `-?`.
+- Digits that the transcriber wrote stay as written: "23" is never 203, and "0" is never O. A written
+  "O" is "oh".
+- The hyphens and colons in a written word are all kept or all dropped, as are the dots in "B.A.".
+- A word in capitals may be its own letters, as in "AT 123". So put a transcript in lower case first
+  if the transcriber writes everything in capitals.
+- If a letter and its clue disagree, as in "B as in Paul", both letters are offered.
+- "for" and "like" bring in a clue only if it starts with that letter and isn't a number or a mark.
+  "B for bravo" is B, "B for papa" is B4P, and "F for five" is F45.
+- Numbers go up to the millions, and "hundred" needs a number or "a" before it.
+- "all caps" and "all lowercase" are understood only first or last. A letter's own case overrules them.
+- A declared filler that could be part of the code, such as "oh", may be either, and is skipped only
+  between phrases. Any other is skipped anywhere but inside a name such as "question mark".
+- A correction needs words before it and after it. Beyond the last phrase, it takes back about as
+  much as follows it at most, and reaches past one earlier correction at most.
+- The words that a correction takes back needn't be understood.
+- With whole words, a word that also names a letter, such as "mike", may be either. But three such
+  words in a row are letters, and a word of a non-NATO alphabet, such as "john", is only a word unless
+  the speaker somewhere says an alphabet's word beside another letter.
+- The names of digits and most names of marks are never whole words.
+- `speak` says a letter's case only if the shape could otherwise give the other case.
