@@ -12,26 +12,50 @@ pub fn split(transcript: Str) -> List<Word> {
   var words = List<Word>(), start: Size = 0, at: Size = 0
   for c in transcript.chars {
     if is_separator(c) {
-      add_word(edit words, transcript[start..at], start)
+      add_token(edit words, transcript, start, at)
       start = at + c.utf8_size()
     }
 
     at += c.utf8_size()
   }
 
-  add_word(edit words, transcript[start..], start)
+  add_token(edit words, transcript, start, transcript.size)
   words
 }
 
 fn is_separator(c: Char) -> Bool { c.is_space() or c is ',' | ';' | '—' | '…' | '“' | '”' | '‘' }
 
-fn add_word(edit words: List<Word>, token: Str, start: Size) {
-  // A mark that stands alone isn't a sentence's punctuation, so the speaker must have named it.
-  if token.size == 1 {
-    words.push(Word { text: token, start })
-    return
+// Adds the words of start..end, which is what lies between two separators.
+fn add_token(edit words: List<Word>, transcript: Str, start: Size, end: Size) {
+  token = transcript[start..end]
+  if token.size == 1 or token == "’" {
+    // A mark that stands alone isn't a sentence's punctuation, so the speaker must have named it.
+    if not is_attached(token, transcript[..start], transcript[end..]) {
+      words.push(Word { text: token, start })
+    }
+  } else if token.size == 3 and token[0] is '"' | '\'' and token[2] == token[0] {
+    words.push(Word { text: token[1..2], start: start + 1 })
+  } else {
+    add_trimmed(edit words, token, start)
   }
+}
 
+// Whether a mark belongs to a word that only other punctuation parts it from, as the last marks of
+// `“seven”.` and `"seven,"` do.
+fn is_attached(mark: Str, before: Str, after: Str) -> Bool {
+  is_end_quote = mark is "\"" | "'" | "’" | ")"
+  if before.ends_with("”") or before.ends_with("…") {
+    is_end_quote or closing_marks.has(mark[0])
+  } else if after.starts_with("“") or after.starts_with("‘") or after.starts_with("…") {
+    opening_marks.has(mark[0])
+  } else if before.ends_with(",") or before.ends_with(";") or before.ends_with("—") {
+    is_end_quote and not after.starts_with(",")
+  } else {
+    false
+  }
+}
+
+fn add_trimmed(edit words: List<Word>, token: Str, start: Size) {
   opened = token.trim_start_chars(opening_marks)
   text = opened.trim_end_chars(closing_marks).trim_suffix("’").trim_end_chars(closing_marks)
   var at = start + token.size - opened.size

@@ -11,6 +11,20 @@ test texts {
   "o'brien@gmail.com. .org AB-"        => ["o'brien@gmail.com", ".org", "AB-"]
 }
 
+test "a transcriber's punctuation is no word, however it's combined" {
+  opening = each("", `"`, "'", "(", "“", "‘", "(“", `("`, `"‘`, `"…`)
+  closing = each("", `"`, "'", ")", "”", "’", "”)", `")`, `’"`)
+  stop = each("", ".", ",", ";", "?", "!", ":", "…", "...", "…?", "—")
+  ending = each(stop + closing, closing + stop)
+  expect texts("one {opening}seven{ending} two") == ["one", "seven", "two"]
+}
+
+test "a mark that stands alone is a word" {
+  mark = each(".", "?", "!", ":", `"`, "'", "’", "(", ")", "-", "@")
+  expect texts(each("a {mark} b", "a, {mark}, b", "a,{mark},b", "a “{mark}” b")) == ["a", mark, "b"]
+  expect texts(`a "?" '.' b`) == ["a", "?", ".", "b"]
+}
+
 test "a word says where it is in the transcript" (transcript: Text) {
   var end = 0
   for word in split(transcript) {

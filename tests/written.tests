@@ -18,6 +18,10 @@ test "the shape decides whether a transcriber's marks were spoken" {
   expect codes("1.5", `\d+`) == "(doesn't fit: 1.5)"
 }
 
+test "the punctuation around a quoted word isn't part of the code" {
+  expect codes(each(`“seven”, “eight”.`, `"seven," "eight."`, `(“seven”) eight…?`), `.+`) == "78"
+}
+
 test "a known word in capitals may be letters" {
   expect codes("AT 123", `[A-Z]{2}\d{3}`) == "AT123"
   expect codes("OH", `[A-Z0-9]+`) == "0 O OH"
