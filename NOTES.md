@@ -40,6 +40,8 @@ SPEC.md leaves these open. Each has the answer that the package gives today.
 - "all caps" and "all lowercase" are understood only first or last. A letter's own case overrules them.
 - A declared filler that could be part of the code, such as "oh", may be either, and is skipped only
   between phrases. Any other is skipped anywhere but inside a name such as "question mark".
+- A filler of one word may be the clue after "as in", if it starts with that letter. The word after
+  it may then be the clue too, so "U as in, um, uniform" is U or UU.
 - A correction needs words before it and after it. Beyond the last phrase, it takes back about as
   much as follows it at most, and reaches past one earlier correction at most.
 - The words that a correction takes back needn't be understood.

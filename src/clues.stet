@@ -6,10 +6,16 @@ import ./terms { Reading, Term }
 // "O as in okay". `keys` has the key of each of the transcript's words.
 pub fn join(terms: [Term], keys: [Text]) -> List<Term> {
   var joined = List<Term>()
-  for term in terms {
+  for at, term in terms {
     if joined.last_items(2) is [head, link]
         and readings_of(head, link, term, keys) is some(readings) {
-      whole = Term { words: head.words + link.words + term.words, readings, sense: :with_clue }
+      // In "U as in, um, uniform", either word may be the clue.
+      may_take_next = term.is_noise
+        and terms[at + 1..].first_where(later => not later.is_noise) is some(next)
+        and next.sense is not :correction | :restart | :whole_case(_)
+        and agreeing(head, next, keys) == readings
+      words = head.words + link.words + term.words
+      whole = Term { words, readings, sense: :with_clue, may_take_next }
       joined.truncate(joined.size - 2)
       joined.push(whole)
     } else if not term.is_noise or is_link(term, keys) {
@@ -28,15 +34,11 @@ fn is_link(term: Term, keys: [Text]) -> Bool {
 // Returns none if the three terms aren't a letter and its clue.
 fn readings_of(head: Term, link: Term, clue: Term, keys: [Text]) -> List<Reading>? {
   if head.readings.is_empty() or head.is_noise or not is_link(link, keys) { return none }
-  initial = keys[clue.words[0]][0]
-  agreed = head.readings.filter(reading => {
-    // The second case is for "oh as in zero".
-    reading.text.bytes.last() == initial or clue.readings.has(reading)
-  })
-
+  agreed = agreeing(head, clue, keys)
   if link.sense == :as_in {
     if not agreed.is_empty() { return agreed }
-    return if clue.is_noise or clue.is_correction() { none } else { either(head.readings, initial) }
+    if clue.is_noise or clue.is_correction() { return none }
+    return either(head.readings, initial(clue, keys))
   }
 
   // The other links have other meanings, as in "F for five" or "B for papa", so they need a clue
@@ -45,13 +47,22 @@ fn readings_of(head: Term, link: Term, clue: Term, keys: [Text]) -> List<Reading
   if is_bare and is_plain_word(clue) and not agreed.is_empty() { agreed } else { none }
 }
 
+// The readings of a letter that its clue bears out. The second case is for "oh as in zero".
+fn agreeing(head: Term, clue: Term, keys: [Text]) -> List<Reading> {
+  head.readings.filter(reading => {
+    reading.text.bytes.last() == initial(clue, keys) or clue.readings.has(reading)
+  })
+}
+
+fn initial(term: Term, keys: [Text]) -> u8 { keys[term.words[0]][0] }
+
 // If a letter and its clue disagree, either may be the one that's right. In "B as in Paul" the
 // letter was probably misheard, and in "K as in cat" the speaker went by the sound.
-fn either(said: [Reading], initial: u8) -> List<Reading> {
+fn either(said: [Reading], letter: u8) -> List<Reading> {
   var readings = copy said
-  if not initial.is_letter() { return readings }
+  if not letter.is_letter() { return readings }
   for reading in said {
-    text = "{reading.text[..reading.text.size - 1]}{Char(initial)}"
+    text = "{reading.text[..reading.text.size - 1]}{Char(letter)}"
     readings.push_unique(Reading { ..reading, text })
   }
 
@@ -59,5 +70,6 @@ fn either(said: [Reading], initial: u8) -> List<Reading> {
 }
 
 fn is_plain_word(term: Term) -> Bool {
+  if term.is_noise { return false }
   term.sense == :alphabet_word or (term.sense == :plain and term.readings.is_empty())
 }

@@ -50,6 +50,12 @@ pub fn skipping_fillers(terms: [Term], keys: [Text], fillers: Fillers) -> List<P
 fn plain_phrases(terms: [Term], at: Size) -> List<Phrase> {
   var phrases =
     terms[at].readings.map(reading => spelling(reading.text, at, at + 1, reading.manner))
+  if terms[at].may_take_next {
+    for reading in terms[at].readings {
+      phrases.push(spelling(reading.text, at, at + 2, reading.manner))
+    }
+  }
+
   for number in numbers.starting_at(terms, at) {
     if number.end > at + 1 { phrases.push(spelling("{number.value}", at, number.end)) }
   }

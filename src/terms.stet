@@ -21,8 +21,10 @@ pub data Term {
   readings: List<Reading> = [],
   sense: Sense = :plain,
   is_everyday: Bool = false,
-  // It's part of a filler that has no other meaning.
+  // It's a filler that has no other meaning.
   is_noise: Bool = false,
+  // It's a letter whose clue is a filler, and the next term would do as its clue too.
+  may_take_next: Bool = false,
 }
 
 // The index of the word after the term.
@@ -40,8 +42,7 @@ pub fn read(words: [Word], keys: [Text], fillers: Fillers, takes_whole_words: Bo
     terms.push(term)
   }
 
-  mark_noise(edit terms, words, keys, fillers)
-  terms = clues.join(terms, keys)
+  terms = clues.join(with_noise_marked(terms, words, keys, fillers), keys)
   terms.retain(term => not term.is_noise)
   terms = corrections.join(terms)
   if takes_whole_words { whole_words.allow(edit terms, keys) }
@@ -86,18 +87,22 @@ pub fn filler_ends(terms: [Term], from: Size, keys: [Text], fillers: Fillers) ->
 }
 
 // A filler whose terms could all be part of the code, such as "oh" or "I see", isn't noise. The
-// shape decides whether to skip it.
-fn mark_noise(edit terms: List<Term>, words: [Word], keys: [Text], fillers: Fillers) {
-  var from: Size = 0
+// shape decides whether to skip it. Noise of several terms is left out here, since a clue that used
+// the "you" of "you know" would drop a word that's no filler by itself.
+fn with_noise_marked(terms: [Term], words: [Word], keys: [Text], fillers: Fillers) -> List<Term> {
+  var marked = List<Term>(), from: Size = 0
   while from < terms.size {
     if filler_ends(terms, from, keys, fillers).max() is some(to)
         and not terms[from..to].all(term => has_meaning(term, words)) {
-      for edit term in terms[from..to] { term.is_noise = true }
+      if to == from + 1 { marked.push(Term { ..terms[from], is_noise: true }) }
       from = to
     } else {
+      marked.push(terms[from])
       from += 1
     }
   }
+
+  marked
 }
 
 // "AH" may be two letters, but "uh-huh" isn't five or six.

@@ -26,6 +26,16 @@ test "a filler can come in the middle of a phrase" {
 
 test "a filler can be a clue" { expect heard("O as in okay, seven", `.+`) == "o7" }
 
+test "a hesitation that starts with the letter needn't be its clue" {
+  expect heard("U as in, um, uniform", `.+`) == "u uu"
+  expect heard("capital U as in, um, uh, umbrella, seven", `.+`) == "U7"
+  expect heard("A as in, ah, all caps", `.+`) == "A"
+  expect heard("E for, er, one", `.+`) == "e41"
+  expect heard("U for, um, uniform", `.+`) == "u"
+}
+
+test "half a filler is no clue" { expect heard("Y as in, you know, yankee", `.+`) == "y" }
+
 test "the shape decides about a filler that could be part of the code" {
   expect heard("oh one two", `\d{2}`) == "12"
   expect heard("oh one two", `\d+`) == "012 12"
