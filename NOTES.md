@@ -7,6 +7,9 @@ SPEC.md leaves these open. Each has the answer that the package gives today.
   longer stretch if what follows starts or ends the same way. Other amounts are tried only when none
   of those fits. So under `\d+`, "one two three, sorry, four five" is just 1245, and under `\d{3}`
   it's 145. Always offering every amount would make each corrected email address ambiguous.
+- **Is the "no" of "no, sorry" ever a word of the code?** Only if it's in capitals, and first or last
+  among the corrections. So "dr no, sorry, smith" is just "smith". Otherwise "smyth, no, sorry, smith"
+  would always offer "smythsmith" too. For the same reason, corrections in a row aren't fillers.
 - **What case is a letter if nobody says?** Lower case where the shape allows it, and otherwise a
   capital, however the transcriber wrote it. Offering both would give a code of ten letters 1,024
   candidates.

@@ -21,13 +21,18 @@ type Context {
   characters_from: List<Int>,
 }
 
-// Joins a run such as "no, sorry, I mean" into one term.
+// Joins a run such as "no, sorry, I mean" into one term. A word in capitals at either end, such as
+// "NO", is kept apart, since it may be letters of the code.
 pub fn join(terms: [Term]) -> List<Term> {
   var joined = List<Term>()
   for run in terms.chunks_by(term => term.is_correction()) {
-    if run.size > 1 and run[0].is_correction() {
-      sense = if run.any(term => term.sense == :restart) { Sense.restart } else { :correction }
-      joined.push(Term { words: run.flat_map(term => term.words), sense })
+    from = if run[0].readings.is_empty() { 0 } else { 1 }
+    to = if run[run.size - 1].readings.is_empty() { run.size } else { run.size - 1 }
+    if run[0].is_correction() and to - from > 1 {
+      sense = if has_restart(run) { Sense.restart } else { :correction }
+      joined.extend(run[..from])
+      joined.push(Term { words: run[from..to].flat_map(term => term.words), sense })
+      joined.extend(run[to..])
     } else {
       joined.extend(run)
     }
@@ -35,6 +40,8 @@ pub fn join(terms: [Term]) -> List<Term> {
 
   joined
 }
+
+fn has_restart(terms: [Term]) -> Bool { terms.any(term => term.sense == :restart) }
 
 // `spellings` has the phrases that spell something, and `keys` the key of each word. A correction
 // with nothing before it or nothing after it gets no phrase.
@@ -44,28 +51,44 @@ pub fn read(terms: [Term], spellings: [Phrase], keys: [Text]) -> TakeBacks {
 
   // A correction reaches back past one earlier correction at most, which keeps the work linear.
   context = Context.new(terms, spellings)
-  var floor: Size = 0, last_resume: Size = 0
-  for at in 1..terms.size - 1 {
-    if not terms[at].is_correction() { continue }
-    resume = at + 1
-    if terms[at].sense == :restart {
-      found.likely.push(skipping(0, resume))
-      floor = resume
-    } else {
-      found.add(context, Correction { floor, stop: at, resume })
+  var floor: Size = 0, last_resume: Size = 0, end: Size = 0
+  for run in terms.chunks_by(term => term.is_correction()) {
+    start = end
+    end += run.size
+    if not run[0].is_correction() { continue }
+    spans = spans_of(terms, start, end)
+    if spans.is_empty() { continue }
 
-      // The "oh" of "oh, sorry" may be no part of the code.
-      if at - 1 > last_resume and terms[at - 1].words is [word] and keys[word] == "oh" {
-        found.add(context, Correction { floor, stop: at - 1, resume })
+    for (stop, resume) in spans {
+      if has_restart(run) {
+        found.likely.push(skipping(0, resume))
+      } else {
+        found.add(context, Correction { floor, stop, resume })
+
+        // The "oh" of "oh, sorry" may be no part of the code.
+        if stop - 1 > last_resume and terms[stop - 1].words is [word] and keys[word] == "oh" {
+          found.add(context, Correction { floor, stop: stop - 1, resume })
+        }
       }
-
-      floor = last_resume
     }
 
-    last_resume = resume
+    // After a restart, the run's last term may be the first of the code.
+    floor = if has_restart(run) { end - 1 } else { last_resume }
+    last_resume = end
   }
 
   found
+}
+
+// Returns the stretches of a run of corrections that may be the correction. The terms at its ends
+// needn't be part of it if they can be spelled.
+fn spans_of(terms: [Term], start: Size, end: Size) -> List<(Size, Size)> {
+  var stops: List<Size> = [start], resumes: List<Size> = [end]
+  if not terms[start].readings.is_empty() { stops.push(start + 1) }
+  if not terms[end - 1].readings.is_empty() { resumes.push(end - 1) }
+  stops
+    .flat_map(stop => resumes.map(resume => (stop, resume)))
+    .filter(((stop, resume)) => 0 < stop < resume < terms.size)
 }
 
 fn Context.new(terms: [Term], spellings: [Phrase]) -> Context {
@@ -98,10 +121,11 @@ fn TakeBacks.add_whole_terms(edit self, context: Context, correction: Correction
     term = context.terms[from]
     if term.is_correction() {
       taken -= 1
-      continue
+      if term.readings.is_empty() { continue }
+    } else if not term.readings.is_empty() {
+      taken += 1
     }
 
-    if not term.readings.is_empty() { taken += 1 }
     is_replaced = taken <= context.characters_from[correction.resume]
     phrase = skipping(from, correction.resume)
     if context.is_last_thing(from, correction)

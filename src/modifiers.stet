@@ -27,9 +27,12 @@ pub fn starting_at(terms: [Term], from: Size, plain: [List<Phrase>]) -> List<Phr
 // A modifier can outlast a correction, so "double seven, sorry, eight" may be 88.
 fn operand_starts(terms: [Term], first: Size) -> List<Size> {
   var starts: List<Size> = [first]
-  for start in first + 2..terms.size by 2 {
-    if terms[start - 1].sense != :correction { break }
-    starts.push(start)
+  for start in first + 2..terms.size {
+    if terms[start - 1].sense == :correction {
+      starts.push(start)
+    } else if start == first + 2 or starts.last() != start - 1 {
+      break
+    }
   }
 
   starts

@@ -67,6 +67,16 @@ test "some corrections are also words, or fillers" {
   expect outcome("sorry, one two sorry three", Shape.new(`\d+`), options) == "123 13"
 }
 
+test "a correction's word in capitals may be letters, even beside another correction" {
+  expect codes("A NO, sorry, ND 1", `[A-Z]{3}\d`) == "AND1"
+  expect codes("ND, sorry, NO 1", `[A-Z]*\d`) == "1 N1 NO1"
+  expect codes("1 NO NO 2", `.{6}`) == "1nono2"
+  expect codes("NO 1, sorry, NO 2", `[A-Z]{2}\d`) == "NO2"
+  expect codes("one two, NO, sorry, three", `\d+`) == "123 13"
+  expect codes("double seven, NO WAIT, eight", `88`) == "88"
+  expect codes("one, NO, start again, NO 5", `[A-Z]*\d`) == "5 NO5"
+}
+
 test "what was taken back is accounted for" {
   options = Options { fillers: Fillers.new(["um"]) }
   :one(only) =
