@@ -1,33 +1,21 @@
-// Checks that a candidate accounts for every word. It looks only at the candidate, the words and
-// the fillers, so it doesn't share the mistakes of the code that built the candidate.
+// Checks that a candidate accounts for every word. It looks only at the candidate, the words, the
+// fillers and the vocabulary, so it doesn't share the mistakes of the code that built the
+// candidate.
 
-import ./candidates { Candidate }
+import ./candidates { Candidate, Role }
 import ./fillers { Fillers }
-import ./vocabulary
+import ./vocabulary { Sense }
 import ./words { Word }
 
 pub fn accounts_for(candidate: Candidate, said: [Word], fillers: Fillers) -> Bool {
   if candidate.words != said or candidate.roles.size != said.size { return false }
   is_behind = words_behind_characters(candidate) else return false
-  keys = words.keys(said)
-  is_declared = declared_words(keys, fillers)
 
-  var correction_follows = false
-  for index, role in reverse candidate.roles {
-    is_justified = match role {
-      :spelling => is_behind[index]
-      :filler => is_declared[index]
-      :letter_case => vocabulary.is_in_whole_case(keys[index])
-      :correction => vocabulary.is_in_correction(keys[index])
-      :taken_back => correction_follows
-    }
-
-    if not is_justified or (is_behind[index] and role != :spelling) { return false }
-    if role == :correction { correction_follows = true }
-    if role == :spelling { correction_follows = false }
-  }
-
-  true
+  roles = candidate.roles
+  (every index, role in roles { is_behind[index] == (role == :spelling) })
+    and are_whole_phrases(roles, said, fillers)
+    and are_corrections_in_place(roles)
+    and is_case_remark_in_place(roles)
 }
 
 // Says for each word whether it's behind a character. Returns none if the characters aren't those
@@ -49,14 +37,62 @@ fn words_behind_characters(candidate: Candidate) -> List<Bool>? {
   is_behind
 }
 
-// Says for each word whether it's part of a declared filler.
-fn declared_words(keys: [Text], fillers: Fillers) -> List<Bool> {
-  var is_declared = List.filled(keys.size, false)
-  for start in 0..keys.size {
-    for end in fillers.ends_from(keys, start) {
-      for index in start..end { is_declared[index] = true }
+// Whether each run of words that's dropped as fillers, corrections or a remark on case is made of
+// whole ones. The "I" of "I mean" isn't a correction by itself.
+fn are_whole_phrases(roles: [Role], said: [Word], fillers: Fillers) -> Bool {
+  var start: Size = 0
+  for run in roles.chunks_by(role => role) {
+    run_words = said[start..start + run.size]
+    start += run.size
+    is_whole = match run[0] {
+      :spelling | :taken_back => true
+      :filler => is_made_of(words.keys(run_words), (keys, at) => fillers.ends_from(keys, at))
+      :correction => is_made_of(words.keys(run_words), correction_ends)
+      :letter_case => sense_of(words.keys(run_words)) is some(:whole_case(_))
     }
+
+    if not is_whole { return false }
   }
 
-  is_declared
+  true
+}
+
+// Whether the words can be cut into phrases. `ends_from` says where those that start at a word end.
+fn is_made_of(keys: [Text], ends_from: fn([Text], Size) -> List<Size>) -> Bool {
+  var can_cut = List.filled(keys.size + 1, false)
+  can_cut[0] = true
+  for at in 0..keys.size {
+    if not can_cut[at] { continue }
+    for end in ends_from(keys, at) { can_cut[end] = true }
+  }
+
+  can_cut[keys.size]
+}
+
+fn correction_ends(keys: [Text], at: Size) -> List<Size> {
+  var ends = List<Size>()
+  for end in at + 1..=min(at + vocabulary.longest_entry, keys.size) {
+    if sense_of(keys[at..end]) is some(:correction | :restart) { ends.push(end) }
+  }
+
+  ends
+}
+
+fn sense_of(keys: [Text]) -> Sense? { vocabulary.find(keys.join(" "))?.sense }
+
+// Whether the words that were taken back lead up to a correction, and each correction has something
+// before it and after it.
+fn are_corrections_in_place(roles: [Role]) -> Bool {
+  dictated = roles.filter(role => role is not :filler | :letter_case)
+  dictated.first() != :correction and roles.last() != :correction and every at, role in dictated {
+    role != :taken_back or dictated.get(at + 1) is some(:taken_back | :correction)
+  }
+}
+
+// Whether there's one remark on case at most, with nothing but fillers on one side of it.
+fn is_case_remark_in_place(roles: [Role]) -> Bool {
+  start = roles.find(:letter_case) else return true
+  end = start + roles.count(role => role == :letter_case)
+  roles[start..end].all(role => role == :letter_case)
+    and (roles[..start].all(role => role == :filler) or roles[end..].all(role => role == :filler))
 }

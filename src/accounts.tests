@@ -37,3 +37,54 @@ test "the check refuses a character without its words" {
   expect not is_accepted(right, [3, 5])
   expect not is_accepted(right, [5], '3')
 }
+
+// Each word's role is given by a letter, and each word that spells stands for an x.
+fn accepts(said: Str, letters: Str) -> Bool {
+  var candidate = Candidate { text: "", characters: [], words: words.split(said), roles: [] }
+  for index, letter in letters.bytes {
+    candidate.roles.push(match letter {
+      's' => :spelling
+      'f' => :filler
+      'l' => :letter_case
+      'c' => :correction
+      else => :taken_back
+    })
+
+    if letter == 's' {
+      candidate.text.push('x')
+      candidate.characters.push(Character { value: 'x', words: [index] })
+    }
+  }
+
+  accounts_for(candidate, candidate.words, Fillers.new(["um", "you know"]))
+}
+
+test accepts {
+  "one I mean two", "tccs"                      => true
+  "one no um or rather two", "tcfccs"           => true
+  "one no scratch-that I'm sorry two", "tccccs" => true
+  "one um start again two", "tfccs"             => true
+  "one I two", "tcs"                            => false
+  "one be two", "tcs"                           => false
+  "one I um mean two", "tcfcs"                  => false
+  "one mean I two", "tccs"                      => false
+  "one sorry I two", "tccs"                     => false
+  "sorry two", "cs"                             => false
+  "um sorry two", "fcs"                         => false
+  "one sorry", "sc"                             => false
+  "one two sorry three", "tscs"                 => false
+  "one sorry two three", "tcst"                 => false
+
+  "um all in capitals a", "fllls"               => true
+  "a all-caps um", "slf"                        => true
+  "in a", "ls"                                  => false
+  "a small", "sl"                               => false
+  "a all caps b", "slls"                        => false
+  "all um caps a", "lfls"                       => false
+  "all caps a all caps", "llsll"                => false
+  "all caps all caps a", "lllls"                => false
+
+  "one you know um two", "sfffs"                => true
+  "one you know two", "sfss"                    => false
+  "one you know two", "ssfs"                    => false
+}

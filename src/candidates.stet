@@ -42,8 +42,9 @@ pub fn from_path(path: [Edge], said: Dictation) -> Candidate {
   for edges in path.chunks_by(edge => edge.phrase) {
     phrase = said.phrases[edges[0].phrase else continue]
     if phrase.is_filler { continue }
-    for term in said.terms[phrase.from..phrase.to] {
-      role: Role = if term.is_correction() { :correction } else { :taken_back }
+    for at, term in said.terms[phrase.from..phrase.to] {
+      // The first term is never the correction, even if it's a word such as "no".
+      role: Role = if at > 0 and term.is_correction() { :correction } else { :taken_back }
       for word in term.words { candidate.roles[word] = role }
     }
 

@@ -222,26 +222,6 @@ pub fn is_number_word(key: Str) -> Bool {
   key.size > 1 and (is_numeric or entry.readings.has("0"))
 }
 
-const correction_words: Set<Text> = words_of(sense => sense is :correction | :restart)
-const whole_case_words: Set<Text> = words_of(sense => sense is :whole_case(_))
-
-// Whether a word can be part of a correction, as "mean" can.
-pub fn is_in_correction(key: Str) -> Bool { key.split('-').all(part => correction_words.has(part)) }
-
-// Whether a word can be part of a remark such as "all caps".
-pub fn is_in_whole_case(key: Str) -> Bool { key.split('-').all(part => whole_case_words.has(part)) }
-
-fn words_of(is_wanted: fn(Sense) -> Bool) -> Set<Text> {
-  var found = Set<Text>()
-  for key, entry in entries {
-    if is_wanted(entry.sense) {
-      for word in key.words() { found.add(word) }
-    }
-  }
-
-  found
-}
-
 pub fn is_nato_word(key: Str) -> Bool {
   alphabet_words.any(names => usual(names).replace("-", "") == key)
 }
