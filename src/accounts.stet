@@ -2,7 +2,7 @@
 // fillers and the vocabulary, so it doesn't share the mistakes of the code that built the
 // candidate.
 
-import ./candidates { Candidate, Role }
+import ./candidates { Candidate, Character, Role }
 import ./fillers { Fillers }
 import ./vocabulary { Sense }
 import ./words { Word }
@@ -13,6 +13,7 @@ pub fn accounts_for(candidate: Candidate, said: [Word], fillers: Fillers) -> Boo
 
   roles = candidate.roles
   (every index, role in roles { is_behind[index] == (role == :spelling) })
+    and are_in_order(candidate.characters)
     and are_whole_phrases(roles, said, fillers)
     and are_corrections_in_place(roles)
     and is_case_remark_in_place(roles)
@@ -35,6 +36,12 @@ fn words_behind_characters(candidate: Candidate) -> List<Bool>? {
   }
 
   is_behind
+}
+
+// Whether the characters follow the order of the words. Neighbors share all their words or none.
+fn are_in_order(characters: [Character]) -> Bool {
+  indexes = characters.chunks_by(character => character.words[..]).flat_map(run => run[0].words)
+  every at in 1..indexes.size { indexes[at - 1] < indexes[at] }
 }
 
 // Whether each run of words that's dropped as fillers, corrections or a remark on case is made of

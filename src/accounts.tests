@@ -38,6 +38,32 @@ test "the check refuses a character without its words" {
   expect not is_accepted(right, [5], '3')
 }
 
+fn accepts_words(first: List<Size>, second: List<Size>) -> Bool {
+  said = words.split("one two three")
+  characters: List<Character> = [
+    Character { value: '1', words: first },
+    Character { value: '2', words: second },
+  ]
+  candidate = Candidate {
+    text: "12",
+    characters,
+    words: said,
+    roles: List.filled(3, Role.spelling),
+  }
+
+  accounts_for(candidate, said, Fillers.empty())
+}
+
+test accepts_words {
+  [0], [1, 2]          => true
+  [0, 1, 2], [0, 1, 2] => true
+  [1, 2], [0]          => false
+  [0, 2], [1]          => false
+  [0], [2, 1]          => false
+  [0, 1], [1, 2]       => false
+  [0, 0], [1, 2]       => false
+}
+
 // Each word's role is given by a letter, and each word that spells stands for an x.
 fn accepts(said: Str, letters: Str) -> Bool {
   var candidate = Candidate { text: "", characters: [], words: words.split(said), roles: [] }

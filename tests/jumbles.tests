@@ -36,6 +36,40 @@ test "any jumble of words gives sound candidates, each once" (picks: Picks, whol
   }
 }
 
+// Most jumbles mean nothing as a whole, so this tries every stretch of one.
+test "the words behind some characters spell them when said alone" (
+  picks: Picks,
+  whole_words: Bool,
+) {
+  said = picks.map(pick => pool[pick % pool.size])
+  for from in 0..said.size {
+    for to in from + 1..=said.size {
+      for candidate in candidates_of(said[from..to].join(" "), Shape.new(`.*`, whole_words))
+          .first_items(8) {
+        expect_words_to_spell(candidate, whole_words)
+      }
+    }
+  }
+}
+
+fn expect_words_to_spell(candidate: Candidate, whole_words: Bool) {
+  var position: Size = 0
+  for run in candidate.characters.chunks_by(character => character.words[..]) {
+    spelled_there = candidate.text[position..position + run.size].lower_ascii()
+    behind = candidate.words_behind(position)
+    position += run.size
+
+    // A correction may have taken back the end of the phrase.
+    later = candidate.roles[run[0].words[run[0].words.size - 1] + 1..]
+    may_be_cut = later.first_where(role => role is not :filler | :taken_back) == :correction
+    alone = [false, whole_words].flat_map(whole => candidates_of(behind, Shape.new(`.*`, whole)))
+    expect alone.any(each => {
+      text = each.text.lower_ascii()
+      text == spelled_there or (may_be_cut and text.starts_with(spelled_there))
+    })
+  }
+}
+
 test "any jumble of words gives sound addresses" (picks: Picks) {
   transcript =
     picks.map(pick => if pick % 3 == 0 { "dot" } else { pool[pick % pool.size] }).join(" ")
