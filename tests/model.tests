@@ -18,6 +18,8 @@ table Said | words: Str    | readings: Str | names_letter: Bool {
   john     | "john"        | "j"           | true
   smith    | "smith"       | ""            | false
   written  | "B3"          | "b3"          | false
+  sorry    | "sorry"       | ""            | false
+  restart  | "start again" | ""            | false
 }
 
 type Utterance = List<Said> where it.size <= 8
@@ -40,13 +42,19 @@ fn Model.new(utterance: [Said], settings: Settings) -> Model {
   for said in utterance {
     words = List.filled_by(said.words.words().count(), index => Size(next_word + index))
     next_word += words.size
-    if said != :um { items.push(Item { said, words }) }
+    if is_correction(said) and is_correction(items.last()?.said) {
+      if said == :restart { items[items.size - 1].said = :restart }
+    } else if said != :um {
+      items.push(Item { said, words })
+    }
   }
 
   remark = [0, items.size - 1].first_where(at => items.get(at)?.said == :all_caps)
   if remark is some(at) { _ = items.remove(at) }
   Model { items, settings, is_all_caps: remark is not none }
 }
+
+fn is_correction(said: Said?) -> Bool { said is some(:sorry | :restart) }
 
 fn Model.said(self, at: Int) -> Said? { @items.get(at)?.said }
 
@@ -86,14 +94,25 @@ fn Model.plain_phrases(self, at: Size) -> List<Phrase> {
 }
 
 fn Model.phrases(self, at: Size) -> List<Phrase> {
-  modifiers = match @items[at..].map(item => item.said) {
-    [:double, :capital, ..] | [:capital, :double, ..] => @items[at..at + 2]
-    [:double | :capital, ..] => @items[at..at + 1]
-    else => return @plain_phrases(at)
+  match @items[at..].map(item => item.said) {
+    [:double, :capital, ..] | [:capital, :double, ..] =>
+      @modified_phrases(at, 1) + @modified_phrases(at, 2)
+    [:double | :capital, ..] => @modified_phrases(at, 1)
+    else => @plain_phrases(at)
+  }
+}
+
+fn Model.modified_phrases(self, at: Size, count: Size) -> List<Phrase> {
+  modifiers = @items[at..at + count]
+
+  // A modifier may outlast corrections, as in "double three, sorry, twenty".
+  var start = at + count, operands = @plain_phrases(start), found = List<Phrase>()
+  while @said(start + 1) == :sorry {
+    start += 2
+    operands.extend(@plain_phrases(start))
   }
 
-  var found = List<Phrase>()
-  for operand in @plain_phrases(at + modifiers.size) {
+  for operand in operands {
     var text = copy operand.piece.text
     if modifiers.any(item => item.said == :capital) {
       if not text[0].is_letter() { continue }
@@ -116,15 +135,77 @@ fn Model.phrases(self, at: Size) -> List<Phrase> {
   found
 }
 
+// How much a correction may take back. Each includes the one before it. The notes only say "about"
+// how far the last two reach, so the model gives them no limit.
+type Reach = last_thing | said_again | any_amount
+
 // Every way to read the items from a position on.
-fn Model.readings(self, at: Size) -> List<List<Piece>> {
+fn Model.readings(self, at: Size, reach: Reach) -> List<List<Piece>> {
   if at == @items.size { return [[]] }
   var found = List<List<Piece>>()
-  for phrase in @phrases(at) {
-    for rest in @readings(phrase.end) { found.push([phrase.piece] + rest) }
+  for phrase in @phrases(at) + @shortened_phrases(at, reach) {
+    for rest in @readings(phrase.end, reach) { found.push_unique([phrase.piece] + rest) }
   }
 
-  if @settings.oh_is_filler and @said(at) == :oh { found.extend(@readings(at + 1)) }
+  for resume in at + 1..=@items.size {
+    is_filler = @settings.oh_is_filler and @said(at) == :oh and resume == at + 1
+    if is_filler or @may_take_back(at, resume, reach) {
+      for rest in @readings(resume, reach) { found.push_unique(rest) }
+    }
+  }
+
+  found
+}
+
+// Whether from..resume is a "sorry" that something follows, perhaps with an exclaimed "oh".
+fn Model.is_apology(self, from: Size, resume: Size) -> Bool {
+  said = @items[from..resume].map(item => item.said)
+  resume < @items.size and (said == [:sorry] or said == [:oh, :sorry])
+}
+
+// Whether from..resume may be a correction and all that it takes back.
+fn Model.may_take_back(self, from: Size, resume: Size, reach: Reach) -> Bool {
+  if @said(resume - 1) == :restart { return from == 0 and 1 < resume < @items.size }
+  any stop in from + 1..resume {
+    taken = @items[from..stop].map(item => item.said)
+    is_within_reach = not is_correction(taken[0])
+      and not taken.has(:restart)
+      and taken.count(said => said == :sorry) <= 1
+    is_last_thing = taken.size == 1 or @phrases(from).any(phrase => phrase.end == stop)
+    @is_apology(stop, resume) and is_within_reach and match reach {
+      :last_thing => is_last_thing
+      :said_again => is_last_thing or @is_said_again(from, stop, resume)
+      :any_amount => true
+    }
+  }
+}
+
+fn Model.is_said_again(self, from: Size, stop: Size, resume: Size) -> Bool {
+  starts_alike = @phrases(from).any(before => {
+    @phrases(resume)
+      .any(after => before.piece.text[0].lower_ascii() == after.piece.text[0].lower_ascii())
+  })
+
+  starts_alike or @said(stop - 1) == @said(resume + (stop - 1 - from))
+}
+
+// The phrases whose last characters are taken back. Usually that's no more than the next phrase
+// has.
+fn Model.shortened_phrases(self, at: Size, reach: Reach) -> List<Phrase> {
+  var found = List<Phrase>()
+  for phrase in @phrases(at) {
+    for resume in phrase.end + 1..@items.size {
+      if not @is_apology(phrase.end, resume) { continue }
+      size = phrase.piece.text.size
+      next_size = @phrases(resume).map(next => next.piece.text.size).max() else 0
+      usual = if next_size < size and not phrase.is_whole_word { next_size } else { 0 }
+      for taken in 1..=(if reach == :any_amount { size - 1 } else { usual }) {
+        piece = Piece { ..phrase.piece, text: phrase.piece.text[..size - taken] }
+        found.push(Phrase { piece, end: resume })
+      }
+    }
+  }
+
   found
 }
 
@@ -136,8 +217,8 @@ fn Model.text(self, reading: [Piece]) -> Text {
 // A code, and the words behind each of its characters.
 data Meaning { code: Text, behind: List<List<Size>> }
 
-fn Model.meanings(self, shapes: [List<Part>]) -> List<Meaning> {
-  @readings(0).flat_map(reading => {
+fn Model.meanings(self, shapes: [List<Part>], reach: Reach) -> List<Meaning> {
+  @readings(0, reach).flat_map(reading => {
     behind = reading.flat_map(piece => List.filled(piece.text.size, piece.words))
     shapes
       .flat_map(form => forms.codes_heard(form, @text(reading).bytes))
@@ -164,38 +245,41 @@ fn differences_of(codes: [Text]) -> List<Difference> {
   found
 }
 
+// Without a "sorry", every reach gives the same meanings, so `parse` has to give exactly those.
 fn compare(said: [Said], shapes: [List<Part>], settings: Settings) {
   shape = forms.shape_of(shapes, settings.whole_words)
   model = Model.new(said, settings)
-  for reading in model.readings(0) {
+  for reading in model.readings(0, :last_thing) {
     for code in [model.text(reading), model.text(reading).upper_ascii()] {
       expect shape.fits(code) == shapes.any(form => forms.matches(form, code.bytes))
     }
   }
 
-  meanings = model.meanings(shapes)
-  expected = Set.of(meanings.map(meaning => meaning.code)).keys().sorted()
+  required = model.meanings(shapes, :last_thing)
+  allowed = model.meanings(shapes, if required.is_empty() { :any_amount } else { :said_again })
 
   transcript = said.map(word => word.words).join(", ")
   fillers = Fillers.new(if settings.oh_is_filler { ["um", "oh"] } else { ["um"] })
-  options = Options { fillers, max_candidates: 1_000_000 }
+  options = Options { fillers, max_candidates: 10_000 }
   parsed = spelled.parse(transcript, shape, options) catch _ {
-    expect expected == []
+    expect required == []
     return
   }
 
   if parsed is :one(only) {
-    expect expected == [only.text] and meanings.has(meaning_of(only))
+    expect required.all(meaning => meaning.code == only.text) and allowed.has(meaning_of(only))
     return
   }
 
-  :several(candidates, differences) = parsed else panic("eight words don't have a million readings")
-  expect candidates.size > 1 and candidates.map(candidate => candidate.text) == expected
-  expect candidates.all(candidate => meanings.has(meaning_of(candidate)))
-  expect differences == differences_of(expected)
+  :several(candidates, differences) = parsed else panic("eight words don't have 10,000 readings")
+  offered = candidates.map(candidate => candidate.text)
+  expect offered.size > 1 and offered == Set.of(offered).keys().sorted()
+  expect required.all(meaning => offered.has(meaning.code))
+  expect candidates.all(candidate => allowed.has(meaning_of(candidate)))
+  expect differences == differences_of(offered)
 
   limited =
-    spelled.parse(transcript, shape, Options { ..options, max_candidates: expected.size - 1 })
+    spelled.parse(transcript, shape, Options { ..options, max_candidates: offered.size - 1 })
   expect limited is :too_many(unlisted) and unlisted == differences
 }
 
@@ -237,5 +321,13 @@ test "parse agrees with the model on everything of up to three words" {
       [[Part { set: :letters, least: 0, extra: 1 }, any_number_of(:anything)]],
       settings,
     )
+  }
+}
+
+test "parse agrees with the model on short corrections" {
+  set_time_limit(120s)
+  form = each([any_number_of(:anything)], [Part { set: :anything, least: 2, extra: 0 }])
+  for said in utterances_of([:oh, :three, :twenty, :double, :sorry], 5) {
+    compare(said, [form], Settings {})
   }
 }
