@@ -52,3 +52,57 @@ test "the code that was meant is among the candidates" (turns: Turns, whole_word
     :too_many(_) => panic("five turns don't have a million readings")
   }
 }
+
+type Items = List<Item> where it.size <= 2
+
+// The speaker says `lead` and slips, then apologizes and goes back to the start of `lead`.
+data Retake { lead: Items, wrong: Item, apology: Apology, right: Item, after: Items }
+type Retakes = List<Retake> where it.size <= 3
+
+fn words_of(items: [Item]) -> Text { items.map(item => "{item.words}, ").join("") }
+fn code_of(items: [Item]) -> Text { items.map(item => item.code).join("") }
+
+test "the code that was meant is offered after longer slips, under open shapes too" (
+  false_start: Items,
+  retakes: Retakes,
+  whole_words: Bool,
+) {
+  var code = "", transcript = ""
+  if not false_start.is_empty() and not retakes.is_empty() {
+    transcript.add("{words_of(false_start)}no, let me start again, ")
+  }
+
+  for retake in retakes {
+    // A correction only reaches back about as far as what follows it, so a longer slip is mended
+    // by itself.
+    meant = retake.lead + [retake.right] + retake.after
+    goes_back = retake.wrong.code.size <= code_of(meant[retake.lead.size..]).size
+    transcript.add("{words_of(retake.lead + [retake.wrong])}{retake.apology.words}, ")
+    transcript.add(words_of(if goes_back { meant } else { meant[retake.lead.size..] }))
+    code.add(code_of(meant))
+  }
+
+  options = Options { fillers: Fillers.new(spelled.hesitations), max_candidates: 200 }
+  for pattern in [".*", ".\{{code.size}}", ".\{{code.size / 2},}", ".\{0,{code.size + 1}}"] {
+    match spelled.parse(transcript, Shape.new(pattern, whole_words), options) {
+      :one(only) => expect only.text == code
+      :several(candidates, _) => expect candidates.any(candidate => candidate.text == code)
+      :too_many(differences) => for each in differences {
+        meant = code.char_list().get(each.position)
+        expect if meant is some(character) {
+          each.choices.has(character)
+        } else {
+          each.can_be_absent
+        }
+      }
+    }
+  }
+}
+
+test "under a shape of fixed length, any stretch can be replaced by one as long" {
+  kept = each(0..3)
+  replaced = each(1..5)
+  said = "one ".repeat(kept) + "two ".repeat(replaced) + "sorry " + "three ".repeat(replaced)
+  parsed = spelled.parse(said, Shape.new("\\d\{{kept + replaced}}"))
+  expect parsed is :one(only) and only.text == "1".repeat(kept) + "3".repeat(replaced)
+}
