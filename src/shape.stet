@@ -1,6 +1,9 @@
 // The shape that a code is expected to have, such as two letters and five digits.
 
+part proofs/shape
+
 import ./pattern
+import ./phrases { Glyph }
 
 // A stretch of a code whose characters all come from one set. It has no upper limit if `most` is
 // none.
@@ -60,6 +63,34 @@ spec fn is_run(run: Run, code: [u8], start: Int, end: Int) -> Bool {
     and start + run.least <= end <= code.size
     and (if run.most is some(most) { end - start <= most })
     and every at in start..end { run.allowed.has(code[at]) }
+}
+
+// What it means for some glyphs to be this code, in this shape. The run that a letter falls in
+// settles its case, if that wasn't said.
+internal spec fn Shape.hears(self, glyphs: [Glyph], code: [u8]) -> Bool {
+  (any runs in @forms { can_hear(runs, 0, 0, glyphs, code) }) and @allows_dots(false, code)
+}
+
+// Whether the glyphs give the code in runs[index..], of which the first has `count` characters
+// already.
+spec fn can_hear(runs: [Run], index: Int, count: Int, glyphs: [Glyph], code: [u8]) -> Bool {
+  decreases (code.size, runs.size - index)
+
+  if index < 0 or index >= runs.size { return glyphs.is_empty() and code.is_empty() }
+  run = runs[index]
+  (count >= run.least and can_hear(runs, index + 1, 0, glyphs, code))
+    or (glyphs.size > 0
+      and code.size > 0
+      and (if run.most is some(most) { count < most })
+      and glyphs[0].within(run.allowed) == code[0]
+      and can_hear(runs, index, count + 1, glyphs[1..], code[1..]))
+}
+
+spec fn Shape.allows_dots(self, follows_dot: Bool, code: [u8]) -> Bool {
+  if @has_single_dots {
+    not (follows_dot and code.first() == '.')
+      and every at in 1..code.size { code[at - 1] != '.' or code[at] != '.' }
+  }
 }
 
 fn has_double_dot(code: [u8]) -> Bool {
@@ -122,14 +153,57 @@ internal data Place { form: Size, run: Size, count: Size, follows_dot: Bool = fa
 // One way to carry on from a place, with any one of the allowed characters.
 internal data Step { allowed: AsciiSet, to: Place }
 
+// Like `hears`, for the rest of a code that has got to a place.
+internal spec fn Shape.hears_from(self, place: Place, glyphs: [Glyph], code: [u8]) -> Bool {
+  place.form < @forms.size
+    and can_hear(@forms[place.form], place.run, place.count, glyphs, code)
+    and @allows_dots(place.follows_dot, code)
+}
+
+// Whether a glyph that's heard as this character leads from one place to another.
+internal spec fn Shape.can_step(self, from: Place, glyph: Glyph, character: u8, to: Place) -> Bool {
+  opaque
+
+  runs = @forms.get(from.form) else return false
+  run = runs.get(to.run) else return false
+  count = from.count_in(to.run)
+  to.form == from.form
+    and from.run <= to.run
+    and (every index in from.run..to.run { runs[index].least <= from.count_in(index) })
+    and (if run.most is some(most) { count < most })
+    and to.count == (if run.most is none { min(count + 1, run.least) } else { count + 1 })
+    and glyph.within(run.allowed) == character
+    and to.follows_dot == (@has_single_dots and character == '.')
+    and not (from.follows_dot and to.follows_dot)
+}
+
+spec fn Place.count_in(self, run: Int) -> Int {
+  if run == @run { @count } else { 0 }
+}
+
+internal spec fn offer(steps: [Step], glyph: Glyph, character: u8, to: Place) -> Bool {
+  any step in steps { step.to == to and glyph.within(step.allowed) == character }
+}
+
 internal fn Shape.starts(self) -> List<Place> {
   List.filled_by(@forms.size, form => Place { form, run: 0, count: 0 })
 }
 
 internal fn Shape.steps(self, from: Place) -> List<Step> {
+  claim every glyph: Glyph, character: u8, to: Place {
+    offer(result, glyph, character, to) == @can_step(from, glyph, character, to)
+  }
+
   runs = @forms[from.form]
   var steps = List<Step>(), count = from.count
   for index in from.run..runs.size {
+    invariant count == from.count_in(index)
+    invariant every before in from.run..index { runs[before].least <= from.count_in(before) }
+    invariant every glyph: Glyph, character: u8, to: Place {
+      offer(steps, glyph, character, to)
+        == (to.run < index and @can_step(from, glyph, character, to))
+    }
+
     run = runs[index]
     if run.has_room_for(count + 1) {
       // With no upper limit, all counts from the least upward are the same place.
@@ -153,7 +227,10 @@ internal fn Shape.steps(self, from: Place) -> List<Step> {
 }
 
 internal fn Shape.can_end_at(self, place: Place) -> Bool {
+  claim result == @hears_from(place, [], [])
+
   runs = @forms[place.form]
+  proof ends_when_runs_are_full(runs, place.run, place.count)
   every index in place.run..runs.size {
     runs[index].least <= if index == place.run { place.count } else { 0 }
   }

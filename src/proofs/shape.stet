@@ -1,0 +1,174 @@
+// Stepping from place to place hears the same codes as the shape does.
+
+part of shape
+
+proof fn ends_when_runs_are_full(runs: [Run], index: Int, count: Int) {
+  require index >= 0
+  decreases runs.size - index
+  claim can_hear(runs, index, count, [], []) == every later in index..runs.size {
+    runs[later].least <= if later == index { count } else { 0 }
+  }
+
+  if index < runs.size { ends_when_runs_are_full(runs, index + 1, 0) }
+}
+
+// In a run with no upper limit, all counts from the least upward are alike.
+proof fn full_counts_are_alike(
+  runs: [Run],
+  index: Int,
+  a: Int,
+  b: Int,
+  glyphs: [Glyph],
+  code: [u8],
+) {
+  require 0 <= index < runs.size,
+    runs[index].most is none,
+    a >= runs[index].least,
+    b >= runs[index].least
+  decreases code.size
+  claim can_hear(runs, index, a, glyphs, code) == can_hear(runs, index, b, glyphs, code)
+
+  if glyphs.size > 0 and code.size > 0 {
+    full_counts_are_alike(runs, index, a + 1, b + 1, glyphs[1..], code[1..])
+  }
+}
+
+// The run that the next character falls in.
+spec fn next_run(runs: [Run], index: Int, count: Int, glyphs: [Glyph], code: [u8]) -> Int {
+  decreases runs.size - index
+
+  if 0 <= index < runs.size
+      and count >= runs[index].least
+      and can_hear(runs, index + 1, 0, glyphs, code) {
+    next_run(runs, index + 1, 0, glyphs, code)
+  } else {
+    index
+  }
+}
+
+internal proof fn step_is_heard(shape: Shape, from: Place, to: Place, glyphs: [Glyph], code: [u8]) {
+  require glyphs.size > 0, code.size > 0, shape.can_step(from, glyphs[0], code[0], to)
+  require shape.hears_from(to, glyphs[1..], code[1..])
+  claim shape.hears_from(from, glyphs, code)
+
+  runs = shape.forms[from.form]
+  count = from.count_in(to.run)
+  if to.count != count + 1 {
+    full_counts_are_alike(runs, to.run, to.count, count + 1, glyphs[1..], code[1..])
+  }
+
+  prove can_hear(runs, to.run, count, glyphs, code)
+  full_runs_are_passed(runs, from.run, from.count, to.run, glyphs, code)
+}
+
+proof fn full_runs_are_passed(
+  runs: [Run],
+  index: Int,
+  count: Int,
+  to: Int,
+  glyphs: [Glyph],
+  code: [u8],
+) {
+  require 0 <= index <= to < runs.size
+  require every between in index..to {
+    runs[between].least <= if between == index { count } else { 0 }
+  }
+
+  require can_hear(runs, to, if to == index { count } else { 0 }, glyphs, code)
+  decreases to - index
+  claim can_hear(runs, index, count, glyphs, code)
+
+  if index < to { full_runs_are_passed(runs, index + 1, 0, to, glyphs, code) }
+}
+
+internal proof fn heard_code_has_step(shape: Shape, from: Place, glyphs: [Glyph], code: [u8]) {
+  require glyphs.size > 0 or code.size > 0, shape.hears_from(from, glyphs, code)
+  claim glyphs.size > 0 and code.size > 0
+  claim any to: Place {
+    shape.can_step(from, glyphs[0], code[0], to) and shape.hears_from(to, glyphs[1..], code[1..])
+  }
+
+  runs = shape.forms[from.form]
+  index = next_run(runs, from.run, from.count, glyphs, code)
+  next_run_takes_it(runs, from.run, from.count, glyphs, code)
+  run = runs[index]
+  count = from.count_in(index)
+  next = if run.most is none { min(count + 1, run.least) } else { count + 1 }
+  to = Place {
+    form: from.form,
+    run: index,
+    count: next,
+    follows_dot: shape.has_single_dots and code[0] == '.',
+  }
+
+  if next != count + 1 {
+    full_counts_are_alike(runs, index, next, count + 1, glyphs[1..], code[1..])
+  }
+
+  prove shape.can_step(from, glyphs[0], code[0], to)
+  prove shape.hears_from(to, glyphs[1..], code[1..])
+}
+
+proof fn next_run_takes_it(runs: [Run], index: Int, count: Int, glyphs: [Glyph], code: [u8]) {
+  require index >= 0, glyphs.size > 0 or code.size > 0, can_hear(runs, index, count, glyphs, code)
+  decreases runs.size - index
+
+  spec to = next_run(runs, index, count, glyphs, code)
+  spec had = if to == index { count } else { 0 }
+  claim index <= to < runs.size and glyphs.size > 0 and code.size > 0
+  claim every between in index..to {
+    runs[between].least <= if between == index { count } else { 0 }
+  }
+
+  claim if runs[to].most is some(most) { had < most }
+  claim glyphs[0].within(runs[to].allowed) == code[0]
+    and can_hear(runs, to, had + 1, glyphs[1..], code[1..])
+
+  if count >= runs[index].least and can_hear(runs, index + 1, 0, glyphs, code) {
+    next_run_takes_it(runs, index + 1, 0, glyphs, code)
+  }
+}
+
+// Whatever the shape hears has the shape.
+internal proof fn heard_code_fits(shape: Shape, glyphs: [Glyph], code: [u8]) {
+  require shape.hears(glyphs, code)
+  claim shape.describes(code)
+
+  prove every runs in shape.forms {
+    if can_hear(runs, 0, 0, glyphs, code) { can_cut(runs, runs.size, code, code.size) }
+  } by {
+    heard_code_can_be_cut(runs, 0, glyphs, code, 0, 0)
+  }
+}
+
+// The earlier runs end at `start`, and this one has got to `at`.
+proof fn heard_code_can_be_cut(
+  runs: [Run],
+  index: Int,
+  glyphs: [Glyph],
+  code: [u8],
+  start: Int,
+  at: Int,
+) {
+  require 0 <= index <= runs.size, 0 <= start <= at <= code.size, can_cut(runs, index, code, start)
+  require if index == runs.size {
+    at == start
+  } else {
+    (if runs[index].most is some(most) { at - start <= most })
+      and every inside in start..at { runs[index].allowed.has(code[inside]) }
+  }
+
+  require can_hear(runs, index, at - start, glyphs, code[at..])
+  decreases (code.size - at, runs.size - index)
+  claim can_cut(runs, runs.size, code, code.size)
+
+  if index < runs.size {
+    if at - start >= runs[index].least and can_hear(runs, index + 1, 0, glyphs, code[at..]) {
+      prove is_run(runs[index], code, start, at)
+      heard_code_can_be_cut(runs, index + 1, glyphs, code, at, at)
+    } else {
+      prove code[at..][1..] == code[at + 1..]
+      heard_code_can_be_cut(runs, index, glyphs[1..], code, start, at + 1)
+    }
+  }
+}
