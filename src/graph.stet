@@ -2,14 +2,48 @@
 // from the root to an end are the ways to read the transcript that fit the shape. It stays small
 // even when there are far too many paths to list.
 
-import ./phrases { Phrase }
-import ./shape { Place, Shape }
+part proofs/graph
+
+import ./meaning { Code, Puzzle, Spelling, gives }
+import ./phrases { Glyph, Phrase }
+import ./shape { Place, Shape, heard_code_has_start, heard_code_has_step, step_is_heard }
 
 pub const root: Size = 0
 
 // An edge is part of a phrase. It spells one character of it, or none.
 pub data Edge { to: Size, phrase: Size?, character: u8? }
-pub data Node { edges: List<Edge> = [], is_end: Bool = false }
+
+pub data Node {
+  edges: List<Edge> = [],
+  is_end: Bool = false,
+  // An edge that spells nothing leads to a lower rank, so such edges make no cycle.
+  rank: ProofOnly<Int>,
+}
+
+// Whether some path from a node to an end spells the code.
+pub spec fn spells(nodes: [Node], id: Int, code: [u8]) -> Bool {
+  decreases (code.size, rank_of(nodes, id))
+
+  node = nodes.get(id) else return false
+  (node.is_end and code.is_empty()) or any edge in node.edges {
+    match edge.character {
+      some(character) => code.first() == character and spells(nodes, edge.to, code[1..])
+      none => rank_of(nodes, edge.to) < rank_of(nodes, id) and spells(nodes, edge.to, code)
+    }
+  }
+}
+
+pub spec fn rank_of(nodes: [Node], id: Int) -> Int {
+  if 0 <= id < nodes.size { max(nodes[id].rank, 0) } else { 0 }
+}
+
+pub spec fn are_ranked(nodes: [Node]) -> Bool {
+  every id, node in nodes {
+    every edge in node.edges {
+      edge.character is not none or rank_of(nodes, edge.to) < rank_of(nodes, id)
+    }
+  }
+}
 
 pub data Graph {
   // Every edge leads on to an end.
@@ -23,51 +57,172 @@ type Spot = before_term(Size) | in_phrase(Size, Size)
 data State { spot: Spot, place: Place }
 
 // `waiting` has the nodes whose edges are still to be added.
-type Builder { nodes: List<Node>, ids: Map<State, Size>, waiting: List<(Size, State)> }
+type Builder {
+  nodes: List<Node>,
+  ids: Map<State, Size>,
+  waiting: List<(Size, State)>,
+  // The state of each node but the root.
+  states: ProofOnly<List<State>>,
+  term_count: ProofOnly<Size>,
+}
 
 pub fn build(phrases: [Phrase], term_count: Size, shape: Shape) -> Graph {
+  require every phrase in phrases { phrase.from < phrase.to <= term_count }
+
+  var graph = explore(phrases, term_count, shape)
+  graph.nodes = without_dead_ends(take graph.nodes)
+  graph
+}
+
+// Makes a node for each state that can be reached, whether or not it leads on to an end.
+fn explore(phrases: [Phrase], term_count: Size, shape: Shape) -> Graph {
+  spec puzzle = Puzzle { phrases, term_count, shape }
+  proved require every phrase in phrases { phrase.from < phrase.to <= term_count }
+  claim are_ranked(result.nodes)
+  claim every code: Code {
+    spells(result.nodes, root, code.bytes) == puzzle.can_mean(code.bytes)
+  }
+
+  starting_at = index_by_start(phrases, term_count)
+  var builder = Builder.new(term_count, shape), terms_reached: Size = 0
+  while builder.waiting.pop() is some((id, state)) {
+    invariant builder.is_valid()
+      and builder.term_count == term_count
+      and builder.is_right_so_far(puzzle)
+
+    if state.spot is :before_term(term) { terms_reached = max(terms_reached, term) }
+    builder.expand(id, state, phrases, starting_at, shape)
+  }
+
+  proof mirror_is_ranked(builder, puzzle)
+  prove every code: Code {
+    spells(builder.nodes, root, code.bytes) == puzzle.can_mean(code.bytes)
+  } by {
+    mirror_spells_what_is_meant(builder, puzzle, code.bytes)
+  }
+
+  Graph { nodes: take builder.nodes, terms_reached }
+}
+
+// For each term, the indexes of the phrases that start there.
+fn index_by_start(phrases: [Phrase], term_count: Size) -> List<List<Size>> {
+  claim result.size == term_count + 1 and is_index_of(result, phrases)
+
   var starting_at = List.filled(term_count + 1, List<Size>())
   for index, phrase in phrases { starting_at[phrase.from].push(index) }
 
-  var builder = Builder { nodes: [Node {}], ids: Map(), waiting: [] }, terms_reached: Size = 0
-  for place in shape.starts() {
+  starting_at
+}
+
+fn Builder.new(term_count: Size, shape: Shape) -> Builder {
+  claim result.is_valid() and result.term_count == term_count
+  claim every id in 0..result.nodes.size {
+    not result.nodes[id].is_end and (id == root or result.is_waiting(id))
+  }
+
+  claim every arc: Arc {
+    result.has_arc(arc) == (arc.from == root and is_start(shape, arc))
+  }
+
+  var builder = Builder {
+    nodes: [Node { rank: proof_only(term_count + 1) }],
+    ids: Map(),
+    waiting: [],
+    states: proof_only(
+      [State { spot: :before_term(0), place: Place { form: 0, run: 0, count: 0 } }]
+    ),
+    term_count: proof_only(term_count),
+  }
+
+  for done, place in shape.starts() {
+    invariant every arc: Arc {
+      builder.has_arc(arc)
+        == (arc.from == root and is_start(shape, arc) and arc.to.place.form < done)
+    }
+
     builder.link(root, State { spot: :before_term(0), place }, none, none)
   }
 
-  while builder.waiting.pop() is some((id, state)) {
-    match state.spot {
-      :before_term(term) => {
-        terms_reached = max(terms_reached, term)
-        builder.nodes[id].is_end = term == term_count and shape.can_end_at(state.place)
-        for index in starting_at[term] {
-          builder.follow(id, index, phrases[index], 0, shape, state.place)
-        }
-      }
-      :in_phrase(index, done) => builder.follow(id, index, phrases[index], done, shape, state.place)
-    }
+  builder
+}
+
+// Adds all the edges of a node, and says whether it's an end.
+fn Builder.expand(
+  edit self,
+  id: Size,
+  state: State,
+  phrases: [Phrase],
+  starting_at: [List<Size>],
+  shape: Shape,
+) {
+  spec puzzle = Puzzle { phrases, term_count: starting_at.size - 1, shape }
+  proved require @is_valid() and 0 < id < @nodes.size and @states[id] == state
+  proved require starting_at.size == @term_count + 1 and is_index_of(starting_at, phrases)
+  proved require if @nodes[id].is_end { is_final(puzzle, state) }
+  claim @is_valid() and @extends(old self, id) and @nodes[id].is_end == is_final(puzzle, state)
+  claim every arc: Arc {
+    @has_arc(arc) == ((old self).has_arc(arc) or (arc.from == id and is_move(puzzle, state, arc)))
   }
 
-  Graph { nodes: without_dead_ends(take builder.nodes), terms_reached }
+  match state.spot {
+    :before_term(term) => {
+      @nodes[id].is_end = term == starting_at.size - 1 and shape.can_end_at(state.place)
+      for done, index in starting_at[term] {
+        invariant every arc: Arc {
+          @has_arc(arc)
+            == ((old self).has_arc(arc)
+              or (arc.from == id and any at in 0..done {
+                follows(phrases, starting_at[term][at], 0, shape, state.place, arc)
+              }))
+        }
+
+        @follow(id, phrases, index, 0, shape, state.place)
+      }
+    }
+    :in_phrase(index, done) => @follow(id, phrases, index, done, shape, state.place)
+  }
 }
 
 // Adds the edges that carry on with a phrase, of which `done` glyphs have been spelled.
 fn Builder.follow(
   edit self,
   from: Size,
+  phrases: [Phrase],
   index: Size,
-  phrase: Phrase,
   done: Size,
   shape: Shape,
   place: Place,
 ) {
+  proved require @is_valid() and from < @nodes.size
+  claim @is_valid() and @extends(old self, -1)
+  claim every arc: Arc {
+    @has_arc(arc)
+      == ((old self).has_arc(arc)
+        or (arc.from == from and follows(phrases, index, done, shape, place, arc)))
+  }
+
+  phrase = phrases[index]
   if phrase.glyphs.is_empty() {
     @link(from, State { spot: :before_term(phrase.to), place }, index, none)
     return
   }
 
+  glyph = phrase.glyphs[done]
   left = phrase.glyphs.size - done - 1
-  for step in shape.steps(place) {
-    character = phrase.glyphs[done].within(step.allowed) else continue
+  steps = shape.steps(place)
+  for tried, step in steps {
+    invariant every arc: Arc {
+      @has_arc(arc)
+        == ((old self).has_arc(arc)
+          or (arc.from == from
+            and is_next_spot(phrase, index, done, arc.to.spot)
+            and arc.character is some(heard)
+            and any at in 0..tried {
+              steps[at].to == arc.to.place and glyph.within(steps[at].allowed) == heard
+            }))
+    }
+
+    character = glyph.within(step.allowed) else continue
     if left > 0 {
       @link(from, State { spot: :in_phrase(index, done + 1), place: step.to }, index, character)
     }
@@ -79,10 +234,17 @@ fn Builder.follow(
 }
 
 fn Builder.link(edit self, from: Size, state: State, phrase: Size?, character: u8?) {
+  proved require @is_valid() and from < @nodes.size
+  claim @is_valid() and @extends(old self, -1)
+  claim every arc: Arc {
+    @has_arc(arc) == ((old self).has_arc(arc) or arc == Arc { from, character, to: state })
+  }
+
   to = @ids.get_or_insert(state, @nodes.size)
   if to == @nodes.size {
-    @nodes.push(Node {})
+    @nodes.push(Node { rank: proof_only(rank_at(state.spot, @term_count)) })
     @waiting.push((to, state))
+    @states = proof_only(@states + [state])
   }
 
   @nodes[from].edges.push(Edge { to, phrase, character })

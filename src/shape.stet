@@ -185,6 +185,10 @@ internal spec fn offer(steps: [Step], glyph: Glyph, character: u8, to: Place) ->
   any step in steps { step.to == to and glyph.within(step.allowed) == character }
 }
 
+internal spec fn Shape.starts_at(self, place: Place) -> Bool {
+  place.form < @forms.size and place.run == 0 and place.count == 0 and not place.follows_dot
+}
+
 internal fn Shape.starts(self) -> List<Place> {
   List.filled_by(@forms.size, form => Place { form, run: 0, count: 0 })
 }
@@ -230,7 +234,6 @@ internal fn Shape.can_end_at(self, place: Place) -> Bool {
   claim result == @hears_from(place, [], [])
 
   runs = @forms[place.form]
-  proof ends_when_runs_are_full(runs, place.run, place.count)
   every index in place.run..runs.size {
     runs[index].least <= if index == place.run { place.count } else { 0 }
   }

@@ -2,16 +2,6 @@
 
 part of shape
 
-proof fn ends_when_runs_are_full(runs: [Run], index: Int, count: Int) {
-  require index >= 0
-  decreases runs.size - index
-  claim can_hear(runs, index, count, [], []) == every later in index..runs.size {
-    runs[later].least <= if later == index { count } else { 0 }
-  }
-
-  if index < runs.size { ends_when_runs_are_full(runs, index + 1, 0) }
-}
-
 // In a run with no upper limit, all counts from the least upward are alike.
 proof fn full_counts_are_alike(
   runs: [Run],
@@ -57,7 +47,6 @@ internal proof fn step_is_heard(shape: Shape, from: Place, to: Place, glyphs: [G
     full_counts_are_alike(runs, to.run, to.count, count + 1, glyphs[1..], code[1..])
   }
 
-  prove can_hear(runs, to.run, count, glyphs, code)
   full_runs_are_passed(runs, from.run, from.count, to.run, glyphs, code)
 }
 
@@ -164,11 +153,20 @@ proof fn heard_code_can_be_cut(
 
   if index < runs.size {
     if at - start >= runs[index].least and can_hear(runs, index + 1, 0, glyphs, code[at..]) {
-      prove is_run(runs[index], code, start, at)
       heard_code_can_be_cut(runs, index + 1, glyphs, code, at, at)
     } else {
-      prove code[at..][1..] == code[at + 1..]
       heard_code_can_be_cut(runs, index, glyphs[1..], code, start, at + 1)
     }
   }
+}
+
+internal proof fn heard_code_has_start(shape: Shape, glyphs: [Glyph], code: [u8]) {
+  require shape.hears(glyphs, code)
+  claim any place: Place {
+    shape.starts_at(place) and shape.hears_from(place, glyphs, code)
+  }
+
+  form = shape.forms.find_where(runs => can_hear(runs, 0, 0, glyphs, code)) else 0
+  start = Place { form, run: 0, count: 0 }
+  prove shape.starts_at(start) and shape.hears_from(start, glyphs, code)
 }

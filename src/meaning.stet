@@ -1,0 +1,39 @@
+// Defines the codes that a transcript can mean, once its phrases are known. The graph and the
+// search are proved against this.
+
+import ./phrases { Glyph, Phrase }
+import ./shape { Shape }
+
+// The phrases that were found among a transcript's terms, and the shape that they have to fit.
+pub spec data Puzzle { phrases: List<Phrase>, term_count: Int, shape: Shape }
+
+// These let a claim range over lists of any length.
+pub spec data Code { bytes: List<u8> }
+pub spec data Spelling { glyphs: List<Glyph> }
+
+// Whether some chain of phrases covers all the terms, and the shape hears it as this code.
+pub spec fn Puzzle.can_mean(self, code: [u8]) -> Bool {
+  any said: Spelling { @can_say(0, said.glyphs) and @shape.hears(said.glyphs, code) }
+}
+
+// Whether a chain of phrases from this term to the last one gives just these glyphs.
+pub spec fn Puzzle.can_say(self, term: Int, glyphs: [Glyph]) -> Bool {
+  decreases @term_count - term
+
+  if term >= @term_count { return term == @term_count and glyphs.is_empty() }
+  any phrase in @phrases {
+    phrase.from == term and term < phrase.to and any size in 0..glyphs.size + 1 {
+      gives(phrase, 0, glyphs, size) and @can_say(phrase.to, glyphs[size..])
+    }
+  }
+}
+
+// Whether glyphs[..size] is what's left of a phrase after its first `done` glyphs. Spare ones may
+// be left out, as long as one remains.
+pub spec fn gives(phrase: Phrase, done: Int, glyphs: [Glyph], size: Int) -> Bool {
+  if phrase.glyphs.is_empty() { return size == 0 }
+  done >= 0
+    and 0 < size <= glyphs.size
+    and phrase.glyphs.size - phrase.spare <= done + size <= phrase.glyphs.size
+    and every at in 0..size { glyphs[at] == phrase.glyphs[done + at] }
+}
