@@ -2,7 +2,7 @@
 // from the root to an end are the ways to read the transcript that fit the shape. It stays small
 // even when there are far too many paths to list.
 
-part proofs/graph
+part proofs/graph, proofs/dead_ends
 
 import ./meaning { Code, Puzzle, Spelling, gives }
 import ./phrases { Glyph, Phrase }
@@ -45,8 +45,18 @@ pub spec fn are_ranked(nodes: [Node]) -> Bool {
   }
 }
 
+pub spec fn leads_to_end(nodes: [Node], id: Int) -> Bool {
+  any code: Code { spells(nodes, id, code.bytes) }
+}
+
+// Every edge leads on to an end, and the root isn't one.
+pub spec fn is_trim(nodes: [Node]) -> Bool {
+  nodes.size > 0 and not nodes[root].is_end and are_ranked(nodes) and every node in nodes {
+    every edge in node.edges { leads_to_end(nodes, edge.to) }
+  }
+}
+
 pub data Graph {
-  // Every edge leads on to an end.
   nodes: List<Node>,
   // The most terms that could be read before the shape or the phrases gave out.
   terms_reached: Size,
@@ -67,7 +77,12 @@ type Builder {
 }
 
 pub fn build(phrases: [Phrase], term_count: Size, shape: Shape) -> Graph {
+  spec puzzle = Puzzle { phrases, term_count, shape }
   require every phrase in phrases { phrase.from < phrase.to <= term_count }
+  claim is_trim(result.nodes)
+  claim every code: Code {
+    spells(result.nodes, root, code.bytes) == puzzle.can_mean(code.bytes)
+  }
 
   var graph = explore(phrases, term_count, shape)
   graph.nodes = without_dead_ends(take graph.nodes)
@@ -78,7 +93,7 @@ pub fn build(phrases: [Phrase], term_count: Size, shape: Shape) -> Graph {
 fn explore(phrases: [Phrase], term_count: Size, shape: Shape) -> Graph {
   spec puzzle = Puzzle { phrases, term_count, shape }
   proved require every phrase in phrases { phrase.from < phrase.to <= term_count }
-  claim are_ranked(result.nodes)
+  claim result.nodes.size > 0 and not result.nodes[root].is_end and are_ranked(result.nodes)
   claim every code: Code {
     spells(result.nodes, root, code.bytes) == puzzle.can_mean(code.bytes)
   }
@@ -251,22 +266,105 @@ fn Builder.link(edit self, from: Size, state: State, phrase: Size?, character: u
 }
 
 fn without_dead_ends(take nodes: List<Node>) -> List<Node> {
-  var sources = List.filled(nodes.size, List<Size>()), waiting = List<Size>()
+  proved require nodes.size > 0 and not nodes[root].is_end and are_ranked(nodes)
+  claim is_trim(result)
+  claim every code: Code {
+    spells(result, root, code.bytes) == spells(old nodes, root, code.bytes)
+  }
+
+  is_live = live_nodes(nodes)
+  for edit node in nodes { node.edges.retain(edge => is_live[edge.to]) }
+
+  prove keeps_live_edges(old nodes, nodes, is_live)
+  prove every id in 0..nodes.size {
+    every code: Code {
+      spells(nodes, id, code.bytes) == spells(old nodes, id, code.bytes)
+    }
+  } by {
+    dead_ends_spell_nothing(old nodes, nodes, is_live, id, code.bytes)
+  }
+
+  nodes
+}
+
+// Says for each node whether it leads to an end.
+fn live_nodes(nodes: [Node]) -> List<Bool> {
+  proved require are_ranked(nodes)
+  claim result.size == nodes.size
+  claim every id in 0..nodes.size { result[id] == leads_to_end(nodes, id) }
+
+  sources = sources_of(nodes)
+  var is_live = List.filled(nodes.size, false), waiting = List<Size>()
   for id, node in nodes {
-    for edge in node.edges { sources[edge.to].push(id) }
+    invariant every end in waiting { end < id and nodes[end].is_end }
+    invariant every end in 0..id {
+      if nodes[end].is_end { waiting.has(end) }
+    }
+
     if node.is_end { waiting.push(id) }
   }
 
-  var is_live = List.filled(nodes.size, false)
+  prove every id in waiting { leads_to_end(nodes, id) } by { end_leads_to_end(nodes, id) }
   while waiting.pop() is some(id) {
+    invariant every each in waiting { each < nodes.size and leads_to_end(nodes, each) }
+    invariant every each in 0..nodes.size {
+      if is_live[each] { leads_to_end(nodes, each) }
+    }
+
+    invariant every each in 0..nodes.size {
+      if looks_live(nodes[each], is_live) { is_live[each] or waiting.has(each) }
+    }
+
     if not is_live[id] {
+      prove every source in sources[id] { leads_to_end(nodes, source) } by {
+        source_leads_to_end(nodes, source, id)
+      }
+
       is_live[id] = true
       waiting.extend(sources[id])
     }
   }
 
-  for edit node in nodes { node.edges.retain(edge => is_live[edge.to]) }
-  nodes
+  prove every id in 0..nodes.size {
+    every code: Code {
+      if spells(nodes, id, code.bytes) { is_live[id] }
+    }
+  } by {
+    spelling_node_is_marked(nodes, is_live, id, code.bytes)
+  }
+
+  is_live
 }
 
-pub fn Graph.has_path(self) -> Bool { not @nodes[root].edges.is_empty() }
+// For each node, the nodes that have an edge to it.
+fn sources_of(nodes: [Node]) -> List<List<Size>> {
+  claim result.size == nodes.size
+  claim every to: Size, from: Size {
+    if to < nodes.size { result[to].has(from) == has_edge(nodes, from, to) }
+  }
+
+  var sources = List.filled(nodes.size, List<Size>())
+  for id, node in nodes {
+    for done, edge in node.edges {
+      invariant every to: Size, from: Size {
+        if to < nodes.size {
+          sources[to].has(from)
+            == ((from < id and has_edge(nodes, from, to))
+              or (from == id and any at in 0..done { node.edges[at].to == to }))
+        }
+      }
+
+      sources[edge.to].push(id)
+    }
+  }
+
+  sources
+}
+
+pub fn Graph.has_path(self) -> Bool {
+  proved require is_trim(@nodes)
+  claim result == leads_to_end(@nodes, root)
+
+  proof if @nodes[root].edges.first() is some(edge) { source_leads_to_end(@nodes, root, edge.to) }
+  not @nodes[root].edges.is_empty()
+}
