@@ -9,6 +9,7 @@ import ./src/dictation
 import ./src/differences
 import ./src/fillers
 import ./src/graph
+import ./src/meaning { Code }
 import ./src/pattern
 import ./src/search
 import ./src/shape
@@ -62,6 +63,37 @@ NoFit is Shown {
 // Returns every code of the expected shape that the transcript could mean.
 pub fn parse(transcript: Str, expected: Shape, options: Options = Options {}) -> Parsed
     fails NoFit {
+  spec puzzle = meaning.puzzle_of(
+    dictation.read(transcript, options.fillers, expected.takes_whole_words),
+    expected,
+  )
+
+  // It fails only if the words can mean no code of this shape.
+  claim succeeds == puzzle.has_answer()
+
+  // The candidates are all the codes that the words can mean, and no others.
+  claim if succeeds and result is not :too_many(_) {
+    every code: Code {
+      puzzle.can_mean(code.bytes)
+        == any candidate in listed(result) { candidate.text.bytes == code.bytes }
+    }
+  }
+
+  // Several means at least two, and none is given twice.
+  claim if succeeds and result is :several(all, _) {
+    2 <= all.size <= options.max_candidates
+      and every i in 1..all.size { all[i - 1].text < all[i].text }
+  }
+
+  // Too many means more different codes than the limit.
+  claim if succeeds and result is :too_many(_) {
+    any codes: List<Text> {
+      codes.size > options.max_candidates and every i, code in codes {
+        puzzle.can_mean(code.bytes) and every j in 0..i { codes[j] != code }
+      }
+    }
+  }
+
   claim if succeeds {
     every candidate in listed(result) {
       expected.describes(candidate.text.bytes)
@@ -80,13 +112,27 @@ pub fn parse(transcript: Str, expected: Shape, options: Options = Options {}) ->
     readings = graph.build(said.phrases, said.terms.size, expected)
   }
 
+  prove every code: Code {
+    graph.spells(readings.nodes, graph.root, code.bytes) == puzzle.can_mean(code.bytes)
+  }
+
+  prove every code: Text {
+    graph.spells(readings.nodes, graph.root, code.bytes) == puzzle.can_mean(code.bytes)
+  } by {
+    wrapped = Code { bytes: code.bytes }
+    prove graph.spells(readings.nodes, graph.root, wrapped.bytes) == puzzle.can_mean(wrapped.bytes)
+  }
+
   if not readings.has_path() { fail why_stuck(said, readings.terms_reached) }
   codes = search.codes(readings, options.max_candidates)
     else return :too_many(search.differences(readings))
 
-  found = codes.map(code => candidates.from_path(search.path(readings, code), said))
+  found = codes.map(code => candidates.from_path(code, search.path(readings, code), said))
+  prove every code in codes { expected.describes(code.bytes) } by {
+    meaning.meant_code_fits(puzzle, code.bytes)
+  }
+
   for candidate in found {
-    if not expected.fits(candidate.text) { panic("the search only spells codes that fit") }
     if not accounts.accounts_for(candidate, said.words, options.fillers) {
       panic("a path through the graph covers every word")
     }

@@ -33,12 +33,15 @@ pub fn Candidate.words_behind(self, position: Size) -> Text {
   @characters[position].words.map(index => @words[index].text).join(" ")
 }
 
-pub fn from_path(path: [Edge], said: Dictation) -> Candidate {
+// The path has to spell the code.
+pub fn from_path(code: Str, path: [Edge], said: Dictation) -> Candidate {
+  claim result.text == code
+
   // Apart from these, the words that are in no term are noise.
   var roles = List.filled(said.words.size, Role.filler)
   for word in said.case_words { roles[word] = :letter_case }
 
-  var candidate = Candidate { text: "", characters: [], words: said.words, roles }
+  var candidate = Candidate { text: code, characters: [], words: said.words, roles }
   for edges in path.chunks_by(edge => edge.phrase) {
     phrase = said.phrases[edges[0].phrase else continue]
     if phrase.is_filler { continue }
@@ -51,7 +54,6 @@ pub fn from_path(path: [Edge], said: Dictation) -> Candidate {
     behind = phrase.sources.flat_map(term => said.terms[term].words)
     for word in behind { candidate.roles[word] = :spelling }
     for character in edges.filter_map(edge => edge.character) {
-      candidate.text.push(character)
       candidate.characters.push(Character { value: Char(character), words: behind })
     }
   }

@@ -1,8 +1,9 @@
 // Defines the codes that a transcript can mean, once its phrases are known. The graph and the
 // search are proved against this.
 
+import ./dictation { Dictation }
 import ./phrases { Glyph, Phrase }
-import ./shape { Shape }
+import ./shape { Shape, heard_code_fits }
 
 // The phrases that were found among a transcript's terms, and the shape that they have to fit.
 pub spec data Puzzle { phrases: List<Phrase>, term_count: Int, shape: Shape }
@@ -10,6 +11,20 @@ pub spec data Puzzle { phrases: List<Phrase>, term_count: Int, shape: Shape }
 // These let a claim range over lists of any length.
 pub spec data Code { bytes: List<u8> }
 pub spec data Spelling { glyphs: List<Glyph> }
+
+// The unlikely phrases only count if nothing fits without them.
+pub spec fn puzzle_of(said: Dictation, shape: Shape) -> Puzzle {
+  likely = Puzzle { phrases: said.phrases, term_count: said.terms.size, shape }
+  if likely.has_answer() {
+    likely
+  } else {
+    Puzzle { ..likely, phrases: said.phrases + said.unlikely }
+  }
+}
+
+pub spec fn Puzzle.has_answer(self) -> Bool {
+  any code: Code { @can_mean(code.bytes) }
+}
 
 // Whether some chain of phrases covers all the terms, and the shape hears it as this code.
 pub spec fn Puzzle.can_mean(self, code: [u8]) -> Bool {
@@ -36,4 +51,15 @@ pub spec fn gives(phrase: Phrase, done: Int, glyphs: [Glyph], size: Int) -> Bool
     and 0 < size <= glyphs.size
     and phrase.glyphs.size - phrase.spare <= done + size <= phrase.glyphs.size
     and every at in 0..size { glyphs[at] == phrase.glyphs[done + at] }
+}
+
+pub proof fn meant_code_fits(puzzle: Puzzle, code: [u8]) {
+  require puzzle.can_mean(code)
+  claim puzzle.shape.describes(code)
+
+  prove every said: Spelling {
+    if puzzle.shape.hears(said.glyphs, code) { puzzle.shape.describes(code) }
+  } by {
+    heard_code_fits(puzzle.shape, said.glyphs, code)
+  }
 }
