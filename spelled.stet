@@ -105,6 +105,10 @@ pub fn parse(transcript: Str, expected: Shape, options: Options = Options {}) ->
     differences.are_exact(reported, all.map(candidate => candidate.text))
   }
 
+  claim if succeeds and result is :too_many(reported) {
+    differences.are_exact_for(reported, code => puzzle.can_mean(code))
+  }
+
   var said = dictation.read(transcript, options.fillers, expected.takes_whole_words)
   var readings = graph.build(said.phrases, said.terms.size, expected)
   if not readings.has_path() and not said.unlikely.is_empty() {

@@ -1,5 +1,7 @@
 // The positions at which several codes differ.
 
+import ./meaning { Code }
+
 // Positions count from 0 at the start of the code. `choices` has the characters that the codes have
 // there, each once and in ASCII order. `can_be_absent` says that some code ends before it.
 pub data Difference { position: Size, choices: List<Char>, can_be_absent: Bool }
@@ -30,7 +32,43 @@ spec fn is_column(column: Difference, codes: [Text]) -> Bool {
     and (every choice in column.choices {
       any code in codes { at < code.size and Char(code[at]) == choice }
     })
+    and is_ascending(column.choices)
     and column.can_be_absent == any code in codes { at >= code.size }
+}
+
+spec fn is_ascending(choices: [Char]) -> Bool {
+  every i in 1..choices.size { choices[i - 1] < choices[i] }
+}
+
+// Like `are_exact`, for codes that may be too many for any list.
+pub spec fn are_exact_for(found: [Difference], is_code: fn([u8]) -> Bool) -> Bool {
+  (every difference in found {
+    vary_at(difference.position, is_code) and is_column_for(difference, is_code)
+  })
+    and (every position: Size {
+      if vary_at(position, is_code) { found.any(each => each.position == position) }
+    })
+    and every i in 1..found.size { found[i - 1].position < found[i].position }
+}
+
+internal spec fn vary_at(position: Int, is_code: fn([u8]) -> Bool) -> Bool {
+  any a: Code, b: Code {
+    is_code(a.bytes) and is_code(b.bytes) and a.bytes.get(position) != b.bytes.get(position)
+  }
+}
+
+internal spec fn is_column_for(column: Difference, is_code: fn([u8]) -> Bool) -> Bool {
+  at = column.position
+  (every code: Code {
+    if is_code(code.bytes) and at < code.bytes.size { column.choices.has(Char(code.bytes[at])) }
+  })
+    and (every choice in column.choices {
+      any code: Code {
+        is_code(code.bytes) and at < code.bytes.size and Char(code.bytes[at]) == choice
+      }
+    })
+    and is_ascending(column.choices)
+    and column.can_be_absent == any code: Code { is_code(code.bytes) and at >= code.bytes.size }
 }
 
 pub fn between(codes: [Text]) -> List<Difference> {
@@ -65,7 +103,19 @@ fn column_at(codes: [Text], position: Size) -> Difference {
   claim result.has_choice() == differ_at(codes, position)
 
   var choices = List<Char>(), can_be_absent = false
-  for code in codes {
+  for done, code in codes {
+    invariant every i in 0..choices.size {
+      every j in 0..i { choices[j] != choices[i] }
+    }
+
+    invariant every each in codes[..done] {
+      if position < each.size { choices.has(Char(each[position])) }
+    }
+
+    invariant every choice in choices {
+      any each in codes { position < each.size and Char(each[position]) == choice }
+    }
+
     if position < code.size {
       choices.push_unique(Char(code[position]))
     } else {

@@ -1,8 +1,8 @@
 // Finds the codes that a graph spells, and how it spells each.
 
-part proofs/search
+part proofs/search, proofs/columns
 
-import ./differences { Difference }
+import ./differences { Difference, are_exact_for, is_column_for, vary_at }
 import ./graph { Edge, Graph, Node, are_ranked, is_trim, leads_to_end, rank_of, root, spells }
 import ./meaning { Code }
 
@@ -60,9 +60,6 @@ fn Onward.add(
   if nodes[id].is_end { @can_end = true }
 
   for done, edge in nodes[id].edges {
-    invariant @includes(old self)
-      and (@can_end or not nodes[id].is_end)
-      and every each in old waiting { waiting.has(each) }
     invariant every earlier in nodes[id].edges[..done] {
       if earlier.character is some(character) {
         @has_target(character, earlier.to)
@@ -176,22 +173,48 @@ fn Prefix.extend(self, next: Onward, edit waiting: List<Prefix>) {
 // Returns the positions at which the graph's codes differ, without listing the codes.
 pub fn differences(graph: Graph) -> List<Difference> {
   proved require is_trim(graph.nodes)
+  claim are_exact_for(result, code => spells(graph.nodes, root, code))
 
   var found = List<Difference>()
   var nodes: List<Size> = [root]
   var position: Size = 0
   var can_be_absent = false
   while not nodes.is_empty() {
+    invariant every difference in found {
+      difference.position < position
+        and differ_at(graph.nodes, difference.position)
+        and is_column(graph.nodes, difference)
+    }
+
+    invariant every done in 0..position {
+      if differ_at(graph.nodes, done) { found.any(each => each.position == done) }
+    }
+
     next = onward(graph, nodes)
     can_be_absent = can_be_absent or next.can_end
-    choices = next.targets.keys().sorted().map(character => Char(character))
-    column = Difference { position, choices, can_be_absent }
+    column = Difference { position, choices: next.choices(), can_be_absent }
+    proof column_is_exact(graph.nodes, nodes, next, column)
     if column.has_choice() { found.push(column) }
-    nodes = next.targets.values().flat_map(targets => targets)
+    spec before = nodes
+    nodes = next.all_targets()
+    proof targets_are_next(graph.nodes, before, next, nodes, position)
     position += 1
   }
 
+  proof no_code_is_longer(graph.nodes, position)
   found
+}
+
+fn Onward.choices(self) -> List<Char> {
+  claim @has_choices(result)
+
+  @targets.keys().sorted().map(character => Char(character))
+}
+
+fn Onward.all_targets(self) -> List<Size> {
+  claim @has_targets(result)
+
+  @targets.values().flat_map(targets => targets)
 }
 
 // A node on the path so far, the characters spelled on the way to it, and its edges that were
