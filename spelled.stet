@@ -173,7 +173,8 @@ WrongShape is Shown {
 // shape, `parse` reads them as this code and no other.
 pub fn speak(code: Str, expected: Shape) -> Text fails WrongShape {
   claim succeeds == expected.describes(code.bytes)
+  claim if succeeds { result == speech.say(speech.glyphs_of(code, expected)) }
 
   if not expected.fits(code) { fail WrongShape {} }
-  speech.say(code, expected)
+  speech.say(speech.glyphs_of(code, expected))
 }

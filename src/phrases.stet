@@ -28,6 +28,18 @@ pub data Phrase {
 // Returns the character that the glyph is when it has to be one of a set. A letter whose case
 // wasn't said is in lower case if the set allows that.
 pub fn Glyph.within(self, allowed: AsciiSet) -> u8? {
+  // It's never another character, and a case that was said is never overruled.
+  claim if result is some(heard) {
+    allowed.has(heard)
+      and heard.lower_ascii() == @character.lower_ascii()
+      and not (@case == :upper and heard is 'a'..='z')
+      and not (@case == :lower and heard != @character)
+  }
+
+  // With no case, either will do, and lower case comes first.
+  claim if @case is none and allowed.has(@character) { result == @character }
+  claim if @case is none and allowed.has(@character.upper_ascii()) { result is not none }
+
   capital = @character.upper_ascii()
   if @case != :upper and allowed.has(@character) { return @character }
   if @case != :lower and allowed.has(capital) { capital } else { none }

@@ -180,12 +180,6 @@ pub fn differences(graph: Graph) -> List<Difference> {
   var position: Size = 0
   var can_be_absent = false
   while not nodes.is_empty() {
-    invariant every difference in found {
-      difference.position < position
-        and differ_at(graph.nodes, difference.position)
-        and is_column(graph.nodes, difference)
-    }
-
     invariant every done in 0..position {
       if differ_at(graph.nodes, done) { found.any(each => each.position == done) }
     }

@@ -1,6 +1,6 @@
 // The shape that a code is expected to have, such as two letters and five digits.
 
-part proofs/shape
+part proofs/shape, proofs/clear_glyphs
 
 import ./pattern
 import ./phrases { Glyph }
@@ -91,6 +91,19 @@ spec fn Shape.allows_dots(self, follows_dot: Bool, code: [u8]) -> Bool {
     not (follows_dot and code.first() == '.')
       and every at in 1..code.size { code[at - 1] != '.' or code[at] != '.' }
   }
+}
+
+// Whether each run hears the glyph as this character if it allows that, and otherwise not at all.
+internal spec fn Shape.is_clear(self, glyph: Glyph, character: u8) -> Bool {
+  every runs in @forms {
+    every run in runs {
+      glyph.within(run.allowed) == if run.allowed.has(character) { some(character) } else { none }
+    }
+  }
+}
+
+internal spec fn Shape.are_clear(self, glyphs: [Glyph], code: [u8]) -> Bool {
+  glyphs.size == code.size and every at, glyph in glyphs { @is_clear(glyph, code[at]) }
 }
 
 fn has_double_dot(code: [u8]) -> Bool {

@@ -5,18 +5,34 @@ import ./phrases { Glyph }
 import ./shape { Shape }
 import ./vocabulary
 
-// The code has to fit the shape.
-pub fn say(code: Str, shape: Shape) -> Text {
-  code.bytes.map(character => say_character(character, shape)).join(", ")
+// What has to be said of each character, for a shape to hear it as nothing else.
+pub fn glyphs_of(code: Str, shape: Shape) -> List<Glyph> {
+  claim shape.are_clear(result, code.bytes)
+
+  code.bytes.map(character => glyph_of(character, shape))
 }
 
-fn say_character(character: u8, shape: Shape) -> Text {
-  name = vocabulary.usual_name(character)
-  if not character.is_letter() { return name }
+fn glyph_of(character: u8, shape: Shape) -> Glyph {
+  claim shape.is_clear(result, character)
 
-  letter = "{Char(character.upper_ascii())} as in {name}"
-  if not needs_case(character, shape) { return letter }
-  if character is 'A'..='Z' { "capital {letter}" } else { "lowercase {letter}" }
+  bare = Glyph { character: character.lower_ascii() }
+  if not character.is_letter() or not needs_case(character, shape) { return bare }
+  Glyph { ..bare, case: if character is 'A'..='Z' { :upper } else { :lower } }
+}
+
+// The glyphs have to be printable.
+pub fn say(glyphs: [Glyph]) -> Text { glyphs.map(say_glyph).join(", ") }
+
+fn say_glyph(glyph: Glyph) -> Text {
+  name = vocabulary.usual_name(glyph.character)
+  if not glyph.character.is_letter() { return name }
+
+  letter = "{Char(glyph.character.upper_ascii())} as in {name}"
+  match glyph.case {
+    some(:upper) => "capital {letter}"
+    some(:lower) => "lowercase {letter}"
+    none => letter
+  }
 }
 
 const spoken_words: Set<Text> = all_spoken_words()

@@ -1,0 +1,82 @@
+// The spoken form of a code can only mean that code, as long as its words are read as the glyphs
+// that were said. That step takes no shape but `whole_words`, and read_back.tests tests it.
+
+import ./dictation { Dictation }
+import ./meaning { Code, Puzzle, Spelling, gives }
+import ./phrases { Glyph, Phrase }
+import ./shape { Shape, clear_glyphs_have_one_code }
+
+// Whether there's just one chain of phrases through the terms, with one of these glyphs in each.
+pub fn only_says(said: Dictation, glyphs: [Glyph]) -> Bool {
+  claim result == is_only_chain(said.phrases, 0, said.terms.size, glyphs)
+
+  var term: Size = 0
+  for done, glyph in glyphs {
+    invariant is_only_chain(said.phrases, 0, said.terms.size, glyphs)
+      == is_only_chain(said.phrases, term, said.terms.size, glyphs[done..])
+
+    next = said.phrases.first_where(phrase => phrase.from == term) else return false
+    if not is_only_way_on(said.phrases, next, glyph) or next.to > said.terms.size { return false }
+    term = next.to
+  }
+
+  term == said.terms.size
+}
+
+fn is_only_way_on(phrases: [Phrase], next: Phrase, glyph: Glyph) -> Bool {
+  next.from < next.to
+    and phrases.all(
+      phrase => phrase.from != next.from or (phrase.to == next.to and phrase.glyphs == [glyph])
+    )
+}
+
+pub spec fn is_only_chain(phrases: [Phrase], term: Int, end: Int, glyphs: [Glyph]) -> Bool {
+  glyph = glyphs.first() else return term == end
+  next = phrases.first_where(phrase => phrase.from == term) else return false
+  term < next.to <= end
+    and (every phrase in phrases {
+      phrase.from != term or (phrase.to == next.to and phrase.glyphs == [glyph])
+    })
+    and is_only_chain(phrases, next.to, end, glyphs[1..])
+}
+
+pub proof fn spoken_code_means_itself(said: Dictation, shape: Shape, glyphs: [Glyph], code: [u8]) {
+  require shape.describes(code), shape.are_clear(glyphs, code)
+  require is_only_chain(said.phrases, 0, said.terms.size, glyphs)
+  claim meaning.puzzle_of(said, shape).has_answer()
+  claim every other: Code {
+    meaning.puzzle_of(said, shape).can_mean(other.bytes) == (other.bytes == code)
+  }
+
+  claim every other: Text {
+    meaning.puzzle_of(said, shape).can_mean(other.bytes) == (other.bytes == code)
+  }
+
+  likely = Puzzle { phrases: said.phrases, term_count: said.terms.size, shape }
+  prove every other: Code { likely.can_mean(other.bytes) == (other.bytes == code) } by {
+    only_chain_means_code(likely, glyphs, code, other.bytes)
+  }
+
+  prove likely.can_mean(Code { bytes: code }.bytes)
+}
+
+proof fn only_chain_means_code(puzzle: Puzzle, glyphs: [Glyph], code: [u8], other: [u8]) {
+  require puzzle.shape.describes(code), puzzle.shape.are_clear(glyphs, code)
+  require is_only_chain(puzzle.phrases, 0, puzzle.term_count, glyphs)
+  claim puzzle.can_mean(other) == (other == code)
+
+  clear_glyphs_have_one_code(puzzle.shape, glyphs, code, other)
+  prove every said: Spelling { puzzle.can_say(0, said.glyphs) == (said.glyphs == glyphs) } by {
+    only_chain_is_said(puzzle, 0, glyphs, said.glyphs)
+  }
+}
+
+proof fn only_chain_is_said(puzzle: Puzzle, term: Int, glyphs: [Glyph], other: [Glyph]) {
+  require is_only_chain(puzzle.phrases, term, puzzle.term_count, glyphs)
+  decreases glyphs.size
+  claim puzzle.can_say(term, other) == (other == glyphs)
+
+  if glyphs.is_empty() or other.is_empty() { return }
+  next = puzzle.phrases.first_where(phrase => phrase.from == term) else return
+  only_chain_is_said(puzzle, next.to, glyphs[1..], other[1..])
+}

@@ -1,0 +1,60 @@
+// Tests the one step of the round trip that isn't proved.
+
+import ./fillers { Fillers }
+import ./speech
+import ./vocabulary { Case }
+
+// Every glyph that `speak` may say.
+fn all_glyphs() -> List<Glyph> {
+  var all = List<Glyph>()
+  for code in 32..127 {
+    character = u8(code)
+    if character is 'A'..='Z' { continue }
+    all.push(Glyph { character })
+    if character.is_letter() {
+      for case in Case.all { all.push(Glyph { character, case }) }
+    }
+  }
+
+  all
+}
+
+fn is_read_back(glyphs: [Glyph], fillers: Fillers, whole_words: Bool) -> Bool {
+  only_says(dictation.read(speech.say(glyphs), fillers, whole_words), glyphs)
+}
+
+test "every pair of glyphs is read as itself alone" {
+  set_time_limit(120s)
+  whole_words = each(false, true)
+  all = all_glyphs()
+  for first in all {
+    expect is_read_back([first], Fillers.empty(), whole_words)
+    for second in all {
+      expect is_read_back([first, second], Fillers.empty(), whole_words)
+    }
+  }
+}
+
+test "any glyphs are read as themselves alone, whatever the fillers" (
+  picks: List<u8>,
+  declared: List<Text>,
+  whole_words: Bool,
+) {
+  all = all_glyphs()
+  letters = "abcdefghijklmnopqrstuvwxyz".char_list().map(letter => "{letter}")
+  allowed = declared.filter(filler => {
+    _ = Fillers.new([filler]) catch _ { return false }
+    true
+  })
+
+  expect is_read_back(
+    picks.map(pick => all[pick % all.size]),
+    Fillers.new(letters + allowed),
+    whole_words,
+  )
+}
+
+test "words with another reading aren't taken for their glyphs" {
+  said = dictation.read(each("oh", "one", "zero zero", "", "zero flurb"), Fillers.empty(), false)
+  expect not only_says(said, [Glyph { character: '0' }])
+}
