@@ -1,5 +1,5 @@
 // Feeds `parse` words of every kind in any order. It checks each candidate itself, and panics if
-// one doesn't fit or leaves a word out.
+// one leaves a word out.
 
 import spelled { Candidate, Fillers, Options, Shape }
 
@@ -75,6 +75,36 @@ test "any jumble of words gives sound addresses" (picks: Picks) {
     picks.map(pick => if pick % 3 == 0 { "dot" } else { pool[pick % pool.size] }).join(" ")
   found = candidates_of("a {transcript} at x dot com", Shape.email())
   expect found.all(candidate => not candidate.text.contains(".."))
+}
+
+// These words often combine, so that fillers overlap clues, corrections and each other.
+const clashing: List<Text> = [
+  "U", "oh", "one", "as in", "for", "like", "um", "you", "know", "no", "NO", "sorry", "WAIT",
+  "start again", "double", "all caps",
+]
+
+test "any fillers can be declared among words that they clash with" (
+  picks: Picks,
+  declared: List<(Pick, Pick?)>,
+  whole_words: Bool,
+) {
+  transcript = picks.map(pick => clashing[pick % clashing.size]).join(" ")
+  var names: List<Text> = ["um"]
+  for (first, second) in declared {
+    name = clashing[first % clashing.size]
+      + if second is some(pick) { " {clashing[pick % clashing.size]}" } else { "" }
+    _ = Fillers.new([name]) catch _ { continue }
+    names.push(name)
+  }
+
+  for pattern in [`.*`, `.{2}`] {
+    shape = Shape.new(pattern, whole_words)
+    parsed = spelled.parse(transcript, shape, Options { fillers: Fillers.new(names) }) catch _ {
+      continue
+    }
+
+    if parsed is :one(only) { expect shape.fits(only.text) }
+  }
 }
 
 test "any text can be given as a transcript or a pattern" (transcript: Text, pattern: Text) {
