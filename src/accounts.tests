@@ -38,6 +38,13 @@ test "the check refuses a character without its words" {
   expect not is_accepted(right, [5], '3')
 }
 
+test "the check refuses a candidate that has other words than were said" {
+  characters: List<Character> = [Character { value: '1', words: [0] }]
+  candidate = Candidate { text: "1", characters, words: words.split("one"), roles: [:spelling] }
+  expect accounts_for(candidate, words.split("one"), Fillers.empty())
+  expect not accounts_for(candidate, words.split("two"), Fillers.empty())
+}
+
 fn accepts_words(first: List<Size>, second: List<Size>) -> Bool {
   said = words.split("one two three")
   characters: List<Character> = [
@@ -94,6 +101,7 @@ test accepts {
   "one be two", "tcs"                           => false
   "one I um mean two", "tcfcs"                  => false
   "one mean I two", "tccs"                      => false
+  "one I sorry two", "tccs"                     => false
   "one sorry I two", "tccs"                     => false
   "sorry two", "cs"                             => false
   "um sorry two", "fcs"                         => false

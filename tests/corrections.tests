@@ -9,6 +9,7 @@ test "a correction takes back the last thing said" {
   expect codes("double, sorry, triple two", `\d+`) == "222"
   expect codes("one flurb sorry two", `\d+`) == "12"
   expect codes("one, B as in, sorry, D as in dog", `\d[A-Z]`) == "1D"
+  expect codes("one, B as in, sorry, D as in dog", `\w+`) == "1bd 1d"
   expect addresses("s m i t g, sorry, h at gmail dot com") == "smith@gmail.com"
   expect addresses("smyth, sorry, smith at gmail dot com") == "smith@gmail.com"
 }
@@ -17,6 +18,7 @@ test "the shape decides how much of a phrase is taken back" {
   expect codes("twenty three sorry four", `\d+`) == "204 24 4"
   expect codes("twenty three sorry twenty four", `\d\d`) == "24"
   expect codes("double seven sorry eight", `\d+`) == "78 8 88"
+  expect codes("double one two three sorry four", `\d+`) == "1124"
   expect codes("capital B sorry C sorry D", `\w`) == "D d"
   expect codes("AB123, sorry, four", `[A-Z]{2}\d+`) == "AB124"
   expect codes("AB123, sorry, four five", `[A-Z]{2}\d{3}`) == "AB145"
@@ -47,6 +49,10 @@ test "it doesn't cut a long code down to fit" {
 test "the oh of oh sorry may be an exclamation" {
   expect codes("one two oh sorry three", `\d+`) == "123 13"
   expect codes("one two zero sorry three", `\d+`) == "123"
+
+  // Here it's all that there is to take back.
+  expect codes("one two three sorry oh sorry four", `\d+`) == "124"
+  expect codes("double one sorry oh sorry four", `\d+`) == "04 14 4 44"
 }
 
 test "starting again takes back everything" {
@@ -74,6 +80,7 @@ test "a correction's word in capitals may be letters, even beside another correc
   expect codes("NO 1, sorry, NO 2", `[A-Z]{2}\d`) == "NO2"
   expect codes("one two, NO, sorry, three", `\d+`) == "123 13"
   expect codes("double seven, NO WAIT, eight", `88`) == "88"
+  expect codes("one, start again, NO 1, sorry, NO 2", `[A-Z]{2}\d`) == "NO2"
   expect codes("one, NO, start again, NO 5", `[A-Z]*\d`) == "5 NO5"
 }
 

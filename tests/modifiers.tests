@@ -8,6 +8,7 @@ test "characters can be repeated" {
   expect codes("double twenty", `\d+`) == "2020"
   expect codes("three sevens two B's", `[A-Z0-9]+`) == "777BB"
   expect codes("sevens", `\d+`) == "(not understood: sevens)"
+  expect codes("one sevens", `\d+`) == "(not understood: sevens)"
   expect codes("one double", `\d+`) == "(not understood: double)"
   expect codes("double double one", `\d+`) == "(not understood: double)"
 }

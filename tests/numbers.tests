@@ -12,6 +12,9 @@ test codes {
   "nineteen-oh-five", `\d+`            => "1905"
   "ten four", `\d+`                    => "104"
   "twenty zero", `\d+`                 => "200"
+  "twenty ten", `\d+`                  => "2010"
+  "one thousand ten hundred", `\d+`    => "10001000"
+  "ten hundred thousand", `\d+`        => "(not understood: thousand)"
   "twenty twelve", `\d+`               => "2012"
   "forty to", `\d{2}`                  => "42"
   "oh eight hundred", `\d+`            => "0800"
