@@ -63,6 +63,8 @@ NoFit is Shown {
 // Returns every code of the expected shape that the transcript could mean.
 pub fn parse(transcript: Str, expected: Shape, options: Options = Options {}) -> Parsed
     fails NoFit {
+  // What the words "can mean" is defined in src/meaning.stet, from the phrases that they're read
+  // as.
   spec puzzle = meaning.puzzle_of(
     dictation.read(transcript, options.fillers, expected.takes_whole_words),
     expected,
@@ -94,13 +96,16 @@ pub fn parse(transcript: Str, expected: Shape, options: Options = Options {}) ->
     }
   }
 
+  // Each candidate has the shape, has every word of the transcript, and accounts for them.
   claim if succeeds {
     every candidate in listed(result) {
       expected.describes(candidate.text.bytes)
+        and words.are_words_of(candidate.words, transcript.bytes, transcript.size)
         and accounts.accounts_for(candidate, words.split(transcript), options.fillers)
     }
   }
 
+  // The differences are exact, whether or not the codes are listed.
   claim if succeeds and result is :several(all, reported) {
     differences.are_exact(reported, all.map(candidate => candidate.text))
   }
@@ -170,7 +175,7 @@ WrongShape is Shown {
 }
 
 // Returns words for reading a code aloud, such as "B as in bravo, seven, dash". With the same
-// shape, `parse` reads them as this code and no other.
+// shape, `parse` reads them as this code and no other (see proved.stet).
 pub fn speak(code: Str, expected: Shape) -> Text fails WrongShape {
   claim succeeds == expected.describes(code.bytes)
   claim if succeeds { result == speech.say(speech.glyphs_of(code, expected)) }

@@ -71,7 +71,7 @@ type Builder {
   nodes: List<Node>,
   ids: Map<State, Size>,
   waiting: List<(Size, State)>,
-  // The state of each node but the root.
+  // The state of each node. The root has none, so the first is a placeholder.
   states: ProofOnly<List<State>>,
   term_count: ProofOnly<Size>,
 }

@@ -1,5 +1,5 @@
 // The spoken form of a code can only mean that code, as long as its words are read as the glyphs
-// that were said. That step takes no shape but `whole_words`, and read_back.tests tests it.
+// that were said. That step doesn't depend on the pattern, and read_back.tests tests it.
 
 import ./dictation { Dictation }
 import ./meaning { Code, Puzzle, Spelling, gives }
