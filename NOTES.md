@@ -37,8 +37,8 @@ SPEC.md leaves these open. Each has the answer that the package gives today.
 - A word in capitals may be its own letters, as in "AT 123". So put a transcript in lower case first
   if the transcriber writes everything in capitals.
 - If a letter and its clue disagree, as in "B as in Paul", both letters are offered.
-- "for" and "like" bring in a clue only if it starts with that letter and isn't a number or a mark.
-  "B for bravo" is B, "B for papa" is B4P, and "F for five" is F45.
+- "for" and "like" bring in a clue only if it starts with that letter and isn't a number, a mark or
+  a filler. "B for bravo" is B, "B for papa" is B4P, and "F for five" is F45.
 - Numbers go up to the millions, and "hundred" needs a number or "a" before it.
 - "all caps" and "all lowercase" are understood only first or last. A letter's own case overrules them.
 - A declared filler that could be part of the code, such as "oh", may be either, and is skipped only

@@ -75,21 +75,40 @@ A typical code takes about 0.1 ms, and 10,000 plain words about 10 ms. Thousands
 all ambiguous can take seconds and much memory, so limit the length of a transcript you don't trust.
 
 ## How sure you can be
+`parse` splits a transcript into words, reads those as *phrases*, such as "twenty three" for 23 or a
+correction and what it takes back, and then fits the phrases to the shape. The proofs are about the
+first step and the last. Reading the phrases is only tested, so "can mean" below is "by the phrases
+that were found", as src/meaning.stet defines it. The proofs cover calls that return: they don't rule
+out a panic, or limit time or memory.
+
 **Proved:**
-- `fits` is true exactly when the code has the shape, and `speak` refuses just the codes that don't.
-  Reading a pattern into a shape is only tested.
-- With `:several`, the differences are exactly the positions where those candidates differ, each with
-  exactly the characters that they have there.
+- Every candidate has the shape. `fits` is true exactly when a code has it, and `speak` refuses just
+  the codes that don't.
+- The candidates are all the codes of that shape that the words can mean, each once and in ASCII
+  order. `parse` fails only if there's none, gives `:several` only for two or more, and gives
+  `:too_many` only if there are more than `max_candidates`.
+- With `:several` and with `:too_many`, the differences are exactly the positions where those codes
+  differ, each with exactly the characters that they have there.
+- A candidate's words are pieces of the transcript, in order. Nothing is left out of them but white
+  space, commas, semicolons, quotes, parentheses, `—`, `…` and `.?!:-`. Of those, an ASCII mark with a
+  space on each side is kept, unless it's a comma or a semicolon.
+- Under any shape and options, what `speak` says parses back to that code alone, provided that its
+  words are read as the phrases that it meant, one for each character (proved.stet).
 
 **Checked on every call,** with a proof that no candidate is returned unchecked. A failed check would
-be a bug, and panics.
-- Every candidate fits the shape.
-- Every character has words behind it. Every word is behind a character, or is part of a declared
-  filler, a correction or a remark such as "all caps", or was taken back by a correction that follows
-  it. Splitting the transcript into words is only tested.
+be a bug, and panics. The check itself, src/accounts.stet, is tested on right and wrong answers.
+- Every character has words behind it, and the characters follow the order of their words.
+- Every other word is part of a whole declared filler, a whole correction, or one whole remark such as
+  "all caps" that comes first or last, or else was taken back by the correction that follows it.
 
 **Only tested:**
-- What the words mean, that no fitting code is missed or given twice, and the differences of
-  `:too_many`. The tests use examples, a slow model and a simulated speaker.
-- That `speak`'s words parse back to that code alone: for every pair of characters, and for generated
-  codes under several shapes.
+- What the words mean, and how much a correction takes back. The tests use examples, a simulated
+  speaker, and a slow model of 15 words and phrases. The model is exact without a "sorry". With one, it
+  requires the readings that take back the last thing said, and sets an outer limit on the rest.
+- That the words behind a character are the ones that spell it: by that model, and by parsing them
+  again by themselves.
+- That `speak`'s words are read as the phrases that it meant: for every pair of characters in every
+  case, and for generated codes and fillers. The whole round trip is also tested, under generated
+  shapes.
+- Reading a pattern into a shape, where one word ends and the next begins, whether a mark beside a word
+  is the transcriber's, and which reason and word a failure gives.
