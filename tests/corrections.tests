@@ -14,6 +14,17 @@ test "a correction takes back the last thing said" {
   expect addresses("smyth, sorry, smith at gmail dot com") == "smith@gmail.com"
 }
 
+test "a phrase that was broken off may be taken back whole" {
+  expect codes("B for, sorry, D for dog", `[A-Z]+`) == "BD D"
+  expect codes("B as, sorry, D", `[A-Z]+`) == "BD D"
+  expect codes("capital B as in, sorry, capital D as in dog", `[A-Z]+`) == "BD D"
+  expect codes("one hundred and, sorry, two hundred", `\d{3}|\d{6}`) == "100200 200"
+
+  // Neither of these could have had a clue.
+  expect codes("one for, sorry, five", `\d+`) == "15"
+  expect codes("bravo for, sorry, five", `\w+`) == "b5"
+}
+
 test "the shape decides how much of a phrase is taken back" {
   expect codes("twenty three sorry four", `\d+`) == "204 24 4"
   expect codes("twenty three sorry twenty four", `\d\d`) == "24"
