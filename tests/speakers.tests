@@ -6,6 +6,8 @@ import spelled { Fillers, Options, Shape }
 table Item    | code: Str | words: Str {
   clue        | "b"       | "B as in boy"
   short_clue  | "d"       | "D for Dan"
+  like_clue   | "g"       | "G like George"
+  long_clue   | "R"       | "capital R as in Robert"
   misheard    | "p"       | "B as in Paul"
   sound_alike | "k"       | "K as in cat"
   alphabet    | "x"       | "x-ray"
@@ -50,6 +52,31 @@ test "the code that was meant is among the candidates" (turns: Turns, whole_word
     :one(only) => expect only.text == code
     :several(candidates, _) => expect candidates.any(candidate => candidate.text == code)
     :too_many(_) => panic("five turns don't have a million readings")
+  }
+}
+
+// Whether the code is among those that the transcript gives under a shape that allows anything.
+fn is_offered(code: Str, transcript: Str, whole_words: Bool) -> Bool {
+  match spelled.parse(transcript, Shape.new(".*", whole_words)) {
+    :one(only) => only.text == code
+    :several(candidates, _) => candidates.any(candidate => candidate.text == code)
+    :too_many(_) => panic("a few phrases don't have a thousand readings")
+  }
+}
+
+// What a speaker has said of a phrase on stopping after each of its words.
+fn beginnings(phrase: Str) -> List<Text> {
+  words = phrase.words().list()
+  List.filled_by(words.size, last => words[..last + 1].join(" "))
+}
+
+test "the speaker may break off a phrase after any word, and say another" {
+  slip = each(Item.all.flat_map(item => beginnings(item.words)))
+  apology = each(Apology.all)
+  whole_words = each(false, true)
+  for right in Item.all {
+    transcript = "nine, {slip}, {apology.words}, {right.words}"
+    expect is_offered("9{right.code}", transcript, whole_words)
   }
 }
 
