@@ -47,7 +47,8 @@ SPEC.md leaves these open. Each has the answer that the package gives today.
   it may then be the clue too, so "U as in, um, uniform" is U or UU.
 - A correction needs words before it and after it. Beyond the last phrase, it takes back about as
   much as follows it at most, and reaches past one earlier correction at most.
-- The words that a correction takes back needn't be understood.
+- The words that a correction takes back needn't be understood, and the last phrase may be unfinished,
+  so "B for, sorry, D" is BD or D.
 - With whole words, a word that also names a letter, such as "mike", may be either. But three such
   words in a row are letters, and a word of a non-NATO alphabet, such as "john", is only a word unless
   the speaker somewhere says an alphabet's word beside another letter.

@@ -43,8 +43,19 @@ fn readings_of(head: Term, link: Term, clue: Term, keys: [Text]) -> List<Reading
 
   // The other links have other meanings, as in "F for five" or "B for papa", so they need a clue
   // that agrees and can't be anything else.
-  is_bare = head.sense is not :alphabet_word | :with_clue
-  if is_bare and is_plain_word(clue) and not agreed.is_empty() { agreed } else { none }
+  if is_bare(head) and is_plain_word(clue) and not agreed.is_empty() { agreed } else { none }
+}
+
+fn is_bare(head: Term) -> Bool { head.sense is not :alphabet_word | :with_clue }
+
+// Whether the speaker may have been about to give a clue after these two terms.
+pub fn may_begin(head: Term, link: Term, keys: [Text]) -> Bool {
+  is_letter = head.readings.any(reading => {
+    reading.manner != :whole_word and reading.text[reading.text.size - 1].is_letter()
+  })
+
+  link.sense == :as_in
+    or (is_letter and is_bare(head) and (is_link(link, keys) or keys[link.words[0]] == "as"))
 }
 
 // The readings of a letter that its clue bears out. The second case is for "oh as in zero".

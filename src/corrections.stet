@@ -1,6 +1,7 @@
 // A correction, such as "sorry", doesn't say how much it takes back. Each amount that it may take
 // back becomes a phrase that skips those terms and the correction.
 
+import ./clues
 import ./phrases { Phrase }
 import ./terms { Term }
 import ./vocabulary { Sense }
@@ -15,6 +16,7 @@ data Correction { floor: Size, stop: Size, resume: Size }
 // The transcript, indexed for the questions that are asked about each correction.
 type Context {
   terms: [Term],
+  keys: [Text],
   starting_at: List<List<Phrase>>,
   ending_at: List<List<Phrase>>,
   // A generous count of the characters that are spelled from each term on.
@@ -50,7 +52,7 @@ pub fn read(terms: [Term], spellings: [Phrase], keys: [Text]) -> TakeBacks {
   if not terms.any(term => term.is_correction()) { return found }
 
   // A correction reaches back past one earlier correction at most, which keeps the work linear.
-  context = Context.new(terms, spellings)
+  context = Context.new(terms, spellings, keys)
   var floor: Size = 0, last_resume: Size = 0, end: Size = 0
   for run in terms.chunks_by(term => term.is_correction()) {
     start = end
@@ -91,7 +93,7 @@ fn spans_of(terms: [Term], start: Size, end: Size) -> List<(Size, Size)> {
     .filter(((stop, resume)) => 0 < stop < resume < terms.size)
 }
 
-fn Context.new(terms: [Term], spellings: [Phrase]) -> Context {
+fn Context.new(terms: [Term], spellings: [Phrase], keys: [Text]) -> Context {
   var starting_at = List.filled(terms.size + 1, List<Phrase>()), ending_at = copy starting_at
   for phrase in spellings {
     starting_at[phrase.from].push(phrase)
@@ -103,7 +105,7 @@ fn Context.new(terms: [Term], spellings: [Phrase]) -> Context {
     characters_from[at] = characters_from[at + 1] + longest(starting_at[at])
   }
 
-  Context { terms, starting_at, ending_at, characters_from }
+  Context { terms, keys, starting_at, ending_at, characters_from }
 }
 
 fn longest(phrases: [Phrase]) -> Int { phrases.map(phrase => phrase.glyphs.size).max() else 0 }
@@ -152,12 +154,22 @@ fn TakeBacks.add_last_characters(edit self, context: Context, correction: Correc
   }
 }
 
-// Whether the terms from here to the correction are one term, one phrase or an unfinished clue.
+// Whether the terms from here to the correction are one term or phrase, which may be unfinished.
 fn Context.is_last_thing(self, from: Size, correction: Correction) -> Bool {
   last = correction.stop - 1
-  from == last
-    or @ending_at[correction.stop].any(phrase => phrase.from == from)
-    or (from == last - 1 and @terms[last].sense == :as_in)
+  @is_one_thing(from, correction.stop)
+    or (is_loose_end(@terms, last, @keys) and @is_one_thing(from, last))
+}
+
+fn Context.is_one_thing(self, from: Size, to: Size) -> Bool {
+  from + 1 == to or @ending_at[to].any(phrase => phrase.from == from)
+}
+
+// Whether a term may carry on the phrase before it without finishing it, as the last words of
+// "B as in" and "a hundred and" do.
+fn is_loose_end(terms: [Term], at: Size, keys: [Text]) -> Bool {
+  head = terms.get(at - 1) else return false
+  clues.may_begin(head, terms[at], keys) or (head.sense is :scale(_) and terms[at].sense == :joiner)
 }
 
 // Whether the replacement starts with the same character as these terms, or ends with the same
