@@ -25,6 +25,18 @@ test "a phrase that was broken off may be taken back whole" {
   expect codes("bravo for, sorry, five", `\w+`) == "b5"
 }
 
+test "a correction that starts with the letter needn't be its clue" {
+  expect codes("S as in, sorry, F as in Frank", `[A-Z]+`) == "F SF"
+  expect codes("N as in, no, M as in Mike", `[A-Z]`) == "M"
+  expect codes("A B S as in, sorry, A B F", `[A-Z]{3}`) == "ABF"
+  expect codes("A B S as in, start again, D", `[A-Z]+`) == "ABSD D"
+  expect codes("A, start again, B S as in, sorry, A F", `[A-Z]+`) == "BAF BSAF"
+  expect codes("S as in sorry", `[A-Z]*`) == "S"
+
+  :one(only) = spelled.parse("I as in, I mean, Y", Shape.new(`[A-Z]`)) else panic("one fits")
+  expect only.roles == [:taken_back, :taken_back, :taken_back, :correction, :correction, :spelling]
+}
+
 test "the shape decides how much of a phrase is taken back" {
   expect codes("twenty three sorry four", `\d+`) == "204 24 4"
   expect codes("twenty three sorry twenty four", `\d\d`) == "24"
