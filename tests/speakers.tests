@@ -80,6 +80,25 @@ test "the speaker may break off a phrase after any word, and say another" {
   }
 }
 
+const corrections: List<Text> = [
+  "sorry", "I'm sorry", "no", "wait", "oops", "whoops", "actually", "rather", "or rather",
+  "correction", "I mean", "make that", "that should be", "scratch that", "my mistake", "no wait",
+]
+
+test "any correction may interrupt the clue of any letter" {
+  letter = each("ABCDEFGHIJKLMNOPQRSTUVWXYZ".char_list())
+  slip = each("{letter} as in", "{letter} for")
+  for whole_words in [false, true] {
+    for correction in corrections {
+      expect is_offered("9z", "nine, {slip}, {correction}, zulu", whole_words)
+    }
+
+    for restart in ["start again", "let me start over"] {
+      expect is_offered("z", "nine, {slip}, {restart}, zulu", whole_words)
+    }
+  }
+}
+
 type Items = List<Item> where it.size <= 2
 
 // The speaker says `lead` and slips, then apologizes and goes back to the start of `lead`.
