@@ -45,6 +45,8 @@ SPEC.md leaves these open. Each has the answer that the package gives today.
   between phrases. Any other is skipped anywhere but inside a name such as "question mark".
 - A filler of one word may be the clue after "as in", if it starts with that letter. The word after
   it may then be the clue too, so "U as in, um, uniform" is U or UU.
+- A correction that starts with the letter may be the clue after "as in" too, so "S as in, sorry, F"
+  is F or SF.
 - A correction needs words before it and after it. Beyond the last phrase, it takes back about as
   much as follows it at most, and reaches past one earlier correction at most.
 - The words that a correction takes back needn't be understood, and the last phrase may be unfinished,

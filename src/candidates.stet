@@ -49,6 +49,9 @@ pub fn from_path(code: Str, path: [Edge], said: Dictation) -> Candidate {
       // The first term is never the correction, even if it's a word such as "no".
       role: Role = if at > 0 and term.is_correction() { :correction } else { :taken_back }
       for word in term.words { candidate.roles[word] = role }
+      if term.interruption is some(interruption) {
+        for word in interruption.words { candidate.roles[word] = :correction }
+      }
     }
 
     behind = phrase.sources.flat_map(term => said.terms[term].words)

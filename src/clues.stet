@@ -1,6 +1,6 @@
 // Joins a letter and its clue, as in "B as in boy" or "B for Bob", into one term.
 
-import ./terms { Reading, Term }
+import ./terms { Interruption, Reading, Term }
 
 // Noise may come between the three parts, or may turn out to be one of them, as in "B like boy" or
 // "O as in okay". `keys` has the key of each of the transcript's words.
@@ -15,7 +15,9 @@ pub fn join(terms: [Term], keys: [Text]) -> List<Term> {
         and next.sense is not :correction | :restart | :whole_case(_)
         and agreeing(head, next, keys) == readings
       words = head.words + link.words + term.words
-      whole = Term { words, readings, sense: :with_clue, may_take_next }
+      interruption = as_interruption(term)
+      whole = Term { words, readings, sense: :with_clue, may_take_next, interruption }
+
       joined.truncate(joined.size - 2)
       joined.push(whole)
     } else if not term.is_noise or is_link(term, keys) {
@@ -25,6 +27,10 @@ pub fn join(terms: [Term], keys: [Text]) -> List<Term> {
   }
 
   joined
+}
+
+fn as_interruption(clue: Term) -> Interruption? {
+  if clue.is_correction() { Interruption { words: clue.words, sense: clue.sense } } else { none }
 }
 
 fn is_link(term: Term, keys: [Text]) -> Bool {

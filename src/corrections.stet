@@ -49,7 +49,7 @@ fn has_restart(terms: [Term]) -> Bool { terms.any(term => term.sense == :restart
 // with nothing before it or nothing after it gets no phrase.
 pub fn read(terms: [Term], spellings: [Phrase], keys: [Text]) -> TakeBacks {
   var found = TakeBacks {}
-  if not terms.any(term => term.is_correction()) { return found }
+  if not terms.any(term => term.is_correction() or term.interruption is not none) { return found }
 
   // A correction reaches back past one earlier correction at most, which keeps the work linear.
   context = Context.new(terms, spellings, keys)
@@ -57,7 +57,11 @@ pub fn read(terms: [Term], spellings: [Phrase], keys: [Text]) -> TakeBacks {
   for run in terms.chunks_by(term => term.is_correction()) {
     start = end
     end += run.size
-    if not run[0].is_correction() { continue }
+    if not run[0].is_correction() {
+      found.add_interruptions(context, floor, start, end)
+      continue
+    }
+
     spans = spans_of(terms, start, end)
     if spans.is_empty() { continue }
 
@@ -113,6 +117,22 @@ fn longest(phrases: [Phrase]) -> Int { phrases.map(phrase => phrase.glyphs.size)
 fn TakeBacks.add(edit self, context: Context, correction: Correction) {
   @add_whole_terms(context, correction)
   @add_last_characters(context, correction)
+}
+
+// Takes each clue in start..end that may be a correction as one. They reach back to the one before
+// at most.
+fn TakeBacks.add_interruptions(edit self, context: Context, floor: Size, start: Size, end: Size) {
+  var reach = floor
+  for at in start..min(end, context.terms.size - 1) {
+    interruption = context.terms[at].interruption else continue
+    if interruption.sense == :restart {
+      @likely.push(skipping(0, at + 1))
+    } else {
+      @add_whole_terms(context, Correction { floor: reach, stop: at + 1, resume: at + 1 })
+    }
+
+    reach = at
+  }
 }
 
 // Beyond the last thing said, a correction takes back no more than follows it. Otherwise any code

@@ -25,7 +25,12 @@ pub data Term {
   is_noise: Bool = false,
   // It's a letter whose clue is a filler, and the next term would do as its clue too.
   may_take_next: Bool = false,
+  // It's a letter whose clue may be a correction instead, as in "S as in, sorry".
+  interruption: Interruption? = none,
 }
+
+// The last words of a term, and what they do if they're a correction.
+pub data Interruption { words: List<Size>, sense: Sense }
 
 // The index of the word after the term.
 pub fn Term.end(self) -> Size { @words[@words.size - 1] + 1 }

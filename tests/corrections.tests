@@ -91,7 +91,7 @@ test "a correction needs something before it and after it" {
 
 test "some corrections are also words, or fillers" {
   expect addresses("no reply at x dot no") == "noreply@x.no"
-  expect codes("S as in sorry, NO 1", `[A-Z]+\d`) == "SNO1"
+  expect codes("S as in sorry, NO 1", `[A-Z]+\d`) == "NO1 SNO1"
   options = Options { fillers: Fillers.new(["sorry"]) }
   expect outcome("sorry, one two sorry three", Shape.new(`\d+`), options) == "123 13"
 }

@@ -79,7 +79,7 @@ test "any jumble of words gives sound addresses" (picks: Picks) {
 
 // These words often combine, so that fillers overlap clues, corrections and each other.
 const clashing: List<Text> = [
-  "U", "oh", "one", "as in", "for", "like", "um", "you", "know", "no", "NO", "sorry", "WAIT",
+  "U", "S", "oh", "one", "as in", "for", "like", "um", "you", "know", "no", "NO", "sorry", "WAIT",
   "start again", "double", "all caps",
 ]
 
