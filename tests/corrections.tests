@@ -52,6 +52,8 @@ test "it may take back more if that's said again" {
   expect codes("one two three sorry 124", `\d{3}`) == "124"
   expect addresses("b e n, sorry, k e n at x dot com") == "beken@x.com ken@x.com"
   expect codes("one two three sorry four sorry two five", `\d{3}`) == "125"
+  expect codes("B two hundred, sorry, D two hundred", `[A-Z]+\d+`) == "BD200 D200"
+  expect codes("B three sevens, sorry, D three sevens", `[A-Z]+\d+`) == "BD777 D777"
 }
 
 test "a mark that's said again may be doubled" {
