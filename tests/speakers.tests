@@ -23,6 +23,7 @@ table Item    | code: Str | words: Str {
   three       | "3"       | "three"
   grouped     | "23"      | "twenty-three"
   hundreds    | "412"     | "four hundred and twelve"
+  round       | "6000"    | "six thousand"
   written     | "a1b2"    | "A1B2"
   dash        | "-"       | "dash"
   at_sign     | "@"       | "at"
@@ -57,7 +58,8 @@ test "the code that was meant is among the candidates" (turns: Turns, whole_word
 
 // Whether the code is among those that the transcript gives under a shape that allows anything.
 fn is_offered(code: Str, transcript: Str, whole_words: Bool) -> Bool {
-  match spelled.parse(transcript, Shape.new(".*", whole_words)) {
+  options = Options { fillers: Fillers.new(spelled.hesitations) }
+  match spelled.parse(transcript, Shape.new(".*", whole_words), options) {
     :one(only) => only.text == code
     :several(candidates, _) => candidates.any(candidate => candidate.text == code)
     :too_many(_) => panic("a few phrases don't have a thousand readings")
@@ -95,6 +97,18 @@ test "any correction may interrupt the clue of any letter" {
 
     for restart in ["start again", "let me start over"] {
       expect is_offered("z", "nine, {slip}, {restart}, zulu", whole_words)
+    }
+  }
+}
+
+test "the speaker may mend a slip and repeat what came after it" {
+  last = each(Item.all)
+  whole_words = each(false, true)
+  for apology in Apology.all {
+    for middle in Item.all {
+      after = words_of([middle, last])
+      transcript = "nine, one, {after}{apology.words}, eight, {after}"
+      expect is_offered("98{code_of([middle, last])}", transcript, whole_words)
     }
   }
 }
