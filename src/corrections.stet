@@ -203,7 +203,13 @@ fn Context.is_said_again(self, from: Size, correction: Correction) -> Bool {
 
   last = correction.stop - 1
   counterpart = @terms.get(correction.resume + last - from) else return starts_alike
-  starts_alike or @terms[last].readings.any(reading => counterpart.readings.has(reading))
+  starts_alike or are_alike(@terms[last], counterpart)
+}
+
+// "hundred" and "sevens" end a phrase, but have no readings of their own.
+fn are_alike(first: Term, second: Term) -> Bool {
+  first.readings.any(reading => second.readings.has(reading))
+    or (first.sense is :scale(_) | :plural(_) and first.sense == second.sense)
 }
 
 fn skipping(from: Size, to: Size) -> Phrase { Phrase { from, to, glyphs: [], sources: [] } }
