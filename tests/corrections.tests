@@ -47,6 +47,14 @@ test "the shape decides how much of a phrase is taken back" {
   expect codes("AB123, sorry, four five", `[A-Z]{2}\d{3}`) == "AB145"
 }
 
+test "a modifier may outlast whatever phrase is taken back" {
+  expect codes("double seven, oh sorry, eight", `\d\d`) == "78 88"
+  expect codes("capital B, oh no, D", `\w`) == "D d"
+  expect codes("capital B as in, sorry, D as in dog", `\w`) == "D d"
+  expect codes("capital S as in, sorry, F", `\w`) == "F f"
+  expect codes("double twenty three, sorry, forty five", `4545`) == "4545"
+}
+
 test "it may take back more if that's said again" {
   expect codes("one two three sorry one two four", `\d+`) == "12124 124"
   expect codes("one two three sorry 124", `\d{3}`) == "124"
