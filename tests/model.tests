@@ -102,17 +102,24 @@ fn Model.phrases(self, at: Size) -> List<Phrase> {
   }
 }
 
+// A modifier may outlast corrections, as in "double three, sorry, twenty".
+fn Model.operands(self, at: Size) -> List<Phrase> {
+  var found = @plain_phrases(at)
+  for stop in at + 1..@items.size {
+    if stop > at + 1 and not @plain_phrases(at).any(slip => slip.end == stop) { continue }
+    for resume in stop + 1..@items.size {
+      if @is_apology(stop, resume) { found.extend(@operands(resume)) }
+    }
+  }
+
+  found
+}
+
 fn Model.modified_phrases(self, at: Size, count: Size) -> List<Phrase> {
   modifiers = @items[at..at + count]
 
-  // A modifier may outlast corrections, as in "double three, sorry, twenty".
-  var start = at + count, operands = @plain_phrases(start), found = List<Phrase>()
-  while @said(start + 1) == :sorry {
-    start += 2
-    operands.extend(@plain_phrases(start))
-  }
-
-  for operand in operands {
+  var found = List<Phrase>()
+  for operand in @operands(at + count) {
     var text = copy operand.piece.text
     if modifiers.any(item => item.said == :capital) {
       if not text[0].is_letter() { continue }

@@ -113,6 +113,18 @@ test "the speaker may mend a slip and repeat what came after it" {
   }
 }
 
+test "the speaker needn't say a modifier again after a slip" {
+  phrases: List<Text> = [
+    "B as in boy", "S as in Sam", "N for Nancy", "a hundred and two", "twenty three",
+  ]
+  slip = each(phrases.flat_map(phrase => beginnings(phrase)))
+  apology = each(Apology.all)
+  for whole_words in [false, true] {
+    expect is_offered("9ff", "nine, double {slip}, {apology.words}, F", whole_words)
+    expect is_offered("9F", "nine, capital {slip}, {apology.words}, F", whole_words)
+  }
+}
+
 type Items = List<Item> where it.size <= 2
 
 // The speaker says `lead` and slips, then apologizes and goes back to the start of `lead`.
