@@ -49,6 +49,8 @@ SPEC.md leaves these open. Each has the answer that the package gives today.
   is F or SF.
 - A correction needs words before it and after it. Beyond the last phrase, it takes back about as
   much as follows it at most, and reaches past one earlier correction at most.
+- "double", "capital" and the like may outlast the phrase that's taken back, so "double seven, sorry,
+  eight" is 78, 8 or 88.
 - The words that a correction takes back needn't be understood, and the last phrase may be unfinished,
   so "B for, sorry, D" is BD or D.
 - With whole words, a word that also names a letter, such as "mike", may be either. But three such

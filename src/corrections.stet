@@ -71,8 +71,7 @@ pub fn read(terms: [Term], spellings: [Phrase], keys: [Text]) -> TakeBacks {
       } else {
         found.add(context, Correction { floor, stop, resume })
 
-        // The "oh" of "oh, sorry" may be no part of the code.
-        if stop - 1 > last_resume and terms[stop - 1].words is [word] and keys[word] == "oh" {
+        if stop - 1 > last_resume and may_be_exclaimed(terms[stop - 1], keys) {
           found.add(context, Correction { floor, stop: stop - 1, resume })
         }
       }
@@ -84,6 +83,25 @@ pub fn read(terms: [Term], spellings: [Phrase], keys: [Text]) -> TakeBacks {
   }
 
   found
+}
+
+// The "oh" of "oh, sorry" may be no part of the code.
+fn may_be_exclaimed(term: Term, keys: [Text]) -> Bool {
+  term.words is [word] and keys[word] == "oh"
+}
+
+// Returns the terms at which the code may go on, if a slip that ends here is corrected at once.
+pub fn resumes_after(terms: [Term], slip_end: Size, keys: [Text]) -> List<Size> {
+  var resumes = List<Size>(), at = slip_end
+  if terms[at - 1].interruption?.sense == :correction { resumes.push(at) }
+  if at < terms.size and is_loose_end(terms, at, keys) { at += 1 }
+  if at < terms.size and may_be_exclaimed(terms[at], keys) { at += 1 }
+  while terms.get(at)?.sense == :correction {
+    at += 1
+    resumes.push(at)
+  }
+
+  resumes.filter(resume => resume < terms.size)
 }
 
 // Returns the stretches of a run of corrections that may be the correction. The terms at its ends

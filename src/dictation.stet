@@ -28,7 +28,7 @@ pub fn read(transcript: Str, fillers: Fillers, takes_whole_words: Bool) -> Dicta
   var all_terms = terms.read(said, keys, fillers, takes_whole_words)
   whole_case = remove_whole_case(edit all_terms)
 
-  var spellings = phrases.read(all_terms)
+  var spellings = phrases.read(all_terms, keys)
   for edit phrase in spellings {
     for edit glyph in phrase.glyphs { glyph.case = glyph.case else whole_case?.case }
   }

@@ -1,5 +1,6 @@
 // Words such as "double", "capital" and "the letter", which change the phrase that follows them.
 
+import ./corrections
 import ./phrases { Glyph, Phrase }
 import ./terms { Term, indexes }
 import ./vocabulary { Case, Kind, Sense }
@@ -8,12 +9,12 @@ import ./vocabulary { Case, Kind, Sense }
 data Modifiers { times: Size? = none, case: Case? = none, kind: Kind? = none }
 
 // Returns the phrases that start with a modifier at `from`. `plain` has the unmodified phrases that
-// start at each term.
-pub fn starting_at(terms: [Term], from: Size, plain: [List<Phrase>]) -> List<Phrase> {
+// start at each term, and `keys` the key of each word.
+pub fn starting_at(terms: [Term], from: Size, plain: [List<Phrase>], keys: [Text]) -> List<Phrase> {
   var found = List<Phrase>(), modifiers = Modifiers {}
   for next in from + 1..terms.size {
     if not modifiers.add(terms[next - 1].sense) { break }
-    for operand in operand_starts(terms, next).flat_map(start => plain[start]) {
+    for operand in operand_starts(terms, next, plain, keys).flat_map(start => plain[start]) {
       sources = indexes(from, next) + operand.sources
       for glyphs in modifiers.apply(operand) {
         found.push(Phrase { ..operand, from, glyphs, sources })
@@ -25,13 +26,12 @@ pub fn starting_at(terms: [Term], from: Size, plain: [List<Phrase>]) -> List<Phr
 }
 
 // A modifier can outlast a correction, so "double seven, sorry, eight" may be 88.
-fn operand_starts(terms: [Term], first: Size) -> List<Size> {
-  var starts: List<Size> = [first]
-  for start in first + 2..terms.size {
-    if terms[start - 1].sense == :correction {
-      starts.push(start)
-    } else if start == first + 2 or starts.last() != start - 1 {
-      break
+fn operand_starts(terms: [Term], first: Size, plain: [List<Phrase>], keys: [Text]) -> List<Size> {
+  var starts: List<Size> = [first], done: Size = 0
+  while starts.get(done) is some(start) {
+    done += 1
+    for slip_end in plain[start].map(slip => slip.to) + [start + 1] {
+      for resume in corrections.resumes_after(terms, slip_end, keys) { starts.push_unique(resume) }
     }
   }
 

@@ -45,9 +45,9 @@ pub fn Glyph.within(self, allowed: AsciiSet) -> u8? {
   if @case != :lower and allowed.has(capital) { capital } else { none }
 }
 
-pub fn read(terms: [Term]) -> List<Phrase> {
+pub fn read(terms: [Term], keys: [Text]) -> List<Phrase> {
   plain = List.filled_by(terms.size, at => plain_phrases(terms, at))
-  indexes(0, terms.size).flat_map(at => plain[at] + modifiers.starting_at(terms, at, plain))
+  indexes(0, terms.size).flat_map(at => plain[at] + modifiers.starting_at(terms, at, plain, keys))
 }
 
 // The phrases that skip a filler which also has a meaning.
