@@ -1,4 +1,4 @@
-import ./helpers { codes, sources }
+import ./helpers { addresses, codes, sources }
 
 test "characters that a transcriber ran together are read as written" {
   expect codes("AB 12345.", `[A-Z]{2}\d{5}`) == "AB12345"
@@ -32,6 +32,22 @@ test "a known word in capitals may be letters" {
 test "other words aren't taken for characters" {
   expect codes("it 123", `.+`) == "(not understood: it)"
   expect codes("É1", `.+`) == "(not understood: É1)"
+}
+
+test "a number or a repeat may be hyphenated with letters and digits" {
+  expect codes("Triple-A seven", `[A-Z0-9]+`) == "AAA7"
+  expect codes("B-seven double-7 AB-twelve", `[A-Z0-9]+`) == "B777AB12"
+  expect codes("one-o-five B-oh-7", `\d{3}B\d\d`) == "105B07"
+  expect codes("TEN-123", `[A-Z]{3}-\d{3}`) == "TEN-123"
+  expect addresses("a-to-z at x dot com") == "a-to-z@x.com atoz@x.com"
+}
+
+test "other names that are run together aren't taken for their letters" {
+  word = each("alpha-bravo", "B-as-in-boy", "seven--", "twenty–three", "seven...eight", "uh-oh")
+  expect codes("one {word} two", `.+`) == "(not understood: {word})"
+  expect codes("3f-ee-be FOX-12", `[^-]+`) == "3feebefox12"
+  expect codes("mike-jones@x.com", `.+-.+`) == "mike-jones@x.com"
+  expect addresses("john-paul at x dot com") == "john-paul@x.com johnpaul@x.com"
 }
 
 test "a modifier applies to the first character of a run" {
