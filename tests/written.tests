@@ -1,3 +1,4 @@
+import spelled { Shape }
 import ./helpers { addresses, codes, sources }
 
 test "characters that a transcriber ran together are read as written" {
@@ -48,6 +49,31 @@ test "other names that are run together aren't taken for their letters" {
   expect codes("3f-ee-be FOX-12", `[^-]+`) == "3feebefox12"
   expect codes("mike-jones@x.com", `.+-.+`) == "mike-jones@x.com"
   expect addresses("john-paul at x dot com") == "john-paul@x.com johnpaul@x.com"
+}
+
+const names: List<Text> = [
+  "seven", "Twenty", "hundred", "oh", "for", "double", "triple", "sevens", "capital", "bravo",
+  "john", "see", "dash", "point", "sorry",
+]
+
+fn codes_of(transcript: Str) -> List<Text> {
+  parsed = spelled.parse(transcript, Shape.new(`[A-Z0-9]+`)) catch _ { return [] }
+  match parsed {
+    :one(only) => [only.text]
+    :several(candidates, _) => candidates.map(candidate => candidate.text)
+    :too_many(_) => panic("two words don't have a thousand readings")
+  }
+}
+
+test "a name that's joined to another word gives no code that it wouldn't give apart" {
+  name = each(names)
+  joint = each("-", "--", "–", "...")
+  for other in names + ["B", "a", "7", "12", "AB"] {
+    for (first, second) in [(name, other), (other, name)] {
+      apart = codes_of("{first} {second}")
+      expect codes_of("{first}{joint}{second}").all(code => apart.has(code))
+    }
+  }
 }
 
 test "a modifier applies to the first character of a run" {
