@@ -33,7 +33,9 @@ SPEC.md leaves these open. Each has the answer that the package gives today.
 - The shape's own marks are never filled in. If a dash may go unsaid, write `-?`.
 - Digits that the transcriber wrote stay as written: "23" is never 203, and "0" is never O. A written
   "O" is "oh".
-- The hyphens and colons in a written word are all kept or all dropped, as are the dots in "B.A.".
+- The hyphens in "twenty-three", "triple-A" and "B-seven" are the transcriber's. Without whole words,
+  other names that are run together, such as "alpha-bravo" or "seven...eight", aren't understood.
+- The hyphens and colons in any other written word are all kept or all dropped, as are the dots in "B.A.".
 - A word in capitals may be its own letters, as in "AT 123". So put a transcript in lower case first
   if the transcriber writes everything in capitals.
 - If a letter and its clue disagree, as in "B as in Paul", both letters are offered.

@@ -1,6 +1,7 @@
 // Words that stand for their own characters.
 
 import ./terms { Reading }
+import ./vocabulary
 import ./words { Word }
 
 // A transcriber often runs characters together, as in "AB123" or "jo@example.com". Returns the
@@ -19,6 +20,18 @@ pub fn written(word: Word) -> List<Reading> {
   var texts: List<Text> = [key]
   if not bare.is_empty() { texts.push_unique(bare) }
   texts.map(text => Reading { text, manner: :written })
+}
+
+// Whether it has a name among its parts, like "alpha-bravo" or "seven...eight". The short names are
+// left out, since "be" and "ee" are as likely to be letters of a code.
+pub fn joins_name(word: Word) -> Bool {
+  text = word.text.replace("–", "-").replace("...", "-")
+  text.bytes.all(c => c.is_letter() or c.is_digit() or c == '-') and text.split('-').any(part => {
+    key = part.lower_ascii()
+    part != part.upper_ascii()
+      and (key.size > 2 or key == "oh")
+      and vocabulary.find(key) is not none
+  })
 }
 
 // Whether it's made of letters, like "smith" or "o'brien".

@@ -42,7 +42,7 @@ pub fn Term.is_correction(self) -> Bool { @sense is :correction | :restart }
 pub fn read(words: [Word], keys: [Text], fillers: Fillers, takes_whole_words: Bool) -> List<Term> {
   var terms = List<Term>(), at: Size = 0
   while at < keys.size {
-    term = term_at(words, keys, at)
+    term = term_at(words, keys, at, takes_whole_words)
     at += term.words.size
     terms.push(term)
   }
@@ -54,10 +54,13 @@ pub fn read(words: [Word], keys: [Text], fillers: Fillers, takes_whole_words: Bo
   terms
 }
 
-fn term_at(words: [Word], keys: [Text], at: Size) -> Term {
+fn term_at(words: [Word], keys: [Text], at: Size, takes_whole_words: Bool) -> Term {
   word = words[at]
-  var term = known_term(keys, at)
-    else return Term { words: [at], readings: literals.written(word), is_everyday: true }
+  var term = known_term(keys, at) else {
+    // Only where "john" may be four letters may "john-paul" be eight.
+    if not takes_whole_words and literals.joins_name(word) { return Term { words: [at] } }
+    return Term { words: [at], readings: literals.written(word), is_everyday: true }
+  }
 
   // A known word in capitals, such as "AT", may also be letters that were run together.
   if term.words.size == 1 and word.text.size > 1 and word.is_in_capitals() {

@@ -222,6 +222,11 @@ pub fn is_number_word(key: Str) -> Bool {
   key.size > 1 and (is_numeric or entry.readings.has("0"))
 }
 
+// Whether it's such a word even beside a letter, which the "to" of "A-to-Z" isn't.
+pub fn is_sure_number_word(key: Str) -> Bool {
+  key == "oh" or (is_number_word(key) and entries.get(key)?.is_everyday == false)
+}
+
 pub fn is_nato_word(key: Str) -> Bool {
   alphabet_words.any(names => usual(names).replace("-", "") == key)
 }

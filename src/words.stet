@@ -130,9 +130,23 @@ spec fn is_closing_byte(text: [u8], at: Int) -> Bool {
   closing_marks.has(text[at]) or is_continuation_byte(text, at) or appears_at(text, "’", at)
 }
 
-// The hyphen in "twenty-three" is the transcriber's guess, so the numbers are separate words.
+// The hyphens in "twenty-three" and "triple-A" are the transcriber's guess, so the parts are
+// separate words. Those in "TEN-123" and "A-to-Z" may be the code's.
 fn is_run_of_numbers(text: Str) -> Bool {
-  text.split('-').all(part => vocabulary.is_number_word(part.lower_ascii()))
+  has_sure_number = text.split('-').any(part => {
+    part != part.upper_ascii() and vocabulary.is_sure_number_word(part.lower_ascii())
+  })
+
+  text.split('-').all(part => {
+    vocabulary.is_number_word(part.lower_ascii()) or (has_sure_number and is_characters(part))
+  })
+}
+
+// Whether it's one letter, or else capitals and digits.
+fn is_characters(part: Str) -> Bool {
+  not part.is_empty()
+    and part.bytes.all(c => c.is_letter() or c.is_digit())
+    and (part.size == 1 or part == part.upper_ascii())
 }
 
 fn add_numbers(edit words: List<Word>, transcript: Str, start: Size, end: Size) {
