@@ -28,6 +28,16 @@ test "when a letter and its clue disagree, both are offered" {
   expect codes("1B as in dog", `\w+`) == "1b 1d"
 }
 
+test "a clue may say whether it's a letter or a number" {
+  expect codes("four as in the number four", `\d+`) == "4 44"
+  expect codes("one, oh as in the number zero, five", `\w{3}`) == "105"
+  expect codes("oh as in the letter", `\w`) == "o"
+  expect codes("forty two as in the number", `\d+`) == "402 42"
+  expect codes("two as in the number, 23", `\d+`) == "223"
+  expect codes("eight as in the letter", `\w`) == "(not understood: as)"
+  expect codes("N as in number, M as in number", `\w+`) == "nm nn"
+}
+
 test "for and like bring in a clue only if it agrees" {
   expect codes("B for bravo, F for Freddie, D like dog", `[A-Z0-9]+`) == "BFD"
   expect codes("B for papa", `[A-Z0-9]+`) == "B4P"
