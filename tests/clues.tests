@@ -38,6 +38,19 @@ test "a clue may say whether it's a letter or a number" {
   expect codes("N as in number, M as in number", `\w+`) == "nm nn"
 }
 
+test "a kind means the same after as in as it does before the character" {
+  name = each("oh", "O", "for", "8", "twelve", "B", "see", "tango", "dash")
+  kind = each("the letter", "the number", "the digit")
+  meant = codes("{kind} {name}", `.+`)
+  after = codes("{name} as in {kind}", `.+`)
+  if meant.starts_with("(not understood") {
+    expect after == "(not understood: as)"
+  } else {
+    expect after == meant
+    expect codes("{name} as in {kind} {name}", `.+`).words().has(meant)
+  }
+}
+
 test "for and like bring in a clue only if it agrees" {
   expect codes("B for bravo, F for Freddie, D like dog", `[A-Z0-9]+`) == "BFD"
   expect codes("B for papa", `[A-Z0-9]+`) == "B4P"
