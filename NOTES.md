@@ -39,6 +39,8 @@ SPEC.md leaves these open. Each has the answer that the package gives today.
 - A word in capitals may be its own letters, as in "AT 123". So put a transcript in lower case first
   if the transcriber writes everything in capitals.
 - If a letter and its clue disagree, as in "B as in Paul", both letters are offered.
+- "as in the number" and "as in the letter" say which kind a character is. If it's then said again,
+  that may be part of the clue, so "four as in the number four" is 4 or 44.
 - "for" and "like" bring in a clue only if it starts with that letter and isn't a number, a mark or
   a filler. "B for bravo" is B, "B for papa" is B4P, and "F for five" is F45.
 - Numbers go up to the millions, and "hundred" needs a number or "a" before it.

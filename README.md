@@ -58,7 +58,7 @@ The words are English. src/vocabulary.stet lists them all.
 |-|-|
 | bravo / baker / bee / B as in boy / B for Bob | B |
 | oh | O or 0 |
-| the letter oh | O |
+| the letter oh / oh as in the letter | O |
 | twenty three | 23 or 203 |
 | a hundred and five | 105 |
 | double seven / two sevens | 77 |

@@ -9,14 +9,15 @@ pub fn join(terms: [Term], keys: [Text]) -> List<Term> {
   for at, term in terms {
     if joined.last_items(2) is [head, link]
         and readings_of(head, link, term, keys) is some(readings) {
-      // In "U as in, um, uniform", either word may be the clue.
-      may_take_next = term.is_noise
-        and terms[at + 1..].first_where(later => not later.is_noise) is some(next)
-        and next.sense is not :correction | :restart | :whole_case(_)
-        and agreeing(head, next, keys) == readings
-      words = head.words + link.words + term.words
-      interruption = as_interruption(term)
-      whole = Term { words, readings, sense: :with_clue, may_take_next, interruption }
+      // The "two as in the number" of "forty two as in the number" is still a number.
+      is_number = head.sense is :number(_) and readings == head.readings[..1]
+      whole = Term {
+        words: head.words + link.words + term.words,
+        readings,
+        sense: if is_number { head.sense } else { :with_clue },
+        may_take_next: may_take_next(head, term, terms[at + 1..], readings, keys),
+        interruption: as_interruption(term),
+      }
 
       joined.truncate(joined.size - 2)
       joined.push(whole)
@@ -27,6 +28,16 @@ pub fn join(terms: [Term], keys: [Text]) -> List<Term> {
   }
 
   joined
+}
+
+// In "U as in, um, uniform", either word may be the clue, and in "oh as in the number zero" the
+// last word may be part of it.
+fn may_take_next(head: Term, clue: Term, later: [Term], readings: [Reading], keys: [Text]) -> Bool {
+  if not clue.is_noise and of_kind(head, clue).is_empty() { return false }
+  next = later.first_where(term => not term.is_noise) else return false
+  if not clue.is_noise { return readings.all(reading => next.readings.has(reading)) }
+  next.sense is not :correction | :restart | :whole_case(_)
+    and agreeing(head, next, keys) == readings
 }
 
 fn as_interruption(clue: Term) -> Interruption? {
@@ -42,6 +53,11 @@ fn readings_of(head: Term, link: Term, clue: Term, keys: [Text]) -> List<Reading
   if head.readings.is_empty() or head.is_noise or not is_link(link, keys) { return none }
   agreed = agreeing(head, clue, keys)
   if link.sense == :as_in {
+    picked = of_kind(head, clue)
+    if not picked.is_empty() { return picked }
+
+    // "M as in number" may be an N, but "eight as in the letter" is no T.
+    if clue.sense is :kind(_) and keys[clue.words[0]] == "the" { return none }
     if not agreed.is_empty() { return agreed }
     if clue.is_noise or clue.is_correction() { return none }
     return either(head.readings, initial(clue, keys))
@@ -69,6 +85,13 @@ fn agreeing(head: Term, clue: Term, keys: [Text]) -> List<Reading> {
   head.readings.filter(reading => {
     reading.text.bytes.last() == initial(clue, keys) or clue.readings.has(reading)
   })
+}
+
+// The readings that a clue such as "the letter" or "the number" picks out.
+fn of_kind(head: Term, clue: Term) -> List<Reading> {
+  :kind(kind) = clue.sense else return []
+  if clue.is_noise { return [] }
+  head.readings.filter(reading => kind.has(reading.text[reading.text.size - 1]))
 }
 
 fn initial(term: Term, keys: [Text]) -> u8 { keys[term.words[0]][0] }

@@ -53,8 +53,8 @@ fn Modifiers.add(edit self, sense: Sense) -> Bool {
 // Returns what the modifiers may make of a phrase. That's nothing for the likes of "capital seven".
 fn Modifiers.apply(self, operand: Phrase) -> List<List<Glyph>> {
   first = operand.glyphs[0].character
-  if @kind == :digit and not first.is_digit() { return [] }
-  if (@kind == :letter or @case is not none) and not first.is_letter() { return [] }
+  if @kind is some(kind) and not kind.has(first) { return [] }
+  if @case is not none and not first.is_letter() { return [] }
 
   times = @times else 1
   if operand.manner == :whole_word and (times > 1 or @kind is not none) { return [] }

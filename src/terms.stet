@@ -23,7 +23,7 @@ pub data Term {
   is_everyday: Bool = false,
   // It's a filler that has no other meaning.
   is_noise: Bool = false,
-  // It's a letter whose clue is a filler, and the next term would do as its clue too.
+  // It has a clue, and the next term may be part of that clue.
   may_take_next: Bool = false,
   // It's a letter whose clue may be a correction instead, as in "S as in, sorry".
   interruption: Interruption? = none,

@@ -3,6 +3,13 @@
 pub type Case = lower | upper
 pub type Kind = letter | digit
 
+pub fn Kind.has(self, character: u8) -> Bool {
+  match self {
+    :letter => character.is_letter()
+    :digit => character.is_digit()
+  }
+}
+
 // What words do to the words around them.
 pub type Sense =
   | plain
