@@ -23,6 +23,12 @@ test "the punctuation around a quoted word isn't part of the code" {
   expect codes(each(`“seven”, “eight”.`, `"seven," "eight."`, `(“seven”) eight…?`), `.+`) == "78"
 }
 
+test "a mark in quotes is that character" {
+  expect codes(each(`a ‘!’ b`, `a "!". b`, `a "!," b`, `a ("!") b`), `.+`) == "a!b"
+  expect codes(each(`a "," b`, `a “,” b`), `.+`) == "a,b"
+  expect codes(`"seven","eight"`, `.+`) == "78"
+}
+
 test "a known word in capitals may be letters" {
   expect codes("AT 123", `[A-Z]{2}\d{3}`) == "AT123"
   expect codes("OH", `[A-Z0-9]+`) == "0 O OH"
