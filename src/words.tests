@@ -25,6 +25,19 @@ test "a mark that stands alone is a word" {
   expect texts(`a "?" '.' b`) == ["a", "?", ".", "b"]
 }
 
+test "any mark in any quotes is a word, whatever punctuation is around them" {
+  (opening, closing) = each((`"`, `"`), ("'", "'"), ("“", "”"), ("‘", "’"))
+  (before, after) = each(("", ""), ("(", ")"))
+  stop = each("", ".", ",", ";", "?", "…")
+  for code in 33..127 {
+    mark = "{Char(u8(code))}"
+    expect texts("one {before}{opening}{mark}{closing}{after}{stop} two") == ["one", mark, "two"]
+    if mark is not "," | ";" {
+      expect texts("one {opening}{mark},{closing} two") == ["one", mark, "two"]
+    }
+  }
+}
+
 test "a word says where it is in the transcript" (transcript: Text) {
   var end = 0
   for word in split(transcript) {
