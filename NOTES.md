@@ -28,8 +28,9 @@ SPEC.md leaves these open. Each has the answer that the package gives today.
 
 ## Other rules
 - Commas, semicolons, quotes and parentheses around a word, and `.?!:` after one, are the
-  transcriber's. A mark that stands alone, apart from a comma or a semicolon, is that character,
-  even in quotes. Several of the transcriber's marks together, such as "..." or "(?)", are no word.
+  transcriber's. A mark that stands alone in quotes is that character, and so is one without them,
+  apart from a comma or a semicolon. Several of the transcriber's marks together, such as "..." or
+  "(?)", are no word.
 - The shape's own marks are never filled in. If a dash may go unsaid, write `-?`.
 - Digits that the transcriber wrote stay as written: "23" is never 203, and "0" is never O. A written
   "O" is "oh".

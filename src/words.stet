@@ -53,7 +53,7 @@ pub fn split(transcript: Str) -> List<Word> {
     invariant start <= at <= transcript.size and _rest == transcript.bytes[at..]
     invariant are_words_of(words, transcript.bytes, start)
 
-    if is_separator(c) {
+    if is_separator(c) and not (c is ',' | ';' and is_quoted_alone(transcript, at)) {
       add_token(edit words, transcript, start, at)
       start = at + c.utf8_size()
     }
@@ -79,8 +79,6 @@ fn add_token(edit words: List<Word>, transcript: Str, start: Size, end: Size) {
     if not is_attached(token, transcript[..start], transcript[end..]) {
       add_word(edit words, transcript, start, end)
     }
-  } else if token.size == 3 and token[0] is '"' | '\'' and token[2] == token[0] {
-    add_word(edit words, transcript, start + 1, end - 1)
   } else {
     opened = token.trim_start_chars(opening_marks)
     text = without_closing_marks(opened)
@@ -91,8 +89,39 @@ fn add_token(edit words: List<Word>, transcript: Str, start: Size, end: Size) {
       add_numbers(edit words, transcript, from, from + text.size)
     } else if not text.is_empty() {
       add_word(edit words, transcript, from, from + text.size)
+    } else if first_quoted_mark(transcript, start, end) is some(at) {
+      add_word(edit words, transcript, at, at + 1)
     }
   }
+}
+
+const quotes: List<(Text, Text)> = [("\"", "\""), ("'", "'"), ("“", "”"), ("‘", "’")]
+
+// Whether there's just one byte between two quotes. A sentence's comma may come inside them too.
+fn is_quoted(text: [u8], at: Size) -> Bool {
+  after = text[at + 1..]
+  quotes.any(((opening, closing)) => {
+    text[..at].ends_with(opening)
+      and (after.starts_with(closing) or after.starts_with(",{closing}"))
+  })
+}
+
+// The comma of `"seven","eight"` is between quotes too, but they aren't its own.
+fn is_quoted_alone(text: Str, at: Size) -> Bool {
+  is_quoted(text.bytes, at) and quotes.any(((opening, _)) => {
+    text[..at].strip_suffix(opening) is some(before)
+      and (before.is_empty() or before.ends_with(" ") or before.ends_with("("))
+  })
+}
+
+fn first_quoted_mark(transcript: Str, start: Size, end: Size) -> Size? {
+  claim if result is some(at) { start <= at < end }
+
+  for at in start..end {
+    if is_quoted(transcript.bytes, at) { return at }
+  }
+
+  none
 }
 
 fn add_word(edit words: List<Word>, transcript: Str, start: Size, end: Size) {
