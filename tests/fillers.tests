@@ -44,6 +44,15 @@ test "the shape decides about a filler that could be part of the code" {
   expect heard("A - 1", `.+`) == "a-1 a1"
 }
 
+test "a longer filler doesn't hide the characters beside a shorter one" {
+  options = Options { fillers: Fillers.new(["okay", "oh okay", "okay I see", "big"]) }
+  shape = Shape.new(`[A-Za-z0-9]+`)
+  expect outcome("one two oh, okay", Shape.new(`\d+`), options) == "12 120"
+  expect outcome("one okay I see", shape, options) == "1 1ic"
+  expect outcome("one I see", shape, options) == "1ic"
+  expect outcome("big b", shape, options) == "B b"
+}
+
 test "a filler isn't a whole word" {
   expect outcome("um anna at, er, x dot com", Shape.email(), chatty()) == "anna@x.com"
 }
