@@ -1,5 +1,5 @@
 import spelled { BadFiller, Fillers, Options, Shape }
-import ./helpers { codes, outcome }
+import ./helpers { all_codes, codes, outcome }
 
 fn chatty() -> Options {
   more: List<Text> = ["okay", "like", "oh", "you know", "I see", "uh-huh", "it's", "-"]
@@ -51,6 +51,37 @@ test "a longer filler doesn't hide the characters beside a shorter one" {
   expect outcome("one okay I see", shape, options) == "1 1ic"
   expect outcome("one I see", shape, options) == "1ic"
   expect outcome("big b", shape, options) == "B b"
+}
+
+table Said | words: Str {
+  okay     | "okay"
+  oh       | "oh"
+  see      | "see"
+  two      | "two"
+  twenty   | "twenty"
+  hundred  | "hundred"
+  sevens   | "sevens"
+  double   | "double"
+  big      | "big"
+}
+
+type Utterance = List<Said> where it.size <= 6
+
+fn codes_with(transcript: Str, fillers: [Text]) -> List<Text>? {
+  options = Options { fillers: Fillers.new(fillers) catch _ { return none } }
+  all_codes(transcript, Shape.new(`.*`), options)
+}
+
+test "declaring any stretch of what was said as a filler loses no code" (said: Utterance) {
+  words = said.map(each => copy each.words)
+  transcript = words.join(" ")
+  before = codes_with(transcript, ["okay"]) else panic("okay can be a filler")
+  for from in 0..words.size {
+    for to in from + 1..=words.size {
+      after = codes_with(transcript, ["okay", words[from..to].join(" ")]) else continue
+      expect before.all(code => after.has(code))
+    }
+  }
 }
 
 test "a filler isn't a whole word" {

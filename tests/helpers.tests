@@ -23,6 +23,16 @@ pub fn outcome(transcript: Str, shape: Shape, options: Options = Options {}) -> 
   }
 }
 
+// The codes that a transcript may mean, which are none if nothing fits.
+pub fn all_codes(transcript: Str, shape: Shape, options: Options = Options {}) -> List<Text> {
+  found = spelled.parse(transcript, shape, options) catch _ { return [] }
+  match found {
+    :one(only) => [only.text]
+    :several(candidates, _) => candidates.map(candidate => candidate.text)
+    :too_many(_) => panic("a few phrases don't have a thousand readings")
+  }
+}
+
 // The words behind each character of the only candidate.
 pub fn sources(transcript: Str, pattern: Str) -> List<Text> {
   :one(only) = spelled.parse(transcript, Shape.new(pattern)) else panic("several candidates")

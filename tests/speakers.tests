@@ -2,6 +2,7 @@
 // the words may mean, the code that the speaker meant has to be offered.
 
 import spelled { Fillers, Options, Shape }
+import ./helpers { all_codes }
 
 table Item    | code: Str | words: Str {
   clue        | "b"       | "B as in boy"
@@ -59,11 +60,7 @@ test "the code that was meant is among the candidates" (turns: Turns, whole_word
 // Whether the code is among those that the transcript gives under a shape that allows anything.
 fn is_offered(code: Str, transcript: Str, whole_words: Bool) -> Bool {
   options = Options { fillers: Fillers.new(spelled.hesitations) }
-  match spelled.parse(transcript, Shape.new(".*", whole_words), options) {
-    :one(only) => only.text == code
-    :several(candidates, _) => candidates.any(candidate => candidate.text == code)
-    :too_many(_) => panic("a few phrases don't have a thousand readings")
-  }
+  all_codes(transcript, Shape.new(".*", whole_words), options).has(code)
 }
 
 // What a speaker has said of a phrase on stopping after each of its words.

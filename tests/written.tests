@@ -1,5 +1,5 @@
 import spelled { Shape }
-import ./helpers { addresses, codes, sources }
+import ./helpers { addresses, all_codes, codes, sources }
 
 test "characters that a transcriber ran together are read as written" {
   expect codes("AB 12345.", `[A-Z]{2}\d{5}`) == "AB12345"
@@ -62,22 +62,14 @@ const names: List<Text> = [
   "john", "see", "dash", "point", "sorry",
 ]
 
-fn codes_of(transcript: Str) -> List<Text> {
-  parsed = spelled.parse(transcript, Shape.new(`[A-Z0-9]+`)) catch _ { return [] }
-  match parsed {
-    :one(only) => [only.text]
-    :several(candidates, _) => candidates.map(candidate => candidate.text)
-    :too_many(_) => panic("two words don't have a thousand readings")
-  }
-}
-
 test "a name that's joined to another word gives no code that it wouldn't give apart" {
+  shape = Shape.new(`[A-Z0-9]+`)
   name = each(names)
   joint = each("-", "--", "–", "...")
   for other in names + ["B", "a", "7", "12", "AB"] {
     for (first, second) in [(name, other), (other, name)] {
-      apart = codes_of("{first} {second}")
-      expect codes_of("{first}{joint}{second}").all(code => apart.has(code))
+      apart = all_codes("{first} {second}", shape)
+      expect all_codes("{first}{joint}{second}", shape).all(code => apart.has(code))
     }
   }
 }
