@@ -47,7 +47,8 @@ SPEC.md leaves these open. Each has the answer that the package gives today.
 - Numbers go up to the millions, and "hundred" needs a number or "a" before it.
 - "all caps" and "all lowercase" are understood only first or last. A letter's own case overrules them.
 - A declared filler that could be part of the code, such as "oh", may be either, and is skipped only
-  between phrases. Any other is skipped anywhere but inside a name such as "question mark".
+  between phrases. That includes "oh okay", if "okay" is declared too. Any other is skipped anywhere
+  but inside a name such as "question mark". Of two that partly overlap, the first is taken.
 - A filler of one word may be the clue after "as in", if it starts with that letter. The word after
   it may then be the clue too, so "U as in, um, uniform" is U or UU.
 - A correction that starts with the letter may be the clue after "as in" too, so "S as in, sorry, F"

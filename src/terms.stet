@@ -23,6 +23,8 @@ pub data Term {
   is_everyday: Bool = false,
   // It's a filler that has no other meaning.
   is_noise: Bool = false,
+  // It starts what's left of some fillers without their noise, and these are the words after them.
+  rest_ends: List<Size> = [],
   // It has a clue, and the next term may be part of that clue.
   may_take_next: Bool = false,
   // It's a letter whose clue may be a correction instead, as in "S as in, sorry".
@@ -47,7 +49,7 @@ pub fn read(words: [Word], keys: [Text], fillers: Fillers, takes_whole_words: Bo
     terms.push(term)
   }
 
-  terms = clues.join(with_noise_marked(terms, words, keys, fillers), keys)
+  terms = clues.join(with_noise_marked(terms, words, keys, fillers, terms.size), keys)
   terms.retain(term => not term.is_noise)
   terms = corrections.join(terms)
   if takes_whole_words { whole_words.allow(edit terms, keys) }
@@ -88,7 +90,7 @@ fn known_term(keys: [Text], at: Size) -> Term? {
 
 // For each filler that's made of whole terms and starts at a term, returns the term after it.
 pub fn filler_ends(terms: [Term], from: Size, keys: [Text], fillers: Fillers) -> List<Size> {
-  fillers.ends_from(keys, terms[from].words[0]).filter_map(end => {
+  (fillers.ends_from(keys, terms[from].words[0]) + terms[from].rest_ends).filter_map(end => {
     last = try terms[from..].find_where(term => term.end() >= end)
     if terms[from + last].end() == end { Size(from + last + 1) } else { none }
   })
@@ -96,13 +98,28 @@ pub fn filler_ends(terms: [Term], from: Size, keys: [Text], fillers: Fillers) ->
 
 // A filler whose terms could all be part of the code, such as "oh" or "I see", isn't noise. The
 // shape decides whether to skip it. Noise of several terms is left out here, since a clue that used
-// the "you" of "you know" would drop a word that's no filler by itself.
-fn with_noise_marked(terms: [Term], words: [Word], keys: [Text], fillers: Fillers) -> List<Term> {
+// the "you" of "you know" would drop a word that's no filler by itself. Fillers of more than
+// `longest` terms are ignored.
+fn with_noise_marked(
+  terms: [Term],
+  words: [Word],
+  keys: [Text],
+  fillers: Fillers,
+  longest: Int,
+) -> List<Term> {
+  decreases longest
+
   var marked = List<Term>(), from: Size = 0
   while from < terms.size {
-    if filler_ends(terms, from, keys, fillers).max() is some(to)
-        and not terms[from..to].all(term => has_meaning(term, words)) {
-      if to == from + 1 { marked.push(Term { ..terms[from], is_noise: true }) }
+    ends = filler_ends(terms, from, keys, fillers).filter(to => to - from <= longest)
+    if ends.max() is some(to) and not terms[from..to].all(term => has_meaning(term, words)) {
+      if to == from + 1 {
+        marked.push(Term { ..terms[from], is_noise: true })
+      } else {
+        inside = with_noise_marked(terms[from..to], words, keys, fillers, to - from - 1)
+        marked.extend(meaningful_rest(inside, words))
+      }
+
       from = to
     } else {
       marked.push(terms[from])
@@ -113,9 +130,20 @@ fn with_noise_marked(terms: [Term], words: [Word], keys: [Text], fillers: Filler
   marked
 }
 
+// If "okay" is a filler by itself, the "oh" of "oh okay" could be part of the code. Returns such
+// terms of one filler, which may only be skipped together.
+fn meaningful_rest(filler: [Term], words: [Word]) -> List<Term> {
+  var rest = filler.filter(term => not term.is_noise)
+  if rest.is_empty() or not rest.all(term => has_meaning(term, words)) { return [] }
+  end = rest[rest.size - 1].end()
+  rest[0].rest_ends.push(end)
+  rest
+}
+
 // "AH" may be two letters, but "uh-huh" isn't five or six.
 fn has_meaning(term: Term, words: [Word]) -> Bool {
   term.is_correction()
+    or term.sense is :repeat(_) | :case(_) | :scale(_) | :plural(_)
     or term.readings.any(
       reading => reading.manner == :named or words[term.words[0]].is_in_capitals()
     )
