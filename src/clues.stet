@@ -35,9 +35,9 @@ pub fn join(terms: [Term], keys: [Text]) -> List<Term> {
 fn may_take_next(head: Term, clue: Term, later: [Term], readings: [Reading], keys: [Text]) -> Bool {
   if not clue.is_noise and of_kind(head, clue).is_empty() { return false }
   next = later.first_where(term => not term.is_noise) else return false
-  if not clue.is_noise { return readings.all(reading => next.readings.has(reading)) }
-  next.sense is not :correction | :restart | :whole_case(_)
-    and agreeing(head, next, keys) == readings
+  if next.sense is :correction | :restart | :whole_case(_) { return false }
+  if clue.is_noise { return agreeing(head, next, keys) == readings }
+  readings.all(reading => next.readings.has(reading))
 }
 
 fn as_interruption(clue: Term) -> Interruption? {

@@ -34,6 +34,7 @@ test "a clue may say whether it's a letter or a number" {
   expect codes("oh as in the letter", `\w`) == "o"
   expect codes("forty two as in the number", `\d+`) == "402 42"
   expect codes("two as in the number, 23", `\d+`) == "223"
+  expect codes("ALL-CAPS as in the letter ALL-CAPS", `\w+`) == "ALLCAPS"
   expect codes("eight as in the letter", `\w`) == "(not understood: as)"
   expect codes("N as in number, M as in number", `\w+`) == "nm nn"
 }
