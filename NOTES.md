@@ -1,18 +1,34 @@
 # Notes
 
 ## Open questions
-SPEC.md leaves these open. Each has the answer that the package gives today.
+SPEC.md leaves these open. Each has the answer that the package gives today. In the first eight, that
+answer can be one wrong code with no warning. Offering the other reading too would cure that, and make
+more ordinary codes ambiguous.
 
 - **How much does "sorry" take back?** The last word or phrase, or the last characters of one, or a
-  longer stretch if what follows starts or ends the same way. Other amounts are tried only when none
-  of those fits. So under `\d+`, "one two three, sorry, four five" is just 1245, and under `\d{3}`
-  it's 145. Always offering every amount would make each corrected email address ambiguous.
+  longer stretch if what follows starts the same way, or ends the same way after as many words. Other
+  amounts are tried only when none of those fits. So "one two three, sorry, four five" is 145 under
+  `\d{3}` but just 1245 under `\d{3,4}`, and "b e n, sorry, g l e n" is just "beglen".
 - **Is the "no" of "no, sorry" ever a word of the code?** Only if it's in capitals, and first or last
   among the corrections. So "dr no, sorry, smith" is just "smith". Otherwise "smyth, no, sorry, smith"
   would always offer "smythsmith" too. For the same reason, corrections in a row aren't fillers.
 - **What case is a letter if nobody says?** Lower case where the shape allows it, and otherwise a
   capital, however the transcriber wrote it. Offering both would give a code of ten letters 1,024
-  candidates.
+  candidates. So a written "aB3x" is ab3x. A case goes with the one letter after it, so "uppercase
+  ABC" is Abc, and "B capital, a" is bA. An "all caps" that comes first outlasts "start again".
+- **When are several names of letters whole words?** Never if there are three in a row, even if two are
+  initials. So "j r king at gmail dot com" is just jrk@gmail.com, and so is "john robert king".
+- **May a word such as "capital", "double", "rather" or "sign" be a whole word?** Not where it has
+  its other meaning. So "john at capital group dot com" is just john@Group.com, and "dan dot rather at
+  cbs dot com" is just dan@cbs.com.
+- **May a clue be several words, or a word with another meaning?** A clue is one word or name, so "B as
+  in big boy" is just BB. After "for" it can't be one that may be part of a code, so "T for tree" is
+  just T43. With whole words, "jay for justice" is just j.
+- **May a filler such as "oh" be skipped inside a phrase?** No, so even with "oh" declared, "double,
+  oh, seven" is just 007, and "O as in, oh, Oscar" is just OO.
+- **Which of a written word's marks were spoken?** None at its end, so "Summer23!" is summer23 even if
+  the shape allows the "!". And a word with a mark inside it is taken for characters, so "uh-huh" is
+  UHHUH unless it's declared as a filler.
 - **Who declares the fillers?** The caller. There are none by default.
 - **What if very many codes fit?** Above `max_candidates`, none is listed, but the positions where
   they differ are still reported.
@@ -32,13 +48,14 @@ SPEC.md leaves these open. Each has the answer that the package gives today.
   apart from a comma or a semicolon. Several of the transcriber's marks together, such as "..." or
   "(?)", are no word.
 - The shape's own marks are never filled in. If a dash may go unsaid, write `-?`.
-- Digits that the transcriber wrote stay as written: "23" is never 203, and "0" is never O. A written
-  "O" is "oh".
+- Digits that the transcriber wrote stay as written: "23" is never 203, and "0" is never O. An "O"
+  that's a word by itself is "oh", but the one in "1O5" or "1-O-5" is a letter.
 - The hyphens in "twenty-three", "triple-A" and "B-seven" are the transcriber's. Without whole words,
   other names that are run together, such as "alpha-bravo" or "seven...eight", aren't understood.
-- The hyphens and colons in any other written word are all kept or all dropped, as are the dots in "B.A.".
-- A word in capitals may be its own letters, as in "AT 123". So put a transcript in lower case first
-  if the transcriber writes everything in capitals.
+- The hyphens and colons in any other written word are all kept or all dropped, as are the dots in
+  "B.A.".
+- A word in capitals may be its own letters, as in "AT 123", unless it's part of a longer name such as
+  "AS IN". So put a transcript in lower case first if the transcriber writes everything in capitals.
 - If a letter and its clue disagree, as in "B as in Paul", both letters are offered.
 - "as in the number" and "as in the letter" say which kind a character is. If it's then said again,
   that may be part of the clue, so "four as in the number four" is 4 or 44.

@@ -72,14 +72,17 @@ The words are English. src/vocabulary.stet lists them all.
 | john dot smith at example dot com | john.smith@example.com, with whole words |
 
 A typical code takes about 0.1 ms, and 10,000 plain words about 10 ms. Thousands of words that are
-all ambiguous can take seconds and much memory, so limit the length of a transcript you don't trust.
+all ambiguous can take over ten seconds, or a gigabyte of memory, so limit the length of a transcript
+you don't trust.
 
 ## How sure you can be
 `parse` splits a transcript into words, reads those as *phrases*, such as "twenty three" for 23 or a
 correction and what it takes back, and then fits the phrases to the shape. The proofs are about the
 first step and the last. Reading the phrases is only tested, so "can mean" below is "by the phrases
-that were found", as src/meaning.stet defines it. The proofs cover calls that return: they don't rule
-out a panic, or limit time or memory.
+that were found", as src/meaning.stet defines it. An unusual amount for a correction to take back only
+counts if nothing else fits. So `:one` means that no other reading was found, and not that the speaker
+can't have meant another code: NOTES.md lists the known cases. The proofs cover calls that return: they
+don't rule out a panic, or limit time or memory.
 
 **Proved:**
 - Every candidate has the shape. `fits` is true exactly when a code has it, and `speak` refuses just
