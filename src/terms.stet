@@ -107,8 +107,6 @@ fn with_noise_marked(
   fillers: Fillers,
   longest: Int,
 ) -> List<Term> {
-  decreases longest
-
   var marked = List<Term>(), from: Size = 0
   while from < terms.size {
     ends = filler_ends(terms, from, keys, fillers).filter(to => to - from <= longest)
