@@ -114,6 +114,7 @@ fn with_noise_marked(
       if to == from + 1 {
         marked.push(Term { ..terms[from], is_noise: true })
       } else {
+        // allow(may-not-terminate): Each call looks for shorter fillers than the one before.
         inside = with_noise_marked(terms[from..to], words, keys, fillers, to - from - 1)
         marked.extend(meaningful_rest(inside, words))
       }
