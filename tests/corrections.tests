@@ -69,9 +69,27 @@ test "a mark that's said again may be doubled" {
   expect codes("oh, oh no, at, x-ray, oh no, at, seven", `.{3}`).words().has("@@7")
 }
 
-test "it takes back some other amount only if nothing else fits" {
-  expect codes("one two three sorry four five", `\d+`) == "1245"
-  expect codes("one two three sorry four five", `\d{3}`) == "145"
+test "it may take back as many phrases as follow it" {
+  said = "one two three, sorry, four five"
+  expect codes(said, each(`\d{3,4}`, `\d+`)) == "1245 145"
+  expect codes(said, `\d{3}`) == "145"
+  expect codes(said, `\d{4}`) == "1245"
+  expect codes("one two three, sorry, four", `\d+`) == "124"
+  expect spelled.parse(said, Shape.new(`\d{3,4}`)) is :several(_, differences)
+    and differences.map(each => each.position) == [1, 2, 3]
+  expect addresses("b e n, sorry, g l e n at gmail dot com")
+    == "beglen@gmail.com bglen@gmail.com glen@gmail.com"
+}
+
+test "a mark ends the count on either side" {
+  expect addresses("s m i t g, sorry, h at gmail dot com") == "smith@gmail.com"
+  expect addresses("john dot s n, sorry, m i t h at gmail dot com")
+    == "john.mith@gmail.com john.smith@gmail.com"
+}
+
+test "it takes back some other amount only if no usual one fits" {
+  expect codes("one two three sorry 45", `\d+`) == "1245"
+  expect codes("one two three sorry 45", `\d{3}`) == "145"
 }
 
 test "it doesn't cut a long code down to fit" {
