@@ -144,7 +144,7 @@ fn Model.modified_phrases(self, at: Size, count: Size) -> List<Phrase> {
 
 // How much a correction may take back. Each includes the one before it. The notes only say "about"
 // how far the last two reach, so the model gives them no limit.
-type Reach = last_thing | said_again | any_amount
+type Reach = last_thing | counted | said_again | any_amount
 
 // Every way to read the items from a position on.
 fn Model.readings(self, at: Size, reach: Reach) -> List<List<Piece>> {
@@ -155,13 +155,17 @@ fn Model.readings(self, at: Size, reach: Reach) -> List<List<Piece>> {
   }
 
   for resume in at + 1..=@items.size {
-    is_filler = @settings.oh_is_filler and @said(at) == :oh and resume == at + 1
-    if is_filler or @may_take_back(at, resume, reach) {
+    if @may_skip(at, resume, reach) {
       for rest in @readings(resume, reach) { found.push_unique(rest) }
     }
   }
 
   found
+}
+
+fn Model.may_skip(self, from: Size, resume: Size, reach: Reach) -> Bool {
+  is_filler = @settings.oh_is_filler and @said(from) == :oh and resume == from + 1
+  is_filler or @may_take_back(from, resume, reach)
 }
 
 // Whether from..resume is a "sorry" that something follows, perhaps with an exclaimed "oh".
@@ -181,10 +185,55 @@ fn Model.may_take_back(self, from: Size, resume: Size, reach: Reach) -> Bool {
     is_last_thing = taken.size == 1 or @phrases(from).any(phrase => phrase.end == stop)
     @is_apology(stop, resume) and is_within_reach and match reach {
       :last_thing => is_last_thing
-      :said_again => is_last_thing or @is_said_again(from, stop, resume)
+      :counted => is_last_thing or @is_counted(from, stop, resume, reach)
+      :said_again => is_last_thing
+        or @is_counted(from, stop, resume, reach)
+        or @is_said_again(from, stop, resume)
       :any_amount => true
     }
   }
+}
+
+// Whether from..stop may be no more phrases than follow the correction, with no mark among them.
+fn Model.is_counted(self, from: Size, stop: Size, resume: Size, reach: Reach) -> Bool {
+  @counts(from, stop, reach).any(count => 1 <= count <= @most_phrases(resume))
+}
+
+// Each number of phrases that may still stand in from..stop, in the readings that have no mark.
+fn Model.counts(self, from: Size, stop: Size, reach: Reach) -> List<Int> {
+  if from >= stop {
+    return if from == stop { [0] } else { [] }
+  }
+
+  var ends = unmarked(@phrases(from) + @shortened_phrases(from, reach)).map(phrase => phrase.end)
+  if @is_stray(from) { ends.push(from + 1) }
+  var found = ends.flat_map(end => @counts(end, stop, reach)).map(count => count + 1)
+  for resume in from + 1..=stop {
+    if @may_skip(from, resume, reach) { found.extend(@counts(resume, stop, reach)) }
+  }
+
+  found
+}
+
+// The most phrases from a position up to the next mark, the next correction or the end.
+fn Model.most_phrases(self, at: Size) -> Int {
+  if @is_stray(at) { return 1 + @most_phrases(at + 1) }
+  unmarked(@unbroken_phrases(at)).map(phrase => 1 + @most_phrases(phrase.end)).max() else 0
+}
+
+fn unmarked(phrases: [Phrase]) -> List<Phrase> {
+  phrases.filter(phrase => not phrase.piece.text.contains("-"))
+}
+
+fn Model.unbroken_phrases(self, at: Size) -> List<Phrase> {
+  @phrases(at).filter(phrase => not @items[at..phrase.end].any(item => is_correction(item.said)))
+}
+
+// Whether an item is neither a correction nor part of a phrase.
+fn Model.is_stray(self, at: Size) -> Bool {
+  at < @items.size
+    and not is_correction(@said(at))
+    and every from in 0..at + 1 { @unbroken_phrases(from).all(phrase => phrase.end <= at) }
 }
 
 fn Model.is_said_again(self, from: Size, stop: Size, resume: Size) -> Bool {
@@ -256,14 +305,15 @@ fn differences_of(codes: [Text]) -> List<Difference> {
 fn compare(said: [Said], shapes: [List<Part>], settings: Settings) {
   shape = forms.shape_of(shapes, settings.whole_words)
   model = Model.new(said, settings)
-  for reading in model.readings(0, :last_thing) {
+  for reading in model.readings(0, :counted) {
     for code in [model.text(reading), model.text(reading).upper_ascii()] {
       expect shape.fits(code) == shapes.any(form => forms.matches(form, code.bytes))
     }
   }
 
-  required = model.meanings(shapes, :last_thing)
-  allowed = model.meanings(shapes, if required.is_empty() { :any_amount } else { :said_again })
+  required = model.meanings(shapes, :counted)
+  may_fall_back = model.meanings(shapes, :last_thing).is_empty()
+  allowed = model.meanings(shapes, if may_fall_back { :any_amount } else { :said_again })
 
   transcript = said.map(word => word.words).join(", ")
   fillers = Fillers.new(if settings.oh_is_filler { ["um", "oh"] } else { ["um"] })

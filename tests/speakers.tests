@@ -168,6 +168,29 @@ test "the code that was meant is offered after longer slips, under open shapes t
   }
 }
 
+test "the speaker may replace any phrases with as many others, or more" (
+  kept: Items,
+  first: (Item, Item),
+  more: List<(Item, Item)>,
+  after: Items,
+  apology: Apology,
+  whole_words: Bool,
+) {
+  // Beyond the last phrase, a correction doesn't take back a mark or count past one.
+  pairs =
+    ([first] + more.first_items(2)).map(((wrong, right)) => (unmarked(wrong), unmarked(right)))
+  slip = pairs.map(pair => pair.0)
+  meant = pairs.map(pair => pair.1) + after
+  transcript = "nine, {words_of(kept + slip)}{apology.words}, {words_of(meant)}"
+  options = Options { fillers: Fillers.new(spelled.hesitations), max_candidates: 1_000_000 }
+  offered = all_codes(transcript, Shape.new(".*", whole_words), options)
+  expect offered.has("9{code_of(kept + meant)}")
+}
+
+fn unmarked(item: Item) -> Item {
+  if item is :dash | :at_sign { :seven } else { item }
+}
+
 test "under a shape of fixed length, any stretch can be replaced by one as long" {
   kept = each(0..3)
   replaced = each(1..5)
