@@ -1,14 +1,10 @@
 # Notes
 
 ## Open questions
-SPEC.md leaves these open. Each has the answer that the package gives today. In the first eight, that
+SPEC.md leaves these open. Each has the answer that the package gives today. In the first seven, that
 answer can be one wrong code with no warning. Offering the other reading too would cure that, and make
 more ordinary codes ambiguous.
 
-- **How much does "sorry" take back?** The last word or phrase, or the last characters of one, or a
-  longer stretch if what follows starts the same way, or ends the same way after as many words. Other
-  amounts are tried only when none of those fits. So "one two three, sorry, four five" is 145 under
-  `\d{3}` but just 1245 under `\d{3,4}`, and "b e n, sorry, g l e n" is just "beglen".
 - **Is the "no" of "no, sorry" ever a word of the code?** Only if it's in capitals, and first or last
   among the corrections. So "dr no, sorry, smith" is just "smith". Otherwise "smyth, no, sorry, smith"
   would always offer "smythsmith" too. For the same reason, corrections in a row aren't fillers.
@@ -70,8 +66,11 @@ more ordinary codes ambiguous.
   it may then be the clue too, so "U as in, um, uniform" is U or UU.
 - A correction that starts with the letter may be the clue after "as in" too, so "S as in, sorry, F"
   is F or SF.
-- A correction needs words before it and after it. Beyond the last phrase, it takes back about as
-  much as follows it at most, and reaches past one earlier correction at most.
+- A correction needs words before it and after it. README.md says how far it reaches.
+- Where a correction's phrases can be counted in several ways, as with "forty five", or a "star" that
+  may be a mark or a word, the count that lets it take back most goes for every reading.
+- In that count, a word that isn't understood is one phrase. Fillers are none, and nor is what an
+  earlier correction took back. A mark inside a written word, such as "jo.ann", ends the count too.
 - "double", "capital" and the like may outlast the phrase that's taken back, so "double seven, sorry,
   eight" is 78, 8 or 88.
 - The words that a correction takes back needn't be understood, and the last phrase may be unfinished,

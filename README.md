@@ -71,6 +71,22 @@ The words are English. src/vocabulary.stet lists them all.
 | one two, start again, five | 5 |
 | john dot smith at example dot com | john.smith@example.com, with whole words |
 
+### How far a correction reaches
+A correction such as "sorry" doesn't say how much it takes back. Each of these amounts is offered if
+it fits, even when another fits too:
+1. The last word or phrase, or the last characters of one. A *phrase* is what's said for some
+   characters at once, such as "seven", "B as in boy", "double seven" or "smith".
+2. A longer stretch, if what follows starts the same way, or ends the same way after as many words.
+3. As many phrases as follow the correction, or fewer, without passing a mark such as "dot". They're
+   counted up to the next mark, the next correction or the end. So "one two three, sorry, four five"
+   is 1245 or 145.
+
+Other amounts are tried only if neither of the first two fits, so "one two three, sorry, 45" is 1245
+under `\d{3,4}` and 145 under `\d{3}`. Those, and the second kind, take back about as many characters
+as follow the correction at most. A correction reaches past one earlier correction at most, and never
+past "start again".
+
+### Time and memory
 A typical code takes about 0.1 ms, and 10,000 plain words about 10 ms. Thousands of words that are
 all ambiguous can take over ten seconds, or a gigabyte of memory, so limit the length of a transcript
 you don't trust.
@@ -80,7 +96,7 @@ you don't trust.
 correction and what it takes back, and then fits the phrases to the shape. The proofs are about the
 first step and the last. Reading the phrases is only tested, so "can mean" below is "by the phrases
 that were found", as src/meaning.stet defines it. An unusual amount for a correction to take back only
-counts if nothing else fits. So `:one` means that no other reading was found, and not that the speaker
+counts if no usual one fits. So `:one` means that no other reading was found, and not that the speaker
 can't have meant another code: NOTES.md lists the known cases. The proofs cover calls that return: they
 don't rule out a panic, or limit time or memory.
 

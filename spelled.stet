@@ -116,8 +116,10 @@ pub fn parse(transcript: Str, expected: Shape, options: Options = Options {}) ->
 
   var said = dictation.read(transcript, options.fillers, expected.takes_whole_words)
   var readings = graph.build(said.phrases, said.terms.size, expected)
-  if not readings.has_path() and not said.unlikely.is_empty() {
-    said.phrases.extend(said.unlikely)
+  falls_back = not readings.has_path() and not said.unlikely.is_empty()
+  if falls_back or not said.counted.is_empty() {
+    said.phrases.extend(said.counted)
+    if falls_back { said.phrases.extend(said.unlikely) }
     readings = graph.build(said.phrases, said.terms.size, expected)
   }
 

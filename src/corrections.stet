@@ -2,16 +2,23 @@
 // back becomes a phrase that skips those terms and the correction.
 
 import ./clues
+import ./counts
 import ./phrases { Phrase }
 import ./terms { Term }
 import ./vocabulary { Sense }
 
-// The unlikely phrases are for when nothing fits without them. Otherwise "s m i t g, sorry, h at…"
-// would offer "smih", "smh", "sh" and "h" beside "smith".
-pub data TakeBacks { likely: List<Phrase> = [], unlikely: List<Phrase> = [] }
+// The unlikely phrases are for when no likely one fits. Otherwise "s m i t g, sorry, h at…" would
+// offer "smih", "smh", "sh" and "h" beside "smith".
+pub data TakeBacks {
+  likely: List<Phrase> = [],
+  unlikely: List<Phrase> = [],
+  // The further amounts that the count of phrases allows.
+  counted: List<Phrase> = [],
+  corrections: List<Correction> = [],
+}
 
 // What's taken back lies within floor..stop, and what replaces it starts at `resume`.
-data Correction { floor: Size, stop: Size, resume: Size }
+pub data Correction { floor: Size, stop: Size, resume: Size }
 
 // The transcript, indexed for the questions that are asked about each correction.
 type Context {
@@ -45,9 +52,9 @@ pub fn join(terms: [Term]) -> List<Term> {
 
 fn has_restart(terms: [Term]) -> Bool { terms.any(term => term.sense == :restart) }
 
-// `spellings` has the phrases that spell something, and `keys` the key of each word. A correction
-// with nothing before it or nothing after it gets no phrase.
-pub fn read(terms: [Term], spellings: [Phrase], keys: [Text]) -> TakeBacks {
+// `spellings` has the phrases that spell something, `skips` those that skip a filler, and `keys`
+// the key of each word. A correction with nothing before it or nothing after it gets no phrase.
+pub fn read(terms: [Term], spellings: [Phrase], skips: [Phrase], keys: [Text]) -> TakeBacks {
   var found = TakeBacks {}
   if not terms.any(term => term.is_correction() or term.interruption is not none) { return found }
 
@@ -82,6 +89,7 @@ pub fn read(terms: [Term], spellings: [Phrase], keys: [Text]) -> TakeBacks {
     last_resume = end
   }
 
+  found.counted = counts.take_backs(terms, keys, spellings + skips, found.likely, found.corrections)
   found
 }
 
@@ -156,6 +164,8 @@ fn TakeBacks.add_interruptions(edit self, context: Context, floor: Size, start: 
 // Beyond the last thing said, a correction takes back no more than follows it. Otherwise any code
 // that was too long could be cut down to fit.
 fn TakeBacks.add_whole_terms(edit self, context: Context, correction: Correction) {
+  @corrections.push(correction)
+
   var taken = 0
   for from in reverse correction.floor..correction.stop {
     term = context.terms[from]
@@ -205,7 +215,7 @@ fn Context.is_one_thing(self, from: Size, to: Size) -> Bool {
 
 // Whether a term may carry on the phrase before it without finishing it, as the last words of
 // "B as in" and "a hundred and" do.
-fn is_loose_end(terms: [Term], at: Size, keys: [Text]) -> Bool {
+pub fn is_loose_end(terms: [Term], at: Size, keys: [Text]) -> Bool {
   head = terms.get(at - 1) else return false
   clues.may_begin(head, terms[at], keys) or (head.sense is :scale(_) and terms[at].sense == :joiner)
 }
@@ -230,7 +240,7 @@ fn are_alike(first: Term, second: Term) -> Bool {
     or (first.sense is :scale(_) | :plural(_) and first.sense == second.sense)
 }
 
-fn skipping(from: Size, to: Size) -> Phrase { Phrase { from, to, glyphs: [], sources: [] } }
+pub fn skipping(from: Size, to: Size) -> Phrase { Phrase { from, to, glyphs: [], sources: [] } }
 
 // The phrase without its last glyph, or without as many as `most` of them.
 fn shortened(phrase: Phrase, most: Int, to: Size) -> Phrase {

@@ -11,8 +11,11 @@ pub data Dictation {
   words: List<Word>,
   terms: List<Term>,
   phrases: List<Phrase>,
-  // Phrases to add if nothing fits without them.
+  // Phrases to add if nothing fits with just those.
   unlikely: List<Phrase>,
+  // Phrases to add in any case. They're kept apart so that they never displace the unlikely ones,
+  // which could leave one wrong code.
+  counted: List<Phrase>,
   // The words that give the case of the whole code. They're in no term.
   case_words: List<Size>,
 }
@@ -33,13 +36,14 @@ pub fn read(transcript: Str, fillers: Fillers, takes_whole_words: Bool) -> Dicta
     for edit glyph in phrase.glyphs { glyph.case = glyph.case else whole_case?.case }
   }
 
-  take_backs = corrections.read(all_terms, spellings, keys)
   skips = phrases.skipping_fillers(all_terms, keys, fillers)
+  take_backs = corrections.read(all_terms, spellings, skips, keys)
   Dictation {
     words: said,
     terms: all_terms,
     phrases: spellings + skips + take_backs.likely,
     unlikely: take_backs.unlikely,
+    counted: take_backs.counted,
     case_words: whole_case?.words else [],
   }
 }

@@ -12,13 +12,13 @@ pub spec data Puzzle { phrases: List<Phrase>, term_count: Int, shape: Shape }
 pub spec data Code { bytes: List<u8> }
 pub spec data Spelling { glyphs: List<Glyph> }
 
-// The unlikely phrases only count if nothing fits without them.
+// The unlikely phrases are only used if nothing fits without them and the counted ones.
 pub spec fn puzzle_of(said: Dictation, shape: Shape) -> Puzzle {
   likely = Puzzle { phrases: said.phrases, term_count: said.terms.size, shape }
   if likely.has_answer() {
-    likely
+    Puzzle { ..likely, phrases: said.phrases + said.counted }
   } else {
-    Puzzle { ..likely, phrases: said.phrases + said.unlikely }
+    Puzzle { ..likely, phrases: said.phrases + said.counted + said.unlikely }
   }
 }
 

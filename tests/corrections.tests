@@ -30,7 +30,9 @@ test "a correction that starts with the letter needn't be its clue" {
   expect codes("N as in, no, M as in Mike", `[A-Z]`) == "M"
   expect codes("A B S as in, sorry, A B F", `[A-Z]{3}`) == "ABF"
   expect codes("A B S as in, start again, D", `[A-Z]+`) == "ABSD D"
-  expect codes("A, start again, B S as in, sorry, A F", `[A-Z]+`) == "BAF BSAF"
+  expect codes("A, start again, B S as in, sorry, A F", `[A-Z]+`) == "AF BAF BSAF"
+  expect codes("A, start again, B S as in, sorry, AF", `[A-Z]+`) == "BAF BSAF"
+  expect codes("A B S as in, sorry, D E", `[A-Z]+`) == "ABDE ABSDE ADE"
   expect codes("S as in sorry", `[A-Z]*`) == "S"
 
   :one(only) = spelled.parse("I as in, I mean, Y", Shape.new(`[A-Z]`)) else panic("one fits")
@@ -56,9 +58,10 @@ test "a modifier may outlast whatever phrase is taken back" {
 }
 
 test "it may take back more if that's said again" {
-  expect codes("one two three sorry one two four", `\d+`) == "12124 124"
+  expect codes("one two three sorry one two four", `\d+`) == "1124 12124 124"
+  expect codes("one two three sorry 124", `\d+`) == "12124 124"
   expect codes("one two three sorry 124", `\d{3}`) == "124"
-  expect addresses("b e n, sorry, k e n at x dot com") == "beken@x.com ken@x.com"
+  expect addresses("b e n, sorry, k e n at x dot com") == "beken@x.com bken@x.com ken@x.com"
   expect codes("one two three sorry four sorry two five", `\d{3}`) == "125"
   expect codes("B two hundred, sorry, D two hundred", `[A-Z]+\d+`) == "BD200 D200"
   expect codes("B three sevens, sorry, D three sevens", `[A-Z]+\d+`) == "BD777 D777"
@@ -85,6 +88,36 @@ test "a mark ends the count on either side" {
   expect addresses("s m i t g, sorry, h at gmail dot com") == "smith@gmail.com"
   expect addresses("john dot s n, sorry, m i t h at gmail dot com")
     == "john.mith@gmail.com john.smith@gmail.com"
+}
+
+test "a phrase counts once, and a filler not at all" {
+  expect codes("one two three, sorry, double four", `\d+`) == "1244"
+  expect codes("one two three, sorry, four hundred and five", `\d+`) == "12405"
+  expect codes("nine, one, two hundred, zero, sorry, four five", `\d+`) == "9120045 9145"
+  expect codes("one two flurb, sorry, four five", `\d+`) == "1245 145"
+  expect codes("one two B for, sorry, four five", `\w+`) == "1245 12b45 145"
+  expect codes("one two three, sorry, four B as in, sorry, five", `\d+`) == "1245 145"
+
+  options = Options { fillers: Fillers.new(["um", "oh", "big"]) }
+  expect outcome("one two three, sorry, um, big, four", Shape.new(`\d+`), options) == "124"
+  expect outcome("one two oh three, sorry, four five", Shape.new(`\d+`), options)
+    == "12045 1245 145"
+}
+
+test "words that can be counted in several ways are counted generously" {
+  expect codes("one two three, sorry, forty five", `\d+`) == "12405 1245 1405 145"
+  expect addresses("b e n, sorry, rock star at x dot com") == "berockstar@x.com brockstar@x.com"
+}
+
+test "a mark inside a written word ends the count too" {
+  expect addresses("b e n, sorry, k y@x dot com") == "beky@x.com bky@x.com"
+  expect addresses("s m i t g, sorry, h @x.com") == "smith@x.com"
+  expect addresses("jo.ann smith, sorry, lee jones at x dot com") == "jo.annleejones@x.com"
+  expect addresses("o'brien p, sorry, lee j at x dot com") == "leej@x.com o'brienleej@x.com"
+}
+
+test "a counted amount doesn't displace one that's offered when no usual one fits" {
+  expect codes("one two three four five, sorry, double six, seven", `\d{5,6}`) == "123667 12667"
 }
 
 test "it takes back some other amount only if no usual one fits" {

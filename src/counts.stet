@@ -1,0 +1,128 @@
+// A correction may take back as many phrases as follow it, up to the next mark, the next correction
+// or the end. It doesn't pass a mark to do so. Words such as "twenty three" can be counted in
+// several ways, and the way that lets it take back most is used.
+
+import ./corrections { Correction, is_loose_end, skipping }
+import ./phrases { Phrase }
+import ./terms { Term }
+
+// A way over the terms in from..to, and how many phrases that counts as.
+data Step { from: Size, to: Size, count: Int }
+
+// Returns a phrase for each such amount that isn't among the `likely` ones already. `said` has the
+// phrases that spell something or skip a filler, and the corrections are in order.
+pub fn take_backs(
+  terms: [Term],
+  keys: [Text],
+  said: [Phrase],
+  likely: [Phrase],
+  all_corrections: [Correction],
+) -> List<Phrase> {
+  strays = stray_steps(terms, keys, said)
+  following = phrases_following(terms.size, said, strays)
+  var steps_to = List.filled(terms.size + 1, List<Step>())
+  for step in strays + unmarked_steps(said) + unmarked_steps(likely) {
+    steps_to[step.to].push(step)
+  }
+
+  var found = List<Phrase>()
+  var skipped = Set.of(likely.filter(is_skip).map(phrase => (phrase.from, phrase.to)))
+  for correction in all_corrections {
+    to = correction.resume
+    is_unfinished = is_loose_end(terms, correction.stop - 1, keys)
+    for from in starts_within(following[to], correction, is_unfinished, steps_to) {
+      if skipped.has((from, to)) { continue }
+      skipped.add((from, to))
+      found.push(skipping(from, to))
+
+      // The next correction doesn't count what this one took back.
+      steps_to[to].push(Step { from, to, count: 0 })
+    }
+  }
+
+  found
+}
+
+// Returns the terms that start one of the last `most` phrases before a correction.
+fn starts_within(
+  most: Int,
+  correction: Correction,
+  is_unfinished: Bool,
+  steps_to: [List<Step>],
+) -> List<Size> {
+  // The fewest phrases from each term up to the correction.
+  var fewest = Map.of_pairs([(correction.stop, 0)]), starts = List<Size>()
+  if is_unfinished { fewest[correction.stop - 1] = 0 }
+  for to in reverse correction.floor..correction.stop + 1 {
+    later = fewest.get(to) else continue
+    for step in steps_to[to] {
+      // The correction in "S as in, sorry" ends where it resumes, as do its own take-backs.
+      if to == correction.resume and step.count == 0 { continue }
+      count = later + step.count
+      if step.from < correction.floor or count > most { continue }
+      fewest[step.from] = min(count, fewest.get(step.from) else count)
+      if step.count > 0 { starts.push(step.from) }
+    }
+  }
+
+  starts
+}
+
+// For each term, the most phrases from there up to the next mark, the next correction or the end.
+fn phrases_following(term_count: Size, said: [Phrase], strays: [Step]) -> List<Int> {
+  unbroken = said.filter(is_unbroken)
+  var most = List.filled(term_count + 1, 0)
+
+  // The "jo" of "jo@example.com" comes before the mark.
+  for phrase in unbroken {
+    if has_mark(phrase) and not is_mark(phrase.glyphs[0].character) { most[phrase.from] = 1 }
+  }
+
+  for step in (unmarked_steps(unbroken) + strays).sorted_by(step => -step.from) {
+    most[step.from] = max(most[step.from], step.count + most[step.to])
+  }
+
+  most
+}
+
+fn unmarked_steps(phrases: [Phrase]) -> List<Step> {
+  phrases.filter_map(phrase => {
+    if has_mark(phrase) { return none }
+    Step { from: phrase.from, to: phrase.to, count: if is_skip(phrase) { 0 } else { 1 } }
+  })
+}
+
+// A term that's in no phrase counts as one, unless it only carries on the phrase before it.
+fn stray_steps(terms: [Term], keys: [Text], said: [Phrase]) -> List<Step> {
+  var is_stray = terms.map(term => not term.is_correction())
+  for phrase in said {
+    if not is_unbroken(phrase) { continue }
+    for at in phrase.from..phrase.to { is_stray[at] = false }
+  }
+
+  var steps = List<Step>()
+  for at in 0..terms.size {
+    if not is_stray[at] { continue }
+    steps.push(Step {
+      from: at,
+      to: at + 1,
+      count: if is_loose_end(terms, at, keys) { 0 } else { 1 },
+    })
+  }
+
+  steps
+}
+
+fn is_skip(phrase: Phrase) -> Bool { phrase.glyphs.is_empty() }
+
+// The 88 of "double seven, sorry, eight" has a correction inside it.
+fn is_unbroken(phrase: Phrase) -> Bool {
+  phrase.is_filler or phrase.sources.size == phrase.to - phrase.from
+}
+
+// The apostrophe of "o'brien" is just part of the word.
+fn has_mark(phrase: Phrase) -> Bool {
+  phrase.manner != :whole_word and phrase.glyphs.any(glyph => is_mark(glyph.character))
+}
+
+fn is_mark(character: u8) -> Bool { not character.is_letter() and not character.is_digit() }
