@@ -125,6 +125,27 @@ test "it takes back some other amount only if no usual one fits" {
   expect codes("one two three sorry 45", `\d{3}`) == "145"
 }
 
+fn offers(code: Str, transcript: Str) -> Bool { codes(transcript, `.+`).words().has(code) }
+
+test "it reaches past an earlier correction" {
+  expect codes("one two three, sorry, four, sorry, one two five", `\d+`) == "1125 12125 125"
+  expect offers("125", "one two three, sorry, four, sorry, 125")
+  expect offers("678", "one two three, sorry, four five, sorry, six seven eight")
+  expect offers("1567", "one two, sorry, dash, S as in, sorry, 1567")
+  expect offers("1s567", "one S as in, sorry, dash, N as in, no, S567")
+}
+
+test "it doesn't reach past two" {
+  expect not offers("789", "one two three, sorry, four, sorry, five, sorry, seven eight nine")
+  expect not offers("156789", "one dash S as in, sorry, N as in, no, 156789")
+}
+
+test "the count stops at the next correction, even if a modifier outlasts that" {
+  expect codes("one two three four, sorry, double five, sorry, six seven eight", `\d+`)
+    == "1235678 1236678 123678 12678 1678"
+  expect codes("one double flurb, sorry, six seven eight", `\d+`) == "16678 1678 678"
+}
+
 test "it doesn't cut a long code down to fit" {
   expect codes("one two three four five sorry six", `\d{3}`) == "(doesn't fit: four)"
   expect codes("12345 sorry six", `\d{3}`) == "(too short)"

@@ -78,3 +78,21 @@ test "a correction takes back just the amounts that the count of phrases allows"
     expect (transcript, all_codes(transcript, shape)) == (transcript, codes_meant(steps))
   }
 }
+
+fn spaced(digits: Str) -> Text { digits.char_list().map(digit => "{digit} ").join("") }
+
+// The retake is one written word, so the count of phrases can't be what lets it reach so far.
+test "a retake reaches past one earlier correction, as far as it is long" {
+  first = "1234"[..each(2..=4)]
+  mended = "567"[..each(1..=3)]
+  for from in 0..first.size - 1 {
+    replaced = first.size - 1 - from + mended.size
+    for size in 2..=7 {
+      retake = first[from..from + 1] + "0".repeat(size - 1)
+      code = first[..from] + retake
+      said = "{spaced(first)}sorry {spaced(mended)}sorry"
+      expect all_codes("{said} {retake}", Shape.new(`\d+`)).has(code) == (replaced <= size)
+      expect not all_codes("{said} 8 sorry {retake}", Shape.new(`\d+`)).has(code)
+    }
+  }
+}
