@@ -29,8 +29,16 @@ test "a word that's also a letter may be either" {
   expect addresses("j king at x dot com") == "jk@x.com jking@x.com"
 }
 
-test "three letters in a row are a spelling" {
+test "a name may follow initials" {
+  expect addresses("j r king at gmail dot com") == "jrk@gmail.com jrking@gmail.com"
+  expect addresses("david m king at gmail dot com")
+    == "davidmk@gmail.com davidmking@gmail.com dmk@gmail.com dmking@gmail.com"
+}
+
+test "three NATO words together, or five letters in a row, are a spelling" {
   expect addresses("juliet oscar hotel november at x dot com") == "john@x.com"
+  expect addresses("mike alpha romeo k at gmail dot com") == "mark@gmail.com"
+  expect addresses("adam boy charles david edward at gmail dot com") == "abcde@gmail.com"
 }
 
 test "a name may be a letter once the speaker spells with an alphabet" {
