@@ -67,6 +67,16 @@ fn Model.is_among_letters(self, at: Int, count: Int) -> Bool {
   }
 }
 
+// Whether it's an alphabet's word, in a row of four letters at most that hasn't three NATO words
+// together.
+fn Model.may_be_name(self, at: Size) -> Bool {
+  has_three_nato = any start in at - 3..at + 2 {
+    every each in start..start + 3 { @said(each) == :mike }
+  }
+
+  @said(at) is some(:mike | :john) and not @is_among_letters(at, 5) and not has_three_nato
+}
+
 fn Model.plain_phrases(self, at: Size) -> List<Phrase> {
   item = @items.get(at) else return []
   var found = item.said.readings.words()
@@ -80,7 +90,7 @@ fn Model.plain_phrases(self, at: Size) -> List<Phrase> {
 
   if @settings.whole_words
       and item.said is :oh | :mike | :john | :smith
-      and not @is_among_letters(at, 3) {
+      and (not @is_among_letters(at, 3) or @may_be_name(at)) {
     uses_alphabet = any each in 0..@items.size {
       @said(each) is some(:mike | :john) and @is_among_letters(each, 2)
     }
