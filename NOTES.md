@@ -1,7 +1,7 @@
 # Notes
 
 ## Open questions
-SPEC.md leaves these open. Each has the answer that the package gives today. In the first seven, that
+SPEC.md leaves these open. Each has the answer that the package gives today. In the first six, that
 answer can be one wrong code with no warning. Offering the other reading too would cure that, and make
 more ordinary codes ambiguous.
 
@@ -12,8 +12,6 @@ more ordinary codes ambiguous.
   capital, however the transcriber wrote it. Offering both would give a code of ten letters 1,024
   candidates. So a written "aB3x" is ab3x. A case goes with the one letter after it, so "uppercase
   ABC" is Abc, and "B capital, a" is bA. An "all caps" that comes first outlasts "start again".
-- **When are several names of letters whole words?** Never if there are three in a row, even if two are
-  initials. So "j r king at gmail dot com" is just jrk@gmail.com, and so is "john robert king".
 - **May a word such as "capital", "double", "rather" or "sign" be a whole word?** Not where it has
   its other meaning. So "john at capital group dot com" is just john@Group.com, and "dan dot rather at
   cbs dot com" is just dan@cbs.com.
@@ -75,8 +73,11 @@ more ordinary codes ambiguous.
   eight" is 78, 8 or 88.
 - The words that a correction takes back needn't be understood, and the last phrase may be unfinished,
   so "B for, sorry, D" is BD or D.
-- With whole words, a word that also names a letter, such as "mike", may be either. But three such
-  words in a row are letters, and a word of a non-NATO alphabet, such as "john", is only a word unless
-  the speaker somewhere says an alphabet's word beside another letter.
+- With whole words, a word that also names a letter, such as "mike", may be either. But a word of
+  a non-NATO alphabet, such as "john", is only a word unless the speaker somewhere says an alphabet's
+  word beside another letter.
+- In a row of three or four names of letters, only the words of an alphabet may be whole words, and not
+  if three NATO words stand together, in any spelling such as "alfa". Longer rows are letters. So
+  "j r king" is jrk or jrking, and "j r jay" is jrj.
 - The names of digits and most names of marks are never whole words.
 - `speak` says a letter's case only if the shape could otherwise give the other case.

@@ -189,7 +189,10 @@ fn TakeBacks.add_whole_terms(edit self, context: Context, correction: Correction
 
 // As in "AB123, sorry, four". It's likely when the next phrase is shorter than the one before.
 fn TakeBacks.add_last_characters(edit self, context: Context, correction: Correction) {
-  next_size = longest(context.starting_at[correction.resume])
+  next_size = longest(context.starting_at[correction.resume].filter(next => {
+    next.manner != :whole_word or not context.terms[next.to - 1].is_seldom_word
+  }))
+
   for phrase in context.ending_at[correction.stop] {
     size = phrase.glyphs.size
     if size == 1 or next_size == 0 { continue }

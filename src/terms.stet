@@ -21,6 +21,9 @@ pub data Term {
   readings: List<Reading> = [],
   sense: Sense = :plain,
   is_everyday: Bool = false,
+  // It may be a whole word, like the "king" of "j r king", but isn't one in judging how many
+  // characters a correction takes back.
+  is_seldom_word: Bool = false,
   // It's a filler that has no other meaning.
   is_noise: Bool = false,
   // It starts what's left of some fillers without their noise, and these are the words after them.

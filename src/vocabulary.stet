@@ -238,6 +238,13 @@ pub fn is_nato_word(key: Str) -> Bool {
   alphabet_words.any(names => usual(names).replace("-", "") == key)
 }
 
+const other_nato_spellings: List<Text> = ["alfa", "charley", "juliett", "juliette", "whisky"]
+
+// Whether it's such a word, however a transcriber writes it.
+pub fn is_nato_spelling(key: Str) -> Bool {
+  is_nato_word(key.replace("-", "")) or other_nato_spellings.has(key)
+}
+
 // The name of a printable character, which has no other reading.
 pub fn usual_name(character: u8) -> Text {
   if character.is_letter() { return usual(alphabet_words[character.lower_ascii() - 'a']) }

@@ -35,6 +35,10 @@ test "a name may follow initials" {
     == "davidmk@gmail.com davidmking@gmail.com dmk@gmail.com dmking@gmail.com"
 }
 
+test "a letter that may be a name still mends the last character" {
+  expect addresses("a double n, sorry, edward s t at x dot com").words().has("anest@x.com")
+}
+
 test "three NATO words together, or five letters in a row, are a spelling" {
   expect addresses("juliet oscar hotel november at x dot com") == "john@x.com"
   expect addresses("mike alpha romeo k at gmail dot com") == "mark@gmail.com"
@@ -43,7 +47,9 @@ test "three NATO words together, or five letters in a row, are a spelling" {
 
 test "a name may be a letter once the speaker spells with an alphabet" {
   expect addresses("john dot king at x dot com") == "john.king@x.com"
-  expect addresses("john dot lincoln edward edward at x dot com") == "j.lee@x.com john.lee@x.com"
+  expect addresses("john dot lima echo echo at x dot com") == "j.lee@x.com john.lee@x.com"
+  expect addresses("john dot lincoln e e at x dot com")
+    == "j.lee@x.com j.lincolnee@x.com john.lee@x.com john.lincolnee@x.com"
 }
 
 test "any shape can take whole words" {

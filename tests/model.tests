@@ -263,7 +263,11 @@ fn Model.shortened_phrases(self, at: Size, reach: Reach) -> List<Phrase> {
     for resume in phrase.end + 1..@items.size {
       if not @is_apology(phrase.end, resume) { continue }
       size = phrase.piece.text.size
-      next_size = @phrases(resume).map(next => next.piece.text.size).max() else 0
+      next_size = @phrases(resume)
+          .filter(next => not @is_seldom_word(next))
+          .map(next => next.piece.text.size)
+          .max()
+        else 0
       usual = if next_size < size and not phrase.is_whole_word { next_size } else { 0 }
       for taken in 1..=(if reach == :any_amount { size - 1 } else { usual }) {
         piece = Piece { ..phrase.piece, text: phrase.piece.text[..size - taken] }
@@ -273,6 +277,10 @@ fn Model.shortened_phrases(self, at: Size, reach: Reach) -> List<Phrase> {
   }
 
   found
+}
+
+fn Model.is_seldom_word(self, phrase: Phrase) -> Bool {
+  phrase.is_whole_word and @is_among_letters(phrase.end - 1, 3)
 }
 
 fn Model.text(self, reading: [Piece]) -> Text {
