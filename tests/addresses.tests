@@ -52,6 +52,16 @@ test "a name may be a letter once the speaker spells with an alphabet" {
     == "j.lee@x.com j.lincolnee@x.com john.lee@x.com john.lincolnee@x.com"
 }
 
+test "a word for a case or a repeat may be a whole word before an ordinary one" {
+  expect addresses("john at capital group dot com") == "john@Group.com john@capitalgroup.com"
+  expect addresses("john at double click dot com") == "john@doubleclick.com"
+  expect addresses("b i double l at gmail dot com") == "bill@gmail.com"
+}
+
+test "rather may be a whole word" {
+  expect addresses("dan dot rather at cbs dot com") == "dan.rather@cbs.com dan@cbs.com"
+}
+
 test "any shape can take whole words" {
   expect outcome("summer twenty seven", Shape.new(`[A-Z]+\d\d`, whole_words: true)) == "SUMMER27"
   expect outcome("summer twenty seven", Shape.new(`[A-Z]+\d\d`)) == "(not understood: summer)"
