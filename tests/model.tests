@@ -100,6 +100,11 @@ fn Model.plain_phrases(self, at: Size) -> List<Phrase> {
     found.push(Phrase { piece, end: at + 1, is_whole_word: true })
   }
 
+  if @settings.whole_words and item.said is :double | :capital and @said(at + 1) == :smith {
+    piece = Piece { text: item.said.words, words: item.words }
+    found.push(Phrase { piece, end: at + 1, is_whole_word: true })
+  }
+
   found
 }
 
@@ -107,7 +112,7 @@ fn Model.phrases(self, at: Size) -> List<Phrase> {
   match @items[at..].map(item => item.said) {
     [:double, :capital, ..] | [:capital, :double, ..] =>
       @modified_phrases(at, 1) + @modified_phrases(at, 2)
-    [:double | :capital, ..] => @modified_phrases(at, 1)
+    [:double | :capital, ..] => @plain_phrases(at) + @modified_phrases(at, 1)
     else => @plain_phrases(at)
   }
 }
@@ -280,7 +285,8 @@ fn Model.shortened_phrases(self, at: Size, reach: Reach) -> List<Phrase> {
 }
 
 fn Model.is_seldom_word(self, phrase: Phrase) -> Bool {
-  phrase.is_whole_word and @is_among_letters(phrase.end - 1, 3)
+  last = phrase.end - 1
+  phrase.is_whole_word and (@is_among_letters(last, 3) or @said(last) is some(:double | :capital))
 }
 
 fn Model.text(self, reading: [Piece]) -> Text {
