@@ -1,7 +1,7 @@
 # Notes
 
 ## Open questions
-SPEC.md leaves these open. Each has the answer that the package gives today. In the first six, that
+SPEC.md leaves these open. Each has the answer that the package gives today. In the first five, that
 answer can be one wrong code with no warning. Offering the other reading too would cure that, and make
 more ordinary codes ambiguous.
 
@@ -12,9 +12,6 @@ more ordinary codes ambiguous.
   capital, however the transcriber wrote it. Offering both would give a code of ten letters 1,024
   candidates. So a written "aB3x" is ab3x. A case goes with the one letter after it, so "uppercase
   ABC" is Abc, and "B capital, a" is bA. An "all caps" that comes first outlasts "start again".
-- **May a word such as "capital", "double", "rather" or "sign" be a whole word?** Not where it has
-  its other meaning. So "john at capital group dot com" is just john@Group.com, and "dan dot rather at
-  cbs dot com" is just dan@cbs.com.
 - **May a clue be several words, or a word with another meaning?** A clue is one word or name, so "B as
   in big boy" is just BB. After "for" it can't be one that may be part of a code, so "T for tree" is
   just T43. With whole words, "jay for justice" is just j.
@@ -79,5 +76,12 @@ more ordinary codes ambiguous.
 - In a row of three or four names of letters, only the words of an alphabet may be whole words, and not
   if three NATO words stand together, in any spelling such as "alfa". Longer rows are letters. So
   "j r king" is jrk or jrking, and "j r jay" is jrj.
-- The names of digits and most names of marks are never whole words.
+- A word for a case or a repeat, such as "capital" or "double", may be a whole word before a word that
+  means nothing to the package. So "capital group" is Group or capitalgroup, but "capital one",
+  "capital FM" and "capital group.com" have no such reading. Everyday ones such as "big" may be whole
+  words anywhere.
+- "no", "wait" and "rather" may be whole words, unless they're beside another correction or part of a
+  longer one such as "or rather".
+- Other instructions, the names of digits, most names of marks and the "sign" of "at sign" are never
+  whole words.
 - `speak` says a letter's case only if the shape could otherwise give the other case.

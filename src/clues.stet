@@ -111,5 +111,5 @@ fn either(said: [Reading], letter: u8) -> List<Reading> {
 
 fn is_plain_word(term: Term) -> Bool {
   if term.is_noise { return false }
-  term.sense == :alphabet_word or (term.sense == :plain and term.readings.is_empty())
+  term.sense == :alphabet_word or term.is_unknown()
 }

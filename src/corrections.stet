@@ -4,7 +4,7 @@
 import ./clues
 import ./counts
 import ./phrases { Phrase }
-import ./terms { Term }
+import ./terms { Manner, Term }
 import ./vocabulary { Sense }
 
 // The unlikely phrases are for when no likely one fits. Otherwise "s m i t g, sorry, h at…" would
@@ -172,7 +172,7 @@ fn TakeBacks.add_whole_terms(edit self, context: Context, correction: Correction
     if term.is_correction() {
       taken -= 1
       if term.readings.is_empty() { continue }
-    } else if not term.readings.is_empty() {
+    } else if term.readings.any(reading => is_usual(reading.manner, term)) {
       taken += 1
     }
 
@@ -189,9 +189,11 @@ fn TakeBacks.add_whole_terms(edit self, context: Context, correction: Correction
 
 // As in "AB123, sorry, four". It's likely when the next phrase is shorter than the one before.
 fn TakeBacks.add_last_characters(edit self, context: Context, correction: Correction) {
-  next_size = longest(context.starting_at[correction.resume].filter(next => {
-    next.manner != :whole_word or not context.terms[next.to - 1].is_seldom_word
-  }))
+  next_size = longest(
+    context.starting_at[correction.resume].filter(
+      next => is_usual(next.manner, context.terms[next.to - 1])
+    )
+  )
 
   for phrase in context.ending_at[correction.stop] {
     size = phrase.glyphs.size
@@ -204,6 +206,8 @@ fn TakeBacks.add_last_characters(edit self, context: Context, correction: Correc
     @unlikely.push(shortened(phrase, most, correction.resume))
   }
 }
+
+fn is_usual(manner: Manner, term: Term) -> Bool { manner != :whole_word or not term.is_seldom_word }
 
 // Whether the terms from here to the correction are one term or phrase, which may be unfinished.
 fn Context.is_last_thing(self, from: Size, correction: Correction) -> Bool {

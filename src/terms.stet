@@ -21,8 +21,8 @@ pub data Term {
   readings: List<Reading> = [],
   sense: Sense = :plain,
   is_everyday: Bool = false,
-  // It may be a whole word, like the "king" of "j r king", but isn't one in judging how many
-  // characters a correction takes back.
+  // It may be a whole word, like the "king" of "j r king" or the "double" of "double click", but
+  // isn't one in judging how many characters a correction takes back.
   is_seldom_word: Bool = false,
   // It's a filler that has no other meaning.
   is_noise: Bool = false,
@@ -41,6 +41,9 @@ pub data Interruption { words: List<Size>, sense: Sense }
 pub fn Term.end(self) -> Size { @words[@words.size - 1] + 1 }
 
 pub fn Term.is_correction(self) -> Bool { @sense is :correction | :restart }
+
+// Whether it has no meaning of its own to the package.
+pub fn Term.is_unknown(self) -> Bool { @sense == :plain and @readings.is_empty() }
 
 // Noise is left out, so that it can come anywhere, as in "double, um, seven". `keys` has the key of
 // each word.

@@ -212,7 +212,8 @@ const digit_plurals: List<(Text, Text)> = [
 // These are everyday words, as are the alphabets and the names of letters. The package's own spoken
 // form depends on the usual names of digits, marks and cases not being among them.
 const everyday_words = "and, ate, bang, big, cap, dollar, fife, for, fore, letter, little, lower, "
-  + "no, pipe, point, pound, quad, quote, small, star, stroke, to, too, tree, upper, wait, won"
+  + "no, pipe, point, pound, quad, quote, rather, small, star, stroke, to, too, tree, upper, wait, "
+  + "won"
 
 const entries: Map<Text, Entry> = all_entries()
 

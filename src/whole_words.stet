@@ -21,9 +21,18 @@ pub fn allow(edit terms: List<Term>, keys: [Text]) {
     terms[at].sense == :alphabet_word and rows[at].size > 1
   }
 
+  // As in "capital group" or "double click".
+  for at in 1..terms.size {
+    if terms[at - 1].sense is :case(_) | :repeat(_)
+        and not terms[at - 1].is_everyday
+        and terms[at].is_unknown() {
+      terms[at - 1].is_seldom_word = true
+    }
+  }
+
   for at, edit term in terms {
     text = run_together(term, keys)
-    if not term.is_everyday or not literals.is_ordinary(text) { continue }
+    if not (term.is_everyday or term.is_seldom_word) or not literals.is_ordinary(text) { continue }
     if rows[at].size >= letters_in_a_spelling {
       if term.sense != :alphabet_word or not rows[at].may_be_name { continue }
       term.is_seldom_word = true

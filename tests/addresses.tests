@@ -5,13 +5,13 @@ test addresses {
   "John dot Smith at Gmail dot com."            => "john.smith@gmail.com"
   "j underscore o'brien ninety nine at x.co.uk" => "j_o'brien909@x.co.uk j_o'brien99@x.co.uk"
   "ann plus shop at B as in boy T dot com"      => "ann+shop@bt.com"
-  "capital anna at my hyphen host dot org"      => "Anna@my-host.org"
+  "capital anna at my hyphen host dot org"      => "Anna@my-host.org capitalanna@my-host.org"
   "anna@example.com"                            => "anna@example.com"
   "star at new york dot gov"                    => "star@newyork.gov"
   "anna at example"                             => "(too short)"
   "anna at at example dot com"                  => "(doesn't fit: at)"
   "zoë at example dot com"                      => "(not understood: zoë)"
-  "double anna at example dot com"              => "(not understood: double)"
+  "double anna at example dot com"              => "doubleanna@example.com"
 }
 
 test "an address has no dot at an edge or beside another" {
@@ -56,6 +56,10 @@ test "a word for a case or a repeat may be a whole word before an ordinary one" 
   expect addresses("john at capital group dot com") == "john@Group.com john@capitalgroup.com"
   expect addresses("john at double click dot com") == "john@doubleclick.com"
   expect addresses("b i double l at gmail dot com") == "bill@gmail.com"
+}
+
+test "such a word doesn't shorten the reach of a correction" {
+  expect addresses("one capital group, sorry, 12 at x dot com").words().has("12@x.com")
 }
 
 test "rather may be a whole word" {

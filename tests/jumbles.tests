@@ -59,13 +59,20 @@ fn expect_words_to_spell(candidate: Candidate, whole_words: Bool) {
     behind = candidate.words_behind(position)
     position += run.size
 
+    // These are only whole words before an ordinary one, so they're said with one.
+    needs_word =
+      whole_words and behind.words().last() is some("double" | "triple" | "capital" | "lowercase")
+    next = if needs_word { "smith" } else { "" }
+
     // A correction may have taken back the end of the phrase.
     later = candidate.roles[run[0].words[run[0].words.size - 1] + 1..]
     may_be_cut = later.first_where(role => role is not :filler | :taken_back) == :correction
-    alone = [false, whole_words].flat_map(whole => candidates_of(behind, Shape.new(`.*`, whole)))
+    alone = [false, whole_words].flat_map(
+      whole => candidates_of("{behind} {next}", Shape.new(`.*`, whole))
+    )
     expect alone.any(each => {
       text = each.text.lower_ascii()
-      text == spelled_there or (may_be_cut and text.starts_with(spelled_there))
+      text == spelled_there + next or (may_be_cut and text.starts_with(spelled_there))
     })
   }
 }
