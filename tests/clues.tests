@@ -1,4 +1,5 @@
-import ./helpers { codes, sources }
+import spelled { Fillers, Options, Shape }
+import ./helpers { codes, outcome, sources }
 
 test "the example in the spec" {
   said = "B as in boy, double seven, oh, dash, twenty three"
@@ -55,8 +56,15 @@ test "a kind means the same after as in as it does before the character" {
 test "for and like bring in a clue only if it agrees" {
   expect codes("B for bravo, F for Freddie, D like dog", `[A-Z0-9]+`) == "BFD"
   expect codes("B for papa", `[A-Z0-9]+`) == "B4P"
-  expect codes("F for five", `[A-Z0-9]+`) == "F45"
   expect codes("B for B", `[A-Z0-9]+`) == "B4B"
   expect codes("bravo for bravo", `[A-Z0-9]+`) == "B4B"
   expect codes("B like dog", `[A-Z0-9]+`) == "(not understood: like)"
+}
+
+test "a clue after for may have another meaning" {
+  expect codes("T for tree, one two", `[A-Z]\d{2,4}`) == "T12 T4312"
+  expect codes("T for tree, one two", `[A-Z]\d{2}`) == "T12"
+  expect codes("F for five", `[A-Z0-9]+`) == "F F45"
+  options = Options { fillers: Fillers.new(["okay"]) }
+  expect outcome("O for okay", Shape.new(`[A-Z0-9]+`), options) == "04 O O4"
 }
