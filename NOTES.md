@@ -1,7 +1,7 @@
 # Notes
 
 ## Open questions
-SPEC.md leaves these open. Each has the answer that the package gives today. In the first five, that
+SPEC.md leaves these open. Each has the answer that the package gives today. In the first four, that
 answer can be one wrong code with no warning. Offering the other reading too would cure that, and make
 more ordinary codes ambiguous.
 
@@ -12,9 +12,6 @@ more ordinary codes ambiguous.
   capital, however the transcriber wrote it. Offering both would give a code of ten letters 1,024
   candidates. So a written "aB3x" is ab3x. A case goes with the one letter after it, so "uppercase
   ABC" is Abc, and "B capital, a" is bA. An "all caps" that comes first outlasts "start again".
-- **May a clue be several words, or a word with another meaning?** A clue is one word or name, so "B as
-  in big boy" is just BB. After "for" it can't be one that may be part of a code, so "T for tree" is
-  just T43. With whole words, "jay for justice" is just j.
 - **May a filler such as "oh" be skipped inside a phrase?** No, so even with "oh" declared, "double,
   oh, seven" is just 007, and "O as in, oh, Oscar" is just OO.
 - **Which of a written word's marks were spoken?** None at its end, so "Summer23!" is summer23 even if
@@ -50,14 +47,19 @@ more ordinary codes ambiguous.
 - If a letter and its clue disagree, as in "B as in Paul", both letters are offered.
 - "as in the number" and "as in the letter" say which kind a character is. If it's then said again,
   that may be part of the clue, so "four as in the number four" is 4 or 44.
-- "for" and "like" bring in a clue only if it starts with that letter and isn't a number, a mark or
-  a filler. "B for bravo" is B, "B for papa" is B4P, and "F for five" is F45.
+- A clue is one word or name, so "B as in big boy" is BB.
+- "for" and "like" bring in a clue only if it starts with that letter. "B for bravo" is B, and "B for
+  papa" is B4P. With whole words, "jay for justice" is just j.
+- If that word has another meaning, such as a number, a mark or a filler, both readings are offered, so
+  "F for five" is F or F45. A lone letter, a word with a digit or an instruction is no such clue, and
+  an alphabet's word takes none: "B for B" is B4B, "D for double seven" is D477, and "tango for two"
+  is T42.
 - Numbers go up to the millions, and "hundred" needs a number or "a" before it.
 - "all caps" and "all lowercase" are understood only first or last. A letter's own case overrules them.
 - A declared filler that could be part of the code, such as "oh", may be either, and is skipped only
   between phrases. That includes "oh okay", if "okay" is declared too. Any other is skipped anywhere
   but inside a name such as "question mark". Of two that partly overlap, the first is taken.
-- A filler of one word may be the clue after "as in", if it starts with that letter. The word after
+- A filler of one word may be the clue, if it starts with that letter. The word after
   it may then be the clue too, so "U as in, um, uniform" is U or UU.
 - A correction that starts with the letter may be the clue after "as in" too, so "S as in, sorry, F"
   is F or SF.

@@ -54,7 +54,9 @@ pub fn from_path(code: Str, path: [Edge], said: Dictation) -> Candidate {
       }
     }
 
-    behind = phrase.sources.flat_map(term => said.terms[term].words)
+    var behind = phrase.sources.flat_map(term => said.terms[term].words)
+    for word in phrase.clue_words { behind.push_unique(word) }
+    behind.sort()
     for word in behind { candidate.roles[word] = :spelling }
     for character in edges.filter_map(edge => edge.character) {
       candidate.characters.push(Character { value: Char(character), words: behind })

@@ -1,13 +1,18 @@
 // Joins a letter and its clue, as in "B as in boy" or "B for Bob", into one term.
 
-import ./terms { Interruption, Reading, Term }
+import ./fillers { Fillers }
+import ./terms { Clue, Interruption, Reading, Term }
 
 // Noise may come between the three parts, or may turn out to be one of them, as in "B like boy" or
 // "O as in okay". `keys` has the key of each of the transcript's words.
-pub fn join(terms: [Term], keys: [Text]) -> List<Term> {
+pub fn join(terms: [Term], keys: [Text], fillers: Fillers) -> List<Term> {
   var joined = List<Term>()
   for at, term in terms {
     if joined.last_items(2) is [head, link]
+        and after_filler(head, link, term, keys) is some(whole) {
+      joined.truncate(joined.size - 2)
+      joined.extend([whole, term])
+    } else if joined.last_items(2) is [head, link]
         and readings_of(head, link, term, keys) is some(readings) {
       // The "two as in the number" of "forty two as in the number" is still a number.
       is_number = head.sense is :number(_) and readings == head.readings[..1]
@@ -21,13 +26,51 @@ pub fn join(terms: [Term], keys: [Text]) -> List<Term> {
 
       joined.truncate(joined.size - 2)
       joined.push(whole)
-    } else if not term.is_noise or is_link(term, keys) {
+    } else {
+      if joined.last_items(2) is [head, link]
+          and possible_clue(head, link, term, keys, fillers) is some(clue) {
+        joined[joined.size - 2].possible_clues.push(clue)
+      }
+
+      if term.is_noise and not is_link(term, keys) { continue }
       if joined.last() is some(unused) and unused.is_noise { _ = joined.pop() }
       joined.push(term)
     }
   }
 
   joined
+}
+
+// The "tree" of "T for tree" may be the clue or a 3.
+fn possible_clue(head: Term, link: Term, clue: Term, keys: [Text], fillers: Fillers) -> Clue? {
+  if link.sense == :as_in or link.words.size > 1 or not is_link(link, keys) { return none }
+  if head.is_noise or not is_bare(head) or not may_be_clue(clue, keys, fillers) { return none }
+  readings = head.readings.filter(reading => reading.text.bytes.last() == initial(clue, keys))
+  if readings.is_empty() { return none }
+  Clue { words: link.words + clue.words, readings }
+}
+
+// An instruction is no clue, or "D, like, double seven" would be just D7. Nor are characters, as in
+// "B for B" or "B for B12".
+fn may_be_clue(term: Term, keys: [Text], fillers: Fillers) -> Bool {
+  key = keys[term.words[0]]
+  if not key[0].is_letter() or term.sense is :whole_case(_) { return false }
+  if fillers.ends_from(keys, term.words[0]).has(term.end()) { return true }
+  spells = not term.readings.is_empty() or term.sense is :scale(_) | :plural(_)
+  spells and key.size > 1 and not key.bytes.any(c => c.is_digit())
+}
+
+// In "U for, um, uniform" the last word is a clue for certain, unless the filler was. Returns the
+// letter joined to the filler, which may take the last word too.
+fn after_filler(head: Term, link: Term, last: Term, keys: [Text]) -> Term? {
+  filler = try head.possible_clues.first_where(clue => link.words.all(word => clue.words.has(word)))
+  if link.sense == :as_in or readings_of(head, link, last, keys) != filler.readings { return none }
+  Term {
+    words: head.words + filler.words,
+    readings: filler.readings,
+    sense: :with_clue,
+    may_take_next: true,
+  }
 }
 
 // In "U as in, um, uniform", either word may be the clue, and in "oh as in the number zero" the
@@ -63,8 +106,8 @@ fn readings_of(head: Term, link: Term, clue: Term, keys: [Text]) -> List<Reading
     return either(head.readings, initial(clue, keys))
   }
 
-  // The other links have other meanings, as in "F for five" or "B for papa", so they need a clue
-  // that agrees and can't be anything else.
+  // The other links have other meanings, as in "F for five" or "B for papa", so they're only
+  // joined to a clue that agrees and can't be anything else.
   if is_bare(head) and is_plain_word(clue) and not agreed.is_empty() { agreed } else { none }
 }
 

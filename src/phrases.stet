@@ -4,7 +4,7 @@
 import ./fillers { Fillers }
 import ./modifiers
 import ./numbers
-import ./terms { Manner, Term, filler_ends, indexes }
+import ./terms { Clue, Manner, Term, filler_ends, indexes }
 import ./vocabulary { Case }
 
 // A character as it was said. A letter is kept in lower case, and `case` is what was said of it.
@@ -21,6 +21,8 @@ pub data Phrase {
   // The terms that spell the glyphs. Any others are a filler, or else a correction and what it
   // takes back.
   sources: List<Size>,
+  // The words of a clue that's behind the glyphs too. Those that are noise are in no term.
+  clue_words: List<Size> = [],
   is_filler: Bool = false,
   manner: Manner = :named,
 }
@@ -68,6 +70,8 @@ fn plain_phrases(terms: [Term], at: Size) -> List<Phrase> {
     }
   }
 
+  for clue in terms[at].possible_clues { phrases.extend(with_clue(terms, at, clue)) }
+
   for number in numbers.starting_at(terms, at) {
     if number.end > at + 1 { phrases.push(spelling("{number.value}", at, number.end)) }
   }
@@ -81,6 +85,16 @@ fn plain_phrases(terms: [Term], at: Size) -> List<Phrase> {
   }
 
   phrases
+}
+
+// There are none if the clue has become part of a longer term, as in "T for tree as in the number".
+fn with_clue(terms: [Term], at: Size, clue: Clue) -> List<Phrase> {
+  end = clue.words[clue.words.size - 1] + 1
+  to = at + (terms[at..].find_where(term => term.words[0] >= end) else (terms.size - at))
+  if terms[to - 1].end() > end { return [] }
+  clue.readings.map(reading => {
+    Phrase { ..spelling(reading.text, at, to, reading.manner), clue_words: clue.words }
+  })
 }
 
 // The phrase in which all the terms in from..to spell a text.

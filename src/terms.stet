@@ -30,9 +30,14 @@ pub data Term {
   rest_ends: List<Size> = [],
   // It has a clue, and the next term may be part of that clue.
   may_take_next: Bool = false,
+  // It's a letter, and what follows it may or may not be its clue, as in "T for tree".
+  possible_clues: List<Clue> = [],
   // It's a letter whose clue may be a correction instead, as in "S as in, sorry".
   interruption: Interruption? = none,
 }
+
+// The words of a clue and its link, of which some may be noise, and the readings that it bears out.
+pub data Clue { words: List<Size>, readings: List<Reading> }
 
 // The last words of a term, and what they do if they're a correction.
 pub data Interruption { words: List<Size>, sense: Sense }
@@ -55,7 +60,7 @@ pub fn read(words: [Word], keys: [Text], fillers: Fillers, takes_whole_words: Bo
     terms.push(term)
   }
 
-  terms = clues.join(with_noise_marked(terms, words, keys, fillers, terms.size), keys)
+  terms = clues.join(with_noise_marked(terms, words, keys, fillers, terms.size), keys, fillers)
   terms.retain(term => not term.is_noise)
   terms = corrections.join(terms)
   if takes_whole_words { whole_words.allow(edit terms, keys) }

@@ -68,3 +68,15 @@ test "a clue after for may have another meaning" {
   options = Options { fillers: Fillers.new(["okay"]) }
   expect outcome("O for okay", Shape.new(`[A-Z0-9]+`), options) == "04 O O4"
 }
+
+test "such a clue is a whole word or name, after a bare letter" {
+  expect codes("T for tea, B for BOB", `[A-Z]+`) == "TB"
+  expect codes("tango for two", `[A-Z0-9]+`) == "T42"
+  expect codes("B for B12", `[A-Z0-9]+`) == "B4B12"
+  expect codes("D for double seven", `[A-Z0-9]+`) == "D477"
+  expect codes("oh for zero", `[A-Z0-9]+`) == "040 O40"
+  expect codes("T for tree as in the number", `[A-Z0-9]+`) == "T43"
+  expect codes("A for, all caps", `\w+`) == "A4"
+  expect codes("B T for tree, sorry, D", `[A-Z]+`) == "BD"
+  expect sources("double D like dash", `.+`) == ["double D like dash", "double D like dash"]
+}

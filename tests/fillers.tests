@@ -30,8 +30,19 @@ test "a hesitation that starts with the letter needn't be its clue" {
   expect heard("U as in, um, uniform", `.+`) == "u uu"
   expect heard("capital U as in, um, uh, umbrella, seven", `.+`) == "U7"
   expect heard("A as in, ah, all caps", `.+`) == "A"
-  expect heard("E for, er, one", `.+`) == "e41"
-  expect heard("U for, um, uniform", `.+`) == "u"
+  expect heard("E for, er, one", `.+`) == "e1 e41"
+  expect heard("U for, um, uniform", `.+`) == "u uu"
+}
+
+test "a filler that's a clue is behind its letter" {
+  :one(only) =
+    spelled.parse("O for, um, okay, um", Shape.new(`[A-Z]`), chatty()) else panic("one fits")
+  expect only.roles == [:spelling, :spelling, :filler, :spelling, :filler]
+  expect only.words_behind(0) == "O for okay"
+}
+
+test "a filler isn't joined to a letter over a link that has a clue of its own" {
+  expect heard("U for, um, as in four, uniform", `.+`) == "u"
 }
 
 test "half a filler is no clue" { expect heard("Y as in, you know, yankee", `.+`) == "y" }

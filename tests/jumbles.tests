@@ -87,7 +87,7 @@ test "any jumble of words gives sound addresses" (picks: Picks) {
 // These words often combine, so that fillers overlap clues, corrections and each other.
 const clashing: List<Text> = [
   "U", "S", "oh", "one", "as in", "for", "like", "um", "you", "know", "no", "NO", "sorry", "WAIT",
-  "start again", "double", "all caps",
+  "start again", "double", "all caps", "uniform", "okay", "sevens",
 ]
 
 test "any fillers can be declared among words that they clash with" (
