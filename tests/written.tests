@@ -1,5 +1,5 @@
-import spelled { Shape }
-import ./helpers { addresses, all_codes, codes, sources }
+import spelled { Fillers, Options, Shape }
+import ./helpers { addresses, all_codes, codes, outcome, sources }
 
 test "characters that a transcriber ran together are read as written" {
   expect codes("AB 12345.", `[A-Z]{2}\d{5}`) == "AB12345"
@@ -55,6 +55,20 @@ test "other names that are run together aren't taken for their letters" {
   expect codes("3f-ee-be FOX-12", `[^-]+`) == "3feebefox12"
   expect codes("mike-jones@x.com", `.+-.+`) == "mike-jones@x.com"
   expect addresses("john-paul at x dot com") == "john-paul@x.com johnpaul@x.com"
+}
+
+test "a grunt isn't taken for its letters" {
+  grunt = each("uh-huh", "Mm-hmm")
+  expect codes("K, {grunt}, four", `[A-Z0-9]+`) == "(not understood: {grunt})"
+  options = Options { fillers: Fillers.new([grunt]) }
+  expect outcome("K, {grunt}, four", Shape.new(`[A-Z0-9]+`), options) == "K4"
+}
+
+test "characters and names may still be hyphenated" {
+  expect codes("a-b-c", `[A-Z0-9]+`) == "ABC"
+  expect codes("AB-CD", `[A-Z0-9]+`) == "ABCD"
+  expect codes("ab-12", `[A-Z0-9]+`) == "AB12"
+  expect codes("x-ray, B-seven, triple-A", `[A-Z0-9]+`) == "XB7AAA"
 }
 
 const names: List<Text> = [
