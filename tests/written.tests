@@ -71,6 +71,38 @@ test "characters and names may still be hyphenated" {
   expect codes("x-ray, B-seven, triple-A", `[A-Z0-9]+`) == "XB7AAA"
 }
 
+table Part | text: Str | is_word: Bool | has_digit: Bool {
+  small    | "q"       | false         | false
+  capital  | "Q"       | false         | false
+  capitals | "QZ"      | false         | false
+  grunt    | "uh"      | true          | false
+  titled   | "Hmm"     | true          | false
+  mixed    | "mM"      | true          | false
+  short    | "y'know"  | true          | false
+  digit    | "7"       | false         | true
+  both     | "qz7"     | false         | true
+}
+
+test "a hyphenated word is refused just when it has no digit and a part that's a word" {
+  hyphen = each("-", "–")
+  first = each(Part.all)
+  for second in Part.all {
+    joined: List<List<Part>> = [
+      [first, second],
+      [first, second, :small],
+      [:capitals, first, second],
+    ]
+    for parts in joined {
+      word = parts.map(part => part.text).join(hyphen)
+      letters = parts.map(part => part.text.lower_ascii()).join("")
+      is_refused = parts.any(part => part.is_word) and not parts.any(part => part.has_digit)
+      expect codes("K {word}", `[^-]+`)
+        == if is_refused { "(not understood: {word})" } else { "k{letters}" }
+      expect outcome(word, Shape.new(`[^-]+`, whole_words: true)) == letters
+    }
+  }
+}
+
 const names: List<Text> = [
   "seven", "Twenty", "hundred", "oh", "for", "double", "triple", "sevens", "capital", "bravo",
   "john", "see", "dash", "point", "sorry",
