@@ -15,8 +15,7 @@ more ordinary codes ambiguous.
 - **May a filler such as "oh" be skipped inside a phrase?** No, so even with "oh" declared, "double,
   oh, seven" is just 007, and "O as in, oh, Oscar" is just OO.
 - **Which of a written word's marks were spoken?** None at its end, so "Summer23!" is summer23 even if
-  the shape allows the "!". And a word with a mark inside it is taken for characters, so "uh-huh" is
-  UHHUH unless it's declared as a filler.
+  the shape allows the "!".
 - **Who declares the fillers?** The caller. There are none by default.
 - **What if very many codes fit?** Above `max_candidates`, none is listed, but the positions where
   they differ are still reported.
@@ -40,6 +39,9 @@ more ordinary codes ambiguous.
   that's a word by itself is "oh", but the one in "1O5" or "1-O-5" is a letter.
 - The hyphens in "twenty-three", "triple-A" and "B-seven" are the transcriber's. Without whole words,
   other names that are run together, such as "alpha-bravo" or "seven...eight", aren't understood.
+- Without whole words, a hyphenated word isn't understood if it has no digit and has a part of two or
+  more letters that isn't all in capitals, as "uh-huh" has. It's still skipped if it's a declared
+  filler, and names such as "x-ray" are still names.
 - The hyphens and colons in any other written word are all kept or all dropped, as are the dots in
   "B.A.".
 - A word in capitals may be its own letters, as in "AT 123", unless it's part of a longer name such as

@@ -34,6 +34,17 @@ pub fn joins_name(word: Word) -> Bool {
   })
 }
 
+// Whether it's hyphenated words, like "uh-huh", and not characters, like "a-b", "AB-CD" or "ab-12".
+// An address is no hyphenated word, even if it has one in it.
+pub fn joins_words(word: Word) -> Bool {
+  text = word.text.replace("’", "'").replace("–", "-")
+  text.has('-')
+    and not text.bytes.any(c => c.is_digit() or c == '@')
+    and text.split('-').any(part => {
+      is_ordinary(part) and part.bytes.count(c => c.is_letter()) > 1 and part != part.upper_ascii()
+    })
+}
+
 // Whether it's made of letters, like "smith" or "o'brien".
 pub fn is_ordinary(key: Str) -> Bool {
   key.bytes.any(c => c.is_letter()) and key.bytes.all(c => c.is_letter() or c == '\'')

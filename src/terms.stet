@@ -71,7 +71,10 @@ fn term_at(words: [Word], keys: [Text], at: Size, takes_whole_words: Bool) -> Te
   word = words[at]
   var term = known_term(keys, at) else {
     // Only where "john" may be four letters may "john-paul" be eight.
-    if not takes_whole_words and literals.joins_name(word) { return Term { words: [at] } }
+    if not takes_whole_words and (literals.joins_name(word) or literals.joins_words(word)) {
+      return Term { words: [at] }
+    }
+
     return Term { words: [at], readings: literals.written(word), is_everyday: true }
   }
 
