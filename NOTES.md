@@ -1,24 +1,19 @@
 # Notes
 
 ## Open questions
-SPEC.md leaves these open. Each has the answer that the package gives today. In the first four, that
-answer can be one wrong code with no warning. Offering the other reading too would cure that, and make
-more ordinary codes ambiguous.
+Each has the answer that the package gives today.
 
-- **Is the "no" of "no, sorry" ever a word of the code?** Only if it's in capitals, and first or last
-  among the corrections. So "dr no, sorry, smith" is just "smith". Otherwise "smyth, no, sorry, smith"
-  would always offer "smythsmith" too. For the same reason, corrections in a row aren't fillers.
-- **What case is a letter if nobody says?** Lower case where the shape allows it, and otherwise a
-  capital, however the transcriber wrote it. Offering both would give a code of ten letters 1,024
-  candidates. So a written "aB3x" is ab3x. A case goes with the one letter after it, so "uppercase
-  ABC" is Abc, and "B capital, a" is bA. An "all caps" that comes first outlasts "start again".
-- **May a filler such as "oh" be skipped inside a phrase?** No, so even with "oh" declared, "double,
-  oh, seven" is just 007, and "O as in, oh, Oscar" is just OO.
-- **Which of a written word's marks were spoken?** None at its end, so "Summer23!" is summer23 even if
-  the shape allows the "!".
-- **Who declares the fillers?** The caller. There are none by default.
-- **What if very many codes fit?** Above `max_candidates`, none is listed, but the positions where
-  they differ are still reported.
+- **Does an amount that the count of phrases allows rule out the unusual ones?** No. They're tried
+  whenever neither the last phrase nor a retake fits, so under `\d{5,6}`, "one two three four five,
+  sorry, double six, seven" is 123667 or 12667.
+- **How are phrases counted if the words can be read in several ways?** In the way that lets the
+  correction take back most, which then goes for every reading. So "one two three, sorry, forty five"
+  may be 145, and the count runs on past a "star" or a "no" that may be a whole word.
+- **Which other words may be the clue after "for"?** The name of a letter may, as in "T for tea", and
+  so may a word in capitals. A lone letter, a word with a digit and an instruction may not, so "B for
+  B" is B4B and "D for double seven" is D477.
+- **Is a written address a hyphenated word?** No, so "mike-jones@x.com" is read as its characters even
+  without whole words.
 
 ## Rules that must always hold
 1. I'm never offered a code that doesn't have the shape that I asked for.
@@ -30,6 +25,9 @@ more ordinary codes ambiguous.
 5. What the package says for a code always reads back, with the same shape, as that code and no other.
 
 ## Other rules
+- If nobody says a letter's case, it's lower case where the shape allows that, and otherwise a capital,
+  however the transcriber wrote it. A case goes with the one letter after it, so "uppercase ABC" is
+  Abc, and "B capital, a" is bA. An "all caps" that comes first outlasts "start again".
 - Commas, semicolons, quotes and parentheses around a word, and `.?!:` after one, are the
   transcriber's. A mark that stands alone in quotes is that character, and so is one without them,
   apart from a comma or a semicolon. Several of the transcriber's marks together, such as "..." or
@@ -49,29 +47,28 @@ more ordinary codes ambiguous.
 - If a letter and its clue disagree, as in "B as in Paul", both letters are offered.
 - "as in the number" and "as in the letter" say which kind a character is. If it's then said again,
   that may be part of the clue, so "four as in the number four" is 4 or 44.
-- A clue is one word or name, so "B as in big boy" is BB.
+- A clue is one word or name.
 - "for" and "like" bring in a clue only if it starts with that letter. "B for bravo" is B, and "B for
   papa" is B4P. With whole words, "jay for justice" is just j.
-- If that word has another meaning, such as a number, a mark or a filler, both readings are offered, so
-  "F for five" is F or F45. A lone letter, a word with a digit or an instruction is no such clue, and
-  an alphabet's word takes none: "B for B" is B4B, "D for double seven" is D477, and "tango for two"
-  is T42.
+- If such a clue has another meaning, such as a number, a mark or a filler, both readings are offered, so
+  "F for five" is F or F45. An alphabet's word takes no such clue, so "tango for two" is T42.
 - Numbers go up to the millions, and "hundred" needs a number or "a" before it.
 - "all caps" and "all lowercase" are understood only first or last. A letter's own case overrules them.
 - A declared filler that could be part of the code, such as "oh", may be either, and is skipped only
   between phrases. That includes "oh okay", if "okay" is declared too. Any other is skipped anywhere
   but inside a name such as "question mark". Of two that partly overlap, the first is taken.
-- A filler of one word may be the clue, if it starts with that letter. The word after
-  it may then be the clue too, so "U as in, um, uniform" is U or UU.
+- A filler of one word may be the clue, if it starts with that letter. The word after it may then be
+  the clue too, so "U as in, um, uniform" is U or UU.
 - A correction that starts with the letter may be the clue after "as in" too, so "S as in, sorry, F"
   is F or SF.
 - A correction needs words before it and after it. README.md says how far it reaches.
-- Where a correction's phrases can be counted in several ways, as with "forty five", or a "star" that
-  may be a mark or a word, the count that lets it take back most goes for every reading.
-- In that count, a word that isn't understood is one phrase. Fillers are none, and nor is what an
-  earlier correction took back. A mark inside a written word, such as "jo.ann", ends the count too.
-- "double", "capital" and the like may outlast the phrase that's taken back, so "double seven, sorry,
-  eight" is 78, 8 or 88.
+- In counting a correction's phrases, a word that isn't understood is one. A filler is none, and nor is
+  what an earlier correction took back. A mark inside a written word, such as "jo.ann", ends the count
+  as a spoken one does.
+- Corrections in a row are one correction, and aren't fillers. The "no" of "no, sorry" may be part of
+  the code only if it's in capitals, and first or last among them.
+- "double", "capital" and the like may outlast a phrase that's corrected at once, so "double seven,
+  sorry, eight" is 78, 8 or 88.
 - The words that a correction takes back needn't be understood, and the last phrase may be unfinished,
   so "B for, sorry, D" is BD or D.
 - With whole words, a word that also names a letter, such as "mike", may be either. But a word of
@@ -86,6 +83,6 @@ more ordinary codes ambiguous.
   words anywhere.
 - "no", "wait" and "rather" may be whole words, unless they're beside another correction or part of a
   longer one such as "or rather".
-- Other instructions, the names of digits, most names of marks and the "sign" of "at sign" are never
+- Most other instructions, the names of digits, most names of marks and the "sign" of "at sign" are never
   whole words.
 - `speak` says a letter's case only if the shape could otherwise give the other case.

@@ -57,6 +57,7 @@ The words are English. src/vocabulary.stet lists them all.
 | Said | Read as |
 |-|-|
 | bravo / baker / bee / B as in boy / B for Bob | B |
+| T for tree | T or T43 |
 | oh | O or 0 |
 | the letter oh / oh as in the letter | O |
 | twenty three | 23 or 203 |
@@ -68,8 +69,11 @@ The words are English. src/vocabulary.stet lists them all.
 | a b, all caps | AB |
 | AB-123 | AB-123 or AB123 |
 | one two three, sorry, seven | 127 |
+| one two three, sorry, four five | 1245 or 145 |
 | one two, start again, five | 5 |
 | john dot smith at example dot com | john.smith@example.com, with whole words |
+| j r king | jrk or jrking, with whole words |
+| capital group | Group or capitalgroup, with whole words |
 
 ### How far a correction reaches
 A correction such as "sorry" doesn't say how much it takes back. Each of these amounts is offered if
@@ -86,6 +90,31 @@ under `\d{3,4}` and 145 under `\d{3}`. Those, and the second kind, take back abo
 as follow the correction at most. A correction reaches past one earlier correction at most, and never
 past "start again".
 
+### When one code can still be wrong
+`:one` means that the package's rules allow no other code. The speaker may still have meant one, so
+read an important code back with `speak`. These are the known cases:
+
+| Said | The only code | Why |
+|-|-|-|
+| B as in big boy | BB | A clue is one word or name. |
+| B for big, A | B4A | An instruction is no clue after "for", unless it's a declared filler. |
+| aB3x | ab3x | The case that a transcriber wrote is ignored. |
+| Summer23! | summer23 | A mark at the end of a word is the transcriber's. |
+| UH-HUH | UHHUH | A hyphenated word in capitals is characters, unless it's a declared filler. |
+| double, oh, seven | 007 | Even if "oh" is declared, it isn't skipped inside a phrase. |
+| one two three, sorry, 45 | 1245 | One phrase follows, so it takes back just one. |
+| one two three, sorry, four | 124 | The same, even if the speaker meant to take back more. |
+
+And with whole words:
+
+| Said | The only code | Why |
+|-|-|-|
+| dr no, sorry, smith | smith | Corrections in a row are one correction. |
+| j r jay | jrj | Among three or four letters, only an alphabet's word may be a name. |
+| j r r t king | jrrtk | Five letters in a row, or three NATO words together, are a spelling. |
+| capital group.com | Group.com | "capital" and "double" are words only before one that has no meaning of its own. |
+| jay for justice | j | An ordinary word after "for" is the clue, if it starts with that letter. |
+
 ### Time and memory
 A typical code takes about 0.1 ms, and 10,000 plain words about 10 ms. Thousands of words that are
 all ambiguous can take over ten seconds, or a gigabyte of memory, so limit the length of a transcript
@@ -97,8 +126,8 @@ correction and what it takes back, and then fits the phrases to the shape. The p
 first step and the last. Reading the phrases is only tested, so "can mean" below is "by the phrases
 that were found", as src/meaning.stet defines it. An unusual amount for a correction to take back only
 counts if no usual one fits. So `:one` means that no other reading was found, and not that the speaker
-can't have meant another code: NOTES.md lists the known cases. The proofs cover calls that return: they
-don't rule out a panic, or limit time or memory.
+can't have meant another code. The proofs cover calls that return: they don't rule out a panic, or
+limit time or memory.
 
 **Proved:**
 - Every candidate has the shape. `fits` is true exactly when a code has it, and `speak` refuses just
@@ -123,7 +152,9 @@ be a bug, and panics. The check itself, src/accounts.stet, is tested on right an
 **Only tested:**
 - What the words mean, and how much a correction takes back. The tests use examples, a simulated
   speaker, and a slow model of 15 words and phrases. The model is exact without a "sorry". With one, it
-  requires the readings that take back the last thing said, and sets an outer limit on the rest.
+  requires the readings that take back the last thing said or the counted phrases, and sets an outer
+  limit on the rest. The count is also checked exactly, for every mix of up to nine characters, marks
+  and corrections.
 - That the words behind a character are the ones that spell it: by that model, and by parsing them
   again by themselves.
 - That `speak`'s words are read as the phrases that it meant: for every pair of characters in every

@@ -1,9 +1,11 @@
-// The table in README.md.
+// The tables in README.md.
 
-import ./helpers { addresses, codes }
+import spelled { Fillers, Options, Shape }
+import ./helpers { addresses, codes, outcome }
 
 test codes {
   "bravo baker bee B as in boy B for Bob", `[A-Z]+` => "BBBBB"
+  "T for tree", `[^a-z]+`                           => "T T43"
   "oh", `[^a-z]+`                                   => "0 O"
   "the letter oh", `[^a-z]+`                        => "O"
   "twenty three", `.+`                              => "203 23"
@@ -15,7 +17,31 @@ test codes {
   "a b, all caps", `.+`                             => "AB"
   "AB-123", `[^a-z]+`                               => "AB-123 AB123"
   "one two three, sorry, seven", `.+`               => "127"
+  "one two three, sorry, four five", `.+`           => "1245 145"
   "one two, start again, five", `.+`                => "5"
 }
 
 expect addresses("john dot smith at example dot com") == "john.smith@example.com"
+
+fn with_words(transcript: Str) -> Text { outcome(transcript, Shape.new(`.+`, whole_words: true)) }
+
+expect with_words("j r king") == "jrk jrking"
+expect with_words("capital group") == "Group capitalgroup"
+
+test "the cases in which one code can still be wrong" {
+  expect codes("B as in big boy", `[A-Z]+`) == "BB"
+  expect codes("B for big, A", `[^a-z]+`) == "B4A"
+  expect codes("aB3x", `.+`) == "ab3x"
+  expect codes("Summer23!", `.+`) == "summer23"
+  expect codes("UH-HUH", `[A-Z]+`) == "UHHUH"
+  options = Options { fillers: Fillers.new(["oh"]) }
+  expect outcome("double, oh, seven", Shape.new(`\d+`), options) == "007"
+  expect codes("one two three, sorry, 45", `\d+`) == "1245"
+  expect codes("one two three, sorry, four", `\d+`) == "124"
+
+  expect with_words("dr no, sorry, smith") == "smith"
+  expect with_words("j r jay") == "jrj"
+  expect with_words("j r r t king") == "jrrtk"
+  expect with_words("capital group.com") == "Group.com"
+  expect with_words("jay for justice") == "j"
+}
