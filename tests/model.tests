@@ -210,8 +210,10 @@ fn Model.may_take_back(self, from: Size, resume: Size, reach: Reach) -> Bool {
 }
 
 // Whether from..stop may be no more phrases than follow the correction, with no mark among them.
+// The "oh" of "sorry, oh, sorry" is no exclamation, since it's all that there is to take back.
 fn Model.is_counted(self, from: Size, stop: Size, resume: Size, reach: Reach) -> Bool {
-  @counts(from, stop, reach).any(count => 1 <= count <= @most_phrases(resume))
+  not is_correction(@said(stop - 1))
+    and @counts(from, stop, reach).any(count => 1 <= count <= @most_phrases(resume))
 }
 
 // Each number of phrases that may still stand in from..stop, in the readings that have no mark.
@@ -411,4 +413,8 @@ test "parse agrees with the model on short corrections" {
   for said in utterances_of([:oh, :three, :twenty, :double, :sorry], 5) {
     compare(said, [form], Settings {})
   }
+}
+
+test "parse agrees with the model on two corrections around an oh" {
+  compare([:boy, :boy, :sorry, :oh, :sorry, :boy], [[any_number_of(:anything)]], Settings {})
 }
