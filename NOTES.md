@@ -3,17 +3,17 @@
 ## Open questions
 Each has the answer that the package gives today.
 
-- **Does an amount that the count of phrases allows rule out the unusual ones?** No. They're tried
-  whenever neither the last phrase nor a retake fits, so under `\d{5,6}`, "one two three four five,
-  sorry, double six, seven" is 123667 or 12667.
-- **How are phrases counted if the words can be read in several ways?** In the way that lets the
-  correction take back most, which then goes for every reading. So "one two three, sorry, forty five"
-  may be 145, and the count runs on past a "star" or a "no" that may be a whole word.
-- **Which other words may be the clue after "for"?** The name of a letter may, as in "T for tea", and
-  so may a word in capitals. A lone letter, a word with a digit and an instruction may not, so "B for
-  B" is B4B and "D for double seven" is D477.
-- **Is a written address a hyphenated word?** No, so "mike-jones@x.com" is read as its characters even
-  without whole words.
+- **Is "nine, not eight" an answer if 9 is a choice and 8 isn't?** No. What follows "not" has to be
+  another choice, so this is a correction, and replaces an 8.
+- **May an answer begin with "no" or "sorry"?** Only if it has a "not", so "no, two, not four" is an
+  answer if both are choices. "no, two" isn't understood, since it may be "no two". Nor is a repeat
+  that begins that way.
+- **May "oh, not zero" leave the 0 as it is?** No, a correction with "not" has to change the
+  character, so K0 becomes KO alone. "the second character is oh" gives both.
+- **Does the "all caps" of an earlier turn go for a corrected letter?** No. If the shape allows both
+  cases, "the second letter is C" turns AB into Ac.
+- **What if a reply is both a correction and a repeat while too many codes are open?** It's refused,
+  since taking just the repeat would lose the correction's codes.
 
 ## Rules that must always hold
 1. I'm never offered a code that doesn't have the shape that I asked for.
@@ -23,6 +23,11 @@ Each has the answer that the package gives today.
    them all, each once, or am told that there are too many. None is picked for me.
 4. I'm told exactly the positions at which those codes differ.
 5. What the package says for a code always reads back, with the same shape, as that code and no other.
+6. In a conversation, every open code has my shape, and no word of a reply is quietly dropped. Each is
+   accounted for as in rule 2, or says which codes to keep or which character to change.
+7. An answer or a repeat never adds a code, and never loses one that agrees with it.
+8. Whichever open code the speaker means, answering each question with its words for the true choice
+   ends with that code alone, and no position is asked about twice.
 
 ## Other rules
 - If nobody says a letter's case, it's lower case where the shape allows that, and otherwise a capital,
@@ -39,7 +44,8 @@ Each has the answer that the package gives today.
   other names that are run together, such as "alpha-bravo" or "seven...eight", aren't understood.
 - Without whole words, a hyphenated word isn't understood if it has no digit and has a part of two or
   more letters that isn't all in capitals, as "uh-huh" has. It's still skipped if it's a declared
-  filler, and names such as "x-ray" are still names.
+  filler, and names such as "x-ray" are still names. A written address such as "mike-jones@x.com" is no
+  hyphenated word, and is read as its characters.
 - The hyphens and colons in any other written word are all kept or all dropped, as are the dots in
   "B.A.".
 - A word in capitals may be its own letters, as in "AT 123", unless it's part of a longer name such as
@@ -52,6 +58,9 @@ Each has the answer that the package gives today.
   papa" is B4P. With whole words, "jay for justice" is just j.
 - If such a clue has another meaning, such as a number, a mark or a filler, both readings are offered, so
   "F for five" is F or F45. An alphabet's word takes no such clue, so "tango for two" is T42.
+- The name of a letter may be such a clue, as in "T for tea", and so may a word in capitals. A lone
+  letter, a word with a digit and an instruction may not, so "B for B" is B4B and "D for double seven"
+  is D477.
 - Numbers go up to the millions, and "hundred" needs a number or "a" before it.
 - "all caps" and "all lowercase" are understood only first or last. A letter's own case overrules them.
 - A declared filler that could be part of the code, such as "oh", may be either, and is skipped only
@@ -65,6 +74,12 @@ Each has the answer that the package gives today.
 - In counting a correction's phrases, a word that isn't understood is one. A filler is none, and nor is
   what an earlier correction took back. A mark inside a written word, such as "jo.ann", ends the count
   as a spoken one does.
+- Words that can be read in several ways are counted in the way that lets the correction take back
+  most, which then goes for every reading. So "one two three, sorry, forty five" may be 145, and the
+  count runs on past a "star" or a "no" that may be a whole word.
+- An amount that the count allows doesn't rule out the unusual ones. They're tried whenever neither the
+  last phrase nor a retake fits, so under `\d{5,6}`, "one two three four five, sorry, double six, seven"
+  is 123667 or 12667.
 - Corrections in a row are one correction, and aren't fillers. The "no" of "no, sorry" may be part of
   the code only if it's in capitals, and first or last among them.
 - "double", "capital" and the like may outlast a phrase that's corrected at once, so "double seven,
@@ -86,3 +101,19 @@ Each has the answer that the package gives today.
 - Most other instructions, the names of digits, most names of marks and the "sign" of "at sign" are never
   whole words.
 - `speak` says a letter's case only if the shape could otherwise give the other case.
+
+### In a conversation
+- A choice's words say a letter's case if `speak` would, or if the other case is a choice too.
+- Other names for a kind or a case, such as "digit" or "uppercase", are answers too.
+- A declared filler such as "nothing", "not" or "is" still has its meaning in a reply that needs it.
+- If the words after "not" can be read in several ways, an answer rules out only what they all rule out.
+  They never rule out the whole answer if they can mean another choice, so "zero, not oh" picks 0.
+- Only a reply's first or last "not" can be the one between two characters.
+- In an answer or after a place, an alphabet's word is a letter even with whole words. In a correction
+  with "not" it's read as in a transcript, so "john, not tom" doesn't change a letter of an address.
+- A place needn't begin with "the". A "sorry" after it takes back the character and not the place, and
+  "start again" takes back both.
+- A reply whose words are all understood, but that is too short, doesn't fit the shape or answers no
+  question, fails as leaving no code. So does an empty one.
+- If a correction makes the same code from several, the other characters keep the words that they had
+  in the first of those.
