@@ -5,6 +5,7 @@ pub module
 
 import ./src/accounts
 import ./src/candidates
+import ./src/conversation
 import ./src/dictation
 import ./src/differences
 import ./src/fillers
@@ -26,6 +27,7 @@ pub type Word = words.Word
 pub type Difference = differences.Difference
 pub type Fillers = fillers.Fillers
 pub type BadFiller = fillers.BadFiller
+pub type Conversation = conversation.Conversation
 
 // Fillers that most callers will want to declare.
 pub const hesitations: List<Text> = ["ah", "er", "erm", "hm", "hmm", "mm", "uh", "uhm", "um", "umm"]
@@ -115,18 +117,7 @@ pub fn parse(transcript: Str, expected: Shape, options: Options = Options {}) ->
   }
 
   var said = dictation.read(transcript, options.fillers, expected.takes_whole_words)
-  var readings = graph.build(said.phrases, said.terms.size, expected)
-  falls_back = not readings.has_path() and not said.unlikely.is_empty()
-  if falls_back or not said.counted.is_empty() {
-    said.phrases.extend(said.counted)
-    if falls_back { said.phrases.extend(said.unlikely) }
-    readings = graph.build(said.phrases, said.terms.size, expected)
-  }
-
-  prove every code: Code {
-    graph.spells(readings.nodes, graph.root, code.bytes) == puzzle.can_mean(code.bytes)
-  }
-
+  readings = graph.fit(edit said, expected)
   prove every code: Text {
     graph.spells(readings.nodes, graph.root, code.bytes) == puzzle.can_mean(code.bytes)
   } by {
@@ -162,7 +153,7 @@ spec fn listed(parsed: Parsed) -> [Candidate] {
   }
 }
 
-fn why_stuck(said: dictation.Dictation, terms_reached: Size) -> NoFit {
+internal fn why_stuck(said: dictation.Dictation, terms_reached: Size) -> NoFit {
   term = said.terms.get(terms_reached) else return :too_short
   word = said.words[term.words[0]]
   has_reading =

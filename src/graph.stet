@@ -4,6 +4,7 @@
 
 part proofs/graph, proofs/dead_ends
 
+import ./dictation { Dictation }
 import ./meaning { Code, Puzzle, Spelling, gives }
 import ./phrases { Glyph, Phrase }
 import ./shape { Place, Shape, heard_code_has_start, heard_code_has_step, step_is_heard }
@@ -74,6 +75,23 @@ type Builder {
   // The state of each node. The root has none, so the first is a placeholder.
   states: ProofOnly<List<State>>,
   term_count: ProofOnly<Size>,
+}
+
+// Builds the graph of a transcript. Any further phrases that this takes are added to `said`, since
+// the edges refer to them.
+pub fn fit(edit said: Dictation, shape: Shape) -> Graph {
+  spec puzzle = meaning.puzzle_of(old said, shape)
+  claim is_trim(result.nodes) and said.words == (old said).words
+  claim every code: Code {
+    spells(result.nodes, root, code.bytes) == puzzle.can_mean(code.bytes)
+  }
+
+  likely = build(said.phrases, said.terms.size, shape)
+  falls_back = not likely.has_path() and not said.unlikely.is_empty()
+  if not falls_back and said.counted.is_empty() { return likely }
+  said.phrases.extend(said.counted)
+  if falls_back { said.phrases.extend(said.unlikely) }
+  build(said.phrases, said.terms.size, shape)
 }
 
 pub fn build(phrases: [Phrase], term_count: Size, shape: Shape) -> Graph {
