@@ -12,6 +12,7 @@ import ./src/fillers
 import ./src/graph
 import ./src/meaning { Code }
 import ./src/pattern
+import ./src/questions
 import ./src/search
 import ./src/shape
 import ./src/speech
@@ -28,6 +29,8 @@ pub type Difference = differences.Difference
 pub type Fillers = fillers.Fillers
 pub type BadFiller = fillers.BadFiller
 pub type Conversation = conversation.Conversation
+pub type Question = questions.Question
+pub type Choice = questions.Choice
 
 // Fillers that most callers will want to declare.
 pub const hesitations: List<Text> = ["ah", "er", "erm", "hm", "hmm", "mm", "uh", "uhm", "um", "umm"]

@@ -6,6 +6,7 @@ import ./candidates { Candidate }
 import ./dictation { Dictation }
 import ./differences
 import ./graph { Graph }
+import ./questions { Question }
 import ./search
 import ./shape { Shape }
 
@@ -44,4 +45,11 @@ pub fn Conversation.open_codes(self) -> Parsed {
   if found.size == 1 { return :one(found[0]) }
   reported = differences.between(found.map(candidate => candidate.text))
   :several(found, reported)
+}
+
+// Asks about the first position where the open codes differ. Returns none if just one is open.
+pub fn Conversation.question(self) -> Question? {
+  found = search.differences(@open)
+  first = try found.first()
+  questions.about(first, search.any_code(@open)[..first.position], @shape)
 }

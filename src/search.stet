@@ -211,6 +211,18 @@ fn Onward.all_targets(self) -> List<Size> {
   @targets.values().flat_map(targets => targets)
 }
 
+// Returns one of the graph's codes, of which there has to be one.
+pub fn any_code(graph: Graph) -> Text {
+  var code = "", id = root
+  while not graph.nodes[id].is_end {
+    edge = graph.nodes[id].edges[0]
+    if edge.character is some(character) { code.push(character) }
+    id = edge.to
+  }
+
+  code
+}
+
 // A node on the path so far, the characters spelled on the way to it, and its edges that were
 // tried.
 data Visit { node: Size, spelled: Size, tried: Size = 0 }

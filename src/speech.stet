@@ -12,7 +12,7 @@ pub fn glyphs_of(code: Str, shape: Shape) -> List<Glyph> {
   code.bytes.map(character => glyph_of(character, shape))
 }
 
-fn glyph_of(character: u8, shape: Shape) -> Glyph {
+pub fn glyph_of(character: u8, shape: Shape) -> Glyph {
   claim shape.is_clear(result, character)
 
   bare = Glyph { character: character.lower_ascii() }
