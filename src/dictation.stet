@@ -26,7 +26,12 @@ data WholeCase { case: Case, words: List<Size> }
 pub fn read(transcript: Str, fillers: Fillers, takes_whole_words: Bool) -> Dictation {
   claim result.words == words.split(transcript)
 
-  said = words.split(transcript)
+  of_words(words.split(transcript), fillers, takes_whole_words)
+}
+
+pub fn of_words(take said: List<Word>, fillers: Fillers, takes_whole_words: Bool) -> Dictation {
+  claim result.words == old said
+
   keys = words.keys(said)
   var all_terms = terms.read(said, keys, fillers, takes_whole_words)
   whole_case = remove_whole_case(edit all_terms)
@@ -46,6 +51,11 @@ pub fn read(transcript: Str, fillers: Fillers, takes_whole_words: Bool) -> Dicta
     counted: take_backs.counted,
     case_words: whole_case?.words else [],
   }
+}
+
+// How many words come before a term. If there's no such term, that's all of them.
+pub fn Dictation.words_before(self, term: Size) -> Size {
+  if term < @terms.size { @terms[term].words[0] } else { @words.size }
 }
 
 // The remark has to come first or last. Elsewhere it's unclear which letters it's about.

@@ -32,6 +32,10 @@ pub fn Fillers.new(declared: [Text]) -> Fillers fails BadFiller {
 
 pub fn Fillers.empty() -> Fillers { Fillers { phrases: [] } }
 
+internal fn Fillers.except(self, is_left_out: fn([Text]) -> Bool) -> Fillers {
+  Fillers { phrases: @phrases.filter(keys => not is_left_out(keys)) }
+}
+
 // For each filler that starts at a word, returns the index of the word after it.
 internal fn Fillers.ends_from(self, keys: [Text], at: Size) -> List<Size> {
   @phrases

@@ -35,6 +35,8 @@ pub fn Shape.email() -> Shape {
   Shape { forms, takes_whole_words: true, has_single_dots: true }
 }
 
+internal const one_character: Shape = Shape.new(".") catch e { panic("the pattern is valid: {e}") }
+
 pub fn Shape.fits(self, code: Str) -> Bool {
   claim result == @describes(code.bytes)
 
