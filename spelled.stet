@@ -29,6 +29,7 @@ pub type Difference = differences.Difference
 pub type Fillers = fillers.Fillers
 pub type BadFiller = fillers.BadFiller
 pub type Conversation = conversation.Conversation
+pub type BadReply = conversation.BadReply
 pub type Question = questions.Question
 pub type Choice = questions.Choice
 

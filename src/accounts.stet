@@ -13,10 +13,37 @@ pub fn accounts_for(candidate: Candidate, said: [Word], fillers: Fillers) -> Boo
 
   roles = candidate.roles
   (every index, role in roles { is_behind[index] == (role == :spelling) })
+    and not roles.has(:choosing)
     and are_in_order(candidate.characters)
     and are_whole_phrases(roles, said, fillers)
     and are_corrections_in_place(roles)
     and is_case_remark_in_place(roles)
+}
+
+// The same, for a code that's open in a conversation. `turns` has the words of each turn.
+pub fn accounts_for_turns(candidate: Candidate, turns: [List<Word>], fillers: Fillers) -> Bool {
+  said = candidate.words
+  if said.size != turns.sum(turn => turn.size) or candidate.roles.size != said.size { return false }
+  is_behind = words_behind_characters(candidate) else return false
+
+  var start: Size = 0
+  for turn, spoken in turns {
+    end = start + spoken.size
+    roles = candidate.roles[start..end]
+    if said[start..end] != spoken.map(word => Word { ..word, turn })
+        or (turn == 0 and roles.has(:choosing))
+        or not are_whole_phrases(roles, spoken, fillers)
+        or not lead_to_corrections(roles) {
+      return false
+    }
+
+    start = end
+  }
+
+  (every index, role in candidate.roles { is_behind[index] == (role == :spelling) })
+    and candidate.characters.all(character => {
+      character.words.all(index => said[index].turn == said[character.words[0]].turn)
+    })
 }
 
 // Says for each word whether it's behind a character. Returns none if the characters aren't those
@@ -52,7 +79,7 @@ fn are_whole_phrases(roles: [Role], said: [Word], fillers: Fillers) -> Bool {
     run_words = said[start..start + run.size]
     start += run.size
     is_whole = match run[0] {
-      :spelling | :taken_back => true
+      :spelling | :taken_back | :choosing => true
       :filler => is_made_of(words.keys(run_words), (keys, at) => fillers.ends_from(keys, at))
       :correction => is_made_of(words.keys(run_words), correction_ends)
       :letter_case => sense_of(words.keys(run_words)) is some(:whole_case(_))
@@ -90,10 +117,19 @@ fn sense_of(keys: [Text]) -> Sense? { vocabulary.find(keys.join(" "))?.sense }
 // Whether the words that were taken back lead up to a correction, and each correction has something
 // before it and after it.
 fn are_corrections_in_place(roles: [Role]) -> Bool {
-  dictated = roles.filter(role => role is not :filler | :letter_case)
-  dictated.first() != :correction and roles.last() != :correction and every at, role in dictated {
-    role != :taken_back or dictated.get(at + 1) is some(:taken_back | :correction)
+  dictated(roles).first() != :correction and lead_to_corrections(roles)
+}
+
+// The same, but a reply may begin with a correction.
+fn lead_to_corrections(roles: [Role]) -> Bool {
+  spoken = dictated(roles)
+  roles.last() != :correction and every at, role in spoken {
+    role != :taken_back or spoken.get(at + 1) is some(:taken_back | :correction)
   }
+}
+
+fn dictated(roles: [Role]) -> List<Role> {
+  roles.filter(role => role is not :filler | :letter_case)
 }
 
 // Whether there's one remark on case at most, with nothing but fillers on one side of it.

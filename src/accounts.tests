@@ -122,3 +122,27 @@ test accepts {
   "one you know two", "sfss"                    => false
   "one you know two", "ssfs"                    => false
 }
+
+// Whether "one", followed by the reply "um two sorry one", is accepted with these roles.
+fn accepts_turns(roles: List<Role>, behind: List<Size> = [0], reply_turn: Size = 1) -> Bool {
+  turns: List<List<Word>> = [words.split("one"), words.split("um two sorry one")]
+  candidate = Candidate {
+    text: "1",
+    characters: [Character { value: '1', words: behind }],
+    words: turns[0] + turns[1].map(word => Word { ..word, turn: reply_turn }),
+    roles,
+  }
+
+  accounts_for_turns(candidate, turns, Fillers.new(["um"]))
+}
+
+test "the check of a conversation refuses a reply's word that's dropped or misplaced" {
+  expect accepts_turns([:spelling, :filler, :taken_back, :correction, :choosing])
+  expect not accepts_turns([:spelling, :filler, :taken_back, :correction, :choosing], reply_turn: 0)
+  expect not accepts_turns([:spelling, :filler, :taken_back, :correction])
+  expect not accepts_turns([:spelling, :filler, :filler, :correction, :choosing])
+  expect not accepts_turns([:spelling, :filler, :taken_back, :correction, :taken_back])
+  expect not accepts_turns([:spelling, :filler, :taken_back, :correction, :spelling])
+  expect not accepts_turns([:spelling, :filler, :taken_back, :correction, :spelling], [0, 4])
+  expect not accepts_turns([:choosing, :filler, :taken_back, :correction, :spelling], [4])
+}

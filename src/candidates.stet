@@ -15,12 +15,13 @@ pub type Role =
   | letter_case  // Such as "all caps", which is about the whole code.
   | correction   // Such as "sorry".
   | taken_back   // By the next correction.
+  | choosing     // It's in a reply, and says which codes to keep or which character to change.
 
 pub data Candidate {
   text: Text,
   // One for each character of the text.
   characters: List<Character>,
-  // Every word of the transcript.
+  // Every word of the transcript, or of each turn of a conversation.
   words: List<Word>,
   // One for each word.
   roles: List<Role>,
@@ -31,6 +32,18 @@ pub fn Candidate.words_behind(self, position: Size) -> Text {
   require position < @characters.size
 
   @characters[position].words.map(index => @words[index].text).join(" ")
+}
+
+// The turn of a conversation that the words behind a character are from.
+pub fn Candidate.turn_behind(self, position: Size) -> Size {
+  require position < @characters.size
+
+  @words[@characters[position].words[0]].turn
+}
+
+// The roles of some words whose characters only serve to choose, and go in no code.
+internal fn as_choosing(roles: [Role]) -> List<Role> {
+  roles.map(role => if role == :spelling { Role.choosing } else { role })
 }
 
 // The path has to spell the code.

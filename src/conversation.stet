@@ -2,20 +2,38 @@
 
 import ../spelled { NoFit, Options, Parsed }
 import ./accounts
-import ./candidates { Candidate }
-import ./dictation { Dictation }
+import ./dictation
 import ./differences
 import ./graph { Graph }
+import ./narrowing
 import ./questions { Question }
+import ./replies
 import ./search
 import ./shape { Shape }
+import ./turns { Effect, Telling, Turn }
+import ./words { Word }
 
 pub type Conversation {
   shape: Shape,
   options: Options,
   // It spells the open codes, which may be far too many to list.
   open: Graph,
-  said: Dictation,
+  // Each reply makes a new conversation, which shares these with the old one.
+  first: Frozen<Telling>,
+  later: List<Frozen<Turn>> = [],
+}
+
+// Why a reply can't be used. A word that's named is the first that no reading gets past.
+pub type BadReply = not_understood(Word) | leaves_no_code
+
+// This leaves the word out, since it may be part of a private code and messages get logged.
+BadReply is Shown {
+  fn text(self) -> Text {
+    match self {
+      :not_understood(word) => "the word at byte {word.start} of the reply wasn't understood"
+      :leaves_no_code => "the reply leaves no code open"
+    }
+  }
 }
 
 // Opens all the codes that a transcript can mean. It fails just as `parse` does.
@@ -27,7 +45,12 @@ pub fn Conversation.new(
   var said = dictation.read(transcript, options.fillers, expected.takes_whole_words)
   open = graph.fit(edit said, expected)
   if not open.has_path() { fail spelled.why_stuck(said, open.terms_reached) }
-  Conversation { shape: expected, options, open, said }
+  Conversation {
+    shape: expected,
+    options,
+    open,
+    first: Frozen.of(Telling { said, readings: open }),
+  }
 }
 
 // Reports the open codes as `parse` does.
@@ -35,10 +58,11 @@ pub fn Conversation.open_codes(self) -> Parsed {
   codes =
     search.codes(@open, @options.max_candidates) else return :too_many(search.differences(@open))
 
-  found = codes.map(code => candidates.from_path(code, search.path(@open, code), @said))
+  found = codes.map(code => turns.candidate(code, @first.value, @later))
+  spoken = @words_by_turn()
   for candidate in found {
-    if not accounts.accounts_for(candidate, @said.words, @options.fillers) {
-      panic("a path through the graph covers every word")
+    if not accounts.accounts_for_turns(candidate, spoken, @options.fillers) {
+      panic("each turn's reading covers all its words")
     }
   }
 
@@ -47,9 +71,37 @@ pub fn Conversation.open_codes(self) -> Parsed {
   :several(found, reported)
 }
 
+fn Conversation.words_by_turn(self) -> List<List<Word>> {
+  var all: List<List<Word>> = [@first.said.words]
+  for turn in @later { all.push(turn.words) }
+  all
+}
+
 // Asks about the first position where the open codes differ. Returns none if just one is open.
 pub fn Conversation.question(self) -> Question? {
   found = search.differences(@open)
   first = try found.first()
   questions.about(first, search.any_code(@open)[..first.position], @shape)
+}
+
+// Returns the conversation after a reply, and leaves this one as it is.
+pub fn Conversation.reply(self, transcript: Str) -> Conversation fails BadReply {
+  said = words.split(transcript)
+  asked = @question()
+  choices = (asked?.choices else []).map(choice => choice.character)
+  heard = replies.read(said, @options.fillers, choices)
+  if asked is some(question) and not heard.answers.is_empty() {
+    picked = heard.answers.map(answer => answer.choice)
+    kept = narrowing.with_choice(@open, question.position, picked)
+    return @after(said, :answered(question.position, heard.answers), kept)
+  }
+
+  index = heard.unknown else fail :leaves_no_code
+  fail :not_understood(Word { ..said[index], turn: @later.size + 1 })
+}
+
+fn Conversation.after(self, said: [Word], take effect: Effect, take open: Graph) -> Conversation
+    fails BadReply {
+  if not open.has_path() { fail :leaves_no_code }
+  Conversation { ..self, open, later: @later + [Frozen.of(Turn { words: said, effect })] }
 }

@@ -283,7 +283,7 @@ fn Builder.link(edit self, from: Size, state: State, phrase: Size?, character: u
   @nodes[from].edges.push(Edge { to, phrase, character })
 }
 
-fn without_dead_ends(take nodes: List<Node>) -> List<Node> {
+pub fn without_dead_ends(take nodes: List<Node>) -> List<Node> {
   proved require nodes.size > 0 and not nodes[root].is_end and are_ranked(nodes)
   claim is_trim(result)
   claim every code: Code {

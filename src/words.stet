@@ -2,8 +2,9 @@
 
 import ./vocabulary
 
-// `start` counts bytes from the start of the transcript.
-pub data Word { text: Text, start: Size }
+// `start` counts bytes from the start of the transcript. In a conversation, `turn` says which one
+// that is: 0 for the first, 1 for the first reply, and so on.
+pub data Word { text: Text, start: Size, turn: Size = 0 }
 
 const opening_marks = ascii_set("\"'(")
 const closing_marks = ascii_set("\"').?!:")

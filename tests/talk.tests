@@ -14,3 +14,25 @@ pub fn open(talk: Conversation) -> Text {
     :too_many(_) => "(too many)"
   }
 }
+
+// The open codes after a reply, or else why it fails.
+pub fn after(talk: Conversation, reply: Str) -> Text {
+  next = talk.reply(reply) catch e {
+    return match e {
+      :not_understood(word) => "(not understood: {word.text})"
+      :leaves_no_code => "(no code)"
+    }
+  }
+
+  open(next)
+}
+
+// Each word of the only open code, with its turn and its role.
+pub fn roles(talk: Conversation) -> Text {
+  :one(only) = talk.open_codes() else panic("several codes are open")
+  List
+    .filled_by(only.words.size, at => {
+      "{only.words[at].turn}:{only.words[at].text}:{only.roles[at].name}"
+    })
+    .join(" ")
+}
