@@ -7,7 +7,7 @@ import ./differences
 import ./graph { Graph }
 import ./narrowing
 import ./questions { Question }
-import ./replies
+import ./replies { Reply }
 import ./search
 import ./shape { Shape }
 import ./turns { Effect, Telling, Turn }
@@ -42,15 +42,10 @@ pub fn Conversation.new(
   expected: Shape,
   options: Options = Options {},
 ) -> Conversation fails NoFit {
-  var said = dictation.read(transcript, options.fillers, expected.takes_whole_words)
-  open = graph.fit(edit said, expected)
-  if not open.has_path() { fail spelled.why_stuck(said, open.terms_reached) }
-  Conversation {
-    shape: expected,
-    options,
-    open,
-    first: Frozen.of(Telling { said, readings: open }),
-  }
+  first = Telling.new(transcript, expected, options.fillers)
+  open = first.readings
+  if not open.has_path() { fail spelled.why_stuck(first.said, open.terms_reached) }
+  Conversation { shape: expected, options, open, first: Frozen.of(first) }
 }
 
 // Reports the open codes as `parse` does.
@@ -96,8 +91,24 @@ pub fn Conversation.reply(self, transcript: Str) -> Conversation fails BadReply 
     return @after(said, :answered(question.position, heard.answers), kept)
   }
 
-  index = heard.unknown else fail :leaves_no_code
-  fail :not_understood(Word { ..said[index], turn: @later.size + 1 })
+  telling = Telling.new(transcript, @shape, @options.fillers)
+  kept = narrowing.also_in(@open, telling.readings)
+  if not kept.has_path() and @unknown_word(transcript, heard) is some(word) {
+    fail :not_understood(word)
+  }
+
+  @after(said, :repeated(telling), kept)
+}
+
+// Words that spell any code at all are understood, whether or not it has the shape.
+fn Conversation.unknown_word(self, transcript: Str, heard: Reply) -> Word? {
+  if heard.is_understood { return none }
+  var said = dictation.read(transcript, @options.fillers, @shape.takes_whole_words)
+  readings = graph.fit(edit said, shape.anything)
+  if readings.has_path() { return none }
+
+  words_read = max(heard.words_read, said.words_before(readings.terms_reached))
+  Word { ..said.words[min(words_read, said.words.size - 1)], turn: @later.size + 1 }
 }
 
 fn Conversation.after(self, said: [Word], take effect: Effect, take open: Graph) -> Conversation

@@ -8,8 +8,9 @@ import ./words { Word }
 // A choice that a reply picks, and the role of each of its words in doing so.
 pub data Answer { choice: Char?, roles: List<Role> }
 
-// `unknown` is the index of the word that wasn't understood, if the reply has no reading at all.
-pub data Reply { answers: List<Answer>, unknown: Size? }
+// It's understood if it has the form of an answer, even one that picks no choice. If it isn't,
+// `words_read` counts the words before the first that no reading gets past.
+pub data Reply { answers: List<Answer>, is_understood: Bool, words_read: Size }
 
 // `choices` are those of the question. There are none if there's no question.
 pub fn read(said: [Word], fillers: Fillers, choices: [Char?]) -> Reply {
@@ -19,6 +20,5 @@ pub fn read(said: [Word], fillers: Fillers, choices: [Char?]) -> Reply {
     Answer { choice, roles: candidates.as_choosing(saying.roles) }
   })
 
-  is_understood = not heard.sayings.is_empty() or heard.words_read == said.size
-  Reply { answers, unknown: if is_understood { none } else { heard.words_read } }
+  Reply { answers, is_understood: not heard.sayings.is_empty(), words_read: heard.words_read }
 }

@@ -14,9 +14,9 @@ pub spec fn are_codes_of(codes: [Text], nodes: [Node]) -> Bool {
 }
 
 // What may come next at some nodes: the end of the code, or a character that leads to more nodes.
-data Onward { can_end: Bool, targets: Map<u8, List<Size>> }
+pub data Onward { can_end: Bool, targets: Map<u8, List<Size>> }
 
-fn onward(graph: Graph, from: [Size]) -> Onward {
+pub fn onward(graph: Graph, from: [Size]) -> Onward {
   proved require is_trim(graph.nodes)
   claim result.follows(graph.nodes, from)
 

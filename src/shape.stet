@@ -36,6 +36,7 @@ pub fn Shape.email() -> Shape {
 }
 
 internal const one_character: Shape = Shape.new(".") catch e { panic("the pattern is valid: {e}") }
+internal const anything: Shape = Shape.new(".*") catch e { panic("the pattern is valid: {e}") }
 
 pub fn Shape.fits(self, code: Str) -> Bool {
   claim result == @describes(code.bytes)

@@ -3,16 +3,24 @@
 
 import ./candidates { Candidate, Role }
 import ./dictation { Dictation }
+import ./fillers { Fillers }
 import ./graph { Graph }
 import ./replies { Answer }
 import ./search
+import ./shape { Shape }
 import ./words { Word }
 
 // A saying of the whole code, and the graph of all that it can mean.
 pub data Telling { said: Dictation, readings: Graph }
 
+pub fn Telling.new(transcript: Str, shape: Shape, fillers: Fillers) -> Telling {
+  var said = dictation.read(transcript, fillers, shape.takes_whole_words)
+  readings = graph.fit(edit said, shape)
+  Telling { said, readings }
+}
+
 // What a reply did to the open codes.
-pub type Effect = answered(Size, List<Answer>)
+pub type Effect = answered(Size, List<Answer>) | repeated(Telling)
 
 pub data Turn { words: List<Word>, effect: Effect }
 
@@ -38,5 +46,6 @@ fn Turn.roles(self, code: Str) -> List<Role> {
       answers.first_where(answer => answer.choice == choice)?.roles
         else panic("the answer kept this code")
     }
+    :repeated(telling) => candidates.as_choosing(telling.candidate(code).roles)
   }
 }
