@@ -1,24 +1,132 @@
 // Reads a reply as an answer to a question.
 
-import ./candidates { Role }
+import ./candidates { Role, as_choosing }
 import ./fillers { Fillers }
-import ./picks
+import ./picks { Saying }
+import ./terms
 import ./words { Word }
 
 // A choice that a reply picks, and the role of each of its words in doing so.
 pub data Answer { choice: Char?, roles: List<Role> }
 
-// It's understood if it has the form of an answer, even one that picks no choice. If it isn't,
-// `words_read` counts the words before the first that no reading gets past.
-pub data Reply { answers: List<Answer>, is_understood: Bool, words_read: Size }
+pub data Reply {
+  answers: List<Answer> = [],
+  // It has the form of an answer, even if it picks no choice.
+  is_understood: Bool = false,
+  // The words before the first that no reading gets past.
+  words_read: Size = 0,
+}
+
+type Reader {
+  said: [Word],
+  keys: [Text],
+  fillers: read Fillers,
+  // The roles of the words up to the end of any "no" or "sorry" that the reply begins with.
+  apology: List<Role>,
+  found: Reply = Reply {},
+}
+
+// What's said before a "not", and what's said after it.
+data Contrast { wanted: List<Saying>, unwanted: List<Saying> }
 
 // `choices` are those of the question. There are none if there's no question.
 pub fn read(said: [Word], fillers: Fillers, choices: [Char?]) -> Reply {
-  heard = picks.read(said, fillers)
-  answers = choices.filter_map(choice => {
-    saying = try heard.sayings.first_where(each => each.pick.matches(choice))
-    Answer { choice, roles: candidates.as_choosing(saying.roles) }
-  })
+  keys = words.keys(said)
+  var reader = Reader { said, keys, fillers, apology: apology(keys, fillers) }
+  for at in nots(keys, reader.apology.size) {
+    if reader.contrast(at) is some(contrast) { reader.add_answers(contrast, choices) }
+  }
 
-  Reply { answers, is_understood: not heard.sayings.is_empty(), words_read: heard.words_read }
+  // Otherwise the "sorry" of "the letter, not B, sorry, P" could take back all that's before it.
+  if not reader.found.is_understood { reader.add_plain_answers(choices) }
+  take reader.found
+}
+
+fn apology(keys: [Text], fillers: Fillers) -> List<Role> {
+  var roles = List<Role>()
+  while roles.size < keys.size {
+    at = roles.size
+    filler_end = fillers.ends_from(keys, at).max() else at
+    if correction_end(keys, at) is some(end) and end >= filler_end {
+      roles.grow_to(end, :correction)
+    } else if filler_end > at {
+      roles.grow_to(filler_end, :filler)
+    } else if keys[at] == "oh" and correction_end(keys, at + 1) is not none {
+      roles.push(:taken_back)
+    } else {
+      break
+    }
+  }
+
+  last = roles.find_last_where(role => role == :correction) else return []
+  roles.truncate(last + 1)
+  roles
+}
+
+fn correction_end(keys: [Text], at: Size) -> Size? {
+  term = try terms.known_term(keys, at)
+  if term.is_correction() { term.end() } else { none }
+}
+
+// The others are left to be clues, fillers or slips, since trying them all would take quadratic
+// time.
+fn nots(keys: [Text], from: Size) -> List<Size> {
+  all = terms.indexes(from, keys.size).filter(at => keys[at] == "not")
+  if all.size > 2 { [all[0], all[all.size - 1]] } else { all }
+}
+
+fn Reader.hear(edit self, from: Size, to: Size) -> List<Saying> {
+  heard = picks.read(@said[from..to], @fillers)
+  @found.words_read = max(@found.words_read, from + heard.words_read)
+  heard.sayings
+}
+
+// Reads the rest of the reply, unless it starts again, which takes back what came before too.
+fn Reader.hear_rest(edit self, from: Size) -> List<Saying> {
+  starts_again = any at in from..@keys.size { terms.known_term(@keys, at)?.sense == :restart }
+  if starts_again { [] } else { @hear(from, @said.size) }
+}
+
+fn Reader.contrast(edit self, not_at: Size) -> Contrast? {
+  wanted = @hear(@apology.size, not_at)
+  if wanted.is_empty() { return none }
+  unwanted = @hear_rest(not_at + 1)
+  if unwanted.is_empty() { return none }
+  @found.is_understood = true
+  Contrast { wanted, unwanted }
+}
+
+fn saying_of(choice: Char?, sayings: [Saying]) -> read Saying? {
+  sayings.first_where(saying => saying.pick.matches(choice))
+}
+
+fn Reader.add_plain_answers(edit self, choices: [Char?]) {
+  sayings = @hear(0, @said.size)
+  @found.is_understood = not sayings.is_empty()
+  for choice in choices {
+    saying = saying_of(choice, sayings) else continue
+    @found.answers.push(Answer { choice, roles: as_choosing(saying.roles) })
+  }
+}
+
+// It's only an answer if what follows "not" is another choice.
+fn Reader.add_answers(edit self, contrast: Contrast, choices: [Char?]) {
+  refusals = contrast.unwanted.filter(saying => choices.any(choice => saying.pick.matches(choice)))
+  wanted = choices.filter(choice => saying_of(choice, contrast.wanted) is not none)
+  var kept = wanted.filter(choice => refusals.any(saying => not saying.pick.matches(choice)))
+
+  // The "B" of "capital B, not B" is the other one.
+  if kept.is_empty()
+      and choices.any(
+        choice => not wanted.has(choice) and saying_of(choice, refusals) is not none
+      ) {
+    kept = wanted
+  }
+
+  for choice in kept {
+    saying = saying_of(choice, contrast.wanted) else panic("each choice that's kept was wanted")
+    refusal = refusals.first_where(each => not each.pick.matches(choice)) else refusals[0]
+    roles = @apology + as_choosing(saying.roles) + [:choosing] + as_choosing(refusal.roles)
+    @found.answers.push(Answer { choice, roles })
+  }
 }

@@ -87,7 +87,7 @@ fn term_at(words: [Word], keys: [Text], at: Size, takes_whole_words: Bool) -> Te
 }
 
 // Returns the longest entry of the vocabulary that starts at a word.
-fn known_term(keys: [Text], at: Size) -> Term? {
+pub fn known_term(keys: [Text], at: Size) -> Term? {
   for size in reverse 1..min(vocabulary.longest_entry, keys.size - at) + 1 {
     entry = vocabulary.find(keys[at..at + size].join(" ")) else continue
     readings = entry.readings.map(text => Reading { text, manner: :named })

@@ -82,3 +82,54 @@ test "a word that isn't understood comes with its turn and its place in the repl
     turn: 2,
   })
 }
+
+test "an answer may rule another choice out" {
+  talk = start("one two three, sorry, four five", `\d{3,4}`)
+  expect open(talk) == "1245 145"
+  expect after(talk, "two, not four") == "1245"
+  expect after(talk, "four, not two") == "145"
+  expect after(talk, "the number, not two") == "145"
+  expect after(talk, "no, two, not four") == "1245"
+  expect after(talk, "two, not two") == "(no code)"
+  expect after(talk, "two, not banana") == "(not understood: banana)"
+  expect after(talk, "no, banana, not two") == "(not understood: banana)"
+  expect after(talk, "two, not") == "(not understood: not)"
+  expect after(talk, "not four") == "(not understood: not)"
+  expect after(talk, "no, two") == "(not understood: no)"
+}
+
+// The choices are B, P, b and p.
+fn after_not(reply: Str) -> Text {
+  after(start("capital a, sorry, B as in Paul", `[A-Za-z]`), reply)
+}
+
+test after_not {
+  "B as in Paul, not B"            => "P p"
+  "B, not B as in Paul"            => "B b"
+  "bravo, not capital"             => "b"
+  "capital B, not B"               => "B"
+  "capital, not P"                 => "B"
+  "the letter, not lowercase P"    => "B P b"
+  "the letter, not B, sorry, P"    => "B b"
+  "P, not B, start again, capital" => "B P"
+}
+
+test "\"oh\" on either side of \"not\" is the choice that's left for it" {
+  talk = start("K oh", `[A-Z0-9]+`)
+  expect after(talk, "oh, not zero") == "KO"
+  expect after(talk, "zero, not oh") == "K0"
+  expect after(talk, "oh, not the letter") == "K0"
+  expect after(talk, "oh, not oh") == "K0 KO"
+}
+
+test "\"not\" may also be a clue or a filler" {
+  expect after(start("N as in Mary", `[A-Z]`), "N as in not, not M") == "N"
+  expect after(start("N as in Mary", `[A-Z]`), "M, not N as in not") == "M"
+  expect after(start("F for five", `[A-Z0-9]+`, ["not"]), "nothing, not four") == "F"
+}
+
+test "the words of an answer with \"not\" are accounted for" {
+  expect roles(start("oh", `[A-Z0-9]`, ["um"]).reply("um, oh no, zero, um, not oscar"))
+    == "0:oh:spelling 1:um:filler 1:oh:taken_back 1:no:correction 1:zero:choosing 1:um:filler "
+      + "1:not:choosing 1:oscar:choosing"
+}
