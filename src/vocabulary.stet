@@ -209,6 +209,22 @@ const digit_plurals: List<(Text, Text)> = [
   ("nine", "nines"),
 ]
 
+// A place in a code. Its index counts from 0.
+pub type Ordinal = nth(Size) | last
+
+// These have a meaning only in a reply, so they aren't among the entries.
+const ordinal_names: List<Text> = [
+  "first, 1st", "second, 2nd", "third, 3rd", "fourth, 4th", "fifth, 5th", "sixth, 6th",
+  "seventh, 7th", "eighth, 8th", "ninth, 9th", "tenth, 10th", "eleventh, 11th", "twelfth, 12th",
+  "thirteenth, 13th", "fourteenth, 14th", "fifteenth, 15th", "sixteenth, 16th", "seventeenth, 17th",
+  "eighteenth, 18th", "nineteenth, 19th", "twentieth, 20th",
+]
+
+pub fn ordinal(key: Str) -> Ordinal? {
+  if key == "last" { return :last }
+  :nth(try ordinal_names.find_where(names => names.split_text(", ").has(key)))
+}
+
 // These are everyday words, as are the alphabets and the names of letters. The package's own spoken
 // form depends on the usual names of digits, marks and cases not being among them.
 const everyday_words = "and, ate, bang, big, cap, dollar, fife, for, fore, letter, little, lower, "
