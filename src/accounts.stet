@@ -13,7 +13,7 @@ pub fn accounts_for(candidate: Candidate, said: [Word], fillers: Fillers) -> Boo
 
   roles = candidate.roles
   (every index, role in roles { is_behind[index] == (role == :spelling) })
-    and not roles.has(:choosing)
+    and not roles.any(role => role is :choosing | :replaced)
     and are_in_order(candidate.characters)
     and are_whole_phrases(roles, said, fillers)
     and are_corrections_in_place(roles)
@@ -32,6 +32,7 @@ pub fn accounts_for_turns(candidate: Candidate, turns: [List<Word>], fillers: Fi
     roles = candidate.roles[start..end]
     if said[start..end] != spoken.map(word => Word { ..word, turn })
         or (turn == 0 and roles.has(:choosing))
+        or (turn == turns.size - 1 and roles.has(:replaced))
         or not are_whole_phrases(roles, spoken, fillers)
         or not lead_to_corrections(roles) {
       return false
@@ -79,7 +80,7 @@ fn are_whole_phrases(roles: [Role], said: [Word], fillers: Fillers) -> Bool {
     run_words = said[start..start + run.size]
     start += run.size
     is_whole = match run[0] {
-      :spelling | :taken_back | :choosing => true
+      :spelling | :taken_back | :choosing | :replaced => true
       :filler => is_made_of(words.keys(run_words), (keys, at) => fillers.ends_from(keys, at))
       :correction => is_made_of(words.keys(run_words), correction_ends)
       :letter_case => sense_of(words.keys(run_words)) is some(:whole_case(_))

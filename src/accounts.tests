@@ -140,6 +140,7 @@ test "the check of a conversation refuses a reply's word that's dropped or mispl
   expect accepts_turns([:spelling, :filler, :taken_back, :correction, :choosing])
   expect not accepts_turns([:spelling, :filler, :taken_back, :correction, :choosing], reply_turn: 0)
   expect not accepts_turns([:spelling, :filler, :taken_back, :correction])
+  expect not accepts_turns([:spelling, :filler, :taken_back, :correction, :replaced])
   expect not accepts_turns([:spelling, :filler, :filler, :correction, :choosing])
   expect not accepts_turns([:spelling, :filler, :taken_back, :correction, :taken_back])
   expect not accepts_turns([:spelling, :filler, :taken_back, :correction, :spelling])

@@ -16,6 +16,7 @@ pub type Role =
   | correction   // Such as "sorry".
   | taken_back   // By the next correction.
   | choosing     // It's in a reply, and says which codes to keep or which character to change.
+  | replaced     // All the characters that it spelled were changed by later replies.
 
 pub data Candidate {
   text: Text,
@@ -39,6 +40,13 @@ pub fn Candidate.turn_behind(self, position: Size) -> Size {
   require position < @characters.size
 
   @words[@characters[position].words[0]].turn
+}
+
+// The old character's words still spell any others that they said, as "double seven" may.
+internal fn Candidate.replace(edit self, position: Size, take character: Character) {
+  old_words = replace(edit @characters[position], character).words
+  if @characters.any(other => other.words == old_words) { return }
+  for word in old_words { @roles[word] = :replaced }
 }
 
 // The roles of some words whose characters only serve to choose, and go in no code.

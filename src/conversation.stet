@@ -2,6 +2,7 @@
 
 import ../spelled { NoFit, Options, Parsed }
 import ./accounts
+import ./changes { Revision }
 import ./dictation
 import ./differences
 import ./graph { Graph }
@@ -24,7 +25,7 @@ pub type Conversation {
 }
 
 // Why a reply can't be used. A word that's named is the first that no reading gets past.
-pub type BadReply = not_understood(Word) | leaves_no_code
+pub type BadReply = not_understood(Word) | leaves_no_code | too_many_to_correct
 
 // This leaves the word out, since it may be part of a private code and messages get logged.
 BadReply is Shown {
@@ -32,6 +33,7 @@ BadReply is Shown {
     match self {
       :not_understood(word) => "the word at byte {word.start} of the reply wasn't understood"
       :leaves_no_code => "the reply leaves no code open"
+      :too_many_to_correct => "too many codes are open for a correction by place"
     }
   }
 }
@@ -53,7 +55,7 @@ pub fn Conversation.open_codes(self) -> Parsed {
   codes =
     search.codes(@open, @options.max_candidates) else return :too_many(search.differences(@open))
 
-  found = codes.map(code => turns.candidate(code, @first.value, @later))
+  found = codes.map(code => turns.candidate(code, @first.value, @later, @shape))
   spoken = @words_by_turn()
   for candidate in found {
     if not accounts.accounts_for_turns(candidate, spoken, @options.fillers) {
@@ -93,6 +95,21 @@ pub fn Conversation.reply(self, transcript: Str) -> Conversation fails BadReply 
 
   telling = Telling.new(transcript, @shape, @options.fillers)
   kept = narrowing.also_in(@open, telling.readings)
+  if not heard.corrections.is_empty() {
+    codes = search.codes(@open, @options.max_candidates) else fail :too_many_to_correct
+    repeated = Set.of(search.codes(kept, codes.size) else panic("a repeat adds no code"))
+    revisions = codes.map(code => {
+      Revision {
+        code,
+        changes: changes.to_code(code, heard.corrections),
+        is_repeated: repeated.has(code),
+      }
+    })
+
+    results = changes.apply(revisions, @shape)
+    return @after(said, :corrected(heard.corrections, revisions, telling), results)
+  }
+
   if not kept.has_path() and @unknown_word(transcript, heard) is some(word) {
     fail :not_understood(word)
   }

@@ -1,8 +1,10 @@
-// Reads a reply as an answer to a question.
+// Reads a reply as an answer to a question, or as a correction by place.
 
 import ./candidates { Role, as_choosing }
+import ./changes { Correction }
 import ./fillers { Fillers }
 import ./picks { Saying }
+import ./places
 import ./terms
 import ./words { Word }
 
@@ -11,7 +13,8 @@ pub data Answer { choice: Char?, roles: List<Role> }
 
 pub data Reply {
   answers: List<Answer> = [],
-  // It has the form of an answer, even if it picks no choice.
+  corrections: List<Correction> = [],
+  // It has the form of a correction or an answer, even if it picks no choice.
   is_understood: Bool = false,
   // The words before the first that no reading gets past.
   words_read: Size = 0,
@@ -33,11 +36,13 @@ data Contrast { wanted: List<Saying>, unwanted: List<Saying> }
 pub fn read(said: [Word], fillers: Fillers, choices: [Char?]) -> Reply {
   keys = words.keys(said)
   var reader = Reader { said, keys, fillers, apology: apology(keys, fillers) }
+  reader.add_placed_corrections()
   for at in nots(keys, reader.apology.size) {
     if reader.contrast(at) is some(contrast) { reader.add_answers(contrast, choices) }
   }
 
-  // Otherwise the "sorry" of "the letter, not B, sorry, P" could take back all that's before it.
+  // Otherwise the "sorry" of "the first letter is B, sorry, P" could take back all that's before
+  // it.
   if not reader.found.is_understood { reader.add_plain_answers(choices) }
   take reader.found
 }
@@ -77,8 +82,12 @@ fn nots(keys: [Text], from: Size) -> List<Size> {
 
 fn Reader.hear(edit self, from: Size, to: Size) -> List<Saying> {
   heard = picks.read(@said[from..to], @fillers)
-  @found.words_read = max(@found.words_read, from + heard.words_read)
+  @note_words_read(from + heard.words_read)
   heard.sayings
+}
+
+fn Reader.note_words_read(edit self, count: Size) {
+  @found.words_read = max(@found.words_read, count)
 }
 
 // Reads the rest of the reply, unless it starts again, which takes back what came before too.
@@ -128,5 +137,17 @@ fn Reader.add_answers(edit self, contrast: Contrast, choices: [Char?]) {
     refusal = refusals.first_where(each => not each.pick.matches(choice)) else refusals[0]
     roles = @apology + as_choosing(saying.roles) + [:choosing] + as_choosing(refusal.roles)
     @found.answers.push(Answer { choice, roles })
+  }
+}
+
+fn Reader.add_placed_corrections(edit self) {
+  heard = places.read(@keys[@apology.size..], @fillers)
+  if heard.words_read > 0 { @note_words_read(@apology.size + heard.words_read) }
+  named = heard.named else return
+  for saying in @hear_rest(@apology.size + named.roles.size) {
+    :character(glyph) = saying.pick else continue
+    roles = @apology + named.roles + saying.roles
+    @found.corrections.push(Correction { place: named.place, glyph, roles })
+    @found.is_understood = true
   }
 }

@@ -21,6 +21,7 @@ pub fn after(talk: Conversation, reply: Str) -> Text {
     return match e {
       :not_understood(word) => "(not understood: {word.text})"
       :leaves_no_code => "(no code)"
+      :too_many_to_correct => "(refused)"
     }
   }
 
@@ -35,4 +36,10 @@ pub fn roles(talk: Conversation) -> Text {
       "{only.words[at].turn}:{only.words[at].text}:{only.roles[at].name}"
     })
     .join(" ")
+}
+
+// The turn and the words behind each character of the only open code.
+pub fn behind(talk: Conversation) -> List<Text> {
+  :one(only) = talk.open_codes() else panic("several codes are open")
+  List.filled_by(only.text.size, at => "{only.turn_behind(at)}:{only.words_behind(at)}")
 }

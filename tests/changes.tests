@@ -1,0 +1,99 @@
+// Corrections by place.
+
+import spelled { Conversation, Options, Shape }
+import ./talk { after, behind, open, roles, start }
+
+fn corrected(reply: Str) -> Text {
+  after(start("K L four five six seven eight", `[A-Z]{2}\d{5}`, ["um"]), reply)
+}
+
+test corrected {
+  "no, the second letter is M as in Mary"       => "KM45678"
+  "the 2nd digit is oh"                         => "KL40678"
+  "the last number is nine"                     => "KL45679"
+  "Oh, sorry. The third character is, um, 1."   => "KL15678"
+  "um, no, um, I mean the last letter is bravo" => "KB45678"
+  "the second letter is M, sorry, N"            => "KN45678"
+  "the second letter is B as in Paul"           => "KB45678 KP45678"
+  "the second letter is L"                      => "KL45678"
+  "the first character is five"                 => "(no code)"
+  "the third letter is B"                       => "(no code)"
+  "the first letter is lowercase B"             => "(no code)"
+  "the second letter is banana"                 => "(not understood: banana)"
+  "the second letter is M N"                    => "(not understood: N)"
+  "the second letter is M please"               => "(not understood: please)"
+  "the second letter is nothing"                => "(not understood: nothing)"
+  "the second letter is"                        => "(not understood: is)"
+  "no, the second thing is M"                   => "(not understood: thing)"
+  "well, the second letter is M"                => "(not understood: well)"
+}
+
+test "a correction is applied to every open code, and gives each result once" {
+  talk = start("B as in Paul, oh, four", `[A-Z0-9]{3}`)
+  expect after(talk, "the first character is D") == "D04 DO4"
+  expect after(talk, "the second letter is Q") == "BQ4 PQ4"
+  expect after(talk, "the first digit is nine") == "B94 BO9 P94 PO9"
+}
+
+test "a slip in a correction doesn't make it an answer" {
+  talk = start("B as in Paul, oh, four", `[A-Z0-9]{3}`)
+  expect after(talk, "the last character is D, sorry, P") == "B0P BOP P0P POP"
+  expect after(talk, "the last character is D, start again, P") == "P04 PO4"
+}
+
+test "a correction is refused while too many codes are open to list" {
+  expect after(start("oh ".repeat(40), `[A-Z0-9]{40}`), "the first character is K") == "(refused)"
+
+  talk = Conversation.new("oh oh", Shape.new(`[A-Z0-9]+`), Options { max_candidates: 2 })
+  expect after(talk, "the last character is K") == "(refused)"
+  expect after(talk.reply("zero"), "the last character is K") == "0K"
+}
+
+test "a correction may open too many codes to list" {
+  talk = Conversation.new("oh one", Shape.new(`[A-Z0-9]+`), Options { max_candidates: 2 })
+    .reply("the last character is oh")
+  expect open(talk) == "(too many)"
+  expect behind(talk.reply("oscar").reply("zero")) == ["0:oh", "1:oh"]
+}
+
+test "the new letter's case is settled as in a transcript, and the others keep theirs" {
+  talk = start("a b, all caps", `[A-Za-z]+`)
+  expect after(talk, "the second letter is C") == "Ac"
+  expect after(talk, "the second letter is capital C") == "AC"
+  expect after(start("one two", `[a-z]\d|[A-Z]\d|\d\d`), "the first digit is B") == "B2 b2"
+}
+
+test "a corrected address still has single dots" {
+  talk = Conversation.new("jo at x dot com", Shape.email())
+  expect after(talk, "the last letter is nancy") == "jo@x.con"
+  expect after(talk, "the fourth letter is dot") == "(no code)"
+}
+
+test "a corrected character has the reply's words, and the others keep theirs" {
+  talk = start("K L four five six seven eight", `[A-Z]{2}\d{5}`)
+  expect behind(talk.reply("no, the second letter is M as in Mary"))
+    == ["0:K", "1:M as in Mary", "0:four", "0:five", "0:six", "0:seven", "0:eight"]
+}
+
+test "words are only replaced once all their characters are" {
+  once = start("double seven", `\d+`).reply("no, first digit is one")
+  expect behind(once) == ["1:one", "0:double seven"]
+
+  thrice = once.reply("last digit is two").reply("one two").reply("1st digit is three")
+  expect open(thrice) == "32" and behind(thrice) == ["4:three", "2:two"]
+  expect roles(thrice)
+    == "0:double:replaced 0:seven:replaced "
+      + "1:no:correction 1:first:choosing 1:digit:choosing 1:is:choosing 1:one:replaced "
+      + "2:last:choosing 2:digit:choosing 2:is:choosing 2:two:spelling 3:one:choosing 3:two:choosing "
+      + "4:1st:choosing 4:digit:choosing 4:is:choosing 4:three:spelling"
+}
+
+test "a reply that's both a correction and a repeat opens the codes of both" {
+  talk = Conversation.new("first letter is B", Shape.new(`[a-z]+`, whole_words: true))
+  expect open(talk) == "firstletterisb"
+
+  both = talk.reply("first letter is B")
+  expect open(both) == "birstletterisb firstletterisb"
+  expect behind(both.reply("bravo"))[0] == "1:B"
+  expect behind(both.reply("foxtrot"))[0] == "0:first"
+}
