@@ -5,12 +5,16 @@ import ./candidates { Role }
 import ./corrections { skipping }
 import ./graph { Graph }
 import ./phrases { Glyph, Phrase }
+import ./picks { Pick }
 import ./places { Place }
 import ./search
 import ./shape { Shape }
 
+// Which character to change: the one at a place, or any one that's what was said after "not".
+pub type Target = at(Place) | instead_of(Glyph)
+
 // One reading of a reply. The words that say the new character are `:spelling`.
-pub data Correction { place: Place, glyph: Glyph, roles: List<Role> }
+pub data Correction { target: Target, glyph: Glyph, roles: List<Role> }
 
 // `correction` is an index into the reply's corrections.
 pub data Change { position: Size, glyph: Glyph, correction: Size }
@@ -21,11 +25,27 @@ pub data Revision { code: Text, changes: List<Change>, is_repeated: Bool }
 pub fn to_code(code: Str, readings: [Correction]) -> List<Change> {
   var found = List<Change>()
   for correction, reading in readings {
-    position = reading.place.position_in(code) else continue
-    found.push(Change { position, glyph: reading.glyph, correction })
+    match reading.target {
+      :at(place) => if place.position_in(code) is some(position) {
+        found.push(Change { position, glyph: reading.glyph, correction })
+      }
+      :instead_of(unwanted) => for position, character in code.bytes {
+        if not Pick.character(unwanted).matches(Char(character)) { continue }
+        glyph = other_than(character, reading.glyph) else continue
+        found.push(Change { position, glyph, correction })
+      }
+    }
   }
 
   found
+}
+
+// "oh, not zero" doesn't leave a 0 as it is. With no case said, the same letter is another
+// character only if it's a capital that becomes lower case.
+fn other_than(character: u8, glyph: Glyph) -> Glyph? {
+  if glyph.character != character.lower_ascii() { return glyph }
+  cased = Glyph { ..glyph, case: glyph.case else :lower }
+  if character.is_letter() and cased != exactly(character) { cased } else { none }
 }
 
 // Returns the graph of all the results that fit the shape.

@@ -86,7 +86,7 @@ pub fn Conversation.reply(self, transcript: Str) -> Conversation fails BadReply 
   said = words.split(transcript)
   asked = @question()
   choices = (asked?.choices else []).map(choice => choice.character)
-  heard = replies.read(said, @options.fillers, choices)
+  heard = replies.read(said, @options.fillers, @shape.takes_whole_words, choices)
   if asked is some(question) and not heard.answers.is_empty() {
     picked = heard.answers.map(answer => answer.choice)
     kept = narrowing.with_choice(@open, question.position, picked)

@@ -33,12 +33,17 @@ type Reader {
 data Contrast { wanted: List<Saying>, unwanted: List<Saying> }
 
 // `choices` are those of the question. There are none if there's no question.
-pub fn read(said: [Word], fillers: Fillers, choices: [Char?]) -> Reply {
+pub fn read(said: [Word], fillers: Fillers, takes_whole_words: Bool, choices: [Char?]) -> Reply {
   keys = words.keys(said)
   var reader = Reader { said, keys, fillers, apology: apology(keys, fillers) }
   reader.add_placed_corrections()
   for at in nots(keys, reader.apology.size) {
-    if reader.contrast(at) is some(contrast) { reader.add_answers(contrast, choices) }
+    if reader.contrast(at, false) is some(contrast) { reader.add_answers(contrast, choices) }
+
+    // With whole words, "john, not tom" is about two names, and mustn't turn a t into a j.
+    if reader.contrast(at, takes_whole_words) is some(contrast) {
+      reader.add_replacements(contrast)
+    }
   }
 
   // Otherwise the "sorry" of "the first letter is B, sorry, P" could take back all that's before
@@ -80,8 +85,8 @@ fn nots(keys: [Text], from: Size) -> List<Size> {
   if all.size > 2 { [all[0], all[all.size - 1]] } else { all }
 }
 
-fn Reader.hear(edit self, from: Size, to: Size) -> List<Saying> {
-  heard = picks.read(@said[from..to], @fillers)
+fn Reader.hear(edit self, from: Size, to: Size, takes_whole_words: Bool = false) -> List<Saying> {
+  heard = picks.read(@said[from..to], @fillers, takes_whole_words)
   @note_words_read(from + heard.words_read)
   heard.sayings
 }
@@ -91,15 +96,15 @@ fn Reader.note_words_read(edit self, count: Size) {
 }
 
 // Reads the rest of the reply, unless it starts again, which takes back what came before too.
-fn Reader.hear_rest(edit self, from: Size) -> List<Saying> {
+fn Reader.hear_rest(edit self, from: Size, takes_whole_words: Bool = false) -> List<Saying> {
   starts_again = any at in from..@keys.size { terms.known_term(@keys, at)?.sense == :restart }
-  if starts_again { [] } else { @hear(from, @said.size) }
+  if starts_again { [] } else { @hear(from, @said.size, takes_whole_words) }
 }
 
-fn Reader.contrast(edit self, not_at: Size) -> Contrast? {
-  wanted = @hear(@apology.size, not_at)
+fn Reader.contrast(edit self, not_at: Size, takes_whole_words: Bool) -> Contrast? {
+  wanted = @hear(@apology.size, not_at, takes_whole_words)
   if wanted.is_empty() { return none }
-  unwanted = @hear_rest(not_at + 1)
+  unwanted = @hear_rest(not_at + 1, takes_whole_words)
   if unwanted.is_empty() { return none }
   @found.is_understood = true
   Contrast { wanted, unwanted }
@@ -135,9 +140,23 @@ fn Reader.add_answers(edit self, contrast: Contrast, choices: [Char?]) {
   for choice in kept {
     saying = saying_of(choice, contrast.wanted) else panic("each choice that's kept was wanted")
     refusal = refusals.first_where(each => not each.pick.matches(choice)) else refusals[0]
-    roles = @apology + as_choosing(saying.roles) + [:choosing] + as_choosing(refusal.roles)
-    @found.answers.push(Answer { choice, roles })
+    @found.answers.push(Answer { choice, roles: as_choosing(@roles_around_not(saying, refusal)) })
   }
+}
+
+fn Reader.add_replacements(edit self, contrast: Contrast) {
+  for wanted in contrast.wanted {
+    :character(glyph) = wanted.pick else continue
+    for unwanted in contrast.unwanted {
+      :character(replaced) = unwanted.pick else continue
+      roles = @roles_around_not(wanted, unwanted)
+      @found.corrections.push(Correction { target: :instead_of(replaced), glyph, roles })
+    }
+  }
+}
+
+fn Reader.roles_around_not(self, wanted: Saying, unwanted: Saying) -> List<Role> {
+  @apology + wanted.roles + [:choosing] + as_choosing(unwanted.roles)
 }
 
 fn Reader.add_placed_corrections(edit self) {
@@ -147,7 +166,7 @@ fn Reader.add_placed_corrections(edit self) {
   for saying in @hear_rest(@apology.size + named.roles.size) {
     :character(glyph) = saying.pick else continue
     roles = @apology + named.roles + saying.roles
-    @found.corrections.push(Correction { place: named.place, glyph, roles })
+    @found.corrections.push(Correction { target: :at(named.place), glyph, roles })
     @found.is_understood = true
   }
 }

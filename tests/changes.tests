@@ -97,3 +97,60 @@ test "a reply that's both a correction and a repeat opens the codes of both" {
   expect behind(both.reply("bravo"))[0] == "1:B"
   expect behind(both.reply("foxtrot"))[0] == "0:first"
 }
+
+test "\"nine, not eight\" replaces any one 8" {
+  talk = start("eight one eight", `\d{3}`)
+  expect after(talk, "nine, not eight") == "819 918"
+  expect after(talk, "sorry, nine, not eight") == "819 918"
+  expect after(talk, "nine, not seven") == "(no code)"
+  expect after(talk, "B, not eight") == "(no code)"
+  expect after(talk, "nine, not seven, sorry, one") == "898"
+
+  settled = talk.reply("nine, not eight").reply("nine")
+  expect open(settled) == "918" and behind(settled) == ["1:nine", "0:one", "0:eight"]
+  expect roles(settled)
+    == "0:eight:replaced 0:one:spelling 0:eight:spelling "
+      + "1:nine:spelling 1:not:choosing 1:eight:choosing 2:nine:choosing"
+}
+
+test "it's an answer if both are choices, and otherwise a correction" {
+  talk = start("eight one eight", `\d{3}`).reply("nine, not eight")
+  expect after(talk, "nine, not eight") == "918"
+  expect after(talk, "nine, not one") == "899 998"
+  expect after(talk, "five, not eight") == "519 915"
+  expect after(start("oh ".repeat(40), `[A-Z0-9]{40}`), "K, not zero") == "(refused)"
+}
+
+test "the old letter matches either case unless its case is said" {
+  talk = start("capital b, b", `[A-Za-z]+`)
+  expect after(talk, "D, not B") == "Bd db"
+  expect after(talk, "D, not capital B") == "db"
+  expect after(talk, "capital D, not lowercase B") == "BD"
+}
+
+test "a correction with \"not\" has to change the character" {
+  talk = start("zero, oscar", `[A-Z0-9]+`)
+  expect after(talk, "oh, not zero") == "OO"
+  expect after(talk, "zero, not oh") == "00"
+  expect after(talk, "zero, not zero") == "(no code)"
+  expect after(start("capital b, b", `[A-Za-z]+`), "capital B, not B") == "BB"
+  expect after(start("capital b, b", `[A-Za-z]+`), "B, not B") == "bb"
+}
+
+test "a name in an address isn't taken for its initial" {
+  talk = Conversation.new("tom at x dot org", Shape.email())
+  expect after(talk, "john, not tom") == "(no code)"
+  expect after(talk, "D as in david, not tango") == "dom@x.org"
+}
+
+test "a reply with \"not\" may be a repeat too" {
+  talk = start("nine eight", `\d+`, ["not"])
+  expect after(talk, "nine, not eight") == "98 99"
+}
+
+test "a corrected letter has the words that gave it its case" {
+  talk = start("one", `[A-Za-z0-9]`).reply("capital a, sorry, b, not one")
+  expect open(talk) == "B b"
+  expect behind(talk.reply("capital")) == ["1:capital b"]
+  expect behind(talk.reply("lowercase")) == ["1:b"]
+}
