@@ -3,12 +3,11 @@
 import ../spelled { NoFit, Options, Parsed }
 import ./accounts
 import ./changes { Revision }
-import ./dictation
 import ./differences
 import ./graph { Graph }
 import ./narrowing
 import ./questions { Question }
-import ./replies { Reply }
+import ./replies
 import ./search
 import ./shape { Shape }
 import ./turns { Effect, Telling, Turn }
@@ -110,22 +109,12 @@ pub fn Conversation.reply(self, transcript: Str) -> Conversation fails BadReply 
     return @after(said, :corrected(heard.corrections, revisions, telling), results)
   }
 
-  if not kept.has_path() and @unknown_word(transcript, heard) is some(word) {
-    fail :not_understood(word)
+  if not kept.has_path()
+      and heard.unknown_word(said, @options.fillers, @shape.takes_whole_words) is some(word) {
+    fail :not_understood(Word { ..word, turn: @later.size + 1 })
   }
 
   @after(said, :repeated(telling), kept)
-}
-
-// Words that spell any code at all are understood, whether or not it has the shape.
-fn Conversation.unknown_word(self, transcript: Str, heard: Reply) -> Word? {
-  if heard.is_understood { return none }
-  var said = dictation.read(transcript, @options.fillers, @shape.takes_whole_words)
-  readings = graph.fit(edit said, shape.anything)
-  if readings.has_path() { return none }
-
-  words_read = max(heard.words_read, said.words_before(readings.terms_reached))
-  Word { ..said.words[min(words_read, said.words.size - 1)], turn: @later.size + 1 }
 }
 
 fn Conversation.after(self, said: [Word], take effect: Effect, take open: Graph) -> Conversation

@@ -2,9 +2,12 @@
 
 import ./candidates { Role, as_choosing }
 import ./changes { Correction }
+import ./dictation
 import ./fillers { Fillers }
+import ./graph
 import ./picks { Saying }
 import ./places
+import ./shape
 import ./terms
 import ./words { Word }
 
@@ -18,6 +21,28 @@ pub data Reply {
   is_understood: Bool = false,
   // The words before the first that no reading gets past.
   words_read: Size = 0,
+  // The words up to the end of any "no" or "sorry" that it begins with.
+  apology_size: Size = 0,
+}
+
+// Returns the word that wasn't understood, if the reply is no answer, correction or whole code.
+// Words that spell any code at all are understood, whether or not it has the shape.
+pub fn Reply.unknown_word(self, said: [Word], fillers: Fillers, takes_whole_words: Bool) -> Word? {
+  if @is_understood { return none }
+  var stuck = max(@words_read, try stuck_at(said, fillers, takes_whole_words))
+
+  // In "sorry, banana", the fault isn't with the "sorry".
+  if @apology_size > 0 and stuck_at(said[@apology_size..], fillers, takes_whole_words) is some(at) {
+    stuck = max(stuck, @apology_size + at)
+  }
+
+  said[min(stuck, said.size - 1)]
+}
+
+fn stuck_at(said: [Word], fillers: Fillers, takes_whole_words: Bool) -> Size? {
+  var whole = dictation.of_words(said, fillers, takes_whole_words)
+  readings = graph.fit(edit whole, shape.anything)
+  if readings.has_path() { none } else { whole.words_before(readings.terms_reached) }
 }
 
 type Reader {
@@ -49,7 +74,7 @@ pub fn read(said: [Word], fillers: Fillers, takes_whole_words: Bool, choices: [C
   // Otherwise the "sorry" of "the first letter is B, sorry, P" could take back all that's before
   // it.
   if not reader.found.is_understood { reader.add_plain_answers(choices) }
-  take reader.found
+  Reply { ..reader.found, apology_size: reader.apology.size }
 }
 
 fn apology(keys: [Text], fillers: Fillers) -> List<Role> {

@@ -48,6 +48,7 @@ test "an unknown word is named even if the shape gives out before it" {
   expect after(talk, "seven zero four four banana") == "(not understood: banana)"
   expect after(talk, "papa zero double") == "(not understood: double)"
   expect after(talk, "no, papa zero four") == "(not understood: no)"
+  expect after(talk, "sorry, papa banana") == "(not understood: banana)"
 }
 
 test "a repeat's words are accounted for, and the characters keep theirs" {
