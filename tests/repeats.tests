@@ -64,3 +64,9 @@ test "repeats of a code that can be read in many ways don't pile up" {
   for _ in 0..20 { talk = talk.reply(said) }
   expect first is :too_many(_) and talk.open_codes() == first
 }
+
+test "a repeat in which it's hard to tell how far each code has got doesn't take exponential time" {
+  said = "oh ".repeat(16) + "zero " + "double oh ".repeat(16)
+  talk = start(said, `[A-Z0-9]+`, ["oh"])
+  expect talk.open_codes() is :too_many(_) and talk.reply(said).open_codes() == talk.open_codes()
+}
