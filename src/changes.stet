@@ -3,7 +3,8 @@
 
 import ./candidates { Role }
 import ./corrections { skipping }
-import ./graph { Graph }
+import ./graph { Graph, is_trim, root, spells }
+import ./meaning { Code, Puzzle }
 import ./phrases { Glyph, Phrase }
 import ./picks { Pick }
 import ./places { Place }
@@ -50,7 +51,19 @@ fn other_than(character: u8, glyph: Glyph) -> Glyph? {
 
 // Returns the graph of all the results that fit the shape.
 pub fn apply(revisions: [Revision], shape: Shape) -> Graph {
+  claim is_trim(result.nodes)
+  claim every code: Code {
+    if spells(result.nodes, root, code.bytes) { shape.describes(code.bytes) }
+  }
+
   script = Script.new(revisions)
+  spec puzzle = Puzzle { phrases: script.phrases, term_count: script.end, shape }
+  prove every code: Code {
+    if puzzle.can_mean(code.bytes) { shape.describes(code.bytes) }
+  } by {
+    meaning.meant_code_fits(puzzle, code.bytes)
+  }
+
   graph.build(script.phrases, script.end, shape)
 }
 

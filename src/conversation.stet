@@ -4,7 +4,8 @@ import ../spelled { NoFit, Options, Parsed }
 import ./accounts
 import ./changes { Revision }
 import ./differences
-import ./graph { Graph }
+import ./graph { Graph, is_trim, leads_to_end, root, spells }
+import ./meaning { Code, Puzzle }
 import ./narrowing
 import ./questions { Question }
 import ./replies
@@ -22,6 +23,7 @@ pub type Conversation {
   first: Frozen<Telling>,
   later: List<Frozen<Turn>> = [],
 }
+  claim is_trim(@open.nodes)
 
 // Why a reply can't be used. A word that's named is the first that no reading gets past.
 pub type BadReply = not_understood(Word) | leaves_no_code | too_many_to_correct
@@ -119,6 +121,8 @@ pub fn Conversation.reply(self, transcript: Str) -> Conversation fails BadReply 
 
 fn Conversation.after(self, said: [Word], take effect: Effect, take open: Graph) -> Conversation
     fails BadReply {
+  proved require is_trim(open.nodes)
+
   if not open.has_path() { fail :leaves_no_code }
   Conversation { ..self, open, later: @later + [Frozen.of(Turn { words: said, effect })] }
 }

@@ -5,7 +5,8 @@ import ./candidates { Candidate, Character, Role, as_choosing }
 import ./changes { Correction, Revision }
 import ./dictation { Dictation }
 import ./fillers { Fillers }
-import ./graph { Graph }
+import ./graph { Graph, is_trim, root, spells }
+import ./meaning { Code }
 import ./replies { Answer }
 import ./search
 import ./shape { Shape }
@@ -16,6 +17,13 @@ import ./words { Word }
 pub data Telling { said: Dictation, readings: Graph }
 
 pub fn Telling.new(transcript: Str, shape: Shape, fillers: Fillers) -> Telling {
+  spec puzzle =
+    meaning.puzzle_of(dictation.read(transcript, fillers, shape.takes_whole_words), shape)
+  claim is_trim(result.readings.nodes)
+  claim every code: Code {
+    spells(result.readings.nodes, root, code.bytes) == puzzle.can_mean(code.bytes)
+  }
+
   var said = dictation.read(transcript, fillers, shape.takes_whole_words)
   readings = graph.fit(edit said, shape)
   Telling { said, readings }
@@ -35,6 +43,8 @@ data Part { roles: List<Role>, changed: Size? = none }
 
 // The code has to be open after the last of the later turns.
 pub fn candidate(code: Str, first: Telling, later: [Frozen<Turn>], shape: Shape) -> Candidate {
+  claim result.text == code
+
   var earlier = copy code, parts = List<Part>()
   for turn in reverse later { parts.push(turn.undo(edit earlier, shape)) }
   parts.reverse()

@@ -2,13 +2,13 @@
 
 part of search
 
-spec fn spell(nodes: [Node], ids: [Size], code: [u8]) -> Bool {
+pub spec fn spell(nodes: [Node], ids: [Size], code: [u8]) -> Bool {
   any id in ids { spells(nodes, id, code) }
 }
 
 // The nodes spell the empty code if it can end, and a longer one if the targets of its first
 // character spell the rest.
-spec fn Onward.follows(self, nodes: [Node], from: [Size]) -> Bool {
+pub spec fn Onward.follows(self, nodes: [Node], from: [Size]) -> Bool {
   (every code: Code {
     spell(nodes, from, code.bytes) == @accepts(nodes, code.bytes)
   })
