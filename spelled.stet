@@ -149,7 +149,7 @@ pub fn parse(transcript: Str, expected: Shape, options: Options = Options {}) ->
   :several(found, reported)
 }
 
-spec fn listed(parsed: Parsed) -> [Candidate] {
+internal spec fn listed(parsed: Parsed) -> [Candidate] {
   match parsed {
     :one(only) => [only]
     :several(all, _) => all

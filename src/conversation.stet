@@ -1,14 +1,15 @@
 // Settles a code over several turns of talk.
 
-import ../spelled { NoFit, Options, Parsed }
+import ../spelled { NoFit, Options, Parsed, listed }
 import ./accounts
-import ./changes { Revision }
+import ./changes { Correction, Revision }
+import ./dictation
 import ./differences
 import ./graph { Graph, is_trim, leads_to_end, root, spells }
 import ./meaning { Code, Puzzle }
-import ./narrowing
+import ./narrowing { has_choice }
 import ./questions { Question }
-import ./replies
+import ./replies { Reply }
 import ./search
 import ./shape { Shape }
 import ./turns { Effect, Telling, Turn }
@@ -23,7 +24,18 @@ pub type Conversation {
   first: Frozen<Telling>,
   later: List<Frozen<Turn>> = [],
 }
-  claim is_trim(@open.nodes)
+  // Some code is always open, and every open code has the shape.
+  claim is_trim(@open.nodes) and leads_to_end(@open.nodes, root)
+  claim every code: Code {
+    if spells(@open.nodes, root, code.bytes) { @shape.describes(code.bytes) }
+  }
+
+pub spec fn Conversation.is_open(self, code: [u8]) -> Bool { spells(@open.nodes, root, code) }
+
+// Whether two open codes differ at a position.
+pub spec fn Conversation.is_in_doubt(self, position: Int) -> Bool {
+  differences.vary_at(position, code => @is_open(code))
+}
 
 // Why a reply can't be used. A word that's named is the first that no reading gets past.
 pub type BadReply = not_understood(Word) | leaves_no_code | too_many_to_correct
@@ -45,14 +57,53 @@ pub fn Conversation.new(
   expected: Shape,
   options: Options = Options {},
 ) -> Conversation fails NoFit {
+  spec puzzle = meaning.puzzle_of(
+    dictation.read(transcript, options.fillers, expected.takes_whole_words),
+    expected,
+  )
+
+  claim succeeds == puzzle.has_answer()
+  claim if succeeds {
+    result.shape == expected
+      and result.options == options
+      and every code: Code { result.is_open(code.bytes) == puzzle.can_mean(code.bytes) }
+  }
+
   first = Telling.new(transcript, expected, options.fillers)
   open = first.readings
+  prove every code: Code {
+    if puzzle.can_mean(code.bytes) { expected.describes(code.bytes) }
+  } by {
+    meaning.meant_code_fits(puzzle, code.bytes)
+  }
+
   if not open.has_path() { fail spelled.why_stuck(first.said, open.terms_reached) }
   Conversation { shape: expected, options, open, first: Frozen.of(first) }
 }
 
 // Reports the open codes as `parse` does.
 pub fn Conversation.open_codes(self) -> Parsed {
+  // The candidates are all the open codes, each once, unless there are more than the limit.
+  claim if result is not :too_many(_) {
+    every code: Code {
+      @is_open(code.bytes) == any each in listed(result) { each.text.bytes == code.bytes }
+    }
+  }
+
+  claim if result is :several(all, reported) {
+    2 <= all.size <= @options.max_candidates
+      and (every i in 1..all.size { all[i - 1].text < all[i].text })
+      and differences.are_exact(reported, all.map(candidate => candidate.text))
+  }
+
+  claim if result is :too_many(reported) {
+    @has_too_many() and differences.are_exact_for(reported, code => @is_open(code))
+  }
+
+  claim every candidate in listed(result) {
+    accounts.accounts_for_turns(candidate, @words_by_turn(), @options.fillers)
+  }
+
   codes =
     search.codes(@open, @options.max_candidates) else return :too_many(search.differences(@open))
 
@@ -69,6 +120,12 @@ pub fn Conversation.open_codes(self) -> Parsed {
   :several(found, reported)
 }
 
+spec fn Conversation.has_too_many(self) -> Bool {
+  any codes: List<Text> {
+    codes.size > @options.max_candidates and search.are_codes_of(codes, @open.nodes)
+  }
+}
+
 fn Conversation.words_by_turn(self) -> List<List<Word>> {
   var all: List<List<Word>> = [@first.said.words]
   for turn in @later { all.push(turn.words) }
@@ -77,36 +134,92 @@ fn Conversation.words_by_turn(self) -> List<List<Word>> {
 
 // Asks about the first position where the open codes differ. Returns none if just one is open.
 pub fn Conversation.question(self) -> Question? {
+  claim (result is not none) == any position: Size { @is_in_doubt(position) }
+  claim if result is some(asked) {
+    @is_in_doubt(asked.position)
+      and every earlier in 0..asked.position { not @is_in_doubt(earlier) }
+  }
+
+  // The choices are just what the open codes have there.
+  claim if result is some(asked) {
+    (every code: Code {
+      if @is_open(code.bytes) {
+        asked.choices.any(choice => choice.is_in(code.bytes, asked.position))
+      }
+    })
+      and every choice in asked.choices {
+        any code: Code {
+          @is_open(code.bytes) and choice.is_in(code.bytes, asked.position)
+        }
+      }
+  }
+
   found = search.differences(@open)
   first = try found.first()
-  questions.about(first, search.any_code(@open)[..first.position], @shape)
+  prove every at in 0..found.size { first.position <= found[at].position } by {
+    differences.first_is_least(found, at)
+  }
+
+  prove every earlier in 0..first.position { not @is_in_doubt(earlier) } by {
+    position: Size = earlier
+    prove not found.any(each => each.position == position)
+    prove not differences.vary_at(position, code => spells(@open.nodes, root, code))
+  }
+
+  prove differences.is_column_for(first, code => @is_open(code))
+  asked = questions.about(first, search.any_code(@open)[..first.position], @shape)
+  prove every code: Code {
+    if @is_open(code.bytes) {
+      asked.choices.any(choice => choice.is_in(code.bytes, asked.position))
+    }
+  } by {
+    character = code.bytes.get(first.position).map(byte => Char(byte))
+    prove asked.choices.any(choice => choice.character == character)
+  }
+
+  asked
 }
 
 // Returns the conversation after a reply, and leaves this one as it is.
 pub fn Conversation.reply(self, transcript: Str) -> Conversation fails BadReply {
+  // The reply as an answer or a correction, and as a saying of the whole code.
+  spec meant = hear(self, transcript, @question())
+  spec puzzle = meaning.puzzle_of(
+    dictation.read(transcript, @options.fillers, @shape.takes_whole_words),
+    @shape,
+  )
+
+  claim if succeeds { result.shape == @shape and result.options == @options }
+
+  // An answer keeps just the codes that have a choice that it picks, and fails only if there's
+  // none.
+  claim if @question() is some(asked) and not meant.answers.is_empty() {
+    every code: Code {
+      (succeeds and result.is_open(code.bytes))
+        == (@is_open(code.bytes) and has_choice(code.bytes, asked.position, meant.picked()))
+    }
+  }
+
+  // A repeat keeps just the codes that it can mean too, and fails only if there's none.
+  claim if meant.answers.is_empty() and meant.corrections.is_empty() {
+    every code: Code {
+      (succeeds and result.is_open(code.bytes))
+        == (@is_open(code.bytes) and puzzle.can_mean(code.bytes))
+    }
+  }
+
   said = words.split(transcript)
-  asked = @question()
-  choices = (asked?.choices else []).map(choice => choice.character)
-  heard = replies.read(said, @options.fillers, @shape.takes_whole_words, choices)
-  if asked is some(question) and not heard.answers.is_empty() {
-    picked = heard.answers.map(answer => answer.choice)
-    kept = narrowing.with_choice(@open, question.position, picked)
-    return @after(said, :answered(question.position, heard.answers), kept)
+  question = @question()
+  heard = hear(self, transcript, question)
+  if question is some(asked) and not heard.answers.is_empty() {
+    kept = narrowing.with_choice(@open, asked.position, heard.picked())
+    return @after(said, :answered(asked.position, heard.answers), kept)
   }
 
   telling = Telling.new(transcript, @shape, @options.fillers)
   kept = narrowing.also_in(@open, telling.readings)
   if not heard.corrections.is_empty() {
-    codes = search.codes(@open, @options.max_candidates) else fail :too_many_to_correct
-    repeated = Set.of(search.codes(kept, codes.size) else panic("a repeat adds no code"))
-    revisions = codes.map(code => {
-      Revision {
-        code,
-        changes: changes.to_code(code, heard.corrections),
-        is_repeated: repeated.has(code),
-      }
-    })
-
+    revisions = @revisions(heard.corrections, kept)
     results = changes.apply(revisions, @shape)
     return @after(said, :corrected(heard.corrections, revisions, telling), results)
   }
@@ -119,10 +232,31 @@ pub fn Conversation.reply(self, transcript: Str) -> Conversation fails BadReply 
   @after(said, :repeated(telling), kept)
 }
 
+// This is no method, so that proved.stet can use it and the package's callers can't.
+pub fn hear(talk: Conversation, transcript: Str, question: Question?) -> Reply {
+  choices = (question?.choices else []).map(choice => choice.character)
+  replies.read(words.split(transcript), talk.options.fillers, talk.shape.takes_whole_words, choices)
+}
+
+// `repeated` spells the open codes that the reply can mean as a repeat.
+fn Conversation.revisions(self, corrections: [Correction], repeated: Graph) -> List<Revision>
+    fails BadReply {
+  proved require is_trim(repeated.nodes)
+
+  codes = search.codes(@open, @options.max_candidates) else fail :too_many_to_correct
+  kept = Set.of(search.codes(repeated, codes.size) else panic("a repeat adds no code"))
+  codes.map(code => {
+    Revision { code, changes: changes.to_code(code, corrections), is_repeated: kept.has(code) }
+  })
+}
+
 fn Conversation.after(self, said: [Word], take effect: Effect, take open: Graph) -> Conversation
     fails BadReply {
   proved require is_trim(open.nodes)
+  proved require every code: Code {
+    if spells(open.nodes, root, code.bytes) { @shape.describes(code.bytes) }
+  }
 
   if not open.has_path() { fail :leaves_no_code }
-  Conversation { ..self, open, later: @later + [Frozen.of(Turn { words: said, effect })] }
+  Conversation { ..copy self, open, later: copy @later + [Frozen.of(Turn { words: said, effect })] }
 }

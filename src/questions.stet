@@ -8,6 +8,10 @@ import ./speech
 // choice and no other.
 pub data Choice { character: Char?, words: Text }
 
+pub spec fn Choice.is_in(self, code: [u8], position: Size) -> Bool {
+  if position < code.size { @character == Char(code[position]) } else { @character is none }
+}
+
 // The position counts from 0. The choices are in ASCII order, with "nothing" last.
 pub data Question { position: Size, choices: List<Choice>, sentence: Text }
 
@@ -18,6 +22,12 @@ const lead_in = 3
 
 // `before` is what all the codes have before the position.
 pub fn about(difference: Difference, before: Str, shape: Shape) -> Question {
+  claim result.position == difference.position
+  claim every character: Char? {
+    result.choices.any(choice => choice.character == character)
+      == if character is some(c) { difference.choices.has(c) } else { difference.can_be_absent }
+  }
+
   var choices = difference.choices.map(character => {
     Choice { character, words: words_for(u8(Int(character)), difference.choices, shape) }
   })

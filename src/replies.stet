@@ -25,6 +25,8 @@ pub data Reply {
   apology_size: Size = 0,
 }
 
+pub fn Reply.picked(self) -> List<Char?> { @answers.map(answer => answer.choice) }
+
 // Returns the word that wasn't understood, if the reply is no answer, correction or whole code.
 // Words that spell any code at all are understood, whether or not it has the shape.
 pub fn Reply.unknown_word(self, said: [Word], fillers: Fillers, takes_whole_words: Bool) -> Word? {
