@@ -90,9 +90,6 @@ proof fn open_code_reaches_doubt(talk: Conversation, code: [u8], position: Size)
   require talk.is_open(code), talk.is_in_doubt(position)
   require every earlier in 0..position { not talk.is_in_doubt(earlier) }
   claim position <= code.size
-
-  prove talk.is_open(Code { bytes: code }.bytes)
-  prove if code.size < position { talk.is_in_doubt(code.size) }
 }
 
 proof fn codes_without_doubt_are_one(talk: Conversation, a: [u8], b: [u8]) {
@@ -100,7 +97,6 @@ proof fn codes_without_doubt_are_one(talk: Conversation, a: [u8], b: [u8]) {
   require talk.is_open(a), talk.is_open(b), every position: Size { not talk.is_in_doubt(position) }
   claim a == b
 
-  prove talk.is_open(Code { bytes: a }.bytes) and talk.is_open(Code { bytes: b }.bytes)
   prove every at: Size { a.get(at) == b.get(at) } by { prove not talk.is_in_doubt(at) }
   prove a.get(a.size) == b.get(a.size)
   prove every at in 0..a.size { a.get(at) == b.get(at) }

@@ -122,13 +122,6 @@ pub fn parse(transcript: Str, expected: Shape, options: Options = Options {}) ->
 
   var said = dictation.read(transcript, options.fillers, expected.takes_whole_words)
   readings = graph.fit(edit said, expected)
-  prove every code: Text {
-    graph.spells(readings.nodes, graph.root, code.bytes) == puzzle.can_mean(code.bytes)
-  } by {
-    wrapped = Code { bytes: code.bytes }
-    prove graph.spells(readings.nodes, graph.root, wrapped.bytes) == puzzle.can_mean(wrapped.bytes)
-  }
-
   if not readings.has_path() { fail why_stuck(said, readings.terms_reached) }
   codes = search.codes(readings, options.max_candidates)
     else return :too_many(search.differences(readings))

@@ -156,25 +156,17 @@ pub fn Conversation.question(self) -> Question? {
 
   found = search.differences(@open)
   first = try found.first()
-  prove every at in 0..found.size { first.position <= found[at].position } by {
-    differences.first_is_least(found, at)
-  }
 
   prove every earlier in 0..first.position { not @is_in_doubt(earlier) } by {
     position: Size = earlier
-    prove not found.any(each => each.position == position)
     prove not differences.vary_at(position, code => spells(@open.nodes, root, code))
   }
 
-  prove differences.is_column_for(first, code => @is_open(code))
   asked = questions.about(first, search.any_code(@open)[..first.position], @shape)
   prove every code: Code {
     if @is_open(code.bytes) {
       asked.choices.any(choice => choice.is_in(code.bytes, asked.position))
     }
-  } by {
-    character = code.bytes.get(first.position).map(byte => Char(byte))
-    prove asked.choices.any(choice => choice.character == character)
   }
 
   asked

@@ -71,14 +71,6 @@ internal spec fn is_column_for(column: Difference, is_code: fn([u8]) -> Bool) ->
     and column.can_be_absent == any code: Code { is_code(code.bytes) and at >= code.bytes.size }
 }
 
-pub proof fn first_is_least(found: [Difference], at: Size) {
-  require at < found.size, every i in 1..found.size { found[i - 1].position < found[i].position }
-  decreases at
-  claim found[0].position <= found[at].position
-
-  if at > 0 { first_is_least(found, at - 1) }
-}
-
 pub fn between(codes: [Text]) -> List<Difference> {
   claim are_exact(result, codes)
 

@@ -72,8 +72,7 @@ fn narrow(codes: Graph, demand: Demand, other: Graph) -> Graph {
   var states = States {}, nodes = List<Node>()
   _ = states.id_of(State { node: root, demand })
   while nodes.size < states.all.size {
-    invariant states.is_valid() and states.all.size > 0
-    invariant states.all[root].node == root and states.all[root].demand == demand
+    // The nodes so far are right, and the states after them are still to be expanded.
     invariant are_narrowed(nodes, codes.nodes, states.all, other.nodes)
 
     // The other graph's nodes are followed in sets, or a code that it spells in several ways would
@@ -102,11 +101,6 @@ fn States.expand(edit self, node: Node, demand: Demand, other: Graph, splits: Bo
 
   var edges = List<Edge>()
   for done, edge in node.edges {
-    invariant @is_valid() and extends(@all, old @all)
-    invariant every new_edge in edges {
-      any each in node.edges { is_sound(new_edge, each, demand, @all, other.nodes) }
-    }
-
     invariant every at in 0..done {
       is_followed(edges, node.edges[at], demand, @all, other.nodes)
     }

@@ -128,6 +128,4 @@ proof fn narrowed_spells(
   } by {
     narrowed_spells(nodes, codes, states, other, edge.to, rest_of(edge.character, code))
   }
-
-  prove Code { bytes: code }.bytes == code
 }
