@@ -1,0 +1,25 @@
+// Runs each kind of reply on a code of thousands of characters, where work that's quadratic in the
+// wrong place would take minutes or gigabytes.
+
+import spelled { Conversation, Shape }
+
+fn check(name: Str, talk: Conversation, code: Str) {
+  if not (talk.open_codes() is :one(only) and only.text == code) {
+    panic("wrong code after {name}")
+  }
+}
+
+fn main() {
+  shape = Shape.new(`[A-Z0-9]+`)
+  var talk = Conversation.new("oh ".repeat(1000), shape)
+  while talk.question() is some(question) { talk = talk.reply(question.choices[0].words) }
+  check("answers", talk, "0".repeat(1000))
+
+  zeros = Conversation.new("oh ".repeat(10_000), shape).reply("zero ".repeat(10_000))
+  check("a repeat", zeros, "0".repeat(10_000))
+  check("a place", zeros.reply("the last digit is nine"), "0".repeat(9999) + "9")
+  check("a \"not\"", zeros.reply("nine, not zero").reply("nine"), "9" + "0".repeat(9999))
+
+  _ = zeros.reply("one, not, sorry, ".repeat(3000)) catch :not_understood(_) { return }
+  panic("a jumble was understood")
+}
