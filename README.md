@@ -3,7 +3,7 @@
 A Stet package that turns a code spelled out aloud, such as "B as in boy, double seven, oh, dash,
 twenty three", into its characters. You give it the shape that you expect, which settles whether "oh"
 is a letter and whether "twenty three" is 23 or 203. If the words still fit several codes, you get
-them all, with the positions where they differ.
+them all, with the positions where they differ, and can settle which one in a conversation.
 
 Add it to your project with `stet add PATH/TO/THIS/FOLDER voice/spelled`, and then:
 
@@ -28,7 +28,39 @@ fn main() {
 }
 ```
 
-demo/main.stet is a longer example, which also handles failures.
+## A whole call
+A conversation asks the speaker about the codes that are still open, and uses whatever they reply.
+
+```stet
+import voice/spelled { Conversation, Shape }
+
+fn main() {
+  var talk = Conversation.new("K, oh, twenty three", Shape.new(`[A-Z0-9]{4,5}`))
+
+  for reply in ["the letter", "three", "no, the first letter is A as in apple"] {
+    if talk.question() is some(question) { Console.print(question.sentence) }
+    talk = talk.reply(reply) catch e {
+      Console.print("{e}")  // The conversation is as it was, so you can ask again.
+      continue
+    }
+  }
+
+  if talk.open_codes() is :one(code) {
+    Console.print(code.text)                  // AO23
+    Console.print(code.words_behind(0))       // A as in apple
+    Console.print("{code.turn_behind(0)}")    // 3
+  }
+}
+```
+
+| Turn | The question | The speaker | Open codes |
+|-|-|-|-|
+| 0 | | K, oh, twenty three | K0203, K023, KO203, KO23 |
+| 1 | After K as in kilo, is it zero, or O as in oscar? | the letter | KO203, KO23 |
+| 2 | After K as in kilo, O as in oscar, two, is it zero, or three? | three | KO23 |
+| 3 | None, so you might read the code back. | no, the first letter is A as in apple | AO23 |
+
+demo/main.stet is a longer example of both, which also handles failures.
 
 ## Calls
 | Call | What it does |
@@ -39,6 +71,10 @@ demo/main.stet is a longer example, which also handles failures.
 | `Fillers.new(list)` | Declares words or phrases that may be skipped. There are none by default. It refuses those that `speak` needs, such as "seven". |
 | `parse(transcript, shape, options)` | Returns `:one(candidate)`, `:several(candidates, differences)`, or `:too_many(differences)` if more fit than `options.max_candidates`, which is 1,000 by default. If nothing fits, it fails with `:not_understood(word)`, `:does_not_fit(word)` or `:too_short`. |
 | `speak(code, shape)` | Returns words for reading a code aloud, which `parse` reads as that code alone. It fails if the code doesn't fit. |
+| `Conversation.new(transcript, shape, options)` | Opens all the codes that the transcript can mean, even if they're too many to list. It fails as `parse` does. |
+| `talk.open_codes()` | Reports the open codes as `parse` does. |
+| `talk.question()` | Returns a question about the first position where they differ, or none if one code is open. |
+| `talk.reply(transcript)` | Returns a new conversation, and leaves the old one usable. It fails with `:not_understood(word)`, `:leaves_no_code` or `:too_many_to_correct`. |
 
 A **pattern** is a regular expression without groups or anchors, and matches the whole code. It has
 literal characters, `.`, `\d`, `\w`, sets such as `[A-HJ-Z]` and `[^IO]`, the counts `?`, `*`, `+`,
@@ -47,6 +83,15 @@ literal characters, `.`, `\d`, `\w`, sets such as `[A-HJ-Z]` and `[^IO]`, the co
 A **candidate** has its `text`, all the transcript's `words` with their byte offsets, the indexes of
 the words behind each of its `characters`, and each word's role in `roles`: `:spelling`, `:filler`,
 `:letter_case`, `:correction` or `:taken_back`. Candidates come in ASCII order, not by likelihood.
+
+In a conversation, a candidate has the words of every turn, and each word has its `turn`. The first
+saying is turn 0, and a reply that fails is no turn. `turn_behind(position)` gives the turn of a
+character's words. There are two more roles: `:choosing` for a reply's words that say which codes to
+keep or which character to change, and `:replaced` for words whose characters were all corrected later.
+
+A **question** has a `position`, its `choices`, and a `sentence` to read out, which spells up to three
+characters before that position. Each choice has its `character`, which is none if the code ends
+there, and `words` that pick just that choice.
 
 A **difference** has a `position`, counted from 0 at the start of the code, the `choices` there, and
 `can_be_absent` if some candidate ends before it.
@@ -90,6 +135,22 @@ under `\d{3,4}` and 145 under `\d{3}`. Those, and the second kind, take back abo
 as follow the correction at most. A correction reaches past one earlier correction at most, and never
 past "start again".
 
+### Replies
+You don't say which kind a reply is. Declared fillers apply to all of them.
+
+| Kind | Said | What it does |
+|-|-|-|
+| An answer | zero / B as in boy / oh / the letter / the number / capital / lowercase / nothing | Keeps the codes that agree at the question's position. If it can mean several choices, as "oh" or a letter with no case can, they all stay. |
+| | two, not four | The same, and rules out the other choice. |
+| A correction by place | the second character is M / no, the 2nd letter is M / sorry, the last digit is nine | Changes that character in every open code. "letter" counts only letters, and "digit" or "number" only digits. The places go up to "twentieth". |
+| | nine, not eight | Replaces one 8, and offers each if there are several. An old letter matches either case, unless its case is said. |
+| A repeat | papa zero four | Is read as any transcript is, and keeps the open codes that it can mean too. |
+
+A reply that picks any of the question's choices is only an answer. If one is both a correction and a
+repeat, the codes of both are open. After a correction, the open codes are all the results that fit the
+shape. It's refused while too many codes are open to list. A corrected character has the words that said
+the new one, and the others keep theirs.
+
 ### When one code can still be wrong
 `:one` means that the package's rules allow no other code. The speaker may still have meant one, so
 read an important code back with `speak`. These are the known cases:
@@ -120,6 +181,11 @@ A typical code takes about 0.1 ms, and 10,000 plain words about 10 ms. Thousands
 all ambiguous can take over ten seconds, or a gigabyte of memory, so limit the length of a transcript
 you don't trust.
 
+A typical reply takes under 0.1 ms, and one about a code of 10,000 characters takes 4 to 30 ms. A repeat
+is slower while too many codes are open and their lengths vary: with a hundred corrections in both
+sayings, it takes a second or two. In the worst case, such as dozens of "oh"s when that's a declared filler,
+each such repeat multiplies the time and the memory. So limit the number of replies too.
+
 ## How sure you can be
 `parse` splits a transcript into words, reads those as *phrases*, such as "twenty three" for 23 or a
 correction and what it takes back, and then fits the phrases to the shape. The proofs are about the
@@ -142,12 +208,26 @@ limit time or memory.
   space on each side is kept, unless it's a comma or a semicolon.
 - Under any shape and options, what `speak` says parses back to that code alone, provided that its
   words are read as the phrases that it meant, one for each character (proved.stet).
+- A conversation starts with just the codes that the words can mean. After any replies, some code is open,
+  and every open code has the shape. `open_codes` lists them all, each once, or says that they're too
+  many only if they are, and its differences are exact.
+- There's a question exactly when the open codes differ. It's about the first position where they do, and
+  its choices are just what they have there.
+- A reply that's read as an answer keeps exactly the open codes that have a choice that it picks. One that's
+  read as neither an answer nor a correction keeps exactly those that it can mean as a transcript. Either
+  fails only if that leaves none. Which kind a reply is, and which choices it picks, is only tested.
+- Whichever open code the speaker means, answering each question with its words for the true choice ends
+  with that code alone, and each question is about a later position than the last. That's provided that
+  those words are read as picking just that choice (proved.stet).
 
 **Checked on every call,** with a proof that no candidate is returned unchecked. A failed check would
 be a bug, and panics. The check itself, src/accounts.stet, is tested on right and wrong answers.
 - Every character has words behind it, and the characters follow the order of their words.
 - Every other word is part of a whole declared filler, a whole correction, or one whole remark such as
   "all caps" that comes first or last, or else was taken back by the correction that follows it.
+- In a conversation, a candidate has every word of every turn, and each character has words from one turn
+  behind it. Fillers, corrections and remarks are whole ones, and what's taken back leads up to a
+  correction. That the `:choosing` and `:replaced` words did what those roles say is only tested.
 
 **Only tested:**
 - What the words mean, and how much a correction takes back. The tests use examples, a simulated
@@ -160,5 +240,10 @@ be a bug, and panics. The check itself, src/accounts.stet, is tested on right an
 - That `speak`'s words are read as the phrases that it meant: for every pair of characters in every
   case, and for generated codes and fillers. The whole round trip is also tested, under generated
   shapes.
+- How a reply is read, which codes a correction by place gives, when it's refused, and which words end up
+  behind each character. The tests use examples and jumbles of words. A slow model of whole conversations
+  checks the open codes and the reasons for failing.
+- That a question's words for a choice pick just that choice: for every character, with and without
+  fillers that come near those words. The question's sentence is tested by examples.
 - Reading a pattern into a shape, where one word ends and the next begins, whether a mark beside a word
   is the transcriber's, and which reason and word a failure gives.

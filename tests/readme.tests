@@ -1,7 +1,8 @@
 // The tables in README.md.
 
-import spelled { Fillers, Options, Shape }
+import spelled { Conversation, Fillers, Options, Shape }
 import ./helpers { addresses, codes, outcome }
+import ./talk { behind, open }
 
 test codes {
   "bravo baker bee B as in boy B for Bob", `[A-Z]+` => "BBBBB"
@@ -44,4 +45,16 @@ test "the cases in which one code can still be wrong" {
   expect with_words("j r r t king") == "jrrtk"
   expect with_words("capital group.com") == "Group.com"
   expect with_words("jay for justice") == "j"
+}
+
+test "the whole call" {
+  var talk = Conversation.new("K, oh, twenty three", Shape.new(`[A-Z0-9]{4,5}`))
+  var seen = List<Text>()
+  for reply in ["the letter", "three", "no, the first letter is A as in apple"] {
+    talk = talk.reply(reply)
+    seen.push(open(talk))
+  }
+
+  expect seen == ["KO203 KO23", "KO23", "AO23"]
+  expect behind(talk)[0] == "3:A as in apple"
 }
