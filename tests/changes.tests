@@ -154,3 +154,9 @@ test "a corrected letter has the words that gave it its case" {
   expect behind(talk.reply("capital")) == ["1:capital b"]
   expect behind(talk.reply("lowercase")) == ["1:b"]
 }
+
+test "a code that's made from several has the other words of the first" {
+  talk = start("oh one one", `[A-Z0-9]+`).reply("two, not one")
+  expect open(talk) == "012 021 O12 O21"
+  expect behind(talk.reply("two, not one").reply("zero")) == ["0:oh", "2:two", "1:two"]
+}
