@@ -3,17 +3,14 @@
 ## Open questions
 Each has the answer that the package gives today.
 
-- **Is "nine, not eight" an answer if 9 is a choice and 8 isn't?** No. What follows "not" has to be
-  another choice, so this is a correction, and replaces an 8.
-- **May an answer begin with "no" or "sorry"?** Only if it has a "not", so "no, two, not four" is an
-  answer if both are choices. "no, two" isn't understood, since it may be "no two". Nor is a repeat
-  that begins that way.
-- **May "oh, not zero" leave the 0 as it is?** No, a correction with "not" has to change the
-  character, so K0 becomes KO alone. "the second character is oh" gives both.
-- **Does the "all caps" of an earlier turn go for a corrected letter?** No. If the shape allows both
-  cases, "the second letter is C" turns AB into Ac.
-- **What if a reply is both a correction and a repeat while too many codes are open?** It's refused,
-  since taking just the repeat would lose the correction's codes.
+- **Is a mark filled in if the words are just what `speak` says for some code?** No, since rule 5
+  outranks the filling. Under `\d{4}|\d{2}-\d{2}`, "one two three four" is 1234 alone, in a repeat too.
+  Any other wording, such as "twelve thirty four" or "1234", gives 12-34 as well. Offering both would
+  take a new spoken form for 1234.
+- **Is a hyphen or a colon inside a written word a mark that was said?** It may be the transcriber's, as
+  before, and a fixed mark may then be filled in. So "1234-5678" fits `\d{4} \d{4}`, and under
+  `\d{1,2}-\d{1,2}`, "1-23" is 1-23 or 12-3.
+- **May part of a fixed mark such as `-{2}` be said?** Yes, as with `--`. The rest is filled in after it.
 
 ## Rules that must always hold
 1. I'm never offered a code that doesn't have the shape that I asked for.
@@ -28,6 +25,9 @@ Each has the answer that the package gives today.
 7. An answer or a repeat never adds a code, and never loses one that agrees with it.
 8. Whichever open code the speaker means, answering each question with its words for the true choice
    ends with that code alone, and no position is asked about twice.
+9. Only a fixed mark is ever filled in, never a letter or a digit. Nothing is under the email shape.
+10. A mark that was said is never dropped or swapped for another, unless the speaker corrects it or I
+    declared it a filler.
 
 ## Other rules
 - If nobody says a letter's case, it's lower case where the shape allows that, and otherwise a capital,
@@ -37,7 +37,10 @@ Each has the answer that the package gives today.
   transcriber's. A mark that stands alone in quotes is that character, and so is one without them,
   apart from a comma or a semicolon. Several of the transcriber's marks together, such as "..." or
   "(?)", are no word.
-- The shape's own marks are never filled in. If a dash may go unsaid, write `-?`.
+- A fixed mark may be said or left out, wherever it stands. That goes for `[-]` and `-{2,2}` too, and
+  for a pattern with whole words, where it may fall inside a word.
+- A mark that's left out neither counts as a phrase for a correction nor ends the count. An amount to take
+  back fits if it does so with marks filled in.
 - Digits that the transcriber wrote stay as written: "23" is never 203, and "0" is never O. An "O"
   that's a word by itself is "oh", but the one in "1O5" or "1-O-5" is a letter.
 - The hyphens in "twenty-three", "triple-A" and "B-seven" are the transcriber's. Without whole words,
@@ -104,6 +107,17 @@ Each has the answer that the package gives today.
 
 ### In a conversation
 - A choice's words say a letter's case if `speak` would, or if the other case is a choice too.
+- "nine, not eight" is an answer only if both are choices. Otherwise it's a correction, and replaces an 8.
+- An answer may begin with "no" or "sorry" only if it has a "not", as "no, two, not four" does. "no, two"
+  isn't understood, since it may be "no two". Nor is a repeat that begins that way.
+- A correction with "not" has to change the character, so "oh, not zero" turns K0 into KO alone. "the
+  second character is oh" gives both.
+- The "all caps" of an earlier turn doesn't go for a corrected letter. If the shape allows both cases,
+  "the second letter is C" turns AB into Ac.
+- A reply that's both a correction and a repeat is refused while too many codes are open, since taking
+  just the repeat would lose the correction's codes.
+- A correction changes one character, and fills nothing in.
+- A filled-in mark is from turn 0. It still has no words after an answer or a repeat that says it.
 - Other names for a kind or a case, such as "digit" or "uppercase", are answers too.
 - A declared filler such as "nothing", "not" or "is" still has its meaning in a reply that needs it.
 - If the words after "not" can be read in several ways, an answer rules out only what they all rule out.
