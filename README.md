@@ -176,6 +176,12 @@ And with whole words:
 | capital group.com | Group.com | "capital" and "double" are words only before one that has no meaning of its own. |
 | jay for justice | j | An ordinary word after "for" is the clue, if it starts with that letter. |
 
+And in a conversation, if the shape allows both cases:
+
+| Said | The only code | Why |
+|-|-|-|
+| a b, all caps, and then: the second letter is C | Ac | The "all caps" of an earlier turn doesn't go for a corrected letter. |
+
 ### Time and memory
 A typical code takes about 0.1 ms, and 10,000 plain words about 10 ms. Thousands of words that are
 all ambiguous can take over ten seconds, or a gigabyte of memory, so limit the length of a transcript

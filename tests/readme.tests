@@ -2,7 +2,7 @@
 
 import spelled { Conversation, Fillers, Options, Shape }
 import ./helpers { addresses, codes, outcome }
-import ./talk { behind, open }
+import ./talk { after, behind, open, start }
 
 test codes {
   "bravo baker bee B as in boy B for Bob", `[A-Z]+` => "BBBBB"
@@ -45,6 +45,8 @@ test "the cases in which one code can still be wrong" {
   expect with_words("j r r t king") == "jrrtk"
   expect with_words("capital group.com") == "Group.com"
   expect with_words("jay for justice") == "j"
+
+  expect after(start("a b, all caps", `[A-Za-z]+`), "the second letter is C") == "Ac"
 }
 
 test "the whole call" {
