@@ -53,7 +53,7 @@ fn Reader.form(edit self) -> List<Run> {
   while @pattern.get(@at) is some(c) and c != '|' {
     allowed = @characters()
     (least, most) = @count()
-    runs.push(Run { allowed, least, most })
+    runs.push(Run.new(allowed, least, most))
   }
 
   runs

@@ -7,7 +7,39 @@ import ./phrases { Glyph }
 
 // A stretch of a code whose characters all come from one set. It has no upper limit if `most` is
 // none.
-pub data Run { allowed: AsciiSet, least: Size, most: Size? }
+pub type Run { pub readonly allowed: AsciiSet, least: Size, most: Size?, fixed_mark: u8? }
+  claim every c: u8 {
+    (@fixed_mark == c) == is_fixed_mark(c, @allowed, @least, @most)
+  }
+
+// A fixed mark allows just one character, neither a letter nor a digit, an exact number of times.
+spec fn is_fixed_mark(c: u8, allowed: AsciiSet, least: Size, most: Size?) -> Bool {
+  most == least
+    and not c.is_letter()
+    and not c.is_digit()
+    and every other: u8 { allowed.has(other) == (other == c) }
+}
+
+internal fn Run.new(allowed: AsciiSet, least: Size, most: Size?) -> Run {
+  only = if most == least { only_member(allowed) } else { none }
+  is_mark = only is some(c) and not c.is_letter() and not c.is_digit()
+  Run { allowed, least, most, fixed_mark: if is_mark { only } else { none } }
+}
+
+fn only_member(set: AsciiSet) -> u8? {
+  claim every c: u8 {
+    (result == c) == every other: u8 { set.has(other) == (other == c) }
+  }
+
+  var found: u8? = none
+  for c in 0..128 {
+    if not set.has(u8(c)) { continue }
+    if found is not none { return none }
+    found = u8(c)
+  }
+
+  found
+}
 
 // A code fits a shape if it can be cut into the runs of any one of its forms.
 pub type Shape {
@@ -16,16 +48,22 @@ pub type Shape {
   // No two dots may be in a row, which a pattern can't say. Otherwise "dot com, sorry, dot org"
   // could end an address with "..org".
   has_single_dots: Bool = false,
+  // It has fixed marks, and a speaker may leave them out.
+  internal fills_marks: Bool = false,
 }
 
 // Makes a shape from a pattern such as `[A-Z]{2}\d{5}`, which has to match the whole code. With
 // `whole_words`, the speaker may say a word such as "smith" and not spell it.
 pub fn Shape.new(text: Str, whole_words: Bool = false) -> Shape fails pattern.PatternError {
-  Shape { forms: pattern.read(text), takes_whole_words: whole_words }
+  forms = pattern.read(text)
+  fills_marks = forms.any(runs => runs.any(run => run.fixed_mark is not none))
+  Shape { forms, takes_whole_words: whole_words, fills_marks }
 }
 
-// The shape of an ordinary email address, in which whole words may be said.
+// The shape of an ordinary email address, in which whole words may be said. Nothing is filled in.
 pub fn Shape.email() -> Shape {
+  claim not result.fills_marks
+
   edge = `[\w%+'-]`
   domain = `[A-Za-z0-9][A-Za-z0-9.-]*\.[A-Za-z]{2,}`
   forms = pattern.read("{edge}@{domain}|{edge}[\\w.%+'-]*{edge}@{domain}") catch e {
@@ -37,6 +75,12 @@ pub fn Shape.email() -> Shape {
 
 internal const one_character: Shape = Shape.new(".") catch e { panic("the pattern is valid: {e}") }
 internal const anything: Shape = Shape.new(".*") catch e { panic("the pattern is valid: {e}") }
+
+// The marks that may be filled in somewhere.
+internal fn Shape.fixed_marks(self) -> List<u8> {
+  if not @fills_marks { return [] }
+  @forms.flat_map(runs => runs.filter_map(run => run.fixed_mark))
+}
 
 pub fn Shape.fits(self, code: Str) -> Bool {
   claim result == @describes(code.bytes)
