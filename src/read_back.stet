@@ -2,9 +2,27 @@
 // that were said. That step doesn't depend on the pattern, and read_back.tests tests it.
 
 import ./dictation { Dictation }
+import ./graph
 import ./meaning { Code, Puzzle, Spelling, gives }
 import ./phrases { Glyph, Phrase }
+import ./search
 import ./shape { Shape, clear_glyphs_have_one_code }
+import ./speech
+import ./words
+
+// The shape to fit some words to. A spoken form leaves no mark out, so none is filled in. Otherwise
+// what's said for 1234 under `\d{4}|\d{2}-\d{2}` would read back as 12-34 too.
+pub fn shape_for(said: Dictation, shape: Shape) -> Shape {
+  if shape.fills_marks and is_spoken_form(said, shape) { shape.without_filling() } else { shape }
+}
+
+// Whether the words are just those that `speak` says for some code of the shape.
+fn is_spoken_form(said: Dictation, shape: Shape) -> Bool {
+  readings = graph.build(said.phrases, said.terms.size, shape.without_filling())
+  if not readings.has_path() { return false }
+  spoken = speech.say(speech.glyphs_of(search.any_code(readings), shape))
+  words.keys(words.split(spoken)) == words.keys(said.words)
+}
 
 // Whether there's just one chain of phrases through the terms, with one of these glyphs in each.
 pub fn only_says(said: Dictation, glyphs: [Glyph]) -> Bool {

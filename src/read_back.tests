@@ -58,3 +58,24 @@ test "words with another reading aren't taken for their glyphs" {
   said = dictation.read(each("oh", "one", "zero zero", "", "zero flurb"), Fillers.empty(), false)
   expect not only_says(said, [Glyph { character: '0' }])
 }
+
+fn is_spoken(transcript: Str, pattern: Str) -> Bool {
+  is_spoken_form(dictation.read(transcript, Fillers.new(["um"]), false), Shape.new(pattern))
+}
+
+test is_spoken {
+  "one, two", `\d+`                   => true
+  "One two.", `\d+`                   => true
+  "one, dash, two", `\d-\d`           => true
+  "B as in bravo", `[A-Z]`            => true
+  "capital B as in bravo", `[A-Za-z]` => true
+  "", `\d*`                           => true
+  "one, two", `\d-\d`                 => false
+  "one, hyphen, two", `\d-\d`         => false
+  "one, um, two", `\d+`               => false
+  "twelve", `\d+`                     => false
+  "12", `\d+`                         => false
+  "B as in boy", `[A-Z]`              => false
+  "capital B as in bravo", `[A-Z]`    => false
+  "A as in alpha", `[A-Z]|[a-z]`      => false
+}

@@ -82,6 +82,9 @@ internal fn Shape.fixed_marks(self) -> List<u8> {
   @forms.flat_map(runs => runs.filter_map(run => run.fixed_mark))
 }
 
+// The same shape, for a code whose marks all have to be there.
+internal fn Shape.without_filling(self) -> Shape { Shape { ..self, fills_marks: false } }
+
 pub fn Shape.fits(self, code: Str) -> Bool {
   claim result == @describes(code.bytes)
 
