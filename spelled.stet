@@ -13,8 +13,9 @@ import ./src/graph
 import ./src/meaning { Code }
 import ./src/pattern
 import ./src/questions
+import ./src/read_back
 import ./src/search
-import ./src/shape
+import ./src/shape { marks_to_fill }
 import ./src/speech
 import ./src/words
 
@@ -66,15 +67,14 @@ NoFit is Shown {
   }
 }
 
-// Returns every code of the expected shape that the transcript could mean.
+// Returns every code of the expected shape that the transcript could mean. The shape's fixed marks,
+// such as the dash of `\d{2}-\d{2}`, are filled in where they weren't said.
 pub fn parse(transcript: Str, expected: Shape, options: Options = Options {}) -> Parsed
     fails NoFit {
   // What the words "can mean" is defined in src/meaning.stet, from the phrases that they're read
   // as.
-  spec puzzle = meaning.puzzle_of(
-    dictation.read(transcript, options.fillers, expected.takes_whole_words),
-    expected,
-  )
+  spec heard = dictation.read(transcript, options.fillers, expected.takes_whole_words)
+  spec puzzle = meaning.puzzle_of(heard, read_back.shape_for(heard, expected))
 
   // It fails only if the words can mean no code of this shape.
   claim succeeds == puzzle.has_answer()
@@ -107,7 +107,12 @@ pub fn parse(transcript: Str, expected: Shape, options: Options = Options {}) ->
     every candidate in listed(result) {
       expected.describes(candidate.text.bytes)
         and words.are_words_of(candidate.words, transcript.bytes, transcript.size)
-        and accounts.accounts_for(candidate, words.split(transcript), options.fillers)
+        and accounts.accounts_for(
+          candidate,
+          words.split(transcript),
+          options.fillers,
+          marks_to_fill(expected),
+        )
     }
   }
 
@@ -121,7 +126,8 @@ pub fn parse(transcript: Str, expected: Shape, options: Options = Options {}) ->
   }
 
   var said = dictation.read(transcript, options.fillers, expected.takes_whole_words)
-  readings = graph.fit(edit said, expected)
+  heard_as = read_back.shape_for(said, expected)
+  readings = graph.fit(edit said, heard_as)
   if not readings.has_path() { fail why_stuck(said, readings.terms_reached) }
   codes = search.codes(readings, options.max_candidates)
     else return :too_many(search.differences(readings))
@@ -131,8 +137,9 @@ pub fn parse(transcript: Str, expected: Shape, options: Options = Options {}) ->
     meaning.meant_code_fits(puzzle, code.bytes)
   }
 
+  fixed_marks = marks_to_fill(expected)
   for candidate in found {
-    if not accounts.accounts_for(candidate, said.words, options.fillers) {
+    if not accounts.accounts_for(candidate, said.words, options.fillers, fixed_marks) {
       panic("a path through the graph covers every word")
     }
   }

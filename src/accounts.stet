@@ -1,15 +1,21 @@
 // Checks that a candidate accounts for every word. It looks only at the candidate, the words, the
-// fillers and the vocabulary, so it doesn't share the mistakes of the code that built the
-// candidate.
+// fillers, the shape's fixed marks and the vocabulary, so it doesn't share the mistakes of the code
+// that built the candidate.
 
 import ./candidates { Candidate, Character, Role }
 import ./fillers { Fillers }
 import ./vocabulary { Sense }
 import ./words { Word }
 
-pub fn accounts_for(candidate: Candidate, said: [Word], fillers: Fillers) -> Bool {
+// `fixed_marks` has the only characters that may be without words.
+pub fn accounts_for(
+  candidate: Candidate,
+  said: [Word],
+  fillers: Fillers,
+  fixed_marks: [u8] = [],
+) -> Bool {
   if candidate.words != said or candidate.roles.size != said.size { return false }
-  is_behind = words_behind_characters(candidate) else return false
+  is_behind = words_behind_characters(candidate, fixed_marks) else return false
 
   roles = candidate.roles
   (every index, role in roles { is_behind[index] == (role == :spelling) })
@@ -21,10 +27,15 @@ pub fn accounts_for(candidate: Candidate, said: [Word], fillers: Fillers) -> Boo
 }
 
 // The same, for a code that's open in a conversation. `turns` has the words of each turn.
-pub fn accounts_for_turns(candidate: Candidate, turns: [List<Word>], fillers: Fillers) -> Bool {
+pub fn accounts_for_turns(
+  candidate: Candidate,
+  turns: [List<Word>],
+  fillers: Fillers,
+  fixed_marks: [u8] = [],
+) -> Bool {
   said = candidate.words
   if said.size != turns.sum(turn => turn.size) or candidate.roles.size != said.size { return false }
-  is_behind = words_behind_characters(candidate) else return false
+  is_behind = words_behind_characters(candidate, fixed_marks) else return false
 
   var start: Size = 0
   for turn, spoken in turns {
@@ -48,15 +59,18 @@ pub fn accounts_for_turns(candidate: Candidate, turns: [List<Word>], fillers: Fi
 }
 
 // Says for each word whether it's behind a character. Returns none if the characters aren't those
-// of the text, or one of them has no words.
-fn words_behind_characters(candidate: Candidate) -> List<Bool>? {
+// of the text, or one of them has no words and isn't a fixed mark.
+fn words_behind_characters(candidate: Candidate, fixed_marks: [u8]) -> List<Bool>? {
   if candidate.characters.map(character => character.value) != candidate.text.char_list() {
     return none
   }
 
   var is_behind = List.filled(candidate.words.size, false)
   for character in candidate.characters {
-    if character.words.is_empty() { return none }
+    if character.words.is_empty() and not fixed_marks.any(mark => Char(mark) == character.value) {
+      return none
+    }
+
     for index in character.words {
       if index >= is_behind.size { return none }
       is_behind[index] = true
@@ -66,9 +80,16 @@ fn words_behind_characters(candidate: Candidate) -> List<Bool>? {
   is_behind
 }
 
-// Whether the characters follow the order of the words. Neighbors share all their words or none.
+// Whether the characters follow the order of the words. Neighbors share all their words or none,
+// even across a mark that was filled in.
 fn are_in_order(characters: [Character]) -> Bool {
-  indexes = characters.chunks_by(character => character.words[..]).flat_map(run => run[0].words)
+  var indexes = List<Size>(), last: [Size] = []
+  for character in characters {
+    if character.words.is_empty() or character.words == last { continue }
+    last = character.words
+    indexes.extend(last)
+  }
+
   every at in 1..indexes.size { indexes[at - 1] < indexes[at] }
 }
 

@@ -71,6 +71,27 @@ test accepts_words {
   [0, 0], [1, 2]       => false
 }
 
+// Whether a code is accepted for "one two", with these words behind each character.
+fn accepts_filled(code: Str, behind: List<List<Size>>, fixed_marks: Str) -> Bool {
+  said = words.split("one two")
+  characters =
+    List.filled_by(code.size, at => Character { value: Char(code[at]), words: behind[at] })
+  candidate = Candidate { text: code, characters, words: said, roles: [:spelling, :spelling] }
+  accounts_for(candidate, said, Fillers.empty(), fixed_marks.bytes)
+}
+
+test accepts_filled {
+  "1-2", [[0], [], [1]], "-"       => true
+  "1-2", [[0, 1], [], [0, 1]], "-" => true
+  "(12)", [[], [0], [1], []], "()" => true
+  "1-2", [[0], [], [1]], ""        => false
+  "1/2", [[0], [], [1]], "-"       => false
+  "132", [[0], [], [1]], "-"       => false
+  "1-2", [[1], [], [0]], "-"       => false
+  "1-2", [[0, 1], [], [1]], "-"    => false
+  "1-", [[0], []], "-"             => false
+}
+
 // Each word's role is given by a letter, and each word that spells stands for an x.
 fn accepts(said: Str, letters: Str) -> Bool {
   var candidate = Candidate { text: "", characters: [], words: words.split(said), roles: [] }

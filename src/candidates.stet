@@ -5,7 +5,7 @@ import ./graph { Edge }
 import ./words { Word }
 
 // `words` has indexes into the candidate's words, in order. Neighboring characters can share words,
-// as those of "double seven" do.
+// as those of "double seven" do. A fixed mark that was filled in has none.
 pub data Character { value: Char, words: List<Size> }
 
 // What a word does in a candidate.
@@ -28,18 +28,20 @@ pub data Candidate {
   roles: List<Role>,
 }
 
-// The words behind the character at a position, with spaces between them.
+// The words behind the character at a position, with spaces between them. It's empty for a mark
+// that was filled in.
 pub fn Candidate.words_behind(self, position: Size) -> Text {
   require position < @characters.size
 
   @characters[position].words.map(index => @words[index].text).join(" ")
 }
 
-// The turn of a conversation that the words behind a character are from.
+// The turn of a conversation that the words behind a character are from. A mark that was filled in
+// is from the first saying.
 pub fn Candidate.turn_behind(self, position: Size) -> Size {
   require position < @characters.size
 
-  @words[@characters[position].words[0]].turn
+  if @characters[position].words.first() is some(word) { @words[word].turn } else { 0 }
 }
 
 // The old character's words still spell any others that they said, as "double seven" may.
@@ -64,7 +66,12 @@ pub fn from_path(code: Str, path: [Edge], said: Dictation) -> Candidate {
 
   var candidate = Candidate { text: code, characters: [], words: said.words, roles }
   for edges in path.chunks_by(edge => edge.phrase) {
-    phrase = said.phrases[edges[0].phrase else continue]
+    index = edges[0].phrase else {
+      candidate.add_characters(edges, [])
+      continue
+    }
+
+    phrase = said.phrases[index]
     if phrase.is_filler { continue }
     for at, term in said.terms[phrase.from..phrase.to] {
       // The first term is never the correction, even if it's a word such as "no".
@@ -79,10 +86,14 @@ pub fn from_path(code: Str, path: [Edge], said: Dictation) -> Candidate {
     for word in phrase.clue_words { behind.push_unique(word) }
     behind.sort()
     for word in behind { candidate.roles[word] = :spelling }
-    for character in edges.filter_map(edge => edge.character) {
-      candidate.characters.push(Character { value: Char(character), words: behind })
-    }
+    candidate.add_characters(edges, behind)
   }
 
   candidate
+}
+
+fn Candidate.add_characters(edit self, edges: [Edge], behind: [Size]) {
+  for character in edges.filter_map(edge => edge.character) {
+    @characters.push(Character { value: Char(character), words: behind })
+  }
 }

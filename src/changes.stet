@@ -1,5 +1,6 @@
 // Applies a correction by place to the open codes. The changed codes are written as phrases, so
-// that the shape hears a new letter's case just as it does in a transcript.
+// that the shape hears a new letter's case just as it does in a transcript. They have all their
+// marks already, so none is filled in.
 
 import ./candidates { Role }
 import ./corrections { skipping }
@@ -57,14 +58,19 @@ pub fn apply(revisions: [Revision], shape: Shape) -> Graph {
   }
 
   script = Script.new(revisions)
-  spec puzzle = Puzzle { phrases: script.phrases, term_count: script.end, shape }
+  spec puzzle = Puzzle {
+    phrases: script.phrases,
+    term_count: script.end,
+    shape: shape.without_filling(),
+  }
+
   prove every code: Code {
     if puzzle.can_mean(code.bytes) { shape.describes(code.bytes) }
   } by {
     meaning.meant_code_fits(puzzle, code.bytes)
   }
 
-  graph.build(script.phrases, script.end, shape)
+  graph.build(script.phrases, script.end, shape.without_filling())
 }
 
 // The code that a result was made from, and how.
@@ -74,7 +80,7 @@ pub data Origin { code: Text, change: Change }
 pub fn origin(result: Str, revisions: [Revision], shape: Shape) -> Origin? {
   near = revisions.filter(revision => are_near(revision.code, result))
   script = Script.new(near)
-  path = search.path(graph.build(script.phrases, script.end, shape), result)
+  path = search.path(graph.build(script.phrases, script.end, shape.without_filling()), result)
   (index, change) = try path.filter_map(edge => script.changes.get(try edge.phrase)).first()
   Origin { code: near[index].code, change }
 }

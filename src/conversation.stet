@@ -9,9 +9,10 @@ import ./graph { Graph, is_trim, leads_to_end, root, spells }
 import ./meaning { Code, Puzzle }
 import ./narrowing { has_choice }
 import ./questions { Question }
+import ./read_back
 import ./replies { Reply }
 import ./search
-import ./shape { Shape }
+import ./shape { Shape, marks_to_fill }
 import ./turns { Effect, Telling, Turn }
 import ./words { Word }
 
@@ -57,10 +58,8 @@ pub fn Conversation.new(
   expected: Shape,
   options: Options = Options {},
 ) -> Conversation fails NoFit {
-  spec puzzle = meaning.puzzle_of(
-    dictation.read(transcript, options.fillers, expected.takes_whole_words),
-    expected,
-  )
+  spec heard = dictation.read(transcript, options.fillers, expected.takes_whole_words)
+  spec puzzle = meaning.puzzle_of(heard, read_back.shape_for(heard, expected))
 
   claim succeeds == puzzle.has_answer()
   claim if succeeds {
@@ -101,7 +100,12 @@ pub fn Conversation.open_codes(self) -> Parsed {
   }
 
   claim every candidate in listed(result) {
-    accounts.accounts_for_turns(candidate, @words_by_turn(), @options.fillers)
+    accounts.accounts_for_turns(
+      candidate,
+      @words_by_turn(),
+      @options.fillers,
+      marks_to_fill(@shape),
+    )
   }
 
   codes =
@@ -109,8 +113,9 @@ pub fn Conversation.open_codes(self) -> Parsed {
 
   found = codes.map(code => turns.candidate(code, @first.value, @later, @shape))
   spoken = @words_by_turn()
+  fixed_marks = marks_to_fill(@shape)
   for candidate in found {
-    if not accounts.accounts_for_turns(candidate, spoken, @options.fillers) {
+    if not accounts.accounts_for_turns(candidate, spoken, @options.fillers, fixed_marks) {
       panic("each turn's reading covers all its words")
     }
   }
@@ -176,10 +181,8 @@ pub fn Conversation.question(self) -> Question? {
 pub fn Conversation.reply(self, transcript: Str) -> Conversation fails BadReply {
   // The reply as an answer or a correction, and as a saying of the whole code.
   spec meant = hear(self, transcript, @question())
-  spec puzzle = meaning.puzzle_of(
-    dictation.read(transcript, @options.fillers, @shape.takes_whole_words),
-    @shape,
-  )
+  spec whole = dictation.read(transcript, @options.fillers, @shape.takes_whole_words)
+  spec puzzle = meaning.puzzle_of(whole, read_back.shape_for(whole, @shape))
 
   claim if succeeds { result.shape == @shape and result.options == @options }
 

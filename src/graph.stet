@@ -11,7 +11,8 @@ import ./shape { Place, Shape, heard_code_has_start, heard_code_has_step, step_i
 
 pub const root: Size = 0
 
-// An edge is part of a phrase. It spells one character of it, or none.
+// An edge is part of a phrase, and spells one character of it or none. One that has a character and
+// no phrase fills in a fixed mark.
 pub data Edge { to: Size, phrase: Size?, character: u8? }
 
 pub data Node {
@@ -213,6 +214,17 @@ fn Builder.expand(
       }
     }
     :in_phrase(index, done) => @follow(id, phrases, index, done, shape, state.place)
+  }
+
+  // These come last, so that a mark which was said keeps its words.
+  if shape.fills_marks { @fill(id, state, shape) }
+}
+
+// Adds the edges that fill in a fixed mark. They get no further through the transcript.
+fn Builder.fill(edit self, from: Size, state: State, shape: Shape) {
+  for step in shape.steps(state.place) {
+    mark = shape.mark_to_fill(step.to) else continue
+    if step.allowed.has(mark) { @link(from, State { ..state, place: step.to }, none, mark) }
   }
 }
 

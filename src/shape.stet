@@ -76,10 +76,11 @@ pub fn Shape.email() -> Shape {
 internal const one_character: Shape = Shape.new(".") catch e { panic("the pattern is valid: {e}") }
 internal const anything: Shape = Shape.new(".*") catch e { panic("the pattern is valid: {e}") }
 
-// The marks that may be filled in somewhere.
-internal fn Shape.fixed_marks(self) -> List<u8> {
-  if not @fills_marks { return [] }
-  @forms.flat_map(runs => runs.filter_map(run => run.fixed_mark))
+// The marks that may be filled in somewhere. This is no method, so that the package's callers can't
+// use it.
+pub fn marks_to_fill(shape: Shape) -> List<u8> {
+  if not shape.fills_marks { return [] }
+  shape.forms.flat_map(runs => runs.filter_map(run => run.fixed_mark))
 }
 
 // The same shape, for a code whose marks all have to be there.
@@ -291,6 +292,11 @@ internal fn Shape.steps(self, from: Place) -> List<Step> {
   }
 
   steps
+}
+
+// The mark that may be filled in to get to a place.
+internal fn Shape.mark_to_fill(self, to: Place) -> u8? {
+  if @fills_marks { @forms[to.form][to.run].fixed_mark } else { none }
 }
 
 internal fn Shape.can_end_at(self, place: Place) -> Bool {

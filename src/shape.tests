@@ -1,4 +1,4 @@
-fn fixed_marks_of(text: Str) -> Text { Shape.new(text).fixed_marks().utf8_lossy() }
+fn fixed_marks_of(text: Str) -> Text { marks_to_fill(Shape.new(text)).utf8_lossy() }
 
 test fixed_marks_of {
   `\d{2}-\d{2}`     => "-"
@@ -15,4 +15,4 @@ test fixed_marks_of {
   `K7k[K]7{2}`      => ""
 }
 
-expect Shape.email().fixed_marks() == []
+expect marks_to_fill(Shape.email()) == []

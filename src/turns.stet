@@ -7,6 +7,7 @@ import ./dictation { Dictation }
 import ./fillers { Fillers }
 import ./graph { Graph, is_trim, root, spells }
 import ./meaning { Code }
+import ./read_back
 import ./replies { Answer }
 import ./search
 import ./shape { Shape }
@@ -17,15 +18,16 @@ import ./words { Word }
 pub data Telling { said: Dictation, readings: Graph }
 
 pub fn Telling.new(transcript: Str, shape: Shape, fillers: Fillers) -> Telling {
-  spec puzzle =
-    meaning.puzzle_of(dictation.read(transcript, fillers, shape.takes_whole_words), shape)
+  spec heard = dictation.read(transcript, fillers, shape.takes_whole_words)
+  spec puzzle = meaning.puzzle_of(heard, read_back.shape_for(heard, shape))
   claim is_trim(result.readings.nodes)
   claim every code: Code {
     spells(result.readings.nodes, root, code.bytes) == puzzle.can_mean(code.bytes)
   }
 
   var said = dictation.read(transcript, fillers, shape.takes_whole_words)
-  readings = graph.fit(edit said, shape)
+  heard_as = read_back.shape_for(said, shape)
+  readings = graph.fit(edit said, heard_as)
   Telling { said, readings }
 }
 

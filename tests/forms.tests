@@ -54,14 +54,19 @@ pub fn matches(form: [Part], code: [u8]) -> Bool {
   }
 }
 
+pub const unsaid: u8 = '\t'
+
 // The codes of a form that some characters may be. A small letter is one whose case wasn't said, so
-// it's a capital in a part that doesn't allow it.
+// it's a capital in a part that doesn't allow it. Any of a fixed mark's dashes may be left out, and
+// those that are come back as `unsaid`.
 pub fn codes_heard(form: [Part], said: [u8]) -> List<List<u8>> {
   part = form.first() else return if said.is_empty() { [[]] } else { [] }
   var found = List<List<u8>>()
-  for size in part.least..=min(said.size, part.least + (part.extra else said.size)) {
-    start = said[..size].map(c => if part.set.has(c) { c } else { c.upper_ascii() })
+  fewest = if part.set == :dash and part.extra == 0 { 0 } else { part.least }
+  for size in fewest..=min(said.size, part.least + (part.extra else said.size)) {
+    var start = said[..size].map(c => if part.set.has(c) { c } else { c.upper_ascii() })
     if not start.all(c => part.set.has(c)) { break }
+    start.grow_to(part.least, unsaid)
     for rest in codes_heard(form[1..], said[size..]) { found.push_unique(start + rest) }
   }
 

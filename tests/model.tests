@@ -35,7 +35,12 @@ data Piece { text: Text, words: List<Size> }
 // A way to read the items from some position up to `end`.
 data Phrase { piece: Piece, end: Size, is_whole_word: Bool = false }
 
-data Model { items: List<Item>, settings: Settings, is_all_caps: Bool }
+data Model {
+  items: List<Item>,
+  settings: Settings,
+  is_all_caps: Bool,
+  is_said_as_speak_would: Bool,
+}
 
 fn Model.new(utterance: [Said], settings: Settings) -> Model {
   var items = List<Item>(), next_word: Size = 0
@@ -51,7 +56,8 @@ fn Model.new(utterance: [Said], settings: Settings) -> Model {
 
   remark = [0, items.size - 1].first_where(at => items.get(at)?.said == :all_caps)
   if remark is some(at) { _ = items.remove(at) }
-  Model { items, settings, is_all_caps: remark is not none }
+  is_said_as_speak_would = utterance.all(said => said is :three | :dash)
+  Model { items, settings, is_all_caps: remark is not none, is_said_as_speak_would }
 }
 
 fn is_correction(said: Said?) -> Bool { said is some(:sorry | :restart) }
@@ -302,10 +308,20 @@ data Meaning { code: Text, behind: List<List<Size>> }
 fn Model.meanings(self, shapes: [List<Part>], reach: Reach) -> List<Meaning> {
   @readings(0, reach).flat_map(reading => {
     behind = reading.flat_map(piece => List.filled(piece.text.size, piece.words))
-    shapes
-      .flat_map(form => forms.codes_heard(form, @text(reading).bytes))
-      .map(code => Meaning { code: code.utf8_lossy(), behind })
+    heard = shapes.flat_map(form => forms.codes_heard(form, @text(reading).bytes))
+    whole = heard.filter(code => not code.has(forms.unsaid))
+    (if @is_said_as_speak_would and not whole.is_empty() { whole } else { heard }).map(
+      code => filled_in(code, behind)
+    )
   })
+}
+
+fn filled_in(heard: [u8], take behind: List<List<Size>>) -> Meaning {
+  for position, c in heard {
+    if c == forms.unsaid { behind.insert(position, []) }
+  }
+
+  Meaning { code: heard.map(c => if c == forms.unsaid { '-' } else { c }).utf8_lossy(), behind }
 }
 
 fn meaning_of(candidate: Candidate) -> Meaning {
@@ -412,6 +428,21 @@ test "parse agrees with the model on short corrections" {
   form = each([any_number_of(:anything)], [Part { set: :anything, least: 2, extra: 0 }])
   for said in utterances_of([:oh, :three, :twenty, :double, :sorry], 5) {
     compare(said, [form], Settings {})
+  }
+}
+
+test "parse agrees with the model on fixed marks" {
+  set_time_limit(120s)
+  dash = Part { set: :dash, least: 1, extra: 0 }
+  few = Part { set: :either, least: 1, extra: 1 }
+  shapes = each<List<List<Part>>>(
+    [[few, dash, few]],
+    [[dash, few, Part { ..dash, least: 2 }]],
+    [[any_number_of(:not_lower), dash, few], [any_number_of(:digits)]],
+  )
+
+  for said in utterances_of([:oh, :three, :twenty, :double, :dash, :sorry], 4) {
+    compare(said, shapes, Settings {})
   }
 }
 

@@ -53,7 +53,7 @@ test "other names that are run together aren't taken for their letters" {
   word = each("alpha-bravo", "B-as-in-boy", "seven--", "twenty–three", "seven...eight", "uh-oh")
   expect codes("one {word} two", `.+`) == "(not understood: {word})"
   expect codes("3f-ee-be FOX-12", `[^-]+`) == "3feebefox12"
-  expect codes("mike-jones@x.com", `.+-.+`) == "mike-jones@x.com"
+  expect codes("mike-jones@x.com", `.+-+.+`) == "mike-jones@x.com"
   expect addresses("john-paul at x dot com") == "john-paul@x.com johnpaul@x.com"
 }
 
