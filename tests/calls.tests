@@ -18,6 +18,7 @@ table One    | words: Str          | readings: Str | is_character: Bool {
   the_letter | "the letter"        | "bopBOP"      | false
   the_number | "the number"        | "0234"        | false
   capital    | "capital"           | "BOP"         | false
+  dash       | "dash"              | "-"           | true
   nothing    | "nothing"           | "$"           | false
 }
 
@@ -28,10 +29,11 @@ table Piece | words: Str {
   paul      | "B as in Paul"
   cased     | "capital O, sorry, B"
   clue      | "two for two"
+  dash      | "dash"
 }
 
 table Counted | words: Str  | characters: Str {
-  every_kind  | "character" | "bopBOP0234"
+  every_kind  | "character" | "bopBOP0234-"
   letters     | "letter"    | "bopBOP"
   digits      | "digit"     | "0234"
 }
@@ -43,11 +45,12 @@ table Nth | words: Str {
   last    | "last"
 }
 
-table Pattern | text: Str       | allows_lower_case: Bool {
-  capitals    | `[A-Z0-9]*`     | false
-  short       | `[A-Z0-9]{1,4}` | false
-  both_cases  | `[A-Za-z0-9]*`  | true
-  lettered    | `[A-Z]+\d*`     | false
+table Pattern | text: Str                         | allows_lower_case: Bool {
+  capitals    | `[A-Z0-9]*`                       | false
+  short       | `[A-Z0-9]{1,4}`                   | false
+  both_cases  | `[A-Za-z0-9]*`                    | true
+  lettered    | `[A-Z]+\d*`                       | false
+  marked      | `[A-Z0-9]{1,3}-[A-Z0-9]*|\d{2,3}` | false
 }
 
 type Pieces = List<Piece> where 1 <= it.size <= 4
@@ -244,7 +247,7 @@ test "a conversation agrees with the model, and can then be settled" (
 
 test "every answer and correction agrees with the model" {
   pieces = each<List<Piece>>([:oh, :grouped], [:cased, :paul], [:zero, :clue], [:paul, :oh, :zero])
-  pattern = each(Pattern.capitals, :both_cases)
+  pattern = each(Pattern.capitals, :both_cases, :marked)
   for one in One.all {
     run(pieces, [:plain(one)], pattern, 12)
     for other in One.all { run(pieces, [:contrast(one, other)], pattern, 12) }

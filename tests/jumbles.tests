@@ -25,7 +25,7 @@ fn candidates_of(transcript: Str, shape: Shape) -> List<Candidate> {
 
 test "any jumble of words gives sound candidates, each once" (picks: Picks, whole_words: Bool) {
   transcript = picks.map(pick => pool[pick % pool.size]).join(" ")
-  for pattern in [`.*`, `.{2}`, `.{4}`, `[A-Z]*\d*`] {
+  for pattern in [`.*`, `.{2}`, `.{4}`, `[A-Z]*\d*`, `.?-.*`] {
     found = candidates_of(transcript, Shape.new(pattern, whole_words))
     expect every i in 1..found.size { found[i - 1].text < found[i].text }
     for candidate in found {

@@ -53,7 +53,13 @@ type Printable = u8 where 32 <= it <= 126
 
 fn text_of(characters: [Printable]) -> Text { characters.map(c => "{Char(c)}").join("") }
 
-const patterns: List<Text> = [`.*`, `[^a-z]*[^A-Z]*.*`, `[A-Z]*.*|[a-z]*.*`, `.{0,3}\d*.*`]
+const patterns: List<Text> = [
+  `.*`,
+  `[^a-z]*[^A-Z]*.*`,
+  `[A-Z]*.*|[a-z]*.*`,
+  `.{0,3}\d*.*`,
+  `.*|.*-.*| .*`,
+]
 
 test "any code reads back alone" (characters: List<Printable>, whole_words: Bool) {
   code = text_of(characters)
