@@ -18,8 +18,10 @@ pub fn spoken_code_parses_back(code: Str, shape: Shape, options: Options) -> Boo
   glyphs = speech.glyphs_of(code, shape)
   if not read_back.only_says(said, glyphs) { return true }
 
-  proof read_back.spoken_code_means_itself(said, shape, glyphs, code.bytes)
-  prove meaning.puzzle_of(said, shape).can_mean(Code { bytes: code.bytes }.bytes)
+  heard_as = read_back.shape_for(said, shape)
+  proof read_back.spoken_code_has_one_meaning(said, shape, glyphs, code.bytes)
+  proof read_back.spoken_code_means_itself(said, heard_as, glyphs, code.bytes)
+  prove meaning.puzzle_of(said, heard_as).can_mean(Code { bytes: code.bytes }.bytes)
   parsed = spelled.parse(spoken, shape, options) catch _ { return false }
   prove if parsed is :several(all, _) {
     every each in all { each.text == code }
@@ -27,7 +29,7 @@ pub fn spoken_code_parses_back(code: Str, shape: Shape, options: Options) -> Boo
     if parsed is :several(all, _) {
       prove every each in all { each.text == code } by {
         wrapped = Code { bytes: each.text.bytes }
-        prove meaning.puzzle_of(said, shape).can_mean(wrapped.bytes)
+        prove meaning.puzzle_of(said, heard_as).can_mean(wrapped.bytes)
       }
     }
   }

@@ -7,7 +7,9 @@ part proofs/graph, proofs/dead_ends
 import ./dictation { Dictation }
 import ./meaning { Code, Puzzle, Spelling, gives }
 import ./phrases { Glyph, Phrase }
-import ./shape { Place, Shape, heard_code_has_start, heard_code_has_step, step_is_heard }
+import ./shape {
+  Place, Shape, filled_mark_is_heard, heard_code_has_start, heard_code_has_step, step_is_heard,
+}
 
 pub const root: Size = 0
 
@@ -222,7 +224,27 @@ fn Builder.expand(
 
 // Adds the edges that fill in a fixed mark. They get no further through the transcript.
 fn Builder.fill(edit self, from: Size, state: State, shape: Shape) {
-  for step in shape.steps(state.place) {
+  proved require @is_valid() and from < @nodes.size
+  claim @is_valid() and @extends(old self, -1)
+  claim every arc: Arc {
+    @has_arc(arc) == ((old self).has_arc(arc) or (arc.from == from and fills(shape, state, arc)))
+  }
+
+  steps = shape.steps(state.place)
+  for tried, step in steps {
+    invariant every arc: Arc {
+      @has_arc(arc)
+        == ((old self).has_arc(arc)
+          or (arc.from == from
+            and arc.to.spot == state.spot
+            and arc.character is some(filled)
+            and shape.fills_in(filled, arc.to.place)
+            and any at in 0..tried {
+              steps[at].to == arc.to.place
+                and Glyph { character: filled }.within(steps[at].allowed) == filled
+            }))
+    }
+
     mark = shape.mark_to_fill(step.to) else continue
     if step.allowed.has(mark) { @link(from, State { ..state, place: step.to }, none, mark) }
   }

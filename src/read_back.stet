@@ -13,15 +13,61 @@ import ./words
 // The shape to fit some words to. A spoken form leaves no mark out, so none is filled in. Otherwise
 // what's said for 1234 under `\d{4}|\d{2}-\d{2}` would read back as 12-34 too.
 pub fn shape_for(said: Dictation, shape: Shape) -> Shape {
+  // The filling is turned off for a spoken form, and for nothing else.
+  claim result == shape
+    or (result == shape.without_filling() and any code: Text {
+      shape.describes(code.bytes) and words_for(code, shape) == words.keys(said.words)
+    })
+
+  claim every code: Text {
+    if means_only(said, shape, code.bytes) and words_for(code, shape) == words.keys(said.words) {
+      not result.fills_marks
+    }
+  }
+
   if shape.fills_marks and is_spoken_form(said, shape) { shape.without_filling() } else { shape }
 }
 
 // Whether the words are just those that `speak` says for some code of the shape.
 fn is_spoken_form(said: Dictation, shape: Shape) -> Bool {
+  claim if result {
+    any code: Text {
+      shape.describes(code.bytes) and words_for(code, shape) == words.keys(said.words)
+    }
+  }
+
+  claim every code: Text {
+    if means_only(said, shape, code.bytes) and words_for(code, shape) == words.keys(said.words) {
+      result
+    }
+  }
+
   readings = graph.build(said.phrases, said.terms.size, shape.without_filling())
+  prove every code: Text {
+    if unfilled(said, shape).can_mean(Code { bytes: code.bytes }.bytes) {
+      graph.leads_to_end(readings.nodes, graph.root)
+    }
+  }
+
   if not readings.has_path() { return false }
-  spoken = speech.say(speech.glyphs_of(search.any_code(readings), shape))
-  words.keys(words.split(spoken)) == words.keys(said.words)
+  code = search.any_code(readings)
+  proof meaning.meant_code_fits(unfilled(said, shape), code.bytes)
+  words_for(code, shape) == words.keys(said.words)
+}
+
+fn words_for(code: Str, shape: Shape) -> List<Text> {
+  words.keys(words.split(speech.say(speech.glyphs_of(code, shape))))
+}
+
+spec fn unfilled(said: Dictation, shape: Shape) -> Puzzle {
+  Puzzle { phrases: said.phrases, term_count: said.terms.size, shape: shape.without_filling() }
+}
+
+// Whether the words mean this code and no other, if nothing is filled in.
+spec fn means_only(said: Dictation, shape: Shape, code: [u8]) -> Bool {
+  every other: Code {
+    unfilled(said, shape).can_mean(other.bytes) == (other.bytes == code)
+  }
 }
 
 // Whether there's just one chain of phrases through the terms, with one of these glyphs in each.
@@ -61,7 +107,7 @@ pub spec fn is_only_chain(phrases: [Phrase], term: Int, end: Int, glyphs: [Glyph
 }
 
 pub proof fn spoken_code_means_itself(said: Dictation, shape: Shape, glyphs: [Glyph], code: [u8]) {
-  require shape.describes(code), shape.are_clear(glyphs, code)
+  require shape.describes(code), shape.are_clear(glyphs, code), not shape.fills_marks
   require said.counted.is_empty(), is_only_chain(said.phrases, 0, said.terms.size, glyphs)
   claim meaning.puzzle_of(said, shape).has_answer()
   claim every other: Code {
@@ -80,8 +126,27 @@ pub proof fn spoken_code_means_itself(said: Dictation, shape: Shape, glyphs: [Gl
   prove likely.can_mean(Code { bytes: code }.bytes)
 }
 
+pub proof fn spoken_code_has_one_meaning(
+  said: Dictation,
+  shape: Shape,
+  glyphs: [Glyph],
+  code: [u8],
+) {
+  require shape.describes(code), shape.are_clear(glyphs, code)
+  require is_only_chain(said.phrases, 0, said.terms.size, glyphs)
+  claim means_only(said, shape, code)
+
+  prove every other: Code {
+    unfilled(said, shape).can_mean(other.bytes) == (other.bytes == code)
+  } by {
+    only_chain_means_code(unfilled(said, shape), glyphs, code, other.bytes)
+  }
+}
+
 proof fn only_chain_means_code(puzzle: Puzzle, glyphs: [Glyph], code: [u8], other: [u8]) {
-  require puzzle.shape.describes(code), puzzle.shape.are_clear(glyphs, code)
+  require puzzle.shape.describes(code),
+    puzzle.shape.are_clear(glyphs, code),
+    not puzzle.shape.fills_marks
   require is_only_chain(puzzle.phrases, 0, puzzle.term_count, glyphs)
   claim puzzle.can_mean(other) == (other == code)
 

@@ -213,10 +213,28 @@ fn Onward.all_targets(self) -> List<Size> {
 
 // Returns one of the graph's codes, of which there has to be one.
 pub fn any_code(graph: Graph) -> Text {
+  proved require is_trim(graph.nodes)
+  claim spells(graph.nodes, root, result.bytes)
+
   var code = "", id = root
   while not graph.nodes[id].is_end {
+    invariant every rest: Code {
+      if spells(graph.nodes, id, rest.bytes) { spells(graph.nodes, root, code.bytes + rest.bytes) }
+    }
+
     edge = graph.nodes[id].edges[0]
+    spec before = code
     if edge.character is some(character) { code.push(character) }
+    prove every rest: Code {
+      if spells(graph.nodes, edge.to, rest.bytes) {
+        spells(graph.nodes, root, code.bytes + rest.bytes)
+      }
+    } by {
+      longer = Code { bytes: code.bytes[before.size..] + rest.bytes }
+      prove spells(graph.nodes, id, longer.bytes)
+      prove before.bytes + longer.bytes == code.bytes + rest.bytes
+    }
+
     id = edge.to
   }
 

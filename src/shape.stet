@@ -11,6 +11,7 @@ pub type Run { pub readonly allowed: AsciiSet, least: Size, most: Size?, fixed_m
   claim every c: u8 {
     (@fixed_mark == c) == is_fixed_mark(c, @allowed, @least, @most)
   }
+  claim if @fixed_mark is some(mark) { is_fixed_mark(mark, @allowed, @least, @most) }
 
 // A fixed mark allows just one character, neither a letter nor a digit, an exact number of times.
 spec fn is_fixed_mark(c: u8, allowed: AsciiSet, least: Size, most: Size?) -> Bool {
@@ -33,6 +34,8 @@ fn only_member(set: AsciiSet) -> u8? {
 
   var found: u8? = none
   for c in 0..128 {
+    invariant every other: u8 { (found == other) == (other < c and set.has(other)) }
+
     if not set.has(u8(c)) { continue }
     if found is not none { return none }
     found = u8(c)
@@ -84,7 +87,7 @@ pub fn marks_to_fill(shape: Shape) -> List<u8> {
 }
 
 // The same shape, for a code whose marks all have to be there.
-internal fn Shape.without_filling(self) -> Shape { Shape { ..self, fills_marks: false } }
+internal fn Shape.without_filling(self) -> Shape { Shape { ..copy self, fills_marks: false } }
 
 pub fn Shape.fits(self, code: Str) -> Bool {
   claim result == @describes(code.bytes)
@@ -117,24 +120,37 @@ spec fn is_run(run: Run, code: [u8], start: Int, end: Int) -> Bool {
 }
 
 // What it means for some glyphs to be this code, in this shape. The run that a letter falls in
-// settles its case, if that wasn't said.
+// settles its case, if that wasn't said. A fixed mark may have no glyph.
 internal spec fn Shape.hears(self, glyphs: [Glyph], code: [u8]) -> Bool {
-  (any runs in @forms { can_hear(runs, 0, 0, glyphs, code) }) and @allows_dots(false, code)
+  (any runs in @forms { can_hear(runs, @fills_marks, 0, 0, glyphs, code) })
+    and @allows_dots(false, code)
 }
 
 // Whether the glyphs give the code in runs[index..], of which the first has `count` characters
 // already.
-spec fn can_hear(runs: [Run], index: Int, count: Int, glyphs: [Glyph], code: [u8]) -> Bool {
+spec fn can_hear(
+  runs: [Run],
+  fills_marks: Bool,
+  index: Int,
+  count: Int,
+  glyphs: [Glyph],
+  code: [u8],
+) -> Bool {
   decreases (code.size, runs.size - index)
 
   if index < 0 or index >= runs.size { return glyphs.is_empty() and code.is_empty() }
   run = runs[index]
-  (count >= run.least and can_hear(runs, index + 1, 0, glyphs, code))
+  (count >= run.least and can_hear(runs, fills_marks, index + 1, 0, glyphs, code))
     or (glyphs.size > 0
       and code.size > 0
       and (if run.most is some(most) { count < most })
       and glyphs[0].within(run.allowed) == code[0]
-      and can_hear(runs, index, count + 1, glyphs[1..], code[1..]))
+      and can_hear(runs, fills_marks, index, count + 1, glyphs[1..], code[1..]))
+    or (fills_marks
+      and code.size > 0
+      and count < run.least
+      and run.fixed_mark == code[0]
+      and can_hear(runs, fills_marks, index, count + 1, glyphs, code[1..]))
 }
 
 spec fn Shape.allows_dots(self, follows_dot: Bool, code: [u8]) -> Bool {
@@ -220,7 +236,7 @@ internal data Step { allowed: AsciiSet, to: Place }
 // Like `hears`, for the rest of a code that has got to a place.
 internal spec fn Shape.hears_from(self, place: Place, glyphs: [Glyph], code: [u8]) -> Bool {
   place.form < @forms.size
-    and can_hear(@forms[place.form], place.run, place.count, glyphs, code)
+    and can_hear(@forms[place.form], @fills_marks, place.run, place.count, glyphs, code)
     and @allows_dots(place.follows_dot, code)
 }
 
@@ -239,6 +255,16 @@ internal spec fn Shape.can_step(self, from: Place, glyph: Glyph, character: u8, 
     and glyph.within(run.allowed) == character
     and to.follows_dot == (@has_single_dots and character == '.')
     and not (from.follows_dot and to.follows_dot)
+}
+
+// Whether filling in a mark leads from one place to another.
+internal spec fn Shape.can_fill(self, from: Place, mark: u8, to: Place) -> Bool {
+  @can_step(from, Glyph { character: mark }, mark, to) and @fills_in(mark, to)
+}
+
+internal spec fn Shape.fills_in(self, mark: u8, to: Place) -> Bool {
+  runs = @forms.get(to.form) else return false
+  @fills_marks and runs.get(to.run) is some(run) and run.fixed_mark == mark
 }
 
 spec fn Place.count_in(self, run: Int) -> Int {
@@ -296,6 +322,9 @@ internal fn Shape.steps(self, from: Place) -> List<Step> {
 
 // The mark that may be filled in to get to a place.
 internal fn Shape.mark_to_fill(self, to: Place) -> u8? {
+  claim every mark: u8 { (result == mark) == @fills_in(mark, to) }
+  claim if result is some(mark) { not mark.is_letter() }
+
   if @fills_marks { @forms[to.form][to.run].fixed_mark } else { none }
 }
 

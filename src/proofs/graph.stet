@@ -17,6 +17,16 @@ spec fn is_final(puzzle: Puzzle, state: State) -> Bool {
 }
 
 spec fn is_move(puzzle: Puzzle, from: State, arc: Arc) -> Bool {
+  is_spoken_move(puzzle, from, arc) or fills(puzzle.shape, from, arc)
+}
+
+spec fn fills(shape: Shape, from: State, arc: Arc) -> Bool {
+  arc.to.spot == from.spot
+    and arc.character is some(mark)
+    and shape.can_fill(from.place, mark, arc.to.place)
+}
+
+spec fn is_spoken_move(puzzle: Puzzle, from: State, arc: Arc) -> Bool {
   match from.spot {
     :before_term(term) => any index, phrase in puzzle.phrases {
       phrase.from == term and follows(puzzle.phrases, index, 0, puzzle.shape, from.place, arc)
@@ -156,8 +166,8 @@ spec fn can_read(puzzle: Puzzle, state: State, code: [u8]) -> Bool {
 spec fn reads_along(puzzle: Puzzle, arc: Arc, glyphs: [Glyph], code: [u8]) -> Bool {
   match arc.character {
     some(character) => code.first() == character
-      and glyphs.size > 0
-      and reads(puzzle, arc.to, glyphs[1..], code[1..])
+      and (reads(puzzle, arc.to, glyphs, code[1..])
+        or (glyphs.size > 0 and reads(puzzle, arc.to, glyphs[1..], code[1..])))
     none => reads(puzzle, arc.to, glyphs, code)
   }
 }
@@ -248,6 +258,8 @@ proof fn read_code_is_spelled(
     } by {
       if edge.character is none {
         read_code_is_spelled(builder, puzzle, edge.to, glyphs, code)
+      } else if reads(puzzle, arc.to, glyphs, code[1..]) {
+        read_code_is_spelled(builder, puzzle, edge.to, glyphs, code[1..])
       } else {
         read_code_is_spelled(builder, puzzle, edge.to, glyphs[1..], code[1..])
       }
@@ -260,6 +272,22 @@ proof fn reading_has_move(puzzle: Puzzle, id: Size, state: State, glyphs: [Glyph
   require puzzle.phrases.size <= 1 << 48
   claim any arc: Arc {
     arc.from == id and is_move(puzzle, state, arc) and reads_along(puzzle, arc, glyphs, code)
+  }
+
+  if puzzle.shape.fills_next(state.place, glyphs, code) {
+    prove every to: Place {
+      if puzzle.shape.can_fill(state.place, code[0], to)
+          and puzzle.shape.hears_from(to, glyphs, code[1..]) {
+        any arc: Arc {
+          arc.from == id and is_move(puzzle, state, arc) and reads_along(puzzle, arc, glyphs, code)
+        }
+      }
+    } by {
+      filling = Arc { from: id, character: code[0], to: State { ..state, place: to } }
+      prove is_move(puzzle, state, filling) and reads_along(puzzle, filling, glyphs, code)
+    }
+
+    return
   }
 
   if code.size > 0 { heard_code_has_step(puzzle.shape, state.place, glyphs, code) }
@@ -304,6 +332,7 @@ proof fn unfinished_phrase_has_move(
   code: [u8],
 ) {
   require can_finish(puzzle, index, done, glyphs), puzzle.shape.hears_from(place, glyphs, code)
+  require not puzzle.shape.fills_next(place, glyphs, code)
   claim can_follow(puzzle, id, index, done, place, glyphs, code)
 
   phrase = puzzle.phrases[index]
@@ -373,6 +402,12 @@ proof fn move_can_be_read(puzzle: Puzzle, state: State, arc: Arc, later: [Glyph]
   require every phrase in puzzle.phrases { phrase.from < phrase.to <= puzzle.term_count }
   require is_move(puzzle, state, arc), goes_on(puzzle, arc, later, code)
   claim can_read(puzzle, state, code)
+
+  if fills(puzzle.shape, state, arc) {
+    filled_mark_is_heard(puzzle.shape, state.place, arc.to.place, later, code)
+    prove reads(puzzle, state, Spelling { glyphs: later }.glyphs, code)
+    return
+  }
 
   match state.spot {
     :before_term(term) => prove every index, phrase in puzzle.phrases {

@@ -5,6 +5,7 @@ part of shape
 // In a run with no upper limit, all counts from the least upward are alike.
 proof fn full_counts_are_alike(
   runs: [Run],
+  fills_marks: Bool,
   index: Int,
   a: Int,
   b: Int,
@@ -16,21 +17,29 @@ proof fn full_counts_are_alike(
     a >= runs[index].least,
     b >= runs[index].least
   decreases code.size
-  claim can_hear(runs, index, a, glyphs, code) == can_hear(runs, index, b, glyphs, code)
+  claim can_hear(runs, fills_marks, index, a, glyphs, code)
+    == can_hear(runs, fills_marks, index, b, glyphs, code)
 
   if glyphs.size > 0 and code.size > 0 {
-    full_counts_are_alike(runs, index, a + 1, b + 1, glyphs[1..], code[1..])
+    full_counts_are_alike(runs, fills_marks, index, a + 1, b + 1, glyphs[1..], code[1..])
   }
 }
 
 // The run that the next character falls in.
-spec fn next_run(runs: [Run], index: Int, count: Int, glyphs: [Glyph], code: [u8]) -> Int {
+spec fn next_run(
+  runs: [Run],
+  fills_marks: Bool,
+  index: Int,
+  count: Int,
+  glyphs: [Glyph],
+  code: [u8],
+) -> Int {
   decreases runs.size - index
 
   if 0 <= index < runs.size
       and count >= runs[index].least
-      and can_hear(runs, index + 1, 0, glyphs, code) {
-    next_run(runs, index + 1, 0, glyphs, code)
+      and can_hear(runs, fills_marks, index + 1, 0, glyphs, code) {
+    next_run(runs, fills_marks, index + 1, 0, glyphs, code)
   } else {
     index
   }
@@ -44,14 +53,36 @@ internal proof fn step_is_heard(shape: Shape, from: Place, to: Place, glyphs: [G
   runs = shape.forms[from.form]
   count = from.count_in(to.run)
   if to.count != count + 1 {
-    full_counts_are_alike(runs, to.run, to.count, count + 1, glyphs[1..], code[1..])
+    full_counts_are_alike(
+      runs,
+      shape.fills_marks,
+      to.run,
+      to.count,
+      count + 1,
+      glyphs[1..],
+      code[1..],
+    )
   }
 
-  full_runs_are_passed(runs, from.run, from.count, to.run, glyphs, code)
+  full_runs_are_passed(runs, shape.fills_marks, from.run, from.count, to.run, glyphs, code)
+}
+
+internal proof fn filled_mark_is_heard(
+  shape: Shape,
+  from: Place,
+  to: Place,
+  glyphs: [Glyph],
+  code: [u8],
+) {
+  require code.size > 0, shape.can_fill(from, code[0], to), shape.hears_from(to, glyphs, code[1..])
+  claim shape.hears_from(from, glyphs, code)
+
+  full_runs_are_passed(shape.forms[from.form], true, from.run, from.count, to.run, glyphs, code)
 }
 
 proof fn full_runs_are_passed(
   runs: [Run],
+  fills_marks: Bool,
   index: Int,
   count: Int,
   to: Int,
@@ -63,23 +94,33 @@ proof fn full_runs_are_passed(
     runs[between].least <= if between == index { count } else { 0 }
   }
 
-  require can_hear(runs, to, if to == index { count } else { 0 }, glyphs, code)
+  require can_hear(runs, fills_marks, to, if to == index { count } else { 0 }, glyphs, code)
   decreases to - index
-  claim can_hear(runs, index, count, glyphs, code)
+  claim can_hear(runs, fills_marks, index, count, glyphs, code)
 
-  if index < to { full_runs_are_passed(runs, index + 1, 0, to, glyphs, code) }
+  if index < to {
+    full_runs_are_passed(runs, fills_marks, index + 1, 0, to, glyphs, code)
+  }
+}
+
+// Whether the code may go on with a mark that's filled in.
+internal spec fn Shape.fills_next(self, from: Place, glyphs: [Glyph], code: [u8]) -> Bool {
+  code.size > 0 and any to: Place {
+    @can_fill(from, code[0], to) and @hears_from(to, glyphs, code[1..])
+  }
 }
 
 internal proof fn heard_code_has_step(shape: Shape, from: Place, glyphs: [Glyph], code: [u8]) {
   require glyphs.size > 0 or code.size > 0, shape.hears_from(from, glyphs, code)
+  require not shape.fills_next(from, glyphs, code)
   claim glyphs.size > 0 and code.size > 0
   claim any to: Place {
     shape.can_step(from, glyphs[0], code[0], to) and shape.hears_from(to, glyphs[1..], code[1..])
   }
 
   runs = shape.forms[from.form]
-  index = next_run(runs, from.run, from.count, glyphs, code)
-  next_run_takes_it(runs, from.run, from.count, glyphs, code)
+  index = next_run(runs, shape.fills_marks, from.run, from.count, glyphs, code)
+  next_run_takes_it(runs, shape.fills_marks, from.run, from.count, glyphs, code)
   run = runs[index]
   count = from.count_in(index)
   next = if run.most is none { min(count + 1, run.least) } else { count + 1 }
@@ -90,31 +131,63 @@ internal proof fn heard_code_has_step(shape: Shape, from: Place, glyphs: [Glyph]
     follows_dot: shape.has_single_dots and code[0] == '.',
   }
 
+  if takes_unsaid(runs, shape.fills_marks, index, count, glyphs, code) {
+    prove shape.can_fill(from, code[0], to)
+    prove shape.hears_from(to, glyphs, code[1..])
+    return
+  }
+
   if next != count + 1 {
-    full_counts_are_alike(runs, index, next, count + 1, glyphs[1..], code[1..])
+    full_counts_are_alike(runs, shape.fills_marks, index, next, count + 1, glyphs[1..], code[1..])
   }
 
   prove shape.can_step(from, glyphs[0], code[0], to)
   prove shape.hears_from(to, glyphs[1..], code[1..])
 }
 
-proof fn next_run_takes_it(runs: [Run], index: Int, count: Int, glyphs: [Glyph], code: [u8]) {
-  require index >= 0, glyphs.size > 0 or code.size > 0, can_hear(runs, index, count, glyphs, code)
+spec fn takes_unsaid(
+  runs: [Run],
+  fills_marks: Bool,
+  index: Int,
+  count: Int,
+  glyphs: [Glyph],
+  code: [u8],
+) -> Bool {
+  fills_marks
+    and code.size > 0
+    and runs.get(index) is some(run)
+    and run.fixed_mark == code[0]
+    and can_hear(runs, fills_marks, index, count + 1, glyphs, code[1..])
+}
+
+proof fn next_run_takes_it(
+  runs: [Run],
+  fills_marks: Bool,
+  index: Int,
+  count: Int,
+  glyphs: [Glyph],
+  code: [u8],
+) {
+  require index >= 0,
+    glyphs.size > 0 or code.size > 0,
+    can_hear(runs, fills_marks, index, count, glyphs, code)
   decreases runs.size - index
 
-  spec to = next_run(runs, index, count, glyphs, code)
+  spec to = next_run(runs, fills_marks, index, count, glyphs, code)
   spec had = if to == index { count } else { 0 }
-  claim index <= to < runs.size and glyphs.size > 0 and code.size > 0
+  claim index <= to < runs.size and code.size > 0
   claim every between in index..to {
     runs[between].least <= if between == index { count } else { 0 }
   }
 
   claim if runs[to].most is some(most) { had < most }
-  claim glyphs[0].within(runs[to].allowed) == code[0]
-    and can_hear(runs, to, had + 1, glyphs[1..], code[1..])
+  claim takes_unsaid(runs, fills_marks, to, had, glyphs, code)
+    or (glyphs.size > 0
+      and glyphs[0].within(runs[to].allowed) == code[0]
+      and can_hear(runs, fills_marks, to, had + 1, glyphs[1..], code[1..]))
 
-  if count >= runs[index].least and can_hear(runs, index + 1, 0, glyphs, code) {
-    next_run_takes_it(runs, index + 1, 0, glyphs, code)
+  if count >= runs[index].least and can_hear(runs, fills_marks, index + 1, 0, glyphs, code) {
+    next_run_takes_it(runs, fills_marks, index + 1, 0, glyphs, code)
   }
 }
 
@@ -124,15 +197,18 @@ internal proof fn heard_code_fits(shape: Shape, glyphs: [Glyph], code: [u8]) {
   claim shape.describes(code)
 
   prove every runs in shape.forms {
-    if can_hear(runs, 0, 0, glyphs, code) { can_cut(runs, runs.size, code, code.size) }
+    if can_hear(runs, shape.fills_marks, 0, 0, glyphs, code) {
+      can_cut(runs, runs.size, code, code.size)
+    }
   } by {
-    heard_code_can_be_cut(runs, 0, glyphs, code, 0, 0)
+    heard_code_can_be_cut(runs, shape.fills_marks, 0, glyphs, code, 0, 0)
   }
 }
 
 // The earlier runs end at `start`, and this one has got to `at`.
 proof fn heard_code_can_be_cut(
   runs: [Run],
+  fills_marks: Bool,
   index: Int,
   glyphs: [Glyph],
   code: [u8],
@@ -147,15 +223,19 @@ proof fn heard_code_can_be_cut(
       and every inside in start..at { runs[index].allowed.has(code[inside]) }
   }
 
-  require can_hear(runs, index, at - start, glyphs, code[at..])
+  require can_hear(runs, fills_marks, index, at - start, glyphs, code[at..])
   decreases (code.size - at, runs.size - index)
   claim can_cut(runs, runs.size, code, code.size)
 
   if index < runs.size {
-    if at - start >= runs[index].least and can_hear(runs, index + 1, 0, glyphs, code[at..]) {
-      heard_code_can_be_cut(runs, index + 1, glyphs, code, at, at)
+    if at - start >= runs[index].least
+        and can_hear(runs, fills_marks, index + 1, 0, glyphs, code[at..]) {
+      heard_code_can_be_cut(runs, fills_marks, index + 1, glyphs, code, at, at)
+    } else if at - start < runs[index].least
+        and takes_unsaid(runs, fills_marks, index, at - start, glyphs, code[at..]) {
+      heard_code_can_be_cut(runs, fills_marks, index, glyphs, code, start, at + 1)
     } else {
-      heard_code_can_be_cut(runs, index, glyphs[1..], code, start, at + 1)
+      heard_code_can_be_cut(runs, fills_marks, index, glyphs[1..], code, start, at + 1)
     }
   }
 }
@@ -166,7 +246,8 @@ internal proof fn heard_code_has_start(shape: Shape, glyphs: [Glyph], code: [u8]
     shape.starts_at(place) and shape.hears_from(place, glyphs, code)
   }
 
-  form = shape.forms.find_where(runs => can_hear(runs, 0, 0, glyphs, code)) else 0
+  form =
+    shape.forms.find_where(runs => can_hear(runs, shape.fills_marks, 0, 0, glyphs, code)) else 0
   start = Place { form, run: 0, count: 0 }
   prove shape.starts_at(start) and shape.hears_from(start, glyphs, code)
 }
