@@ -116,6 +116,13 @@ pub fn parse(transcript: Str, expected: Shape, options: Options = Options {}) ->
     }
   }
 
+  // No code drops or swaps a character that was said, or adds one that isn't a fixed mark.
+  claim every code: Code {
+    if puzzle.can_mean(code.bytes) { puzzle.is_true_to_words(code.bytes, expected) }
+  } by {
+    meaning.meant_code_is_true_to_words(puzzle, code.bytes, expected)
+  }
+
   // The differences are exact, whether or not the codes are listed.
   claim if succeeds and result is :several(all, reported) {
     differences.are_exact(reported, all.map(candidate => candidate.text))

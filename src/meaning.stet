@@ -3,7 +3,7 @@
 
 import ./dictation { Dictation }
 import ./phrases { Glyph, Phrase }
-import ./shape { Shape, heard_code_fits }
+import ./shape { Shape, heard_code_fits, heard_code_only_adds_marks, only_adds_marks }
 
 // The phrases that were found among a transcript's terms, and the shape that they have to fit.
 pub spec data Puzzle { phrases: List<Phrase>, term_count: Int, shape: Shape }
@@ -51,6 +51,25 @@ pub spec fn gives(phrase: Phrase, done: Int, glyphs: [Glyph], size: Int) -> Bool
     and 0 < size <= glyphs.size
     and phrase.glyphs.size - phrase.spare <= done + size <= phrase.glyphs.size
     and every at in 0..size { glyphs[at] == phrase.glyphs[done + at] }
+}
+
+// Whether the code is all that some chain of phrases says, with nothing added but fixed marks of
+// this shape.
+pub spec fn Puzzle.is_true_to_words(self, code: [u8], shape: Shape) -> Bool {
+  any said: Spelling {
+    @can_say(0, said.glyphs) and only_adds_marks(shape, said.glyphs, code)
+  }
+}
+
+pub proof fn meant_code_is_true_to_words(puzzle: Puzzle, code: [u8], shape: Shape) {
+  require puzzle.can_mean(code), puzzle.shape == shape or puzzle.shape == shape.without_filling()
+  claim puzzle.is_true_to_words(code, shape)
+
+  prove every said: Spelling {
+    if puzzle.shape.hears(said.glyphs, code) { only_adds_marks(shape, said.glyphs, code) }
+  } by {
+    heard_code_only_adds_marks(shape, puzzle.shape, said.glyphs, code)
+  }
 }
 
 pub proof fn meant_code_fits(puzzle: Puzzle, code: [u8]) {

@@ -1,6 +1,6 @@
 // The shape that a code is expected to have, such as two letters and five digits.
 
-part proofs/shape, proofs/clear_glyphs
+part proofs/shape, proofs/clear_glyphs, proofs/added_marks
 
 import ./pattern
 import ./phrases { Glyph }
@@ -151,6 +151,24 @@ spec fn can_hear(
       and count < run.least
       and run.fixed_mark == code[0]
       and can_hear(runs, fills_marks, index, count + 1, glyphs, code[1..]))
+}
+
+// Whether the code has each of the glyphs, in order and in either case, and besides them only fixed
+// marks of the shape.
+pub spec fn only_adds_marks(shape: Shape, glyphs: [Glyph], code: [u8]) -> Bool {
+  decreases code.size
+
+  c = code.first() else return glyphs.is_empty()
+  is_said = glyphs.size > 0 and glyphs[0].character.lower_ascii() == c.lower_ascii()
+  may_be_added = shape.fills_marks
+    and not c.is_letter()
+    and not c.is_digit()
+    and any runs in shape.forms {
+      any run in runs { is_fixed_mark(c, run.allowed, run.least, run.most) }
+    }
+
+  (is_said and only_adds_marks(shape, glyphs[1..], code[1..]))
+    or (may_be_added and only_adds_marks(shape, glyphs, code[1..]))
 }
 
 spec fn Shape.allows_dots(self, follows_dot: Bool, code: [u8]) -> Bool {
