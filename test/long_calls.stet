@@ -20,6 +20,12 @@ fn main() {
   check("a place", zeros.reply("the last digit is nine"), "0".repeat(9999) + "9")
   check("a \"not\"", zeros.reply("nine, not zero").reply("nine"), "9" + "0".repeat(9999))
 
+  // The slash could go between any two digits.
+  ones = Conversation.new("one ".repeat(10_000), Shape.new(`\d+/\d+`))
+  check("an unsaid mark", ones.reply("slash"), "1/" + "1".repeat(9999))
+  groups = Conversation.new("1234 ".repeat(2500), Shape.new(`\d{4}-`.repeat(2500)))
+  check("a repeat without marks", groups.reply("twelve 34 ".repeat(2500)), "1234-".repeat(2500))
+
   _ = zeros.reply("one, not, sorry, ".repeat(3000)) catch :not_understood(_) { return }
   panic("a jumble was understood")
 }

@@ -95,6 +95,11 @@ test "a correction reaches past a mark that was left out" {
   expect sources("1234, sorry, five", `\d{2}-\d{2}`) == ["1234", "1234", "", "1234", "five"]
 }
 
+test "a usual amount to take back that fits with a mark filled in rules out the unusual ones" {
+  expect codes("one two three, sorry, 45", `\d{3}|\d{2}-\d{2}`) == "12-45"
+  expect codes("one two three, sorry, 45", `\d-\d{2}`) == "1-45"
+}
+
 test "nothing is filled in to a spoken form, which has to read back alone" {
   shape = Shape.new(`\d{4}|\d{2}-\d{2}`)
   expect outcome(each(spelled.speak("1234", shape), "One two three four."), shape) == "1234"
