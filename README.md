@@ -66,7 +66,7 @@ demo/main.stet is a longer example of both, which also handles failures.
 | Call | What it does |
 |-|-|
 | `Shape.new(pattern, whole_words: false)` | Makes a shape. With `whole_words`, a speaker may say "summer" and not spell it. |
-| `Shape.email()` | The shape of an ordinary email address, with whole words. |
+| `Shape.email()` | The shape of an ordinary email address, with whole words. Nothing is filled in under it. |
 | `shape.fits(code)` | Says whether a code has the shape. |
 | `Fillers.new(list)` | Declares words or phrases that may be skipped. There are none by default. It refuses those that `speak` needs, such as "seven". |
 | `parse(transcript, shape, options)` | Returns `:one(candidate)`, `:several(candidates, differences)`, or `:too_many(differences)` if more fit than `options.max_candidates`, which is 1,000 by default. If nothing fits, it fails with `:not_understood(word)`, `:does_not_fit(word)` or `:too_short`. |
@@ -80,14 +80,20 @@ A **pattern** is a regular expression without groups or anchors, and matches the
 literal characters, `.`, `\d`, `\w`, sets such as `[A-HJ-Z]` and `[^IO]`, the counts `?`, `*`, `+`,
 `{2}`, `{2,}` and `{2,5}`, and `|` between whole alternatives. Codes are printable ASCII.
 
+A **fixed mark** is a part of a pattern that allows just one character, neither a letter nor a digit, an
+exact number of times. The dash in `\d{2}-\d{2}` is one, and so is a space or `\(`, but `-?`, `-+` and
+`[-/]` aren't. A speaker may say each one or leave it out, and it's then filled in.
+
 A **candidate** has its `text`, all the transcript's `words` with their byte offsets, the indexes of
 the words behind each of its `characters`, and each word's role in `roles`: `:spelling`, `:filler`,
 `:letter_case`, `:correction` or `:taken_back`. Candidates come in ASCII order, not by likelihood.
+A mark that was filled in is a character like any other, but has no words, so `words_behind` is empty.
 
 In a conversation, a candidate has the words of every turn, and each word has its `turn`. The first
 saying is turn 0, and a reply that fails is no turn. `turn_behind(position)` gives the turn of a
-character's words. There are two more roles: `:choosing` for a reply's words that say which codes to
-keep or which character to change, and `:replaced` for words whose characters were all corrected later.
+character's words, or 0 for a mark that was filled in. There are two more roles: `:choosing` for a
+reply's words that say which codes to keep or which character to change, and `:replaced` for words whose
+characters were all corrected later.
 
 A **question** has a `position`, its `choices`, and a `sentence` to read out, which spells up to three
 characters before that position. Each choice has its `character`, which is none if the code ends
@@ -119,6 +125,18 @@ The words are English. src/vocabulary.stet lists them all.
 | john dot smith at example dot com | john.smith@example.com, with whole words |
 | j r king | jrk or jrking, with whole words |
 | capital group | Group or capitalgroup, with whole words |
+
+### Marks that go unsaid
+| Said | Pattern | Read as |
+|-|-|-|
+| S W one A one A A | `[A-Z]{1,2}\d[A-Z0-9]? \d[A-Z]{2}` | SW1A 1AA |
+| 12345678 | `\d{4}-\d{4}` | 1234-5678 |
+| one two three | `\d{1,2}/\d{1,2}` | 1/23 or 12/3 |
+| one, slash, two three | `\d{1,2}/\d{1,2}` | 1/23 |
+| one two, dot, three four | `\d{2}-\d{2}` | Nothing, since "dot" doesn't fit |
+
+That goes for a repeat in a conversation too. The one exception is for words that are just what `speak`
+says for some code of the shape. They have to read back as that code alone, so nothing is filled in.
 
 ### How far a correction reaches
 A correction such as "sorry" doesn't say how much it takes back. Each of these amounts is offered if
@@ -165,6 +183,7 @@ read an important code back with `speak`. These are the known cases:
 | double, oh, seven | 007 | Even if "oh" is declared, it isn't skipped inside a phrase. |
 | one two three, sorry, 45 | 1245 | One phrase follows, so it takes back just one. |
 | one two three, sorry, four | 124 | The same, even if the speaker meant to take back more. |
+| one two three four | 1234 | Even if the shape allows 12-34 too, since it's what `speak` says for 1234. |
 
 And with whole words:
 
@@ -185,7 +204,8 @@ And in a conversation, if the shape allows both cases:
 ### Time and memory
 A typical code takes about 0.1 ms, and 10,000 plain words about 10 ms. Thousands of words that are
 all ambiguous can take over ten seconds, or a gigabyte of memory, so limit the length of a transcript
-you don't trust.
+you don't trust. A fixed mark that could go anywhere in 10,000 characters takes about half a second.
+One with a count is filled in at its full length, however little was said.
 
 A typical reply takes under 0.1 ms, and one about a code of 10,000 characters takes 4 to 30 ms. A repeat
 is slower while too many codes are open and their lengths vary: with a hundred corrections in both
@@ -196,10 +216,10 @@ each such repeat multiplies the time and the memory. So limit the number of repl
 `parse` splits a transcript into words, reads those as *phrases*, such as "twenty three" for 23 or a
 correction and what it takes back, and then fits the phrases to the shape. The proofs are about the
 first step and the last. Reading the phrases is only tested, so "can mean" below is "by the phrases
-that were found", as src/meaning.stet defines it. An unusual amount for a correction to take back only
-counts if no usual one fits. So `:one` means that no other reading was found, and not that the speaker
-can't have meant another code. The proofs cover calls that return: they don't rule out a panic, or
-limit time or memory.
+that were found", as src/meaning.stet defines it, with any fixed marks filled in unless the words are a
+spoken form. An unusual amount for a correction to take back only counts if no usual one fits. So `:one`
+means that no other reading was found, and not that the speaker can't have meant another code. The proofs
+cover calls that return: they don't rule out a panic, or limit time or memory.
 
 **Proved:**
 - Every candidate has the shape. `fits` is true exactly when a code has it, and `speak` refuses just
@@ -209,6 +229,9 @@ limit time or memory.
   `:too_many` only if there are more than `max_candidates`.
 - With `:several` and with `:too_many`, the differences are exactly the positions where those codes
   differ, each with exactly the characters that they have there.
+- A candidate has every character of some reading of the words, in order, so no mark in that reading is
+  dropped or swapped. All that it has besides are fixed marks of the shape, never a letter or a digit,
+  and none under the email shape.
 - A candidate's words are pieces of the transcript, in order. Nothing is left out of them but white
   space, commas, semicolons, quotes, parentheses, `—`, `…` and `.?!:-`. Of those, an ASCII mark with a
   space on each side is kept, unless it's a comma or a semicolon.
@@ -228,12 +251,13 @@ limit time or memory.
 
 **Checked on every call,** with a proof that no candidate is returned unchecked. A failed check would
 be a bug, and panics. The check itself, src/accounts.stet, is tested on right and wrong answers.
-- Every character has words behind it, and the characters follow the order of their words.
+- Every character has words behind it or is one of the shape's fixed marks, and the characters follow the
+  order of their words.
 - Every other word is part of a whole declared filler, a whole correction, or one whole remark such as
   "all caps" that comes first or last, or else was taken back by the correction that follows it.
 - In a conversation, a candidate has every word of every turn, and each character has words from one turn
-  behind it. Fillers, corrections and remarks are whole ones, and what's taken back leads up to a
-  correction. That the `:choosing` and `:replaced` words did what those roles say is only tested.
+  behind it or is a fixed mark. Fillers, corrections and remarks are whole ones, and what's taken back
+  leads up to a correction. That the `:choosing` and `:replaced` words did what those roles say is only tested.
 
 **Only tested:**
 - What the words mean, and how much a correction takes back. The tests use examples, a simulated
@@ -242,7 +266,7 @@ be a bug, and panics. The check itself, src/accounts.stet, is tested on right an
   limit on the rest. The count is also checked exactly, for every mix of up to nine characters, marks
   and corrections.
 - That the words behind a character are the ones that spell it: by that model, and by parsing them
-  again by themselves.
+  again by themselves. The model also checks that a mark has no words just when it was filled in.
 - That `speak`'s words are read as the phrases that it meant: for every pair of characters in every
   case, and for generated codes and fillers. The whole round trip is also tested, under generated
   shapes.

@@ -39,6 +39,7 @@ test "the cases in which one code can still be wrong" {
   expect outcome("double, oh, seven", Shape.new(`\d+`), options) == "007"
   expect codes("one two three, sorry, 45", `\d+`) == "1245"
   expect codes("one two three, sorry, four", `\d+`) == "124"
+  expect codes("one two three four", `\d{4}|\d{2}-\d{2}`) == "1234"
 
   expect with_words("dr no, sorry, smith") == "smith"
   expect with_words("j r jay") == "jrj"
