@@ -58,6 +58,12 @@ pub type Shape {
 // Makes a shape from a pattern such as `[A-Z]{2}\d{5}`, which has to match the whole code. With
 // `whole_words`, the speaker may say a word such as "smith" and not spell it.
 pub fn Shape.new(text: Str, whole_words: Bool = false) -> Shape fails pattern.PatternError {
+  claim if succeeds {
+    result.fills_marks == any runs in result.forms {
+      any run in runs { run.fixed_mark is not none }
+    }
+  }
+
   forms = pattern.read(text)
   fills_marks = forms.any(runs => runs.any(run => run.fixed_mark is not none))
   Shape { forms, takes_whole_words: whole_words, fills_marks }
