@@ -218,6 +218,7 @@ pub fn any_code(graph: Graph) -> Text {
 
   var code = "", id = root
   while not graph.nodes[id].is_end {
+    // Whatever is spelled from here on finishes one of the codes.
     invariant every rest: Code {
       if spells(graph.nodes, id, rest.bytes) { spells(graph.nodes, root, code.bytes + rest.bytes) }
     }

@@ -405,7 +405,6 @@ proof fn move_can_be_read(puzzle: Puzzle, state: State, arc: Arc, later: [Glyph]
 
   if fills(puzzle.shape, state, arc) {
     filled_mark_is_heard(puzzle.shape, state.place, arc.to.place, later, code)
-    prove reads(puzzle, state, Spelling { glyphs: later }.glyphs, code)
     return
   }
 
