@@ -215,11 +215,16 @@ each such repeat multiplies the time and the memory. So limit the number of repl
 ## How sure you can be
 `parse` splits a transcript into words, reads those as *phrases*, such as "twenty three" for 23 or a
 correction and what it takes back, and then fits the phrases to the shape. The proofs are about the
-first step and the last. Reading the phrases is only tested, so "can mean" below is "by the phrases
-that were found", as src/meaning.stet defines it, with any fixed marks filled in unless the words are a
-spoken form. An unusual amount for a correction to take back only counts if no usual one fits. So `:one`
-means that no other reading was found, and not that the speaker can't have meant another code. The proofs
-cover calls that return: they don't rule out a panic, or limit time or memory.
+first step and the last. They cover calls that return, so they don't rule out a panic, or limit time or
+memory.
+
+Reading the phrases is only tested. So below, the words "can mean" a code if the phrases that were found
+spell it, once any fixed marks are filled in (src/meaning.stet). And `:one` says that no other reading
+was found, not that the speaker can't have meant another code. Two kinds of reading are left out on
+purpose:
+- Nothing is filled in if the words are just what `speak` says for some code of the shape.
+- Some amounts that a correction could take back are tried only if the likelier ones don't fit (see "How
+  far a correction reaches").
 
 **Proved:**
 - Every candidate has the shape. `fits` is true exactly when a code has it, and `speak` refuses just
@@ -229,12 +234,14 @@ cover calls that return: they don't rule out a panic, or limit time or memory.
   `:too_many` only if there are more than `max_candidates`.
 - With `:several` and with `:too_many`, the differences are exactly the positions where those codes
   differ, each with exactly the characters that they have there.
-- A candidate has every character of some reading of the words, in order, so no mark in that reading is
-  dropped or swapped. All that it has besides are fixed marks of the shape, never a letter or a digit,
-  and none under the email shape.
-- A candidate's words are pieces of the transcript, in order. Nothing is left out of them but white
-  space, commas, semicolons, quotes, parentheses, `—`, `…` and `.?!:-`. Of those, an ASCII mark with a
-  space on each side is kept, unless it's a comma or a semicolon.
+- `parse` fills in only the shape's fixed marks, never a letter or a digit, and nothing under the email
+  shape.
+- Once the words are read as phrases, `parse` keeps all their characters in order, and drops or swaps no
+  mark. That a mark which was said gets that far is only tested. A correction may take it back, and a hyphen
+  or a colon in a written word may be left out, so "12-3" under `\d{1,2}-\d{2}` is 1-23.
+- The words of a candidate from `parse` are pieces of the transcript, in order. Nothing is left out of them
+  but white space, commas, semicolons, quotes, parentheses, `—`, `…` and `.?!:-`. Of those, an ASCII mark
+  with a space on each side is kept, unless it's a comma or a semicolon.
 - Under any shape and options, what `speak` says parses back to that code alone, provided that its
   words are read as the phrases that it meant, one for each character (proved.stet).
 - A conversation starts with just the codes that the words can mean. After any replies, some code is open,
@@ -270,9 +277,10 @@ be a bug, and panics. The check itself, src/accounts.stet, is tested on right an
 - That `speak`'s words are read as the phrases that it meant: for every pair of characters in every
   case, and for generated codes and fillers. The whole round trip is also tested, under generated
   shapes.
-- How a reply is read, which codes a correction by place gives, when it's refused, and which words end up
-  behind each character. The tests use examples and jumbles of words. A slow model of whole conversations
-  checks the open codes and the reasons for failing.
+- How a reply is read, and which words end up behind each character. Also when a correction by place is
+  refused, and that it changes just the character that was named and fills nothing in. The tests use
+  examples and jumbles of words. A slow model of whole conversations checks the open codes and the reasons
+  for failing.
 - That a question's words for a choice pick just that choice: for every character, with and without
   fillers that come near those words. The question's sentence is tested by examples.
 - Reading a pattern into a shape, where one word ends and the next begins, whether a mark beside a word
