@@ -41,6 +41,25 @@ test "a slip in a correction doesn't make it an answer" {
   expect after(talk, "the last character is D, start again, P") == "P04 PO4"
 }
 
+test "a correction before the new character leaves the place standing" {
+  talk = start("K, oh, four five", `[A-Z0-9]{4}`)
+  expect open(talk) == "K045 KO45"
+  expect after(talk, "the last digit is actually zero") == "K040 KO40"
+  expect after(talk, "the last digit is, I mean, zero") == "K040 KO40"
+  expect after(talk, "the last digit is actually nine") == "K049 KO49"
+  expect after(talk, "the last digit is, start again, zero") == "K045"
+
+  settled = talk.reply("the last digit is actually nine").reply("zero")
+  expect behind(settled) == ["0:K", "0:oh", "0:four", "1:nine"]
+  expect roles(settled)
+    .contains("1:the:choosing 1:last:choosing 1:digit:choosing 1:is:choosing 1:actually:correction")
+
+  lettered = `[A-Z]{2}\d{2}`
+  expect after(start("K, B as in Paul, four five", lettered), "the first letter is, sorry, P")
+    == "PB45 PP45"
+  expect after(start("K M four five", lettered), "the last digit is actually nine") == "KM49"
+}
+
 test "a correction is refused while too many codes are open to list" {
   expect after(start("oh ".repeat(40), `[A-Z0-9]{40}`), "the first character is K") == "(refused)"
 
