@@ -53,12 +53,19 @@ table Pattern | text: Str                         | allows_lower_case: Bool {
   marked      | `[A-Z0-9]{1,3}-[A-Z0-9]*|\d{2,3}` | false
 }
 
+// What comes between a place and its character.
+table Pause | words: Str {
+  no_pause  | ""
+  actually  | "actually"
+  apology   | "oh, sorry, I mean"
+}
+
 type Pieces = List<Piece> where 1 <= it.size <= 4
 
 type Reply =
   | plain(One)
   | contrast(One, One)
-  | placed(Nth, Counted, One)
+  | placed(Nth, Counted, Pause, One)
   | repeat(Pieces)
   | repeat_first
 
@@ -91,7 +98,8 @@ fn Model.words(self, reply: Reply) -> Text {
   match reply {
     :plain(one) => one.words
     :contrast(one, other) => "{one.words}, not {other.words}"
-    :placed(nth, counted, one) => "no, the {nth.words} {counted.words} is {one.words}"
+    :placed(nth, counted, pause, one) =>
+      "no, the {nth.words} {counted.words} is {pause.words} {one.words}"
     :repeat(pieces) => say(pieces)
     :repeat_first => @first
   }
@@ -108,7 +116,7 @@ fn Model.picked(self, reply: Reply, choices: [u8]) -> List<u8> {
       means_another = choices.any(c => other.readings.has(c) and not wanted.has(c))
       if kept.is_empty() and means_another { wanted } else { kept }
     }
-    :placed(_, _, _) => []
+    :placed(_, _, _, _) => []
     :repeat(_) | :repeat_first => {
       // A repeat of one character is an answer, in which a lower-case letter had no case said.
       said = all_codes(@words(reply), Shape.new("."))
@@ -137,7 +145,7 @@ fn Model.corrected(self, reply: Reply, code: Str) -> List<Text>? {
         }
       }
     }
-    :placed(nth, counted, one) if one.is_character => {
+    :placed(nth, counted, _, one) if one.is_character => {
       positions = List
         .filled_by(code.size, position => Size(position))
         .filter(position => counted.characters.has(code[position]))
@@ -164,7 +172,7 @@ fn Model.after(self, reply: Reply) -> (List<Text>, Text) {
     }
   }
 
-  if reply is :placed(_, _, one) and not one.is_character { return ([], "not understood") }
+  if reply is :placed(_, _, _, one) and not one.is_character { return ([], "not understood") }
   shape = Shape.new(@pattern.text)
   repeated = all_codes(@words(reply), shape, Options { max_candidates: 1_000_000 })
   var codes = @codes.filter(code => repeated.has(code))
@@ -252,7 +260,11 @@ test "every answer and correction agrees with the model" {
     run(pieces, [:plain(one)], pattern, 12)
     for other in One.all { run(pieces, [:contrast(one, other)], pattern, 12) }
     for nth in Nth.all {
-      for counted in Counted.all { run(pieces, [:placed(nth, counted, one)], pattern, 12) }
+      for counted in Counted.all {
+        for pause in Pause.all {
+          run(pieces, [:placed(nth, counted, pause, one)], pattern, 12)
+        }
+      }
     }
   }
 }
