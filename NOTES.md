@@ -28,6 +28,8 @@ Each has the answer that the package gives today.
 9. Only a fixed mark is ever filled in, never a letter or a digit. Nothing is under the email shape.
 10. A mark that was said is never dropped or swapped for another, unless the speaker corrects it or I
     declared it a filler.
+11. A correction by place changes the character that was named, and never settles another position in
+    its stead.
 
 ## Other rules
 - If nobody says a letter's case, it's lower case where the shape allows that, and otherwise a capital,
@@ -125,8 +127,10 @@ Each has the answer that the package gives today.
 - Only a reply's first or last "not" can be the one between two characters.
 - In an answer or after a place, an alphabet's word is a letter even with whole words. In a correction
   with "not" it's read as in a transcript, so "john, not tom" doesn't change a letter of an address.
-- A place needn't begin with "the". A "sorry" after it takes back the character and not the place, and
-  "start again" takes back both.
+- A place needn't begin with "the". A correction such as "sorry" after its "is" leaves it standing,
+  before the character or after it, and only "start again" takes it back. While a place stands anywhere in
+  a reply, that's neither an answer nor a correction with "not". So "well, the last digit is actually
+  zero" and "the last digit is actually nine, not five" fail, as they do without "actually".
 - A reply whose words are all understood, but that is too short, doesn't fit the shape or answers no
   question, fails as leaving no code. So does an empty one.
 - If a correction makes the same code from several, the other characters keep the words that they had

@@ -160,7 +160,7 @@ You don't say which kind a reply is. Declared fillers apply to all of them.
 |-|-|-|
 | An answer | zero / B as in boy / oh / the letter / the number / capital / lowercase / nothing | Keeps the codes that agree at the question's position. If it can mean several choices, as "oh" or a letter with no case can, they all stay. |
 | | two, not four | The same, and rules out the other choice. |
-| A correction by place | the second character is M / no, the 2nd letter is M / sorry, the last digit is nine | Changes that character in every open code. "letter" counts only letters, and "digit" or "number" only digits. The places go up to "twentieth". |
+| A correction by place | the second character is M / no, the 2nd letter is M / the last digit is actually nine | Changes that character in every open code. "letter" counts only letters, and "digit" or "number" only digits. The places go up to "twentieth". |
 | | nine, not eight | Replaces one 8, and offers each if there are several. An old letter matches either case, unless its case is said. |
 | A repeat | papa zero four | Is read as any transcript is, and keeps the open codes that it can mean too. |
 

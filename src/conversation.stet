@@ -214,7 +214,7 @@ pub fn Conversation.reply(self, transcript: Str) -> Conversation fails BadReply 
   telling = Telling.new(transcript, @shape, @options.fillers)
   kept = narrowing.also_in(@open, telling.readings)
   if not heard.corrections.is_empty() {
-    revisions = @revisions(heard.corrections, kept)
+    revisions = @revisions(heard.corrections, telling, kept)
     results = changes.apply(revisions, @shape)
     return @after(said, :corrected(heard.corrections, revisions, telling), results)
   }
@@ -234,14 +234,19 @@ pub fn hear(talk: Conversation, transcript: Str, question: Question?) -> Reply {
 }
 
 // `repeated` spells the open codes that the reply can mean as a repeat.
-fn Conversation.revisions(self, corrections: [Correction], repeated: Graph) -> List<Revision>
-    fails BadReply {
+fn Conversation.revisions(
+  self,
+  corrections: [Correction],
+  telling: Telling,
+  repeated: Graph,
+) -> List<Revision> fails BadReply {
   proved require is_trim(repeated.nodes)
 
   codes = search.codes(@open, @options.max_candidates) else fail :too_many_to_correct
   kept = Set.of(search.codes(repeated, codes.size) else panic("a repeat adds no code"))
   codes.map(code => {
-    Revision { code, changes: changes.to_code(code, corrections), is_repeated: kept.has(code) }
+    is_repeated = kept.has(code) and not telling.takes_back_place(code, corrections)
+    Revision { code, changes: changes.to_code(code, corrections), is_repeated }
   })
 }
 

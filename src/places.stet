@@ -31,8 +31,15 @@ pub data Heard { named: Named?, words_read: Size }
 
 // Reads the place that some words begin with. A word that could be part of it is only skipped as a
 // filler if there's no other way.
-pub fn read(keys: [Text], fillers: Fillers) -> Heard {
-  var waiting: List<Way> = [Way { at: 0, stage: :article, place: Place {}, used: [] }]
+pub fn read(keys: [Text], fillers: Fillers) -> Heard { read_from([0], keys, fillers) }
+
+// Whether some words have a place and its "is" anywhere.
+pub fn is_among(keys: [Text], fillers: Fillers) -> Bool {
+  read_from(terms.indexes(0, keys.size), keys, fillers).named is not none
+}
+
+fn read_from(starts: [Size], keys: [Text], fillers: Fillers) -> Heard {
+  var waiting = starts.map(at => Way { at, stage: :article, place: Place {}, used: [] })
   var seen = Set<(Size, Stage)>(), words_read: Size = 0
   while waiting.pop() is some(way) {
     if seen.has((way.at, way.stage)) { continue }

@@ -64,21 +64,27 @@ pub fn read(said: [Word], fillers: Fillers, takes_whole_words: Bool, choices: [C
   keys = words.keys(said)
   var reader = Reader { said, keys, fillers, apology: apology(keys, fillers) }
   reader.add_placed_corrections()
-  for at in nots(keys, reader.apology.size) {
-    if reader.contrast(at, false) is some(contrast) { reader.add_answers(contrast, choices) }
 
-    // With whole words, "john, not tom" is about two names, and mustn't turn a t into a j.
-    if reader.contrast(at, takes_whole_words) is some(contrast) {
-      reader.add_replacements(contrast)
-    }
+  // A "sorry" could otherwise take back a place, and leave words that seem to be about some other
+  // position.
+  if not has_place(keys, fillers) {
+    reader.add_contrasts(choices, takes_whole_words)
+    if not reader.found.is_understood { reader.add_plain_answers(choices) }
   }
 
-  // Otherwise the "sorry" of "the first letter is B, sorry, P" could take back all that's before
-  // it.
-  if not reader.found.is_understood { reader.add_plain_answers(choices) }
   Reply { ..reader.found, apology_size: reader.apology.size }
 }
 
+// Whether the words name a place, and don't start again after it.
+fn has_place(keys: [Text], fillers: Fillers) -> Bool {
+  keys.has("is") and places.is_among(keys[(last_restart(keys) else 0)..], fillers)
+}
+
+fn last_restart(keys: [Text]) -> Size? {
+  terms.indexes(0, keys.size).find_last_where(at => terms.known_term(keys, at)?.sense == :restart)
+}
+
+// The roles of any "no" or "sorry" that some words begin with.
 fn apology(keys: [Text], fillers: Fillers) -> List<Role> {
   var roles = List<Role>()
   while roles.size < keys.size {
@@ -124,8 +130,16 @@ fn Reader.note_words_read(edit self, count: Size) {
 
 // Reads the rest of the reply, unless it starts again, which takes back what came before too.
 fn Reader.hear_rest(edit self, from: Size, takes_whole_words: Bool = false) -> List<Saying> {
-  starts_again = any at in from..@keys.size { terms.known_term(@keys, at)?.sense == :restart }
-  if starts_again { [] } else { @hear(from, @said.size, takes_whole_words) }
+  if last_restart(@keys[from..]) is none { @hear(from, @said.size, takes_whole_words) } else { [] }
+}
+
+fn Reader.add_contrasts(edit self, choices: [Char?], takes_whole_words: Bool) {
+  for at in nots(@keys, @apology.size) {
+    if @contrast(at, false) is some(contrast) { @add_answers(contrast, choices) }
+
+    // With whole words, "john, not tom" is about two names, and mustn't turn a t into a j.
+    if @contrast(at, takes_whole_words) is some(contrast) { @add_replacements(contrast) }
+  }
 }
 
 fn Reader.contrast(edit self, not_at: Size, takes_whole_words: Bool) -> Contrast? {
@@ -190,9 +204,23 @@ fn Reader.add_placed_corrections(edit self) {
   heard = places.read(@keys[@apology.size..], @fillers)
   if heard.words_read > 0 { @note_words_read(@apology.size + heard.words_read) }
   named = heard.named else return
-  for saying in @hear_rest(@apology.size + named.roles.size) {
+  var before = @apology + named.roles
+  rest = @keys[before.size..]
+
+  // The new character may be for a second place, as in "the first letter is, sorry, the last digit
+  // is actually zero".
+  if last_restart(rest) is not none or has_place(rest, @fillers) { return }
+  var sayings = @hear(before.size, @said.size)
+
+  // The "actually" of "the last digit is actually zero" has nothing to take back.
+  if sayings.is_empty() {
+    before.extend(apology(rest, @fillers))
+    sayings = @hear(before.size, @said.size)
+  }
+
+  for saying in sayings {
     :character(glyph) = saying.pick else continue
-    roles = @apology + named.roles + saying.roles
+    roles = before + saying.roles
     @found.corrections.push(Correction { target: :at(named.place), glyph, roles })
     @found.is_understood = true
   }

@@ -69,6 +69,15 @@ fn Telling.candidate(self, code: Str) -> Candidate {
   candidates.from_path(code, search.path(@readings, code), @said)
 }
 
+// Whether the telling only means this code of its own by taking back the place of a correction.
+pub fn Telling.takes_back_place(self, code: Str, corrections: [Correction]) -> Bool {
+  corrections.any(correction => {
+    correction.target is :at(_)
+      and correction.roles.find(:choosing) is some(word)
+      and @candidate(code).roles[word] == :taken_back
+  })
+}
+
 // Turns a code that was open after the turn into the one that it came from.
 fn Turn.undo(self, edit code: Text, shape: Shape) -> Part {
   match @effect {

@@ -33,7 +33,7 @@ const corrections: List<Text> = [
   "sorry, flurb, sorry",
   "B, sorry",
   "sorry, B, oops",
-  "B as in, sorry",
+  "flurb as in, sorry",
 ]
 
 const characters: List<Text> = ["zero", "oh", "nine", "O as in oscar", "B as in Paul"]
