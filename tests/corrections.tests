@@ -1,5 +1,6 @@
 import spelled { Fillers, Options, Shape }
 import ./helpers { addresses, codes, outcome }
+import ./talk { after, start }
 
 test "a correction takes back the last thing said" {
   expect codes("one two three, sorry, seven", `\d+`) == "127"
@@ -47,6 +48,15 @@ test "the shape decides how much of a phrase is taken back" {
   expect codes("capital B sorry C sorry D", `\w`) == "D d"
   expect codes("AB123, sorry, four", `[A-Z]{2}\d+`) == "AB124"
   expect codes("AB123, sorry, four five", `[A-Z]{2}\d{3}`) == "AB145"
+}
+
+test "the end of a word may be mended one character at a time" {
+  expect codes(each("12345, sorry, four six", "12345, sorry, 4 6"), `\d{5,6}`) == "123446 12346"
+  expect codes("AB123, sorry, four five", `[A-Z]{2}\d{3,4}`) == "AB1245 AB145"
+  expect addresses("peterson, sorry, e n at gmail dot com")
+    == "en@gmail.com petersen@gmail.com petersoen@gmail.com"
+  expect addresses("smith, sorry, king at gmail dot com") == "king@gmail.com"
+  expect after(start("12346", `\d{5,6}`), "12345, sorry, four six") == "12346"
 }
 
 test "a modifier may outlast whatever phrase is taken back" {
