@@ -268,8 +268,17 @@ fn Model.is_said_again(self, from: Size, stop: Size, resume: Size) -> Bool {
   starts_alike or @said(stop - 1) == @said(resume + (stop - 1 - from))
 }
 
+// The most characters that are said one at a time from a position on, before any mark.
+fn Model.most_characters(self, at: Size) -> Int {
+  unmarked(@unbroken_phrases(at))
+      .filter(phrase => phrase.piece.text.size == 1)
+      .map(phrase => 1 + @most_characters(phrase.end))
+      .max()
+    else 0
+}
+
 // The phrases whose last characters are taken back. Usually that's no more than the next phrase
-// has.
+// has, or than are then said one at a time.
 fn Model.shortened_phrases(self, at: Size, reach: Reach) -> List<Phrase> {
   var found = List<Phrase>()
   for phrase in @phrases(at) {
@@ -282,7 +291,13 @@ fn Model.shortened_phrases(self, at: Size, reach: Reach) -> List<Phrase> {
           .max()
         else 0
       usual = if next_size < size and not phrase.is_whole_word { next_size } else { 0 }
-      for taken in 1..=(if reach == :any_amount { size - 1 } else { usual }) {
+      most = match reach {
+        :last_thing => usual
+        :counted | :said_again => max(usual, min(@most_characters(resume), size - 1))
+        :any_amount => size - 1
+      }
+
+      for taken in 1..=most {
         piece = Piece { ..phrase.piece, text: phrase.piece.text[..size - taken] }
         found.push(Phrase { piece, end: resume })
       }

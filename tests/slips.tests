@@ -1,7 +1,7 @@
 // How much a correction takes back. The speaker never says a character twice, so that only the
 // count of phrases decides.
 
-import spelled { Shape }
+import spelled { Fillers, Options, Shape }
 import ./helpers { all_codes }
 
 type Step = character | mark | sorry
@@ -95,4 +95,59 @@ test "a retake reaches past one earlier correction, as far as it is long" {
       expect not all_codes("{said} 8 sorry {retake}", Shape.new(`\d+`)).has(code)
     }
   }
+}
+
+table Slip | words: Str | code: Str {
+  digits   | "13579"    | "13579"
+  lettered | "AB135"    | "ab135"
+  marked   | "jo.ann"   | "jo.ann"
+  name     | "peterson" | "peterson"
+  short    | "lu"       | "lu"
+}
+
+// Ways to say up to four characters one at a time.
+table Mend | words: Str           | code: Str                                 | joint: Str {
+  named    | "four/six/eight/two" | "4682"                                    | " "
+  written  | "4/6/8/2"            | "4682"                                    | ", "
+  letters  | "x/z/q/v"            | "xzqv"                                    | ", um, "
+  clues    | "X as in xylophone/the letter Z/capital Q/V for Victor" | "xzQv" | " "
+  hyphened | "4/6/8/2"            | "4682"                                    | "-"
+}
+
+// What may follow those characters, none of which adds to their count.
+table Sequel | words: Str          | code: Str {
+  the_end    | ""                  | ""
+  mark       | "slash two two two" | "/222"
+  word       | "jones two two two" | "jones222"
+  group      | "22 two two"        | "2222"
+}
+
+test "a word loses as many characters as are said one at a time after it, or fewer" {
+  slip = each(Slip.all)
+  mend = each(Mend.all)
+  options = Options { fillers: Fillers.new(["um"]) }
+  shape = Shape.new(`[^-]*`, whole_words: true)
+  for count in 1..=4 {
+    mended = mend.words.split('/').list()[..count].join(mend.joint)
+    for sequel in Sequel.all {
+      said = "{slip.words}, sorry, {mended} {sequel.words}"
+      offered = all_codes(said, shape, options)
+      for taken in 0..=slip.code.size {
+        code = slip.code[..slip.code.size - taken] + mend.code[..count] + sequel.code
+        is_due = taken == slip.code.size or 1 <= taken <= count
+
+        // A written word that comes next may take back as much as it's long, hyphens and all.
+        if mend == :hyphened and count < taken < 2 * count { continue }
+        expect (said, code, offered.has(code)) == (said, code, is_due)
+      }
+    }
+  }
+}
+
+test "the characters that follow are counted up to a mark in a written word, or a correction" {
+  expect all_codes("peterson, sorry, e n@x.com", Shape.email())
+    == ["en@x.com", "petersen@x.com", "petersoen@x.com"]
+  expect all_codes("peterson, sorry, en@x.com", Shape.email()) == ["en@x.com"]
+  expect all_codes("13579, sorry, four six, sorry, eight", Shape.new(`\d{5,}`))
+    == ["13548", "135748"]
 }
