@@ -11,6 +11,9 @@ Each has the answer that the package gives today.
   before, and a fixed mark may then be filled in. So "1234-5678" fits `\d{4} \d{4}`, and under
   `\d{1,2}-\d{1,2}`, "1-23" is 1-23 or 12-3.
 - **May part of a fixed mark such as `-{2}` be said?** Yes, as with `--`. The rest is filled in after it.
+- **Does a word that may be a letter or a whole word cut into the word before a correction?** It counts as
+  a letter, and as with phrases, that count goes for every reading. So "smith, sorry, mike" offers smitm,
+  and smitmike too, besides m and mike. A word that can only be a whole word cuts nothing.
 
 ## Rules that must always hold
 1. I'm never offered a code that doesn't have the shape that I asked for.
@@ -30,6 +33,8 @@ Each has the answer that the package gives today.
     declared it a filler.
 11. A correction by place changes the character that was named, and never settles another position in
     its stead.
+12. If a speaker mends the last thing that they said, or says a stretch again, in a way that README.md
+    describes, the code that they mean is among those offered.
 
 ## Other rules
 - If nobody says a letter's case, it's lower case where the shape allows that, and otherwise a capital,
@@ -82,7 +87,10 @@ Each has the answer that the package gives today.
 - Words that can be read in several ways are counted in the way that lets the correction take back
   most, which then goes for every reading. So "one two three, sorry, forty five" may be 145, and the
   count runs on past a "star" or a "no" that may be a whole word.
-- An amount that the count allows doesn't rule out the unusual ones. They're tried whenever neither the
+- In counting the characters that are said one at a time, "B as in boy" and "capital B" are one each, "E-N"
+  is two, and so is "e n@x.com". A filler is none, and anything else ends the count, as "45", "double
+  four" and "smith" do. They may replace the end of a phrase such as "triple seven" too.
+- An amount that a count allows doesn't rule out the unusual ones. They're tried whenever neither the
   last phrase nor a retake fits, so under `\d{5,6}`, "one two three four five, sorry, double six, seven"
   is 123667 or 12667.
 - Corrections in a row are one correction, and aren't fillers. The "no" of "no, sorry" may be part of

@@ -141,12 +141,15 @@ says for some code of the shape. They have to read back as that code alone, so n
 ### How far a correction reaches
 A correction such as "sorry" doesn't say how much it takes back. Each of these amounts is offered if
 it fits, even when another fits too:
-1. The last word or phrase, or the last characters of one. A *phrase* is what's said for some
-   characters at once, such as "seven", "B as in boy", "double seven" or "smith".
+1. The last word or phrase. A *phrase* is what's said for some characters at once, such as "seven",
+   "B as in boy", "double seven" or "smith". If the next phrase is shorter, it may replace just the last
+   characters, so "12345, sorry, 46" may be 12346. That doesn't cut into a whole word such as "smith".
 2. A longer stretch, if what follows starts the same way, or ends the same way after as many words.
 3. As many phrases as follow the correction, or fewer, without passing a mark such as "dot". They're
    counted up to the next mark, the next correction or the end. So "one two three, sorry, four five"
    is 1245 or 145.
+4. As many of the last word's characters as are then said one at a time, or fewer. They're counted up
+   to the same places. So "peterson, sorry, e n" is en, petersen or petersoen.
 
 Other amounts are tried only if neither of the first two fits, so "one two three, sorry, 45" is 1245
 under `\d{3,4}` and 145 under `\d{3}`. Those, and the second kind, take back about as many characters

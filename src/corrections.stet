@@ -12,7 +12,7 @@ import ./vocabulary { Sense }
 pub data TakeBacks {
   likely: List<Phrase> = [],
   unlikely: List<Phrase> = [],
-  // The further amounts that the count of phrases allows.
+  // The further amounts that a count of what follows allows.
   counted: List<Phrase> = [],
   corrections: List<Correction> = [],
 }
@@ -28,6 +28,8 @@ type Context {
   ending_at: List<List<Phrase>>,
   // A generous count of the characters that are spelled from each term on.
   characters_from: List<Int>,
+  // How many characters are said one at a time from each term on.
+  singles_from: List<Int>,
 }
 
 // Joins a run such as "no, sorry, I mean" into one term. A word in capitals at either end, such as
@@ -59,7 +61,7 @@ pub fn read(terms: [Term], spellings: [Phrase], skips: [Phrase], keys: [Text]) -
   if not terms.any(term => term.is_correction() or term.interruption is not none) { return found }
 
   // A correction reaches back past one earlier correction at most, which keeps the work linear.
-  context = Context.new(terms, spellings, keys)
+  context = Context.new(terms, spellings, skips, keys)
   var floor: Size = 0, last_resume: Size = 0, end: Size = 0
   for run in terms.chunks_by(term => term.is_correction()) {
     start = end
@@ -89,7 +91,8 @@ pub fn read(terms: [Term], spellings: [Phrase], skips: [Phrase], keys: [Text]) -
     last_resume = end
   }
 
-  found.counted = counts.take_backs(terms, keys, spellings + skips, found.likely, found.corrections)
+  skipped = counts.take_backs(terms, keys, spellings + skips, found.likely, found.corrections)
+  found.counted = skipped + found.counted
   found
 }
 
@@ -123,7 +126,7 @@ fn spans_of(terms: [Term], start: Size, end: Size) -> List<(Size, Size)> {
     .filter(((stop, resume)) => 0 < stop < resume < terms.size)
 }
 
-fn Context.new(terms: [Term], spellings: [Phrase], keys: [Text]) -> Context {
+fn Context.new(terms: [Term], spellings: [Phrase], skips: [Phrase], keys: [Text]) -> Context {
   var starting_at = List.filled(terms.size + 1, List<Phrase>()), ending_at = copy starting_at
   for phrase in spellings {
     starting_at[phrase.from].push(phrase)
@@ -135,7 +138,8 @@ fn Context.new(terms: [Term], spellings: [Phrase], keys: [Text]) -> Context {
     characters_from[at] = characters_from[at + 1] + longest(starting_at[at])
   }
 
-  Context { terms, keys, starting_at, ending_at, characters_from }
+  singles_from = counts.characters_following(terms, keys, spellings + skips)
+  Context { terms, keys, starting_at, ending_at, characters_from, singles_from }
 }
 
 fn longest(phrases: [Phrase]) -> Int { phrases.map(phrase => phrase.glyphs.size).max() else 0 }
@@ -188,6 +192,7 @@ fn TakeBacks.add_whole_terms(edit self, context: Context, correction: Correction
 }
 
 // As in "AB123, sorry, four". It's likely when the next phrase is shorter than the one before.
+// Characters that are said one at a time may each replace one, as in "AB123, sorry, four five".
 fn TakeBacks.add_last_characters(edit self, context: Context, correction: Correction) {
   next_size = longest(
     context.starting_at[correction.resume].filter(
@@ -197,11 +202,13 @@ fn TakeBacks.add_last_characters(edit self, context: Context, correction: Correc
 
   for phrase in context.ending_at[correction.stop] {
     size = phrase.glyphs.size
-    if size == 1 or next_size == 0 { continue }
-    if next_size < size and phrase.manner != :whole_word {
-      @likely.push(shortened(phrase, next_size, correction.resume))
-    }
+    usual = if next_size < size and phrase.manner != :whole_word { next_size } else { 0 }
+    if usual > 0 { @likely.push(shortened(phrase, usual, correction.resume)) }
 
+    counted = min(size - 1, context.singles_from[correction.resume])
+    if counted > usual { @counted.push(shortened(phrase, counted, correction.resume)) }
+
+    if size == 1 or next_size == 0 { continue }
     most = min(size - 1, context.characters_from[correction.resume])
     @unlikely.push(shortened(phrase, most, correction.resume))
   }

@@ -85,6 +85,34 @@ fn phrases_following(term_count: Size, said: [Phrase], strays: [Step]) -> List<I
   most
 }
 
+// For each term, the most characters that are said one at a time from there, up to the next mark,
+// the next correction or the end.
+pub fn characters_following(terms: [Term], keys: [Text], said: [Phrase]) -> List<Int> {
+  var most = List.filled(terms.size + 1, 0), steps = List<Step>()
+  for phrase in said {
+    if not is_unbroken(phrase) { continue }
+    if has_mark(phrase) {
+      // The "n" of "n@example.com" comes before the mark.
+      if phrase.glyphs.find_where(glyph => is_mark(glyph.character)) == 1 { most[phrase.from] = 1 }
+    } else if phrase.glyphs.size <= 1 or is_spelled_out(phrase, keys[terms[phrase.from].words[0]]) {
+      steps.push(Step { from: phrase.from, to: phrase.to, count: phrase.glyphs.size })
+    }
+  }
+
+  for step in steps.sorted_by(step => -step.from) {
+    most[step.from] = max(most[step.from], step.count + most[step.to])
+  }
+
+  most
+}
+
+// A transcriber may write letters that were said one at a time as "E-N" or "E.N.".
+fn is_spelled_out(phrase: Phrase, key: Str) -> Bool {
+  phrase.manner == :written
+    and key.size == 2 * phrase.glyphs.size - 1
+    and every at, glyph in phrase.glyphs { glyph.character == key[2 * at] }
+}
+
 fn unmarked_steps(phrases: [Phrase]) -> List<Step> {
   phrases.filter_map(phrase => {
     if has_mark(phrase) { return none }
