@@ -1,4 +1,5 @@
 import ./helpers { codes, sources }
+import ./talk { after, start }
 
 test "the shape decides whether twenty three is 23 or 203" {
   expect codes("twenty three", `\d{2}`) == "23"
@@ -34,6 +35,14 @@ test codes {
 test "a number's words are behind each of its digits" {
   expect sources("twenty three", `\d{2}`) == ["twenty three", "twenty three"]
   expect sources("twenty three", `\d{3}`) == ["twenty", "twenty", "three"]
+}
+
+test "what a correction leaves of a number may join what follows" {
+  expect codes("one hundred and fifteen, sorry, five", `\d{3}`) == "105 115"
+  expect codes("two hundred and forty, sorry, four", `\d{3}`) == "204 244"
+  expect codes("two thousand and nineteen, sorry, nine", `\d{4}`) == "2009 2019"
+  expect codes("two thousand five hundred, sorry, fifty", `\d{4}`).words().has("2050")
+  expect after(start("105", `\d{3}`), "one hundred and fifteen, sorry, five") == "105"
 }
 
 const small: List<Text> = [
