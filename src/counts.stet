@@ -100,6 +100,8 @@ pub fn characters_following(terms: [Term], keys: [Text], said: [Phrase]) -> List
   }
 
   for step in steps.sorted_by(step => -step.from) {
+    // The "two" of "two hundred" or "two sevens" is no character.
+    if terms.get(step.to)?.sense is some(:scale(_) | :plural(_)) { continue }
     most[step.from] = max(most[step.from], step.count + most[step.to])
   }
 

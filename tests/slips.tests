@@ -120,6 +120,8 @@ table Sequel | words: Str          | code: Str {
   mark       | "slash two two two" | "/222"
   word       | "jones two two two" | "jones222"
   group      | "22 two two"        | "2222"
+  number     | "two hundred"       | "200"
+  plural     | "two sevens"        | "77"
 }
 
 test "a word loses as many characters as are said one at a time after it, or fewer" {
