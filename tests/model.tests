@@ -171,7 +171,7 @@ type Reach = last_thing | counted | said_again | any_amount
 fn Model.readings(self, at: Size, reach: Reach) -> List<List<Piece>> {
   if at == @items.size { return [[]] }
   var found = List<List<Piece>>()
-  for phrase in @phrases(at) + @shortened_phrases(at, reach) {
+  for phrase in @phrases(at) + @shortened_phrases(at, reach) + @joined_phrases(at, reach) {
     for rest in @readings(phrase.end, reach) { found.push_unique([phrase.piece] + rest) }
   }
 
@@ -179,6 +179,40 @@ fn Model.readings(self, at: Size, reach: Reach) -> List<List<Piece>> {
     if @may_skip(at, resume, reach) {
       for rest in @readings(resume, reach) { found.push_unique(rest) }
     }
+  }
+
+  found
+}
+
+// A "twenty" may join a "three" across what corrections take back. The outer limit lets a "double"
+// outlast anything on its way to such a number.
+fn Model.joined_phrases(self, at: Size, reach: Reach) -> List<Phrase> {
+  if reach == :last_thing { return [] }
+  var found = List<Phrase>()
+  if @said(at) == :twenty {
+    for resume in @resumes(at + 1, reach) {
+      if @said(resume) != :three { continue }
+      piece = Piece { text: "23", words: @items[at].words + @items[resume].words }
+      found.push(Phrase { piece, end: resume + 1 })
+    }
+  } else if @said(at) == :double {
+    for start in at + 1..(if reach == :counted { at + 2 } else { @items.size }) {
+      if @said(start) != :twenty { continue }
+      for number in @joined_phrases(start, reach) {
+        piece = Piece { text: "2323", words: @items[at].words + number.piece.words }
+        found.push(Phrase { ..number, piece })
+      }
+    }
+  }
+
+  found
+}
+
+// Where the code may go on, after one or more corrections take back all from a position on.
+fn Model.resumes(self, from: Size, reach: Reach) -> List<Size> {
+  var found = List<Size>()
+  for resume in from + 1..@items.size {
+    if ([from] + found).any(start => @may_take_back(start, resume, reach)) { found.push(resume) }
   }
 
   found

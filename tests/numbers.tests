@@ -1,5 +1,5 @@
 import ./helpers { codes, sources }
-import ./talk { after, start }
+import ./talk { after, behind, roles, start }
 
 test "the shape decides whether twenty three is 23 or 203" {
   expect codes("twenty three", `\d{2}`) == "23"
@@ -70,4 +70,74 @@ test "a number said in full is the only code of its length" (n: Sayable) {
 
 test "every number up to 1,100 is read" {
   for n in 1..=1100 { expect codes(in_words(n), "\\d\{{"{n}".size}}") == "{n}" }
+}
+
+// The words of a number, with an "and" before any tens and units that end it.
+fn words_with_and(n: Int) -> List<Text> {
+  said = if n > 100 and n % 100 > 0 {
+    "{in_words(n - n % 100)} and {in_words(n % 100)}"
+  } else {
+    in_words(n)
+  }
+
+  said.words().map(word => copy word)
+}
+
+fn offers(n: Int, transcript: Str) -> Bool {
+  codes(transcript, "\\d\{{"{n}".size}}").words().has("{n}")
+}
+
+const slips: List<Text> = [
+  "five, sorry",
+  "fifteen, I mean",
+  "forty, oh no",
+  "forty two, sorry",
+  "five hundred, sorry",
+  "thousand, sorry",
+  "and, sorry",
+  "B as in boy, sorry",
+  "S as in, sorry",
+  "fifteen, sorry, forty two, sorry",
+  "fifteen, sorry, six, no, ninety, no, eleven, I mean",
+]
+
+test "a number is read as if a slip anywhere in it had never been said" (n: Sayable) {
+  said = words_with_and(n)
+  for at in 1..said.size {
+    for slip in slips {
+      transcript = "{said[..at].join(" ")} {slip}, {said[at..].join(" ")}"
+      expect (transcript, offers(n, transcript)) == (transcript, true)
+    }
+  }
+}
+
+test "any ending of a number may be mended to any other" {
+  set_time_limit(120s)
+  (head, round) = each(("three hundred and", 300), ("two thousand", 2000))
+  for wrong in 1..100 {
+    for right in 1..100 {
+      expect offers(round + right, "{head} {in_words(wrong)}, sorry, {in_words(right)}")
+    }
+  }
+}
+
+test "a number may be joined across other corrections too" {
+  expect offers(2005, "two hundred, sorry, thousand and fifteen, sorry, five")
+  expect offers(105, "one hundred and fifteen, sorry, and five")
+  expect offers(1057, "one hundred and fifteen six, sorry, five seven")
+  expect offers(105, "the number one hundred and fifteen, sorry, five")
+  expect offers(2424, "double twenty three, sorry, four")
+}
+
+test "only words that make one number are joined" {
+  expect codes("one hundred and fifteen, sorry, two hundred", `\d+`) == "200"
+  expect codes("twenty B, sorry, fifteen", `\d+`) == "2015"
+  expect codes("twenty B, sorry, zero", `\d+`) == "200"
+  expect codes("twenty B, start again, three", `\d+`) == "3"
+}
+
+test "a joined number has its own words behind it, and not the slip" {
+  talk = start("one hundred and fifteen, sorry, five", `10\d`)
+  expect behind(talk) == List.filled(3, "0:one hundred and five")
+  expect roles(talk).ends_with("0:fifteen:taken_back 0:sorry:correction 0:five:spelling")
 }
