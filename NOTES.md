@@ -14,6 +14,8 @@ Each has the answer that the package gives today.
 - **Does a word that may be a letter or a whole word cut into the word before a correction?** It counts as
   a letter, and as with phrases, that count goes for every reading. So "smith, sorry, mike" offers smitm,
   and smitmike too, besides m and mike. A word that can only be a whole word cuts nothing.
+- **Is a number joined across a slip that was no part of it?** Only when the unusual amounts are tried. So
+  "twenty B, sorry, three" is 23 under `\d{2}`, and 203 alone under `\d+`.
 
 ## Rules that must always hold
 1. I'm never offered a code that doesn't have the shape that I asked for.
@@ -93,6 +95,9 @@ Each has the answer that the package gives today.
 - An amount that a count allows doesn't rule out the unusual ones. They're tried whenever neither the
   last phrase nor a retake fits, so under `\d{5,6}`, "one two three four five, sorry, double six, seven"
   is 123667 or 12667.
+- What's left of a number may join what follows even if more than the number's end is taken back, so "twenty
+  three four, sorry, five six" may be 256. It's joined across two slips at most, not counting those of one
+  word.
 - Corrections in a row are one correction, and aren't fillers. The "no" of "no, sorry" may be part of
   the code only if it's in capitals, and first or last among them.
 - "double", "capital" and the like may outlast a phrase that's corrected at once, so "double seven,

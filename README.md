@@ -156,6 +156,9 @@ under `\d{3,4}` and 145 under `\d{3}`. Those, and the second kind, take back abo
 as follow the correction at most. A correction reaches past one earlier correction at most, and never
 past "start again".
 
+If it takes back the end of a number, what's left may join what follows, as if the slip had never been
+said. So "one hundred and fifteen, sorry, five" is 105, or 115 if just the last digit is replaced.
+
 ### Replies
 You don't say which kind a reply is. Declared fillers apply to all of them.
 

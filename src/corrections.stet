@@ -3,6 +3,7 @@
 
 import ./clues
 import ./counts
+import ./joins
 import ./phrases { Phrase }
 import ./terms { Manner, Term }
 import ./vocabulary { Sense }
@@ -12,7 +13,7 @@ import ./vocabulary { Sense }
 pub data TakeBacks {
   likely: List<Phrase> = [],
   unlikely: List<Phrase> = [],
-  // The further amounts that a count of what follows allows.
+  // The further amounts that a count of what follows allows, and the numbers that are joined.
   counted: List<Phrase> = [],
   corrections: List<Correction> = [],
 }
@@ -93,6 +94,11 @@ pub fn read(terms: [Term], spellings: [Phrase], skips: [Phrase], keys: [Text]) -
 
   skipped = counts.take_backs(terms, keys, spellings + skips, found.likely, found.corrections)
   found.counted = skipped + found.counted
+
+  // A joined number is unlikely if the amount is, or if the slip was no part of the number.
+  usual = found.likely + found.counted
+  found.unlikely.extend(joins.across(:any_kind, usual + found.unlikely, terms, keys))
+  found.counted.extend(joins.across(:in_number, usual, terms, keys))
   found
 }
 

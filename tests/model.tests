@@ -184,12 +184,12 @@ fn Model.readings(self, at: Size, reach: Reach) -> List<List<Piece>> {
   found
 }
 
-// A "twenty" may join a "three" across what corrections take back. The outer limit lets a "double"
+// A "twenty" whose "three" is taken back may join a later one. The outer limit lets a "double"
 // outlast anything on its way to such a number.
 fn Model.joined_phrases(self, at: Size, reach: Reach) -> List<Phrase> {
   if reach == :last_thing { return [] }
   var found = List<Phrase>()
-  if @said(at) == :twenty {
+  if @said(at) == :twenty and (@said(at + 1) == :three or reach == :any_amount) {
     for resume in @resumes(at + 1, reach) {
       if @said(resume) != :three { continue }
       piece = Piece { text: "23", words: @items[at].words + @items[resume].words }

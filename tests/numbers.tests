@@ -101,12 +101,26 @@ const slips: List<Text> = [
   "fifteen, sorry, six, no, ninety, no, eleven, I mean",
 ]
 
+// Whether the slip starts as more of a number that has got to a word.
+fn carries_on(word: Str, slip: Str) -> Bool {
+  is_scale = word is "hundred" | "thousand" | "million"
+  match slip.split_in(ascii_set(" ,")).first() else "" {
+    "five" => is_scale or word == "and" or tens.has(word)
+    "fifteen" | "forty" => is_scale or word == "and"
+    "thousand" => word != "and"
+    "and" => is_scale
+    else => false
+  }
+}
+
+// After any other slip, it's enough that the number is found when nothing else fits.
 test "a number is read as if a slip anywhere in it had never been said" (n: Sayable) {
   said = words_with_and(n)
   for at in 1..said.size {
     for slip in slips {
       transcript = "{said[..at].join(" ")} {slip}, {said[at..].join(" ")}"
-      expect (transcript, offers(n, transcript)) == (transcript, true)
+      pattern = if carries_on(said[at - 1], slip) { `\d+` } else { "{n}" }
+      expect (transcript, codes(transcript, pattern).words().has("{n}")) == (transcript, true)
     }
   }
 }
@@ -133,7 +147,9 @@ test "only words that make one number are joined" {
   expect codes("one hundred and fifteen, sorry, two hundred", `\d+`) == "200"
   expect codes("twenty B, sorry, fifteen", `\d+`) == "2015"
   expect codes("twenty B, sorry, zero", `\d+`) == "200"
+  expect codes("twenty B, sorry, three", `\d+`) == "203"
   expect codes("twenty B, start again, three", `\d+`) == "3"
+  expect codes("twenty three, sorry, fifteen", `\d+`) == "15 2015"
 }
 
 test "a joined number has its own words behind it, and not the slip" {
