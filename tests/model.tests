@@ -404,7 +404,13 @@ fn compare(said: [Said], shapes: [List<Part>], settings: Settings) {
 
   required = model.meanings(shapes, :counted)
   may_fall_back = model.meanings(shapes, :last_thing).is_empty()
-  allowed = model.meanings(shapes, if may_fall_back { :any_amount } else { :said_again })
+
+  // Any amount may be tried if a stretch is said again with a fixed mark just once, which
+  // retakes.tests checks.
+  says_fixed_mark =
+    said.has(:dash) and shapes.any(form => form.any(part => part.set == :dash and part.extra == 0))
+  widest: Reach = if may_fall_back or says_fixed_mark { :any_amount } else { :said_again }
+  allowed = model.meanings(shapes, widest)
 
   transcript = said.map(word => word.words).join(", ")
   fillers = Fillers.new(if settings.oh_is_filler { ["um", "oh"] } else { ["um"] })
