@@ -16,6 +16,10 @@ Each has the answer that the package gives today.
   and smitmike too, besides m and mike. A word that can only be a whole word cuts nothing.
 - **Is a number joined across a slip that was no part of it?** Only when the unusual amounts are tried. So
   "twenty B, sorry, three" is 23 under `\d{2}`, and 203 alone under `\d+`.
+- **When is a stretch said again, if its fixed marks are said only once?** When it resembles what follows,
+  as "Other rules" says. Otherwise every mend before a mark would offer every amount. So under `\d+\.\d{2}`,
+  "one two three, sorry, four dot five six" is 124.56 alone, though with "dot" said both times it may be
+  4.56. And words that are also a retake with the marks said both times are tried only as that.
 
 ## Rules that must always hold
 1. I'm never offered a code that doesn't have the shape that I asked for.
@@ -50,6 +54,13 @@ Each has the answer that the package gives today.
   for a pattern with whole words, where it may fall inside a word.
 - A mark that's left out neither counts as a phrase for a correction nor ends the count. An amount to take
   back fits if it does so with marks filled in.
+- A stretch is said again with fixed marks only once if, with those left aside, what follows starts the
+  same way or ends the same way after as many words. A mark at an end of just one saying counts as the same
+  start or end. If that's the start of the first saying, the second needs as many characters before its own
+  next mark, so "K H dash six seven, sorry, 57" may be KH-57.
+- Every amount is tried if two sayings of two or more characters differ in how many fixed marks are inside
+  them, and otherwise in one character at most, however the words are grouped. If the second is all that
+  follows and is just as long, it's enough that a third of the characters agree.
 - Digits that the transcriber wrote stay as written: "23" is never 203, and "0" is never O. An "O"
   that's a word by itself is "oh", but the one in "1O5" or "1-O-5" is a letter.
 - The hyphens in "twenty-three", "triple-A" and "B-seven" are the transcriber's. Without whole words,

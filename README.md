@@ -145,6 +145,7 @@ it fits, even when another fits too:
    "B as in boy", "double seven" or "smith". If the next phrase is shorter, it may replace just the last
    characters, so "12345, sorry, 46" may be 12346. That doesn't cut into a whole word such as "smith".
 2. A longer stretch, if what follows starts the same way, or ends the same way after as many words.
+   Its fixed marks may be said both times, or just one of them.
 3. As many phrases as follow the correction, or fewer, without passing a mark such as "dot". They're
    counted up to the next mark, the next correction or the end. So "one two three, sorry, four five"
    is 1245 or 145.
@@ -152,7 +153,8 @@ it fits, even when another fits too:
    to the same places. So "peterson, sorry, e n" is en, petersen or petersoen.
 
 Other amounts are tried only if neither of the first two fits, so "one two three, sorry, 45" is 1245
-under `\d{3,4}` and 145 under `\d{3}`. Those, and the second kind, take back about as many characters
+under `\d{3,4}` and 145 under `\d{3}`. They're also tried if nearly the same characters are said again
+with a fixed mark just one of the times. Those, and the second kind, take back about as many characters
 as follow the correction at most. A correction reaches past one earlier correction at most, and never
 past "start again".
 

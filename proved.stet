@@ -6,6 +6,7 @@ import ./src/dictation
 import ./src/meaning { Code }
 import ./src/narrowing { has_choice }
 import ./src/read_back
+import ./src/shape { marks_to_fill }
 import ./src/speech
 
 // Under any shape and options, a code's spoken form parses to that code alone, provided that its
@@ -14,7 +15,7 @@ pub fn spoken_code_parses_back(code: Str, shape: Shape, options: Options) -> Boo
   claim result
 
   spoken = spelled.speak(code, shape) catch _ { return true }
-  said = dictation.read(spoken, options.fillers, shape.takes_whole_words)
+  said = dictation.read(spoken, options.fillers, shape.takes_whole_words, marks_to_fill(shape))
   glyphs = speech.glyphs_of(code, shape)
   if not read_back.only_says(said, glyphs) { return true }
 

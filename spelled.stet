@@ -73,7 +73,8 @@ pub fn parse(transcript: Str, expected: Shape, options: Options = Options {}) ->
     fails NoFit {
   // What the words "can mean" is defined in src/meaning.stet, from the phrases that they're read
   // as.
-  spec heard = dictation.read(transcript, options.fillers, expected.takes_whole_words)
+  spec heard =
+    dictation.read(transcript, options.fillers, expected.takes_whole_words, marks_to_fill(expected))
   spec puzzle = meaning.puzzle_of(heard, read_back.shape_for(heard, expected))
 
   // It fails only if the words can mean no code of this shape.
@@ -132,7 +133,8 @@ pub fn parse(transcript: Str, expected: Shape, options: Options = Options {}) ->
     differences.are_exact_for(reported, code => puzzle.can_mean(code))
   }
 
-  var said = dictation.read(transcript, options.fillers, expected.takes_whole_words)
+  var said =
+    dictation.read(transcript, options.fillers, expected.takes_whole_words, marks_to_fill(expected))
   heard_as = read_back.shape_for(said, expected)
   readings = graph.fit(edit said, heard_as)
   if not readings.has_path() { fail why_stuck(said, readings.terms_reached) }

@@ -58,7 +58,8 @@ pub fn Conversation.new(
   expected: Shape,
   options: Options = Options {},
 ) -> Conversation fails NoFit {
-  spec heard = dictation.read(transcript, options.fillers, expected.takes_whole_words)
+  spec heard =
+    dictation.read(transcript, options.fillers, expected.takes_whole_words, marks_to_fill(expected))
   spec puzzle = meaning.puzzle_of(heard, read_back.shape_for(heard, expected))
 
   claim succeeds == puzzle.has_answer()
@@ -181,7 +182,8 @@ pub fn Conversation.question(self) -> Question? {
 pub fn Conversation.reply(self, transcript: Str) -> Conversation fails BadReply {
   // The reply as an answer or a correction, and as a saying of the whole code.
   spec meant = hear(self, transcript, @question())
-  spec whole = dictation.read(transcript, @options.fillers, @shape.takes_whole_words)
+  spec whole =
+    dictation.read(transcript, @options.fillers, @shape.takes_whole_words, marks_to_fill(@shape))
   spec puzzle = meaning.puzzle_of(whole, read_back.shape_for(whole, @shape))
 
   claim if succeeds { result.shape == @shape and result.options == @options }

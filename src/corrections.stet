@@ -5,6 +5,7 @@ import ./clues
 import ./counts
 import ./joins
 import ./phrases { Phrase }
+import ./retakes { Marks }
 import ./terms { Manner, Term }
 import ./vocabulary { Sense }
 
@@ -13,7 +14,8 @@ import ./vocabulary { Sense }
 pub data TakeBacks {
   likely: List<Phrase> = [],
   unlikely: List<Phrase> = [],
-  // The further amounts that a count of what follows allows, and the numbers that are joined.
+  // The further amounts that a count of what follows allows, or a retake with other marks, and the
+  // numbers that are joined.
   counted: List<Phrase> = [],
   corrections: List<Correction> = [],
 }
@@ -31,6 +33,7 @@ type Context {
   characters_from: List<Int>,
   // How many characters are said one at a time from each term on.
   singles_from: List<Int>,
+  marks: Marks,
 }
 
 // Joins a run such as "no, sorry, I mean" into one term. A word in capitals at either end, such as
@@ -57,12 +60,18 @@ fn has_restart(terms: [Term]) -> Bool { terms.any(term => term.sense == :restart
 
 // `spellings` has the phrases that spell something, `skips` those that skip a filler, and `keys`
 // the key of each word. A correction with nothing before it or nothing after it gets no phrase.
-pub fn read(terms: [Term], spellings: [Phrase], skips: [Phrase], keys: [Text]) -> TakeBacks {
+pub fn read(
+  terms: [Term],
+  spellings: [Phrase],
+  skips: [Phrase],
+  keys: [Text],
+  fixed_marks: [u8],
+) -> TakeBacks {
   var found = TakeBacks {}
   if not terms.any(term => term.is_correction() or term.interruption is not none) { return found }
 
   // A correction reaches back past one earlier correction at most, which keeps the work linear.
-  context = Context.new(terms, spellings, skips, keys)
+  context = Context.new(terms, spellings, skips, keys, fixed_marks)
   var floor: Size = 0, last_resume: Size = 0, end: Size = 0
   for run in terms.chunks_by(term => term.is_correction()) {
     start = end
@@ -92,7 +101,8 @@ pub fn read(terms: [Term], spellings: [Phrase], skips: [Phrase], keys: [Text]) -
     last_resume = end
   }
 
-  skipped = counts.take_backs(terms, keys, spellings + skips, found.likely, found.corrections)
+  known = found.likely + found.counted
+  skipped = counts.take_backs(terms, keys, spellings + skips, known, found.corrections)
   found.counted = skipped + found.counted
 
   // A joined number is unlikely if the amount is, or if the slip was no part of the number.
@@ -132,7 +142,13 @@ fn spans_of(terms: [Term], start: Size, end: Size) -> List<(Size, Size)> {
     .filter(((stop, resume)) => 0 < stop < resume < terms.size)
 }
 
-fn Context.new(terms: [Term], spellings: [Phrase], skips: [Phrase], keys: [Text]) -> Context {
+fn Context.new(
+  terms: [Term],
+  spellings: [Phrase],
+  skips: [Phrase],
+  keys: [Text],
+  fixed_marks: [u8],
+) -> Context {
   var starting_at = List.filled(terms.size + 1, List<Phrase>()), ending_at = copy starting_at
   for phrase in spellings {
     starting_at[phrase.from].push(phrase)
@@ -145,14 +161,21 @@ fn Context.new(terms: [Term], spellings: [Phrase], skips: [Phrase], keys: [Text]
   }
 
   singles_from = counts.characters_following(terms, keys, spellings + skips)
-  Context { terms, keys, starting_at, ending_at, characters_from, singles_from }
+  marks = Marks.new(terms, fixed_marks)
+  Context { terms, keys, starting_at, ending_at, characters_from, singles_from, marks }
 }
 
 fn longest(phrases: [Phrase]) -> Int { phrases.map(phrase => phrase.glyphs.size).max() else 0 }
 
 fn TakeBacks.add(edit self, context: Context, correction: Correction) {
+  surplus = context.marks.surplus_in_copy(correction, context.starting_at)
+  earlier = @unlikely.size
   @add_whole_terms(context, correction)
-  @add_last_characters(context, correction)
+  @add_last_characters(context, correction, max(surplus, 0))
+
+  // A likely amount may fit only because a mark was said once, and mustn't hide those that would be
+  // tried if it were said both times.
+  if surplus != 0 { @counted.append(@unlikely.split_off(earlier)) }
 }
 
 // Takes each clue in start..end that may be a correction as one. They reach back to the one before
@@ -186,11 +209,16 @@ fn TakeBacks.add_whole_terms(edit self, context: Context, correction: Correction
       taken += 1
     }
 
-    is_replaced = taken <= context.characters_from[correction.resume]
+    // A fixed mark that isn't said again is filled in, so it needs nothing to replace it.
+    following = context.characters_from[correction.resume]
+    is_replaced = taken - max(context.marks.surplus(from, correction), 0) <= following
+    is_said_again = is_replaced and context.is_said_again(from, correction)
     phrase = skipping(from, correction.resume)
-    if context.is_last_thing(from, correction)
-        or (is_replaced and context.is_said_again(from, correction)) {
+    if context.is_last_thing(from, correction) or (is_said_again and taken <= following) {
       @likely.push(phrase)
+    } else if is_said_again
+        or (is_replaced and context.is_said_again_unmarked(from, correction, taken)) {
+      @counted.push(phrase)
     } else if is_replaced {
       @unlikely.push(phrase)
     }
@@ -199,7 +227,8 @@ fn TakeBacks.add_whole_terms(edit self, context: Context, correction: Correction
 
 // As in "AB123, sorry, four". It's likely when the next phrase is shorter than the one before.
 // Characters that are said one at a time may each replace one, as in "AB123, sorry, four five".
-fn TakeBacks.add_last_characters(edit self, context: Context, correction: Correction) {
+// `unsaid` counts the fixed marks that aren't said again.
+fn TakeBacks.add_last_characters(edit self, context: Context, correction: Correction, unsaid: Int) {
   next_size = longest(
     context.starting_at[correction.resume].filter(
       next => is_usual(next.manner, context.terms[next.to - 1])
@@ -215,7 +244,7 @@ fn TakeBacks.add_last_characters(edit self, context: Context, correction: Correc
     if counted > usual { @counted.push(shortened(phrase, counted, correction.resume)) }
 
     if size == 1 or next_size == 0 { continue }
-    most = min(size - 1, context.characters_from[correction.resume])
+    most = min(size - 1, context.characters_from[correction.resume] + unsaid)
     @unlikely.push(shortened(phrase, most, correction.resume))
   }
 }
@@ -254,8 +283,17 @@ fn Context.is_said_again(self, from: Size, correction: Correction) -> Bool {
   starts_alike or are_alike(@terms[last], counterpart)
 }
 
+// Whether the replacement would start or end as these terms do, if it had the same fixed marks. One
+// that leaves out the mark before them has to have as many characters before its own next mark.
+fn Context.is_said_again_unmarked(self, from: Size, correction: Correction, taken: Int) -> Bool {
+  resume = correction.resume
+  @marks.are_alike_without(from, correction)
+    or (@marks.skips_first(from, correction)
+      and taken <= @characters_from[resume] - @characters_from[@marks.next(resume)])
+}
+
 // "hundred" and "sevens" end a phrase, but have no readings of their own.
-fn are_alike(first: Term, second: Term) -> Bool {
+pub fn are_alike(first: Term, second: Term) -> Bool {
   first.readings.any(reading => second.readings.has(reading))
     or (first.sense is :scale(_) | :plural(_) and first.sense == second.sense)
 }

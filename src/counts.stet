@@ -9,24 +9,22 @@ import ./terms { Term }
 // A way over the terms in from..to, and how many phrases that counts as.
 data Step { from: Size, to: Size, count: Int }
 
-// Returns a phrase for each such amount that isn't among the `likely` ones already. `said` has the
+// Returns a phrase for each such amount that isn't among the `known` ones already. `said` has the
 // phrases that spell something or skip a filler, and the corrections are in order.
 pub fn take_backs(
   terms: [Term],
   keys: [Text],
   said: [Phrase],
-  likely: [Phrase],
+  known: [Phrase],
   all_corrections: [Correction],
 ) -> List<Phrase> {
   strays = stray_steps(terms, keys, said)
   following = phrases_following(terms.size, said, strays)
   var steps_to = List.filled(terms.size + 1, List<Step>())
-  for step in strays + unmarked_steps(said) + unmarked_steps(likely) {
-    steps_to[step.to].push(step)
-  }
+  for step in strays + unmarked_steps(said) + unmarked_steps(known) { steps_to[step.to].push(step) }
 
   var found = List<Phrase>()
-  var skipped = Set.of(likely.filter(is_skip).map(phrase => (phrase.from, phrase.to)))
+  var skipped = Set.of(known.filter(is_skip).map(phrase => (phrase.from, phrase.to)))
   for correction in all_corrections {
     to = correction.resume
     is_unfinished = is_loose_end(terms, correction.stop - 1, keys)
@@ -146,7 +144,7 @@ fn stray_steps(terms: [Term], keys: [Text], said: [Phrase]) -> List<Step> {
 fn is_skip(phrase: Phrase) -> Bool { phrase.glyphs.is_empty() }
 
 // The 88 of "double seven, sorry, eight" has a correction inside it.
-fn is_unbroken(phrase: Phrase) -> Bool {
+pub fn is_unbroken(phrase: Phrase) -> Bool {
   phrase.is_filler or phrase.sources.size == phrase.to - phrase.from
 }
 

@@ -23,13 +23,24 @@ pub data Dictation {
 // A remark such as "all caps".
 data WholeCase { case: Case, words: List<Size> }
 
-pub fn read(transcript: Str, fillers: Fillers, takes_whole_words: Bool) -> Dictation {
+// `fixed_marks` has the marks that the shape may fill in.
+pub fn read(
+  transcript: Str,
+  fillers: Fillers,
+  takes_whole_words: Bool,
+  fixed_marks: [u8] = [],
+) -> Dictation {
   claim result.words == words.split(transcript)
 
-  of_words(words.split(transcript), fillers, takes_whole_words)
+  of_words(words.split(transcript), fillers, takes_whole_words, fixed_marks)
 }
 
-pub fn of_words(take said: List<Word>, fillers: Fillers, takes_whole_words: Bool) -> Dictation {
+pub fn of_words(
+  take said: List<Word>,
+  fillers: Fillers,
+  takes_whole_words: Bool,
+  fixed_marks: [u8] = [],
+) -> Dictation {
   claim result.words == old said
 
   keys = words.keys(said)
@@ -42,7 +53,7 @@ pub fn of_words(take said: List<Word>, fillers: Fillers, takes_whole_words: Bool
   }
 
   skips = phrases.skipping_fillers(all_terms, keys, fillers)
-  take_backs = corrections.read(all_terms, spellings, skips, keys)
+  take_backs = corrections.read(all_terms, spellings, skips, keys, fixed_marks)
   Dictation {
     words: said,
     terms: all_terms,

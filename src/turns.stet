@@ -10,7 +10,7 @@ import ./meaning { Code }
 import ./read_back
 import ./replies { Answer }
 import ./search
-import ./shape { Shape }
+import ./shape { Shape, marks_to_fill }
 import ./terms
 import ./words { Word }
 
@@ -18,14 +18,14 @@ import ./words { Word }
 pub data Telling { said: Dictation, readings: Graph }
 
 pub fn Telling.new(transcript: Str, shape: Shape, fillers: Fillers) -> Telling {
-  spec heard = dictation.read(transcript, fillers, shape.takes_whole_words)
+  spec heard = dictation.read(transcript, fillers, shape.takes_whole_words, marks_to_fill(shape))
   spec puzzle = meaning.puzzle_of(heard, read_back.shape_for(heard, shape))
   claim is_trim(result.readings.nodes)
   claim every code: Code {
     spells(result.readings.nodes, root, code.bytes) == puzzle.can_mean(code.bytes)
   }
 
-  var said = dictation.read(transcript, fillers, shape.takes_whole_words)
+  var said = dictation.read(transcript, fillers, shape.takes_whole_words, marks_to_fill(shape))
   heard_as = read_back.shape_for(said, shape)
   readings = graph.fit(edit said, heard_as)
   Telling { said, readings }
