@@ -36,6 +36,11 @@ test "a repeat needn't say the same marks, and the characters keep their words" 
     == "0:one:spelling 0:two:spelling 0:three:spelling 1:twelve:choosing 1:slash:choosing 1:three:choosing"
 }
 
+test "a repeat doesn't move a written mark" {
+  talk = start("one two three", `\d{1,2}-\d{1,2}`)
+  expect open(talk) == "1-23 12-3" and after(talk, "12-3") == "12-3"
+}
+
 test "a mark that was filled in can be corrected" {
   talk = start("twelve", `\d-\d|\d/+\d`)
   expect open(talk) == "1-2"
