@@ -1,0 +1,71 @@
+// Compares written words that have hyphens and colons with a slow model, which tries every way to
+// put marks between their digits.
+
+import spelled { Shape }
+import ./helpers { all_codes, codes }
+
+// Every text that has one of the choices in each of some gaps, which come before, between and after
+// the digits.
+fn with_gaps(choices: [List<Text>]) -> List<Text> {
+  var found: List<Text> = [""]
+  for at, marks in choices {
+    digit = if at + 1 < choices.size { "{at + 1}" } else { "" }
+    found = found.flat_map(start => marks.map(mark => "{start}{mark}{digit}"))
+  }
+
+  found
+}
+
+fn gaps_of(text: Str) -> List<Text> { text.split_in(ascii_set("123456789")).map(gap => copy gap) }
+
+// Whether a word may be a code whose marks are all fixed.
+fn may_be(word: Str, code: Str) -> Bool {
+  (written, wanted) = (gaps_of(word), gaps_of(code))
+  keeps_all = every at, marks in written { wanted[at].contains(marks) }
+  moves_none = every at in 1..written.size - 1 {
+    wanted[at].bytes.all(mark => written[at].has(mark) or not word.has(mark))
+  }
+
+  keeps_all or moves_none
+}
+
+fn pattern_of(code: Str) -> Text {
+  code.bytes.map(c => if c.is_digit() { `\d` } else { "[{Char(c)}]" }).join("")
+}
+
+test "a word's marks are all kept, or else none is filled in where it wasn't written" {
+  written: List<Text> = ["", "-", ":"]
+  fixed: List<Text> = ["", "-", ":", "/"]
+  word = each(with_gaps([["", "-"], written, written, written, ["", "-"]]))
+  for code in with_gaps([["", "-"], fixed, fixed, fixed, ["", "-"]]) {
+    expected: List<Text> = if may_be(word, code) { [code] } else { [] }
+    expect (word, all_codes(word, Shape.new(pattern_of(code)))) == (word, expected)
+  }
+}
+
+test codes {
+  // The word is read in other ways too.
+  "A-BC, all caps", `[A-Za-z]+-[A-Za-z]+` => "A-BC"
+  "capital A-BC", `[A-Za-z]+-[A-Za-z]+`   => "A-bc"
+  "1–23", `\d+-\d+`                       => "1-23"
+  "X-RAY", `[A-Z]+-[A-Z]+`                => "X-RAY"
+  "A-BC as in dog", `[A-Z]+-[A-Z]+`       => "A-BC A-BD"
+  "A-BC for cat", `[A-Z]+-[A-Z]+`         => "A-BC"
+  "double 1-23", `\d{1,2}-\d{2,3}`        => "11-23"
+  "1-234, sorry, five", `\d{1,2}-\d{2,3}` => "1-235"
+  "12-34, sorry, five", `\d+-\d+`         => "12-35"
+  "1-2-3-4, sorry, five", `\d{3}-\d`      => "123-5"
+  "double 1-2", `\d+-\d+`                 => "11-2 12-12"
+
+  // Other words and the gaps between words are as they were.
+  "1-2 34", `\d+-\d+`                     => "1-234 12-34 123-4"
+  "twenty-three", `\d-\d\d`               => "2-03"
+}
+
+test "a whole word keeps its hyphen in place too" {
+  expect all_codes("john-paul", Shape.new(`[a-z]+-[a-z]+`, whole_words: true)) == ["john-paul"]
+}
+
+test "a word is still the same word whatever its hyphens" {
+  expect codes("B 12-3, sorry, D 123", `[A-Z]+\d+`) == "BD123 D123"
+}
