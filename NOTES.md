@@ -7,9 +7,6 @@ Each has the answer that the package gives today.
   outranks the filling. Under `\d{4}|\d{2}-\d{2}`, "one two three four" is 1234 alone, in a repeat too.
   Any other wording, such as "twelve thirty four" or "1234", gives 12-34 as well. Offering both would
   take a new spoken form for 1234.
-- **Is a hyphen or a colon inside a written word a mark that was said?** It may be the transcriber's, as
-  before, and a fixed mark may then be filled in. So "1234-5678" fits `\d{4} \d{4}`, and under
-  `\d{1,2}-\d{1,2}`, "1-23" is 1-23 or 12-3.
 - **May part of a fixed mark such as `-{2}` be said?** Yes, as with `--`. The rest is filled in after it.
 - **Does a word that may be a letter or a whole word cut into the word before a correction?** It counts as
   a letter, and as with phrases, that count goes for every reading. So "smith, sorry, mike" offers smitm,
@@ -41,6 +38,7 @@ Each has the answer that the package gives today.
     its stead.
 12. If a speaker mends the last thing that they said, or says a stretch again, in a way that README.md
     describes, the code that they mean is among those offered.
+13. A mark is never moved within a written word.
 
 ## Other rules
 - If nobody says a letter's case, it's lower case where the shape allows that, and otherwise a capital,
@@ -70,7 +68,8 @@ Each has the answer that the package gives today.
   filler, and names such as "x-ray" are still names. A written address such as "mike-jones@x.com" is no
   hyphenated word, and is read as its characters.
 - The hyphens and colons in any other written word are all kept or all dropped, as are the dots in
-  "B.A.".
+  "B.A.". If they're dropped, the same mark is filled in inside that word only where one was written. That
+  goes for the gap where a correction cuts the word short too, so "12-34, sorry, five" is never 123-5.
 - A word in capitals may be its own letters, as in "AT 123", unless it's part of a longer name such as
   "AS IN". So put a transcript in lower case first if the transcriber writes everything in capitals.
 - If a letter and its clue disagree, as in "B as in Paul", both letters are offered.

@@ -134,6 +134,8 @@ The words are English. src/vocabulary.stet lists them all.
 | one two three | `\d{1,2}/\d{1,2}` | 1/23 or 12/3 |
 | one, slash, two three | `\d{1,2}/\d{1,2}` | 1/23 |
 | one two, dot, three four | `\d{2}-\d{2}` | Nothing, since "dot" doesn't fit |
+| 1234-5678 | `\d{4} \d{4}` | 1234 5678, since a written hyphen or colon may be the transcriber's |
+| 12-3 | `\d{1,2}-\d{2}` | Nothing, since a mark is never moved within a written word |
 
 That goes for a repeat in a conversation too. The one exception is for words that are just what `speak`
 says for some code of the shape. They have to read back as that code alone, so nothing is filled in.
@@ -246,7 +248,9 @@ purpose:
   shape.
 - Once the words are read as phrases, `parse` keeps all their characters in order, and drops or swaps no
   mark. That a mark which was said gets that far is only tested. A correction may take it back, and a hyphen
-  or a colon in a written word may be left out, so "12-3" under `\d{1,2}-\d{2}` is 1-23.
+  or a colon in a written word may be left out.
+- `parse` fills in no mark at a gap of a written word where its phrase bars that mark. Finding those gaps,
+  and so that a written mark is never moved, is only tested.
 - The words of a candidate from `parse` are pieces of the transcript, in order. Nothing is left out of them
   but white space, commas, semicolons, quotes, parentheses, `—`, `…` and `.?!:-`. Of those, an ASCII mark
   with a space on each side is kept, unless it's a comma or a semicolon.

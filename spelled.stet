@@ -117,7 +117,8 @@ pub fn parse(transcript: Str, expected: Shape, options: Options = Options {}) ->
     }
   }
 
-  // No code drops or swaps a character that was said, or adds one that isn't a fixed mark.
+  // No code drops or swaps a character that was said, or adds one that isn't a fixed mark, or
+  // one that a written word bars there.
   claim every code: Code {
     if puzzle.can_mean(code.bytes) { puzzle.is_true_to_words(code.bytes, expected) }
   } by {

@@ -230,6 +230,8 @@ fn Builder.fill(edit self, from: Size, state: State, shape: Shape) {
     @has_arc(arc) == ((old self).has_arc(arc) or (arc.from == from and fills(shape, state, arc)))
   }
 
+  // What's barred stays so until the next glyph.
+  barred = state.place.barred
   steps = shape.steps(state.place)
   for tried, step in steps {
     invariant every arc: Arc {
@@ -240,13 +242,14 @@ fn Builder.fill(edit self, from: Size, state: State, shape: Shape) {
             and arc.character is some(filled)
             and shape.fills_in(filled, arc.to.place)
             and any at in 0..tried {
-              steps[at].to == arc.to.place
+              steps[at].barring(barred) == arc.to.place
                 and Glyph { character: filled }.within(steps[at].allowed) == filled
             }))
     }
 
-    mark = shape.mark_to_fill(step.to) else continue
-    if step.allowed.has(mark) { @link(from, State { ..state, place: step.to }, none, mark) }
+    to = step.barring(barred)
+    mark = shape.mark_to_fill(to) else continue
+    if step.allowed.has(mark) { @link(from, State { ..state, place: to }, none, mark) }
   }
 }
 
@@ -285,17 +288,19 @@ fn Builder.follow(
             and is_next_spot(phrase, index, done, arc.to.spot)
             and arc.character is some(heard)
             and any at in 0..tried {
-              steps[at].to == arc.to.place and glyph.within(steps[at].allowed) == heard
+              steps[at].barring(glyph.barred) == arc.to.place
+                and glyph.within(steps[at].allowed) == heard
             }))
     }
 
     character = glyph.within(step.allowed) else continue
+    to = step.barring(glyph.barred)
     if left > 0 {
-      @link(from, State { spot: :in_phrase(index, done + 1), place: step.to }, index, character)
+      @link(from, State { spot: :in_phrase(index, done + 1), place: to }, index, character)
     }
 
     if left <= phrase.spare {
-      @link(from, State { spot: :before_term(phrase.to), place: step.to }, index, character)
+      @link(from, State { spot: :before_term(phrase.to), place: to }, index, character)
     }
   }
 }

@@ -2,6 +2,7 @@
 // search are proved against this.
 
 import ./dictation { Dictation }
+import ./literals { Barred }
 import ./phrases { Glyph, Phrase }
 import ./shape { Shape, heard_code_fits, heard_code_only_adds_marks, only_adds_marks }
 
@@ -54,10 +55,10 @@ pub spec fn gives(phrase: Phrase, done: Int, glyphs: [Glyph], size: Int) -> Bool
 }
 
 // Whether the code is all that some chain of phrases says, with nothing added but fixed marks of
-// this shape.
+// this shape, and none where a glyph bars it.
 pub spec fn Puzzle.is_true_to_words(self, code: [u8], shape: Shape) -> Bool {
   any said: Spelling {
-    @can_say(0, said.glyphs) and only_adds_marks(shape, said.glyphs, code)
+    @can_say(0, said.glyphs) and only_adds_marks(shape, Barred {}, said.glyphs, code)
   }
 }
 
@@ -66,7 +67,9 @@ pub proof fn meant_code_is_true_to_words(puzzle: Puzzle, code: [u8], shape: Shap
   claim puzzle.is_true_to_words(code, shape)
 
   prove every said: Spelling {
-    if puzzle.shape.hears(said.glyphs, code) { only_adds_marks(shape, said.glyphs, code) }
+    if puzzle.shape.hears(said.glyphs, code) {
+      only_adds_marks(shape, Barred {}, said.glyphs, code)
+    }
   } by {
     heard_code_only_adds_marks(shape, puzzle.shape, said.glyphs, code)
   }

@@ -65,7 +65,10 @@ fn Modifiers.apply(self, operand: Phrase) -> List<List<Glyph>> {
   // A transcriber writes both "double seven three" and "double seventy three" as "double 73".
   var glyphs = copy operand.glyphs
   glyphs[0].case = @case
-  var found: List<List<Glyph>> = [repeated(glyphs[..1], times) + glyphs[1..]]
+
+  // A mark that was written after the first character doesn't move in among its copies.
+  copies = List.filled(times - 1, Glyph { ..glyphs[0], barred: operand.dropped })
+  var found: List<List<Glyph>> = [copies + glyphs]
   found.push_unique(repeated(glyphs, times))
   found
 }

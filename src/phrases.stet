@@ -2,13 +2,15 @@
 // transcript is a chain of phrases, each starting where the one before it ends.
 
 import ./fillers { Fillers }
+import ./literals { Barred }
 import ./modifiers
 import ./numbers
-import ./terms { Clue, Manner, Term, filler_ends, indexes }
+import ./terms { Clue, Manner, Reading, Term, filler_ends, indexes }
 import ./vocabulary { Case }
 
 // A character as it was said. A letter is kept in lower case, and `case` is what was said of it.
-pub data Glyph { character: u8, case: Case? = none }
+// `barred` has the marks that can't be filled in between it and the next.
+pub data Glyph { character: u8, case: Case? = none, barred: Barred = Barred {} }
 
 pub data Phrase {
   // It covers the terms in from..to, and there's at least one.
@@ -25,6 +27,8 @@ pub data Phrase {
   clue_words: List<Size> = [],
   is_filler: Bool = false,
   manner: Manner = :named,
+  // The marks that were dropped from a written word.
+  dropped: Barred = Barred {},
 }
 
 // Returns the character that the glyph is when it has to be one of a set. A letter whose case
@@ -48,7 +52,7 @@ pub fn Glyph.within(self, allowed: AsciiSet) -> u8? {
 }
 
 pub fn read(terms: [Term], keys: [Text]) -> List<Phrase> {
-  plain = List.filled_by(terms.size, at => plain_phrases(terms, at))
+  plain = List.filled_by(terms.size, at => plain_phrases(terms, at, keys[terms[at].words[0]]))
   indexes(0, terms.size).flat_map(at => plain[at] + modifiers.starting_at(terms, at, plain, keys))
 }
 
@@ -60,17 +64,15 @@ pub fn skipping_fillers(terms: [Term], keys: [Text], fillers: Fillers) -> List<P
   })
 }
 
-// The phrases that start at a term, apart from those that start with a modifier.
-fn plain_phrases(terms: [Term], at: Size) -> List<Phrase> {
-  var phrases =
-    terms[at].readings.map(reading => spelling(reading.text, at, at + 1, reading.manner))
+// The phrases that start at a term, apart from those that start with a modifier. `key` is that of
+// its first word.
+fn plain_phrases(terms: [Term], at: Size, key: Str) -> List<Phrase> {
+  var phrases = terms[at].readings.map(reading => read_as(reading, key, at, at + 1))
   if terms[at].may_take_next {
-    for reading in terms[at].readings {
-      phrases.push(spelling(reading.text, at, at + 2, reading.manner))
-    }
+    for reading in terms[at].readings { phrases.push(read_as(reading, key, at, at + 2)) }
   }
 
-  for clue in terms[at].possible_clues { phrases.extend(with_clue(terms, at, clue)) }
+  for clue in terms[at].possible_clues { phrases.extend(with_clue(terms, at, key, clue)) }
 
   for number in numbers.starting_at(terms, at) {
     if number.end > at + 1 { phrases.push(spelling("{number.value}", at, number.end)) }
@@ -88,17 +90,28 @@ fn plain_phrases(terms: [Term], at: Size) -> List<Phrase> {
 }
 
 // There are none if the clue has become part of a longer term, as in "T for tree as in the number".
-fn with_clue(terms: [Term], at: Size, clue: Clue) -> List<Phrase> {
+fn with_clue(terms: [Term], at: Size, key: Str, clue: Clue) -> List<Phrase> {
   end = clue.words[clue.words.size - 1] + 1
   to = at + (terms[at..].find_where(term => term.words[0] >= end) else (terms.size - at))
   if terms[to - 1].end() > end { return [] }
   clue.readings.map(reading => {
-    Phrase { ..spelling(reading.text, at, to, reading.manner), clue_words: clue.words }
+    Phrase { ..read_as(reading, key, at, to), clue_words: clue.words }
   })
 }
 
+// The phrase in which the terms in from..to give a reading of their first word, which has this key.
+fn read_as(reading: Reading, key: Str, from: Size, to: Size) -> Phrase {
+  var phrase = Phrase { ..spelling(reading.text, from, to), manner: reading.manner }
+  if reading.manner == :written and reading.text.size < key.size {
+    phrase.dropped = Barred.of(key)
+    for at, barred in literals.barred_between(key) { phrase.glyphs[at].barred = barred }
+  }
+
+  phrase
+}
+
 // The phrase in which all the terms in from..to spell a text.
-fn spelling(text: Str, from: Size, to: Size, manner: Manner = :named) -> Phrase {
+fn spelling(text: Str, from: Size, to: Size) -> Phrase {
   glyphs = text.bytes.map(character => Glyph { character })
-  Phrase { from, to, glyphs, sources: indexes(from, to), manner }
+  Phrase { from, to, glyphs, sources: indexes(from, to) }
 }

@@ -2,6 +2,7 @@
 
 part proofs/shape, proofs/clear_glyphs, proofs/added_marks
 
+import ./literals { Barred }
 import ./pattern
 import ./phrases { Glyph }
 
@@ -126,17 +127,33 @@ spec fn is_run(run: Run, code: [u8], start: Int, end: Int) -> Bool {
 }
 
 // What it means for some glyphs to be this code, in this shape. The run that a letter falls in
-// settles its case, if that wasn't said. A fixed mark may have no glyph.
+// settles its case, if that wasn't said. A fixed mark may have no glyph, unless the glyph
+// before it bars that.
 internal spec fn Shape.hears(self, glyphs: [Glyph], code: [u8]) -> Bool {
-  (any runs in @forms { can_hear(runs, @fills_marks, 0, 0, glyphs, code) })
+  (any runs in @forms { can_hear(runs, @filling(Barred {}), 0, 0, glyphs, code) })
     and @allows_dots(false, code)
+}
+
+// What's barred at some point of a code. It's none if the shape fills nothing in.
+type Filling = Barred?
+
+spec fn Shape.filling(self, barred: Barred) -> Filling {
+  if @fills_marks { barred } else { none }
+}
+
+spec fn filling_after(filling: Filling, glyph: Glyph) -> Filling {
+  if filling is none { none } else { glyph.barred }
+}
+
+spec fn may_fill(filling: Filling, mark: u8) -> Bool {
+  filling is some(barred) and not barred.has(mark)
 }
 
 // Whether the glyphs give the code in runs[index..], of which the first has `count` characters
 // already.
 spec fn can_hear(
   runs: [Run],
-  fills_marks: Bool,
+  filling: Filling,
   index: Int,
   count: Int,
   glyphs: [Glyph],
@@ -146,35 +163,44 @@ spec fn can_hear(
 
   if index < 0 or index >= runs.size { return glyphs.is_empty() and code.is_empty() }
   run = runs[index]
-  (count >= run.least and can_hear(runs, fills_marks, index + 1, 0, glyphs, code))
+  (count >= run.least and can_hear(runs, filling, index + 1, 0, glyphs, code))
     or (glyphs.size > 0
       and code.size > 0
       and (if run.most is some(most) { count < most })
       and glyphs[0].within(run.allowed) == code[0]
-      and can_hear(runs, fills_marks, index, count + 1, glyphs[1..], code[1..]))
-    or (fills_marks
-      and code.size > 0
+      and can_hear(
+        runs,
+        filling_after(filling, glyphs[0]),
+        index,
+        count + 1,
+        glyphs[1..],
+        code[1..],
+      ))
+    or (code.size > 0
+      and may_fill(filling, code[0])
       and count < run.least
       and run.fixed_mark == code[0]
-      and can_hear(runs, fills_marks, index, count + 1, glyphs, code[1..]))
+      and can_hear(runs, filling, index, count + 1, glyphs, code[1..]))
 }
 
 // Whether the code has each of the glyphs, in order and in either case, and besides them only fixed
-// marks of the shape.
-pub spec fn only_adds_marks(shape: Shape, glyphs: [Glyph], code: [u8]) -> Bool {
+// marks of the shape that aren't barred where they stand. `barred` is for those before the first
+// glyph.
+pub spec fn only_adds_marks(shape: Shape, barred: Barred, glyphs: [Glyph], code: [u8]) -> Bool {
   decreases code.size
 
   c = code.first() else return glyphs.is_empty()
   is_said = glyphs.size > 0 and glyphs[0].character.lower_ascii() == c.lower_ascii()
   may_be_added = shape.fills_marks
+    and not barred.has(c)
     and not c.is_letter()
     and not c.is_digit()
     and any runs in shape.forms {
       any run in runs { is_fixed_mark(c, run.allowed, run.least, run.most) }
     }
 
-  (is_said and only_adds_marks(shape, glyphs[1..], code[1..]))
-    or (may_be_added and only_adds_marks(shape, glyphs, code[1..]))
+  (is_said and only_adds_marks(shape, glyphs[0].barred, glyphs[1..], code[1..]))
+    or (may_be_added and only_adds_marks(shape, barred, glyphs, code[1..]))
 }
 
 spec fn Shape.allows_dots(self, follows_dot: Bool, code: [u8]) -> Bool {
@@ -251,16 +277,25 @@ fn Run.has_room_for(self, count: Int) -> Bool {
 }
 
 // How far a code has got through a shape: `count` characters into one run of one form.
-// `follows_dot` is only ever set in a shape that has single dots.
-internal data Place { form: Size, run: Size, count: Size, follows_dot: Bool = false }
+// `follows_dot` is only ever set in a shape that has single dots. `barred` is that of the last
+// glyph.
+internal data Place {
+  form: Size,
+  run: Size,
+  count: Size,
+  follows_dot: Bool = false,
+  barred: Barred = Barred {},
+}
 
 // One way to carry on from a place, with any one of the allowed characters.
 internal data Step { allowed: AsciiSet, to: Place }
 
+internal fn Step.barring(self, barred: Barred) -> Place { Place { ..@to, barred } }
+
 // Like `hears`, for the rest of a code that has got to a place.
 internal spec fn Shape.hears_from(self, place: Place, glyphs: [Glyph], code: [u8]) -> Bool {
   place.form < @forms.size
-    and can_hear(@forms[place.form], @fills_marks, place.run, place.count, glyphs, code)
+    and can_hear(@forms[place.form], @filling(place.barred), place.run, place.count, glyphs, code)
     and @allows_dots(place.follows_dot, code)
 }
 
@@ -279,16 +314,17 @@ internal spec fn Shape.can_step(self, from: Place, glyph: Glyph, character: u8, 
     and glyph.within(run.allowed) == character
     and to.follows_dot == (@has_single_dots and character == '.')
     and not (from.follows_dot and to.follows_dot)
+    and to.barred == glyph.barred
 }
 
 // Whether filling in a mark leads from one place to another.
 internal spec fn Shape.can_fill(self, from: Place, mark: u8, to: Place) -> Bool {
-  @can_step(from, Glyph { character: mark }, mark, to) and @fills_in(mark, to)
+  @can_step(from, Glyph { character: mark, barred: from.barred }, mark, to) and @fills_in(mark, to)
 }
 
 internal spec fn Shape.fills_in(self, mark: u8, to: Place) -> Bool {
   runs = @forms.get(to.form) else return false
-  @fills_marks and runs.get(to.run) is some(run) and run.fixed_mark == mark
+  may_fill(@filling(to.barred), mark) and runs.get(to.run) is some(run) and run.fixed_mark == mark
 }
 
 spec fn Place.count_in(self, run: Int) -> Int {
@@ -296,11 +332,17 @@ spec fn Place.count_in(self, run: Int) -> Int {
 }
 
 internal spec fn offer(steps: [Step], glyph: Glyph, character: u8, to: Place) -> Bool {
-  any step in steps { step.to == to and glyph.within(step.allowed) == character }
+  any step in steps {
+    step.barring(glyph.barred) == to and glyph.within(step.allowed) == character
+  }
 }
 
 internal spec fn Shape.starts_at(self, place: Place) -> Bool {
-  place.form < @forms.size and place.run == 0 and place.count == 0 and not place.follows_dot
+  place.form < @forms.size
+    and place.run == 0
+    and place.count == 0
+    and not place.follows_dot
+    and place.barred == Barred {}
 }
 
 internal fn Shape.starts(self) -> List<Place> {
@@ -349,7 +391,9 @@ internal fn Shape.mark_to_fill(self, to: Place) -> u8? {
   claim every mark: u8 { (result == mark) == @fills_in(mark, to) }
   claim if result is some(mark) { not mark.is_letter() }
 
-  if @fills_marks { @forms[to.form][to.run].fixed_mark } else { none }
+  if not @fills_marks { return none }
+  mark = try @forms[to.form][to.run].fixed_mark
+  if to.barred.has(mark) { none } else { mark }
 }
 
 internal fn Shape.can_end_at(self, place: Place) -> Bool {

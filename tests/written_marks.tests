@@ -55,7 +55,7 @@ test codes {
   "1-234, sorry, five", `\d{1,2}-\d{2,3}` => "1-235"
   "12-34, sorry, five", `\d+-\d+`         => "12-35"
   "1-2-3-4, sorry, five", `\d{3}-\d`      => "123-5"
-  "double 1-2", `\d+-\d+`                 => "11-2 12-12"
+  "double 1-2", `\d{1,2}-\d{1,2}`         => "11-2 12-12"
 
   // Other words and the gaps between words are as they were.
   "1-2 34", `\d+-\d+`                     => "1-234 12-34 123-4"

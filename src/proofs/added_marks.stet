@@ -10,14 +10,14 @@ internal proof fn heard_code_only_adds_marks(
   code: [u8],
 ) {
   require heard_as == shape or heard_as == shape.without_filling(), heard_as.hears(glyphs, code)
-  claim only_adds_marks(shape, glyphs, code)
+  claim only_adds_marks(shape, Barred {}, glyphs, code)
 
   prove every form, runs in shape.forms {
-    if can_hear(runs, heard_as.fills_marks, 0, 0, glyphs, code) {
-      only_adds_marks(shape, glyphs, code)
+    if can_hear(runs, heard_as.filling(Barred {}), 0, 0, glyphs, code) {
+      only_adds_marks(shape, Barred {}, glyphs, code)
     }
   } by {
-    form_only_adds_marks(shape, form, heard_as.fills_marks, 0, 0, glyphs, code)
+    form_only_adds_marks(shape, form, heard_as.fills_marks, Barred {}, 0, 0, glyphs, code)
   }
 }
 
@@ -25,6 +25,7 @@ proof fn form_only_adds_marks(
   shape: Shape,
   form: Size,
   fills_marks: Bool,
+  barred: Barred,
   index: Int,
   count: Int,
   glyphs: [Glyph],
@@ -33,18 +34,28 @@ proof fn form_only_adds_marks(
   require form < shape.forms.size, shape.fills_marks or not fills_marks
 
   spec runs = shape.forms[form]
+  spec filling = if fills_marks { some(barred) } else { none }
 
-  require can_hear(runs, fills_marks, index, count, glyphs, code)
+  require can_hear(runs, filling, index, count, glyphs, code)
   decreases (code.size, runs.size - index)
 
-  claim only_adds_marks(shape, glyphs, code)
+  claim only_adds_marks(shape, barred, glyphs, code)
 
   if index < 0 or index >= runs.size { return }
-  if count >= runs[index].least and can_hear(runs, fills_marks, index + 1, 0, glyphs, code) {
-    form_only_adds_marks(shape, form, fills_marks, index + 1, 0, glyphs, code)
-  } else if takes_unsaid(runs, fills_marks, index, count, glyphs, code) {
-    form_only_adds_marks(shape, form, fills_marks, index, count + 1, glyphs, code[1..])
+  if count >= runs[index].least and can_hear(runs, filling, index + 1, 0, glyphs, code) {
+    form_only_adds_marks(shape, form, fills_marks, barred, index + 1, 0, glyphs, code)
+  } else if takes_unsaid(runs, filling, index, count, glyphs, code) {
+    form_only_adds_marks(shape, form, fills_marks, barred, index, count + 1, glyphs, code[1..])
   } else {
-    form_only_adds_marks(shape, form, fills_marks, index, count + 1, glyphs[1..], code[1..])
+    form_only_adds_marks(
+      shape,
+      form,
+      fills_marks,
+      glyphs[0].barred,
+      index,
+      count + 1,
+      glyphs[1..],
+      code[1..],
+    )
   }
 }

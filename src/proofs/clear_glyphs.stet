@@ -13,10 +13,10 @@ internal proof fn clear_glyphs_have_one_code(
   claim shape.hears(glyphs, other) == (other == code)
 
   prove every runs in shape.forms {
-    (if can_hear(runs, false, 0, 0, glyphs, other) { other == code })
-      and if can_cut(runs, runs.size, code, code.size) { can_hear(runs, false, 0, 0, glyphs, code) }
+    (if can_hear(runs, none, 0, 0, glyphs, other) { other == code })
+      and if can_cut(runs, runs.size, code, code.size) { can_hear(runs, none, 0, 0, glyphs, code) }
   } by {
-    if can_hear(runs, false, 0, 0, glyphs, other) {
+    if can_hear(runs, none, 0, 0, glyphs, other) {
       only_code_is_heard(runs, 0, 0, glyphs, code, other)
     }
 
@@ -42,12 +42,12 @@ proof fn only_code_is_heard(
   code: [u8],
   other: [u8],
 ) {
-  require are_clear_in(runs, glyphs, code), can_hear(runs, false, index, count, glyphs, other)
+  require are_clear_in(runs, glyphs, code), can_hear(runs, none, index, count, glyphs, other)
   decreases (other.size, runs.size - index)
   claim other == code
 
   if index < 0 or index >= runs.size { return }
-  if count >= runs[index].least and can_hear(runs, false, index + 1, 0, glyphs, other) {
+  if count >= runs[index].least and can_hear(runs, none, index + 1, 0, glyphs, other) {
     only_code_is_heard(runs, index + 1, 0, glyphs, code, other)
   } else {
     only_code_is_heard(runs, index, count + 1, glyphs[1..], code[1..], other[1..])
@@ -58,14 +58,14 @@ proof fn only_code_is_heard(
 proof fn cut_code_is_heard(runs: [Run], count: Int, glyphs: [Glyph], code: [u8], end: Int) {
   require are_clear_in(runs, glyphs, code), 0 <= count <= runs.size, 0 <= end <= code.size
   require can_cut(runs, count, code, end),
-    can_hear(runs, false, count, 0, glyphs[end..], code[end..])
+    can_hear(runs, none, count, 0, glyphs[end..], code[end..])
   decreases count
-  claim can_hear(runs, false, 0, 0, glyphs, code)
+  claim can_hear(runs, none, 0, 0, glyphs, code)
 
   if count == 0 { return }
   prove every start in 0..end + 1 {
     if is_run(runs[count - 1], code, start, end) and can_cut(runs, count - 1, code, start) {
-      can_hear(runs, false, 0, 0, glyphs, code)
+      can_hear(runs, none, 0, 0, glyphs, code)
     }
   } by {
     run_is_heard(runs, count - 1, glyphs, code, start, start, end)
@@ -84,9 +84,9 @@ proof fn run_is_heard(
 ) {
   require are_clear_in(runs, glyphs, code), 0 <= index < runs.size, start <= at <= end
   require is_run(runs[index], code, start, end),
-    can_hear(runs, false, index + 1, 0, glyphs[end..], code[end..])
+    can_hear(runs, none, index + 1, 0, glyphs[end..], code[end..])
   decreases end - at
-  claim can_hear(runs, false, index, at - start, glyphs[at..], code[at..])
+  claim can_hear(runs, none, index, at - start, glyphs[at..], code[at..])
 
   if at < end { run_is_heard(runs, index, glyphs, code, start, at + 1, end) }
 }

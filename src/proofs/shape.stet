@@ -5,7 +5,7 @@ part of shape
 // In a run with no upper limit, all counts from the least upward are alike.
 proof fn full_counts_are_alike(
   runs: [Run],
-  fills_marks: Bool,
+  filling: Filling,
   index: Int,
   a: Int,
   b: Int,
@@ -17,18 +17,26 @@ proof fn full_counts_are_alike(
     a >= runs[index].least,
     b >= runs[index].least
   decreases code.size
-  claim can_hear(runs, fills_marks, index, a, glyphs, code)
-    == can_hear(runs, fills_marks, index, b, glyphs, code)
+  claim can_hear(runs, filling, index, a, glyphs, code)
+    == can_hear(runs, filling, index, b, glyphs, code)
 
   if glyphs.size > 0 and code.size > 0 {
-    full_counts_are_alike(runs, fills_marks, index, a + 1, b + 1, glyphs[1..], code[1..])
+    full_counts_are_alike(
+      runs,
+      filling_after(filling, glyphs[0]),
+      index,
+      a + 1,
+      b + 1,
+      glyphs[1..],
+      code[1..],
+    )
   }
 }
 
 // The run that the next character falls in.
 spec fn next_run(
   runs: [Run],
-  fills_marks: Bool,
+  filling: Filling,
   index: Int,
   count: Int,
   glyphs: [Glyph],
@@ -38,8 +46,8 @@ spec fn next_run(
 
   if 0 <= index < runs.size
       and count >= runs[index].least
-      and can_hear(runs, fills_marks, index + 1, 0, glyphs, code) {
-    next_run(runs, fills_marks, index + 1, 0, glyphs, code)
+      and can_hear(runs, filling, index + 1, 0, glyphs, code) {
+    next_run(runs, filling, index + 1, 0, glyphs, code)
   } else {
     index
   }
@@ -55,7 +63,7 @@ internal proof fn step_is_heard(shape: Shape, from: Place, to: Place, glyphs: [G
   if to.count != count + 1 {
     full_counts_are_alike(
       runs,
-      shape.fills_marks,
+      shape.filling(to.barred),
       to.run,
       to.count,
       count + 1,
@@ -64,7 +72,7 @@ internal proof fn step_is_heard(shape: Shape, from: Place, to: Place, glyphs: [G
     )
   }
 
-  full_runs_are_passed(runs, shape.fills_marks, from.run, from.count, to.run, glyphs, code)
+  full_runs_are_passed(runs, shape.filling(from.barred), from.run, from.count, to.run, glyphs, code)
 }
 
 internal proof fn filled_mark_is_heard(
@@ -77,12 +85,20 @@ internal proof fn filled_mark_is_heard(
   require code.size > 0, shape.can_fill(from, code[0], to), shape.hears_from(to, glyphs, code[1..])
   claim shape.hears_from(from, glyphs, code)
 
-  full_runs_are_passed(shape.forms[from.form], true, from.run, from.count, to.run, glyphs, code)
+  full_runs_are_passed(
+    shape.forms[from.form],
+    from.barred,
+    from.run,
+    from.count,
+    to.run,
+    glyphs,
+    code,
+  )
 }
 
 proof fn full_runs_are_passed(
   runs: [Run],
-  fills_marks: Bool,
+  filling: Filling,
   index: Int,
   count: Int,
   to: Int,
@@ -94,12 +110,12 @@ proof fn full_runs_are_passed(
     runs[between].least <= if between == index { count } else { 0 }
   }
 
-  require can_hear(runs, fills_marks, to, if to == index { count } else { 0 }, glyphs, code)
+  require can_hear(runs, filling, to, if to == index { count } else { 0 }, glyphs, code)
   decreases to - index
-  claim can_hear(runs, fills_marks, index, count, glyphs, code)
+  claim can_hear(runs, filling, index, count, glyphs, code)
 
   if index < to {
-    full_runs_are_passed(runs, fills_marks, index + 1, 0, to, glyphs, code)
+    full_runs_are_passed(runs, filling, index + 1, 0, to, glyphs, code)
   }
 }
 
@@ -119,26 +135,36 @@ internal proof fn heard_code_has_step(shape: Shape, from: Place, glyphs: [Glyph]
   }
 
   runs = shape.forms[from.form]
-  index = next_run(runs, shape.fills_marks, from.run, from.count, glyphs, code)
-  next_run_takes_it(runs, shape.fills_marks, from.run, from.count, glyphs, code)
+  index = next_run(runs, shape.filling(from.barred), from.run, from.count, glyphs, code)
+  next_run_takes_it(runs, shape.filling(from.barred), from.run, from.count, glyphs, code)
   run = runs[index]
   count = from.count_in(index)
   next = if run.most is none { min(count + 1, run.least) } else { count + 1 }
+  is_unsaid = takes_unsaid(runs, shape.filling(from.barred), index, count, glyphs, code)
   to = Place {
     form: from.form,
     run: index,
     count: next,
     follows_dot: shape.has_single_dots and code[0] == '.',
+    barred: if is_unsaid { from.barred } else { glyphs[0].barred },
   }
 
-  if takes_unsaid(runs, shape.fills_marks, index, count, glyphs, code) {
+  if is_unsaid {
     prove shape.can_fill(from, code[0], to)
     prove shape.hears_from(to, glyphs, code[1..])
     return
   }
 
   if next != count + 1 {
-    full_counts_are_alike(runs, shape.fills_marks, index, next, count + 1, glyphs[1..], code[1..])
+    full_counts_are_alike(
+      runs,
+      shape.filling(to.barred),
+      index,
+      next,
+      count + 1,
+      glyphs[1..],
+      code[1..],
+    )
   }
 
   prove shape.can_step(from, glyphs[0], code[0], to)
@@ -147,22 +173,22 @@ internal proof fn heard_code_has_step(shape: Shape, from: Place, glyphs: [Glyph]
 
 spec fn takes_unsaid(
   runs: [Run],
-  fills_marks: Bool,
+  filling: Filling,
   index: Int,
   count: Int,
   glyphs: [Glyph],
   code: [u8],
 ) -> Bool {
-  fills_marks
-    and code.size > 0
+  code.size > 0
+    and may_fill(filling, code[0])
     and runs.get(index) is some(run)
     and run.fixed_mark == code[0]
-    and can_hear(runs, fills_marks, index, count + 1, glyphs, code[1..])
+    and can_hear(runs, filling, index, count + 1, glyphs, code[1..])
 }
 
 proof fn next_run_takes_it(
   runs: [Run],
-  fills_marks: Bool,
+  filling: Filling,
   index: Int,
   count: Int,
   glyphs: [Glyph],
@@ -170,10 +196,10 @@ proof fn next_run_takes_it(
 ) {
   require index >= 0,
     glyphs.size > 0 or code.size > 0,
-    can_hear(runs, fills_marks, index, count, glyphs, code)
+    can_hear(runs, filling, index, count, glyphs, code)
   decreases runs.size - index
 
-  spec to = next_run(runs, fills_marks, index, count, glyphs, code)
+  spec to = next_run(runs, filling, index, count, glyphs, code)
   spec had = if to == index { count } else { 0 }
   claim index <= to < runs.size and code.size > 0
   claim every between in index..to {
@@ -181,13 +207,13 @@ proof fn next_run_takes_it(
   }
 
   claim if runs[to].most is some(most) { had < most }
-  claim takes_unsaid(runs, fills_marks, to, had, glyphs, code)
+  claim takes_unsaid(runs, filling, to, had, glyphs, code)
     or (glyphs.size > 0
       and glyphs[0].within(runs[to].allowed) == code[0]
-      and can_hear(runs, fills_marks, to, had + 1, glyphs[1..], code[1..]))
+      and can_hear(runs, filling_after(filling, glyphs[0]), to, had + 1, glyphs[1..], code[1..]))
 
-  if count >= runs[index].least and can_hear(runs, fills_marks, index + 1, 0, glyphs, code) {
-    next_run_takes_it(runs, fills_marks, index + 1, 0, glyphs, code)
+  if count >= runs[index].least and can_hear(runs, filling, index + 1, 0, glyphs, code) {
+    next_run_takes_it(runs, filling, index + 1, 0, glyphs, code)
   }
 }
 
@@ -197,18 +223,18 @@ internal proof fn heard_code_fits(shape: Shape, glyphs: [Glyph], code: [u8]) {
   claim shape.describes(code)
 
   prove every runs in shape.forms {
-    if can_hear(runs, shape.fills_marks, 0, 0, glyphs, code) {
+    if can_hear(runs, shape.filling(Barred {}), 0, 0, glyphs, code) {
       can_cut(runs, runs.size, code, code.size)
     }
   } by {
-    heard_code_can_be_cut(runs, shape.fills_marks, 0, glyphs, code, 0, 0)
+    heard_code_can_be_cut(runs, shape.filling(Barred {}), 0, glyphs, code, 0, 0)
   }
 }
 
 // The earlier runs end at `start`, and this one has got to `at`.
 proof fn heard_code_can_be_cut(
   runs: [Run],
-  fills_marks: Bool,
+  filling: Filling,
   index: Int,
   glyphs: [Glyph],
   code: [u8],
@@ -223,19 +249,27 @@ proof fn heard_code_can_be_cut(
       and every inside in start..at { runs[index].allowed.has(code[inside]) }
   }
 
-  require can_hear(runs, fills_marks, index, at - start, glyphs, code[at..])
+  require can_hear(runs, filling, index, at - start, glyphs, code[at..])
   decreases (code.size - at, runs.size - index)
   claim can_cut(runs, runs.size, code, code.size)
 
   if index < runs.size {
     if at - start >= runs[index].least
-        and can_hear(runs, fills_marks, index + 1, 0, glyphs, code[at..]) {
-      heard_code_can_be_cut(runs, fills_marks, index + 1, glyphs, code, at, at)
+        and can_hear(runs, filling, index + 1, 0, glyphs, code[at..]) {
+      heard_code_can_be_cut(runs, filling, index + 1, glyphs, code, at, at)
     } else if at - start < runs[index].least
-        and takes_unsaid(runs, fills_marks, index, at - start, glyphs, code[at..]) {
-      heard_code_can_be_cut(runs, fills_marks, index, glyphs, code, start, at + 1)
+        and takes_unsaid(runs, filling, index, at - start, glyphs, code[at..]) {
+      heard_code_can_be_cut(runs, filling, index, glyphs, code, start, at + 1)
     } else {
-      heard_code_can_be_cut(runs, fills_marks, index, glyphs[1..], code, start, at + 1)
+      heard_code_can_be_cut(
+        runs,
+        filling_after(filling, glyphs[0]),
+        index,
+        glyphs[1..],
+        code,
+        start,
+        at + 1,
+      )
     }
   }
 }
@@ -246,8 +280,9 @@ internal proof fn heard_code_has_start(shape: Shape, glyphs: [Glyph], code: [u8]
     shape.starts_at(place) and shape.hears_from(place, glyphs, code)
   }
 
-  form =
-    shape.forms.find_where(runs => can_hear(runs, shape.fills_marks, 0, 0, glyphs, code)) else 0
+  form = shape.forms.find_where(
+    runs => can_hear(runs, shape.filling(Barred {}), 0, 0, glyphs, code)
+  ) else 0
   start = Place { form, run: 0, count: 0 }
   prove shape.starts_at(start) and shape.hears_from(start, glyphs, code)
 }
