@@ -58,7 +58,8 @@ Each has the answer that the package gives today.
   next mark, so "K H dash six seven, sorry, 57" may be KH-57.
 - Every amount is tried if two sayings of two or more characters differ in how many fixed marks are inside
   them, and otherwise in one character at most, however the words are grouped. If the second is all that
-  follows and is just as long, it's enough that a third of the characters agree.
+  follows and is just as long, it's enough that a third of the characters agree. If it starts the same way
+  and is longer or shorter, it has to end where a phrase does.
 - Digits that the transcriber wrote stay as written: "23" is never 203, and "0" is never O. An "O"
   that's a word by itself is "oh", but the one in "1O5" or "1-O-5" is a letter.
 - The hyphens in "twenty-three", "triple-A" and "B-seven" are the transcriber's. Without whole words,

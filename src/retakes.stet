@@ -76,8 +76,13 @@ pub fn Marks.are_alike_without(self, from: Size, correction: Correction) -> Bool
 }
 
 // Some characters. `bare` has those that are no fixed mark, and `positions` where each is in
-// `text`.
-data Saying { text: List<u8> = [], bare: List<u8> = [], positions: List<Size> = [] }
+// `text`. `phrase_ends` has the size of `bare` after each phrase.
+data Saying {
+  text: List<u8> = [],
+  bare: List<u8> = [],
+  positions: List<Size> = [],
+  phrase_ends: Set<Size> = Set(),
+}
 
 // A part of a saying, with its marks and without.
 data Stretch { text: [u8], bare: [u8] }
@@ -104,6 +109,14 @@ pub fn Marks.surplus_in_copy(self, correction: Correction, starting_at: [List<Ph
     first = before.stretch(before.bare.size - size, before.bare.size)
     for new_size in max(2, size - 1)..min(size + 1, after.bare.size) + 1 {
       second = after.stretch(0, new_size)
+
+      // In "551, sorry, 556 dash 1234", the 1 of the next group is alike only by accident.
+      if size != new_size
+          and first.bare[0] == second.bare[0]
+          and not after.phrase_ends.has(new_size) {
+        continue
+      }
+
       if first.marks() == second.marks() {
         if first.marks() > 0 and differ_by_one(first.text, second.text) { return 0 }
       } else if found is none {
@@ -137,6 +150,8 @@ fn Marks.spell(self, from: Size, to: Size, starting_at: [List<Phrase>]) -> Sayin
 
       saying.text.push(character)
     }
+
+    saying.phrase_ends.add(saying.bare.size)
   }
 
   saying

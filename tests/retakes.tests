@@ -142,13 +142,16 @@ test "a stretch may be said again with several digits changed, or with one more 
 
 test codes {
   // The marks are said both times, or nothing is said again.
-  "four dot six two, sorry, four dot six three", `\d+\.\d{2}`      => "4.63"
-  "one two three, sorry, four dot five six", `\d+\.\d{2}`          => "124.56"
-  "one dash two three, sorry, four dash five six", `\d+-\d+-\d+`   => "1-24-56"
+  "four dot six two, sorry, four dot six three", `\d+\.\d{2}`                 => "4.63"
+  "one two three, sorry, four dot five six", `\d+\.\d{2}`                     => "124.56"
+  "one dash two three, sorry, four dash five six", `\d+-\d+-\d+`              => "1-24-56"
 
   // "two dash one" is nearly said again without its dash, but the whole code has it both times.
-  "three one two dash one, sorry, two one two dash one", `\d+-\d+` => "212-1 31212-1 312212-1"
+  "three one two dash one, sorry, two one two dash one", `\d+-\d+`            => "212-1 31212-1 312212-1"
+
+  // The 1 of the next group doesn't make "556 dash 1" a retake of "five five one".
+  "four five five one, sorry, 556 dash 1234", `\d{3}-\d{4}|\d{3}-\d{3}-\d{4}` => "455-556-1234"
 
   // This dot is no fixed mark.
-  "four dot six two, sorry, four six three", `[\d.]+`              => "4.463 4.6463"
+  "four dot six two, sorry, four six three", `[\d.]+`                         => "4.463 4.6463"
 }
