@@ -3,11 +3,6 @@
 ## Open questions
 Each has the answer that the package gives today.
 
-- **Is a mark filled in if the words are just what `speak` says for some code?** No, since rule 5
-  outranks the filling. Under `\d{4}|\d{2}-\d{2}`, "one two three four" is 1234 alone, in a repeat too.
-  Any other wording, such as "twelve thirty four" or "1234", gives 12-34 as well. Offering both would
-  take a new spoken form for 1234.
-- **May part of a fixed mark such as `-{2}` be said?** Yes, as with `--`. The rest is filled in after it.
 - **Does a word that may be a letter or a whole word cut into the word before a correction?** It counts as
   a letter, and as with phrases, that count goes for every reading. So "smith, sorry, mike" offers smitm,
   and smitmike too, besides m and mike. A word that can only be a whole word cuts nothing.
@@ -28,12 +23,13 @@ Each has the answer that the package gives today.
 5. What the package says for a code always reads back, with the same shape, as that code and no other.
 6. In a conversation, every open code has my shape, and no word of a reply is quietly dropped. Each is
    accounted for as in rule 2, or says which codes to keep or which character to change.
-7. An answer or a repeat never adds a code, and never loses one that agrees with it.
+7. An answer or a repeat never adds a code, and never loses one that agrees with it. A repeat that can be
+   read as an answer is only an answer.
 8. Whichever open code the speaker means, answering each question with its words for the true choice
    ends with that code alone, and no position is asked about twice.
 9. Only a fixed mark is ever filled in, never a letter or a digit. Nothing is under the email shape.
-10. A mark that was said is never dropped or swapped for another, unless the speaker corrects it or I
-    declared it a filler.
+10. A mark that was said is never dropped or swapped for another, unless a correction may take it back,
+    I declared it a filler, or it may be the transcriber's.
 11. A correction by place changes the character that was named, and never settles another position in
     its stead.
 12. If a speaker mends the last thing that they said, or says a stretch again, in a way that README.md
@@ -50,6 +46,10 @@ Each has the answer that the package gives today.
   "(?)", are no word.
 - A fixed mark may be said or left out, wherever it stands. That goes for `[-]` and `-{2,2}` too, and
   for a pattern with whole words, where it may fall inside a word.
+- Part of a fixed mark such as `-{2}` may be said, as with `--`. The rest is filled in after it.
+- No mark is filled in if the words are just what `speak` says for some code, since rule 5 outranks the
+  filling. Under `\d{4}|\d{2}-\d{2}`, "one two three four" is 1234 alone, in a repeat too. Any other
+  wording, such as "twelve thirty four" or "1234", gives 12-34 as well.
 - A mark that's left out neither counts as a phrase for a correction nor ends the count. An amount to take
   back fits if it does so with marks filled in.
 - A stretch is said again with fixed marks only once if, with those left aside, what follows starts the
@@ -88,7 +88,9 @@ Each has the answer that the package gives today.
 - "all caps" and "all lowercase" are understood only first or last. A letter's own case overrules them.
 - A declared filler that could be part of the code, such as "oh", may be either, and is skipped only
   between phrases. That includes "oh okay", if "okay" is declared too. Any other is skipped anywhere
-  but inside a name such as "question mark". Of two that partly overlap, the first is taken.
+  but inside a name such as "question mark", or where it overlaps one, as "you know" does in "double you
+  know". Being a whole word doesn't count, so a declared "ah" is always skipped unless it's in capitals. Of
+  two that partly overlap, the first is taken.
 - A filler of one word may be the clue, if it starts with that letter. The word after it may then be
   the clue too, so "U as in, um, uniform" is U or UU.
 - A correction that starts with the letter may be the clue after "as in" too, so "S as in, sorry, F"
@@ -117,7 +119,8 @@ Each has the answer that the package gives today.
   so "B for, sorry, D" is BD or D.
 - With whole words, a word that also names a letter, such as "mike", may be either. But a word of
   a non-NATO alphabet, such as "john", is only a word unless the speaker somewhere says an alphabet's
-  word beside another letter.
+  word beside another letter. A hyphenated one, such as "x-ray" or "new-york", is only the letter unless it's
+  in capitals.
 - In a row of three or four names of letters, only the words of an alphabet may be whole words, and not
   if three NATO words stand together, in any spelling such as "alfa". Longer rows are letters. So
   "j r king" is jrk or jrking, and "j r jay" is jrj.

@@ -66,7 +66,7 @@ demo/main.stet is a longer example of both, which also handles failures.
 | Call | What it does |
 |-|-|
 | `Shape.new(pattern, whole_words: false)` | Makes a shape. With `whole_words`, a speaker may say "summer" and not spell it. |
-| `Shape.email()` | The shape of an ordinary email address, with whole words. Nothing is filled in under it. |
+| `Shape.email()` | The shape of an ordinary email address, with whole words. Nothing is filled in under it. It accepts a few that aren't valid, such as b@x-.com. |
 | `shape.fits(code)` | Says whether a code has the shape. |
 | `Fillers.new(list)` | Declares words or phrases that may be skipped. There are none by default. It refuses those that `speak` needs, such as "seven". |
 | `parse(transcript, shape, options)` | Returns `:one(candidate)`, `:several(candidates, differences)`, or `:too_many(differences)` if more fit than `options.max_candidates`, which is 1,000 by default. If nothing fits, it fails with `:not_understood(word)`, `:does_not_fit(word)` or `:too_short`. |
@@ -121,6 +121,7 @@ The words are English. src/vocabulary.stet lists them all.
 | AB-123 | AB-123 or AB123 |
 | one two three, sorry, seven | 127 |
 | one two three, sorry, four five | 1245 or 145 |
+| 12345, sorry, four six | 123446, 12346 or 46 |
 | one two, start again, five | 5 |
 | john dot smith at example dot com | john.smith@example.com, with whole words |
 | j r king | jrk or jrking, with whole words |
@@ -174,8 +175,9 @@ You don't say which kind a reply is. Declared fillers apply to all of them.
 | | nine, not eight | Replaces one 8, and offers each if there are several. An old letter matches either case, unless its case is said. |
 | A repeat | papa zero four | Is read as any transcript is, and keeps the open codes that it can mean too. |
 
-A reply that picks any of the question's choices is only an answer. If one is both a correction and a
-repeat, the codes of both are open. After a correction, the open codes are all the results that fit the
+A reply that picks any of the question's choices is only an answer. A correction such as "actually" after
+a place's "is" leaves the place standing, and "start again" takes it back. If a reply is both a correction
+and a repeat, the codes of both are open. After a correction, the open codes are all the results that fit the
 shape. It's refused while too many codes are open to list. A corrected character has the words that said
 the new one, and the others keep theirs.
 
@@ -194,6 +196,19 @@ read an important code back with `speak`. These are the known cases:
 | one two three, sorry, 45 | 1245 | One phrase follows, so it takes back just one. |
 | one two three, sorry, four | 124 | The same, even if the speaker meant to take back more. |
 | one two three four | 1234 | Even if the shape allows 12-34 too, since it's what `speak` says for 1234. |
+| D as in a dog | DD, if the code can't start with A | The "a" is taken for the clue, and "dog" for another letter. |
+| K, three 0s | K30S | A plural that's written with a digit is read as its characters. |
+| twenty B, sorry, three | 203 | A slip that's no part of a number parts it, unless nothing else fits. |
+
+And with fixed marks:
+
+| Said | Pattern | The only code | Why |
+|-|-|-|-|
+| twelve hundred | `\d+\.\d{2}` | 12.00 | A mark is filled in among the digits that were said. |
+| -1250 | `\d+\.\d{2}` | 12.50 | A written minus sign may be dropped, as a hyphen is. |
+| four five five one, sorry, 556 dash 1234 | `\d{3}-\d{4}\|\d{3}-\d{3}-\d{4}` | 455-556-1234 | A likelier amount fits with a mark filled in, so 556-1234 isn't tried. |
+| one two dot three, sorry, three four | `\d{2}-\d{2}` | 12-34 | A correction may take back a wrong mark that the speaker never put right. |
+| one two three, sorry, four dot five six | `\d+\.\d{2}` | 124.56 | Nothing is said again, so the mark ends the count. |
 
 And with whole words:
 
@@ -204,12 +219,21 @@ And with whole words:
 | j r r t king | jrrtk | Five letters in a row, or three NATO words together, are a spelling. |
 | capital group.com | Group.com | "capital" and "double" are words only before one that has no meaning of its own. |
 | jay for justice | j | An ordinary word after "for" is the clue, if it starts with that letter. |
+| city x-ray | cityx | A hyphenated name of a letter, such as "new-york" too, is only that letter. |
+| 7-eleven | 711 | The hyphen beside a number's name is always dropped. |
+| sam as in samuel | s | A name with a clue is a letter. |
+| ah young | young | A declared hesitation is never a whole word, unless it's in capitals. |
+| m a double, you know, t | mawknowt, if the shape allows just that length | A declared "you know" isn't skipped after "double", since "double you" is a name. |
+| b at x dash dot com | b@x-.com | The email shape accepts a hyphen at the end of a domain's part. |
 
-And in a conversation, if the shape allows both cases:
+And in a conversation:
 
 | Said | The only code | Why |
 |-|-|-|
-| a b, all caps, and then: the second letter is C | Ac | The "all caps" of an earlier turn doesn't go for a corrected letter. |
+| a b, all caps, and then: the second letter is C | Ac, if the shape allows both cases | The "all caps" of an earlier turn doesn't go for a corrected letter. |
+| oh oh seven, and then the same again | 7, if "oh" is a declared filler | A repeat that can be read as an answer is only an answer. |
+| 1250, and then: one two five zero | 1250, even if 12.50 was open | Nothing is filled in to what `speak` says, in a repeat either. |
+| one hundred thousand five, and then: zero | 1000005 | The question's "zero, zero, zero" comes twice in 100005, so the speaker may answer about the wrong place. |
 
 ### Time and memory
 A typical code takes about 0.1 ms, and 10,000 plain words about 10 ms. Thousands of words that are
@@ -283,7 +307,9 @@ be a bug, and panics. The check itself, src/accounts.stet, is tested on right an
   speaker, and a slow model of 15 words and phrases. The model is exact without a "sorry". With one, it
   requires the readings that take back the last thing said or the counted phrases, and sets an outer
   limit on the rest. The count is also checked exactly, for every mix of up to nine characters, marks
-  and corrections.
+  and corrections. So is how much of a word may be mended one character at a time, and numbers are tried with
+  a slip after each of their words. Each stretch of a few codes is said again with its fixed marks both
+  times and just once, and the codes are compared.
 - That the words behind a character are the ones that spell it: by that model, and by parsing them
   again by themselves. The model also checks that a mark has no words just when it was filled in.
 - That `speak`'s words are read as the phrases that it meant: for every pair of characters in every

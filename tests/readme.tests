@@ -19,6 +19,7 @@ test codes {
   "AB-123", `[^a-z]+`                               => "AB-123 AB123"
   "one two three, sorry, seven", `.+`               => "127"
   "one two three, sorry, four five", `.+`           => "1245 145"
+  "12345, sorry, four six", `.+`                    => "123446 12346 46"
   "one two, start again, five", `.+`                => "5"
 }
 
@@ -40,14 +41,35 @@ test "the cases in which one code can still be wrong" {
   expect codes("one two three, sorry, 45", `\d+`) == "1245"
   expect codes("one two three, sorry, four", `\d+`) == "124"
   expect codes("one two three four", `\d{4}|\d{2}-\d{2}`) == "1234"
+  expect codes("D as in a dog", `[B-Z]+`) == "DD"
+  expect codes("K, three 0s", `[A-Z0-9]+`) == "K30S"
+  expect codes("twenty B, sorry, three", `\d+`) == "203"
+
+  expect codes("twelve hundred", `\d+\.\d{2}`) == "12.00"
+  expect codes("-1250", `\d+\.\d{2}`) == "12.50"
+  expect codes("four five five one, sorry, 556 dash 1234", `\d{3}-\d{4}|\d{3}-\d{3}-\d{4}`)
+    == "455-556-1234"
+  expect codes("one two dot three, sorry, three four", `\d{2}-\d{2}`) == "12-34"
+  expect codes("one two three, sorry, four dot five six", `\d+\.\d{2}`) == "124.56"
 
   expect with_words("dr no, sorry, smith") == "smith"
   expect with_words("j r jay") == "jrj"
   expect with_words("j r r t king") == "jrrtk"
   expect with_words("capital group.com") == "Group.com"
   expect with_words("jay for justice") == "j"
+  expect with_words("city x-ray") == "cityx"
+  expect with_words("7-eleven") == "711"
+  expect with_words("sam as in samuel") == "s"
+  chatty = Options { fillers: Fillers.new(spelled.hesitations + ["you know"]) }
+  expect outcome("ah young", Shape.new(`.+`, whole_words: true), chatty) == "young"
+  expect outcome("m a double, you know, t", Shape.new(`.{8}`, whole_words: true), chatty)
+    == "mawknowt"
+  expect addresses("b at x dash dot com") == "b@x-.com"
 
   expect after(start("a b, all caps", `[A-Za-z]+`), "the second letter is C") == "Ac"
+  expect after(start("oh oh seven", `\d{1,3}`, ["oh"]), "oh oh seven") == "7"
+  expect after(start("1250", `\d+|\d+\.\d{2}`), "one two five zero") == "1250"
+  expect after(start("one hundred thousand five", `\d+`), "zero") == "1000005"
 }
 
 test "the whole call" {
