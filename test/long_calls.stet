@@ -26,6 +26,26 @@ fn main() {
   groups = Conversation.new("1234 ".repeat(2500), Shape.new(`\d{4}-`.repeat(2500)))
   check("a repeat without marks", groups.reply("twelve 34 ".repeat(2500)), "1234-".repeat(2500))
 
+  // Each false start could join each later one, and each stretch could be the one that's said
+  // again.
+  starts = "one hundred and fifteen, sorry, ".repeat(2000)
+  check("false starts", Conversation.new("{starts} five", Shape.new(`10\d`)), "105")
+  slips = "one hundred and " + "fifteen, sorry, ".repeat(3000)
+  check("a row of slips", Conversation.new("{slips} five", Shape.new(`10\d`)), "105")
+  retake = "one two dash ".repeat(300) + "three, sorry, " + "one two ".repeat(300) + "four"
+  pairs = Shape.new(`\d{2}-`.repeat(300) + `\d`)
+  check("a retake without marks", Conversation.new(retake, pairs), "12-".repeat(300) + "4")
+  check(
+    "a written word",
+    Conversation.new("1".repeat(9999) + "-2", Shape.new(`\d+-\d+`)),
+    "1".repeat(9999) + "-2",
+  )
+  check(
+    "a place with corrections",
+    zeros.reply("the last digit is " + "actually ".repeat(10_000) + "nine"),
+    "0".repeat(9999) + "9",
+  )
+
   _ = zeros.reply("one, not, sorry, ".repeat(3000)) catch :not_understood(_) { return }
   panic("a jumble was understood")
 }
