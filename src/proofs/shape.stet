@@ -150,8 +150,8 @@ internal proof fn heard_code_has_step(shape: Shape, from: Place, glyphs: [Glyph]
   }
 
   if is_unsaid {
-    prove shape.can_fill(from, code[0], to)
-    prove shape.hears_from(to, glyphs, code[1..])
+    // This contradicts the `require` that no mark is filled in next.
+    prove shape.can_fill(from, code[0], to) and shape.hears_from(to, glyphs, code[1..])
     return
   }
 
@@ -167,8 +167,9 @@ internal proof fn heard_code_has_step(shape: Shape, from: Place, glyphs: [Glyph]
     )
   }
 
+  // So `to` is the place that's claimed.
   prove shape.can_step(from, glyphs[0], code[0], to)
-  prove shape.hears_from(to, glyphs[1..], code[1..])
+    and shape.hears_from(to, glyphs[1..], code[1..])
 }
 
 spec fn takes_unsaid(
