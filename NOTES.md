@@ -62,8 +62,9 @@ Each has the answer that the package gives today.
   and is longer or shorter, it has to end where a phrase does.
 - Digits that the transcriber wrote stay as written: "23" is never 203, and "0" is never O. An "O"
   that's a word by itself is "oh", but the one in "1O5" or "1-O-5" is a letter.
-- The hyphens in "twenty-three", "triple-A" and "B-seven" are the transcriber's. Without whole words,
-  other names that are run together, such as "alpha-bravo" or "seven...eight", aren't understood.
+- The hyphens in "twenty-three", "triple-A" and "B-seven" are the transcriber's, and part them into
+  separate words, so marks are filled in as if they weren't there. Without whole words, other names that are
+  run together, such as "alpha-bravo" or "seven...eight", aren't understood.
 - Without whole words, a hyphenated word isn't understood if it has no digit and has a part of two or
   more letters that isn't all in capitals, as "uh-huh" has. It's still skipped if it's a declared
   filler, and names such as "x-ray" are still names. A written address such as "mike-jones@x.com" is no

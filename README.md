@@ -153,7 +153,7 @@ it fits, even when another fits too:
    counted up to the next mark, the next correction or the end. So "one two three, sorry, four five"
    is 1245 or 145.
 4. As many of the last word's characters as are then said one at a time, or fewer. They're counted up
-   to the same places. So "peterson, sorry, e n" is en, petersen or petersoen.
+   to the same places. So with whole words, "peterson, sorry, e n" is en, petersen or petersoen.
 
 Other amounts are tried only if neither of the first two fits, so "one two three, sorry, 45" is 1245
 under `\d{3,4}` and 145 under `\d{3}`. They're also tried if nearly the same characters are said again
@@ -175,11 +175,11 @@ You don't say which kind a reply is. Declared fillers apply to all of them.
 | | nine, not eight | Replaces one 8, and offers each if there are several. An old letter matches either case, unless its case is said. |
 | A repeat | papa zero four | Is read as any transcript is, and keeps the open codes that it can mean too. |
 
-A reply that picks any of the question's choices is only an answer. A correction such as "actually" after
-a place's "is" leaves the place standing, and "start again" takes it back. If a reply is both a correction
-and a repeat, the codes of both are open. After a correction, the open codes are all the results that fit the
-shape. It's refused while too many codes are open to list. A corrected character has the words that said
-the new one, and the others keep theirs.
+A correction such as "actually" after a place's "is" leaves the place standing, and "start again" takes it
+back. Any other reply that picks one of the question's choices is only an answer. If one is both a
+correction and a repeat, the codes of both are open. After a correction, the open codes are all the results
+that fit the shape. It's refused while too many codes are open to list. A corrected character has the words
+that said the new one, and the others keep theirs.
 
 ### When one code can still be wrong
 `:one` means that the package's rules allow no other code. The speaker may still have meant one, so
@@ -198,7 +198,7 @@ read an important code back with `speak`. These are the known cases:
 | one two three four | 1234 | Even if the shape allows 12-34 too, since it's what `speak` says for 1234. |
 | D as in a dog | DD, if the code can't start with A | The "a" is taken for the clue, and "dog" for another letter. |
 | K, three 0s | K30S | A plural that's written with a digit is read as its characters. |
-| twenty B, sorry, three | 203 | A slip that's no part of a number parts it, unless nothing else fits. |
+| twenty B, sorry, three | 203 | A number is joined across a slip that's no part of it only if nothing likelier fits. |
 
 And with fixed marks:
 
@@ -307,7 +307,7 @@ be a bug, and panics. The check itself, src/accounts.stet, is tested on right an
   speaker, and a slow model of 15 words and phrases. The model is exact without a "sorry". With one, it
   requires the readings that take back the last thing said or the counted phrases, and sets an outer
   limit on the rest. The count is also checked exactly, for every mix of up to nine characters, marks
-  and corrections. So is how much of a word may be mended one character at a time, and numbers are tried with
+  and corrections. Words are mended by up to four characters in several styles, and numbers are tried with
   a slip after each of their words. Each stretch of a few codes is said again with its fixed marks both
   times and just once, and the codes are compared.
 - That the words behind a character are the ones that spell it: by that model, and by parsing them
