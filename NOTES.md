@@ -1,18 +1,5 @@
 # Notes
 
-## Open questions
-Each has the answer that the package gives today.
-
-- **Does a word that may be a letter or a whole word cut into the word before a correction?** It counts as
-  a letter, and as with phrases, that count goes for every reading. So "smith, sorry, mike" offers smitm,
-  and smitmike too, besides m and mike. A word that can only be a whole word cuts nothing.
-- **Is a number joined across a slip that was no part of it?** Only when the unusual amounts are tried. So
-  "twenty B, sorry, three" is 23 under `\d{2}`, and 203 alone under `\d+`.
-- **When is a stretch said again, if its fixed marks are said only once?** When it resembles what follows,
-  as "Other rules" says. Otherwise every mend before a mark would offer every amount. So under `\d+\.\d{2}`,
-  "one two three, sorry, four dot five six" is 124.56 alone, though with "dot" said both times it may be
-  4.56. And words that are also a retake with the marks said both times are tried only as that.
-
 ## Rules that must always hold
 1. I'm never offered a code that doesn't have the shape that I asked for.
 2. No word is quietly dropped. Each is behind a character, or is a filler that I declared, or is a
@@ -55,7 +42,8 @@ Each has the answer that the package gives today.
 - A stretch is said again with fixed marks only once if, with those left aside, what follows starts the
   same way or ends the same way after as many words. A mark at an end of just one saying counts as the same
   start or end. If that's the start of the first saying, the second needs as many characters before its own
-  next mark, so "K H dash six seven, sorry, 57" may be KH-57.
+  next mark, so "K H dash six seven, sorry, 57" may be KH-57. Words that are also a retake with the marks
+  said both times are tried only as that.
 - Every amount is tried if two sayings of two or more characters differ in how many fixed marks are inside
   them, and otherwise in one character at most, however the words are grouped. If the second is all that
   follows and is just as long, it's enough that a third of the characters agree. If it starts the same way
@@ -102,7 +90,8 @@ Each has the answer that the package gives today.
   as a spoken one does.
 - Words that can be read in several ways are counted in the way that lets the correction take back
   most, which then goes for every reading. So "one two three, sorry, forty five" may be 145, and the
-  count runs on past a "star" or a "no" that may be a whole word.
+  count runs on past a "star" or a "no" that may be a whole word. A word that may be a letter counts as
+  one, so with whole words "smith, sorry, mike" is m, mike, smitm or smitmike.
 - In counting the characters that are said one at a time, "B as in boy" and "capital B" are one each, "E-N"
   is two, and so is "e n@x.com". A filler is none, and anything else ends the count, as "45", "double
   four" and "smith" do. They may replace the end of a phrase such as "triple seven" too.
