@@ -59,6 +59,11 @@ test "the end of a word may be mended one character at a time" {
   expect after(start("12346", `\d{5,6}`), "12345, sorry, four six") == "12346"
 }
 
+test "a word that may be a letter counts as one in every reading" {
+  expect addresses("smith, sorry, mike at gmail dot com")
+    == "m@gmail.com mike@gmail.com smitm@gmail.com smitmike@gmail.com"
+}
+
 test "a modifier may outlast whatever phrase is taken back" {
   expect codes("double seven, oh sorry, eight", `\d\d`) == "78 88"
   expect codes("capital B, oh no, D", `\w`) == "D d"

@@ -1,5 +1,6 @@
 // Fixed marks that go unsaid in a conversation.
 
+import spelled { Conversation, Difference, Options, Shape }
 import ./talk { after, behind, open, roles, start }
 
 test "a question may be about a mark that was filled in" {
@@ -48,6 +49,31 @@ test "a mark that was filled in can be corrected" {
     expect open(talk.reply(reply)) == "1/2"
     expect behind(talk.reply(reply)) == ["0:twelve", "1:slash", "0:twelve"]
   }
+}
+
+test "a place counts a filled-in mark, and stands after a correction" {
+  talk = start("twelve thirty four", `\d{2}-\d{2}`)
+  expect open(talk) == "12-34"
+
+  corrected = talk.reply("the fourth character is, I mean, nine")
+  expect open(corrected) == "12-94"
+  expect behind(corrected)[2..4] == ["0:", "1:nine"]
+  expect after(talk, "the last digit is actually nine, not four") == "(not understood: not)"
+}
+
+test "a mark that could go in too many places has to be settled before a correction" {
+  shape = Shape.new(`\d{1,2}/\d{1,2}`)
+  options = Options { max_candidates: 1 }
+  differences: List<Difference> = [
+    Difference { position: 1, choices: ['/', '2'], can_be_absent: false },
+    Difference { position: 2, choices: ['/', '2'], can_be_absent: false },
+  ]
+
+  talk = Conversation.new("one two three", shape, options)
+  expect spelled.parse("one two three", shape, options) == :too_many(differences)
+  expect talk.open_codes() == :too_many(differences)
+  expect after(talk, "the last digit is actually nine") == "(refused)"
+  expect after(talk.reply("slash"), "the last digit is actually nine") == "1/29"
 }
 
 test "a correction changes one character, and fills nothing in" {

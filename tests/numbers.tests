@@ -143,6 +143,14 @@ test "a number may be joined across other corrections too" {
   expect offers(2424, "double twenty three, sorry, four")
 }
 
+test "a number is joined across two long slips, and a slip may have an earlier one inside it" {
+  twice = "one hundred and forty two, sorry, fifty three, sorry,"
+  expect codes("{twice} five", `10\d`) == "105"
+  expect codes("{twice} sixty four, sorry, five", `10\d`) == "105"
+  expect codes("{twice} sixty four, sorry, seventy six, sorry, five", `10\d`)
+    == "(doesn't fit: five)"
+}
+
 test "only words that make one number are joined" {
   expect codes("one hundred and fifteen, sorry, two hundred", `\d+`) == "200"
   expect codes("twenty B, sorry, fifteen", `\d+`) == "2015"

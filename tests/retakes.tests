@@ -145,6 +145,10 @@ test codes {
   "four dot six two, sorry, four dot six three", `\d+\.\d{2}`                 => "4.63"
   "one two three, sorry, four dot five six", `\d+\.\d{2}`                     => "124.56"
   "one dash two three, sorry, four dash five six", `\d+-\d+-\d+`              => "1-24-56"
+  "one two dash three four, sorry, one two dash three five", `\d+-\d+`        => "12-35"
+
+  // The mark is said only the first time, after a word for two digits.
+  "ten colon one five, sorry, ten one six", `\d{2}:\d{2}`                     => "10:16"
 
   // "two dash one" is nearly said again without its dash, but the whole code has it both times.
   "three one two dash one, sorry, two one two dash one", `\d+-\d+`            => "212-1 31212-1 312212-1"

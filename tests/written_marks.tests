@@ -62,6 +62,11 @@ test codes {
   "twenty-three", `\d-\d\d`               => "2-03"
 }
 
+test "a word that keeps its colon may gain another, and one that drops them may keep either" {
+  expect codes("1:20", `\d+:\d+:\d+`) == "1:2:0"
+  expect codes("1:2:0", `\d+:\d+`) == "12:0 1:20"
+}
+
 test "a whole word keeps its hyphen in place too" {
   expect all_codes("john-paul", Shape.new(`[a-z]+-[a-z]+`, whole_words: true)) == ["john-paul"]
 }
