@@ -16,7 +16,7 @@ pub data TakeBacks {
   unlikely: List<Phrase> = [],
   // The further amounts that a count of what follows allows, or a retake with other marks, and the
   // numbers that are joined.
-  counted: List<Phrase> = [],
+  plausible: List<Phrase> = [],
   corrections: List<Correction> = [],
 }
 
@@ -101,14 +101,14 @@ pub fn read(
     last_resume = end
   }
 
-  known = found.likely + found.counted
+  known = found.likely + found.plausible
   skipped = counts.take_backs(terms, keys, spellings + skips, known, found.corrections)
-  found.counted = skipped + found.counted
+  found.plausible = skipped + found.plausible
 
   // A joined number is unlikely if the amount is, or if the slip was no part of the number.
-  usual = found.likely + found.counted
+  usual = found.likely + found.plausible
   found.unlikely.extend(joins.across(:any_kind, usual + found.unlikely, terms, keys))
-  found.counted.extend(joins.across(:in_number, usual, terms, keys))
+  found.plausible.extend(joins.across(:in_number, usual, terms, keys))
   found
 }
 
@@ -175,7 +175,7 @@ fn TakeBacks.add(edit self, context: Context, correction: Correction) {
 
   // A likely amount may fit only because a mark was said once, and mustn't hide those that would be
   // tried if it were said both times.
-  if surplus != 0 { @counted.append(@unlikely.split_off(earlier)) }
+  if surplus != 0 { @plausible.append(@unlikely.split_off(earlier)) }
 }
 
 // Takes each clue in start..end that may be a correction as one. They reach back to the one before
@@ -218,7 +218,7 @@ fn TakeBacks.add_whole_terms(edit self, context: Context, correction: Correction
       @likely.push(phrase)
     } else if is_said_again
         or (is_replaced and context.is_said_again_unmarked(from, correction, taken)) {
-      @counted.push(phrase)
+      @plausible.push(phrase)
     } else if is_replaced {
       @unlikely.push(phrase)
     }
@@ -241,7 +241,9 @@ fn TakeBacks.add_last_characters(edit self, context: Context, correction: Correc
     if usual > 0 { @likely.push(shortened(phrase, usual, correction.resume)) }
 
     counted = min(size - 1, context.singles_from[correction.resume])
-    if counted > usual { @counted.push(shortened(phrase, counted, correction.resume)) }
+    if counted > usual {
+      @plausible.push(shortened(phrase, counted, correction.resume))
+    }
 
     if size == 1 or next_size == 0 { continue }
     most = min(size - 1, context.characters_from[correction.resume] + unsaid)

@@ -11,11 +11,11 @@ pub data Dictation {
   words: List<Word>,
   terms: List<Term>,
   phrases: List<Phrase>,
-  // Phrases to add if nothing fits with just those.
-  unlikely: List<Phrase>,
   // Phrases to add in any case. They're kept apart so that they never displace the unlikely ones,
   // which could leave one wrong code.
-  counted: List<Phrase>,
+  plausible: List<Phrase>,
+  // Phrases to add if nothing fits with just `phrases`.
+  unlikely: List<Phrase>,
   // The words that give the case of the whole code. They're in no term.
   case_words: List<Size>,
 }
@@ -58,8 +58,8 @@ pub fn of_words(
     words: said,
     terms: all_terms,
     phrases: spellings + skips + take_backs.likely,
+    plausible: take_backs.plausible,
     unlikely: take_backs.unlikely,
-    counted: take_backs.counted,
     case_words: whole_case?.words else [],
   }
 }

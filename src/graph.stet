@@ -91,8 +91,8 @@ pub fn fit(edit said: Dictation, shape: Shape) -> Graph {
 
   likely = build(said.phrases, said.terms.size, shape)
   falls_back = not likely.has_path() and not said.unlikely.is_empty()
-  if not falls_back and said.counted.is_empty() { return likely }
-  said.phrases.extend(said.counted)
+  if not falls_back and said.plausible.is_empty() { return likely }
+  said.phrases.extend(said.plausible)
   if falls_back { said.phrases.extend(said.unlikely) }
   build(said.phrases, said.terms.size, shape)
 }

@@ -13,13 +13,13 @@ pub spec data Puzzle { phrases: List<Phrase>, term_count: Int, shape: Shape }
 pub spec data Code { bytes: List<u8> }
 pub spec data Spelling { glyphs: List<Glyph> }
 
-// The unlikely phrases are only used if nothing fits without them and the counted ones.
+// The unlikely phrases are only used if nothing fits without them and the plausible ones.
 pub spec fn puzzle_of(said: Dictation, shape: Shape) -> Puzzle {
   likely = Puzzle { phrases: said.phrases, term_count: said.terms.size, shape }
   if likely.has_answer() {
-    Puzzle { ..likely, phrases: said.phrases + said.counted }
+    Puzzle { ..likely, phrases: said.phrases + said.plausible }
   } else {
-    Puzzle { ..likely, phrases: said.phrases + said.counted + said.unlikely }
+    Puzzle { ..likely, phrases: said.phrases + said.plausible + said.unlikely }
   }
 }
 

@@ -73,9 +73,9 @@ spec fn means_only(said: Dictation, shape: Shape, code: [u8]) -> Bool {
 // Whether there's just one chain of phrases through the terms, with one of these glyphs in each.
 pub fn only_says(said: Dictation, glyphs: [Glyph]) -> Bool {
   claim result
-    == (said.counted.is_empty() and is_only_chain(said.phrases, 0, said.terms.size, glyphs))
+    == (said.plausible.is_empty() and is_only_chain(said.phrases, 0, said.terms.size, glyphs))
 
-  if not said.counted.is_empty() { return false }
+  if not said.plausible.is_empty() { return false }
   var term: Size = 0
   for done, glyph in glyphs {
     invariant is_only_chain(said.phrases, 0, said.terms.size, glyphs)
@@ -108,7 +108,7 @@ pub spec fn is_only_chain(phrases: [Phrase], term: Int, end: Int, glyphs: [Glyph
 
 pub proof fn spoken_code_means_itself(said: Dictation, shape: Shape, glyphs: [Glyph], code: [u8]) {
   require shape.describes(code), shape.are_clear(glyphs, code), not shape.fills_marks
-  require said.counted.is_empty(), is_only_chain(said.phrases, 0, said.terms.size, glyphs)
+  require said.plausible.is_empty(), is_only_chain(said.phrases, 0, said.terms.size, glyphs)
   claim meaning.puzzle_of(said, shape).has_answer()
   claim every other: Code {
     meaning.puzzle_of(said, shape).can_mean(other.bytes) == (other.bytes == code)
