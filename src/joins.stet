@@ -1,10 +1,11 @@
 // What a correction leaves of a number may join what follows, as if the slip had never been said.
 // So "one hundred and fifteen, sorry, five" may be 105.
 
+import ./lists { indexes }
 import ./modifiers
 import ./numbers
 import ./phrases { Glyph, Phrase }
-import ./terms { Term, indexes }
+import ./terms { Term }
 import ./vocabulary { Sense }
 
 // Like a correction, a number reaches past one earlier correction at most. Otherwise each of a

@@ -1,6 +1,7 @@
 // Words that stand for their own characters.
 
-import ./terms { Reading, indexes }
+import ./lists { indexes }
+import ./terms { Reading }
 import ./vocabulary
 import ./words { Word }
 

@@ -1,8 +1,9 @@
 // Words such as "double", "capital" and "the letter", which change the phrase that follows them.
 
 import ./corrections
+import ./lists { indexes }
 import ./phrases { Glyph, Phrase }
-import ./terms { Term, indexes }
+import ./terms { Term }
 import ./vocabulary { Case, Kind, Sense }
 
 // They can come in any order, but each only once.

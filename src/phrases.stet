@@ -2,10 +2,11 @@
 // transcript is a chain of phrases, each starting where the one before it ends.
 
 import ./fillers { Fillers }
+import ./lists { indexes }
 import ./literals { Barred }
 import ./modifiers
 import ./numbers
-import ./terms { Clue, Manner, Reading, Term, filler_ends, indexes }
+import ./terms { Clue, Manner, Reading, Term, filler_ends }
 import ./vocabulary { Case }
 
 // A character as it was said. A letter is kept in lower case, and `case` is what was said of it.

@@ -2,7 +2,7 @@
 
 import ./candidates { Role }
 import ./fillers { Fillers }
-import ./terms
+import ./lists { indexes }
 import ./vocabulary { Kind, Ordinal }
 
 // It counts only the characters of one kind, or all of them if that's none.
@@ -10,7 +10,7 @@ pub data Place { ordinal: Ordinal = :last, kind: Kind? = none }
 
 // Returns none if the code has no such place.
 pub fn Place.position_in(self, code: Str) -> Size? {
-  counted = terms.indexes(0, code.size).filter(at => @kind?.has(code[at]) else true)
+  counted = indexes(0, code.size).filter(at => @kind?.has(code[at]) else true)
   match @ordinal {
     :nth(index) => counted.get(index)
     :last => counted.last()
@@ -35,7 +35,7 @@ pub fn read(keys: [Text], fillers: Fillers) -> Heard { read_from([0], keys, fill
 
 // Whether some words have a place and its "is" anywhere.
 pub fn is_among(keys: [Text], fillers: Fillers) -> Bool {
-  read_from(terms.indexes(0, keys.size), keys, fillers).named is not none
+  read_from(indexes(0, keys.size), keys, fillers).named is not none
 }
 
 fn read_from(starts: [Size], keys: [Text], fillers: Fillers) -> Heard {

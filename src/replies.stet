@@ -5,6 +5,7 @@ import ./changes { Correction }
 import ./dictation
 import ./fillers { Fillers }
 import ./graph
+import ./lists { indexes }
 import ./picks { Saying }
 import ./places
 import ./shape
@@ -81,7 +82,7 @@ fn has_place(keys: [Text], fillers: Fillers) -> Bool {
 }
 
 fn last_restart(keys: [Text]) -> Size? {
-  terms.indexes(0, keys.size).find_last_where(at => terms.known_term(keys, at)?.sense == :restart)
+  indexes(0, keys.size).find_last_where(at => terms.known_term(keys, at)?.sense == :restart)
 }
 
 // The roles of any "no" or "sorry" that some words begin with.
@@ -114,7 +115,7 @@ fn correction_end(keys: [Text], at: Size) -> Size? {
 // The others are left to be clues, fillers or slips, since trying them all would take quadratic
 // time.
 fn nots(keys: [Text], from: Size) -> List<Size> {
-  all = terms.indexes(from, keys.size).filter(at => keys[at] == "not")
+  all = indexes(from, keys.size).filter(at => keys[at] == "not")
   if all.size > 2 { [all[0], all[all.size - 1]] } else { all }
 }
 

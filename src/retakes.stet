@@ -3,8 +3,9 @@
 
 import ./corrections { Correction, are_alike }
 import ./counts { is_unbroken }
+import ./lists { indexes }
 import ./phrases { Phrase }
-import ./terms { Term, indexes }
+import ./terms { Term }
 
 // Which of a transcript's terms name a fixed mark.
 pub type Marks {

@@ -4,6 +4,7 @@
 import ./clues
 import ./corrections
 import ./fillers { Fillers }
+import ./lists { indexes }
 import ./literals
 import ./vocabulary { Sense }
 import ./whole_words
@@ -161,5 +162,3 @@ fn has_meaning(term: Term, words: [Word]) -> Bool {
       reading => reading.manner == :named or words[term.words[0]].is_in_capitals()
     )
 }
-
-pub fn indexes(from: Size, to: Size) -> List<Size> { List.filled_by(to - from, i => from + i) }

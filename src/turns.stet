@@ -6,12 +6,12 @@ import ./changes { Correction, Revision }
 import ./dictation { Dictation }
 import ./fillers { Fillers }
 import ./graph { Graph, is_trim, root, spells }
+import ./lists { indexes }
 import ./meaning { Code }
 import ./read_back
 import ./replies { Answer }
 import ./search
 import ./shape { Shape, marks_to_fill }
-import ./terms
 import ./words { Word }
 
 // A saying of the whole code, and the graph of all that it can mean.
@@ -57,7 +57,7 @@ pub fn candidate(code: Str, first: Telling, later: [Frozen<Turn>], shape: Shape)
     found.words.extend(later[index].words.map(word => Word { ..word, turn: index + 1 }))
     found.roles.extend(part.roles)
     if part.changed is some(position) {
-      behind = terms.indexes(start, found.roles.size).filter(at => found.roles[at] == :spelling)
+      behind = indexes(start, found.roles.size).filter(at => found.roles[at] == :spelling)
       found.replace(position, Character { value: Char(code[position]), words: behind })
     }
   }
