@@ -3,10 +3,9 @@
 // marks already, so none is filled in.
 
 import ./candidates { Role }
-import ./corrections { skipping }
 import ./graph { Graph, is_trim, root, spells }
 import ./meaning { Code, Puzzle }
-import ./phrases { Glyph, Phrase }
+import ./phrases { Glyph, Phrase, skipping }
 import ./picks { Pick }
 import ./places { Place }
 import ./search

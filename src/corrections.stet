@@ -4,7 +4,7 @@
 import ./clues
 import ./counts
 import ./joins
-import ./phrases { Phrase }
+import ./phrases { Phrase, skipping }
 import ./retakes { Marks }
 import ./terms { Manner, Term }
 import ./vocabulary { Sense }
@@ -299,8 +299,6 @@ pub fn are_alike(first: Term, second: Term) -> Bool {
   first.readings.any(reading => second.readings.has(reading))
     or (first.sense is :scale(_) | :plural(_) and first.sense == second.sense)
 }
-
-pub fn skipping(from: Size, to: Size) -> Phrase { Phrase { from, to, glyphs: [], sources: [] } }
 
 // The phrase without its last glyph, or without as many as `most` of them.
 fn shortened(phrase: Phrase, most: Int, to: Size) -> Phrase {

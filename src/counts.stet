@@ -2,8 +2,8 @@
 // or the end. It doesn't pass a mark to do so. Words such as "twenty three" can be counted in
 // several ways, and the way that lets it take back most is used.
 
-import ./corrections { Correction, is_loose_end, skipping }
-import ./phrases { Phrase }
+import ./corrections { Correction, is_loose_end }
+import ./phrases { Phrase, skipping }
 import ./terms { Term }
 
 // A way over the terms in from..to, and how many phrases that counts as.
@@ -24,7 +24,8 @@ pub fn take_backs(
   for step in strays + unmarked_steps(said) + unmarked_steps(known) { steps_to[step.to].push(step) }
 
   var found = List<Phrase>()
-  var skipped = Set.of(known.filter(is_skip).map(phrase => (phrase.from, phrase.to)))
+  var skipped =
+    Set.of(known.filter(phrase => phrase.is_skip()).map(phrase => (phrase.from, phrase.to)))
   for correction in all_corrections {
     to = correction.resume
     is_unfinished = is_loose_end(terms, correction.stop - 1, keys)
@@ -68,7 +69,7 @@ fn starts_within(
 
 // For each term, the most phrases from there up to the next mark, the next correction or the end.
 fn phrases_following(term_count: Size, said: [Phrase], strays: [Step]) -> List<Int> {
-  unbroken = said.filter(is_unbroken)
+  unbroken = said.filter(phrase => phrase.is_unbroken())
   var most = List.filled(term_count + 1, 0)
 
   // The "jo" of "jo@example.com" comes before the mark.
@@ -88,7 +89,7 @@ fn phrases_following(term_count: Size, said: [Phrase], strays: [Step]) -> List<I
 pub fn characters_following(terms: [Term], keys: [Text], said: [Phrase]) -> List<Int> {
   var most = List.filled(terms.size + 1, 0), steps = List<Step>()
   for phrase in said {
-    if not is_unbroken(phrase) { continue }
+    if not phrase.is_unbroken() { continue }
     if has_mark(phrase) {
       // The "n" of "n@example.com" comes before the mark.
       if phrase.glyphs.find_where(glyph => is_mark(glyph.character)) == 1 { most[phrase.from] = 1 }
@@ -116,7 +117,7 @@ fn is_spelled_out(phrase: Phrase, key: Str) -> Bool {
 fn unmarked_steps(phrases: [Phrase]) -> List<Step> {
   phrases.filter_map(phrase => {
     if has_mark(phrase) { return none }
-    Step { from: phrase.from, to: phrase.to, count: if is_skip(phrase) { 0 } else { 1 } }
+    Step { from: phrase.from, to: phrase.to, count: if phrase.is_skip() { 0 } else { 1 } }
   })
 }
 
@@ -124,7 +125,7 @@ fn unmarked_steps(phrases: [Phrase]) -> List<Step> {
 fn stray_steps(terms: [Term], keys: [Text], said: [Phrase]) -> List<Step> {
   var is_stray = terms.map(term => not term.is_correction())
   for phrase in said {
-    if not is_unbroken(phrase) { continue }
+    if not phrase.is_unbroken() { continue }
     for at in phrase.from..phrase.to { is_stray[at] = false }
   }
 
@@ -139,13 +140,6 @@ fn stray_steps(terms: [Term], keys: [Text], said: [Phrase]) -> List<Step> {
   }
 
   steps
-}
-
-fn is_skip(phrase: Phrase) -> Bool { phrase.glyphs.is_empty() }
-
-// The 88 of "double seven, sorry, eight" has a correction inside it.
-pub fn is_unbroken(phrase: Phrase) -> Bool {
-  phrase.is_filler or phrase.sources.size == phrase.to - phrase.from
 }
 
 // The apostrophe of "o'brien" is just part of the word.

@@ -24,7 +24,7 @@ pub type Slips = in_number | any_kind
 pub fn across(slips: Slips, take_backs: [Phrase], terms: [Term], keys: [Text]) -> List<Phrase> {
   var resumes_from = List.filled(terms.size + 1, List<Size>())
   for phrase in take_backs {
-    if phrase.glyphs.is_empty() { resumes_from[phrase.from].push(phrase.to) }
+    if phrase.is_skip() { resumes_from[phrase.from].push(phrase.to) }
   }
 
   joined = List.filled_by(terms.size, from => starting_at(terms, from, slips, resumes_from))

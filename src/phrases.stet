@@ -32,6 +32,14 @@ pub data Phrase {
   dropped: Barred = Barred {},
 }
 
+// The phrase that skips the terms in from..to.
+pub fn skipping(from: Size, to: Size) -> Phrase { Phrase { from, to, glyphs: [], sources: [] } }
+
+pub fn Phrase.is_skip(self) -> Bool { @glyphs.is_empty() }
+
+// The 88 of "double seven, sorry, eight" has a correction inside it.
+pub fn Phrase.is_unbroken(self) -> Bool { @is_filler or @sources.size == @to - @from }
+
 // Returns the character that the glyph is when it has to be one of a set. A letter whose case
 // wasn't said is in lower case if the set allows that.
 pub fn Glyph.within(self, allowed: AsciiSet) -> u8? {

@@ -2,7 +2,6 @@
 // sorry, four six three". The two sayings are then compared with those marks left aside.
 
 import ./corrections { Correction, are_alike }
-import ./counts { is_unbroken }
 import ./lists { indexes }
 import ./phrases { Phrase }
 import ./terms { Term }
@@ -139,7 +138,7 @@ fn Marks.spell(self, from: Size, to: Size, starting_at: [List<Phrase>]) -> Sayin
   var saying = Saying {}, next = from
   for at in from..to {
     if at < next { continue }
-    phrase = starting_at[at].min_by(each => (not is_unbroken(each), -each.to)) else continue
+    phrase = starting_at[at].min_by(each => (not each.is_unbroken(), -each.to)) else continue
     next = phrase.to
     for glyph in phrase.glyphs {
       // An "oh" may be said again as "zero".
