@@ -1,40 +1,17 @@
-// A correction, such as "sorry", doesn't say how much it takes back. Each amount that it may take
-// back becomes a phrase that skips those terms and the correction.
+// Finds the corrections, such as "sorry", among a transcript's terms. take_backs.stet decides how
+// much each of them takes back.
 
 import ./clues
-import ./counts
-import ./joins
-import ./phrases { Phrase, skipping }
-import ./retakes { Marks }
-import ./terms { Manner, Term }
+import ./terms { Term }
 import ./vocabulary { Sense }
 
-// The unlikely phrases are for when no likely one fits. Otherwise "s m i t g, sorry, h at…" would
-// offer "smih", "smh", "sh" and "h" beside "smith".
-pub data TakeBacks {
-  likely: List<Phrase> = [],
-  unlikely: List<Phrase> = [],
-  // The further amounts that a count of what follows allows, or a retake with other marks, and the
-  // numbers that are joined.
-  plausible: List<Phrase> = [],
-  corrections: List<Correction> = [],
-}
+pub type Kind =
+  | plain
+  | in_clue  // As in "S as in, sorry", where it's the end of the letter's own term.
+  | restart  // It takes back everything.
 
 // What's taken back lies within floor..stop, and what replaces it starts at `resume`.
-pub data Correction { floor: Size, stop: Size, resume: Size }
-
-// The transcript, indexed for the questions that are asked about each correction.
-type Context {
-  terms: [Term],
-  keys: [Text],
-  starting_at: List<List<Phrase>>,
-  ending_at: List<List<Phrase>>,
-  // A generous count of the characters that are spelled from each term on.
-  characters_from: List<Int>,
-  // How many characters are said one at a time from each term on.
-  singles_from: List<Int>,
-  marks: Marks,
-}
+pub data Correction { kind: Kind, floor: Size, stop: Size, resume: Size }
 
 // Joins a run such as "no, sorry, I mean" into one term. A word in capitals at either end, such as
 // "NO", is kept apart, since it may be letters of the code.
@@ -58,26 +35,16 @@ pub fn join(terms: [Term]) -> List<Term> {
 
 fn has_restart(terms: [Term]) -> Bool { terms.any(term => term.sense == :restart) }
 
-// `spellings` has the phrases that spell something, `skips` those that skip a filler, and `keys`
-// the key of each word. A correction with nothing before it or nothing after it gets no phrase.
-pub fn read(
-  terms: [Term],
-  spellings: [Phrase],
-  skips: [Phrase],
-  keys: [Text],
-  fixed_marks: [u8],
-) -> TakeBacks {
-  var found = TakeBacks {}
-  if not terms.any(term => term.is_correction() or term.interruption is not none) { return found }
-
+// Returns each way to read some terms as a correction, in order. A correction with nothing before
+// it or nothing after it is left out. `keys` has the key of each word.
+pub fn find(terms: [Term], keys: [Text]) -> List<Correction> {
   // A correction reaches back past one earlier correction at most, which keeps the work linear.
-  context = Context.new(terms, spellings, skips, keys, fixed_marks)
-  var floor: Size = 0, last_resume: Size = 0, end: Size = 0
+  var found = List<Correction>(), floor: Size = 0, last_resume: Size = 0, end: Size = 0
   for run in terms.chunks_by(term => term.is_correction()) {
     start = end
     end += run.size
     if not run[0].is_correction() {
-      found.add_interruptions(context, floor, start, end)
+      found.extend(in_clues(terms, floor, start, end))
       continue
     }
 
@@ -86,12 +53,12 @@ pub fn read(
 
     for (stop, resume) in spans {
       if has_restart(run) {
-        found.likely.push(skipping(0, resume))
+        found.push(Correction { kind: :restart, floor: 0, stop, resume })
       } else {
-        found.add(context, Correction { floor, stop, resume })
+        found.push(Correction { kind: :plain, floor, stop, resume })
 
         if stop - 1 > last_resume and may_be_exclaimed(terms[stop - 1], keys) {
-          found.add(context, Correction { floor, stop: stop - 1, resume })
+          found.push(Correction { kind: :plain, floor, stop: stop - 1, resume })
         }
       }
     }
@@ -101,14 +68,24 @@ pub fn read(
     last_resume = end
   }
 
-  known = found.likely + found.plausible
-  skipped = counts.take_backs(terms, keys, spellings + skips, known, found.corrections)
-  found.plausible = skipped + found.plausible
+  found
+}
 
-  // A joined number is unlikely if the amount is, or if the slip was no part of the number.
-  usual = found.likely + found.plausible
-  found.unlikely.extend(joins.across(:any_kind, usual + found.unlikely, terms, keys))
-  found.plausible.extend(joins.across(:in_number, usual, terms, keys))
+// Takes each clue in start..end that may be a correction as one. They reach back to the one before
+// at most.
+fn in_clues(terms: [Term], floor: Size, start: Size, end: Size) -> List<Correction> {
+  var found = List<Correction>(), reach = floor
+  for at in start..min(end, terms.size - 1) {
+    interruption = terms[at].interruption else continue
+    if interruption.sense == :restart {
+      found.push(Correction { kind: :restart, floor: 0, stop: at + 1, resume: at + 1 })
+    } else {
+      found.push(Correction { kind: :in_clue, floor: reach, stop: at + 1, resume: at + 1 })
+    }
+
+    reach = at
+  }
+
   found
 }
 
@@ -142,165 +119,9 @@ fn spans_of(terms: [Term], start: Size, end: Size) -> List<(Size, Size)> {
     .filter(((stop, resume)) => 0 < stop < resume < terms.size)
 }
 
-fn Context.new(
-  terms: [Term],
-  spellings: [Phrase],
-  skips: [Phrase],
-  keys: [Text],
-  fixed_marks: [u8],
-) -> Context {
-  var starting_at = List.filled(terms.size + 1, List<Phrase>()), ending_at = copy starting_at
-  for phrase in spellings {
-    starting_at[phrase.from].push(phrase)
-    ending_at[phrase.to].push(phrase)
-  }
-
-  var characters_from = List.filled(terms.size + 1, 0)
-  for at in reverse 0..terms.size {
-    characters_from[at] = characters_from[at + 1] + longest(starting_at[at])
-  }
-
-  singles_from = counts.characters_following(terms, keys, spellings + skips)
-  marks = Marks.new(terms, fixed_marks)
-  Context { terms, keys, starting_at, ending_at, characters_from, singles_from, marks }
-}
-
-fn longest(phrases: [Phrase]) -> Int { phrases.map(phrase => phrase.glyphs.size).max() else 0 }
-
-fn TakeBacks.add(edit self, context: Context, correction: Correction) {
-  surplus = context.marks.surplus_in_copy(correction, context.starting_at)
-  earlier = @unlikely.size
-  @add_whole_terms(context, correction)
-  @add_last_characters(context, correction, max(surplus, 0))
-
-  // A likely amount may fit only because a mark was said once, and mustn't hide those that would be
-  // tried if it were said both times.
-  if surplus != 0 { @plausible.append(@unlikely.split_off(earlier)) }
-}
-
-// Takes each clue in start..end that may be a correction as one. They reach back to the one before
-// at most.
-fn TakeBacks.add_interruptions(edit self, context: Context, floor: Size, start: Size, end: Size) {
-  var reach = floor
-  for at in start..min(end, context.terms.size - 1) {
-    interruption = context.terms[at].interruption else continue
-    if interruption.sense == :restart {
-      @likely.push(skipping(0, at + 1))
-    } else {
-      @add_whole_terms(context, Correction { floor: reach, stop: at + 1, resume: at + 1 })
-    }
-
-    reach = at
-  }
-}
-
-// Beyond the last thing said, a correction takes back no more than follows it. Otherwise any code
-// that was too long could be cut down to fit.
-fn TakeBacks.add_whole_terms(edit self, context: Context, correction: Correction) {
-  @corrections.push(correction)
-
-  var taken = 0
-  for from in reverse correction.floor..correction.stop {
-    term = context.terms[from]
-    if term.is_correction() {
-      taken -= 1
-      if term.readings.is_empty() { continue }
-    } else if term.readings.any(reading => is_usual(reading.manner, term)) {
-      taken += 1
-    }
-
-    // A fixed mark that isn't said again is filled in, so it needs nothing to replace it.
-    following = context.characters_from[correction.resume]
-    is_replaced = taken - max(context.marks.surplus(from, correction), 0) <= following
-    is_said_again = is_replaced and context.is_said_again(from, correction)
-    phrase = skipping(from, correction.resume)
-    if context.is_last_thing(from, correction) or (is_said_again and taken <= following) {
-      @likely.push(phrase)
-    } else if is_said_again
-        or (is_replaced and context.is_said_again_unmarked(from, correction, taken)) {
-      @plausible.push(phrase)
-    } else if is_replaced {
-      @unlikely.push(phrase)
-    }
-  }
-}
-
-// As in "AB123, sorry, four". It's likely when the next phrase is shorter than the one before.
-// Characters that are said one at a time may each replace one, as in "AB123, sorry, four five".
-// `unsaid` counts the fixed marks that aren't said again.
-fn TakeBacks.add_last_characters(edit self, context: Context, correction: Correction, unsaid: Int) {
-  next_size = longest(
-    context.starting_at[correction.resume].filter(
-      next => is_usual(next.manner, context.terms[next.to - 1])
-    )
-  )
-
-  for phrase in context.ending_at[correction.stop] {
-    size = phrase.glyphs.size
-    usual = if next_size < size and phrase.manner != :whole_word { next_size } else { 0 }
-    if usual > 0 { @likely.push(shortened(phrase, usual, correction.resume)) }
-
-    counted = min(size - 1, context.singles_from[correction.resume])
-    if counted > usual {
-      @plausible.push(shortened(phrase, counted, correction.resume))
-    }
-
-    if size == 1 or next_size == 0 { continue }
-    most = min(size - 1, context.characters_from[correction.resume] + unsaid)
-    @unlikely.push(shortened(phrase, most, correction.resume))
-  }
-}
-
-fn is_usual(manner: Manner, term: Term) -> Bool { manner != :whole_word or not term.is_seldom_word }
-
-// Whether the terms from here to the correction are one term or phrase, which may be unfinished.
-fn Context.is_last_thing(self, from: Size, correction: Correction) -> Bool {
-  last = correction.stop - 1
-  @is_one_thing(from, correction.stop)
-    or (is_loose_end(@terms, last, @keys) and @is_one_thing(from, last))
-}
-
-fn Context.is_one_thing(self, from: Size, to: Size) -> Bool {
-  from + 1 == to or @ending_at[to].any(phrase => phrase.from == from)
-}
-
 // Whether a term may carry on the phrase before it without finishing it, as the last words of
 // "B as in" and "a hundred and" do.
 pub fn is_loose_end(terms: [Term], at: Size, keys: [Text]) -> Bool {
   head = terms.get(at - 1) else return false
   clues.may_begin(head, terms[at], keys) or (head.sense is :scale(_) and terms[at].sense == :joiner)
-}
-
-// Whether the replacement starts with the same character as these terms, or ends with the same
-// term.
-fn Context.is_said_again(self, from: Size, correction: Correction) -> Bool {
-  starts_alike = @starting_at[from].any(before => {
-    @starting_at[correction.resume].any(
-      after => after.glyphs[0].character == before.glyphs[0].character
-    )
-  })
-
-  last = correction.stop - 1
-  counterpart = @terms.get(correction.resume + last - from) else return starts_alike
-  starts_alike or are_alike(@terms[last], counterpart)
-}
-
-// Whether the replacement would start or end as these terms do, if it had the same fixed marks. One
-// that leaves out the mark before them has to have as many characters before its own next mark.
-fn Context.is_said_again_unmarked(self, from: Size, correction: Correction, taken: Int) -> Bool {
-  resume = correction.resume
-  @marks.are_alike_without(from, correction)
-    or (@marks.skips_first(from, correction)
-      and taken <= @characters_from[resume] - @characters_from[@marks.next(resume)])
-}
-
-// "hundred" and "sevens" end a phrase, but have no readings of their own.
-pub fn are_alike(first: Term, second: Term) -> Bool {
-  first.readings.any(reading => second.readings.has(reading))
-    or (first.sense is :scale(_) | :plural(_) and first.sense == second.sense)
-}
-
-// The phrase without its last glyph, or without as many as `most` of them.
-fn shortened(phrase: Phrase, most: Int, to: Size) -> Phrase {
-  Phrase { ..phrase, to, glyphs: phrase.glyphs[..phrase.glyphs.size - 1], spare: most - 1 }
 }

@@ -27,6 +27,7 @@ pub fn take_backs(
   var skipped =
     Set.of(known.filter(phrase => phrase.is_skip()).map(phrase => (phrase.from, phrase.to)))
   for correction in all_corrections {
+    if correction.kind == :restart { continue }
     to = correction.resume
     is_unfinished = is_loose_end(terms, correction.stop - 1, keys)
     for from in starts_within(following[to], correction, is_unfinished, steps_to) {

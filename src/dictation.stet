@@ -1,8 +1,8 @@
 // Everything that can be said about a transcript before it's fitted to a shape.
 
-import ./corrections
 import ./fillers { Fillers }
 import ./phrases { Phrase }
+import ./take_backs
 import ./terms { Term }
 import ./vocabulary { Case }
 import ./words { Word }
@@ -53,13 +53,13 @@ pub fn of_words(
   }
 
   skips = phrases.skipping_fillers(all_terms, keys, fillers)
-  take_backs = corrections.read(all_terms, spellings, skips, keys, fixed_marks)
+  taken_back = take_backs.read(all_terms, spellings, skips, keys, fixed_marks)
   Dictation {
     words: said,
     terms: all_terms,
-    phrases: spellings + skips + take_backs.likely,
-    plausible: take_backs.plausible,
-    unlikely: take_backs.unlikely,
+    phrases: spellings + skips + taken_back.likely,
+    plausible: taken_back.plausible,
+    unlikely: taken_back.unlikely,
     case_words: whole_case?.words else [],
   }
 }

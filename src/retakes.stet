@@ -1,7 +1,7 @@
 // A stretch may be said again with its fixed marks only one of the times, as in "four dot six two,
 // sorry, four six three". The two sayings are then compared with those marks left aside.
 
-import ./corrections { Correction, are_alike }
+import ./corrections { Correction }
 import ./lists { indexes }
 import ./phrases { Phrase }
 import ./terms { Term }
@@ -73,6 +73,12 @@ pub fn Marks.are_alike_without(self, from: Size, correction: Correction) -> Bool
   size = correction.stop - from - @count(from, correction.stop)
   last = @other_after(from, size - 1) else panic("the first term is no mark")
   @other_after(correction.resume, size - 1) is some(at) and are_alike(@terms[last], @terms[at])
+}
+
+// "hundred" and "sevens" end a phrase, but have no readings of their own.
+pub fn are_alike(first: Term, second: Term) -> Bool {
+  first.readings.any(reading => second.readings.has(reading))
+    or (first.sense is :scale(_) | :plural(_) and first.sense == second.sense)
 }
 
 // Some characters. `bare` has those that are no fixed mark, and `positions` where each is in
