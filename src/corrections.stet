@@ -13,6 +13,10 @@ pub type Kind =
 // What's taken back lies within floor..stop, and what replaces it starts at `resume`.
 pub data Correction { kind: Kind, floor: Size, stop: Size, resume: Size }
 
+// The terms in from..correction.stop, as something that the correction may take back. `size` counts
+// those that spell something, less one for an earlier correction among them.
+pub data Slip { correction: Correction, from: Size, size: Int }
+
 // Joins a run such as "no, sorry, I mean" into one term. A word in capitals at either end, such as
 // "NO", is kept apart, since it may be letters of the code.
 pub fn join(terms: [Term]) -> List<Term> {

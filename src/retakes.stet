@@ -1,114 +1,107 @@
-// A stretch may be said again with its fixed marks only one of the times, as in "four dot six two,
-// sorry, four six three". The two sayings are then compared with those marks left aside.
+// Decides whether the words after a correction say a stretch again. There are two tests:
+// - `Retakes.of` compares one slip with what follows, word by word, and finds the second of
+//   README.md's amounts.
+// - `Retakes.near_copy` compares the characters on the two sides of a correction, however they're
+//   grouped into words. It only finds a retake whose fixed marks are said one of the times, as in
+//   "12.34, sorry, 235", and doesn't say which term that starts at.
 
-import ./corrections { Correction }
+import ./corrections { Correction, Slip }
 import ./lists { indexes }
-import ./phrases { Phrase }
+import ./phrase_index { PhraseIndex }
 import ./terms { Term }
 
-// Which of a transcript's terms name a fixed mark.
-pub type Marks {
-  terms: [Term],
-  fixed: [u8],
-  // The terms that do, and the others.
-  marks: List<Size>,
-  others: List<Size>,
-  // How many of those that do come before each term.
-  before: List<Size>,
-  // How many fixed marks come before each term, with those inside written words.
-  all_before: List<Int>,
+pub type Retakes { terms: [Term], index: read PhraseIndex, fixed: [u8], marks: Marks }
+
+pub fn Retakes.new(terms: [Term], index: PhraseIndex, fixed_marks: [u8]) -> Retakes {
+  Retakes { terms, index, fixed: fixed_marks, marks: Marks.new(terms, fixed_marks) }
 }
 
-pub fn Marks.new(terms: [Term], fixed: [u8]) -> Marks {
-  var found = Marks { terms, fixed, marks: [], others: [], before: [0], all_before: [0] }
-  for at, term in terms {
-    is_mark = term.readings.any(reading => reading.text.size == 1 and fixed.has(reading.text[0]))
-    if is_mark { found.marks.push(at) } else { found.others.push(at) }
-    found.before.push(found.marks.size)
-    inside = term.readings.map(reading => reading.text.bytes.count(c => fixed.has(c))).max() else 0
-    found.all_before.push(found.all_before[at] + inside)
+// Whether a slip is said again as it stands, or only if some fixed marks are left aside.
+pub type Retake = as_said | marks_aside
+
+// Returns none if the slip isn't said again. It mustn't be longer than all that follows, apart from
+// its `unsaid_marks`.
+pub fn Retakes.of(self, slip: Slip) -> Retake? {
+  if @starts_alike(slip) or @ends_alike(slip) {
+    following = @index.characters_from[slip.correction.resume]
+    return if slip.size <= following { :as_said } else { :marks_aside }
   }
 
-  found
+  if @is_alike_but_for_marks(slip) or @lacks_only_first_mark(slip) { :marks_aside } else { none }
 }
 
-fn Marks.count(self, from: Size, to: Size) -> Int { @before[to] - @before[from] }
+// How many of a slip's fixed marks aren't said again.
+pub fn Retakes.unsaid_marks(self, slip: Slip) -> Int { max(@surplus(slip), 0) }
 
-fn Marks.is_at(self, at: Int) -> Bool { 0 <= at < @terms.size and @count(at, at + 1) == 1 }
-
-// The term that's this many on, not counting the marks. With 0 it's the first that's no mark.
-fn Marks.other_after(self, from: Size, count: Int) -> Size? {
-  @others.get(from - @before[from] + count)
+// Whether what follows starts with the same character as the slip.
+fn Retakes.starts_alike(self, slip: Slip) -> Bool {
+  @index.starting_at[slip.from].any(before => {
+    @index.starting_at[slip.correction.resume].any(
+      after => after.glyphs[0].character == before.glyphs[0].character
+    )
+  })
 }
 
-// The first mark from a term on, or else the end.
-pub fn Marks.next(self, from: Size) -> Size { @marks.get(@before[from]) else @terms.size }
-
-// How many more marks the terms from here to the correction have than as many words after it.
-pub fn Marks.surplus(self, from: Size, correction: Correction) -> Int {
-  taken = @count(from, correction.stop)
-  size = correction.stop - from - taken
-  if size == 0 or @fixed.is_empty() { return 0 }
-  last = @other_after(correction.resume, size - 1) else (@terms.size - 1)
-
-  // A mark after the last word belongs to the second saying if the first ends with it too.
-  ends_alike = @is_at(last + 1) and are_alike(@terms[correction.stop - 1], @terms[last + 1])
-  end = if ends_alike { last + 2 } else { last + 1 }
-  taken - (@all_before[end] - @all_before[correction.resume])
-}
-
-// Whether these terms are all that was said since a mark, which the words after the correction
-// leave out.
-pub fn Marks.skips_first(self, from: Size, correction: Correction) -> Bool {
-  @is_at(from - 1) and @count(from, correction.stop) == 0 and not @is_at(correction.resume)
+// Whether what follows has the slip's last term, after as many others.
+fn Retakes.ends_alike(self, slip: Slip) -> Bool {
+  last = slip.correction.stop - 1
+  counterpart = @terms.get(slip.correction.resume + last - slip.from) else return false
+  are_alike(@terms[last], counterpart)
 }
 
 // Whether the two sayings differ in their marks, but end with the same word apart from those. A
 // mark at an end of just one of them is like the one that's filled in to the other.
-pub fn Marks.are_alike_without(self, from: Size, correction: Correction) -> Bool {
-  surplus = @surplus(from, correction)
-  if surplus == 0 or @is_at(from) { return false }
-  if @is_at(if surplus > 0 { correction.stop - 1 } else { correction.resume }) { return true }
+fn Retakes.is_alike_but_for_marks(self, slip: Slip) -> Bool {
+  Correction { stop, resume, .. } = slip.correction
+  surplus = @surplus(slip)
+  if surplus == 0 or @marks.is_at(slip.from) { return false }
+  if @marks.is_at(if surplus > 0 { stop - 1 } else { resume }) { return true }
 
-  size = correction.stop - from - @count(from, correction.stop)
-  last = @other_after(from, size - 1) else panic("the first term is no mark")
-  @other_after(correction.resume, size - 1) is some(at) and are_alike(@terms[last], @terms[at])
+  size = stop - slip.from - @marks.count(slip.from, stop)
+  last = @marks.other_after(slip.from, size - 1) else panic("the first term is no mark")
+  @marks.other_after(resume, size - 1) is some(at) and are_alike(@terms[last], @terms[at])
+}
+
+// Whether the slip is all that was said since a mark, which what follows leaves out, as in "K H
+// dash six seven, sorry, 57". What follows needs as many characters before its own next mark.
+fn Retakes.lacks_only_first_mark(self, slip: Slip) -> Bool {
+  Correction { stop, resume, .. } = slip.correction
+  @marks.is_at(slip.from - 1)
+    and @marks.count(slip.from, stop) == 0
+    and not @marks.is_at(resume)
+    and slip.size <= @index.characters_from[resume] - @index.characters_from[@marks.next(resume)]
+}
+
+// How many more marks the slip has than as many words after the correction.
+fn Retakes.surplus(self, slip: Slip) -> Int {
+  Correction { stop, resume, .. } = slip.correction
+  taken = @marks.count(slip.from, stop)
+  size = stop - slip.from - taken
+  if size == 0 or @fixed.is_empty() { return 0 }
+  last = @marks.other_after(resume, size - 1) else (@terms.size - 1)
+
+  // A mark after the last word belongs to the second saying if the first ends with it too.
+  ends_with_mark = @marks.is_at(last + 1) and are_alike(@terms[stop - 1], @terms[last + 1])
+  end = if ends_with_mark { last + 2 } else { last + 1 }
+  taken - (@marks.all_before[end] - @marks.all_before[resume])
 }
 
 // "hundred" and "sevens" end a phrase, but have no readings of their own.
-pub fn are_alike(first: Term, second: Term) -> Bool {
+fn are_alike(first: Term, second: Term) -> Bool {
   first.readings.any(reading => second.readings.has(reading))
     or (first.sense is :scale(_) | :plural(_) and first.sense == second.sense)
 }
 
-// Some characters. `bare` has those that are no fixed mark, and `positions` where each is in
-// `text`. `phrase_ends` has the size of `bare` after each phrase.
-data Saying {
-  text: List<u8> = [],
-  bare: List<u8> = [],
-  positions: List<Size> = [],
-  phrase_ends: Set<Size> = Set(),
-}
-
-// A part of a saying, with its marks and without.
-data Stretch { text: [u8], bare: [u8] }
-
-fn Saying.stretch(self, from: Size, to: Size) -> Stretch {
-  Stretch { text: @text[@positions[from]..@positions[to - 1] + 1], bare: @bare[from..to] }
-}
-
-fn Stretch.marks(self) -> Int { @text.size - @bare.size }
-
-// The words may be grouped differently the second time, so this compares characters. It finds a
-// stretch that's nearly the same on both sides of a correction, and returns how many more marks are
-// inside it the first time. That's 0 if there's none, or if one has its marks both times.
-pub fn Marks.surplus_in_copy(self, correction: Correction, starting_at: [List<Phrase>]) -> Int {
-  if @fixed.is_empty() { return 0 }
+// Finds a stretch that's nearly the same on both sides of a correction but for its fixed marks, and
+// returns how many more are inside it the first time, which may be negative. It returns none if
+// there's no such stretch, or if one has its marks both times.
+pub fn Retakes.near_copy(self, correction: Correction) -> Int? {
+  if @fixed.is_empty() { return none }
   Correction { stop, resume, .. } = correction
   earlier = @terms[..stop].find_last_where(term => term.is_correction()) else -1
   later = @terms[resume..].find_where(term => term.is_correction()) else (@terms.size - resume)
-  before = @spell(earlier + 1, stop, starting_at)
-  after = @spell(resume, resume + later, starting_at)
+  before = @spell(earlier + 1, stop)
+  after = @spell(resume, resume + later)
 
   var found: Int? = none
   for size in reverse 2..before.bare.size + 1 {
@@ -124,7 +117,7 @@ pub fn Marks.surplus_in_copy(self, correction: Correction, starting_at: [List<Ph
       }
 
       if first.marks() == second.marks() {
-        if first.marks() > 0 and differ_by_one(first.text, second.text) { return 0 }
+        if first.marks() > 0 and differ_by_one(first.text, second.text) { return none }
       } else if found is none {
         // More may have changed if it's all that follows, which is less often alike by accident.
         is_all = size == new_size and size == after.bare.size
@@ -136,31 +129,49 @@ pub fn Marks.surplus_in_copy(self, correction: Correction, starting_at: [List<Ph
     }
   }
 
-  found else 0
+  found
 }
 
+// The characters on one side of a correction. `bare` has those that are no fixed mark, and
+// `positions` where each is in `text`. `phrase_ends` has the size of `bare` after each phrase.
+data Side {
+  text: List<u8> = [],
+  bare: List<u8> = [],
+  positions: List<Size> = [],
+  phrase_ends: Set<Size> = Set(),
+}
+
+// A part of a side, with its marks and without.
+data Stretch { text: [u8], bare: [u8] }
+
+fn Side.stretch(self, from: Size, to: Size) -> Stretch {
+  Stretch { text: @text[@positions[from]..@positions[to - 1] + 1], bare: @bare[from..to] }
+}
+
+fn Stretch.marks(self) -> Int { @text.size - @bare.size }
+
 // The characters of the terms in from..to, each time by the phrase that takes most of them.
-fn Marks.spell(self, from: Size, to: Size, starting_at: [List<Phrase>]) -> Saying {
-  var saying = Saying {}, next = from
+fn Retakes.spell(self, from: Size, to: Size) -> Side {
+  var side = Side {}, next = from
   for at in from..to {
     if at < next { continue }
-    phrase = starting_at[at].min_by(each => (not each.is_unbroken(), -each.to)) else continue
+    phrase = @index.starting_at[at].min_by(each => (not each.is_unbroken(), -each.to)) else continue
     next = phrase.to
     for glyph in phrase.glyphs {
       // An "oh" may be said again as "zero".
       character = if glyph.character == 'o' { '0' } else { glyph.character }
       if not @fixed.has(character) {
-        saying.bare.push(character)
-        saying.positions.push(saying.text.size)
+        side.bare.push(character)
+        side.positions.push(side.text.size)
       }
 
-      saying.text.push(character)
+      side.text.push(character)
     }
 
-    saying.phrase_ends.add(saying.bare.size)
+    side.phrase_ends.add(side.bare.size)
   }
 
-  saying
+  side
 }
 
 // Whether one character at most was changed, added or left out. The sizes are that near already.
@@ -174,3 +185,40 @@ fn differ_by_one(first: [u8], second: [u8]) -> Bool {
 fn share_a_third(first: [u8], second: [u8]) -> Bool {
   3 * indexes(0, first.size).count(at => first[at] == second[at]) >= first.size
 }
+
+// Which of a transcript's terms name a fixed mark.
+type Marks {
+  term_count: Size,
+  // The terms that do, and the others.
+  marks: List<Size> = [],
+  others: List<Size> = [],
+  // How many of those that do come before each term.
+  before: List<Size> = [0],
+  // How many fixed marks come before each term, with those inside written words.
+  all_before: List<Int> = [0],
+}
+
+fn Marks.new(terms: [Term], fixed: [u8]) -> Marks {
+  var found = Marks { term_count: terms.size }
+  for at, term in terms {
+    is_mark = term.readings.any(reading => reading.text.size == 1 and fixed.has(reading.text[0]))
+    if is_mark { found.marks.push(at) } else { found.others.push(at) }
+    found.before.push(found.marks.size)
+    inside = term.readings.map(reading => reading.text.bytes.count(c => fixed.has(c))).max() else 0
+    found.all_before.push(found.all_before[at] + inside)
+  }
+
+  found
+}
+
+fn Marks.count(self, from: Size, to: Size) -> Int { @before[to] - @before[from] }
+
+fn Marks.is_at(self, at: Int) -> Bool { 0 <= at < @term_count and @count(at, at + 1) == 1 }
+
+// The term that's this many on, not counting the marks. With 0 it's the first that's no mark.
+fn Marks.other_after(self, from: Size, count: Int) -> Size? {
+  @others.get(from - @before[from] + count)
+}
+
+// The first mark from a term on, or else the end.
+fn Marks.next(self, from: Size) -> Size { @marks.get(@before[from]) else @term_count }
