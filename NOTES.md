@@ -100,7 +100,7 @@
   is 123667 or 12667.
 - What's left of a number may join what follows even if more than the number's end is taken back, so "twenty
   three four, sorry, five six" may be 256. It's joined across two slips at most, not counting those of one
-  word.
+  word. A slip is all that one correction takes back, which may include an earlier slip and its correction.
 - Corrections in a row are one correction, and aren't fillers. The "no" of "no, sorry" may be part of
   the code only if it's in capitals, and first or last among them.
 - "double", "capital" and the like may outlast a phrase that's corrected at once, so "double seven,

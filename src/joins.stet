@@ -8,10 +8,16 @@ import ./phrases { Glyph, Phrase }
 import ./terms { Term }
 import ./vocabulary { Sense }
 
-// Like a correction, a number reaches past one earlier correction at most. Otherwise each of a
-// thousand false starts could join every later one. Slips of one term can start no such number, so
-// they don't count.
+// One slip is all that one correction takes back. That may have an earlier correction inside it, so
+// "forty two, sorry, fifty three, sorry" can be one slip as well as two.
+//
+// A number is joined across this many long slips at most. Otherwise each of a thousand false starts
+// could join every later one.
 const most_long_slips = 2
+
+// A slip of one term can start no such number, so there may be any number of those. With its
+// correction, it covers this many terms.
+const short_slip_terms = 2
 
 // The start of a number. `kept` has its terms, and `at` is the next term to keep or take back.
 data Way { kept: List<Size>, at: Size, long_slips: Int = 0 }
@@ -48,7 +54,8 @@ fn starting_at(
     if slips == :in_number and way.at == last + 1 and not carries_on { continue }
 
     for at in resumes_from[way.at] {
-      long_slips = if at - way.at > 2 { way.long_slips + 1 } else { way.long_slips }
+      is_long = at - way.at > short_slip_terms
+      long_slips = if is_long { way.long_slips + 1 } else { way.long_slips }
       next = Way { ..way, at, long_slips }
       if long_slips > most_long_slips or seen.has(next) { continue }
       seen.add(next)
