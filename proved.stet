@@ -6,8 +6,8 @@ import ./src/dictation
 import ./src/meaning { Code }
 import ./src/narrowing { has_choice }
 import ./src/read_back
-import ./src/shape { marks_to_fill }
 import ./src/speech
+import ./src/words
 
 // Under any shape and options, a code's spoken form parses to that code alone, provided that its
 // words are read as the characters that were said.
@@ -15,7 +15,7 @@ pub fn spoken_code_parses_back(code: Str, shape: Shape, options: Options) -> Boo
   claim result
 
   spoken = spelled.speak(code, shape) catch _ { return true }
-  said = dictation.read(spoken, options.fillers, shape.takes_whole_words, marks_to_fill(shape))
+  said = dictation.read(words.split(spoken), shape, options.fillers)
   glyphs = speech.glyphs_of(code, shape)
   if not read_back.only_says(said, glyphs) { return true }
 
@@ -58,7 +58,7 @@ pub fn true_answers_settle_the_code(start: Conversation, meant: [u8]) -> Bool {
     character = meant.get(asked.position).map(byte => Char(byte))
     prove asked.choices.any(choice => choice.is_in(Code { bytes: meant }.bytes, asked.position))
     truth = asked.choices.first_where(choice => choice.character == character) else return false
-    heard = conversation.hear(talk, truth.words, asked)
+    heard = conversation.hear(talk, words.split(truth.words), asked)
     if heard.picked() != [character] { return true }
 
     prove not heard.answers.is_empty()

@@ -6,17 +6,15 @@ pub module
 import ./src/accounts
 import ./src/candidates
 import ./src/conversation
-import ./src/dictation
 import ./src/differences
 import ./src/fillers
-import ./src/graph
 import ./src/meaning { Code }
 import ./src/pattern
 import ./src/questions
-import ./src/read_back
 import ./src/search
 import ./src/shape { marks_to_fill }
 import ./src/speech
+import ./src/tellings { Telling }
 import ./src/words
 
 pub type Shape = shape.Shape
@@ -73,9 +71,7 @@ pub fn parse(transcript: Str, expected: Shape, options: Options = Options {}) ->
     fails NoFit {
   // What the words "can mean" is defined in src/meaning.stet, from the phrases that they're read
   // as.
-  spec heard =
-    dictation.read(transcript, options.fillers, expected.takes_whole_words, marks_to_fill(expected))
-  spec puzzle = meaning.puzzle_of(heard, read_back.shape_for(heard, expected))
+  spec puzzle = tellings.puzzle_for(words.split(transcript), expected, options.fillers)
 
   // It fails only if the words can mean no code of this shape.
   claim succeeds == puzzle.has_answer()
@@ -134,22 +130,19 @@ pub fn parse(transcript: Str, expected: Shape, options: Options = Options {}) ->
     differences.are_exact_for(reported, code => puzzle.can_mean(code))
   }
 
-  var said =
-    dictation.read(transcript, options.fillers, expected.takes_whole_words, marks_to_fill(expected))
-  heard_as = read_back.shape_for(said, expected)
-  readings = graph.fit(edit said, heard_as)
-  if not readings.has_path() { fail why_stuck(said, readings.terms_reached) }
-  codes = search.codes(readings, options.max_candidates)
-    else return :too_many(search.differences(readings))
+  telling = Telling.new(words.split(transcript), expected, options.fillers)
+  if not telling.readings.has_path() { fail why_stuck(telling) }
+  codes = search.codes(telling.readings, options.max_candidates)
+    else return :too_many(search.differences(telling.readings))
 
-  found = codes.map(code => candidates.from_path(code, search.path(readings, code), said))
+  found = codes.map(code => telling.candidate(code))
   prove every code in codes { expected.describes(code.bytes) } by {
     meaning.meant_code_fits(puzzle, code.bytes)
   }
 
   fixed_marks = marks_to_fill(expected)
   for candidate in found {
-    if not accounts.accounts_for(candidate, said.words, options.fillers, fixed_marks) {
+    if not accounts.accounts_for(candidate, telling.said.words, options.fillers, fixed_marks) {
       panic("a path through the graph covers every word")
     }
   }
@@ -167,7 +160,9 @@ internal spec fn listed(parsed: Parsed) -> [Candidate] {
   }
 }
 
-internal fn why_stuck(said: dictation.Dictation, terms_reached: Size) -> NoFit {
+internal fn why_stuck(telling: Telling) -> NoFit {
+  said = telling.said
+  terms_reached = telling.readings.terms_reached
   term = said.terms.get(terms_reached) else return :too_short
   word = said.words[term.words[0]]
   has_reading =

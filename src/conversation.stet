@@ -3,17 +3,16 @@
 import ../spelled { NoFit, Options, Parsed, listed }
 import ./accounts
 import ./changes { Correction, Revision }
-import ./dictation
 import ./differences
 import ./graph { Graph, is_trim, leads_to_end, root, spells }
-import ./meaning { Code, Puzzle }
+import ./meaning { Code }
 import ./narrowing { has_choice }
 import ./questions { Question }
-import ./read_back
 import ./replies { Reply }
 import ./search
 import ./shape { Shape, marks_to_fill }
-import ./turns { Effect, Telling, Turn }
+import ./tellings { Telling }
+import ./turns { Effect, Turn }
 import ./words { Word }
 
 pub type Conversation {
@@ -58,9 +57,7 @@ pub fn Conversation.new(
   expected: Shape,
   options: Options = Options {},
 ) -> Conversation fails NoFit {
-  spec heard =
-    dictation.read(transcript, options.fillers, expected.takes_whole_words, marks_to_fill(expected))
-  spec puzzle = meaning.puzzle_of(heard, read_back.shape_for(heard, expected))
+  spec puzzle = tellings.puzzle_for(words.split(transcript), expected, options.fillers)
 
   claim succeeds == puzzle.has_answer()
   claim if succeeds {
@@ -69,7 +66,7 @@ pub fn Conversation.new(
       and every code: Code { result.is_open(code.bytes) == puzzle.can_mean(code.bytes) }
   }
 
-  first = Telling.new(transcript, expected, options.fillers)
+  first = Telling.new(words.split(transcript), expected, options.fillers)
   open = first.readings
   prove every code: Code {
     if puzzle.can_mean(code.bytes) { expected.describes(code.bytes) }
@@ -77,7 +74,7 @@ pub fn Conversation.new(
     meaning.meant_code_fits(puzzle, code.bytes)
   }
 
-  if not open.has_path() { fail spelled.why_stuck(first.said, open.terms_reached) }
+  if not open.has_path() { fail spelled.why_stuck(first) }
   Conversation { shape: expected, options, open, first: Frozen.of(first) }
 }
 
@@ -181,10 +178,8 @@ pub fn Conversation.question(self) -> Question? {
 // Returns the conversation after a reply, and leaves this one as it is.
 pub fn Conversation.reply(self, transcript: Str) -> Conversation fails BadReply {
   // The reply as an answer or a correction, and as a saying of the whole code.
-  spec meant = hear(self, transcript, @question())
-  spec whole =
-    dictation.read(transcript, @options.fillers, @shape.takes_whole_words, marks_to_fill(@shape))
-  spec puzzle = meaning.puzzle_of(whole, read_back.shape_for(whole, @shape))
+  spec meant = hear(self, words.split(transcript), @question())
+  spec puzzle = tellings.puzzle_for(words.split(transcript), @shape, @options.fillers)
 
   claim if succeeds { result.shape == @shape and result.options == @options }
 
@@ -207,13 +202,13 @@ pub fn Conversation.reply(self, transcript: Str) -> Conversation fails BadReply 
 
   said = words.split(transcript)
   question = @question()
-  heard = hear(self, transcript, question)
+  heard = hear(self, said, question)
   if question is some(asked) and not heard.answers.is_empty() {
     kept = narrowing.with_choice(@open, asked.position, heard.picked())
     return @after(said, :answered(asked.position, heard.answers), kept)
   }
 
-  telling = Telling.new(transcript, @shape, @options.fillers)
+  telling = Telling.new(said, @shape, @options.fillers)
   kept = narrowing.also_in(@open, telling.readings)
   if not heard.corrections.is_empty() {
     revisions = @revisions(heard.corrections, telling, kept)
@@ -230,9 +225,9 @@ pub fn Conversation.reply(self, transcript: Str) -> Conversation fails BadReply 
 }
 
 // This is no method, so that proved.stet can use it and the package's callers can't.
-pub fn hear(talk: Conversation, transcript: Str, question: Question?) -> Reply {
+pub fn hear(talk: Conversation, said: [Word], question: Question?) -> Reply {
   choices = (question?.choices else []).map(choice => choice.character)
-  replies.read(words.split(transcript), talk.options.fillers, talk.shape.takes_whole_words, choices)
+  replies.read(said, talk.options.fillers, talk.shape.takes_whole_words, choices)
 }
 
 // `repeated` spells the open codes that the reply can mean as a repeat.

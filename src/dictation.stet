@@ -2,6 +2,7 @@
 
 import ./fillers { Fillers }
 import ./phrases { Phrase }
+import ./shape { Shape, marks_to_fill }
 import ./take_backs
 import ./terms { Term }
 import ./vocabulary { Case }
@@ -23,23 +24,17 @@ pub data Dictation {
 // A remark such as "all caps".
 data WholeCase { case: Case, words: List<Size> }
 
-// `fixed_marks` has the marks that the shape may fill in.
-pub fn read(
-  transcript: Str,
-  fillers: Fillers,
-  takes_whole_words: Bool,
-  fixed_marks: [u8] = [],
-) -> Dictation {
-  claim result.words == words.split(transcript)
-
-  of_words(words.split(transcript), fillers, takes_whole_words, fixed_marks)
+// Reads some words as a whole code of a shape.
+pub fn read(take said: List<Word>, shape: Shape, fillers: Fillers) -> Dictation {
+  of_words(said, fillers, shape.takes_whole_words, marks_to_fill(shape))
 }
 
+// Reads some words that needn't have a shape. `fixed_marks` has the marks that may be filled in.
 pub fn of_words(
   take said: List<Word>,
   fillers: Fillers,
   takes_whole_words: Bool,
-  fixed_marks: [u8] = [],
+  fixed_marks: [u8],
 ) -> Dictation {
   claim result.words == old said
 

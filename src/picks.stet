@@ -40,12 +40,13 @@ pub data Saying { pick: Pick, roles: List<Role> }
 pub data Heard { sayings: List<Saying>, words_read: Size }
 
 pub fn read(said: [Word], fillers: Fillers, takes_whole_words: Bool = false) -> Heard {
-  heard = hear(dictation.of_words(said, fillers, takes_whole_words))
+  heard = hear(dictation.of_words(said, fillers, takes_whole_words, []))
   if not heard.sayings.is_empty() { return heard }
 
   // "nothing" has to stay an answer even if it's a declared filler.
   others = fillers.except(keys => description(keys) is not none)
-  if others == fillers { heard } else { hear(dictation.of_words(said, others, takes_whole_words)) }
+  if others == fillers { return heard }
+  hear(dictation.of_words(said, others, takes_whole_words, []))
 }
 
 fn description(keys: [Text]) -> Pick? {

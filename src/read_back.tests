@@ -19,8 +19,12 @@ fn all_glyphs() -> List<Glyph> {
   all
 }
 
+fn heard(transcript: Str, fillers: Fillers, whole_words: Bool) -> Dictation {
+  dictation.of_words(words.split(transcript), fillers, whole_words, [])
+}
+
 fn is_read_back(glyphs: [Glyph], fillers: Fillers, whole_words: Bool) -> Bool {
-  only_says(dictation.read(speech.say(glyphs), fillers, whole_words), glyphs)
+  only_says(heard(speech.say(glyphs), fillers, whole_words), glyphs)
 }
 
 test "every pair of glyphs is read as itself alone" {
@@ -55,12 +59,12 @@ test "any glyphs are read as themselves alone, whatever the fillers" (
 }
 
 test "words with another reading aren't taken for their glyphs" {
-  said = dictation.read(each("oh", "one", "zero zero", "", "zero flurb"), Fillers.empty(), false)
+  said = heard(each("oh", "one", "zero zero", "", "zero flurb"), Fillers.empty(), false)
   expect not only_says(said, [Glyph { character: '0' }])
 }
 
 fn is_spoken(transcript: Str, pattern: Str) -> Bool {
-  is_spoken_form(dictation.read(transcript, Fillers.new(["um"]), false), Shape.new(pattern))
+  is_spoken_form(heard(transcript, Fillers.new(["um"]), false), Shape.new(pattern))
 }
 
 test is_spoken {

@@ -43,7 +43,7 @@ pub fn Reply.unknown_word(self, said: [Word], fillers: Fillers, takes_whole_word
 }
 
 fn stuck_at(said: [Word], fillers: Fillers, takes_whole_words: Bool) -> Size? {
-  var whole = dictation.of_words(said, fillers, takes_whole_words)
+  var whole = dictation.of_words(said, fillers, takes_whole_words, [])
   readings = graph.fit(edit whole, shape.anything)
   if readings.has_path() { none } else { whole.words_before(readings.terms_reached) }
 }

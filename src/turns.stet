@@ -3,33 +3,11 @@
 
 import ./candidates { Candidate, Character, Role, as_choosing }
 import ./changes { Correction, Revision }
-import ./dictation { Dictation }
-import ./fillers { Fillers }
-import ./graph { Graph, is_trim, root, spells }
 import ./lists { indexes }
-import ./meaning { Code }
-import ./read_back
 import ./replies { Answer }
-import ./search
-import ./shape { Shape, marks_to_fill }
+import ./shape { Shape }
+import ./tellings { Telling }
 import ./words { Word }
-
-// A saying of the whole code, and the graph of all that it can mean.
-pub data Telling { said: Dictation, readings: Graph }
-
-pub fn Telling.new(transcript: Str, shape: Shape, fillers: Fillers) -> Telling {
-  spec heard = dictation.read(transcript, fillers, shape.takes_whole_words, marks_to_fill(shape))
-  spec puzzle = meaning.puzzle_of(heard, read_back.shape_for(heard, shape))
-  claim is_trim(result.readings.nodes)
-  claim every code: Code {
-    spells(result.readings.nodes, root, code.bytes) == puzzle.can_mean(code.bytes)
-  }
-
-  var said = dictation.read(transcript, fillers, shape.takes_whole_words, marks_to_fill(shape))
-  heard_as = read_back.shape_for(said, shape)
-  readings = graph.fit(edit said, heard_as)
-  Telling { said, readings }
-}
 
 // What a reply did to the open codes.
 pub type Effect =
@@ -65,19 +43,6 @@ pub fn candidate(code: Str, first: Telling, later: [Frozen<Turn>], shape: Shape)
   found
 }
 
-fn Telling.candidate(self, code: Str) -> Candidate {
-  candidates.from_path(code, search.path(@readings, code), @said)
-}
-
-// Whether the telling only means this code of its own by taking back the place of a correction.
-pub fn Telling.takes_back_place(self, code: Str, corrections: [Correction]) -> Bool {
-  corrections.any(correction => {
-    correction.target is :at(_)
-      and correction.roles.find(:choosing) is some(word)
-      and @candidate(code).roles[word] == :taken_back
-  })
-}
-
 // Turns a code that was open after the turn into the one that it came from.
 fn Turn.undo(self, edit code: Text, shape: Shape) -> Part {
   match @effect {
@@ -87,15 +52,15 @@ fn Turn.undo(self, edit code: Text, shape: Shape) -> Part {
         answers.first_where(each => each.choice == choice) else panic("the answer kept this code")
       Part { roles: answer.roles }
     }
-    :repeated(telling) => telling.as_repeat(code)
+    :repeated(telling) => as_repeat(telling, code)
     :corrected(corrections, revisions, telling) => {
-      origin = changes.origin(code, revisions, shape) else return telling.as_repeat(code)
+      origin = changes.origin(code, revisions, shape) else return as_repeat(telling, code)
       code = origin.code
       Part { roles: corrections[origin.change.correction].roles, changed: origin.change.position }
     }
   }
 }
 
-fn Telling.as_repeat(self, code: Str) -> Part {
-  Part { roles: as_choosing(@candidate(code).roles) }
+fn as_repeat(telling: Telling, code: Str) -> Part {
+  Part { roles: as_choosing(telling.candidate(code).roles) }
 }
