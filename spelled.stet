@@ -147,6 +147,11 @@ pub fn parse(transcript: Str, expected: Shape, options: Options = Options {}) ->
     }
   }
 
+  report(found)
+}
+
+// Reports some candidates, of which there's at least one, with the positions where they differ.
+internal fn report(take found: List<Candidate>) -> Parsed {
   if found.size == 1 { return :one(found[0]) }
   reported = differences.between(found.map(candidate => candidate.text))
   :several(found, reported)

@@ -118,9 +118,7 @@ pub fn Conversation.open_codes(self) -> Parsed {
     }
   }
 
-  if found.size == 1 { return :one(found[0]) }
-  reported = differences.between(found.map(candidate => candidate.text))
-  :several(found, reported)
+  spelled.report(found)
 }
 
 spec fn Conversation.has_too_many(self) -> Bool {
