@@ -11,6 +11,7 @@ import ./questions { Question }
 import ./replies { Reply }
 import ./search
 import ./shape { Shape, marks_to_fill }
+import ./standing_place
 import ./tellings { Telling }
 import ./turns { Effect, Turn }
 import ./words { Word }
@@ -240,7 +241,7 @@ fn Conversation.revisions(
   codes = search.codes(@open, @options.max_candidates) else fail :too_many_to_correct
   kept = Set.of(search.codes(repeated, codes.size) else panic("a repeat adds no code"))
   codes.map(code => {
-    is_repeated = kept.has(code) and not telling.takes_back_place(code, corrections)
+    is_repeated = kept.has(code) and not standing_place.is_taken_back(corrections, telling, code)
     Revision { code, changes: changes.to_code(code, corrections), is_repeated }
   })
 }

@@ -9,6 +9,7 @@ import ./lists { indexes }
 import ./picks { Saying }
 import ./places
 import ./shape
+import ./standing_place
 import ./terms
 import ./words { Word }
 
@@ -63,12 +64,9 @@ data Contrast { wanted: List<Saying>, unwanted: List<Saying> }
 // `choices` are those of the question. There are none if there's no question.
 pub fn read(said: [Word], fillers: Fillers, takes_whole_words: Bool, choices: [Char?]) -> Reply {
   keys = words.keys(said)
-  var reader = Reader { said, keys, fillers, apology: apology(keys, fillers) }
+  var reader = Reader { said, keys, fillers, apology: leading_correction(keys, fillers) }
   reader.add_placed_corrections()
-
-  // A "sorry" could otherwise take back a place, and leave words that seem to be about some other
-  // position.
-  if not has_place(keys, fillers) {
+  if not standing_place.is_in(keys, fillers) {
     reader.add_contrasts(choices, takes_whole_words)
     if not reader.found.is_understood { reader.add_plain_answers(choices) }
   }
@@ -76,17 +74,9 @@ pub fn read(said: [Word], fillers: Fillers, takes_whole_words: Bool, choices: [C
   Reply { ..reader.found, apology_size: reader.apology.size }
 }
 
-// Whether the words name a place, and don't start again after it.
-fn has_place(keys: [Text], fillers: Fillers) -> Bool {
-  keys.has("is") and places.is_among(keys[(last_restart(keys) else 0)..], fillers)
-}
-
-fn last_restart(keys: [Text]) -> Size? {
-  indexes(0, keys.size).find_last_where(at => terms.known_term(keys, at)?.sense == :restart)
-}
-
-// The roles of any "no" or "sorry" that some words begin with.
-fn apology(keys: [Text], fillers: Fillers) -> List<Role> {
+// The roles of the words up to the end of any correction that they begin with. That may be the "no"
+// that opens a reply, or the "actually" after a place.
+fn leading_correction(keys: [Text], fillers: Fillers) -> List<Role> {
   var roles = List<Role>()
   while roles.size < keys.size {
     at = roles.size
@@ -112,9 +102,10 @@ fn correction_end(keys: [Text], at: Size) -> Size? {
   if term.is_correction() { term.end() } else { none }
 }
 
-// The others are left to be clues, fillers or slips, since trying them all would take quadratic
-// time.
-fn nots(keys: [Text], from: Size) -> List<Size> {
+// Returns the first and the last "not" from a word on, which are the ones that may stand between
+// two characters. Any others are left to be clues, fillers or slips, since trying them all would
+// take quadratic time.
+fn outer_nots(keys: [Text], from: Size) -> List<Size> {
   all = indexes(from, keys.size).filter(at => keys[at] == "not")
   if all.size > 2 { [all[0], all[all.size - 1]] } else { all }
 }
@@ -131,11 +122,12 @@ fn Reader.note_words_read(edit self, count: Size) {
 
 // Reads the rest of the reply, unless it starts again, which takes back what came before too.
 fn Reader.hear_rest(edit self, from: Size, takes_whole_words: Bool = false) -> List<Saying> {
-  if last_restart(@keys[from..]) is none { @hear(from, @said.size, takes_whole_words) } else { [] }
+  if terms.last_restart(@keys[from..]) is not none { return [] }
+  @hear(from, @said.size, takes_whole_words)
 }
 
 fn Reader.add_contrasts(edit self, choices: [Char?], takes_whole_words: Bool) {
-  for at in nots(@keys, @apology.size) {
+  for at in outer_nots(@keys, @apology.size) {
     if @contrast(at, false) is some(contrast) { @add_answers(contrast, choices) }
 
     // With whole words, "john, not tom" is about two names, and mustn't turn a t into a j.
@@ -207,15 +199,12 @@ fn Reader.add_placed_corrections(edit self) {
   named = heard.named else return
   var before = @apology + named.roles
   rest = @keys[before.size..]
-
-  // The new character may be for a second place, as in "the first letter is, sorry, the last digit
-  // is actually zero".
-  if last_restart(rest) is not none or has_place(rest, @fillers) { return }
+  if not standing_place.lasts_through(rest, @fillers) { return }
   var sayings = @hear(before.size, @said.size)
 
-  // The "actually" of "the last digit is actually zero" has nothing to take back.
+  // The place stands, so the "actually" of "the last digit is actually zero" takes nothing back.
   if sayings.is_empty() {
-    before.extend(apology(rest, @fillers))
+    before.extend(leading_correction(rest, @fillers))
     sayings = @hear(before.size, @said.size)
   }
 

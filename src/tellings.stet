@@ -1,7 +1,6 @@
 // Reads a transcript under a shape, for `parse`, for the start of a conversation and for a repeat.
 
 import ./candidates { Candidate }
-import ./changes { Correction }
 import ./dictation { Dictation }
 import ./fillers { Fillers }
 import ./graph { Graph, is_trim, root, spells }
@@ -40,13 +39,4 @@ pub fn Telling.candidate(self, code: Str) -> Candidate {
   claim result.text == code
 
   candidates.from_path(code, search.path(@readings, code), @said)
-}
-
-// Whether the telling only means this code of its own by taking back the place of a correction.
-pub fn Telling.takes_back_place(self, code: Str, corrections: [Correction]) -> Bool {
-  corrections.any(correction => {
-    correction.target is :at(_)
-      and correction.roles.find(:choosing) is some(word)
-      and @candidate(code).roles[word] == :taken_back
-  })
 }

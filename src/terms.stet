@@ -103,6 +103,11 @@ pub fn known_term(keys: [Text], at: Size) -> Term? {
   none
 }
 
+// The word that begins the last "start again".
+pub fn last_restart(keys: [Text]) -> Size? {
+  indexes(0, keys.size).find_last_where(at => known_term(keys, at)?.sense == :restart)
+}
+
 // For each filler that's made of whole terms and starts at a term, returns the term after it.
 pub fn filler_ends(terms: [Term], from: Size, keys: [Text], fillers: Fillers) -> List<Size> {
   (fillers.ends_from(keys, terms[from].words[0]) + terms[from].rest_ends).filter_map(end => {
