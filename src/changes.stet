@@ -15,7 +15,7 @@ import ./shape { Shape }
 pub type Target = at(Place) | instead_of(Glyph)
 
 // One reading of a reply. The words that say the new character are `:spelling`.
-pub data Correction { target: Target, glyph: Glyph, roles: List<Role> }
+pub data CorrectionByPlace { target: Target, glyph: Glyph, roles: List<Role> }
 
 // `correction` is an index into the reply's corrections.
 pub data Change { position: Size, glyph: Glyph, correction: Size }
@@ -23,7 +23,7 @@ pub data Change { position: Size, glyph: Glyph, correction: Size }
 // An open code, each change that a reply may make to it, and whether the reply repeats it as well.
 pub data Revision { code: Text, changes: List<Change>, is_repeated: Bool }
 
-pub fn to_code(code: Str, readings: [Correction]) -> List<Change> {
+pub fn to_code(code: Str, readings: [CorrectionByPlace]) -> List<Change> {
   var found = List<Change>()
   for correction, reading in readings {
     match reading.target {

@@ -2,7 +2,7 @@
 
 import ../spelled { NoFit, Options, Parsed, listed }
 import ./accounts
-import ./changes { Correction, Revision }
+import ./changes { CorrectionByPlace, Revision }
 import ./differences
 import ./graph { Graph, is_trim, leads_to_end, root, spells }
 import ./meaning { Code }
@@ -232,7 +232,7 @@ pub fn hear(talk: Conversation, said: [Word], question: Question?) -> Reply {
 // `repeated` spells the open codes that the reply can mean as a repeat.
 fn Conversation.revisions(
   self,
-  corrections: [Correction],
+  corrections: [CorrectionByPlace],
   telling: Telling,
   repeated: Graph,
 ) -> List<Revision> fails BadReply {

@@ -5,13 +5,13 @@ import ./clues
 import ./terms { Term }
 import ./vocabulary { Sense }
 
-pub type Kind =
+pub type CorrectionKind =
   | plain
   | in_clue  // As in "S as in, sorry", where it's the end of the letter's own term.
   | restart  // It takes back everything.
 
 // What's taken back lies within floor..stop, and what replaces it starts at `resume`.
-pub data Correction { kind: Kind, floor: Size, stop: Size, resume: Size }
+pub data Correction { kind: CorrectionKind, floor: Size, stop: Size, resume: Size }
 
 // The terms in from..correction.stop, as something that the correction may take back. `size` counts
 // those that spell something, less one for an earlier correction among them.

@@ -8,7 +8,7 @@ import ./dictation { Dictation }
 import ./meaning { Code, Puzzle, Spelling, gives }
 import ./phrases { Glyph, Phrase }
 import ./shape {
-  Place, Shape, filled_mark_is_heard, heard_code_has_start, heard_code_has_step, step_is_heard,
+  Point, Shape, filled_mark_is_heard, heard_code_has_start, heard_code_has_step, step_is_heard,
 }
 
 pub const root: Size = 0
@@ -68,7 +68,7 @@ pub data Graph {
 
 // How far a path has got through the transcript.
 type Spot = before_term(Size) | in_phrase(Size, Size)
-data State { spot: Spot, place: Place }
+data State { spot: Spot, point: Point }
 
 // `waiting` has the nodes whose edges are still to be added.
 type Builder {
@@ -165,18 +165,18 @@ fn Builder.new(term_count: Size, shape: Shape) -> Builder {
     ids: Map(),
     waiting: [],
     states: proof_only(
-      [State { spot: :before_term(0), place: Place { form: 0, run: 0, count: 0 } }]
+      [State { spot: :before_term(0), point: Point { form: 0, run: 0, count: 0 } }]
     ),
     term_count: proof_only(term_count),
   }
 
-  for done, place in shape.starts() {
+  for done, point in shape.starts() {
     invariant every arc: Arc {
       builder.has_arc(arc)
-        == (arc.from == root and is_start(shape, arc) and arc.to.place.form < done)
+        == (arc.from == root and is_start(shape, arc) and arc.to.point.form < done)
     }
 
-    builder.link(root, State { spot: :before_term(0), place }, none, none)
+    builder.link(root, State { spot: :before_term(0), point }, none, none)
   }
 
   builder
@@ -202,20 +202,20 @@ fn Builder.expand(
 
   match state.spot {
     :before_term(term) => {
-      @nodes[id].is_end = term == starting_at.size - 1 and shape.can_end_at(state.place)
+      @nodes[id].is_end = term == starting_at.size - 1 and shape.can_end_at(state.point)
       for done, index in starting_at[term] {
         invariant every arc: Arc {
           @has_arc(arc)
             == ((old self).has_arc(arc)
               or (arc.from == id and any at in 0..done {
-                follows(phrases, starting_at[term][at], 0, shape, state.place, arc)
+                follows(phrases, starting_at[term][at], 0, shape, state.point, arc)
               }))
         }
 
-        @follow(id, phrases, index, 0, shape, state.place)
+        @follow(id, phrases, index, 0, shape, state.point)
       }
     }
-    :in_phrase(index, done) => @follow(id, phrases, index, done, shape, state.place)
+    :in_phrase(index, done) => @follow(id, phrases, index, done, shape, state.point)
   }
 
   // These come last, so that a mark which was said keeps its words.
@@ -231,8 +231,8 @@ fn Builder.fill(edit self, from: Size, state: State, shape: Shape) {
   }
 
   // What's barred stays so until the next glyph.
-  barred = state.place.barred
-  steps = shape.steps(state.place)
+  barred = state.point.barred
+  steps = shape.steps(state.point)
   for tried, step in steps {
     invariant every arc: Arc {
       @has_arc(arc)
@@ -240,16 +240,16 @@ fn Builder.fill(edit self, from: Size, state: State, shape: Shape) {
           or (arc.from == from
             and arc.to.spot == state.spot
             and arc.character is some(filled)
-            and shape.fills_in(filled, arc.to.place)
+            and shape.fills_in(filled, arc.to.point)
             and any at in 0..tried {
-              steps[at].barring(barred) == arc.to.place
+              steps[at].barring(barred) == arc.to.point
                 and Glyph { character: filled }.within(steps[at].allowed) == filled
             }))
     }
 
     to = step.barring(barred)
     mark = shape.mark_to_fill(to) else continue
-    if step.allowed.has(mark) { @link(from, State { ..state, place: to }, none, mark) }
+    if step.allowed.has(mark) { @link(from, State { ..state, point: to }, none, mark) }
   }
 }
 
@@ -261,25 +261,25 @@ fn Builder.follow(
   index: Size,
   done: Size,
   shape: Shape,
-  place: Place,
+  point: Point,
 ) {
   proved require @is_valid() and from < @nodes.size
   claim @is_valid() and @extends(old self, -1)
   claim every arc: Arc {
     @has_arc(arc)
       == ((old self).has_arc(arc)
-        or (arc.from == from and follows(phrases, index, done, shape, place, arc)))
+        or (arc.from == from and follows(phrases, index, done, shape, point, arc)))
   }
 
   phrase = phrases[index]
   if phrase.glyphs.is_empty() {
-    @link(from, State { spot: :before_term(phrase.to), place }, index, none)
+    @link(from, State { spot: :before_term(phrase.to), point }, index, none)
     return
   }
 
   glyph = phrase.glyphs[done]
   left = phrase.glyphs.size - done - 1
-  steps = shape.steps(place)
+  steps = shape.steps(point)
   for tried, step in steps {
     invariant every arc: Arc {
       @has_arc(arc)
@@ -288,7 +288,7 @@ fn Builder.follow(
             and is_next_spot(phrase, index, done, arc.to.spot)
             and arc.character is some(heard)
             and any at in 0..tried {
-              steps[at].barring(glyph.barred) == arc.to.place
+              steps[at].barring(glyph.barred) == arc.to.point
                 and glyph.within(steps[at].allowed) == heard
             }))
     }
@@ -296,11 +296,11 @@ fn Builder.follow(
     character = glyph.within(step.allowed) else continue
     to = step.barring(glyph.barred)
     if left > 0 {
-      @link(from, State { spot: :in_phrase(index, done + 1), place: to }, index, character)
+      @link(from, State { spot: :in_phrase(index, done + 1), point: to }, index, character)
     }
 
     if left <= phrase.spare {
-      @link(from, State { spot: :before_term(phrase.to), place: to }, index, character)
+      @link(from, State { spot: :before_term(phrase.to), point: to }, index, character)
     }
   }
 }

@@ -1,7 +1,7 @@
 // Reads a reply as an answer to a question, or as a correction by place.
 
 import ./candidates { Role, as_choosing }
-import ./changes { Correction }
+import ./changes { CorrectionByPlace }
 import ./dictation
 import ./fillers { Fillers }
 import ./graph
@@ -18,7 +18,7 @@ pub data Answer { choice: Char?, roles: List<Role> }
 
 pub data Reply {
   answers: List<Answer> = [],
-  corrections: List<Correction> = [],
+  corrections: List<CorrectionByPlace> = [],
   // It has the form of a correction or an answer, even if it picks no choice.
   is_understood: Bool = false,
   // The words before the first that no reading gets past.
@@ -184,7 +184,7 @@ fn Reader.add_replacements(edit self, contrast: Contrast) {
     for unwanted in contrast.unwanted {
       :character(replaced) = unwanted.pick else continue
       roles = @roles_around_not(wanted, unwanted)
-      @found.corrections.push(Correction { target: :instead_of(replaced), glyph, roles })
+      @found.corrections.push(CorrectionByPlace { target: :instead_of(replaced), glyph, roles })
     }
   }
 }
@@ -211,7 +211,7 @@ fn Reader.add_placed_corrections(edit self) {
   for saying in sayings {
     :character(glyph) = saying.pick else continue
     roles = before + saying.roles
-    @found.corrections.push(Correction { target: :at(named.place), glyph, roles })
+    @found.corrections.push(CorrectionByPlace { target: :at(named.place), glyph, roles })
     @found.is_understood = true
   }
 }

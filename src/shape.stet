@@ -276,10 +276,10 @@ fn Run.has_room_for(self, count: Int) -> Bool {
   @most is none or (@most is some(most) and count <= most)
 }
 
-// How far a code has got through a shape: `count` characters into one run of one form.
+// A point that a code has got to in a shape: `count` characters into one run of one form.
 // `follows_dot` is only ever set in a shape that has single dots. `barred` is that of the last
 // glyph.
-internal data Place {
+internal data Point {
   form: Size,
   run: Size,
   count: Size,
@@ -287,20 +287,20 @@ internal data Place {
   barred: Barred = Barred {},
 }
 
-// One way to carry on from a place, with any one of the allowed characters.
-internal data Step { allowed: AsciiSet, to: Place }
+// One way to carry on from a point, with any one of the allowed characters.
+internal data Step { allowed: AsciiSet, to: Point }
 
-internal fn Step.barring(self, barred: Barred) -> Place { Place { ..@to, barred } }
+internal fn Step.barring(self, barred: Barred) -> Point { Point { ..@to, barred } }
 
-// Like `hears`, for the rest of a code that has got to a place.
-internal spec fn Shape.hears_from(self, place: Place, glyphs: [Glyph], code: [u8]) -> Bool {
-  place.form < @forms.size
-    and can_hear(@forms[place.form], @filling(place.barred), place.run, place.count, glyphs, code)
-    and @allows_dots(place.follows_dot, code)
+// Like `hears`, for the rest of a code that has got to a point.
+internal spec fn Shape.hears_from(self, point: Point, glyphs: [Glyph], code: [u8]) -> Bool {
+  point.form < @forms.size
+    and can_hear(@forms[point.form], @filling(point.barred), point.run, point.count, glyphs, code)
+    and @allows_dots(point.follows_dot, code)
 }
 
-// Whether a glyph that's heard as this character leads from one place to another.
-internal spec fn Shape.can_step(self, from: Place, glyph: Glyph, character: u8, to: Place) -> Bool {
+// Whether a glyph that's heard as this character leads from one point to another.
+internal spec fn Shape.can_step(self, from: Point, glyph: Glyph, character: u8, to: Point) -> Bool {
   opaque
 
   runs = @forms.get(from.form) else return false
@@ -317,40 +317,40 @@ internal spec fn Shape.can_step(self, from: Place, glyph: Glyph, character: u8, 
     and to.barred == glyph.barred
 }
 
-// Whether filling in a mark leads from one place to another.
-internal spec fn Shape.can_fill(self, from: Place, mark: u8, to: Place) -> Bool {
+// Whether filling in a mark leads from one point to another.
+internal spec fn Shape.can_fill(self, from: Point, mark: u8, to: Point) -> Bool {
   @can_step(from, Glyph { character: mark, barred: from.barred }, mark, to) and @fills_in(mark, to)
 }
 
-internal spec fn Shape.fills_in(self, mark: u8, to: Place) -> Bool {
+internal spec fn Shape.fills_in(self, mark: u8, to: Point) -> Bool {
   runs = @forms.get(to.form) else return false
   may_fill(@filling(to.barred), mark) and runs.get(to.run) is some(run) and run.fixed_mark == mark
 }
 
-spec fn Place.count_in(self, run: Int) -> Int {
+spec fn Point.count_in(self, run: Int) -> Int {
   if run == @run { @count } else { 0 }
 }
 
-internal spec fn offer(steps: [Step], glyph: Glyph, character: u8, to: Place) -> Bool {
+internal spec fn offer(steps: [Step], glyph: Glyph, character: u8, to: Point) -> Bool {
   any step in steps {
     step.barring(glyph.barred) == to and glyph.within(step.allowed) == character
   }
 }
 
-internal spec fn Shape.starts_at(self, place: Place) -> Bool {
-  place.form < @forms.size
-    and place.run == 0
-    and place.count == 0
-    and not place.follows_dot
-    and place.barred == Barred {}
+internal spec fn Shape.starts_at(self, point: Point) -> Bool {
+  point.form < @forms.size
+    and point.run == 0
+    and point.count == 0
+    and not point.follows_dot
+    and point.barred == Barred {}
 }
 
-internal fn Shape.starts(self) -> List<Place> {
-  List.filled_by(@forms.size, form => Place { form, run: 0, count: 0 })
+internal fn Shape.starts(self) -> List<Point> {
+  List.filled_by(@forms.size, form => Point { form, run: 0, count: 0 })
 }
 
-internal fn Shape.steps(self, from: Place) -> List<Step> {
-  claim every glyph: Glyph, character: u8, to: Place {
+internal fn Shape.steps(self, from: Point) -> List<Step> {
+  claim every glyph: Glyph, character: u8, to: Point {
     offer(result, glyph, character, to) == @can_step(from, glyph, character, to)
   }
 
@@ -359,20 +359,20 @@ internal fn Shape.steps(self, from: Place) -> List<Step> {
   for index in from.run..runs.size {
     invariant count == from.count_in(index)
     invariant every before in from.run..index { runs[before].least <= from.count_in(before) }
-    invariant every glyph: Glyph, character: u8, to: Place {
+    invariant every glyph: Glyph, character: u8, to: Point {
       offer(steps, glyph, character, to)
         == (to.run < index and @can_step(from, glyph, character, to))
     }
 
     run = runs[index]
     if run.has_room_for(count + 1) {
-      // With no upper limit, all counts from the least upward are the same place.
+      // With no upper limit, all counts from the least upward are the same point.
       next = if run.most is none { min(count + 1, run.least) } else { count + 1 }
-      to = Place { form: from.form, run: index, count: next }
+      to = Point { form: from.form, run: index, count: next }
       if @has_single_dots and run.allowed.has('.') {
         steps.push(Step { allowed: run.allowed.without("."), to })
         if not from.follows_dot {
-          steps.push(Step { allowed: ".", to: Place { ..to, follows_dot: true } })
+          steps.push(Step { allowed: ".", to: Point { ..to, follows_dot: true } })
         }
       } else {
         steps.push(Step { allowed: run.allowed, to })
@@ -386,8 +386,8 @@ internal fn Shape.steps(self, from: Place) -> List<Step> {
   steps
 }
 
-// The mark that may be filled in to get to a place.
-internal fn Shape.mark_to_fill(self, to: Place) -> u8? {
+// The mark that may be filled in to get to a point.
+internal fn Shape.mark_to_fill(self, to: Point) -> u8? {
   claim every mark: u8 { (result == mark) == @fills_in(mark, to) }
   claim if result is some(mark) { not mark.is_letter() }
 
@@ -396,11 +396,11 @@ internal fn Shape.mark_to_fill(self, to: Place) -> u8? {
   if to.barred.has(mark) { none } else { mark }
 }
 
-internal fn Shape.can_end_at(self, place: Place) -> Bool {
-  claim result == @hears_from(place, [], [])
+internal fn Shape.can_end_at(self, point: Point) -> Bool {
+  claim result == @hears_from(point, [], [])
 
-  runs = @forms[place.form]
-  every index in place.run..runs.size {
-    runs[index].least <= if index == place.run { place.count } else { 0 }
+  runs = @forms[point.form]
+  every index in point.run..runs.size {
+    runs[index].least <= if index == point.run { point.count } else { 0 }
   }
 }

@@ -7,7 +7,7 @@
 // - It's a correction at the place that it begins with, if that `lasts_through` the rest.
 // - It's no repeat of a code that it only means if the place `is_taken_back`.
 
-import ./changes { Correction }
+import ./changes { CorrectionByPlace }
 import ./fillers { Fillers }
 import ./places
 import ./tellings { Telling }
@@ -27,7 +27,7 @@ pub fn lasts_through(rest: [Text], fillers: Fillers) -> Bool {
 }
 
 // Whether a reply, read as a repeat of this code, takes back the place of one of its corrections.
-pub fn is_taken_back(corrections: [Correction], repeat: Telling, code: Str) -> Bool {
+pub fn is_taken_back(corrections: [CorrectionByPlace], repeat: Telling, code: Str) -> Bool {
   corrections.any(correction => {
     correction.target is :at(_)
       and correction.roles.find(:choosing) is some(word)

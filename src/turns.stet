@@ -2,7 +2,7 @@
 // words.
 
 import ./candidates { Candidate, Character, Role, as_choosing }
-import ./changes { Correction, Revision }
+import ./changes { CorrectionByPlace, Revision }
 import ./lists { indexes }
 import ./replies { Answer }
 import ./shape { Shape }
@@ -14,7 +14,7 @@ pub type Effect =
   | answered(Size, List<Answer>)
   | repeated(Telling)
   // The telling is for any codes that the reply repeats as well.
-  | corrected(List<Correction>, List<Revision>, Telling)
+  | corrected(List<CorrectionByPlace>, List<Revision>, Telling)
 
 pub data Turn { words: List<Word>, effect: Effect }
 

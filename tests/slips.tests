@@ -4,52 +4,52 @@
 import spelled { Fillers, Options, Shape }
 import ./helpers { all_codes }
 
-type Step = character | mark | sorry
+type Token = character | mark | sorry
 
-// What is said at each place in the transcript. A phrase counts once, however many words it has.
-table Place | character: Str | words: Str    | mark: Str | mark_name: Str {
-  first     | "1"            | "one"         | "-"       | "dash"
-  second    | "b"            | "B as in boy" | "."       | "dot"
-  third     | "3"            | "three"       | "@"       | "at sign"
-  fourth    | "x"            | "x ray"       | "/"       | "/"
-  fifth     | "d"            | "D for Dan"   | "?"       | "question mark"
-  sixth     | "6"            | "6"           | "+"       | "plus"
-  seventh   | "t"            | "tango"       | "_"       | "underscore"
-  eighth    | "c"            | "see"         | "#"       | "hash"
-  ninth     | "9"            | "nine"        | "*"       | "star"
+// What is said at each slot in the transcript. A phrase counts once, however many words it has.
+table Slot | character: Str | words: Str    | mark: Str | mark_name: Str {
+  first    | "1"            | "one"         | "-"       | "dash"
+  second   | "b"            | "B as in boy" | "."       | "dot"
+  third    | "3"            | "three"       | "@"       | "at sign"
+  fourth   | "x"            | "x ray"       | "/"       | "/"
+  fifth    | "d"            | "D for Dan"   | "?"       | "question mark"
+  sixth    | "6"            | "6"           | "+"       | "plus"
+  seventh  | "t"            | "tango"       | "_"       | "underscore"
+  eighth   | "c"            | "see"         | "#"       | "hash"
+  ninth    | "9"            | "nine"        | "*"       | "star"
 }
 
-// Returns a step's part of the code, and its words.
-fn said_at(steps: [Step], at: Size) -> (Text, Text) {
-  place = Place.all[at]
-  match steps[at] {
-    :character => (place.character, place.words)
-    :mark => (place.mark, place.mark_name)
+// Returns a token's part of the code, and its words.
+fn said_at(tokens: [Token], at: Size) -> (Text, Text) {
+  slot = Slot.all[at]
+  match tokens[at] {
+    :character => (slot.character, slot.words)
+    :mark => (slot.mark, slot.mark_name)
     :sorry => ("", "sorry")
   }
 }
 
-// Every way to say this many steps, with something on each side of each correction.
-fn dictations(size: Int) -> List<List<Step>> {
-  var found: List<List<Step>> = [[]]
+// Every way to say this many tokens, with something on each side of each correction.
+fn dictations(size: Int) -> List<List<Token>> {
+  var found: List<List<Token>> = [[]]
   for at in 0..size {
     found = found.flat_map(before => {
       may_correct = 0 < at < size - 1 and before.last() != :sorry
-      Step.all.filter(step => step != :sorry or may_correct).map(step => before + [step])
+      Token.all.filter(token => token != :sorry or may_correct).map(token => before + [token])
     })
   }
 
   found
 }
 
-// What may be left of the steps that stand, after the correction at `at`.
-fn corrected(steps: [Step], at: Size, standing: [Size]) -> List<List<Size>> {
-  following = steps[at + 1..].find_where(step => step != :character) else (steps.size - at - 1)
+// What may be left of the tokens that stand, after the correction at `at`.
+fn corrected(tokens: [Token], at: Size, standing: [Size]) -> List<List<Size>> {
+  following = tokens[at + 1..].find_where(token => token != :character) else (tokens.size - at - 1)
   var found = List<List<Size>>()
   for amount in 1..=standing.size {
     taken = standing.last_items(amount)
-    is_counted = amount <= following and taken.all(each => steps[each] == :character)
-    passed = steps[taken[0]..at].count(step => step == :sorry)
+    is_counted = amount <= following and taken.all(each => tokens[each] == :character)
+    passed = tokens[taken[0]..at].count(token => token == :sorry)
     if amount == 1 or (is_counted and passed <= 1) {
       found.push(standing[..standing.size - amount])
     }
@@ -58,24 +58,24 @@ fn corrected(steps: [Step], at: Size, standing: [Size]) -> List<List<Size>> {
   found
 }
 
-fn codes_meant(steps: [Step]) -> List<Text> {
+fn codes_meant(tokens: [Token]) -> List<Text> {
   var readings: List<List<Size>> = [[]]
-  for at, step in steps {
+  for at, token in tokens {
     readings = readings.flat_map(standing => {
-      if step == :sorry { corrected(steps, at, standing) } else { [standing + [at]] }
+      if token == :sorry { corrected(tokens, at, standing) } else { [standing + [at]] }
     })
   }
 
-  texts = readings.map(standing => standing.map(at => said_at(steps, at).0).join(""))
+  texts = readings.map(standing => standing.map(at => said_at(tokens, at).0).join(""))
   Set.of(texts).keys().sorted()
 }
 
 test "a correction takes back just the amounts that the count of phrases allows" {
   set_time_limit(120s)
   shape = Shape.new(`.*`)
-  for steps in dictations(each(1..=9)) {
-    transcript = List.filled_by(steps.size, at => said_at(steps, at).1).join(", ")
-    expect (transcript, all_codes(transcript, shape)) == (transcript, codes_meant(steps))
+  for tokens in dictations(each(1..=9)) {
+    transcript = List.filled_by(tokens.size, at => said_at(tokens, at).1).join(", ")
+    expect (transcript, all_codes(transcript, shape)) == (transcript, codes_meant(tokens))
   }
 }
 

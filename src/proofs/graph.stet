@@ -7,13 +7,13 @@ part of graph
 data Arc { from: Size, character: u8?, to: State }
 
 spec fn is_start(shape: Shape, arc: Arc) -> Bool {
-  arc.character is none and arc.to.spot == :before_term(0) and shape.starts_at(arc.to.place)
+  arc.character is none and arc.to.spot == :before_term(0) and shape.starts_at(arc.to.point)
 }
 
 spec fn is_final(puzzle: Puzzle, state: State) -> Bool {
   state.spot is :before_term(term)
     and term == puzzle.term_count
-    and puzzle.shape.hears_from(state.place, [], [])
+    and puzzle.shape.hears_from(state.point, [], [])
 }
 
 spec fn is_move(puzzle: Puzzle, from: State, arc: Arc) -> Bool {
@@ -23,15 +23,15 @@ spec fn is_move(puzzle: Puzzle, from: State, arc: Arc) -> Bool {
 spec fn fills(shape: Shape, from: State, arc: Arc) -> Bool {
   arc.to.spot == from.spot
     and arc.character is some(mark)
-    and shape.can_fill(from.place, mark, arc.to.place)
+    and shape.can_fill(from.point, mark, arc.to.point)
 }
 
 spec fn is_spoken_move(puzzle: Puzzle, from: State, arc: Arc) -> Bool {
   match from.spot {
     :before_term(term) => any index, phrase in puzzle.phrases {
-      phrase.from == term and follows(puzzle.phrases, index, 0, puzzle.shape, from.place, arc)
+      phrase.from == term and follows(puzzle.phrases, index, 0, puzzle.shape, from.point, arc)
     }
-    :in_phrase(index, done) => follows(puzzle.phrases, index, done, puzzle.shape, from.place, arc)
+    :in_phrase(index, done) => follows(puzzle.phrases, index, done, puzzle.shape, from.point, arc)
   }
 }
 
@@ -41,20 +41,20 @@ spec fn follows(
   index: Int,
   done: Int,
   shape: Shape,
-  place: Place,
+  point: Point,
   arc: Arc,
 ) -> Bool {
   phrase = phrases.get(index) else return false
   if phrase.glyphs.is_empty() {
     return arc.character is none
       and arc.to.spot == :before_term(phrase.to)
-      and arc.to.place == place
+      and arc.to.point == point
   }
 
   0 <= done < phrase.glyphs.size
     and is_next_spot(phrase, index, done, arc.to.spot)
     and arc.character is some(character)
-    and shape.can_step(place, phrase.glyphs[done], character, arc.to.place)
+    and shape.can_step(point, phrase.glyphs[done], character, arc.to.point)
 }
 
 spec fn is_next_spot(phrase: Phrase, index: Int, done: Int, spot: Spot) -> Bool {
@@ -146,7 +146,7 @@ spec fn Builder.mirrors(self, puzzle: Puzzle) -> Bool {
 
 // Whether the rest of the transcript, from a state on, can give these glyphs and this code.
 spec fn reads(puzzle: Puzzle, state: State, glyphs: [Glyph], code: [u8]) -> Bool {
-  puzzle.shape.hears_from(state.place, glyphs, code) and match state.spot {
+  puzzle.shape.hears_from(state.point, glyphs, code) and match state.spot {
     :before_term(term) => puzzle.can_say(term, glyphs)
     :in_phrase(index, done) => can_finish(puzzle, index, done, glyphs)
   }
@@ -209,18 +209,18 @@ proof fn mirror_spells_what_is_meant(builder: Builder, puzzle: Puzzle, code: [u8
       spells(builder.nodes, root, code)
     }
   } by {
-    prove any place: Place {
-      puzzle.shape.starts_at(place) and puzzle.shape.hears_from(place, said.glyphs, code)
+    prove any point: Point {
+      puzzle.shape.starts_at(point) and puzzle.shape.hears_from(point, said.glyphs, code)
     } by {
       heard_code_has_start(puzzle.shape, said.glyphs, code)
     }
 
-    prove every place: Place {
-      if puzzle.shape.starts_at(place) and puzzle.shape.hears_from(place, said.glyphs, code) {
+    prove every point: Point {
+      if puzzle.shape.starts_at(point) and puzzle.shape.hears_from(point, said.glyphs, code) {
         spells(builder.nodes, root, code)
       }
     } by {
-      arc = Arc { from: root, character: none, to: State { spot: :before_term(0), place } }
+      arc = Arc { from: root, character: none, to: State { spot: :before_term(0), point } }
       prove every edge in builder.nodes[root].edges {
         if builder.states[edge.to] == arc.to { spells(builder.nodes, edge.to, code) }
       } by {
@@ -274,35 +274,35 @@ proof fn reading_has_move(puzzle: Puzzle, id: Size, state: State, glyphs: [Glyph
     arc.from == id and is_move(puzzle, state, arc) and reads_along(puzzle, arc, glyphs, code)
   }
 
-  if puzzle.shape.fills_next(state.place, glyphs, code) {
-    prove every to: Place {
-      if puzzle.shape.can_fill(state.place, code[0], to)
+  if puzzle.shape.fills_next(state.point, glyphs, code) {
+    prove every to: Point {
+      if puzzle.shape.can_fill(state.point, code[0], to)
           and puzzle.shape.hears_from(to, glyphs, code[1..]) {
         any arc: Arc {
           arc.from == id and is_move(puzzle, state, arc) and reads_along(puzzle, arc, glyphs, code)
         }
       }
     } by {
-      filling = Arc { from: id, character: code[0], to: State { ..state, place: to } }
+      filling = Arc { from: id, character: code[0], to: State { ..state, point: to } }
       prove is_move(puzzle, state, filling) and reads_along(puzzle, filling, glyphs, code)
     }
 
     return
   }
 
-  if code.size > 0 { heard_code_has_step(puzzle.shape, state.place, glyphs, code) }
+  if code.size > 0 { heard_code_has_step(puzzle.shape, state.point, glyphs, code) }
   match state.spot {
     :before_term(term) => {
       prove every index, phrase in puzzle.phrases {
         if can_finish(puzzle, index, 0, glyphs) {
-          can_follow(puzzle, id, index, 0, state.place, glyphs, code)
+          can_follow(puzzle, id, index, 0, state.point, glyphs, code)
         }
       } by {
-        unfinished_phrase_has_move(puzzle, id, index, 0, state.place, glyphs, code)
+        unfinished_phrase_has_move(puzzle, id, index, 0, state.point, glyphs, code)
       }
     }
     :in_phrase(index, done) =>
-      unfinished_phrase_has_move(puzzle, id, index, done, state.place, glyphs, code)
+      unfinished_phrase_has_move(puzzle, id, index, done, state.point, glyphs, code)
   }
 }
 
@@ -311,13 +311,13 @@ spec fn can_follow(
   id: Int,
   index: Int,
   done: Int,
-  place: Place,
+  point: Point,
   glyphs: [Glyph],
   code: [u8],
 ) -> Bool {
   any arc: Arc {
     arc.from == id
-      and follows(puzzle.phrases, index, done, puzzle.shape, place, arc)
+      and follows(puzzle.phrases, index, done, puzzle.shape, point, arc)
       and reads_along(puzzle, arc, glyphs, code)
   }
 }
@@ -327,36 +327,36 @@ proof fn unfinished_phrase_has_move(
   id: Size,
   index: Size,
   done: Size,
-  place: Place,
+  point: Point,
   glyphs: [Glyph],
   code: [u8],
 ) {
-  require can_finish(puzzle, index, done, glyphs), puzzle.shape.hears_from(place, glyphs, code)
-  require not puzzle.shape.fills_next(place, glyphs, code)
-  claim can_follow(puzzle, id, index, done, place, glyphs, code)
+  require can_finish(puzzle, index, done, glyphs), puzzle.shape.hears_from(point, glyphs, code)
+  require not puzzle.shape.fills_next(point, glyphs, code)
+  claim can_follow(puzzle, id, index, done, point, glyphs, code)
 
   phrase = puzzle.phrases[index]
   if phrase.glyphs.is_empty() {
-    arc = Arc { from: id, character: none, to: State { spot: :before_term(phrase.to), place } }
-    prove follows(puzzle.phrases, index, done, puzzle.shape, place, arc)
+    arc = Arc { from: id, character: none, to: State { spot: :before_term(phrase.to), point } }
+    prove follows(puzzle.phrases, index, done, puzzle.shape, point, arc)
       and reads_along(puzzle, arc, glyphs, code)
     return
   }
 
-  heard_code_has_step(puzzle.shape, place, glyphs, code)
-  prove every to: Place, size: Size {
-    if puzzle.shape.can_step(place, glyphs[0], code[0], to)
+  heard_code_has_step(puzzle.shape, point, glyphs, code)
+  prove every to: Point, size: Size {
+    if puzzle.shape.can_step(point, glyphs[0], code[0], to)
         and puzzle.shape.hears_from(to, glyphs[1..], code[1..])
         and gives(phrase, done, glyphs, size)
         and puzzle.can_say(phrase.to, glyphs[size..]) {
-      can_follow(puzzle, id, index, done, place, glyphs, code)
+      can_follow(puzzle, id, index, done, point, glyphs, code)
     }
   } by {
     spot: Spot = if size == 1 { :before_term(phrase.to) } else { :in_phrase(index, done + 1) }
-    arc = Arc { from: id, character: code[0], to: State { spot, place: to } }
+    arc = Arc { from: id, character: code[0], to: State { spot, point: to } }
     prove glyphs[1..][size - 1..] == glyphs[size..]
     prove size == 1 or gives(phrase, done + 1, glyphs[1..], size - 1)
-    prove follows(puzzle.phrases, index, done, puzzle.shape, place, arc)
+    prove follows(puzzle.phrases, index, done, puzzle.shape, point, arc)
     prove reads_along(puzzle, arc, glyphs, code)
   }
 }
@@ -404,21 +404,21 @@ proof fn move_can_be_read(puzzle: Puzzle, state: State, arc: Arc, later: [Glyph]
   claim can_read(puzzle, state, code)
 
   if fills(puzzle.shape, state, arc) {
-    filled_mark_is_heard(puzzle.shape, state.place, arc.to.place, later, code)
+    filled_mark_is_heard(puzzle.shape, state.point, arc.to.point, later, code)
     return
   }
 
   match state.spot {
     :before_term(term) => prove every index, phrase in puzzle.phrases {
-      if phrase.from == term and follows(puzzle.phrases, index, 0, puzzle.shape, state.place, arc) {
+      if phrase.from == term and follows(puzzle.phrases, index, 0, puzzle.shape, state.point, arc) {
         can_read(puzzle, state, code)
       }
     } by {
-      followed_phrase_can_finish(puzzle, index, 0, state.place, arc, later, code)
+      followed_phrase_can_finish(puzzle, index, 0, state.point, arc, later, code)
       prove reads(puzzle, state, with_glyph(phrase, 0, later).glyphs, code)
     }
     :in_phrase(index, done) => {
-      followed_phrase_can_finish(puzzle, index, done, state.place, arc, later, code)
+      followed_phrase_can_finish(puzzle, index, done, state.point, arc, later, code)
     }
   }
 }
@@ -431,17 +431,17 @@ proof fn followed_phrase_can_finish(
   puzzle: Puzzle,
   index: Int,
   done: Int,
-  place: Place,
+  point: Point,
   arc: Arc,
   later: [Glyph],
   code: [u8],
 ) {
-  require follows(puzzle.phrases, index, done, puzzle.shape, place, arc),
+  require follows(puzzle.phrases, index, done, puzzle.shape, point, arc),
     goes_on(puzzle, arc, later, code)
 
   spec phrase = puzzle.phrases[index]
   spec glyphs = with_glyph(phrase, done, later).glyphs
-  claim can_finish(puzzle, index, done, glyphs) and puzzle.shape.hears_from(place, glyphs, code)
+  claim can_finish(puzzle, index, done, glyphs) and puzzle.shape.hears_from(point, glyphs, code)
 
   if phrase.glyphs.is_empty() {
     prove gives(phrase, done, glyphs, 0) and glyphs[0..] == later
@@ -449,7 +449,7 @@ proof fn followed_phrase_can_finish(
   }
 
   prove glyphs[1..] == later
-  step_is_heard(puzzle.shape, place, arc.to.place, glyphs, code)
+  step_is_heard(puzzle.shape, point, arc.to.point, glyphs, code)
   if arc.to.spot is :before_term(_) {
     prove gives(phrase, done, glyphs, 1)
   } else {

@@ -1,4 +1,4 @@
-// Stepping from place to place hears the same codes as the shape does.
+// Stepping from point to point hears the same codes as the shape does.
 
 part of shape
 
@@ -53,7 +53,7 @@ spec fn next_run(
   }
 }
 
-internal proof fn step_is_heard(shape: Shape, from: Place, to: Place, glyphs: [Glyph], code: [u8]) {
+internal proof fn step_is_heard(shape: Shape, from: Point, to: Point, glyphs: [Glyph], code: [u8]) {
   require glyphs.size > 0, code.size > 0, shape.can_step(from, glyphs[0], code[0], to)
   require shape.hears_from(to, glyphs[1..], code[1..])
   claim shape.hears_from(from, glyphs, code)
@@ -77,8 +77,8 @@ internal proof fn step_is_heard(shape: Shape, from: Place, to: Place, glyphs: [G
 
 internal proof fn filled_mark_is_heard(
   shape: Shape,
-  from: Place,
-  to: Place,
+  from: Point,
+  to: Point,
   glyphs: [Glyph],
   code: [u8],
 ) {
@@ -120,17 +120,17 @@ proof fn full_runs_are_passed(
 }
 
 // Whether the code may go on with a mark that's filled in.
-internal spec fn Shape.fills_next(self, from: Place, glyphs: [Glyph], code: [u8]) -> Bool {
-  code.size > 0 and any to: Place {
+internal spec fn Shape.fills_next(self, from: Point, glyphs: [Glyph], code: [u8]) -> Bool {
+  code.size > 0 and any to: Point {
     @can_fill(from, code[0], to) and @hears_from(to, glyphs, code[1..])
   }
 }
 
-internal proof fn heard_code_has_step(shape: Shape, from: Place, glyphs: [Glyph], code: [u8]) {
+internal proof fn heard_code_has_step(shape: Shape, from: Point, glyphs: [Glyph], code: [u8]) {
   require glyphs.size > 0 or code.size > 0, shape.hears_from(from, glyphs, code)
   require not shape.fills_next(from, glyphs, code)
   claim glyphs.size > 0 and code.size > 0
-  claim any to: Place {
+  claim any to: Point {
     shape.can_step(from, glyphs[0], code[0], to) and shape.hears_from(to, glyphs[1..], code[1..])
   }
 
@@ -141,7 +141,7 @@ internal proof fn heard_code_has_step(shape: Shape, from: Place, glyphs: [Glyph]
   count = from.count_in(index)
   next = if run.most is none { min(count + 1, run.least) } else { count + 1 }
   is_unsaid = takes_unsaid(runs, shape.filling(from.barred), index, count, glyphs, code)
-  to = Place {
+  to = Point {
     form: from.form,
     run: index,
     count: next,
@@ -167,7 +167,7 @@ internal proof fn heard_code_has_step(shape: Shape, from: Place, glyphs: [Glyph]
     )
   }
 
-  // So `to` is the place that's claimed.
+  // So `to` is the point that's claimed.
   prove shape.can_step(from, glyphs[0], code[0], to)
     and shape.hears_from(to, glyphs[1..], code[1..])
 }
@@ -277,13 +277,13 @@ proof fn heard_code_can_be_cut(
 
 internal proof fn heard_code_has_start(shape: Shape, glyphs: [Glyph], code: [u8]) {
   require shape.hears(glyphs, code)
-  claim any place: Place {
-    shape.starts_at(place) and shape.hears_from(place, glyphs, code)
+  claim any point: Point {
+    shape.starts_at(point) and shape.hears_from(point, glyphs, code)
   }
 
   form = shape.forms.find_where(
     runs => can_hear(runs, shape.filling(Barred {}), 0, 0, glyphs, code)
   ) else 0
-  start = Place { form, run: 0, count: 0 }
+  start = Point { form, run: 0, count: 0 }
   prove shape.starts_at(start) and shape.hears_from(start, glyphs, code)
 }
