@@ -1,6 +1,5 @@
 // Words that stand for their own characters.
 
-import ./lists { indexes }
 import ./terms { Reading }
 import ./vocabulary
 import ./words { Word }
@@ -21,25 +20,6 @@ pub fn written(word: Word) -> List<Reading> {
   var texts: List<Text> = [key]
   if not bare.is_empty() { texts.push_unique(bare) }
   texts.map(text => Reading { text, manner: :written })
-}
-
-// Marks that can't be filled in somewhere, since a word was written with them somewhere else.
-pub data Barred { hyphen: Bool = false, colon: Bool = false }
-
-pub fn Barred.of(text: Str) -> Barred { Barred { hyphen: text.has('-'), colon: text.has(':') } }
-
-pub fn Barred.has(self, mark: u8) -> Bool { (@hyphen and mark == '-') or (@colon and mark == ':') }
-
-// For a word without its hyphens and colons, what's barred between each character and the next.
-// It's empty if there are none to drop.
-pub fn barred_between(key: Str) -> List<Barred> {
-  anywhere = Barred.of(key)
-  if anywhere == Barred {} { return [] }
-  kept = indexes(0, key.size).filter(at => not anywhere.has(key[at]))
-  List.filled_by(kept.size - 1, at => {
-    here = Barred.of(key[kept[at]..kept[at + 1]])
-    Barred { hyphen: anywhere.hyphen and not here.hyphen, colon: anywhere.colon and not here.colon }
-  })
 }
 
 // Whether it has a name among its parts, like "alpha-bravo" or "seven...eight". The short names are

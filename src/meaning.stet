@@ -2,9 +2,9 @@
 // search are proved against this.
 
 import ./dictation { Dictation }
-import ./literals { Barred }
 import ./phrases { Glyph, Phrase }
 import ./shape { Shape, heard_code_fits, heard_code_only_adds_marks, only_adds_marks }
+import ./unsaid_marks { WrittenMarks }
 
 // The phrases that were found among a transcript's terms, and the shape that they have to fit.
 pub spec data Puzzle { phrases: List<Phrase>, term_count: Int, shape: Shape }
@@ -58,7 +58,7 @@ pub spec fn gives(phrase: Phrase, done: Int, glyphs: [Glyph], size: Int) -> Bool
 // this shape, and none where a glyph bars it.
 pub spec fn Puzzle.is_true_to_words(self, code: [u8], shape: Shape) -> Bool {
   any said: Spelling {
-    @can_say(0, said.glyphs) and only_adds_marks(shape, Barred {}, said.glyphs, code)
+    @can_say(0, said.glyphs) and only_adds_marks(shape, WrittenMarks {}, said.glyphs, code)
   }
 }
 
@@ -68,7 +68,7 @@ pub proof fn meant_code_is_true_to_words(puzzle: Puzzle, code: [u8], shape: Shap
 
   prove every said: Spelling {
     if puzzle.shape.hears(said.glyphs, code) {
-      only_adds_marks(shape, Barred {}, said.glyphs, code)
+      only_adds_marks(shape, WrittenMarks {}, said.glyphs, code)
     }
   } by {
     heard_code_only_adds_marks(shape, puzzle.shape, said.glyphs, code)

@@ -3,15 +3,15 @@
 
 import ./fillers { Fillers }
 import ./lists { indexes }
-import ./literals { Barred }
 import ./modifiers
 import ./numbers
 import ./terms { Clue, Manner, Reading, Term, filler_ends }
+import ./unsaid_marks { WrittenMarks }
 import ./vocabulary { Case }
 
 // A character as it was said. A letter is kept in lower case, and `case` is what was said of it.
-// `barred` has the marks that can't be filled in between it and the next.
-pub data Glyph { character: u8, case: Case? = none, barred: Barred = Barred {} }
+// `barred` has the marks that can't be filled in between it and the next (see unsaid_marks.stet).
+pub data Glyph { character: u8, case: Case? = none, barred: WrittenMarks = WrittenMarks {} }
 
 pub data Phrase {
   // It covers the terms in from..to, and there's at least one.
@@ -29,7 +29,7 @@ pub data Phrase {
   is_filler: Bool = false,
   manner: Manner = :named,
   // The marks that were dropped from a written word.
-  dropped: Barred = Barred {},
+  dropped: WrittenMarks = WrittenMarks {},
 }
 
 // The phrase that skips the terms in from..to.
@@ -112,8 +112,8 @@ fn with_clue(terms: [Term], at: Size, key: Str, clue: Clue) -> List<Phrase> {
 fn read_as(reading: Reading, key: Str, from: Size, to: Size) -> Phrase {
   var phrase = Phrase { ..spelling(reading.text, from, to), manner: reading.manner }
   if reading.manner == :written and reading.text.size < key.size {
-    phrase.dropped = Barred.of(key)
-    for at, barred in literals.barred_between(key) { phrase.glyphs[at].barred = barred }
+    phrase.dropped = WrittenMarks.of(key)
+    for at, barred in unsaid_marks.barred_between(key) { phrase.glyphs[at].barred = barred }
   }
 
   phrase

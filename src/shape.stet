@@ -2,9 +2,9 @@
 
 part proofs/shape, proofs/clear_glyphs, proofs/added_marks
 
-import ./literals { Barred }
 import ./pattern
 import ./phrases { Glyph }
+import ./unsaid_marks { Filling, WrittenMarks, filling_after, may_fill }
 
 // A stretch of a code whose characters all come from one set. It has no upper limit if `most` is
 // none.
@@ -52,7 +52,7 @@ pub type Shape {
   // No two dots may be in a row, which a pattern can't say. Otherwise "dot com, sorry, dot org"
   // could end an address with "..org".
   has_single_dots: Bool = false,
-  // It has fixed marks, and a speaker may leave them out.
+  // It has fixed marks, and a speaker may leave them out (see unsaid_marks.stet).
   internal fills_marks: Bool = false,
 }
 
@@ -130,23 +130,13 @@ spec fn is_run(run: Run, code: [u8], start: Int, end: Int) -> Bool {
 // settles its case, if that wasn't said. A fixed mark may have no glyph, unless the glyph
 // before it bars that.
 internal spec fn Shape.hears(self, glyphs: [Glyph], code: [u8]) -> Bool {
-  (any runs in @forms { can_hear(runs, @filling(Barred {}), 0, 0, glyphs, code) })
-    and @allows_dots(false, code)
+  (any runs in @forms {
+    can_hear(runs, @filling(WrittenMarks {}), 0, 0, glyphs, code)
+  }) and @allows_dots(false, code)
 }
 
-// What's barred at some point of a code. It's none if the shape fills nothing in.
-type Filling = Barred?
-
-spec fn Shape.filling(self, barred: Barred) -> Filling {
+spec fn Shape.filling(self, barred: WrittenMarks) -> Filling {
   if @fills_marks { barred } else { none }
-}
-
-spec fn filling_after(filling: Filling, glyph: Glyph) -> Filling {
-  if filling is none { none } else { glyph.barred }
-}
-
-spec fn may_fill(filling: Filling, mark: u8) -> Bool {
-  filling is some(barred) and not barred.has(mark)
 }
 
 // Whether the glyphs give the code in runs[index..], of which the first has `count` characters
@@ -170,7 +160,7 @@ spec fn can_hear(
       and glyphs[0].within(run.allowed) == code[0]
       and can_hear(
         runs,
-        filling_after(filling, glyphs[0]),
+        filling_after(filling, glyphs[0].barred),
         index,
         count + 1,
         glyphs[1..],
@@ -186,7 +176,12 @@ spec fn can_hear(
 // Whether the code has each of the glyphs, in order and in either case, and besides them only fixed
 // marks of the shape that aren't barred where they stand. `barred` is for those before the first
 // glyph.
-pub spec fn only_adds_marks(shape: Shape, barred: Barred, glyphs: [Glyph], code: [u8]) -> Bool {
+pub spec fn only_adds_marks(
+  shape: Shape,
+  barred: WrittenMarks,
+  glyphs: [Glyph],
+  code: [u8],
+) -> Bool {
   decreases code.size
 
   c = code.first() else return glyphs.is_empty()
@@ -284,13 +279,13 @@ internal data Point {
   run: Size,
   count: Size,
   follows_dot: Bool = false,
-  barred: Barred = Barred {},
+  barred: WrittenMarks = WrittenMarks {},
 }
 
 // One way to carry on from a point, with any one of the allowed characters.
 internal data Step { allowed: AsciiSet, to: Point }
 
-internal fn Step.barring(self, barred: Barred) -> Point { Point { ..@to, barred } }
+internal fn Step.barring(self, barred: WrittenMarks) -> Point { Point { ..@to, barred } }
 
 // Like `hears`, for the rest of a code that has got to a point.
 internal spec fn Shape.hears_from(self, point: Point, glyphs: [Glyph], code: [u8]) -> Bool {
@@ -342,7 +337,7 @@ internal spec fn Shape.starts_at(self, point: Point) -> Bool {
     and point.run == 0
     and point.count == 0
     and not point.follows_dot
-    and point.barred == Barred {}
+    and point.barred == WrittenMarks {}
 }
 
 internal fn Shape.starts(self) -> List<Point> {

@@ -10,14 +10,14 @@ internal proof fn heard_code_only_adds_marks(
   code: [u8],
 ) {
   require heard_as == shape or heard_as == shape.without_filling(), heard_as.hears(glyphs, code)
-  claim only_adds_marks(shape, Barred {}, glyphs, code)
+  claim only_adds_marks(shape, WrittenMarks {}, glyphs, code)
 
   prove every form, runs in shape.forms {
-    if can_hear(runs, heard_as.filling(Barred {}), 0, 0, glyphs, code) {
-      only_adds_marks(shape, Barred {}, glyphs, code)
+    if can_hear(runs, heard_as.filling(WrittenMarks {}), 0, 0, glyphs, code) {
+      only_adds_marks(shape, WrittenMarks {}, glyphs, code)
     }
   } by {
-    form_only_adds_marks(shape, form, heard_as.fills_marks, Barred {}, 0, 0, glyphs, code)
+    form_only_adds_marks(shape, form, heard_as.fills_marks, WrittenMarks {}, 0, 0, glyphs, code)
   }
 }
 
@@ -25,7 +25,7 @@ proof fn form_only_adds_marks(
   shape: Shape,
   form: Size,
   fills_marks: Bool,
-  barred: Barred,
+  barred: WrittenMarks,
   index: Int,
   count: Int,
   glyphs: [Glyph],

@@ -23,7 +23,7 @@ proof fn full_counts_are_alike(
   if glyphs.size > 0 and code.size > 0 {
     full_counts_are_alike(
       runs,
-      filling_after(filling, glyphs[0]),
+      filling_after(filling, glyphs[0].barred),
       index,
       a + 1,
       b + 1,
@@ -211,7 +211,14 @@ proof fn next_run_takes_it(
   claim takes_unsaid(runs, filling, to, had, glyphs, code)
     or (glyphs.size > 0
       and glyphs[0].within(runs[to].allowed) == code[0]
-      and can_hear(runs, filling_after(filling, glyphs[0]), to, had + 1, glyphs[1..], code[1..]))
+      and can_hear(
+        runs,
+        filling_after(filling, glyphs[0].barred),
+        to,
+        had + 1,
+        glyphs[1..],
+        code[1..],
+      ))
 
   if count >= runs[index].least and can_hear(runs, filling, index + 1, 0, glyphs, code) {
     next_run_takes_it(runs, filling, index + 1, 0, glyphs, code)
@@ -224,11 +231,11 @@ internal proof fn heard_code_fits(shape: Shape, glyphs: [Glyph], code: [u8]) {
   claim shape.describes(code)
 
   prove every runs in shape.forms {
-    if can_hear(runs, shape.filling(Barred {}), 0, 0, glyphs, code) {
+    if can_hear(runs, shape.filling(WrittenMarks {}), 0, 0, glyphs, code) {
       can_cut(runs, runs.size, code, code.size)
     }
   } by {
-    heard_code_can_be_cut(runs, shape.filling(Barred {}), 0, glyphs, code, 0, 0)
+    heard_code_can_be_cut(runs, shape.filling(WrittenMarks {}), 0, glyphs, code, 0, 0)
   }
 }
 
@@ -264,7 +271,7 @@ proof fn heard_code_can_be_cut(
     } else {
       heard_code_can_be_cut(
         runs,
-        filling_after(filling, glyphs[0]),
+        filling_after(filling, glyphs[0].barred),
         index,
         glyphs[1..],
         code,
@@ -282,7 +289,7 @@ internal proof fn heard_code_has_start(shape: Shape, glyphs: [Glyph], code: [u8]
   }
 
   form = shape.forms.find_where(
-    runs => can_hear(runs, shape.filling(Barred {}), 0, 0, glyphs, code)
+    runs => can_hear(runs, shape.filling(WrittenMarks {}), 0, 0, glyphs, code)
   ) else 0
   start = Point { form, run: 0, count: 0 }
   prove shape.starts_at(start) and shape.hears_from(start, glyphs, code)
