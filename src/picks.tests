@@ -1,4 +1,5 @@
 import ../spelled
+import ../tests/helpers { all_codes }
 import ./shape { Shape }
 
 // The choices that some words pick among a few, with $ for the end of the code.
@@ -62,16 +63,6 @@ test "the characters are those that `parse` gives under a shape of one" (indexes
     if saying.pick is :character(glyph) { "{Char(glyph.character)}" } else { none }
   })
 
-  parsed = spelled.parse(transcript, Shape.new("."), options) catch _ {
-    expect heard.is_empty()
-    return
-  }
-
-  codes: List<Text> = match parsed {
-    :one(only) => [only.text.lower_ascii()]
-    :several(all, _) => all.map(each => each.text.lower_ascii())
-    :too_many(_) => panic("there aren't a thousand characters")
-  }
-
-  expect Set.of(heard) == Set.of(codes)
+  codes = all_codes(transcript, Shape.new("."), options)
+  expect Set.of(heard) == Set.of(codes.map(code => code.lower_ascii()))
 }

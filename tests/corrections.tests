@@ -1,6 +1,5 @@
 import spelled { Fillers, Options, Shape }
-import ./helpers { addresses, codes, outcome }
-import ./talk { after, start }
+import ./helpers { addresses, after, codes, offers, outcome, start }
 
 test "a correction takes back the last thing said" {
   expect codes("one two three, sorry, seven", `\d+`) == "127"
@@ -84,7 +83,7 @@ test "it may take back more if that's said again" {
 
 test "a mark that's said again may be doubled" {
   expect codes("A dash five sorry dash six", `.+`) == "a--6 a-6"
-  expect codes("oh, oh no, at, x-ray, oh no, at, seven", `.{3}`).words().has("@@7")
+  expect offers("@@7", "oh, oh no, at, x-ray, oh no, at, seven", `.{3}`)
 }
 
 test "it may take back as many phrases as follow it" {
@@ -140,19 +139,17 @@ test "it takes back some other amount only if no usual one fits" {
   expect codes("one two three sorry 45", `\d{3}`) == "145"
 }
 
-fn offers(code: Str, transcript: Str) -> Bool { codes(transcript, `.+`).words().has(code) }
-
 test "it reaches past an earlier correction" {
   expect codes("one two three, sorry, four, sorry, one two five", `\d+`) == "1125 12125 125"
-  expect offers("125", "one two three, sorry, four, sorry, 125")
-  expect offers("678", "one two three, sorry, four five, sorry, six seven eight")
-  expect offers("1567", "one two, sorry, dash, S as in, sorry, 1567")
-  expect offers("1s567", "one S as in, sorry, dash, N as in, no, S567")
+  expect offers("125", "one two three, sorry, four, sorry, 125", `.+`)
+  expect offers("678", "one two three, sorry, four five, sorry, six seven eight", `.+`)
+  expect offers("1567", "one two, sorry, dash, S as in, sorry, 1567", `.+`)
+  expect offers("1s567", "one S as in, sorry, dash, N as in, no, S567", `.+`)
 }
 
 test "it doesn't reach past two" {
-  expect not offers("789", "one two three, sorry, four, sorry, five, sorry, seven eight nine")
-  expect not offers("156789", "one dash S as in, sorry, N as in, no, 156789")
+  expect not offers("789", "one two three, sorry, four, sorry, five, sorry, seven eight nine", `.+`)
+  expect not offers("156789", "one dash S as in, sorry, N as in, no, 156789", `.+`)
 }
 
 test "the count stops at the next correction, even if a modifier outlasts that" {

@@ -2,6 +2,7 @@
 // one leaves a word out.
 
 import spelled { Candidate, Fillers, Options, Shape }
+import ./helpers { candidates_in }
 
 const pool: List<Text> = """
   a B oh O you see bravo mike john x-ray 7 three for twenty twenty-three twelve hundred thousand and
@@ -13,20 +14,16 @@ const pool: List<Text> = """
 type Pick = Int where 0 <= it < 1000
 type Picks = List<Pick> where it.size <= 10
 
-fn candidates_of(transcript: Str, shape: Shape) -> List<Candidate> {
+fn parse_with_fillers(transcript: Str, shape: Shape) -> List<Candidate> {
   fillers = Fillers.new(["um", "like", "oh", "you know", "I see", "no", "and", "the", "-"])
   parsed = spelled.parse(transcript, shape, Options { fillers }) catch _ { return [] }
-  match parsed {
-    :one(only) => [only]
-    :several(candidates, _) => candidates
-    :too_many(_) => []
-  }
+  candidates_in(parsed) else []
 }
 
 test "any jumble of words gives sound candidates, each once" (picks: Picks, whole_words: Bool) {
   transcript = picks.map(pick => pool[pick % pool.size]).join(" ")
   for pattern in [`.*`, `.{2}`, `.{4}`, `[A-Z]*\d*`, `.?-.*`] {
-    found = candidates_of(transcript, Shape.new(pattern, whole_words))
+    found = parse_with_fillers(transcript, Shape.new(pattern, whole_words))
     expect every i in 1..found.size { found[i - 1].text < found[i].text }
     for candidate in found {
       behind =
@@ -44,7 +41,7 @@ test "the words behind some characters spell them when said alone" (
   said = picks.map(pick => pool[pick % pool.size])
   for from in 0..said.size {
     for to in from + 1..=said.size {
-      for candidate in candidates_of(said[from..to].join(" "), Shape.new(`.*`, whole_words))
+      for candidate in parse_with_fillers(said[from..to].join(" "), Shape.new(`.*`, whole_words))
           .first_items(8) {
         expect_words_to_spell(candidate, whole_words)
       }
@@ -68,7 +65,7 @@ fn expect_words_to_spell(candidate: Candidate, whole_words: Bool) {
     later = candidate.roles[run[0].words[run[0].words.size - 1] + 1..]
     may_be_cut = later.first_where(role => role is not :filler | :taken_back) == :correction
     alone = [false, whole_words].flat_map(
-      whole => candidates_of("{behind} {next}", Shape.new(`.*`, whole))
+      whole => parse_with_fillers("{behind} {next}", Shape.new(`.*`, whole))
     )
     expect alone.any(each => {
       text = each.text.lower_ascii()
@@ -80,7 +77,7 @@ fn expect_words_to_spell(candidate: Candidate, whole_words: Bool) {
 test "any jumble of words gives sound addresses" (picks: Picks) {
   transcript =
     picks.map(pick => if pick % 3 == 0 { "dot" } else { pool[pick % pool.size] }).join(" ")
-  found = candidates_of("a {transcript} at x dot com", Shape.email())
+  found = parse_with_fillers("a {transcript} at x dot com", Shape.email())
   expect found.all(candidate => not candidate.text.contains(".."))
 }
 
@@ -116,7 +113,7 @@ test "any fillers can be declared among words that they clash with" (
 
 test "any text can be given as a transcript or a pattern" (transcript: Text, pattern: Text) {
   shape = Shape.new(pattern) catch _ { Shape.email() }
-  expect candidates_of(transcript, shape).all(candidate => shape.fits(candidate.text))
+  expect parse_with_fillers(transcript, shape).all(candidate => shape.fits(candidate.text))
 }
 
 test "a sample with every kind of phrase" {

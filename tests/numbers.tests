@@ -1,5 +1,4 @@
-import ./helpers { codes, sources }
-import ./talk { after, behind, roles, start }
+import ./helpers { after, behind, codes, offers, roles, sources, start }
 
 test "the shape decides whether twenty three is 23 or 203" {
   expect codes("twenty three", `\d{2}`) == "23"
@@ -83,10 +82,6 @@ fn words_with_and(n: Int) -> List<Text> {
   said.words().map(word => copy word)
 }
 
-fn offers(n: Int, transcript: Str) -> Bool {
-  codes(transcript, "\\d\{{"{n}".size}}").words().has("{n}")
-}
-
 const slips: List<Text> = [
   "five, sorry",
   "fifteen, I mean",
@@ -120,27 +115,29 @@ test "a number is read as if a slip anywhere in it had never been said" (n: Saya
     for slip in slips {
       transcript = "{said[..at].join(" ")} {slip}, {said[at..].join(" ")}"
       pattern = if carries_on(said[at - 1], slip) { `\d+` } else { "{n}" }
-      expect (transcript, codes(transcript, pattern).words().has("{n}")) == (transcript, true)
+      expect (transcript, offers("{n}", transcript, pattern)) == (transcript, true)
     }
   }
 }
 
 test "any ending of a number may be mended to any other" {
   set_time_limit(120s)
-  (head, round) = each(("three hundred and", 300), ("two thousand", 2000))
+  (head, round, pattern) =
+    each(("three hundred and", 300, `\d{3}`), ("two thousand", 2000, `\d{4}`))
   for wrong in 1..100 {
     for right in 1..100 {
-      expect offers(round + right, "{head} {in_words(wrong)}, sorry, {in_words(right)}")
+      said = "{head} {in_words(wrong)}, sorry, {in_words(right)}"
+      expect offers("{round + right}", said, pattern)
     }
   }
 }
 
 test "a number may be joined across other corrections too" {
-  expect offers(2005, "two hundred, sorry, thousand and fifteen, sorry, five")
-  expect offers(105, "one hundred and fifteen, sorry, and five")
-  expect offers(1057, "one hundred and fifteen six, sorry, five seven")
-  expect offers(105, "the number one hundred and fifteen, sorry, five")
-  expect offers(2424, "double twenty three, sorry, four")
+  expect offers("2005", "two hundred, sorry, thousand and fifteen, sorry, five", `\d{4}`)
+  expect offers("105", "one hundred and fifteen, sorry, and five", `\d{3}`)
+  expect offers("1057", "one hundred and fifteen six, sorry, five seven", `\d{4}`)
+  expect offers("105", "the number one hundred and fifteen, sorry, five", `\d{3}`)
+  expect offers("2424", "double twenty three, sorry, four", `\d{4}`)
 }
 
 test "a number is joined across two long slips, and a slip may have an earlier one inside it" {

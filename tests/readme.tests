@@ -1,8 +1,7 @@
 // The tables in README.md.
 
 import spelled { Conversation, Fillers, Options, Shape }
-import ./helpers { addresses, codes, outcome }
-import ./talk { after, behind, open, start }
+import ./helpers { addresses, after, behind, codes, open, outcome, start }
 
 test codes {
   "bravo baker bee B as in boy B for Bob", `[A-Z]+` => "BBBBB"

@@ -1,8 +1,8 @@
 // Gives conversations every choice's words, and jumbles of words of every kind. `open_codes` checks
 // each candidate itself, and panics if one leaves a word out.
 
-import spelled { Candidate, Conversation, Fillers, Options, Shape }
-import ./talk { after, open, start }
+import spelled { Conversation, Fillers, Options, Shape }
+import ./helpers { after, candidates_in, open, start }
 import ../src/questions
 import ../src/differences { Difference }
 import ../src/replies
@@ -63,14 +63,6 @@ type Index = Int where 0 <= it < 29
 type Jumble = List<Index> where it.size <= 6
 type Jumbles = List<Jumble> where it.size <= 12
 
-fn listed(talk: Conversation) -> List<Candidate> {
-  match talk.open_codes() {
-    :one(only) => [only]
-    :several(all, _) => all
-    :too_many(_) => []
-  }
-}
-
 test "any jumble of words leaves sound codes" (
   jumbles: Jumbles,
   whole_words: Bool,
@@ -82,9 +74,9 @@ test "any jumble of words leaves sound codes" (
   for jumble in jumbles {
     said = jumble.map(index => pool[index])
     for from in 0..said.size {
-      before = listed(talk)
+      before = candidates_in(talk.open_codes()) else []
       talk = talk.reply(said[from..].join(" ")) catch _ { continue }
-      for candidate in listed(talk) {
+      for candidate in candidates_in(talk.open_codes()) else [] {
         expect shape.fits(candidate.text)
         expect before.is_empty() or before.any(earlier => are_near(earlier.text, candidate.text))
       }
@@ -126,7 +118,8 @@ test "an unknown word anywhere in a reply is refused, and a declared one is skip
 test "any text can be given as a reply" (reply: Text) {
   talk = Conversation.new("mary king at gmail dot com", Shape.email())
   next = talk.reply(reply) catch _ { return }
-  expect listed(next).all(candidate => Shape.email().fits(candidate.text))
+  found = candidates_in(next.open_codes()) else []
+  expect found.all(candidate => Shape.email().fits(candidate.text))
 }
 
 test "a sample with every kind of reply" {

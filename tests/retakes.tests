@@ -1,14 +1,9 @@
 // A stretch that's said again, with its fixed marks only one of the times.
 
 import spelled { Shape }
-import ./helpers { all_codes, codes }
-import ./talk { after, start }
+import ./helpers { after, all_codes, codes, offers, start }
 
 const postcode = `[A-Z]{1,2}\d[A-Z0-9]? \d[A-Z]{2}`
-
-fn offers(code: Str, transcript: Str, pattern: Str) -> Bool {
-  all_codes(transcript, Shape.new(pattern)).has(code)
-}
 
 test "a code may be said again with a fixed mark only one of the times" {
   expect offers("M1 2AE", "M one space one A E, sorry, M one two A E", postcode)

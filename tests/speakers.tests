@@ -1,8 +1,8 @@
 // A simulated speaker dictates a code in a mix of styles, with hesitations and slips. Whatever else
 // the words may mean, the code that the speaker meant has to be offered.
 
-import spelled { Fillers, Options, Shape }
-import ./helpers { all_codes }
+import spelled { Fillers, Options, Shape, hesitations }
+import ./helpers { all_codes, offers }
 
 table Item    | code: Str | words: Str {
   clue        | "b"       | "B as in boy"
@@ -49,18 +49,8 @@ test "the code that was meant is among the candidates" (turns: Turns, whole_word
   }
 
   shape = Shape.new(".\{{code.size}}", whole_words)
-  options = Options { fillers: Fillers.new(spelled.hesitations), max_candidates: 1_000_000 }
-  match spelled.parse(transcript, shape, options) {
-    :one(only) => expect only.text == code
-    :several(candidates, _) => expect candidates.any(candidate => candidate.text == code)
-    :too_many(_) => panic("five turns don't have a million readings")
-  }
-}
-
-// Whether the code is among those that the transcript gives under a shape that allows anything.
-fn is_offered(code: Str, transcript: Str, whole_words: Bool) -> Bool {
-  options = Options { fillers: Fillers.new(spelled.hesitations) }
-  all_codes(transcript, Shape.new(".*", whole_words), options).has(code)
+  options = Options { fillers: Fillers.new(hesitations), max_candidates: 1_000_000 }
+  expect all_codes(transcript, shape, options).has(code)
 }
 
 // What a speaker has said of a phrase on stopping after each of its words.
@@ -75,7 +65,7 @@ test "the speaker may break off a phrase after any word, and say another" {
   whole_words = each(false, true)
   for right in Item.all {
     transcript = "nine, {slip}, {apology.words}, {right.words}"
-    expect is_offered("9{right.code}", transcript, whole_words)
+    expect offers("9{right.code}", transcript, `.*`, whole_words, hesitations)
   }
 }
 
@@ -89,11 +79,11 @@ test "any correction may interrupt the clue of any letter" {
   slip = each("{letter} as in", "{letter} for")
   for whole_words in [false, true] {
     for correction in corrections {
-      expect is_offered("9z", "nine, {slip}, {correction}, zulu", whole_words)
+      expect offers("9z", "nine, {slip}, {correction}, zulu", `.*`, whole_words, hesitations)
     }
 
     for restart in ["start again", "let me start over"] {
-      expect is_offered("z", "nine, {slip}, {restart}, zulu", whole_words)
+      expect offers("z", "nine, {slip}, {restart}, zulu", `.*`, whole_words, hesitations)
     }
   }
 }
@@ -105,7 +95,7 @@ test "the speaker may mend a slip and repeat what came after it" {
     for middle in Item.all {
       after = words_of([middle, last])
       transcript = "nine, one, {after}{apology.words}, eight, {after}"
-      expect is_offered("98{code_of([middle, last])}", transcript, whole_words)
+      expect offers("98{code_of([middle, last])}", transcript, `.*`, whole_words, hesitations)
     }
   }
 }
@@ -117,8 +107,8 @@ test "the speaker needn't say a modifier again after a slip" {
   slip = each(phrases.flat_map(phrase => beginnings(phrase)))
   apology = each(Apology.all)
   for whole_words in [false, true] {
-    expect is_offered("9ff", "nine, double {slip}, {apology.words}, F", whole_words)
-    expect is_offered("9F", "nine, capital {slip}, {apology.words}, F", whole_words)
+    expect offers("9ff", "nine, double {slip}, {apology.words}, F", `.*`, whole_words, hesitations)
+    expect offers("9F", "nine, capital {slip}, {apology.words}, F", `.*`, whole_words, hesitations)
   }
 }
 
@@ -151,7 +141,7 @@ test "the code that was meant is offered after longer slips, under open shapes t
     code.add(code_of(meant))
   }
 
-  options = Options { fillers: Fillers.new(spelled.hesitations), max_candidates: 200 }
+  options = Options { fillers: Fillers.new(hesitations), max_candidates: 200 }
   for pattern in [".*", ".\{{code.size}}", ".\{{code.size / 2},}", ".\{0,{code.size + 1}}"] {
     match spelled.parse(transcript, Shape.new(pattern, whole_words), options) {
       :one(only) => expect only.text == code
@@ -182,7 +172,7 @@ test "the speaker may replace any phrases with as many others, or more" (
   slip = pairs.map(pair => pair.0)
   meant = pairs.map(pair => pair.1) + after
   transcript = "nine, {words_of(kept + slip)}{apology.words}, {words_of(meant)}"
-  options = Options { fillers: Fillers.new(spelled.hesitations), max_candidates: 1_000_000 }
+  options = Options { fillers: Fillers.new(hesitations), max_candidates: 1_000_000 }
   offered = all_codes(transcript, Shape.new(".*", whole_words), options)
   expect offered.has("9{code_of(kept + meant)}")
 }
