@@ -2,7 +2,7 @@
 // around the place, it's never about another position.
 
 import spelled { Conversation }
-import ./helpers { after, open, start }
+import ../helpers { after, open, start }
 
 // Each has a question that "zero" or "the letter" would answer.
 fn talks() -> List<Conversation> {

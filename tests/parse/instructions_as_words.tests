@@ -1,7 +1,7 @@
 // When a word that tells the package what to do may be a whole word instead.
 
 import spelled { Fillers, Options, Shape }
-import ./helpers { all_codes }
+import ../helpers { all_codes }
 
 fn heard(transcript: Str, whole_words: Bool = true) -> List<Text> {
   all_codes(transcript, Shape.new(`.*`, whole_words), Options { fillers: Fillers.new(["um"]) })

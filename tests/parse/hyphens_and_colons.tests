@@ -2,7 +2,7 @@
 // put marks between their digits.
 
 import spelled { Shape }
-import ./helpers { all_codes, codes }
+import ../helpers { all_codes, codes }
 
 // Every text that has one of the choices in each of some gaps, which come before, between and after
 // the digits.

@@ -1,5 +1,5 @@
 import spelled { Shape }
-import ./helpers { codes, sources }
+import ../helpers { codes, sources }
 
 test "characters can be repeated" {
   expect codes("double seven triple bravo treble dash", `.+`) == "77bbb---"

@@ -1,7 +1,7 @@
 // A stretch that's said again, with its fixed marks only one of the times.
 
 import spelled { Shape }
-import ./helpers { after, all_codes, codes, offers, start }
+import ../helpers { after, all_codes, codes, offers, start }
 
 const postcode = `[A-Z]{1,2}\d[A-Z0-9]? \d[A-Z]{2}`
 

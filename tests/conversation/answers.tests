@@ -1,5 +1,5 @@
 import spelled { Conversation, Shape, Word }
-import ./helpers { after, open, roles, start }
+import ../helpers { after, open, roles, start }
 
 test "an answer keeps the codes that agree with it" {
   talk = start("K, oh, twenty three", `[A-Z0-9]{4,5}`)

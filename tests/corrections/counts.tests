@@ -2,7 +2,7 @@
 // count of phrases decides.
 
 import spelled { Fillers, Options, Shape }
-import ./helpers { all_codes }
+import ../helpers { all_codes }
 
 type Token = character | mark | sorry
 

@@ -1,5 +1,5 @@
 import spelled { Shape }
-import ./helpers { addresses, outcome }
+import ../helpers { addresses, outcome }
 
 test addresses {
   "John dot Smith at Gmail dot com."            => "john.smith@gmail.com"

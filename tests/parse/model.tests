@@ -2,7 +2,7 @@
 // from README.md and NOTES.md, for a few words, and uses nothing of the package's.
 
 import spelled { Candidate, Difference, Fillers, Options }
-import ./forms { Form, Part, any_number_of }
+import ../forms { Form, Part, any_number_of }
 
 table Said | words: Str    | readings: Str | names_letter: Bool {
   boy      | "B as in boy" | "b"           | true

@@ -3,7 +3,7 @@
 // model.tests checks, and uses nothing else of the package's but `fits`.
 
 import spelled { Conversation, Difference, Options, Shape }
-import ./helpers { all_codes }
+import ../helpers { all_codes }
 
 // A way to say one character. Each reading has the characters that it matches, with $ for the end.
 table One    | words: Str          | readings: Str | is_character: Bool {

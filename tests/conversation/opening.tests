@@ -1,7 +1,7 @@
 // How a conversation starts.
 
 import spelled { Conversation, Options, Shape }
-import ./helpers { open, start }
+import ../helpers { open, start }
 
 test "a conversation opens every code that the transcript can mean" {
   expect open(start("K, oh, twenty three", `[A-Z0-9]{4,5}`)) == "K0203 K023 KO203 KO23"

@@ -2,7 +2,7 @@
 // one leaves a word out.
 
 import spelled { Candidate, Fillers, Options, Shape }
-import ./helpers { candidates_in }
+import ../helpers { candidates_in }
 
 const pool: List<Text> = """
   a B oh O you see bravo mike john x-ray 7 three for twenty twenty-three twelve hundred thousand and

@@ -1,5 +1,5 @@
 import spelled { Choice, Question }
-import ./helpers { start }
+import ../helpers { start }
 
 test "the question is about the first position where the codes differ" {
   expect start("K, oh, twenty three", `[A-Z0-9]{4,5}`).question() == Question {

@@ -1,7 +1,7 @@
 // Fixed marks that go unsaid in a conversation.
 
 import spelled { Conversation, Difference, Options, Shape }
-import ./helpers { after, behind, open, roles, start }
+import ../helpers { after, behind, open, roles, start }
 
 test "a question may be about a mark that was filled in" {
   talk = start("one two three", `\d{1,2}/\d{1,2}`)

@@ -1,5 +1,5 @@
 import spelled { Fillers, Options, Shape }
-import ./helpers { addresses, after, codes, offers, outcome, start }
+import ../helpers { addresses, after, codes, offers, outcome, start }
 
 test "a correction takes back the last thing said" {
   expect codes("one two three, sorry, seven", `\d+`) == "127"

@@ -1,4 +1,4 @@
-import ./helpers { after, behind, codes, offers, roles, sources, start }
+import ../helpers { after, behind, codes, offers, roles, sources, start }
 
 test "the shape decides whether twenty three is 23 or 203" {
   expect codes("twenty three", `\d{2}`) == "23"

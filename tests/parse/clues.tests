@@ -1,5 +1,5 @@
 import spelled { Fillers, Options, Shape }
-import ./helpers { codes, outcome, sources }
+import ../helpers { codes, outcome, sources }
 
 test "the example in the spec" {
   said = "B as in boy, double seven, oh, dash, twenty three"

@@ -1,7 +1,7 @@
 // Fixed marks that go unsaid.
 
 import spelled { Difference, Fillers, Options, Shape }
-import ./helpers { addresses, all_codes, codes, outcome, sources }
+import ../helpers { addresses, all_codes, codes, outcome, sources }
 
 test "a fixed mark may be said or left out, and has words only if it's said" {
   pattern = `[A-Z]\d{3}-\d{2}`

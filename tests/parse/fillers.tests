@@ -1,5 +1,5 @@
 import spelled { BadFiller, Fillers, Options, Shape }
-import ./helpers { all_codes, codes, outcome }
+import ../helpers { all_codes, codes, outcome }
 
 fn chatty() -> Options {
   more: List<Text> = ["okay", "like", "oh", "you know", "I see", "uh-huh", "it's", "-"]

@@ -1,5 +1,5 @@
 import spelled { Fillers, Options, Shape }
-import ./helpers { addresses, all_codes, codes, outcome, sources }
+import ../helpers { addresses, all_codes, codes, outcome, sources }
 
 test "characters that a transcriber ran together are read as written" {
   expect codes("AB 12345.", `[A-Z]{2}\d{5}`) == "AB12345"

@@ -1,7 +1,7 @@
 // Corrections by place.
 
 import spelled { Conversation, Options, Shape }
-import ./helpers { after, behind, open, roles, start }
+import ../helpers { after, behind, open, roles, start }
 
 fn corrected(reply: Str) -> Text {
   after(start("K L four five six seven eight", `[A-Z]{2}\d{5}`, ["um"]), reply)

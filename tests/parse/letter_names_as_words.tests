@@ -1,7 +1,7 @@
 // Which names of letters may be whole words, in a row of three or more.
 
 import spelled { Shape }
-import ./helpers { all_codes }
+import ../helpers { all_codes }
 
 // `word` is the whole word, for those of a spelling alphabet.
 table Name  | said: Str     | letter: Str | word: Str? | is_nato: Bool {

@@ -1,5 +1,5 @@
 import spelled { Conversation, Options, Shape }
-import ./helpers { after, open, roles, start }
+import ../helpers { after, open, roles, start }
 
 test "a repeat keeps the open codes that it can mean too" {
   talk = start("B as in Paul, oh, four", `[A-Z0-9]{3}`)

@@ -2,7 +2,7 @@
 // the words may mean, the code that the speaker meant has to be offered.
 
 import spelled { Fillers, Options, Shape, hesitations }
-import ./helpers { all_codes, offers }
+import ../helpers { all_codes, offers }
 
 table Item    | code: Str | words: Str {
   clue        | "b"       | "B as in boy"

@@ -1,5 +1,5 @@
 import spelled { NoFit, Word }
-import ./helpers { codes, sources }
+import ../helpers { codes, sources }
 
 test codes {
   "Bravo, Kilo, one two three four five.", `[A-Z]{2}\d{5}` => "BK12345"

@@ -2,11 +2,11 @@
 // each candidate itself, and panics if one leaves a word out.
 
 import spelled { Conversation, Fillers, Options, Shape }
-import ./helpers { after, candidates_in, open, start }
-import ../src/questions
-import ../src/differences { Difference }
-import ../src/replies
-import ../src/words
+import ../helpers { after, candidates_in, open, start }
+import ../../src/questions
+import ../../src/differences { Difference }
+import ../../src/replies
+import ../../src/words
 
 // Whatever a caller might declare that comes near the words of a reply.
 const awkward: List<Text> = [
