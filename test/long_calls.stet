@@ -1,5 +1,6 @@
-// Runs each kind of reply on a code of thousands of characters, where work that's quadratic in the
-// wrong place would take minutes or gigabytes.
+// Runs transcripts and replies of thousands of words: each kind of reply, unsaid marks, mended
+// numbers, retakes and written words. Work that's quadratic in the wrong place would take minutes
+// or gigabytes here.
 
 import spelled { Conversation, Shape }
 

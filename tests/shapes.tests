@@ -1,3 +1,5 @@
+// Patterns, and the codes that fit them.
+
 import spelled { PatternError, PatternMistake, Shape }
 
 fn fits(pattern: Str, code: Str) -> Bool { Shape.new(pattern).fits(code) }

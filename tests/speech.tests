@@ -1,3 +1,5 @@
+// What `speak` says, and that it reads back as the same code.
+
 import random
 import spelled { Fillers, Options, Shape, WrongShape }
 import ./forms { Form, Part }

@@ -1,3 +1,5 @@
+// Replies that answer a question.
+
 import spelled { Conversation, Shape, Word }
 import ../helpers { after, open, roles, start }
 

@@ -1,6 +1,6 @@
 // Compares whole conversations with a slow model that keeps a plain list of the open codes. The
 // model is written from README.md and NOTES.md. It leaves whole transcripts to `parse`, which
-// model.tests checks, and uses nothing else of the package's but `fits`.
+// parse/model.tests checks, and uses nothing else of the package's but `fits`.
 
 import spelled { Conversation, Difference, Options, Shape }
 import ../helpers { all_codes }

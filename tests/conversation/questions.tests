@@ -1,3 +1,5 @@
+// What a conversation asks.
+
 import spelled { Choice, Question }
 import ../helpers { start }
 

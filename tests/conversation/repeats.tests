@@ -1,3 +1,5 @@
+// Replies that say the whole code again.
+
 import spelled { Conversation, Options, Shape }
 import ../helpers { after, open, roles, start }
 

@@ -1,3 +1,5 @@
+// Examples of each amount that a correction such as "sorry" may take back.
+
 import spelled { Fillers, Options, Shape }
 import ../helpers { addresses, after, codes, offers, outcome, start }
 

@@ -1,3 +1,5 @@
+// Email addresses, and other shapes that take whole words.
+
 import spelled { Shape }
 import ../helpers { addresses, outcome }
 

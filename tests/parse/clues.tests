@@ -1,3 +1,5 @@
+// A letter with a clue, as in "B as in boy" or "B for Bob".
+
 import spelled { Fillers, Options, Shape }
 import ../helpers { codes, outcome, sources }
 

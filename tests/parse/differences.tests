@@ -1,3 +1,5 @@
+// The positions where several candidates differ, and the limit on how many are listed.
+
 import spelled { Difference, Options, Shape }
 
 test "the positions where candidates differ are reported" {

@@ -1,3 +1,5 @@
+// Declared fillers, such as "um".
+
 import spelled { BadFiller, Fillers, Options, Shape }
 import ../helpers { all_codes, codes, outcome }
 

@@ -1,8 +1,26 @@
-// Compares written words that have hyphens and colons with a slow model, which tries every way to
-// put marks between their digits.
+// The hyphens and colons of a written word, which may be dropped but are never moved. A slow model
+// tries every way to put marks between a word's digits.
 
 import spelled { Shape }
-import ../helpers { all_codes, codes }
+import ../helpers { all_codes, codes, sources }
+
+test "a hyphen in a written word may still be the transcriber's" {
+  expect codes("1234-5678", `\d{4} \d{4}`) == "1234 5678"
+  expect codes("1-2-3-4", `\d{2}-\d{2}`) == "12-34"
+  expect all_codes("555-123-4567", Shape.new(`\(\d{3}\) \d{3}-\d{4}`)) == ["(555) 123-4567"]
+  expect codes("555-1234567", `\d{3}-\d{3}-\d{4}`) == "555-123-4567"
+  expect codes("A-B-C 123", `[A-Z]{3}-\d{3}`) == "ABC-123"
+  expect sources("1-2", `\d-\d`) == ["1-2", "1-2", "1-2"]
+}
+
+test "a written hyphen or colon isn't moved" {
+  expect codes("12-3", `\d{1,2}-\d{2}`) == "(too short)"
+  expect codes("12:3", `\d{1,2}:\d{2}`) == "(too short)"
+  expect codes("1-23", `\d{1,2}-\d{1,2}`) == "1-23"
+  expect codes("1-12-2020", `\d{1,2}-\d{1,2}-\d{4}`) == "1-12-2020"
+  expect codes("AB-123", `[A-Z0-9]+-[A-Z0-9]+`) == "AB-123"
+  expect codes("1:23", `\d{1,2}:\d{1,2}`) == "1:23"
+}
 
 // Every text that has one of the choices in each of some gaps, which come before, between and after
 // the digits.

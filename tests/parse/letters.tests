@@ -1,3 +1,5 @@
+// Characters that are said by name, and what a failure reports.
+
 import spelled { NoFit, Word }
 import ../helpers { codes, sources }
 

@@ -1,3 +1,5 @@
+// Words such as "double", "capital" and "the letter".
+
 import spelled { Shape }
 import ../helpers { codes, sources }
 

@@ -1,3 +1,5 @@
+// Numbers of several words, including those with a slip inside them.
+
 import ../helpers { after, behind, codes, offers, roles, sources, start }
 
 test "the shape decides whether twenty three is 23 or 203" {
@@ -40,7 +42,7 @@ test "what a correction leaves of a number may join what follows" {
   expect codes("one hundred and fifteen, sorry, five", `\d{3}`) == "105 115"
   expect codes("two hundred and forty, sorry, four", `\d{3}`) == "204 244"
   expect codes("two thousand and nineteen, sorry, nine", `\d{4}`) == "2009 2019"
-  expect codes("two thousand five hundred, sorry, fifty", `\d{4}`).words().has("2050")
+  expect offers("2050", "two thousand five hundred, sorry, fifty", `\d{4}`)
   expect after(start("105", `\d{3}`), "one hundred and fifteen, sorry, five") == "105"
 }
 

@@ -76,24 +76,6 @@ test "nothing is filled in under the email shape" {
   expect addresses(each("john at gmail com", "john gmail dot com")) == "(too short)"
 }
 
-test "a hyphen in a written word may still be the transcriber's" {
-  expect codes("1234-5678", `\d{4} \d{4}`) == "1234 5678"
-  expect codes("1-2-3-4", `\d{2}-\d{2}`) == "12-34"
-  expect all_codes("555-123-4567", Shape.new(`\(\d{3}\) \d{3}-\d{4}`)) == ["(555) 123-4567"]
-  expect codes("555-1234567", `\d{3}-\d{3}-\d{4}`) == "555-123-4567"
-  expect codes("A-B-C 123", `[A-Z]{3}-\d{3}`) == "ABC-123"
-  expect sources("1-2", `\d-\d`) == ["1-2", "1-2", "1-2"]
-}
-
-test "a written hyphen or colon isn't moved" {
-  expect codes("12-3", `\d{1,2}-\d{2}`) == "(too short)"
-  expect codes("12:3", `\d{1,2}:\d{2}`) == "(too short)"
-  expect codes("1-23", `\d{1,2}-\d{1,2}`) == "1-23"
-  expect codes("1-12-2020", `\d{1,2}-\d{1,2}-\d{4}`) == "1-12-2020"
-  expect codes("AB-123", `[A-Z0-9]+-[A-Z0-9]+`) == "AB-123"
-  expect codes("1:23", `\d{1,2}:\d{1,2}`) == "1:23"
-}
-
 test "a mark keeps its word even if that's a declared filler" {
   options = Options { fillers: Fillers.new(["hyphen"]) }
   expect spelled.parse("one hyphen two", Shape.new(`\d-\d`), options) is :one(only)

@@ -1,3 +1,5 @@
+// Words that a transcriber wrote as characters, such as "AB-123", and the punctuation around them.
+
 import spelled { Fillers, Options, Shape }
 import ../helpers { addresses, all_codes, codes, outcome, sources }
 
