@@ -53,7 +53,7 @@ const pool: List<Text> = [
   "all caps", "banana",
 ]
 
-type Index = Int where 0 <= it < 14
+type Index = Int where 0 <= it < pool.size
 type Indexes = List<Index> where it.size <= 5
 
 test "the characters are those that `parse` gives under a shape of one" (indexes: Indexes) {

@@ -59,7 +59,7 @@ const pool: List<Text> = [
   "banana",
 ]
 
-type Index = Int where 0 <= it < 29
+type Index = Int where 0 <= it < pool.size
 type Jumble = List<Index> where it.size <= 6
 type Jumbles = List<Jumble> where it.size <= 12
 
