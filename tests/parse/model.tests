@@ -40,9 +40,10 @@ data Model {
   settings: Settings,
   is_all_caps: Bool,
   is_said_as_speak_would: Bool,
+  has_fixed_dash: Bool,
 }
 
-fn Model.new(utterance: [Said], settings: Settings) -> Model {
+fn Model.new(utterance: [Said], shapes: [List<Part>], settings: Settings) -> Model {
   var items = List<Item>(), next_word: Size = 0
   for said in utterance {
     words = List.filled_by(said.words.words().count(), index => Size(next_word + index))
@@ -57,7 +58,8 @@ fn Model.new(utterance: [Said], settings: Settings) -> Model {
   remark = [0, items.size - 1].first_where(at => items.get(at)?.said == :all_caps)
   if remark is some(at) { _ = items.remove(at) }
   is_said_as_speak_would = utterance.all(said => said is :three | :dash)
-  Model { items, settings, is_all_caps: remark is not none, is_said_as_speak_would }
+  has_fixed_dash = shapes.any(form => form.any(part => part.set == :dash and part.extra == 0))
+  Model { items, settings, is_all_caps: remark is not none, is_said_as_speak_would, has_fixed_dash }
 }
 
 fn is_correction(said: Said?) -> Bool { said is some(:sorry | :restart) }
@@ -244,6 +246,8 @@ fn Model.may_take_back(self, from: Size, resume: Size, reach: Reach) -> Bool {
       :said_again => is_last_thing
         or @is_counted(from, stop, resume, reach)
         or @is_said_again(from, stop, resume)
+        or @is_said_again_but_for_dashes(from, stop, resume)
+        or @has_near_copy(stop, resume)
       :any_amount => true
     }
   }
@@ -302,6 +306,104 @@ fn Model.is_said_again(self, from: Size, stop: Size, resume: Size) -> Bool {
   starts_alike or @said(stop - 1) == @said(resume + (stop - 1 - from))
 }
 
+// Whether from..stop is said again, with a fixed dash just one of the times.
+fn Model.is_said_again_but_for_dashes(self, from: Size, stop: Size, resume: Size) -> Bool {
+  if not @has_fixed_dash or @said(from) == :dash { return false }
+  first = @items[from..stop].map(item => item.said)
+  rest = @items[resume..].map(item => item.said)
+  if @said(from - 1) == :dash and not first.has(:dash) and rest[0] != :dash {
+    // The characters are counted as generously as they can be.
+    needed = first.count(said => not said.readings.is_empty()) - first.count(said => said == :sorry)
+    before_dash = List.filled_by(rest.find(:dash) else rest.size, at => {
+      @phrases(resume + at).map(phrase => phrase.piece.text.size).max() else 0
+    })
+
+    if needed <= before_dash.sum() { return true }
+  }
+
+  // The second saying has as many other words, and a dash after them if the first has one.
+  words = without_dashes(first)
+  var size: Size = 0
+  while size < rest.size and without_dashes(rest[..size]).size < words.size { size += 1 }
+  if first.last() == :dash and rest.get(size) == :dash { size += 1 }
+  second = rest[..size]
+
+  surplus = first.count(said => said == :dash) - second.count(said => said == :dash)
+  (surplus > 0 and first.last() == :dash)
+    or (surplus < 0 and second[0] == :dash)
+    or (surplus != 0 and words.last() == without_dashes(second).get(words.size - 1))
+}
+
+fn without_dashes(all: [Said]) -> List<Said> { all.filter(said => said != :dash) }
+
+// Whether nearly the same characters are on both sides of a correction, with a fixed dash inside
+// them just one of the times. Any amount may then be tried.
+fn Model.has_near_copy(self, stop: Size, resume: Size) -> Bool {
+  if not @has_fixed_dash or not @items.any(item => item.said == :dash) { return false }
+  start = (@items[..stop].find_last_where(item => is_correction(item.said)) else -1) + 1
+  size = @items[resume..].find_where(item => is_correction(item.said)) else (@items.size - resume)
+  @spellings(start, stop).any(before => {
+    @spellings(resume, resume + size).any(after => is_near_copy(before.join(""), after))
+  })
+}
+
+// Every way to spell the items in from..to, as the characters of each phrase. An "oh" is like a
+// zero.
+fn Model.spellings(self, from: Size, to: Size) -> List<List<Text>> {
+  if from >= to { return [[]] }
+  phrases = @phrases(from)
+  if phrases.is_empty() { return @spellings(from + 1, to) }
+  phrases.flat_map(phrase => {
+    text = phrase.piece.text.lower_ascii().replace("o", "0")
+    @spellings(phrase.end, to).map(rest => [text] + rest)
+  })
+}
+
+// Compares each ending of `before` with each beginning of the phrases after it.
+fn is_near_copy(before: Str, phrases: [Text]) -> Bool {
+  after = phrases.join("")
+  var has_dashes_once = false
+  for from in 0..before.size {
+    for to in 1..=after.size {
+      (first, second) = (before[from..].trim_chars("-"), after[..to].trim_chars("-"))
+      (bare_first, bare_second) = (bare(first), bare(second))
+      if min(bare_first.size, bare_second.size) < 2 { continue }
+
+      ends_phrase = any count in 1..phrases.size + 1 {
+        bare(phrases[..count].join("")) == bare_second
+      }
+
+      if bare_first.size != bare_second.size and first[0] == second[0] and not ends_phrase {
+        continue
+      }
+
+      if first.count("-") != second.count("-") {
+        is_all = bare_second == bare(after) and bare_first.size == bare_second.size
+        has_dashes_once = has_dashes_once
+          or are_one_apart(bare_first, bare_second)
+          or (is_all and 3 * agreeing(bare_first, bare_second) >= bare_first.size)
+      } else if first.has('-') and are_one_apart(first, second) {
+        return false
+      }
+    }
+  }
+
+  has_dashes_once
+}
+
+fn bare(text: Str) -> Text { text.replace("-", "") }
+
+// Whether one character at most was changed, added or left out.
+fn are_one_apart(a: Str, b: Str) -> Bool {
+  if a.size < b.size { return are_one_apart(b, a) }
+  if a.size == b.size { return agreeing(a, b) >= a.size - 1 }
+  any at in 0..a.size { "{a[..at]}{a[at + 1..]}" == b }
+}
+
+fn agreeing(a: Str, b: Str) -> Int {
+  List.filled_by(a.size, at => a[at] == b[at]).count(is_same => is_same)
+}
+
 // The most characters that are said one at a time from a position on, before any mark.
 fn Model.most_characters(self, at: Size) -> Int {
   unmarked(@unbroken_phrases(at))
@@ -327,6 +429,7 @@ fn Model.shortened_phrases(self, at: Size, reach: Reach) -> List<Phrase> {
       usual = if next_size < size and not phrase.is_whole_word { next_size } else { 0 }
       most = match reach {
         :last_thing => usual
+        :said_again if @has_near_copy(phrase.end, resume) => size - 1
         :counted | :said_again => max(usual, min(@most_characters(resume), size - 1))
         :any_amount => size - 1
       }
@@ -395,7 +498,7 @@ fn differences_of(codes: [Text]) -> List<Difference> {
 // Without a "sorry", every reach gives the same meanings, so `parse` has to give exactly those.
 fn compare(said: [Said], shapes: [List<Part>], settings: Settings) {
   shape = forms.shape_of(shapes, settings.whole_words)
-  model = Model.new(said, settings)
+  model = Model.new(said, shapes, settings)
   for reading in model.readings(0, :counted) {
     for code in [model.text(reading), model.text(reading).upper_ascii()] {
       expect shape.fits(code) == shapes.any(form => forms.matches(form, code.bytes))
@@ -404,13 +507,7 @@ fn compare(said: [Said], shapes: [List<Part>], settings: Settings) {
 
   required = model.meanings(shapes, :counted)
   may_fall_back = model.meanings(shapes, :last_thing).is_empty()
-
-  // Any amount may be tried if a stretch is said again with a fixed mark just once, which
-  // retakes.tests checks.
-  says_fixed_mark =
-    said.has(:dash) and shapes.any(form => form.any(part => part.set == :dash and part.extra == 0))
-  widest: Reach = if may_fall_back or says_fixed_mark { :any_amount } else { :said_again }
-  allowed = model.meanings(shapes, widest)
+  allowed = model.meanings(shapes, if may_fall_back { :any_amount } else { :said_again })
 
   transcript = said.map(word => word.words).join(", ")
   fillers = Fillers.new(if settings.oh_is_filler { ["um", "oh"] } else { ["um"] })
@@ -498,6 +595,20 @@ test "parse agrees with the model on fixed marks" {
 
   for said in utterances_of([:oh, :three, :twenty, :double, :dash, :sorry], 4) {
     compare(said, shapes, Settings {})
+  }
+}
+
+// Four words are too few for most retakes.
+test "parse agrees with the model on longer corrections with a fixed mark" {
+  set_time_limit(120s)
+  digits = any_number_of(:digits)
+  form: List<Part> = [digits, Part { set: :dash, least: 1, extra: 0 }, digits]
+  words: List<Said> = [:oh, :three, :twenty, :dash]
+  first = each(words)
+  for before in utterances_of(words, 3) {
+    for after in utterances_of(words, 3) {
+      compare([first] + before + [:sorry] + after, [form], Settings {})
+    }
   }
 }
 
