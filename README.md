@@ -1,11 +1,22 @@
 # spelled
 
-A Stet package that turns a code spelled out aloud, such as "B as in boy, double seven, oh, dash,
-twenty three", into its characters. You give it the shape that you expect, which settles whether "oh"
-is a letter and whether "twenty three" is 23 or 203. If the words still fit several codes, you get
-them all, with the positions where they differ, and can settle which one in a conversation.
+People spell out booking codes, serial numbers and email addresses on the phone, and a speech transcriber
+writes down ordinary words, such as "B as in boy, double seven, oh, dash, twenty three". This Stet package
+turns those words back into the code.
 
-Add it to your project with `stet add PATH/TO/THIS/FOLDER voice/spelled`, and then:
+You tell it the shape that you expect, such as a letter, three digits, a dash and two more digits. That
+settles whether "oh" is a letter and whether "twenty three" is 23 or 203. If the words still fit several
+codes, you get them all, and the package can ask the speaker which one they meant.
+
+To add it to your project, run `stet add PATH/TO/THIS/FOLDER voice/spelled`.
+
+The next three sections are all that you need to start. After them come the [calls](#calls),
+[what it understands](#what-it-understands), its [known limits](#known-limits) and
+[the proofs and tests in detail](#the-proofs-and-tests-in-detail).
+
+## Parse a code
+Make a shape from a pattern, and pass it to `parse` with the transcript. No word is skipped unless you
+declare it as a filler, as this program does for "it's" and for hesitations such as "um".
 
 ```stet
 import voice/spelled { Fillers, Options, Shape }
@@ -17,9 +28,9 @@ fn main() {
 
   match spelled.parse(said, shape, options) {
     :one(code) => {
-      Console.print(code.text)                        // B770-23
-      Console.print(code.words_behind(1))             // double seven
-      Console.print(spelled.speak(code.text, shape))  // B as in bravo, seven, seven, zero, dash, …
+      Console.print(code.text)
+      Console.print(code.words_behind(1))
+      Console.print(spelled.speak(code.text, shape))
     }
     :several(_, differences) | :too_many(differences) => {
       for each in differences { Console.print("position {each.position}: {each.choices}") }
@@ -28,17 +39,32 @@ fn main() {
 }
 ```
 
-## A whole call
-A conversation asks the speaker about the codes that are still open, and uses whatever they reply.
+It prints the code, the words behind its second character, and words for reading it back:
+
+```text
+B770-23
+double seven
+B as in bravo, seven, seven, zero, dash, two, three
+```
+
+If several codes fit, `parse` returns them with the positions where they differ. If none fits, it fails, and
+either names the word that it couldn't get past or says that the code was too short.
+
+## Hold a call
+A conversation starts with all the codes that the words can mean, which are its *open* codes. It gives you a
+question to ask about them. The speaker may answer it, say the code again or correct a character, and you
+pass on whatever they say.
 
 ```stet
 import voice/spelled { Conversation, Shape }
 
 fn main() {
+  // This may be K0203, K023, KO203 or KO23.
   var talk = Conversation.new("K, oh, twenty three", Shape.new(`[A-Z0-9]{4,5}`))
 
   for reply in ["the letter", "three", "no, the first letter is A as in apple"] {
-    if talk.question() is some(question) { Console.print(question.sentence) }
+    if talk.question() is some(question) { Console.print("Agent:  {question.sentence}") }
+    Console.print("Caller: {reply}")
     talk = talk.reply(reply) catch e {
       Console.print("{e}")  // The conversation is as it was, so you can ask again.
       continue
@@ -46,21 +72,53 @@ fn main() {
   }
 
   if talk.open_codes() is :one(code) {
-    Console.print(code.text)                  // AO23
-    Console.print(code.words_behind(0))       // A as in apple
-    Console.print("{code.turn_behind(0)}")    // 3
+    Console.print("The code is {code.text}.")
+    Console.print("The A is from \"{code.words_behind(0)}\", in turn {code.turn_behind(0)}.")
   }
 }
 ```
 
-| Turn | The question | The speaker | Open codes |
-|-|-|-|-|
-| 0 | | K, oh, twenty three | K0203, K023, KO203, KO23 |
-| 1 | After K as in kilo, is it zero, or O as in oscar? | the letter | KO203, KO23 |
-| 2 | After K as in kilo, O as in oscar, two, is it zero, or three? | three | KO23 |
-| 3 | None, so you might read the code back. | no, the first letter is A as in apple | AO23 |
+It prints:
 
-demo/main.stet is a longer example of both, which also handles failures.
+```text
+Agent:  After K as in kilo, is it zero, or O as in oscar?
+Caller: the letter
+Agent:  After K as in kilo, O as in oscar, two, is it zero, or three?
+Caller: three
+Caller: no, the first letter is A as in apple
+The code is AO23.
+The A is from "A as in apple", in turn 3.
+```
+
+After "three", only KO23 is open, so there's no third question. A real agent would read the code back at that
+point. demo/main.stet is a longer example, which does that and handles each kind of failure.
+
+## What is proved and what is only tested
+The package first works out what the words could stand for, and then fits that to your shape. The first step
+is only tested, and the second is proved.
+
+**These things are proved,** for every call that returns:
+- Every code that you're offered has your shape.
+- You get every code of that shape that the package's reading of the words allows, each once, or are told that
+  there are too many. The positions where those codes differ are exact.
+- `parse` adds nothing to that reading but a mark that's fixed in your shape, such as the dash above. It
+  never adds a letter or a digit.
+- A reply that's read as an answer, or only as a repeat, keeps just the open codes that agree with that
+  reading.
+
+**One thing is checked on every call.** No word is quietly dropped, since a code is only returned with an
+account of what each word did. If that check ever failed, the call would panic.
+
+**These things are only tested:**
+- Each word is read as what it means, and a "sorry" takes back the right amount.
+- A pattern is read into the right shape.
+- A reply is taken for the right kind, and a correction changes the character that it names.
+- The package understands its own words. Provided that it does, it's proved that what `speak` says parses back
+  to that code alone, and that true answers to its questions end with the code that was meant.
+
+So even when just one code is offered, the speaker may have meant another. Read an important code back to them.
+Nothing is proved about time or memory, so limit the length of a transcript that you don't trust.
+[Known limits](#known-limits) has more on both.
 
 ## Calls
 | Call | What it does |
@@ -155,13 +213,15 @@ it fits, even when another fits too:
 4. As many of the last word's characters as are then said one at a time, or fewer. They're counted up
    to the same places. So with whole words, "peterson, sorry, e n" is en, petersen or petersoen.
 
-Other amounts are tried only if neither of the first two fits, so "one two three, sorry, 45" is 1245
-under `\d{3,4}` and 145 under `\d{3}`. They're also tried if nearly the same characters are said again
-with a fixed mark just one of the times. Those, and the second kind, take back about as many characters
-as follow the correction at most. A correction reaches past one earlier correction at most, and never
-past "start again".
+Other amounts are tried when neither the first kind nor the second fits, even if the third or the fourth does.
+So "one two three, sorry, 45" is 1245 under `\d{3,4}` and 145 under `\d{3}`. A stretch that's said again with
+its fixed marks just one of the times doesn't rule them out. And they're always tried if nearly the same
+characters are said again in that way.
 
-If it takes back the end of a number, what's left may join what follows, as if the slip had never been
+Those other amounts, and the second kind, take back about as many characters as follow the correction at most.
+A correction reaches past one earlier correction at most, and never past "start again".
+
+If a correction takes back the end of a number, what's left may join what follows, as if the slip had never been
 said. So "one hundred and fifteen, sorry, five" is 105, or 115 if just the last digit is replaced.
 
 ### Replies
@@ -180,6 +240,8 @@ back. Any other reply that picks one of the question's choices is only an answer
 correction and a repeat, the codes of both are open. After a correction, the open codes are all the results
 that fit the shape. It's refused while too many codes are open to list. A corrected character has the words
 that said the new one, and the others keep theirs.
+
+## Known limits
 
 ### When one code can still be wrong
 `:one` means that the package's rules allow no other code. The speaker may still have meant one, so
@@ -200,7 +262,7 @@ read an important code back with `speak`. These are the known cases:
 | K, three 0s | K30S | A plural that's written with a digit is read as its characters. |
 | twenty B, sorry, three | 203 | A number is joined across a slip that's no part of it only if nothing likelier fits. |
 
-And with fixed marks:
+These cases need a shape with fixed marks:
 
 | Said | Pattern | The only code | Why |
 |-|-|-|-|
@@ -210,7 +272,7 @@ And with fixed marks:
 | one two dot three, sorry, three four | `\d{2}-\d{2}` | 12-34 | A correction may take back a wrong mark that the speaker never put right. |
 | one two three, sorry, four dot five six | `\d+\.\d{2}` | 124.56 | Nothing is said again, so the mark ends the count. |
 
-And with whole words:
+These need a shape with whole words:
 
 | Said | The only code | Why |
 |-|-|-|
@@ -226,7 +288,7 @@ And with whole words:
 | m a double, you know, t | mawknowt, if the shape allows just that length | A declared "you know" isn't skipped after "double", since "double you" is a name. |
 | b at x dash dot com | b@x-.com | The email shape accepts a hyphen at the end of a domain's part. |
 
-And in a conversation:
+These come up in a conversation:
 
 | Said | The only code | Why |
 |-|-|-|
@@ -246,21 +308,19 @@ is slower while too many codes are open and their lengths vary: with a hundred c
 sayings, it takes a second or two. In the worst case, such as dozens of "oh"s when that's a declared filler,
 each such repeat multiplies the time and the memory. So limit the number of replies too.
 
-## How sure you can be
-`parse` splits a transcript into words, reads those as *phrases*, such as "twenty three" for 23 or a
-correction and what it takes back, and then fits the phrases to the shape. The proofs are about the
-first step and the last. They cover calls that return, so they don't rule out a panic, or limit time or
-memory.
+## The proofs and tests in detail
+`parse` has three steps. It splits a transcript into words. It reads those as *phrases*, such as "twenty three"
+for 23, or a correction and what it takes back. Then it fits the phrases to the shape. The proofs are about the
+first step and the last. They cover calls that return, so they don't rule out a panic.
 
 Reading the phrases is only tested. So below, the words "can mean" a code if the phrases that were found
-spell it, once any fixed marks are filled in (src/meaning.stet). And `:one` says that no other reading
-was found, not that the speaker can't have meant another code. Two kinds of reading are left out on
+spell it, once any fixed marks are filled in (src/meaning.stet). Two kinds of reading are left out on
 purpose:
 - Nothing is filled in if the words are just what `speak` says for some code of the shape.
-- Some amounts that a correction could take back are tried only if the likelier ones don't fit (see "How
-  far a correction reaches").
+- Some amounts that a correction could take back are tried only if the likelier ones don't fit (see
+  [How far a correction reaches](#how-far-a-correction-reaches)).
 
-**Proved:**
+### Proved of `parse` and `speak`
 - Every candidate has the shape. `fits` is true exactly when a code has it, and `speak` refuses just
   the codes that don't.
 - The candidates are all the codes of that shape that the words can mean, each once and in ASCII
@@ -280,6 +340,8 @@ purpose:
   with a space on each side is kept, unless it's a comma or a semicolon.
 - Under any shape and options, what `speak` says parses back to that code alone, provided that its
   words are read as the phrases that it meant, one for each character (proved.stet).
+
+### Proved of a conversation
 - A conversation starts with just the codes that the words can mean. After any replies, some code is open,
   and every open code has the shape. `open_codes` lists them all, each once, or says that they're too
   many only if they are, and its differences are exact.
@@ -292,8 +354,9 @@ purpose:
   with that code alone, and each question is about a later position than the last. That's provided that
   those words are read as picking just that choice (proved.stet).
 
-**Checked on every call,** with a proof that no candidate is returned unchecked. A failed check would
-be a bug, and panics. The check itself, src/accounts.stet, is tested on right and wrong answers.
+### Checked on every call
+It's proved that no candidate is returned without this check. A failed check would be a bug, and panics. The
+check itself, src/accounts.stet, is tested on right and wrong answers.
 - Every character has words behind it or is one of the shape's fixed marks, and the characters follow the
   order of their words.
 - Every other word is part of a whole declared filler, a whole correction, or one whole remark such as
@@ -302,24 +365,23 @@ be a bug, and panics. The check itself, src/accounts.stet, is tested on right an
   behind it or is a fixed mark. Fillers, corrections and remarks are whole ones, and what's taken back
   leads up to a correction. That the `:choosing` and `:replaced` words did what those roles say is only tested.
 
-**Only tested:**
-- What the words mean, and how much a correction takes back. The tests use examples, a simulated
-  speaker, and a slow model of 15 words and phrases. The model is exact without a "sorry". With one, it
-  requires the readings that take back the last thing said or the counted phrases, and sets an outer
-  limit on the rest. The count is also checked exactly, for every mix of up to nine characters, marks
-  and corrections. Words are mended by up to four characters in several styles, and numbers are tried with
-  a slip after each of their words. Each stretch of a few codes is said again with its fixed marks both
-  times and just once, and the codes are compared.
-- That the words behind a character are the ones that spell it: by that model, and by parsing them
-  again by themselves. The model also checks that a mark has no words just when it was filled in.
-- That `speak`'s words are read as the phrases that it meant: for every pair of characters in every
-  case, and for generated codes and fillers. The whole round trip is also tested, under generated
-  shapes.
-- How a reply is read, and which words end up behind each character. Also when a correction by place is
-  refused, and that it changes just the character that was named and fills nothing in. The tests use
-  examples and jumbles of words. A slow model of whole conversations checks the open codes and the reasons
-  for failing.
-- That a question's words for a choice pick just that choice: for every character, with and without
+### Only tested
+- **What the words mean** is tested by examples, a simulated speaker, and a slow model of 15 words and phrases.
+  The model is exact if there's no "sorry".
+- **How much a correction takes back** is tested in the same ways. The model requires the readings that take
+  back the last thing said or the counted phrases, and sets an outer limit on the rest. The count is also
+  checked exactly, for every mix of up to nine characters, marks and corrections. Words are mended by up to four
+  characters in several styles, and numbers are tried with a slip after each of their words. Each stretch of a
+  few codes is said again with its fixed marks both times and just once, and the codes are compared.
+- **The words behind a character** are compared with that model, and are parsed again by themselves to see that
+  they spell it. The model also checks that a mark has no words just when it was filled in.
+- **The words of `speak`** are read as the phrases that it meant. That's tested for every pair of characters in
+  every case, and for generated codes and fillers. The whole round trip is also tested, under generated shapes.
+- **Replies** are tested by examples and jumbles of words. Those cover how a reply is read, which words end up
+  behind each character, when a correction by place is refused, and that it changes just the character that was
+  named and fills nothing in. A slow model of whole conversations checks the open codes and the reasons for
+  failing.
+- **A question's words for a choice** pick just that choice. That's tested for every character, with and without
   fillers that come near those words. The question's sentence is tested by examples.
-- Reading a pattern into a shape, where one word ends and the next begins, whether a mark beside a word
-  is the transcriber's, and which reason and word a failure gives.
+- **The rest** is how a pattern is read into a shape, where one word ends and the next begins, whether a mark
+  beside a word is the transcriber's, and which reason and word a failure gives.

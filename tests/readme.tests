@@ -1,4 +1,4 @@
-// The tables in README.md.
+// The examples and tables in README.md.
 
 import spelled { Conversation, Fillers, Options, Shape }
 import ./helpers { addresses, after, behind, codes, open, outcome, start }
@@ -71,13 +71,28 @@ test "the cases in which one code can still be wrong" {
   expect after(start("one hundred thousand five", `\d+`), "zero") == "1000005"
 }
 
-test "the whole call" {
+test "the example of parsing a code" {
+  shape = Shape.new(`[A-Z]\d{3}-\d{2}`)
+  options = Options { fillers: Fillers.new(spelled.hesitations + ["it's"]) }
+  said = "It's B as in boy, um, double seven, oh, dash, twenty three"
+  :one(code) = spelled.parse(said, shape, options) else panic("one fits")
+  expect code.text == "B770-23" and code.words_behind(1) == "double seven"
+  expect spelled.speak(code.text, shape) == "B as in bravo, seven, seven, zero, dash, two, three"
+}
+
+test "the example of holding a call" {
   var talk = Conversation.new("K, oh, twenty three", Shape.new(`[A-Z0-9]{4,5}`))
-  var seen = List<Text>()
+  var seen = List<Text>(), asked = List<Text>()
   for reply in ["the letter", "three", "no, the first letter is A as in apple"] {
+    if talk.question() is some(question) { asked.push(question.sentence) }
     talk = talk.reply(reply)
     seen.push(open(talk))
   }
+
+  expect asked == [
+    "After K as in kilo, is it zero, or O as in oscar?",
+    "After K as in kilo, O as in oscar, two, is it zero, or three?",
+  ]
 
   expect seen == ["KO203 KO23", "KO23", "AO23"]
   expect behind(talk)[0] == "3:A as in apple"
