@@ -85,6 +85,18 @@ pub fn true_answers_settle_the_code(start: Conversation, meant: [u8]) -> Bool {
   }
 
   parsed = talk.open_codes()
+
+  // Without this step, the proof needs a long search to rule out several codes.
+  prove if parsed is :several(all, _) {
+    every each in all { each.text.bytes == meant }
+  } by {
+    if parsed is :several(all, _) {
+      prove every each in all { each.text.bytes == meant } by {
+        prove talk.is_open(Code { bytes: each.text.bytes }.bytes)
+      }
+    }
+  }
+
   prove if parsed is :several(all, _) { all[0].text < all[1].text }
   parsed is :one(only) and only.text.bytes == meant
 }
