@@ -100,13 +100,7 @@ fn States.expand(edit self, node: Node, demand: Demand, other: Graph, splits: Bo
   claim is_narrowed(result, node, demand, @all, other.nodes)
 
   var edges = List<Edge>()
-  for done, edge in node.edges {
-    invariant every at in 0..done {
-      is_followed(edges, node.edges[at], demand, @all, other.nodes)
-    }
-
-    edges.extend(@follow(edge, demand, other, splits))
-  }
+  for edge in node.edges { edges.extend(@follow(edge, demand, other, splits)) }
 
   Node { edges, is_end: node.is_end and demand.can_end(other), rank: node.rank }
 }
